@@ -1,0 +1,143 @@
+// Works out the screen at any moment of a recording. It keeps a grid of characters, and copies of
+// it at intervals, so a jump in either direction only replays the events since the nearest copy.
+import extra/tui { Pane }
+import ./recording { Event, Millis, Recording }
+
+// A jump replays about this much output at most, which takes some 10 ms.
+const usual_spacing = 128 << 10
+
+// In a large window, snapshots are further apart, so that they stay about as large as the file.
+const spacing_per_cell = 8
+
+// The grid after the first `count` events. A snapshot is a copy of the whole Pane, and not what
+// `Pane.snapshot` returns, which leaves some of its state out.
+data Position { count: Size, pane: Pane }
+
+pub type Seeker {
+  pub readonly recording: Recording,
+  spacing: Size,
+  current: Position,
+  snapshots: List<Position>,
+}
+  claim @snapshots.size > 0 and @snapshots[0].count == 0
+  claim is_faithful(@current, @recording)
+  claim every snapshot in @snapshots { is_faithful(snapshot, @recording) }
+
+// The screen that playing the first `count` events, one after another, would show.
+pub spec fn played_from_start(recording: Recording, count: Int) -> Pane {
+  if not 0 < count <= recording.events.size { return blank_screen(recording) }
+  applied(played_from_start(recording, count - 1), recording.events[count - 1])
+}
+
+spec fn is_faithful(position: Position, recording: Recording) -> Bool {
+  position.count <= recording.events.size
+    and identical(position.pane, played_from_start(recording, position.count))
+}
+
+// `spacing` is how many bytes of events lie between two snapshots.
+pub fn Seeker.new(take recording: Recording, spacing: Size = usual_spacing) -> Seeker {
+  claim result.recording == old recording
+
+  start = Position { count: 0, pane: blank_screen(recording) }
+  Seeker { recording, spacing, current: start, snapshots: [start] }
+}
+
+pub fn Seeker.screen(self) -> read Pane { @current.pane }
+
+// How many events the screen shows.
+pub fn Seeker.shown(self) -> Size { @current.count }
+
+pub fn Seeker.seek(edit self, moment: Millis) {
+  // The screen shows every event up to that moment and none after it, wherever it was before.
+  claim every i in 0..@recording.events.size {
+    (i < @shown()) == (@recording.events[i].time <= moment)
+  }
+
+  claim identical(@screen(), played_from_start(@recording, @shown()))
+  claim @recording == old @recording
+
+  count = @recording.events.partition_point(event => event.time <= moment)
+  while @prepared() < count { @add_snapshot() }
+
+  // The first snapshot has a count of 0, so there's always one that isn't too far on.
+  nearest = @snapshots[@snapshots.partition_point(snapshot => snapshot.count <= count) - 1]
+  if not nearest.count <= @current.count <= count { @current = nearest }
+  @current.play_to(count, @recording)
+}
+
+// How many events the snapshots cover so far.
+fn Seeker.prepared(self) -> Size { @snapshots[@snapshots.size - 1].count }
+
+pub fn Seeker.has_all_snapshots(self) -> Bool { @prepared() == @recording.events.size }
+
+// Makes the next snapshot. A jump makes those that it needs, so call this when there's time to
+// spare, and it won't have to.
+pub fn Seeker.add_snapshot(edit self) {
+  claim @recording == old @recording
+
+  if @has_all_snapshots() { return }
+
+  var next = @snapshots[@snapshots.size - 1]
+  cells = next.pane.columns * (next.pane.rows + next.pane.max_scrollback_lines)
+  spacing = max(@spacing, cells * spacing_per_cell)
+  next.play_to(count_after(@recording.events, next.count, spacing), @recording)
+  @snapshots.push(next)
+}
+
+// Returns the count of events once `size` more bytes of them have been played, or all have.
+fn count_after(events: [Event], count: Size, size: Int) -> Size {
+  require count < events.size
+
+  claim count < result <= events.size
+
+  var played = 0
+  for index in count..events.size {
+    played += 32  // An event with little or no output still takes time to play.
+    if events[index].change is :output(bytes) { played += bytes.size }
+    if played >= size { return index + 1 }
+  }
+
+  events.size
+}
+
+fn Position.play_to(edit self, count: Size, recording: Recording) {
+  proved require is_faithful(self, recording) and @count <= count <= recording.events.size
+
+  claim is_faithful(self, recording) and @count == count
+
+  for index in @count..count {
+    invariant identical(@pane, played_from_start(recording, index))
+
+    apply(edit @pane, recording.events[index])
+  }
+
+  @count = count
+}
+
+fn blank_screen(recording: Recording) -> Pane {
+  window = recording.header.window
+
+  // A terminal that grows brings back lines that had scrolled off. Keeping those is slow, so it's
+  // only done if the window changes.
+  var kept_lines = 0
+  for event in recording.events {
+    if event.change is :resize(to) { kept_lines = max(kept_lines, max(to.rows, window.rows)) }
+  }
+
+  Pane.new(window.columns, window.rows, kept_lines)
+}
+
+fn apply(edit pane: Pane, event: Event) {
+  match event.change {
+    // The recorded terminal has already answered the command's queries, so replies are dropped.
+    :output(bytes) => _ = pane.push(bytes)
+    :resize(window) => pane.resize(window.columns, window.rows)
+    :end(_) => {}
+  }
+}
+
+// `apply` in the form that a claim can call.
+fn applied(take pane: Pane, event: Event) -> Pane {
+  apply(edit pane, event)
+  pane
+}
