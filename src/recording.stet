@@ -36,7 +36,7 @@ pub spec fn is_in_order(events: [Event]) -> Bool {
   }
 }
 
-pub table Unreadable | message: Str {
+pub table Unreadable | message: LogLine {
   other_format       | "isn't a recording"
   no_header          | "was cut off or damaged before the session began"
 }
