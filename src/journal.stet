@@ -1,0 +1,81 @@
+// Writes a recording as the session happens. This is the only module that writes to its file.
+import io
+import system
+import tasks
+import unix
+import ./concealed
+import ./recording { Change, Event, Header, Millis, Window }
+
+// A killed recorder loses nothing, and a power cut loses about this much.
+const sync_interval = 1s
+
+pub type Journal {
+  file: read io.File,
+  started: Duration,
+  filter: concealed.Filter,
+  pub readonly failure: io.Error? = none,  // why the recording stopped early
+}
+
+// Creates a file that only this user can read, and fails if the name is taken.
+pub fn create(path: Path, window: Window) -> io.File {
+  system.private_file_modes()
+  file = io.create_new(path, replacing: none)
+  {
+    file.add(Header { started: Clock.now(), window }.encode())
+    file.sync()
+    io.sync_parent(path)
+  } catch e {
+    io.remove(path)
+    fail e
+  }
+
+  file
+}
+
+// Event times count from this call.
+pub fn Journal.new(file: io.File) -> Journal {
+  Journal { file, started: since_boot(), filter: concealed.Filter() }
+}
+
+// This clock isn't moved when the date is set, and it runs on while a laptop sleeps.
+fn since_boot() -> Duration { Process.read_clock(:since_boot) / 1000 * 1us }
+
+pub fn Journal.add_output(edit self, output: [u8]) {
+  @add(:output(@filter.blank_concealed(output)))
+}
+
+pub fn Journal.add_resize(edit self, window: Window) { @add(:resize(window)) }
+
+pub fn Journal.finish(edit self, exit_code: u8) {
+  @add(:end(exit_code))
+  if @failure is none {
+    @file.sync() catch e { @failure = e }
+  }
+}
+
+// A failure stops the recording but not the session, which may be someone's work. Nothing is added
+// after one, so a recording never has a gap.
+fn Journal.add(edit self, take change: Change) {
+  claim if old @failure is not none { io.File.add never called }
+
+  if @failure is not none { return }
+
+  time: Millis = (since_boot() - @started).ms()
+
+  // The last events are added after a signal has canceled the session.
+  as_cleanup(() => @file.add(Event { time, change }.encode())) catch e { @failure = e }
+}
+
+// Runs until it's canceled. It has a task of its own, so that a slow disk doesn't delay the
+// session.
+pub fn keep_synced(file: io.File) {
+  var synced_size = 0
+  while tasks.sleep(sync_interval) == :woke {
+    // A failed sync makes the journal's next write fail, and that is reported.
+    {
+      size = file.size()
+      if size != synced_size { file.sync() }
+      synced_size = size
+    } catch _ {}
+  }
+}

@@ -1,0 +1,61 @@
+import sim
+import system { FakeDisk }
+import ./recording { Recording }
+import ./samples { end, output, resize }
+
+with Fs, Disk, FileInfo, FileControl = FakeDisk.new(), Process = unix.FakeProcess {}
+
+const window = Window { columns: 80, rows: 24 }
+
+fn saved_events() -> List<Event> { Recording.decode(io.read("session")).events }
+
+test "each event is in the file, with its time, as soon as it's added" {
+  sim.set_max_delay(0ms)  // Otherwise reading the file back takes 2 ms of the test's time.
+  file = create("session", window)
+  var journal = Journal(file)
+  journal.add_output("$ ")
+  expect saved_events() == [output(0, "$ ")]
+
+  _ = tasks.sleep(90s)
+  journal.add_resize(Window { columns: 100, rows: 30 })
+  journal.add_output("\x1b[8mhunter2")
+  journal.finish(3)
+  expect saved_events()[1..]
+    == [resize(90_000, 100, 30), output(90_000, "\x1b[8m       "), end(90_000, 3)]
+}
+
+test "the time that a laptop slept is counted" {
+  file = create("session", window)
+  var journal = Journal(file)
+  Process.time_asleep += 8h
+  journal.add_output("good morning")
+  expect saved_events() == [output(8 * 3_600_000, "good morning")]
+}
+
+test "an existing file is left alone" {
+  io.save("session", "precious")
+  expect create("session", window) fails io.Error { reason: :exists, .. }
+  expect io.read_text("session") == "precious"
+}
+
+test "a power cut keeps what was added over a second before it" {
+  file = create("session", window)
+  var journal = Journal(file)
+  journal.add_output("kept")
+  tasks.limit_waits(1100ms, () => keep_synced(file))
+  journal.add_output("maybe lost")
+  Disk.restart(each(0..9))
+  expect saved_events().first() == output(0, "kept")
+}
+
+test "nothing is added after a write has failed" {
+  file = create("session", window)
+  var journal = Journal(file)
+  journal.add_output("one")
+  Disk.write_at.answer_next(:failed(:full))
+  journal.add_output("two")
+  journal.add_output("three")
+  journal.finish(0)
+  expect journal.failure?.reason == :full
+  expect saved_events() == [output(0, "one")]
+}
