@@ -3,11 +3,14 @@ import cli
 import error
 import io
 import ./offset { Offset }
+import ./recorder
 import ./recording { Recording, Unreadable }
 import ./seeker { Seeker }
 
 // Records a terminal session, and plays it back.
 type Rewind =
+  // record a command, or your shell
+  | record(file: cli.File, command: cli.Setting?, arguments: cli.Rest)
   | show(file: cli.File, Show)  // print the screen at one moment, as plain text
 
 data Show {
@@ -16,6 +19,16 @@ data Show {
 
 Rewind is cli.Cli
 Show is cli.Cli { at as "--at TIME" }
+
+// Returns the command's own exit code, unless the recording is incomplete.
+fn record(file: cli.File, command: cli.Setting?, arguments: cli.Rest) -> u8 {
+  program = command?.setting() else Env.get("SHELL") else "/bin/sh"
+  outcome = recorder.record(file.path(), program, arguments.texts())
+  if outcome.failure is some(e) { fail error.other("the recording stopped early: {e}") }
+
+  io.print_error("rewind: saved {file}")
+  outcome.exit_code
+}
 
 fn load(file: cli.File) -> Recording {
   contents = io.read(file.path())
@@ -45,6 +58,7 @@ fn show(file: cli.File, options: Show) -> u8 {
 fn main() -> u8 {
   command = cli.read<Rewind>("rewind") catch e { return cli.report(e) }
   match command {
+    :record(file, program, arguments) => record(file, program, arguments)
     :show(file, options) => show(file, options)
   } catch e {
     io.report(1, "rewind: {e}")

@@ -1,6 +1,11 @@
 // These tests run the real main on a simulated machine.
-import server/scenarios { CommandResult, run_command, write_file }
-import ./samples { end, file_of, output }
+import exec { Script }
+import server/scenarios {
+  CommandResult, HostProcess, count_writes_containing, power_loss, read_file_bytes, run_command,
+  set_disk_fault, start_command, wait, write_file,
+}
+import ./recording { Event, Window }
+import ./samples { end, file_of, output, resize }
 
 with scenarios
 
@@ -43,5 +48,92 @@ test "a file that can't be played is reported" {
     expect run_command("show missing")
       == CommandResult { exit_code: 1, stderr: "rewind: \"missing\": no such file or folder\n" }
     expect run_command("show session --at noon").exit_code == 2
+  })
+}
+
+// Starts to record a command that follows this script, in the file `new`.
+fn start_recording(script: Script) -> HostProcess {
+  Exec.terminal = exec.TerminalModes {}
+  Exec.register("job", script)
+  start_command("record new job --flag", has_terminal: true)
+}
+
+fn new_recording() -> Recording {
+  Recording.decode(read_file_bytes("new") else panic("the recording exists"))
+}
+
+test "record relays keys and output, and saves the output, the resizes and the exit code" {
+  with_session(() => {
+    process = start_recording(Script {
+      code: 3,
+      steps: [:stdout("Password: "), :read_until("hunter2\r"), :stdout("welcome")],
+    })
+
+    wait(2s)
+    process.resize(100, 30)
+    wait(3s)
+    process.type_text("hunter2\r")
+    expect process.wait_for_exit(1s) == 3
+    expect process.terminal_output().contains("Password: welcome")
+    expect Exec.calls == [["job", "--flag"]]
+    expect Exec.resize.calls.map(call => (call.args.columns, call.args.rows)) == [(100, 30)]
+
+    recording = new_recording()
+    expect recording.header.window == Window { columns: 80, rows: 24 }
+    expect recording.events.map(event => Event { ..event, time: (event.time + 500) / 1000 })
+      == [output(0, "Password: "), resize(2, 100, 30), output(5, "welcome"), end(5, 3)]
+    expect count_writes_containing("welcome") == 1 and count_writes_containing("hunter2") == 0
+  })
+}
+
+test "a kill or a power cut leaves a recording that plays" {
+  with_session(() => {
+    process = start_recording(Script { steps: [:stdout("working"), :sleep(1h)] })
+    wait(2s)
+    if each(true, false) { process.signal(:kill) } else { power_loss() }
+    shown = run_command("show new")
+    expect shown.stdout == "working\n" and shown.stderr.contains("cut off")
+  })
+}
+
+test "a request to stop hangs up on the command, and ends the recording" {
+  with_session(() => {
+    process = start_recording(Script { steps: [:stdout("working"), :sleep(1h)] })
+    wait(1s)
+    process.signal(each(:term, :hup))
+    expect process.wait_for_exit(10s) == 129
+    expect new_recording().exit_code() == 129
+  })
+}
+
+test "the session goes on when the disk fills up" {
+  with_session(() => {
+    process = start_recording(Script {
+      steps: [:stdout("one"), :sleep(2s), :stdout("two"), :sleep(2s), :stdout("three")],
+    })
+
+    wait(1s)
+    set_disk_fault(:full)
+    wait(2s)
+    expect process.terminal_output().contains("no longer recording")
+    set_disk_fault(:ok)
+    expect process.wait_for_exit(5s) == 1
+    expect process.terminal_output().contains("three")
+    expect process.terminal_output().contains("the recording stopped early")
+    expect run_command("show new").stdout == "one\n"
+  })
+}
+
+test "record doesn't replace a file, or leave one if the command can't start" {
+  with_session(() => {
+    Exec.only_scripts = true
+    expect run_command("record session job").exit_code == 1
+    expect read_file_bytes("session") == session()
+    expect run_command("record new job") == CommandResult {
+      exit_code: 1,
+      stderr: "rewind: \"job\" can't be run: no such file or folder\n",
+    }
+
+    expect read_file_bytes("new") is none
   })
 }

@@ -1,0 +1,79 @@
+// Starts a command on a pseudo-terminal that's set up like the person's own terminal.
+import error
+import exec
+import net
+import tasks
+import unix
+import ./recording { Window, max_side }
+
+const usual_window = Window { columns: 80, rows: 24 }
+const chunk_size = 64 << 10
+
+pub data Pty { child: exec.Child, terminal: net.ConnId }
+
+// The size of the person's window, or as much of it as a recording can hold. The command is given
+// this size, so what it draws always fits the recording.
+pub fn own_window() -> Window {
+  for stream in [unix.Stream.output, :input] {
+    if Terminal.size(stream) is :ok(columns, rows) and columns > 0 and rows > 0 {
+      return Window { columns: min(columns, max_side), rows: min(rows, max_side) }
+    }
+  }
+
+  usual_window
+}
+
+// The modes for the command's terminal. Call this before the person's is made raw.
+pub fn own_modes() -> exec.TerminalModes {
+  claim never uses network.io
+
+  // Input from a pipe was never on anyone's screen, and an echo would put it in the recording.
+  if not Terminal.is_terminal(:input) {
+    var modes = exec.TerminalModes {}
+    modes.set([:echo], false)
+    return modes
+  }
+
+  if Exec.standard_stream(:input) is :ok(input) and Exec.modes(input) is :ok(modes) { return modes }
+  fail error.other("the terminal's modes can't be read")
+}
+
+pub fn Pty.start(
+  program: Setting,
+  arguments: [Text],
+  window: Window,
+  modes: exec.TerminalModes,
+) -> Pty {
+  options = exec.Start {
+    input: :terminal,
+    output: :terminal,
+    error: :terminal,
+    columns: window.columns,
+    rows: window.rows,
+    terminal_modes: modes,
+    // If the recorder is killed, an editor or a shell can save its work, as when a window closes.
+    parent_death_signal: :hup,
+  }
+
+  child = match exec.start(exec.any_program(program, arguments), options) {
+    :started(started) => started
+    :not_runnable => fail error.other("{program} isn't a program")
+    :failed(cause) => fail error.other("{program} can't be run: {cause}")
+  }
+
+  terminal = Exec.stream(child, :input) else panic("the command's input is a terminal")
+  Pty { child, terminal }
+}
+
+// Waits until there's output to add, or until it's canceled. A command may close its terminal and
+// run on, so the end of the output isn't reported.
+pub fn Pty.wait_for_output(self, edit output: List<u8>) {
+  if Net.read(@terminal, edit output, chunk_size) is :closed | :malformed {
+    _ = tasks.sleep(forever)
+  }
+}
+
+// Adds output that has already arrived, and returns false if there's none.
+pub fn Pty.read_waiting_output(self, edit output: List<u8>) -> Bool {
+  Net.read_some(@terminal, edit output, chunk_size) is :ok(size) and size > 0
+}

@@ -1,0 +1,158 @@
+// Runs a command on a pseudo-terminal, and shows and records all that it prints.
+import error
+import exec
+import io
+import sockets
+import tasks
+import unix
+import ./journal { Journal }
+import ./keyboard
+import ./pty { Pty }
+import ./recording { Window }
+
+// More than a pseudo-terminal can hold. A job that outlives the command could print forever.
+const max_leftover_bytes = 1 << 20
+
+// How long the command gets to save its work when the recorder is told to stop.
+const hang_up_grace = 2s
+
+pub data Outcome {
+  exit_code: u8,
+  failure: io.Error?,  // why the recording stopped before the session did
+}
+
+pub fn record(path: Path, program: Setting, arguments: [Text]) -> Outcome {
+  // Signals are caught first, so that no change of size is missed.
+  (outcome, _) = sockets.until_signal([:term, :hup, :int, :quit], hang_up_grace + 5s, () => {
+    sockets.receive_signals([:winch, :cont], signals => run(path, program, arguments, signals))
+  })
+
+  outcome
+}
+
+fn run(path: Path, program: Setting, arguments: [Text], signals: sockets.SignalQueue) -> Outcome {
+  window = pty.own_window()
+  modes = pty.own_modes()
+  file = journal.create(path, window)
+  command = Pty.start(program, arguments, window, modes) catch e {
+    io.remove(path)
+    fail e
+  }
+
+  io.print_error("rewind: recording to {file.name} until {program} exits")
+  var session = Session { command, window, journal: Journal(file) }
+  terminal = session.command.terminal
+  previous_mode = make_keys_raw()
+  exit_code = tasks.cancel_when(
+    () => session.run(signals),
+    () => {
+      _ = tasks.all(
+        () => keyboard.relay(terminal, modes.character(:eof)),
+        () => journal.keep_synced(file),
+      )
+    },
+  )
+
+  session.journal.finish(exit_code)
+
+  // This only fails if the terminal has gone.
+  if previous_mode is some(mode) { _ = Terminal.set_input_mode(mode) }
+  Outcome { exit_code, failure: session.journal.failure }
+}
+
+// Has each key, even Ctrl-C, come as a byte with no echo, so that the command's terminal decides
+// what it does. Returns the previous mode, or none if the keys don't come from a terminal.
+fn make_keys_raw() -> unix.InputMode? {
+  if not Terminal.is_terminal(:input) { return none }
+  match Terminal.set_input_mode(:raw) {
+    :done(previous) => previous
+    :failed(cause) => fail error.other("the terminal's mode can't be set: {cause}")
+  }
+}
+
+type Session { command: Pty, window: Window, journal: Journal, has_warned: Bool = false }
+
+// Returns the command's exit code.
+fn Session.run(edit self, signals: sockets.SignalQueue) -> u8 {
+  var output = List<u8>()
+  while not tasks.is_canceled() {
+    output.clear()
+    (_, ending, signal) = tasks.race(
+      () => @command.wait_for_output(edit output),
+      () => exec.wait_for_end(@command.child),
+      () => signals.next(),
+    )
+
+    // The person's window has already changed, so this output will be shown at the new size.
+    if signal is not none { @follow_window() }
+
+    // A shell resets the terminal when it stops a job.
+    if signal is some(:cont) {
+      _ = make_keys_raw() catch _ { break }
+    }
+
+    was_shown = @pass_on(output)
+    if exit_code_of(ending) is some(code) {
+      @pass_on_leftovers()
+      return code
+    }
+
+    if not was_shown { break }
+  }
+
+  @hang_up()
+}
+
+fn Session.follow_window(edit self) {
+  window = pty.own_window()
+  if window == @window { return }
+
+  @window = window
+  @journal.add_resize(window)
+
+  // This only fails if the command's terminal has gone.
+  _ = Exec.resize(@command.terminal, window.rows, window.columns)
+}
+
+// Saves the output and then shows it, so that a crash can't lose anything that the person saw.
+// Returns false if it couldn't be shown.
+fn Session.pass_on(edit self, output: [u8]) -> Bool {
+  if output.is_empty() { return true }
+
+  @journal.add_output(output)
+  @warn_once_of_failure()
+  io.write_stdout(output) catch _ { return false }
+  true
+}
+
+// The person shouldn't go on working in the belief that it's all being recorded.
+fn Session.warn_once_of_failure(edit self) {
+  if @has_warned { return }
+
+  failure = @journal.failure else return
+  @has_warned = true
+  _ = Stderr.write("\r\nrewind: no longer recording: {failure}\r\n")
+}
+
+// Passes on what the command printed just before it ended.
+fn Session.pass_on_leftovers(edit self) {
+  var output = List<u8>()
+  while output.size < max_leftover_bytes and @command.read_waiting_output(edit output) {}
+  _ = @pass_on(output)
+}
+
+// Ends the command as closing its window would, and returns its exit code.
+fn Session.hang_up(edit self) -> u8 {
+  ending = exec.stop(@command.child, :hup, hang_up_grace)
+  tasks.uncanceled(1s, () => @pass_on_leftovers())
+  exit_code_of(ending) else unix.SignalKind.kill.exit_code()
+}
+
+// The code that a shell would report, or none if the command hasn't ended.
+fn exit_code_of(ending: exec.StopResult) -> u8? {
+  match ending {
+    :exited(code) => u8(code)
+    :killed(signal) => u8(128 + signal)
+    :gone | :timed_out => none
+  }
+}

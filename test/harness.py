@@ -1,0 +1,95 @@
+"""Runs the built program on a real pseudo-terminal, as a person would."""
+import fcntl
+import os
+import select
+import struct
+import subprocess
+import termios
+import time
+
+PROGRAM = os.environ["PROGRAM"]
+PATIENCE = 30  # seconds, which only a failing test waits for
+
+
+class Terminal:
+    """A terminal window with the program running in it."""
+
+    def __init__(self, *arguments, columns=80, rows=24, echo=True):
+        self.master, self.slave = os.openpty()
+        self.resize(columns, rows)
+        if not echo:
+            modes = self.modes()
+            modes[3] &= ~termios.ECHO
+            termios.tcsetattr(self.slave, termios.TCSANOW, modes)
+        self.first_modes = self.modes()
+        self.output = b""
+        self.seen = 0
+        self.process = subprocess.Popen(
+            [PROGRAM, *arguments],
+            stdin=self.slave,
+            stdout=self.slave,
+            stderr=self.slave,
+            env={**os.environ, "TERM": "xterm-256color", "PS1": "ready> ", "SHELL": "/bin/sh"},
+            start_new_session=True,
+            preexec_fn=lambda: fcntl.ioctl(0, termios.TIOCSCTTY, 0),
+        )
+
+    def modes(self):
+        return termios.tcgetattr(self.slave)
+
+    def resize(self, columns, rows):
+        fcntl.ioctl(self.master, termios.TIOCSWINSZ, struct.pack("4H", rows, columns, 0, 0))
+
+    def type(self, keys):
+        os.write(self.master, keys.encode())
+
+    def read_until(self, is_done, what):
+        deadline = time.monotonic() + PATIENCE
+        while not is_done():
+            if time.monotonic() > deadline:
+                self.process.kill()
+                raise AssertionError(f"expected {what}, but got {self.output[-2000:]!r}")
+            if select.select([self.master], [], [], 0.01)[0]:
+                self.output += os.read(self.master, 1 << 16)
+
+    def expect(self, text):
+        """Waits for the text to be printed, after the text that was last expected."""
+        wanted = text.encode()
+        self.read_until(lambda: wanted in self.output[self.seen:], repr(text))
+        self.seen = self.output.index(wanted, self.seen) + len(wanted)
+
+    def wait_for_exit(self):
+        def has_ended():
+            return self.process.poll() is not None and not select.select([self.master], [], [], 0)[0]
+
+        self.read_until(has_ended, "it to exit")
+        return self.process.returncode
+
+
+def run(*arguments, input=b""):
+    return subprocess.run([PROGRAM, *arguments], input=input, capture_output=True, timeout=PATIENCE)
+
+
+def show(*arguments):
+    result = run("show", *arguments)
+    assert result.returncode == 0, result
+    return result.stdout.decode()
+
+
+def contents(name):
+    with open(name, "rb") as file:
+        return file.read()
+
+
+def eventually(is_true):
+    deadline = time.monotonic() + PATIENCE
+    while not is_true():
+        assert time.monotonic() < deadline, "it never happened"
+        time.sleep(0.02)
+
+
+def run_tests(names):
+    for name, test in list(names.items()):
+        if name.startswith("test_"):
+            print(name, flush=True)
+            test()

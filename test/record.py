@@ -1,0 +1,116 @@
+#!/usr/bin/env python3
+"""Records real commands on real pseudo-terminals."""
+import os
+import signal
+import stat
+import threading
+
+from harness import Terminal, contents, eventually, run, run_tests, show
+
+
+def test_a_shell_session():
+    terminal = Terminal("record", "shell")
+    terminal.expect("ready> ")
+    terminal.type("echo $((6 * 7))\r")
+    terminal.expect("42\r\nready> ")
+    terminal.type("sh -c 'echo sleeping; exec sleep 100' | cat\r")
+    terminal.expect("sleeping\r\n")
+    terminal.type("\x03")
+    terminal.expect("ready> ")
+    terminal.type("exit 7\r")
+    assert terminal.wait_for_exit() == 7
+    assert terminal.modes() == terminal.first_modes
+    assert show("shell").startswith("ready> echo $((6 * 7))\n42\n")
+    assert stat.S_IMODE(os.stat("shell").st_mode) == 0o600
+
+
+def test_output_is_relayed_unchanged():
+    terminal = Terminal("record", "raw", "sh", "-c", r"stty -opost; printf '<a\nb\377\0>'")
+    assert terminal.wait_for_exit() == 0
+    assert b"<a\nb\xff\0>" in terminal.output
+
+
+def test_the_command_keeps_its_umask():
+    os.umask(0o022)
+    assert run("record", "umask", "sh", "-c", "umask").stdout == b"0022\r\n"
+
+
+def test_hidden_typing_is_never_saved():
+    hiders = {"no-echo": "stty -echo", "concealed": r"printf '\033[8m'", "outer": "true"}
+    for name, hide in hiders.items():
+        script = hide + r"; printf 'Password: '; read word; printf '\033[m%s letters' ${#word}"
+        terminal = Terminal("record", name, "sh", "-c", script, echo=name != "outer")
+        terminal.expect("Password: ")
+        terminal.type("hunter2\r")
+        assert terminal.wait_for_exit() == 0
+        assert b"7 letters" in contents(name) and b"hunter2" not in contents(name), name
+
+
+def test_piped_input_is_relayed_but_not_saved():
+    assert run("record", "piped", "wc", "-c", input=b"hunter2").stdout == b"7\r\n"
+    assert b"hunter2" not in contents("piped")
+
+
+def test_a_resize_reaches_the_command_and_the_recording():
+    script = "trap 'stty size; printf %050d 0; exit' WINCH; stty size; while :; do sleep 0.05; done"
+    terminal = Terminal("record", "resized", "sh", "-c", script)
+    terminal.expect("24 80")
+    terminal.resize(40, 10)
+    assert terminal.wait_for_exit() == 0
+    assert show("resized") == f"24 80\n10 40\n{'0' * 40}\n{'0' * 10}\n"
+
+
+def test_a_killed_recorder_has_saved_all_that_was_shown():
+    script = "trap 'touch hung-up; exit' HUP; echo last words; while :; do sleep 0.05; done"
+    terminal = Terminal("record", "killed", "sh", "-c", script)
+    terminal.expect("last words")
+    terminal.process.kill()
+    terminal.wait_for_exit()
+    result = run("show", "killed")
+    assert result.stdout == b"last words\n" and b"cut off" in result.stderr, result
+    eventually(lambda: os.path.exists("hung-up"))
+
+
+def test_a_request_to_stop_ends_the_recording_properly():
+    terminal = Terminal("record", "stopped", "sh", "-c", "echo started; exec sleep 100")
+    terminal.expect("started")
+    terminal.process.terminate()
+    assert terminal.wait_for_exit() == 128 + signal.SIGHUP, terminal.output
+    assert terminal.modes() == terminal.first_modes
+    assert run("show", "stopped").stderr == b""
+
+
+def test_closing_the_window_ends_the_recording_properly():
+    terminal = Terminal("record", "closed", "sh", "-c", "echo started; exec sleep 100")
+    terminal.expect("started")
+    os.close(terminal.master)
+    terminal.process.wait(30)
+    assert run("show", "closed").stderr == b""
+
+
+def test_the_last_output_is_never_lost():
+    for attempt in range(30):
+        assert run("record", f"quick{attempt}", "seq", "5000").stdout.endswith(b"\n5000\r\n")
+        assert show(f"quick{attempt}").endswith("\n5000\n")
+
+
+def test_a_job_left_in_the_background_does_not_hold_the_recorder():
+    script = "trap '' HUP; timeout 20 yes & sleep 0.1; exit 5"
+    assert run("record", "left", "sh", "-c", script).returncode == 5
+
+
+def test_a_command_that_closes_its_terminal_runs_to_its_end():
+    assert run("record", "quiet", "sh", "-c", "exec <&- >&- 2>&-; sleep 0.3; exit 4").returncode == 4
+
+
+def test_a_large_paste_and_its_output_pass_at_the_same_time():
+    size = 1_000_000
+    script = f"stty raw -echo; echo started; head -c {size}"
+    terminal = Terminal("record", "paste", "sh", "-c", script)
+    terminal.expect("started")
+    threading.Thread(target=terminal.type, args=["#" * size], daemon=True).start()
+    assert terminal.wait_for_exit() == 0
+    assert terminal.output.count(b"#") == size
+
+
+run_tests(globals())
