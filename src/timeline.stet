@@ -1,0 +1,82 @@
+// Converts between a recording's original time and playback time, in which long silences are
+// shortened. A silence plays at its real pace up to a limit, and then the clock leaps to its end.
+import ./recording { Event, Millis, is_in_order }
+
+pub type SilenceLimit = Millis where it > 0
+
+// A moment at which something happened, or the start.
+data Mark { original: Millis, playback: Millis }
+
+pub type Timeline { max_silence: SilenceLimit, marks: List<Mark> }
+  claim are_paced(@marks, @max_silence)
+
+// The wait between two events is as long as it really was, but never longer than the limit.
+spec fn are_paced(marks: [Mark], max_silence: Int) -> Bool {
+  marks.size > 0 and marks[0] == Mark { original: 0, playback: 0 } and every i in 1..marks.size {
+    silence = marks[i].original - marks[i - 1].original
+    silence > 0 and marks[i].playback - marks[i - 1].playback == min(silence, max_silence)
+  }
+}
+
+spec fn has_mark(marks: [Mark], moment: Int) -> Bool { marks.any(mark => mark.original == moment) }
+
+pub fn Timeline.new(events: [Event], max_silence: SilenceLimit) -> Timeline {
+  proved require is_in_order(events)
+
+  claim result.max_silence == max_silence
+  claim every event in events { has_mark(result.marks, event.time) }
+
+  var last = Mark { original: 0, playback: 0 }
+  var marks: List<Mark> = [last]
+  for at, event in events {
+    invariant are_paced(marks, max_silence) and last == marks[marks.size - 1]
+    invariant last.original == if at == 0 { 0 } else { events[at - 1].time }
+    invariant every done in events[..at] { has_mark(marks, done.time) }
+
+    if event.time <= last.original { continue }
+    wait = min(event.time - last.original, max_silence)
+    last = Mark { original: event.time, playback: last.playback + wait }
+    marks.push(last)
+  }
+
+  Timeline { max_silence, marks }
+}
+
+pub fn Timeline.playback_length(self) -> Millis { @marks[@marks.size - 1].playback }
+
+// The whole of a silence's skipped part has the playback time of the event that ends it.
+pub fn Timeline.playback_time(self, moment: Millis) -> Millis {
+  mark = @marks[@index_at(moment)]
+  min(mark.playback + min(moment - mark.original, @max_silence), @playback_length())
+}
+
+// What the clock shows at a playback time, or at the nearer end if that's outside the recording.
+pub fn Timeline.original_time(self, playback: Int) -> Millis {
+  // When an event appears, the clock shows the time at which it really happened.
+  claim every mark in @marks {
+    if mark.playback == playback { result == mark.original }
+  }
+
+  // The clock never shows an event's time before that event is due.
+  claim every mark in @marks {
+    if 0 <= playback < mark.playback { result < mark.original }
+  }
+
+  inside = playback.clamp(0, @playback_length())
+  mark = @marks[@marks.partition_point(each => each.playback <= inside) - 1]
+  mark.original + inside - mark.playback
+}
+
+// The time of the first event after this moment.
+pub fn Timeline.next_change(self, moment: Millis) -> Millis? {
+  @marks.get(@index_at(moment) + 1)?.original
+}
+
+// The time of the event before the last one that this moment shows, or else the start.
+pub fn Timeline.previous_change(self, moment: Millis) -> Millis {
+  @marks[max(@index_at(moment) - 1, 0)].original
+}
+
+fn Timeline.index_at(self, moment: Millis) -> Size {
+  @marks.partition_point(mark => mark.original <= moment) - 1
+}
