@@ -1,0 +1,108 @@
+// Where playback has got to, and how time and the viewer's controls move it. It uses no ports.
+import ./recording { Millis, Recording }
+import ./seeker { Seeker }
+import ./timeline { SilenceLimit, Timeline }
+
+pub table Speed | quarters: Int | label: Str {
+  quarter       | 1             | "0.25"
+  half          | 2             | "0.5"
+  normal        | 4             | "1"
+  double        | 8             | "2"
+  times_4       | 16            | "4"
+  times_8       | 32            | "8"
+  times_16      | 64            | "16"
+}
+
+pub type Tenths = Int where 0 <= it <= 10
+
+pub type Control =
+  | toggle_pause
+  | faster
+  | slower
+  | step_forward
+  | step_back
+  | skip(Duration)  // in playback time, so that skipping back gets out of a silence
+  | go_to_tenths(Tenths)
+  | go_to(Millis)
+
+pub type Player {
+  pub readonly seeker: Seeker,
+  pub readonly timeline: Timeline,
+  pub readonly now: Millis,  // the original time, which the clock shows
+  pub readonly speed: Speed = :normal,
+  pub readonly is_paused: Bool = false,
+  owed: Duration = 0s,  // playback time that doesn't add up to a millisecond yet
+}
+  // However the viewer got here, the screen shows just the events up to the clock's time. Seeker's
+  // own claims add that it shows them as playing from the start would.
+  claim every i in 0..@seeker.recording.events.size {
+    (i < @seeker.shown()) == (@seeker.recording.events[i].time <= @now)
+  }
+
+pub fn Player.new(take recording: Recording, max_silence: SilenceLimit) -> Player {
+  timeline = Timeline(recording.events, max_silence)
+  var seeker = Seeker(recording)
+  seeker.seek(0)
+  Player { seeker, timeline, now: 0 }
+}
+
+pub fn Player.length(self) -> Millis { @seeker.recording.length() }
+pub fn Player.is_at_end(self) -> Bool { @now == @length() }
+pub fn Player.is_playing(self) -> Bool { not @is_paused and not @is_at_end() }
+
+// Plays on for this much real time.
+pub fn Player.advance(edit self, elapsed: Duration) {
+  if not @is_playing() { return }
+
+  @owed += elapsed * @speed.quarters / 4
+  whole = @owed.round_down(1ms)
+  @owed -= whole
+  @skip(whole)
+}
+
+// How much real time is left until the screen changes, or none if it won't by itself.
+pub fn Player.time_to_next_change(self) -> Duration? {
+  if not @is_playing() { return none }
+
+  next = try @timeline.next_change(@now)
+  wait = Duration.from_ms(@timeline.playback_time(next) - @timeline.playback_time(@now))
+  (wait - @owed) * 4 / @speed.quarters
+}
+
+pub fn Player.control(edit self, control: Control) {
+  claim if control is :go_to(moment) { @now == min(moment, @length()) and @is_paused }
+
+  match control {
+    :toggle_pause if @is_at_end() => {
+      @move_to(0)
+      @is_paused = false
+    }
+    :toggle_pause => @is_paused = not @is_paused
+    :faster => @speed = Speed.all.get(Int(@speed) + 1) else @speed
+    :slower => @speed = Speed.all.get(Int(@speed) - 1) else @speed
+    :step_forward => @pause_at(@timeline.next_change(@now) else @now)
+    :step_back => @pause_at(@timeline.previous_change(@now))
+    :skip(distance) => @skip(distance)
+    :go_to_tenths(tenths) =>
+      @move_to(@timeline.original_time(@timeline.playback_length() * tenths / 10))
+    // If it played on from the middle of a long silence, that moment would be gone at once.
+    :go_to(moment) => @pause_at(min(moment, @length()))
+  }
+}
+
+// Uses some spare time to make later jumps instant.
+pub fn Player.prepare(edit self) { @seeker.add_snapshot() }
+
+fn Player.skip(edit self, distance: Duration) {
+  @move_to(@timeline.original_time(@timeline.playback_time(@now) + distance.ms()))
+}
+
+fn Player.pause_at(edit self, moment: Millis) {
+  @move_to(moment)
+  @is_paused = true
+}
+
+fn Player.move_to(edit self, moment: Millis) {
+  @now = moment
+  @seeker.seek(moment)
+}
