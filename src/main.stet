@@ -2,22 +2,35 @@
 import cli
 import error
 import io
+import terminal
 import ./offset { Offset }
+import ./playback
+import ./player { Player }
 import ./recorder
-import ./recording { Recording, Unreadable }
+import ./recording { Recording, max_millis }
 import ./seeker { Seeker }
+import ./viewer { Viewer }
 
 // Records a terminal session, and plays it back.
 type Rewind =
   // record a command, or your shell
   | record(file: cli.File, command: cli.Setting?, arguments: cli.Rest)
+  | play(file: cli.File, Play)  // play a recording
   | show(file: cli.File, Show)  // print the screen at one moment, as plain text
+
+data Play {
+  at: Offset?,                   // start paused at this time into the recording, such as 1:30
+  max_silence: MaxSilence = 2s,  // shorten longer silences to this
+}
+
+type MaxSilence = Duration where 1ms <= it <= Duration.from_ms(max_millis), "has to be at least 1ms"
 
 data Show {
   at: Offset?,  // the time into the recording, such as 1:30 (default: the end)
 }
 
 Rewind is cli.Cli
+Play is cli.Cli { at as "--at TIME", max_silence as "--max-silence DURATION" }
 Show is cli.Cli { at as "--at TIME" }
 
 // Returns the command's own exit code, unless the recording is incomplete.
@@ -47,6 +60,16 @@ fn warn_if_cut_off(recording: Recording) {
   io.print_error(warning)
 }
 
+fn play(file: cli.File, options: Play) -> u8 {
+  var viewer = Viewer(Player(load(file), options.max_silence.ms()))
+  if options.at is some(at) { viewer.player.control(:go_to(at.millis)) }
+
+  (_, signal) = terminal.full_screen(2s, screen => playback.run(screen, edit viewer))
+  if signal is some(received) { Signals.exit_with_signal(received) }
+  warn_if_cut_off(viewer.player.seeker.recording)
+  0
+}
+
 fn show(file: cli.File, options: Show) -> u8 {
   var seeker = Seeker(load(file))
   seeker.seek(options.at?.millis else seeker.recording.length())
@@ -59,6 +82,7 @@ fn main() -> u8 {
   command = cli.read<Rewind>("rewind") catch e { return cli.report(e) }
   match command {
     :record(file, program, arguments) => record(file, program, arguments)
+    :play(file, options) => play(file, options)
     :show(file, options) => show(file, options)
   } catch e {
     io.report(1, "rewind: {e}")

@@ -1,8 +1,9 @@
 // These tests run the real main on a simulated machine.
 import exec { Script }
+import extra/tui
 import server/scenarios {
-  CommandResult, HostProcess, count_writes_containing, power_loss, read_file_bytes, run_command,
-  set_disk_fault, start_command, wait, write_file,
+  CommandResult, HostProcess, becomes_true, count_writes_containing, power_loss, read_file_bytes,
+  run_command, set_disk_fault, start_command, wait, write_file,
 }
 import ./recording { Event, Window }
 import ./samples { end, file_of, output, resize }
@@ -135,5 +136,69 @@ test "record doesn't replace a file, or leave one if the command can't start" {
     }
 
     expect read_file_bytes("new") is none
+  })
+}
+
+fn terminal_of(process: HostProcess) -> Text {
+  var pane = tui.Pane.new(80, 24, 0)
+  _ = pane.push(process.terminal_output())
+  pane.frame(0).text()
+}
+
+// Waits for the terminal to start with the recorded screen, and to have this in its status line.
+fn expect_view(process: HostProcess, within: Duration, screen: Str, status: Str) {
+  _ = becomes_true(within, () => terminal_of(process).contains(status))
+  expect terminal_of(process).starts_with(screen) and terminal_of(process).contains(status)
+}
+
+test "play shortens a silence, keeps the original clock, and rewinds" {
+  with_session(() => {
+    process = start_command("play session", has_terminal: true)
+    expect_view(process, 100ms, "$\n\n", "playing 1x  0:00.")
+    wait(3s)
+    expect_view(process, 700ms, "$ make\ndone\n", "ended   1x  10:01.500 / 10:01.500  14:10:01 UTC")
+    process.type_text(",,")
+    expect_view(process, 100ms, "$ make\n\n", "paused  1x  0:01.000")
+    process.type_text("\x1b[D+")
+    expect_view(process, 100ms, "$\n\n", "paused  2x  0:00.000")
+    process.type_text("q")
+    expect process.wait_for_exit(1s) == 0
+  })
+}
+
+test "play can start at a moment, and keep longer silences" {
+  with_session(() => {
+    process = start_command("play session --at 5:00 --max-silence 1h", has_terminal: true)
+    expect_view(process, 100ms, "$ make\n\n", "paused  1x  5:00.000")
+    process.type_text(" ")
+    expect_view(process, 3s, "$ make\n\n", "playing 1x  5:02.")
+  })
+}
+
+test "a cut-off recording plays to its last complete event" {
+  with_session(() => {
+    write_file("torn", session()[..session().size - end(601_500, 0).encode().size - 1])
+    process = start_command("play torn", has_terminal: true)
+    expect_view(process, 2s, "$ make\n\n", "CUT OFF 1x  0:01.000")
+  })
+}
+
+test "a recording can't give commands to the viewer's terminal" {
+  with_session(() => {
+    commands = [
+      "\x1b]52;c;cm0gLXJm\x07", "\x1b]0;title\x07", "\x1b[6n", "\x1b[?1003h", "\x1bP$qm\x1b\\",
+    ]
+    write_file("hostile", file_of([output(0, commands.join("") + "hello")]))
+    process = start_command("play hostile", has_terminal: true)
+    expect_view(process, 1s, "hello\n", "CUT OFF")
+    expect not commands.any(command => process.terminal_output().contains(command))
+    expect run_command("show hostile").stdout == "hello\n"
+  })
+}
+
+test "play needs a terminal" {
+  with_session(() => {
+    result = run_command("play session")
+    expect result.exit_code == 1 and result.stderr.contains("terminal")
   })
 }

@@ -5,8 +5,10 @@ import ./frames
 
 const signature = "rewind 1\n"
 
-// Milliseconds since the recording began. The limit is over 4,000 years.
-pub type Millis = Int where 0 <= it <= 1 << 47
+pub const max_millis = 1 << 47  // over 4,000 years
+
+// Milliseconds since the recording began.
+pub type Millis = Int where 0 <= it <= max_millis
 
 // A player has to hold a whole window in memory, so a file mustn't be able to ask for any size.
 pub const max_side = 2000

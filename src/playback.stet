@@ -1,0 +1,74 @@
+// Shows a Viewer on the terminal, and feeds it keys and time.
+import io
+import tasks
+import terminal
+import extra/tui
+import ./viewer { Viewer }
+
+const input_size = 4096
+
+// How often the clock is redrawn while nothing else changes.
+const clock_interval = 100ms
+
+// A flood of output is drawn at about 60 frames a second.
+const min_frame_interval = 15ms
+
+// After a stall or Ctrl-Z, playback goes on from where it was, and doesn't rush to catch up.
+const max_catch_up = 500ms
+
+// Runs until the viewer quits, the terminal goes away or a signal cancels it.
+pub fn run(screen: terminal.Screen, edit viewer: Viewer) {
+  modes = tui.Modes { palette: terminal.palette(:output), narrow_box_chars: true }
+  var display = tui.Display.new(modes), keys = tui.InputParser.new(input_size)
+  var last_tick = Clock.monotonic(), last_input = last_tick
+  while not viewer.has_quit and not tasks.is_canceled() {
+    (columns, rows) = screen.size()
+
+    // The recording's own bytes never reach the terminal, so they can't give it commands.
+    io.write_stdout(display.draw(viewer.frame(columns, rows))) catch _ { return }
+
+    wait = min(time_to_wait(viewer), keys.next_timeout() else forever)
+    (input, was_resized, _) = tasks.race(
+      () => Stdin.read(input_size),
+      () => screen.wait_for_resize(),
+      () => tasks.sleep(wait),
+    )
+
+    if was_resized { display.invalidate() }
+
+    now = Clock.monotonic()
+    viewer.player.advance(min(now - last_tick, max_catch_up))
+    last_tick = now
+
+    match input {
+      :ok(bytes) => {
+        keys.push(bytes)
+        last_input = now
+      }
+      :timed_out | :canceled => {
+        // Only a wait tells the Esc key from the start of a longer sequence.
+        if keys.next_timeout() is some(timeout) and now - last_input >= timeout { keys.flush() }
+        viewer.player.prepare()
+      }
+      :closed | :failed(_) | :malformed => return
+    }
+
+    while keys.next() is some(event) {
+      match event {
+        :key(:char('z'), :ctrl) => {
+          screen.suspend()
+          display.invalidate()
+        }
+        :key(key, mods) => viewer.press(key, mods)
+        else => {}
+      }
+    }
+  }
+}
+
+fn time_to_wait(viewer: Viewer) -> Duration {
+  if not viewer.player.seeker.has_all_snapshots() { return 1ms }
+
+  next_change = viewer.player.time_to_next_change() else return forever
+  next_change.clamp(min_frame_interval, clock_interval)
+}
