@@ -1,18 +1,67 @@
 // What the viewer sees, and what their keys do. It uses no ports.
 import extra/tui { Frame, Key, Mods, Style }
+import ./offset { Offset }
 import ./player { Control, Player }
 import ./status
 
 const bar_style = Style { reverse: true }
 
-pub type Viewer { pub player: Player, pub readonly has_quit: Bool = false }
+const help: List<Text> = [
+  "space       pause, or play",
+  ", .         step back or forward by one change",
+  "← →         skip 5 seconds",
+  "↓ ↑         skip a minute",
+  "- +         slower or faster",
+  "g           go to a time",
+  "0 to 9      go to 0% to 90%",
+  "Home End    go to the start or the end",
+  "q           quit",
+]
+
+type Mode = watching | reading_help | typing_time(typed: Text) | told_time_is_invalid(typed: Text)
+
+pub type Viewer { pub player: Player, pub readonly has_quit: Bool = false, mode: Mode = :watching }
 
 pub fn Viewer.new(take player: Player) -> Viewer { Viewer { player } }
 
 pub fn Viewer.press(edit self, key: Key, mods: Mods) {
-  match (key, mods) {
-    (:char('q'), :plain) | (:char('c'), :ctrl) => @has_quit = true
-    (_, :plain) => if control_for(key) is some(control) { @player.control(control) }
+  if (key, mods) is (:char('c'), :ctrl) { @has_quit = true }
+  if mods != :plain { return }
+
+  match @mode {
+    :watching => @press_while_watching(key)
+    :reading_help => {
+      @mode = :watching
+      if key != :char('?') { @press_while_watching(key) }
+    }
+    :typing_time(typed) | :told_time_is_invalid(typed) => @press_while_typing(key, typed)
+  }
+}
+
+fn Viewer.press_while_watching(edit self, key: Key) {
+  match key {
+    :char('q') => @has_quit = true
+    :char('?') => @mode = :reading_help
+    :char('g') => @mode = :typing_time("")
+    else => if control_for(key) is some(control) { @player.control(control) }
+  }
+}
+
+fn Viewer.press_while_typing(edit self, key: Key, take typed: Text) {
+  match key {
+    :escape => @mode = :watching
+    :enter if typed.is_empty() => @mode = :watching
+    :enter => if Offset.read(typed) is some(offset) {
+      @player.control(:go_to(offset.millis))
+      @mode = :watching
+    } else {
+      @mode = :told_time_is_invalid(typed)
+    }
+    :backspace => {
+      _ = typed.pop()
+      @mode = :typing_time(typed)
+    }
+    :char(char) => @mode = :typing_time("{typed}{char}")
     else => {}
   }
 }
@@ -42,5 +91,29 @@ pub fn Viewer.frame(self, columns: Size, rows: Size) -> Frame {
   frame.put_frame(0, 0, recorded)
   frame.cursor = recorded.cursor
   frame.put(0, rows - 1, status.line(@player, columns), bar_style)
+  match @mode {
+    :watching => {}
+    :reading_help => draw_help(edit frame)
+    :typing_time(typed) => draw_prompt(edit frame, "Go to (such as 90 or 1:30): {typed}")
+    :told_time_is_invalid(typed) => draw_prompt(edit frame, "Not a time. Try 90 or 1:30: {typed}")
+  }
+
   frame
+}
+
+// It goes in the bottom right corner, above the status line.
+fn draw_help(edit frame: Frame) {
+  width = help.map(line => tui.display_width(line)).max() else panic("there is help")
+  left = max(frame.columns - width - 2, 0)
+  top = frame.rows - 1 - help.size
+  for index, line in help {
+    frame.put(left, top + index, " {line.pad_end(width)} ", bar_style)
+  }
+
+  frame.cursor = none
+}
+
+fn draw_prompt(edit frame: Frame, prompt: Str) {
+  frame.put(0, frame.rows - 1, " {prompt}".pad_end(frame.columns), bar_style)
+  frame.cursor = (1 + tui.display_width(prompt), frame.rows - 1)
 }
