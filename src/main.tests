@@ -139,10 +139,11 @@ test "record doesn't replace a file, or leave one if the command can't start" {
   })
 }
 
+// What the viewer's terminal shows, without the outline of the recorded window.
 fn terminal_of(process: HostProcess) -> Text {
   var pane = tui.Pane.new(80, 24, 0)
   _ = pane.push(process.terminal_output())
-  pane.frame(0).text()
+  pane.frame(0).text().lines().map(line => line.trim_suffix("│").trim_end()).join("\n")
 }
 
 // Waits for the terminal to start with the recorded screen, and to have this in its status line.

@@ -23,9 +23,10 @@ pub fn run(screen: terminal.Screen, edit viewer: Viewer) {
   var last_tick = Clock.monotonic(), last_input = last_tick
   while not viewer.has_quit and not tasks.is_canceled() {
     (columns, rows) = screen.size()
+    viewer.resize(columns, rows)
 
     // The recording's own bytes never reach the terminal, so they can't give it commands.
-    io.write_stdout(display.draw(viewer.frame(columns, rows))) catch _ { return }
+    io.write_stdout(display.draw(viewer.frame())) catch _ { return }
 
     wait = min(time_to_wait(viewer), keys.next_timeout() else forever)
     (input, was_resized, _) = tasks.race(

@@ -5,10 +5,10 @@ import ./offset { Offset }
 import ./player { Player }
 
 // Returns a line that's `columns` wide, or wider if even the clock doesn't fit.
-pub fn line(player: Player, columns: Size) -> Text {
+pub fn line(player: Player, is_cropped: Bool, columns: Size) -> Text {
   clock = "{Offset { millis: player.now }} / {Offset { millis: player.length() }}"
   before = " {state(player).pad_end(7)} {player.speed.label}x  {clock}  {time_of_day(player)}  "
-  after = "  ? keys "
+  after = if is_cropped { "  cropped  ? keys " } else { "  ? keys " }
   room = columns - tui.display_width(before) - after.size
   if room < 0 { return before.pad_end(columns) }
   before + progress_bar(player, room) + after

@@ -3,6 +3,7 @@ import extra/tui { Frame, Key, Mods, Style }
 import ./offset { Offset }
 import ./player { Control, Player }
 import ./status
+import ./viewport { Origin, Viewport }
 
 const bar_style = Style { reverse: true }
 
@@ -15,14 +16,34 @@ const help: List<Text> = [
   "g           go to a time",
   "0 to 9      go to 0% to 90%",
   "Home End    go to the start or the end",
+  "h j k l     move around a cropped screen",
+  "f           follow the cursor again",
+  "s           hide or show the status line",
   "q           quit",
 ]
 
 type Mode = watching | reading_help | typing_time(typed: Text) | told_time_is_invalid(typed: Text)
 
-pub type Viewer { pub player: Player, pub readonly has_quit: Bool = false, mode: Mode = :watching }
+// How many columns h and l move by.
+const sideways_step = 8
+
+pub type Viewer {
+  pub player: Player,
+  pub readonly has_quit: Bool = false,
+  mode: Mode = :watching,
+  columns: Size = 80,
+  rows: Size = 24,
+  shows_status: Bool = true,
+  chosen_origin: Origin? = none,  // none while the view follows the cursor
+}
 
 pub fn Viewer.new(take player: Player) -> Viewer { Viewer { player } }
+
+// Sets the size of the viewer's own terminal.
+pub fn Viewer.resize(edit self, columns: Size, rows: Size) {
+  @columns = columns
+  @rows = rows
+}
 
 pub fn Viewer.press(edit self, key: Key, mods: Mods) {
   if (key, mods) is (:char('c'), :ctrl) { @has_quit = true }
@@ -43,6 +64,12 @@ fn Viewer.press_while_watching(edit self, key: Key) {
     :char('q') => @has_quit = true
     :char('?') => @mode = :reading_help
     :char('g') => @mode = :typing_time("")
+    :char('s') => @shows_status = not @shows_status
+    :char('h') => @move_view(-sideways_step, 0)
+    :char('l') => @move_view(sideways_step, 0)
+    :char('k') => @move_view(0, -1)
+    :char('j') => @move_view(0, 1)
+    :char('f') => @chosen_origin = none
     else => if control_for(key) is some(control) { @player.control(control) }
   }
 }
@@ -84,13 +111,32 @@ fn control_for(key: Key) -> Control? {
   }
 }
 
-// Draws the viewer's whole terminal, which has this size.
-pub fn Viewer.frame(self, columns: Size, rows: Size) -> Frame {
-  var frame = Frame.new((columns, rows))
-  recorded = @player.seeker.screen().frame(0)
-  frame.put_frame(0, 0, recorded)
-  frame.cursor = recorded.cursor
-  frame.put(0, rows - 1, status.line(@player, columns), bar_style)
+fn Viewer.recorded_screen(self) -> Frame { @player.seeker.screen().frame(0) }
+
+fn Viewer.viewport(self) -> Viewport {
+  Viewport { columns: @columns, rows: max(@rows - Int(@shows_status), 0) }
+}
+
+fn Viewer.origin(self, recorded: Frame) -> Origin {
+  chosen = @chosen_origin else return @viewport().following(recorded)
+  @viewport().nearest(recorded, chosen)
+}
+
+fn Viewer.move_view(edit self, columns: Int, rows: Int) {
+  from = @origin(@recorded_screen())
+  @chosen_origin = Origin { column: from.column + columns, row: from.row + rows }
+}
+
+// Draws the viewer's whole terminal.
+pub fn Viewer.frame(self) -> Frame {
+  var frame = Frame.new((@columns, @rows))
+  recorded = @recorded_screen()
+  @viewport().draw(edit frame, recorded, @origin(recorded))
+  if @shows_status {
+    is_cropped = @viewport().crops(recorded)
+    frame.put(0, @rows - 1, status.line(@player, is_cropped, @columns), bar_style)
+  }
+
   match @mode {
     :watching => {}
     :reading_help => draw_help(edit frame)

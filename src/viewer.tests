@@ -13,16 +13,14 @@ fn Viewer.type_keys(edit self, keys: Str) {
   }
 }
 
-fn Viewer.lines(self, columns: Size = 80, rows: Size = 24) -> List<Text> {
-  @frame(columns, rows).text().lines().map(line => copy line)
-}
+fn Viewer.lines(self) -> List<Text> { @frame().text().lines().map(line => copy line) }
 
 test "g jumps to a typed time, and pauses there" {
   var viewer = counting()
   viewer.type_keys("g1:30")
   expect viewer.lines()[23] == " Go to (such as 90 or 1:30): 1:30"
   viewer.type_keys("\r")
-  expect viewer.lines()[0] == "one two"
+  expect viewer.lines()[0] == "one two             │"
   expect viewer.lines()[23]
     == " paused  1x  1:30.000 / 1:40.000  14:01:30 UTC  ━━━━━━━━━━━────────────  ? keys"
 }
@@ -45,16 +43,57 @@ test "the next key closes the help, and does its job" {
   viewer.type_keys("?")
   expect viewer.lines().any(line => line.contains("go to a time"))
   viewer.type_keys(".")
-  expect viewer.lines()[0] == "one two" and viewer.lines()[1..23].all(line => line.is_empty())
+  expect viewer.lines()[0] == "one two             │"
+    and viewer.lines()[5..23].all(line => line.is_empty())
+}
+
+// The recorded window has 20 columns and 4 rows.
+fn viewer_at_size(printed: Str, columns: Size, rows: Size) -> Viewer {
+  var viewer = viewer_of([output(0, printed)])
+  viewer.resize(columns, rows)
+  viewer
+}
+
+test "a smaller window is outlined" {
+  viewer = viewer_at_size("\x1b[31mred", 22, 6)
+  expect viewer.lines()[..5] == [
+    "red                 │",
+    "                    │",
+    "                    │",
+    "                    │",
+    "────────────────────┘",
+  ]
+  expect viewer.frame().cursor == (3, 0)
+  expect viewer.frame().runs()[0][0] == tui.Run { text: "red", style: Style { color: :red } }
+}
+
+test "a window of the viewer's own size shows its newest lines, or all without the status" {
+  var viewer = viewer_at_size("1\r\n2\r\n3\r\n4" + each("", "\x1b[?25l"), 80, 4)
+  expect viewer.lines().map(line => copy line.first_bytes(1)) == ["2", "3", "4", " "]
+  expect viewer.lines()[3].contains("cropped")
+  viewer.type_keys("s")
+  expect viewer.lines().map(line => copy line.first_bytes(1)) == ["1", "2", "3", "4"]
+}
+
+test "the viewer can move around a larger window" {
+  var viewer = viewer_at_size("abcdefghijklmnopqrst\r\n2\r\n3\r\n4\x1b[H", 10, 3)
+  expect viewer.lines()[..2] == ["abcdefghij", "2"]
+  viewer.type_keys("lllkk")
+  expect viewer.lines()[..2] == ["klmnopqrst", ""] and viewer.frame().cursor is none
+  viewer.type_keys("hhjjjj")
+  expect viewer.lines()[..2] == ["3", "4"]
+  viewer.type_keys("f")
+  expect viewer.lines()[..2] == ["abcdefghij", "2"]
 }
 
 type Small = Int where 1 <= it <= 100
 
 test "any keys can be pressed at any size" (keys: List<Key>, columns: Small, rows: Small) {
   var viewer = counting()
+  viewer.resize(columns, rows)
   for key in keys {
     viewer.press(key, :plain)
-    frame = viewer.frame(columns, rows)
+    frame = viewer.frame()
     expect (frame.columns, frame.rows) == (columns, rows)
   }
 }
