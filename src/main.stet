@@ -61,6 +61,9 @@ fn warn_if_cut_off(recording: Recording) {
 }
 
 fn play(file: cli.File, options: Play) -> u8 {
+  claim never uses files except [files.read]
+  claim never uses programs
+
   var viewer = Viewer(Player(load(file), options.max_silence.ms()))
   if options.at is some(at) { viewer.player.control(:go_to(at.millis)) }
 
@@ -71,6 +74,9 @@ fn play(file: cli.File, options: Play) -> u8 {
 }
 
 fn show(file: cli.File, options: Show) -> u8 {
+  claim never uses files except [files.read]
+  claim never uses programs
+
   var seeker = Seeker(load(file))
   seeker.seek(options.at?.millis else seeker.recording.length())
   Console.print(seeker.screen().frame(0).text().trim_end())

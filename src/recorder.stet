@@ -22,6 +22,11 @@ pub data Outcome {
 }
 
 pub fn record(path: Path, program: Setting, arguments: [Text]) -> Outcome {
+  // Only `keyboard.relay` reads keys, and it can't reach a file. `pty.own_modes` can't read them.
+  claim never uses Stdin except [keyboard.relay]
+  claim never uses Exec.standard_stream except [pty.own_modes]
+  claim never uses Exec.open_stream
+
   // Signals are caught first, so that no change of size is missed.
   (outcome, _) = sockets.until_signal([:term, :hup, :int, :quit], hang_up_grace + 5s, () => {
     sockets.receive_signals([:winch, :cont], signals => run(path, program, arguments, signals))
@@ -117,6 +122,8 @@ fn Session.follow_window(edit self) {
 // Saves the output and then shows it, so that a crash can't lose anything that the person saw.
 // Returns false if it couldn't be shown.
 fn Session.pass_on(edit self, output: [u8]) -> Bool {
+  claim before io.write_stdout(shown) { Journal.add_output(_, shown) returned _ }
+
   if output.is_empty() { return true }
 
   @journal.add_output(output)
