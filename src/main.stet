@@ -14,7 +14,7 @@ import ./viewer { Viewer }
 // Records a terminal session, and plays it back.
 type Rewind =
   // record a command, or your shell
-  | record(file: cli.File, command: cli.Setting?, arguments: cli.Rest)
+  | record(file: cli.File, command: cli.Rest)
   | play(file: cli.File, Play)  // play a recording
   | show(file: cli.File, Show)  // print the screen at one moment, as plain text
 
@@ -34,9 +34,13 @@ Play is cli.Cli { at as "--at TIME", max_silence as "--max-silence DURATION" }
 Show is cli.Cli { at as "--at TIME" }
 
 // Returns the command's own exit code, unless the recording is incomplete.
-fn record(file: cli.File, command: cli.Setting?, arguments: cli.Rest) -> u8 {
-  program = command?.setting() else Env.get("SHELL") else "/bin/sh"
-  outcome = recorder.record(file.path(), program, arguments.texts())
+fn record(file: cli.File, command: cli.Rest) -> u8 {
+  // Options end at FILE, so a -- isn't needed, but many people write one.
+  var words = command.settings()
+  if command.texts() is ["--", ..] { _ = words.remove(0) }
+  program = if words.is_empty() { Env.get("SHELL") else "/bin/sh" } else { words.remove(0) }
+
+  outcome = recorder.record(file.path(), program, words.map(word => "{word}"))
   if outcome.failure is some(e) { fail error.other("the recording stopped early: {e}") }
 
   io.print_error("rewind: saved {file}")
@@ -87,7 +91,7 @@ fn show(file: cli.File, options: Show) -> u8 {
 fn main() -> u8 {
   command = cli.read<Rewind>("rewind") catch e { return cli.report(e) }
   match command {
-    :record(file, program, arguments) => record(file, program, arguments)
+    :record(file, words) => record(file, words)
     :play(file, options) => play(file, options)
     :show(file, options) => show(file, options)
   } catch e {

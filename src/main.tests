@@ -87,6 +87,17 @@ test "record relays keys and output, and saves the output, the resizes and the e
   })
 }
 
+test "the command may follow a --, and is the person's shell by default" {
+  with_session(() => {
+    for program in ["job", "zsh", "/bin/sh"] { Exec.register(program, Script {}) }
+    for line in ["record a -- job -- x", "SHELL=zsh record b", "record c --"] {
+      expect run_command(line).exit_code == 0
+    }
+
+    expect Exec.calls == [["job", "--", "x"], ["zsh"], ["/bin/sh"]]
+  })
+}
+
 test "a kill or a power cut leaves a recording that plays" {
   with_session(() => {
     process = start_recording(Script { steps: [:stdout("working"), :sleep(1h)] })

@@ -30,6 +30,10 @@ def test_output_is_relayed_unchanged():
     assert b"<a\nb\xff\0>" in terminal.output
 
 
+def test_arguments_are_passed_unchanged():
+    assert run("record", "words", "--", "printf", "%s,", "-h", "", b"\xff").stdout == b"-h,,\xff,"
+
+
 def test_the_command_keeps_its_umask():
     os.umask(0o022)
     assert run("record", "umask", "sh", "-c", "umask").stdout == b"0022\r\n"
