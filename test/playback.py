@@ -1,0 +1,73 @@
+#!/usr/bin/env python3
+"""Plays real recordings on a real pseudo-terminal, including a large one."""
+import os
+import signal
+import time
+
+from harness import Terminal, run, run_tests, show
+
+
+def test_a_silence_is_shortened_and_the_terminal_is_restored():
+    run("record", "pause", "sh", "-c", "echo before; sleep 3; echo after")
+    started = time.monotonic()
+    terminal = Terminal("play", "pause", "--max-silence", "100ms")
+    terminal.expect("before")
+    terminal.expect("after")
+    assert time.monotonic() - started < 2.5
+    assert show("pause", "--at", "2.9") == "before\n"
+
+    terminal.type("q")
+    assert terminal.wait_for_exit() == 0
+    assert terminal.modes() == terminal.first_modes and b"\x1b[?1049l" in terminal.output
+
+
+def test_a_signal_restores_the_terminal():
+    run("record", "short", "echo", "hello")
+    terminal = Terminal("play", "short")
+    terminal.expect("hello")
+    terminal.process.terminate()
+    assert terminal.wait_for_exit() == -signal.SIGTERM
+    assert terminal.modes() == terminal.first_modes
+
+
+def test_the_largest_window():
+    script = r"stty size; printf '\033[2000;1995Hcorner'"
+    terminal = Terminal("record", "huge", "sh", "-c", script, columns=65535, rows=65535)
+    assert terminal.wait_for_exit() == 0
+    lines = show("huge").splitlines()
+    assert lines[0] == "2000 2000" and lines[1999] == " " * 1994 + "corner"
+
+    terminal = Terminal("play", "huge")
+    terminal.expect("corner")
+    terminal.type("q")
+    assert terminal.wait_for_exit() == 0
+
+
+def test_jumps_in_a_large_recording_do_not_replay_it():
+    run("record", "large", "seq", "-f", "line %.0f of a log that goes on for a long time", "500000")
+    assert os.path.getsize("large") > 20_000_000
+
+    started = time.monotonic()
+    assert "line 500000 " in show("large")
+    whole_replay = time.monotonic() - started
+
+    terminal = Terminal("play", "large", "--at", "1:00:00")
+    terminal.expect("500000")
+
+    # The prompt that g opens is only drawn once the jump before it is done.
+    jumps = "9182736455463728190"
+    started = time.monotonic()
+    for tenth in jumps:
+        terminal.type(tenth + "g")
+        terminal.expect("Go")
+        terminal.type("\r")
+        terminal.expect("UTC")
+    each_jump = (time.monotonic() - started) / len(jumps)
+    print(f"a whole replay takes {whole_replay:.3f} s, and a jump {each_jump:.3f} s")
+    assert each_jump < whole_replay / 5
+
+    terminal.type("q")
+    assert terminal.wait_for_exit() == 0
+
+
+run_tests(globals())
