@@ -51,6 +51,7 @@ pub fn Pty.start(
     columns: window.columns,
     rows: window.rows,
     terminal_modes: modes,
+    passes_inherited_fds: true,  // as for `diff <(a) <(b)`
     // If the recorder is killed, an editor or a shell can save its work, as when a window closes.
     parent_death_signal: :hup,
   }

@@ -3,6 +3,8 @@
 import os
 import signal
 import stat
+import subprocess
+import termios
 import threading
 
 from harness import Terminal, contents, eventually, run, run_tests, show
@@ -37,6 +39,24 @@ def test_arguments_are_passed_unchanged():
 def test_the_command_keeps_its_umask():
     os.umask(0o022)
     assert run("record", "umask", "sh", "-c", "umask").stdout == b"0022\r\n"
+
+
+def test_the_command_gets_the_descriptors_that_the_shell_opened():
+    line = '"$PROGRAM" record descriptor cat <(echo through) < /dev/null'
+    assert subprocess.run(["bash", "-c", line], capture_output=True).stdout == b"through\r\n"
+
+
+def test_keys_are_raw_again_after_the_recorder_is_stopped_and_resumed():
+    terminal = Terminal("record", "resumed")
+    terminal.expect("ready> ")
+    raw_modes = terminal.modes()
+    terminal.process.send_signal(signal.SIGSTOP)
+    termios.tcsetattr(terminal.slave, termios.TCSANOW, terminal.first_modes)  # as a shell does
+    terminal.process.send_signal(signal.SIGCONT)
+    eventually(lambda: terminal.modes() == raw_modes)
+    terminal.type("exit\r")
+    assert terminal.wait_for_exit() == 0
+    assert terminal.modes() == terminal.first_modes
 
 
 def test_hidden_typing_is_never_saved():
