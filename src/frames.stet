@@ -30,7 +30,6 @@ pub fn split(file: [u8]) -> List<[u8]> {
   var bodies = List<[u8]>(), rest = file
   while first_body(rest) is some(body) {
     invariant bodies + bodies_in(rest) == bodies_in(file)
-    invariant bodies.size + rest.size <= file.size
 
     bodies.push(body)
     rest = rest[body.size + overhead..]

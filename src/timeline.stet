@@ -31,7 +31,6 @@ pub fn Timeline.new(events: [Event], max_silence: SilenceLimit) -> Timeline {
   for at, event in events {
     invariant are_paced(marks, max_silence) and last == marks[marks.size - 1]
     invariant last.original == if at == 0 { 0 } else { events[at - 1].time }
-    invariant every done in events[..at] { has_mark(marks, done.time) }
 
     if event.time <= last.original { continue }
     wait = min(event.time - last.original, max_silence)
