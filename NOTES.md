@@ -11,3 +11,18 @@
 4. A long silence is shortened, but the clock still tells me when each thing really happened.
 5. Being recorded doesn't harm my work: my keys, output and window size get through, and no file is overwritten.
 6. Watching a recording can't take over my terminal, whatever is in the file.
+
+## Other rules that a user would notice
+- `record` refuses a name that's taken, and leaves no file if the command can't start. The command line and the environment aren't saved, as they may hold secrets.
+- The command's terminal starts with the modes and size of the person's. With no terminal it's 80 by 24, and it's never over 2,000 by 2,000, since a player has to hold it in memory.
+- If input isn't a terminal, the command's terminal starts with echo off, and gets Ctrl-D five times a second once the input has ended.
+- Text that's hidden only by its color, such as black on black, is saved.
+- The recording ends when the command does, even if it leaves jobs in the background.
+- If the recorder is told to stop, or its terminal or output closes, the command gets SIGHUP, and is killed 2 seconds later. If the recorder is killed, the command just gets SIGHUP.
+- If the file can't be written, the recorder says so at once and stops recording, but the session goes on. It then exits with 1.
+- Other failures exit with 1 too, and a wrong command line with 2. A command that a signal ended gives 128 plus the signal's number. Playing or showing a cut-off recording isn't a failure.
+- A damaged event ends a recording as a cut does, since every later screen depends on it.
+- Times are in milliseconds, and count the time that the machine slept. Events in the same millisecond are one step.
+- A step or a jump to a typed time pauses. A time after the end means the end.
+- Skips, percentages and the progress bar go by playback time, with silences shortened.
+- The player stays open at the end, and plays a file as it was when it was opened.
