@@ -56,7 +56,8 @@ pub fn Journal.finish(edit self, exit_code: u8) {
 // A failure stops the recording but not the session, which may be someone's work. Nothing is added
 // after one, so a recording never has a gap.
 fn Journal.add(edit self, take change: Change) {
-  claim if old @failure is not none { io.File.add never called }
+  claim if old @failure is not none { io.File.add never called and @failure is not none }
+  claim if @failure is none { io.File.add returned _ }
 
   if @failure is not none { return }
 

@@ -27,6 +27,9 @@ pub fn record(path: Path, program: Setting, arguments: [Text]) -> Outcome {
   claim never uses Exec.standard_stream except [pty.own_modes]
   claim never uses Exec.open_stream
 
+  // There's no way to show output but the one that saves it first.
+  claim never uses Stdout except [Session.pass_on]
+
   // Signals are caught first, so that no change of size is missed.
   (outcome, _) = sockets.until_signal([:term, :hup, :int, :quit], hang_up_grace + 5s, () => {
     sockets.receive_signals([:winch, :cont], signals => run(path, program, arguments, signals))
