@@ -5,8 +5,8 @@ import server/scenarios {
   CommandResult, HostProcess, becomes_true, count_writes_containing, power_loss, read_file_bytes,
   run_command, set_disk_fault, start_command, wait, write_file,
 }
-import ./recording { Event, Window }
-import ./samples { end, file_of, output, resize }
+import ./recording { Event, Side, Window }
+import ./samples { end, file_in_window, file_of, output, resize }
 
 with scenarios
 
@@ -151,8 +151,8 @@ test "record doesn't replace a file, or leave one if the command can't start" {
 }
 
 // What the viewer's terminal shows, without the outline of the recorded window.
-fn terminal_of(process: HostProcess) -> Text {
-  var pane = tui.Pane.new(80, 24, 0)
+fn terminal_of(process: HostProcess, columns: Side = 80, rows: Side = 24) -> Text {
+  var pane = tui.Pane.new(columns, rows, 0)
   _ = pane.push(process.terminal_output())
   pane.frame(0).text().lines().map(line => line.trim_suffix("│").trim_end()).join("\n")
 }
@@ -212,5 +212,82 @@ test "play needs a terminal" {
   with_session(() => {
     result = run_command("play session")
     expect result.exit_code == 1 and result.stderr.contains("terminal")
+  })
+}
+
+fn log_line(number: Int) -> Text { "{number.zero_pad(2)} {"x".repeat(190)}" }
+
+// The log from this line to its end, with each line whole on one row.
+fn log_from(first: Int) -> Text {
+  var text = ""
+  for number in first..=60 { text.add("{log_line(number)}\n") }
+  text
+}
+
+// A log of 60 long lines is printed in a window of 24 rows, which is then resized.
+fn resized_log(columns: Side, resizes: [Event]) -> List<u8> {
+  file_in_window(columns, 24, [output(0, log_from(1).replace("\n", "\r\n"))] + resizes)
+}
+
+fn show_log(columns: Side, resizes: [Event], seconds: Int) -> Text {
+  write_file("log", resized_log(columns, resizes))
+  run_command("show log --at {seconds}").stdout
+}
+
+test "a maximized window is filled with the lines that scrolled off" {
+  with_session(() => {
+    expect show_log(80, [resize(1000, 200, 50)], 1) == log_from(12)
+  })
+}
+
+test "so is one that's only widened" {
+  with_session(() => {
+    expect show_log(80, [resize(1000, 200, 24)], 1) == log_from(38)
+  })
+}
+
+test "a window that's narrowed and widened again has lost nothing" {
+  with_session(() => {
+    expect show_log(200, [resize(1000, 40, 24), resize(2000, 200, 24)], 2) == log_from(38)
+  })
+}
+
+test "a later resize doesn't change an earlier screen, even if it's cut off" {
+  with_session(() => {
+    resizes = [resize(1000, 200, 24), resize(2000, 200, 60)]
+    expect show_log(80, resizes, 1) == log_from(38)
+    expect show_log(80, resizes, 2) == log_from(2)
+
+    whole = resized_log(80, resizes)
+    write_file("torn", whole[..whole.size - resizes[1].encode().size + 9])
+    expect run_command(each("show torn --at 1", "show torn")) == CommandResult {
+      stdout: log_from(38),
+      stderr: "rewind: the recording is cut off at 0:01.000, before 9 bytes that can't be read\n",
+    }
+  })
+}
+
+test "play goes back before a resize, and steps over it again" {
+  with_session(() => {
+    write_file("log", resized_log(80, [resize(1000, 200, 50), end(3000, 0)]))
+    process = start_command("play log", has_terminal: true)
+    process.resize(220, 60)
+    wait(100ms)
+    process.type_text("\x1b[F")
+    wait(100ms)
+    expect terminal_of(process, 220, 60).starts_with(log_from(12) + "\n─")
+
+    var wrapped = "{log_line(53)[80..160]}\n{log_line(53)[160..]}\n"
+    for number in 54..=60 {
+      line = log_line(number)
+      wrapped.add("{line[..80]}\n{line[80..160]}\n{line[160..]}\n")
+    }
+
+    process.type_text("g0.5\r")
+    wait(100ms)
+    expect terminal_of(process, 220, 60).starts_with(wrapped + "\n─")
+    process.type_text(".")
+    wait(100ms)
+    expect terminal_of(process, 220, 60).starts_with(log_from(12) + "\n─")
   })
 }

@@ -14,8 +14,11 @@ pub fn resize(time: Millis, columns: Side, rows: Side) -> Event {
 
 pub fn end(time: Millis, exit_code: u8) -> Event { Event { time, change: :end(exit_code) } }
 
-pub fn file_of(events: [Event]) -> List<u8> {
-  header().encode() + events.flat_map(event => event.encode())
+pub fn file_of(events: [Event]) -> List<u8> { file_in_window(20, 4, events) }
+
+pub fn file_in_window(columns: Side, rows: Side, events: [Event]) -> List<u8> {
+  first = Header { ..header(), window: Window { columns, rows } }
+  first.encode() + events.flat_map(event => event.encode())
 }
 
 pub fn recording_of(events: [Event]) -> Recording { Recording.decode(file_of(events)) }
