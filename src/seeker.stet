@@ -34,6 +34,18 @@ spec fn is_faithful(position: Position, recording: Recording) -> Bool {
     and identical(position.pane, played_from_start(recording, position.count))
 }
 
+// Once the window has been resized, nothing that happens later changes a screen. So a recording
+// that's cut off after that has the same screens as the whole one.
+pub proof fn later_events_change_no_screen(cut: Recording, whole: Recording, count: Size) {
+  require cut.header == whole.header and count <= cut.events.size <= whole.events.size
+  require every i in 0..cut.events.size { identical(cut.events[i], whole.events[i]) }
+  require cut.events.any(event => event.change is :resize(_))
+
+  claim identical(played_from_start(cut, count), played_from_start(whole, count))
+
+  if count > 0 { later_events_change_no_screen(cut, whole, count - 1) }
+}
+
 // `spacing` is how many bytes of events lie between two snapshots.
 pub fn Seeker.new(take recording: Recording, spacing: Size = usual_spacing) -> Seeker {
   claim result.recording == old recording

@@ -1,4 +1,5 @@
-import ./samples { output, recording_of, resize }
+import ./recording { Side }
+import ./samples { file_in_window, output, recording_of, resize }
 
 fn Seeker.text_at(edit self, moment: Millis) -> Text {
   @seek(moment)
@@ -52,9 +53,8 @@ table Piece        | bytes: [u8] {
 type Small = Int where 1 <= it <= 4
 type Step = print(Piece) | set_size(Small, Small) | wait
 
-test "any jumps show what playing from the start does" (steps: List<Step>, jumps: List<u8>) {
-  // The window is tiny, so that there's a snapshot every few events.
-  var events = [resize(0, 2, 2)] + List<Event>(), time = 0
+fn events_of(steps: [Step]) -> List<Event> {
+  var events = List<Event>(), time = 0
   for step in steps {
     match step {
       :print(piece) => events.push(Event { time, change: :output(piece.bytes) })
@@ -63,6 +63,13 @@ test "any jumps show what playing from the start does" (steps: List<Step>, jumps
     }
   }
 
+  events
+}
+
+test "any jumps show what playing from the start does" (steps: List<Step>, jumps: List<u8>) {
+  // The window is tiny, so that there's a snapshot every few events.
+  events = [resize(0, 2, 2)] + events_of(steps)
+  time = steps.count(step => step is :wait)
   var seeker = Seeker(recording_of(events), spacing: 0)
   for jump in jumps {
     moment = Int(jump) % (time + 2)
@@ -75,4 +82,90 @@ test "any jumps show what playing from the start does" (steps: List<Step>, jumps
     seeker.seek(moment)
     expect seeker.screen().snapshot(4) == pane.snapshot(4)
   }
+}
+
+fn Seeker.frame_at(edit self, moment: Millis) -> tui.Frame {
+  @seek(moment)
+  @screen().frame(0)
+}
+
+test "a recording that's cut off anywhere shows the whole one's screens" (steps: List<Step>) {
+  // Some rows have scrolled off before the first step.
+  var events = [output(0, "a line that wraps around")] + events_of(steps)
+
+  // Each event has a moment of its own, so that no cut falls inside one.
+  for index, edit event in events { event.time = index }
+
+  var whole = Seeker(Recording.decode(file_in_window(1, 1, events)))
+  for last in 0..events.size {
+    var cut = Seeker(Recording.decode(file_in_window(1, 1, events[..last + 1])))
+    shown = cut.frame_at(last)
+    expected = whole.frame_at(last)
+    expect shown.runs() == expected.runs() and shown.cursor == expected.cursor
+  }
+}
+
+// A slow model of a terminal that only prints whole lines, and forgets none of them.
+data Paper { lines: List<Text> = [], columns: Side = 20, rows: Side = 4 }
+
+fn Paper.wrapped(self) -> List<Text> {
+  var rows = List<Text>()
+  for line in @lines {
+    for start in 0..max(line.size, 1) by @columns {
+      rows.push(line[start..min(start + @columns, line.size)])
+    }
+  }
+
+  rows
+}
+
+// The window has as many of the last rows as fit above the cursor's empty one.
+fn Paper.screen(self) -> Text { copy @wrapped().last_items(@rows - 1).join("\n").trim_end() }
+
+// A log has a line of each length from 1 to this, and then an empty one.
+type Longest = Int where 4 <= it <= 10
+type Extent = Int where 1 <= it <= 12
+type LogStep = log(Longest) | drag(Extent, Extent) | erase_all
+
+// Even in one column, these take fewer than 1,000 rows.
+type LogSteps = List<LogStep> where it.size <= 16
+
+// Takes the step on paper, and returns the event for it.
+fn Paper.take_step(edit self, step: LogStep, time: Millis) -> Event {
+  match step {
+    :log(longest) => {
+      lines = List.filled_by(longest, index => copy "{time}abcdefghi"[..index + 1]) + [""]
+      @lines.extend(lines)
+      output(time, lines.join("\r\n") + "\r\n")
+    }
+    :drag(columns, rows) => {
+      @columns = columns
+      @rows = rows
+      resize(time, columns, rows)
+    }
+    :erase_all => {
+      @lines.clear()
+      output(time, "\x1b[H\x1b[2J\x1b[3J")
+    }
+  }
+}
+
+test "after any resizes, the window is filled with the last lines" (steps: LogSteps) {
+  var paper = Paper {}, events = List<Event>(), screens = List<Text>()
+  for time, step in [LogStep.log(10)] + steps {
+    events.push(paper.take_step(step, time))
+    screens.push(paper.screen())
+  }
+
+  var seeker = Seeker(recording_of(events))
+  for time, screen in reverse screens { expect seeker.text_at(time) == screen }
+}
+
+test "the last 1,000 rows that scrolled off can come back" {
+  lines = List.filled_by(1500, number => "{number.zero_pad(4)}{"x".repeat(36)}")
+  printed = output(0, lines.join("\r\n"))
+
+  // Each line took two rows, and two lines were still on the screen.
+  var seeker = Seeker(recording_of([printed, resize(1, 40, 502)]))
+  expect seeker.text_at(1) == lines.last_items(502).join("\n")
 }
