@@ -1,21 +1,22 @@
 # Notes
 
 ## Open questions about the spec
-- **What counts as hidden typing?** We take it to mean any typing that the terminal didn't show. So no key is ever saved, and typing only appears in a recording if the command or its terminal printed it. A password that's typed too early, before its prompt has turned echo off, is shown on the screen and so is recorded.
-- **Which is "the original time"?** The spec could mean the time into the session or the time of day, so the clock shows both.
+None.
 
 ## Rules that must always hold
-1. What I type out of sight, such as a password, is never in the recording.
-2. Jumping to a moment shows exactly the screen that playing from the start would show.
+1. What I type out of sight, such as a password, is never in the recording. Hidden typing is whatever the terminal didn't show.
+2. Jumping to a moment shows exactly the screen that playing from the start would show, and stays instant in a long recording with resizes.
 3. If the recorder is killed, the recording plays up to its last complete event, and never shows a part of one.
 4. A long silence is shortened, but the clock still tells me when each thing really happened.
 5. Being recorded doesn't harm my work: my keys, output and window size get through, and no file is overwritten.
 6. Watching a recording can't take over my terminal, whatever is in the file.
+7. The screen at a moment depends only on what had happened by then. A recording that's cut off shows the same screens as the whole one, up to its last complete event.
 
 ## Other rules that a user would notice
 - `record` refuses a name that's taken, and leaves no file if the command can't start. The command line and the environment aren't saved, as they may hold secrets.
 - The command's terminal starts with the modes and size of the person's. With no terminal it's 80 by 24, and it's never over 2,000 by 2,000, since a player has to hold it in memory.
 - If input isn't a terminal, the command's terminal starts with echo off, and gets Ctrl-D five times a second once the input has ended.
+- A password that's typed too early, before its prompt has turned echo off, is shown on the screen and so is recorded.
 - Text that's hidden only by its color, such as black on black, is saved.
 - The recording ends when the command does, even if it leaves jobs in the background.
 - If the recorder is told to stop, or its terminal or output closes, the command gets SIGHUP, and is killed 2 seconds later. If the recorder is killed, the command just gets SIGHUP.

@@ -25,6 +25,8 @@ Build it with `stet build -o rewind`, and then:
 
 A silence plays for 2 seconds at most, and then the clock leaps to its end. The clock always shows the original time, both into the session and as the time of day in UTC.
 
+**Resizes.** After any resize, the lines are wrapped again, and those that had scrolled off come back to fill the window. In every recording, the last 1,000 rows that scrolled off can come back, unless the command erased them, as `clear` does. A line that wraps counts as several rows, so a very narrow window keeps fewer lines. A full-screen program's own screen isn't wrapped or filled, since it draws that again itself.
+
 **Hidden typing.** Keys are never saved, only what the command prints. So a password at a prompt isn't in the recording, and nor is piped input, unless the command prints it. Text that the terminal was told to conceal is saved as spaces. Anything that was on the screen is saved, so only you can read the file until you share it.
 
 **Crashes.** If the recorder is killed, the file has all that was shown. A power cut loses about the last second. The recording plays up to its last complete event, and the player says that it's cut off.
@@ -33,6 +35,7 @@ A silence plays for 2 seconds at most, and then the clock leaps to its end. The 
 
 ## What's proved
 - However you got to a moment, the player's grid is the one that playing every event up to that moment, in order, would give.
+- Once the window has been resized, nothing that happens later changes that grid. That a recording cut off before its first resize agrees with the whole one is only tested, and so is which lines a resize brings back.
 - Wherever a file is cut, its complete records are all read, in order, and the torn one isn't. Turning records into events is only tested.
 - In the recorder, only one function reads your keys, and it can't reach a file. That they don't come back as an echo is only tested.
 - Once the recorder takes text to be concealed, none of it passes its filter until the next escape sequence. Which sequences conceal is only tested.
@@ -43,7 +46,7 @@ A silence plays for 2 seconds at most, and then the clock leaps to its end. The 
 ## What's only tested
 Everything else, including the relaying of keys, output and resizes, signals, kills and power cuts, the keys, the drawing, and that a recording can't send commands to your terminal. The tests in src/ use a simulated machine, and the scripts in test/ use real pseudo-terminals and need Python 3.
 
-Escape sequences are interpreted by the terminal emulator in extra/tui, and nothing proves that it agrees with your terminal. It shows no pictures, and terminals differ in how they wrap old lines after a resize.
+Escape sequences are interpreted by the terminal emulator in extra/tui, and nothing proves that it agrees with your terminal. It shows no pictures, and your terminal may bring back other lines after a resize.
 
 ## Where things are
 | In src/ | What it has |

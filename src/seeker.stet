@@ -3,10 +3,14 @@
 import extra/tui { Pane }
 import ./recording { Event, Millis, Recording }
 
+// How many of the rows that scrolled off a resize can bring back.
+const kept_rows = 1000
+
 // A jump replays about this much output at most, which takes some 10 ms.
 const usual_spacing = 128 << 10
 
 // In a large window, snapshots are further apart, so that they stay about as large as the file.
+// The rows that scrolled off are packed, so their cells count as 1.
 const spacing_per_cell = 8
 
 // The grid after the first `count` events. A snapshot is a copy of the whole Pane, and not what
@@ -15,7 +19,7 @@ data Position { count: Size, pane: Pane }
 
 pub type Seeker {
   pub readonly recording: Recording,
-  spacing: Size,
+  spacing: Size?,
   current: Position,
   snapshots: List<Position>,
 }
@@ -46,8 +50,8 @@ pub proof fn later_events_change_no_screen(cut: Recording, whole: Recording, cou
   if count > 0 { later_events_change_no_screen(cut, whole, count - 1) }
 }
 
-// `spacing` is how many bytes of events lie between two snapshots.
-pub fn Seeker.new(take recording: Recording, spacing: Size = usual_spacing) -> Seeker {
+// `spacing` is how many bytes of events lie between two snapshots. By default it suits the window.
+pub fn Seeker.new(take recording: Recording, spacing: Size? = none) -> Seeker {
   claim result.recording == old recording
 
   start = Position { count: 0, pane: blank_screen(recording) }
@@ -90,10 +94,13 @@ pub fn Seeker.add_snapshot(edit self) {
   if @has_all_snapshots() { return }
 
   var next = @snapshots[@snapshots.size - 1]
-  cells = next.pane.columns * (next.pane.rows + next.pane.max_scrollback_lines)
-  spacing = max(@spacing, cells * spacing_per_cell)
+  spacing = @spacing else spacing_for(next.pane)
   next.play_to(count_after(@recording.events, next.count, spacing), @recording)
   @snapshots.push(next)
+}
+
+fn spacing_for(pane: Pane) -> Int {
+  max(usual_spacing, pane.columns * (pane.rows * spacing_per_cell + pane.max_scrollback_lines))
 }
 
 // Returns the count of events once `size` more bytes of them have been played, or all have.
@@ -129,14 +136,10 @@ fn Position.play_to(edit self, count: Size, recording: Recording) {
 fn blank_screen(recording: Recording) -> Pane {
   window = recording.header.window
 
-  // A terminal that grows brings back lines that had scrolled off. Keeping those is slow, so it's
-  // only done if the window changes.
-  var kept_lines = 0
-  for event in recording.events {
-    if event.change is :resize(to) { kept_lines = max(kept_lines, max(to.rows, window.rows)) }
-  }
-
-  Pane.new(window.columns, window.rows, kept_lines)
+  // Keeping the rows that scroll off is slow, and only a resize can show them. So a recording with
+  // no resize looks the same without them.
+  is_resized = recording.events.any(event => event.change is :resize(_))
+  Pane.new(window.columns, window.rows, if is_resized { kept_rows } else { 0 })
 }
 
 fn apply(edit pane: Pane, event: Event) {

@@ -67,20 +67,21 @@ fn events_of(steps: [Step]) -> List<Event> {
 }
 
 test "any jumps show what playing from the start does" (steps: List<Step>, jumps: List<u8>) {
-  // The window is tiny, so that there's a snapshot every few events.
   events = [resize(0, 2, 2)] + events_of(steps)
   time = steps.count(step => step is :wait)
-  var seeker = Seeker(recording_of(events), spacing: 0)
+
+  // There's a snapshot every few events, or else none between the start and the end.
+  var seeker = Seeker(recording_of(events), spacing: each(100, 1 << 30))
   for jump in jumps {
     moment = Int(jump) % (time + 2)
-    var pane = Pane.new(20, 4, 4)
+    var pane = Pane.new(20, 4, 1000)
     for event in events.filter(each => each.time <= moment) {
       if event.change is :output(bytes) { _ = pane.push(bytes) }
       if event.change is :resize(window) { pane.resize(window.columns, window.rows) }
     }
 
     seeker.seek(moment)
-    expect seeker.screen().snapshot(4) == pane.snapshot(4)
+    expect seeker.screen().snapshot(1000) == pane.snapshot(1000)
   }
 }
 
