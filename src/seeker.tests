@@ -170,3 +170,9 @@ test "the last 1,000 rows that scrolled off can come back" {
   var seeker = Seeker(recording_of([printed, resize(1, 40, 502)]))
   expect seeker.text_at(1) == lines.last_items(502).join("\n")
 }
+
+test "lines come back while a progress display has the cursor above its last row" {
+  printed = output(0, "one\r\ntwo\r\nthree\r\n{"=".repeat(50)}\r\n50%\r\n\x1b[2A")
+  var seeker = Seeker(recording_of([printed, resize(1, 50, 4)]))
+  expect seeker.text_at(1) == "two\nthree\n{"=".repeat(50)}\n50%"
+}
