@@ -40,6 +40,8 @@ table Piece        | bytes: [u8] {
   home             | "\x1b[H"
   alternate_screen | "\x1b[?1049h"
   main_screen      | "\x1b[?1049l"
+  up               | "\x1b[A"
+  clear_screen     | "\x1b[2J"
   scroll_region    | "\x1b[1;2r"
   save_cursor      | "\x1b7"
   restore_cursor   | "\x1b8"
@@ -66,6 +68,26 @@ fn events_of(steps: [Step]) -> List<Event> {
   events
 }
 
+// A new size brings back one row at a time, for as long as the window's last row is unused.
+fn resize_slowly(edit pane: Pane, columns: Side, rows: Side) {
+  if (columns, rows) == (pane.columns, pane.rows) { return }
+
+  pane.resize(columns, rows)
+  while can_fill(pane) {
+    pane.resize(columns, rows + 1)
+    pane.resize(columns, rows)
+  }
+}
+
+fn can_fill(pane: Pane) -> Bool {
+  frame = pane.frame(0)
+  (_, cursor_row) = frame.cursor else panic("no piece hides the cursor")
+  last_row = frame.runs()[pane.rows - 1]
+  pane.scrollback_size() > 0
+    and cursor_row < pane.rows - 1
+    and last_row.all(run => run.text.is_blank())
+}
+
 test "any jumps show what playing from the start does" (steps: List<Step>, jumps: List<u8>) {
   events = [resize(0, 2, 2)] + events_of(steps)
   time = steps.count(step => step is :wait)
@@ -77,7 +99,7 @@ test "any jumps show what playing from the start does" (steps: List<Step>, jumps
     var pane = Pane.new(20, 4, 1000)
     for event in events.filter(each => each.time <= moment) {
       if event.change is :output(bytes) { _ = pane.push(bytes) }
-      if event.change is :resize(window) { pane.resize(window.columns, window.rows) }
+      if event.change is :resize(window) { resize_slowly(edit pane, window.columns, window.rows) }
     }
 
     seeker.seek(moment)
@@ -175,4 +197,35 @@ test "lines come back while a progress display has the cursor above its last row
   printed = output(0, "one\r\ntwo\r\nthree\r\n{"=".repeat(50)}\r\n50%\r\n\x1b[2A")
   var seeker = Seeker(recording_of([printed, resize(1, 50, 4)]))
   expect seeker.text_at(1) == "two\nthree\n{"=".repeat(50)}\n50%"
+}
+
+// All that's on the screen or kept, with an @ where the command's next character would go.
+fn marked_text(take pane: Pane) -> Text {
+  _ = pane.push("\x18@")
+  var text = ""
+  for number in pane.lines_scrolled - pane.scrollback_size()..pane.lines_scrolled + pane.rows {
+    for run in pane.row(number) { text.add(run.text) }
+  }
+
+  copy text.trim_end()
+}
+
+test "wherever the cursor is, a resize fills the window and harms no text" (
+  pieces: List<Piece>,
+  columns: Extent,
+  rows: Extent,
+) {
+  printed =
+    concat(["a line that wraps around\r\n".repeat(9), pieces.flat_map(piece => piece.bytes)])
+  var seeker = Seeker(recording_of([
+    Event { time: 0, change: :output(printed) },
+    resize(1, columns * 3, rows),
+  ]))
+  seeker.seek(0)
+  var unfilled = copy seeker.screen()
+  unfilled.resize(columns * 3, rows)
+
+  seeker.seek(1)
+  expect not can_fill(seeker.screen())
+  expect marked_text(seeker.screen()) == marked_text(unfilled)
 }
