@@ -1,7 +1,7 @@
 # Notes
 
 ## Open questions about the spec
-None.
+- **Should a resize fill a screen that was cleared with Ctrl-L?** The rule is that any resize fills the window, and Ctrl-L doesn't erase the rows that had scrolled off. So they come back above the prompt, where many terminals would leave the screen clear. The same goes for a program such as `top` that draws on the shell's screen, until it draws again.
 
 ## Rules that must always hold
 1. What I type out of sight, such as a password, is never in the recording. Hidden typing is whatever the terminal didn't show.
@@ -23,6 +23,9 @@ None.
 - If the file can't be written, the recorder says so at once and stops recording, but the session goes on. It then exits with 1.
 - Other failures exit with 1 too, and a wrong command line with 2. A command that a signal ended gives 128 plus the signal's number. Playing or showing a cut-off recording isn't a failure.
 - A damaged event ends a recording as a cut does, since every later screen depends on it.
+- A resize to the size that the window already has changes nothing.
+- If the window is resized while an editor is open, the shell's screen behind it is wrapped again. Any empty rows below its cursor are only filled at the first resize after the editor has closed.
+- If a window gets too small for the rows from the cursor down, the last of them are lost. They never scrolled off, so they don't come back.
 - Times are in milliseconds, and count the time that the machine slept. Events in the same millisecond are one step.
 - A step or a jump to a typed time pauses. A time after the end means the end.
 - Skips, percentages and the progress bar go by playback time, with silences shortened.

@@ -1,7 +1,7 @@
 // Works out the screen at any moment of a recording. It keeps a grid of characters, and copies of
 // it at intervals, so a jump in either direction only replays the events since the nearest copy.
-import extra/tui { Pane }
-import ./recording { Event, Millis, Recording }
+import extra/tui { Pane, Style }
+import ./recording { Event, Millis, Recording, Window }
 
 // How many of the rows that scrolled off a resize can bring back.
 const kept_rows = 1000
@@ -146,9 +146,34 @@ fn apply(edit pane: Pane, event: Event) {
   match event.change {
     // The recorded terminal has already answered the command's queries, so replies are dropped.
     :output(bytes) => _ = pane.push(bytes)
-    :resize(window) => pane.resize(window.columns, window.rows)
+    :resize(window) => resize_and_fill(edit pane, window)
     :end(_) => {}
   }
+}
+
+// Wraps the lines again, and fills the window with the rows that had scrolled off. A full-screen
+// program's own screen has none of those.
+fn resize_and_fill(edit pane: Pane, window: Window) {
+  if (window.columns, window.rows) == (pane.columns, pane.rows) { return }
+
+  pane.resize(window.columns, window.rows)
+
+  // That can leave empty rows below the cursor. A pane that grows gets rows back at the top, and
+  // one that shrinks drops those below the cursor first, so doing both trades the one for the
+  // other.
+  spare_rows = min(empty_rows_at_bottom(pane), pane.scrollback_size())
+  pane.resize(window.columns, window.rows + spare_rows)
+  pane.resize(window.columns, window.rows)
+}
+
+// Spaces don't show, unless they have a style such as a background.
+fn empty_rows_at_bottom(pane: Pane) -> Size {
+  for count in 0..pane.rows {
+    runs = pane.row(pane.lines_scrolled + pane.rows - 1 - count)
+    if runs.any(run => not run.text.is_blank() or run.style != Style {}) { return count }
+  }
+
+  pane.rows
 }
 
 // `apply` in the form that a claim can call.

@@ -85,7 +85,7 @@ fn can_fill(pane: Pane) -> Bool {
   last_row = frame.runs()[pane.rows - 1]
   pane.scrollback_size() > 0
     and cursor_row < pane.rows - 1
-    and last_row.all(run => run.text.is_blank())
+    and last_row.all(run => run.text.is_blank() and run.style == Style {})
 }
 
 test "any jumps show what playing from the start does" (steps: List<Step>, jumps: List<u8>) {
@@ -228,4 +228,26 @@ test "wherever the cursor is, a resize fills the window and harms no text" (
   seeker.seek(1)
   expect not can_fill(seeker.screen())
   expect marked_text(seeker.screen()) == marked_text(unfilled)
+}
+
+test "a cleared screen is filled too, but only by a new size and with rows that weren't erased" {
+  printed = output(0, "1\r\n2\r\n3\r\n4\r\n5\r\n6\x1b[H\x1b[2J$")
+  events = [printed, resize(1, 20, 4), resize(2, 21, 4), output(3, "\x1b[H\x1b[2J\x1b[3J$")]
+  var seeker = Seeker(recording_of(events + [resize(4, 22, 9)]))
+  expect [1, 2, 4].map(moment => seeker.text_at(moment)) == ["$", "1\n2\n$", "$"]
+}
+
+test "an editor's screen is left alone, and the lines are back when it exits" {
+  printed = output(0, "1\r\n2\r\n3\r\n4\r\n5\r\n\x1b[?1049h\x1b[Ha long line of text")
+  var seeker = Seeker(recording_of([printed, resize(1, 6, 6), output(2, "\x1b[?1049l$")]))
+  expect seeker.text_at(1) == "a long"
+  expect seeker.text_at(2) == "1\n2\n3\n4\n5\n$"
+}
+
+test "a row of spaces makes room for lines that come back, but a colored bar doesn't" {
+  lines = "1\r\n2\r\n3\r\n4\r\n5\r\n6\x1b[H\x1b[2J$\r\n"
+  for (below, screen) in [(" ".repeat(50), "1\n2\n$"), ("\n\n\x1b[41m\x1b[K", "$")] {
+    var seeker = Seeker(recording_of([output(0, "{lines}{below}\x1b[H"), resize(1, 21, 4)]))
+    expect seeker.text_at(1) == screen
+  }
 }
