@@ -31,7 +31,7 @@ A silence plays for 2 seconds at most, and then the clock leaps to its end. The 
 
 **Crashes.** If the recorder is killed, the file has all that was shown. A power cut loses about the last second. The recording plays up to its last complete event, and the player says that it's cut off.
 
-**Size.** The player holds the recording in memory, which takes about twice the file's size. It makes its snapshots while it plays, at 5 to 30 MB a second, and after that a jump in a 25 MB log takes about 3 ms. A jump past the last snapshot has to wait for them, which took 9 seconds for the end of a 200 MB recording.
+**Size.** The player holds the recording in memory, which takes about twice the file's size. It makes its snapshots while it plays, at 5 to 30 MB a second, and after that a jump in a 25 MB log takes about 3 ms. A jump past the last snapshot has to wait for them, which took 9 seconds for the end of a 200 MB recording. Resizes add to that wait, since each wraps the kept rows again. With 1,000 rows of long lines, each took 2 to 6 ms and about 25 KB, and once their snapshots were made, a jump among thousands of them took 60 ms at most.
 
 ## What's proved
 - However you got to a moment, the player's grid is the one that playing every event up to that moment, in order, would give.

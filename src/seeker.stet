@@ -13,6 +13,10 @@ const usual_spacing = 128 << 10
 // The rows that scrolled off are packed, so their cells count as 1.
 const spacing_per_cell = 8
 
+// A resize wraps all the kept rows again, which can take milliseconds, so it counts as this much
+// output. With more, a window that's dragged about would fill memory with snapshots.
+const resize_cost = 16 << 10
+
 // The grid after the first `count` events. A snapshot is a copy of the whole Pane, and not what
 // `Pane.snapshot` returns, which leaves some of its state out.
 data Position { count: Size, pane: Pane }
@@ -113,6 +117,7 @@ fn count_after(events: [Event], count: Size, size: Int) -> Size {
   for index in count..events.size {
     played += 32  // An event with little or no output still takes time to play.
     if events[index].change is :output(bytes) { played += bytes.size }
+    if events[index].change is :resize(_) { played += resize_cost }
     if played >= size { return index + 1 }
   }
 

@@ -32,6 +32,12 @@ test "snapshots are spread evenly, so no jump replays much" {
   expect seeker.snapshots.map(snapshot => snapshot.count) == [0, 20, 40, 60, 80, 100]
 }
 
+test "no jump replays many resizes, though they take few bytes" {
+  var seeker = Seeker(recording_of(List.filled_by(24, time => resize(time, 40 + time, 4))))
+  while not seeker.has_all_snapshots() { seeker.add_snapshot() }
+  expect seeker.snapshots.map(snapshot => snapshot.count) == [0, 8, 16, 24]
+}
+
 // Pieces of output that leave state behind, including halves of a sequence and of a character.
 table Piece        | bytes: [u8] {
   word             | "word "

@@ -43,16 +43,13 @@ def test_the_largest_window():
     assert terminal.wait_for_exit() == 0
 
 
-def test_jumps_in_a_large_recording_do_not_replay_it():
-    run("record", "large", "seq", "-f", "line %.0f of a log that goes on for a long time", "500000")
-    assert os.path.getsize("large") > 20_000_000
-
+def check_that_jumps_do_not_replay(name, last_text):
     started = time.monotonic()
-    assert "line 500000 " in show("large")
+    assert last_text in show(name)
     whole_replay = time.monotonic() - started
 
-    terminal = Terminal("play", "large", "--at", "1:00:00")
-    terminal.expect("500000")
+    terminal = Terminal("play", name, "--at", "1:00:00")
+    terminal.expect(last_text.split()[-1])
 
     # The prompt that g opens is only drawn once the jump before it is done.
     jumps = "9182736455463728190"
@@ -68,6 +65,25 @@ def test_jumps_in_a_large_recording_do_not_replay_it():
 
     terminal.type("q")
     assert terminal.wait_for_exit() == 0
+
+
+def test_jumps_in_a_large_recording_do_not_replay_it():
+    run("record", "large", "seq", "-f", "line %.0f of a log that goes on for a long time", "500000")
+    assert os.path.getsize("large") > 20_000_000
+    check_that_jumps_do_not_replay("large", "line 500000 ")
+
+
+def test_jumps_do_not_replay_every_resize_of_a_dragged_window():
+    script = f"seq -f '%.0f {'x' * 190}' 2000; echo ready; while read word; do echo got $word; done"
+    terminal = Terminal("record", "dragged", "sh", "-c", script)
+    terminal.expect("ready")
+    for step in range(500):
+        terminal.resize(60 + step % 20, 24)
+        terminal.type(f"step{step}\r")
+        terminal.expect(f"got step{step}")
+    terminal.type("\x04")
+    assert terminal.wait_for_exit() == 0
+    check_that_jumps_do_not_replay("dragged", "got step499")
 
 
 run_tests(globals())
