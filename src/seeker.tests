@@ -125,9 +125,11 @@ test "a recording that's cut off anywhere shows the whole one's screens" (steps:
   // Each event has a moment of its own, so that no cut falls inside one.
   for index, edit event in events { event.time = index }
 
-  var whole = Seeker(Recording.decode(file_in_window(1, 1, events)))
+  // The larger window shows more of what happens before the first resize.
+  (columns, rows) = each((1, 1), (5, 3))
+  var whole = Seeker(Recording.decode(file_in_window(columns, rows, events)))
   for last in 0..events.size {
-    var cut = Seeker(Recording.decode(file_in_window(1, 1, events[..last + 1])))
+    var cut = Seeker(Recording.decode(file_in_window(columns, rows, events[..last + 1])))
     shown = cut.frame_at(last)
     expected = whole.frame_at(last)
     expect shown.runs() == expected.runs() and shown.cursor == expected.cursor
