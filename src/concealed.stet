@@ -1,5 +1,8 @@
 // Some password prompts leave echo on, and have the terminal conceal the text instead (ESC [8m, or
 // `tput invis`). Those keys come back as output, so they're blanked here before it's saved.
+//
+// Terminals differ over some rare sequences. One of those may start concealment here, but never
+// ends it, since a blank in a recording does less harm than a password.
 import unicode
 
 const escape = 0x1b
@@ -10,6 +13,9 @@ const delete = 0x7f
 
 // This is far more than a terminal reads, and keeps an endless sequence from filling memory.
 const max_parameter_bytes = 1024
+
+// The player's grid skips a sequence that has more, though other terminals may obey it.
+const max_agreed_parameter_bytes = 96
 
 // Where the output is, in the syntax of ECMA-48. A `string` is a title, a picture or the like.
 type Place = text | after_escape | in_escape | in_control_sequence | in_string
@@ -37,6 +43,12 @@ pub fn Filter.blank_concealed(edit self, output: [u8]) -> List<u8> {
   for byte in output {
     invariant if (old self).is_in_concealed_text() and not output.has(escape) {
       @is_in_concealed_text() and every each in kept { each == ' ' or is_control(each) }
+    }
+
+    // A character that isn't ASCII cuts a sequence short, and is printed. A space wouldn't do that.
+    if byte > delete and @place is :after_escape | :in_escape | :in_control_sequence {
+      @place = :text
+      if @is_concealing { kept.push(cancel) }
     }
 
     if @is_in_concealed_text() and not is_control(byte) {
@@ -131,19 +143,33 @@ fn conceals_after(parameters: [u8], was_concealing: Bool) -> Bool {
   // With any other byte, as in ESC [>4;0m, it's some other command.
   if not parameters.all(byte => byte is '0'..='9' | ';' | ':') { return was_concealing }
 
-  codes = parameters.split(';').map(code => if code.is_empty() { 0 } else { code.to_int() })
+  codes = parameters.split(';').list()
   var is_concealing = was_concealing, at = 0
   while at < codes.size {
-    match codes[at] {
-      some(0 | 28) => is_concealing = false
+    // A code may have details after a colon, as in 38:5:208.
+    (code, details) = codes[at].cut(':')
+    match number_in(code) {
       some(8) => is_concealing = true
-      // A color follows, as 5;INDEX or 2;RED;GREEN;BLUE, and its numbers aren't codes.
-      some(38 | 48 | 58) => at += if codes.get(at + 1) is some(some(2)) { 4 } else { 2 }
+      some(0 | 28) if details is none => is_concealing = false
+      some(38 | 48 | 58) if details is none => at += color_size(codes.get(at + 1) else "")
       else => {}
     }
 
     at += 1
   }
 
-  is_concealing
+  is_concealing or (was_concealing and parameters.size > max_agreed_parameter_bytes)
+}
+
+// How many numbers a color of this kind takes up, as in 5;INDEX or 2;RED;GREEN;BLUE.
+fn color_size(kind: [u8]) -> Size {
+  match number_in(kind) {
+    some(5) => 2
+    some(2) => 4
+    else => 1
+  }
+}
+
+fn number_in(parameter: [u8]) -> Int? {
+  if parameter.is_empty() { 0 } else { parameter.to_int() }
 }

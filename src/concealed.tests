@@ -62,3 +62,94 @@ test "exactly what a terminal wouldn't show is blanked" (pieces: List<Piece>) {
   // Nothing more appears on a terminal that's made to show concealed text.
   expect screen_after(saved.replace("[8m", "[1m").replace("0;8m", "0;1m")) == screen_after(output)
 }
+
+// What becomes of a character that's printed next. One that's `unprinted` is part of a sequence.
+type Fate = shown | hidden | unprinted
+
+// The filter and the player's grid, after the same output.
+data Pair { filter: Filter = Filter(), grid: Pane = Pane.new(4, 1, 0) }
+
+fn Pair.after(take self, output: [u8]) -> Pair {
+  _ = @filter.blank_concealed(output)
+  _ = @grid.push(output)
+  self
+}
+
+// The grid doesn't say whether it's concealing, so this prints the character at the left edge and
+// looks. A hidden one moves the cursor and leaves a blank.
+fn Pair.fate_on_grid(self, char: Str) -> Fate {
+  var grid = copy @grid
+  _ = grid.push("\r{char}\x18\x1b[?25h")
+  frame = grid.frame(0)
+  if frame.cursor == (0, 0) { return :unprinted }
+  if frame.text().starts_with(char) { :shown } else { :hidden }
+}
+
+// What's saved if the character is printed next, without any controls.
+fn Pair.saved_for(self, char: Str) -> List<u8> {
+  var filter = copy @filter
+  filter.blank_concealed("\r{char}").filter(byte => byte >= ' ')
+}
+
+fn Pair.leaks(self) -> Bool {
+  ["Z", "é"].any(char => @fate_on_grid(char) == :hidden and @saved_for(char) != " ")
+}
+
+fn Pair.agrees(self) -> Bool {
+  ["Z", "é"].all(
+    char => @saved_for(char) == if @fate_on_grid(char) == :hidden { " " } else { char }
+  )
+}
+
+// Every list of up to `most` items, joined by the separator.
+fn joinings(items: [Str], most: Size, separator: Str) -> List<Text> {
+  if most == 0 { return [] }
+  shorter = joinings(items, most - 1, separator)
+  items.flat_map(item => [copy item] + shorter.map(rest => "{item}{separator}{rest}"))
+}
+
+test "the filter and the grid read a style's codes alike" {
+  start = Pair {}.after(each("", "\x1b[8m"))
+  codes = ["", "8", "028", "38", "58", "2", "5", "8:1", "5:1", "48:5:8", "4294967304"]
+  lists =
+    joinings(codes, 3, ";") + joinings(["0", "8", "48", "2", "5"], 4, ";").map(rest => "38;{rest}")
+  expect lists.filter(list => not start.after("\x1b[{list}m").agrees()) == []
+}
+
+test "they agree on what any byte does to an unfinished sequence" {
+  unfinished =
+    each("", "\x1b", "\x1b(", "\x1b[", "\x1b[8", "\x1b[8 ", "\x1b]0;", "\x1bP", "\x1b_\x1b")
+  before = each("", "\x1b[8m") + unfinished
+  for byte in 0..256 {
+    for ending in ["", "m"] {
+      output = concat([before, [u8(byte)], ending])
+      pair = Pair {}.after(output)
+
+      // Terminals differ over these two, so the filter goes on concealing.
+      is_disputed = output.starts_with("\x1b[8m\x1b[8u") or output == "\x1b[8m\x1b[:m"
+      expect pair.agrees() != is_disputed and not pair.leaks()
+    }
+  }
+}
+
+// Whether the filter and the grid, in that order, take the next character to be concealed.
+fn verdicts(output: Str) -> (Bool, Bool) {
+  pair = Pair {}.after(output)
+  (pair.saved_for("Z") == " ", pair.fate_on_grid("Z") == :hidden)
+}
+
+test "a style that terminals may read differently can conceal, but can't reveal" {
+  expect verdicts("\x1b[8m\x1b[{each("0:1", "28:1", ":")}m") == (true, false)
+}
+
+test "so can one with over 96 bytes of codes, which the grid skips" {
+  zeros = each(95, 96, 97, 2000)
+  expect verdicts("\x1b[8m\x1b[{"0".repeat(zeros)}m") == (zeros > 96, zeros > 96)
+  expect verdicts("\x1b[{"1;".repeat(each(48, 500))}8m") == (true, false)
+}
+
+test "a concealed character that cuts a sequence short is blanked, and takes up its columns" {
+  output = "\x1b[8m{each("\x1b", "\x1b(", "\x1b[1")}日x\x1b[m|"
+  saved = filtered(output)
+  expect saved.is_ascii() and not saved.contains("x") and screen_after(saved).trim_end() == "   |"
+}
