@@ -123,25 +123,61 @@ fn Filter.follow_control_sequence(edit self, byte: u8) {
     }
     's' if @parameters.is_empty() => @save_cursor()
     'u' if @parameters.is_empty() => @restore_cursor()
-    'h' if @parameters == "?1049" => {
-      @save_cursor()
-      @is_on_alternate_screen = true
-    }
-    'l' if @parameters == "?1049" => {
-      @is_on_alternate_screen = false
-      @restore_cursor()
-    }
+    's' if are_numbers(@parameters) => @perhaps_save_cursor()
+    'u' if are_numbers(@parameters) => @perhaps_restore_cursor()
+    'h' => for mode in private_modes(@parameters) { @set_mode(mode) }
+    'l' => for mode in private_modes(@parameters) { @reset_mode(mode) }
     else => {}
+  }
+}
+
+// xterm saves the cursor whenever it's sent 1048 or 1049. The grid saves it on any move to the
+// alternate screen, which starts with the cursor that was saved before.
+fn Filter.set_mode(edit self, mode: Int) {
+  if mode is 47 | 1047 | 1049 and not @is_on_alternate_screen {
+    @saved[1] = @saved[1] or @saved[0]
+    if mode == 1049 { @save_cursor() } else { @perhaps_save_cursor() }
+    @is_on_alternate_screen = true
+  } else if mode is 1048 | 1049 {
+    @perhaps_save_cursor()
+  }
+}
+
+// Likewise, xterm restores it for 1048 or 1049, and the grid on any move back.
+fn Filter.reset_mode(edit self, mode: Int) {
+  if mode is 47 | 1047 | 1049 and @is_on_alternate_screen {
+    @is_on_alternate_screen = false
+    if mode == 1049 { @restore_cursor() } else { @perhaps_restore_cursor() }
+  } else if mode is 1048 | 1049 {
+    @perhaps_restore_cursor()
   }
 }
 
 fn Filter.save_cursor(edit self) { @saved[Int(@is_on_alternate_screen)] = @is_concealing }
 fn Filter.restore_cursor(edit self) { @is_concealing = @saved[Int(@is_on_alternate_screen)] }
 
+// These two are for a sequence that only some terminals obey.
+fn Filter.perhaps_save_cursor(edit self) {
+  if @is_concealing { @save_cursor() }
+}
+
+fn Filter.perhaps_restore_cursor(edit self) {
+  if not @is_concealing { @restore_cursor() }
+}
+
+// The modes in a sequence such as ESC [?7;1049h.
+fn private_modes(parameters: [u8]) -> List<Int> {
+  numbers = parameters.strip_prefix("?") else return []
+  if not are_numbers(numbers) or parameters.size > max_agreed_parameter_bytes { return [] }
+  numbers.split(';').filter_map(number => number_in(number))
+}
+
+fn are_numbers(parameters: [u8]) -> Bool { parameters.all(byte => byte is '0'..='9' | ';' | ':') }
+
 // Whether text is concealed after the sequence ESC [ `parameters` m, which sets its style.
 fn conceals_after(parameters: [u8], was_concealing: Bool) -> Bool {
   // With any other byte, as in ESC [>4;0m, it's some other command.
-  if not parameters.all(byte => byte is '0'..='9' | ';' | ':') { return was_concealing }
+  if not are_numbers(parameters) { return was_concealing }
 
   codes = parameters.split(';').list()
   var is_concealing = was_concealing, at = 0

@@ -78,11 +78,16 @@ fn Pair.after(take self, output: [u8]) -> Pair {
 // The grid doesn't say whether it's concealing, so this prints the character at the left edge and
 // looks. A hidden one moves the cursor and leaves a blank.
 fn Pair.fate_on_grid(self, char: Str) -> Fate {
-  var grid = copy @grid
-  _ = grid.push("\r{char}\x18\x1b[?25h")
-  frame = grid.frame(0)
-  if frame.cursor == (0, 0) { return :unprinted }
+  frame = @frame_after("\r{char}")
+  if frame.cursor == @frame_after("\r").cursor { return :unprinted }
   if frame.text().starts_with(char) { :shown } else { :hidden }
+}
+
+// It ends any sequence, and shows the cursor.
+fn Pair.frame_after(self, output: Str) -> tui.Frame {
+  var grid = copy @grid
+  _ = grid.push("{output}\x18\x1b[?25h")
+  grid.frame(0)
 }
 
 // What's saved if the character is printed next, without any controls.
@@ -152,4 +157,77 @@ test "a concealed character that cuts a sequence short is blanked, and takes up 
   output = "\x1b[8m{each("\x1b", "\x1b(", "\x1b[1")}日x\x1b[m|"
   saved = filtered(output)
   expect saved.is_ascii() and not saved.contains("x") and screen_after(saved).trim_end() == "   |"
+}
+
+// Tries the sequences in every order and any number of times, until no new state turns up. Returns
+// the shortest output after which the check fails.
+fn first_to_fail(sequences: [Str], check: fn(Pair) -> Bool) -> Text? {
+  var seen = Set<(Filter, List<u8>)>(), waiting = Deque<Text>()
+  waiting.push_back("")
+  while waiting.pop_front() is some(output) {
+    pair = Pair {}.after(output)
+    if not check(pair) { return output }
+
+    // This clears the filter's last parameters, which would only multiply the states.
+    state = (pair.after("\x1b\\").filter, pair.grid.snapshot(0))
+    if not seen.add(state) { continue }
+    for sequence in sequences { waiting.push_back(output + sequence) }
+  }
+
+  none
+}
+
+const agreed_sequences: List<Str> = [
+  "\x1b[8m", "\x1b[m", "\x1b7", "\x1b8", "\x1b[s", "\x1b[u", "\x1b[!p", "\x1bc",
+]
+
+test "they agree after any saves, restores and resets, and visits to the other screen" {
+  visits: List<Str> = ["\x1b[?1049h\x1b[8m\x1b[?1049l", "\x1b[?7;1049h\x1b[m\x1b[?01049;7l"]
+  expect first_to_fail(agreed_sequences + visits, pair => pair.agrees()) is none
+}
+
+test "nothing that the grid hides is saved, whichever way the cursor is saved and restored" {
+  disputed: List<Str> = [
+    "\x1b[?47h", "\x1b[?47l", "\x1b[?1047h", "\x1b[?1047l", "\x1b[?1048h", "\x1b[?1048l",
+    "\x1b[?1049h", "\x1b[?1049l", "\x1b[1;2s", "\x1b[1u",
+  ]
+  expect first_to_fail(agreed_sequences + disputed, pair => not pair.leaks()) is none
+}
+
+test "what xterm would hide is blanked too, though the grid shows it" {
+  output = each(
+    "\x1b[8m\x1b[?1048h\x1b[m\x1b[?1048l",
+    "\x1b[8m\x1b7\x1b[m\x1b[?1049l",
+    "\x1b[?47h\x1b[8m\x1b[?47l",
+    "\x1b[8m\x1b7\x1b[m\x1b[?47h\x1b[?47l\x1b8",
+    "\x1b[?1049h\x1b[8m\x1b7\x1b[?1049l\x1b[?1049h\x1b8",
+  )
+  expect verdicts(output) == (true, false)
+}
+
+// Parts of sequences, which join up in ways that no list of whole ones would think of.
+const fragments: List<Str> = [
+  "\x1b", "\x1b[", "\x1b[?", "\x1b[8m", "\x1b[m", "\x1b]", "\x1bP", "\x07", "\x18", "\n", "0", "2",
+  "5", "7", "8", "28", "38", "47", "1049", ";", ":", " ", "!", "m", "h", "l", "s", "u", "p", "c",
+  "é",
+]
+
+type Fragment = Int where 0 <= it < fragments.size
+type Step = print(Fragment) | print_byte(u8) | resize(is_wide: Bool)
+type Steps = List<Step> where it.size <= 100
+
+test "nothing that the grid hides is saved, whatever is printed" (steps: Steps) {
+  var pair = Pair {}.after(each("", "\x1b[8m"))
+  for step in steps {
+    match step {
+      :print(index) => pair = pair.after(fragments[index])
+      :print_byte(byte) => pair = pair.after([byte])
+      :resize(is_wide) => pair.grid.resize(if is_wide { 6 } else { 3 }, 1)
+    }
+
+    expect not pair.leaks()
+  }
+
+  // Nor can anything leave the rest of a recording blank.
+  expect pair.after("\x1b[m").saved_for("Z") == "Z"
 }
