@@ -20,67 +20,148 @@ const max_agreed_parameter_bytes = 96
 // Where the output is, in the syntax of ECMA-48. A `string` is a title, a picture or the like.
 type Place = text | after_escape | in_escape | in_control_sequence | in_string
 
-// Follows a command's output, which may be split anywhere, as far as it decides what's concealed.
-pub type Filter {
+// Follows a command's output as far as it decides what's concealed.
+pub type Tracker {
   place: Place = :text,
   is_concealing: Bool = false,
   is_on_alternate_screen: Bool = false,
   saved: [Bool; 2] = [false, false],  // `is_concealing`, as saved with each screen's cursor
   parameters: List<u8> = [],
-  partial_char: List<u8> = [],
 }
+
+// Takes a command's output, which may be split anywhere.
+pub type Filter { pub readonly tracker: Tracker = Tracker {}, partial_char: List<u8> = [] }
 
 pub fn Filter.new() -> Filter { Filter {} }
 
 // Returns the output, with each concealed character replaced by as many spaces as it takes up.
 pub fn Filter.blank_concealed(edit self, output: [u8]) -> List<u8> {
+  // No output can crash or hang the recorder here, which would end the person's session.
+  claim never panics
+  claim terminates
+
+  // Apart from blanks, the result has just the bytes that weren't concealed, in order.
+  claim without_blanks(result) == without_blanks(unconcealed(old @tracker, output))
+  claim @tracker == tracker_after(old @tracker, output)
+
   // Once text is concealed, none of it gets through until an escape sequence says otherwise.
-  claim if (old self).is_in_concealed_text() and not output.has(escape) {
+  claim if (old @tracker).is_in_concealed_text() and not output.has(escape) {
     every byte in result { byte == ' ' or is_control(byte) }
   }
 
   var kept = List<u8>()
-  for byte in output {
-    invariant if (old self).is_in_concealed_text() and not output.has(escape) {
-      @is_in_concealed_text() and every each in kept { each == ' ' or is_control(each) }
+  for at, byte in output {
+    invariant @tracker == tracker_after(old @tracker, output[..at])
+    invariant without_blanks(kept) == without_blanks(unconcealed(old @tracker, output[..at]))
+    invariant if (old @tracker).is_in_concealed_text() and not output.has(escape) {
+      @tracker.is_in_concealed_text() and every each in kept { each == ' ' or is_control(each) }
     }
 
-    // A character that isn't ASCII cuts a sequence short, and is printed. A space wouldn't do that.
-    if byte > delete and @place is :after_escape | :in_escape | :in_control_sequence {
-      @place = :text
-      if @is_concealing { kept.push(cancel) }
-    }
-
-    if @is_in_concealed_text() and not is_control(byte) {
-      kept.grow_by(@columns_completed_by(byte), ' ')
+    if @tracker.hides(byte) {
+      // The character may cut a sequence short, which a space wouldn't do.
+      if @tracker.place != :text { kept.push(cancel) }
+      kept.grow_by(columns_completed_by(edit @partial_char, byte), ' ')
     } else {
       kept.push(byte)
-      @follow(byte)
     }
+
+    @tracker.follow(byte)
   }
 
   kept
 }
 
+pub spec fn without_blanks(bytes: [u8]) -> [u8] {
+  bytes.filter(byte => byte != ' ' and byte != cancel)
+}
+
+pub spec fn tracker_after(start: Tracker, output: [u8]) -> Tracker {
+  last = output.last() else return start
+  followed(tracker_after(start, output[..output.size - 1]), last)
+}
+
+// The output, without the bytes that came while they'd be hidden.
+pub spec fn unconcealed(start: Tracker, output: [u8]) -> [u8] {
+  last = output.last() else return []
+  before = output[..output.size - 1]
+  unconcealed(start, before) + if tracker_after(start, before).hides(last) { [] } else { [last] }
+}
+
+// `follow` in the form that a claim can call.
+fn followed(take tracker: Tracker, byte: u8) -> Tracker {
+  tracker.follow(byte)
+  tracker
+}
+
+// It makes no difference where the output is split.
+pub proof fn pieces_add_up(start: Tracker, first: [u8], second: [u8]) {
+  claim tracker_after(start, first + second) == tracker_after(tracker_after(start, first), second)
+  claim unconcealed(start, first + second)
+    == unconcealed(start, first) + unconcealed(tracker_after(start, first), second)
+
+  if second.size > 0 { pieces_add_up(start, first, second[..second.size - 1]) }
+}
+
+// Wherever text is concealed, what's typed up to the next escape leaves only its controls, such as
+// the line break. All that's kept is what would have been kept without the rest of it.
+pub proof fn a_secret_leaves_no_trace(start: Tracker, before: [u8], secret: [u8], after: [u8]) {
+  require tracker_after(start, before).is_in_concealed_text() and not secret.has(escape)
+
+  claim unconcealed(start, before + secret + after)
+    == unconcealed(start, before + controls_in(secret) + after)
+
+  concealing = tracker_after(start, before)
+  only_controls_pass(concealing, secret)
+  only_controls_pass(concealing, controls_in(secret))
+  pieces_add_up(start, before, secret)
+  pieces_add_up(start, before + secret, after)
+  pieces_add_up(start, before, controls_in(secret))
+  pieces_add_up(start, before + controls_in(secret), after)
+}
+
+spec fn controls_in(text: [u8]) -> [u8] { text.filter(byte => byte < 0x20 or byte == 0x7f) }
+
+proof fn only_controls_pass(start: Tracker, text: [u8]) {
+  require start.is_in_concealed_text() and not text.has(escape)
+
+  claim tracker_after(start, text) == start and unconcealed(start, text) == controls_in(text)
+
+  if text.size > 0 { only_controls_pass(start, text[..text.size - 1]) }
+}
+
+// Whatever came before it, ESC [8m conceals the text that follows.
+pub proof fn the_usual_sequence_conceals(start: Tracker) {
+  claim followed(followed(followed(followed(start, escape), '['), '8'), 'm').is_in_concealed_text()
+}
+
 fn is_control(byte: u8) -> Bool { byte < ' ' or byte == delete }
 
-fn Filter.is_in_concealed_text(self) -> Bool { @is_concealing and @place == :text }
+fn Tracker.is_in_concealed_text(self) -> Bool { @is_concealing and @place == :text }
+
+fn Tracker.hides(self, byte: u8) -> Bool { @is_concealing and @is_printed(byte) }
+
+// A character that isn't ASCII cuts a sequence short, and is printed.
+fn Tracker.is_printed(self, byte: u8) -> Bool {
+  if byte > delete { @place != :in_string } else { @place == :text and not is_control(byte) }
+}
 
 // Returns the width of the character that this byte ends, or 0 if more of it is to come.
-fn Filter.columns_completed_by(edit self, byte: u8) -> Size {
+fn columns_completed_by(edit partial_char: List<u8>, byte: u8) -> Size {
   is_continuation = byte is 0x80..=0xbf
-  if not is_continuation { @partial_char.clear() }
-  @partial_char.push(byte)
-  if @partial_char.trim_partial_char().is_empty() { return 0 }
+  if not is_continuation { partial_char.clear() }
+  partial_char.push(byte)
+  if partial_char.trim_partial_char().is_empty() { return 0 }
 
   // A terminal shows an invalid byte in one column.
-  width = if @partial_char.decode_char(0) is some((char, _)) { unicode.char_width(char) } else { 1 }
-  @partial_char.clear()
+  width = if partial_char.decode_char(0) is some((char, _)) { unicode.char_width(char) } else { 1 }
+  partial_char.clear()
   width
 }
 
-fn Filter.follow(edit self, byte: u8) {
-  if byte == escape {
+fn Tracker.follow(edit self, byte: u8) {
+  if @is_printed(byte) {
+    @place = :text
+  } else if byte == escape {
     @place = :after_escape
   } else if byte == cancel or byte == substitute or (byte == bell and @place == :in_string) {
     @place = :text
@@ -94,7 +175,7 @@ fn Filter.follow(edit self, byte: u8) {
   }
 }
 
-fn Filter.follow_escape(edit self, byte: u8) {
+fn Tracker.follow_escape(edit self, byte: u8) {
   @place = :text
   @parameters.clear()
   match byte {
@@ -103,12 +184,12 @@ fn Filter.follow_escape(edit self, byte: u8) {
     ' '..='/' => @place = :in_escape
     '7' => @save_cursor()
     '8' => @restore_cursor()
-    'c' => self = Filter.new()
+    'c' => self = Tracker {}
     else => {}
   }
 }
 
-fn Filter.follow_control_sequence(edit self, byte: u8) {
+fn Tracker.follow_control_sequence(edit self, byte: u8) {
   if byte < '@' {
     if @parameters.size < max_parameter_bytes { @parameters.push(byte) }
     return
@@ -133,7 +214,7 @@ fn Filter.follow_control_sequence(edit self, byte: u8) {
 
 // xterm saves the cursor whenever it's sent 1048 or 1049. The grid saves it on any move to the
 // alternate screen, which starts with the cursor that was saved before.
-fn Filter.set_mode(edit self, mode: Int) {
+fn Tracker.set_mode(edit self, mode: Int) {
   if mode is 47 | 1047 | 1049 and not @is_on_alternate_screen {
     @saved[1] = @saved[1] or @saved[0]
     if mode == 1049 { @save_cursor() } else { @perhaps_save_cursor() }
@@ -144,7 +225,7 @@ fn Filter.set_mode(edit self, mode: Int) {
 }
 
 // Likewise, xterm restores it for 1048 or 1049, and the grid on any move back.
-fn Filter.reset_mode(edit self, mode: Int) {
+fn Tracker.reset_mode(edit self, mode: Int) {
   if mode is 47 | 1047 | 1049 and @is_on_alternate_screen {
     @is_on_alternate_screen = false
     if mode == 1049 { @restore_cursor() } else { @perhaps_restore_cursor() }
@@ -153,15 +234,15 @@ fn Filter.reset_mode(edit self, mode: Int) {
   }
 }
 
-fn Filter.save_cursor(edit self) { @saved[Int(@is_on_alternate_screen)] = @is_concealing }
-fn Filter.restore_cursor(edit self) { @is_concealing = @saved[Int(@is_on_alternate_screen)] }
+fn Tracker.save_cursor(edit self) { @saved[Int(@is_on_alternate_screen)] = @is_concealing }
+fn Tracker.restore_cursor(edit self) { @is_concealing = @saved[Int(@is_on_alternate_screen)] }
 
 // These two are for a sequence that only some terminals obey.
-fn Filter.perhaps_save_cursor(edit self) {
+fn Tracker.perhaps_save_cursor(edit self) {
   if @is_concealing { @save_cursor() }
 }
 
-fn Filter.perhaps_restore_cursor(edit self) {
+fn Tracker.perhaps_restore_cursor(edit self) {
   if not @is_concealing { @restore_cursor() }
 }
 
