@@ -3,7 +3,7 @@ import io
 import system
 import tasks
 import unix
-import ./concealed
+import ./concealed { tracker_after, unconcealed, without_blanks }
 import ./recording { Change, Event, Header, Millis, Window }
 
 // A killed recorder loses nothing, and a power cut loses about this much.
@@ -15,6 +15,8 @@ pub type Journal {
   filter: concealed.Filter,
   pub readonly failure: io.Error? = none,  // why the recording stopped early
 }
+  // The filter follows the output from its start, and nothing else can move it.
+  claim every method except [add_output] { @filter == old @filter }
 
 // Creates a file that only this user can read, and fails if the name is taken.
 pub fn create(path: Path, window: Window) -> io.File {
@@ -41,6 +43,16 @@ pub fn Journal.new(file: io.File) -> Journal {
 fn since_boot() -> Duration { Process.read_clock(:since_boot) / 1000 * 1us }
 
 pub fn Journal.add_output(edit self, output: [u8]) {
+  claim @filter.tracker == tracker_after(old @filter.tracker, output)
+
+  // What's saved is this output, without what was concealed.
+  claim before Event.encode(event) {
+    event.change is :output(saved)
+      and without_blanks(saved) == without_blanks(unconcealed(old @filter.tracker, output))
+  }
+
+  claim if @failure is none { Event.encode returned _ and io.File.add returned _ }
+
   @add(:output(@filter.blank_concealed(output)))
 }
 

@@ -87,6 +87,27 @@ test "record relays keys and output, and saves the output, the resizes and the e
   })
 }
 
+test "concealed text is shown but never written, across pieces, resizes and the command's end" {
+  with_session(() => {
+    process = start_recording(Script {
+      steps: [
+        :stdout("Password: \x1b["),
+        :sleep(1s),
+        :stdout("8mhunter"),
+        :sleep(2s),
+        :stdout("swordfish"),
+      ],
+    })
+
+    wait(2s)
+    process.resize(100, 30)
+    expect process.wait_for_exit(5s) == 0
+    expect process.terminal_output().contains("Password: \x1b[8mhunterswordfish")
+    expect count_writes_containing("Password") == 1
+    expect count_writes_containing("hunter") == 0 and count_writes_containing("swordfish") == 0
+  })
+}
+
 test "the command may follow a --, and is the person's shell by default" {
   with_session(() => {
     for program in ["job", "zsh", "/bin/sh"] { Exec.register(program, Script {}) }

@@ -3,12 +3,14 @@ import error
 import exec
 import io
 import sockets
+import system
 import tasks
 import unix
+import ./concealed { Filter }
 import ./journal { Journal }
 import ./keyboard
 import ./pty { Pty }
-import ./recording { Window }
+import ./recording { Event, Header, Window }
 
 // More than a pseudo-terminal can hold. A job that outlives the command could print forever.
 const max_leftover_bytes = 1 << 20
@@ -29,6 +31,37 @@ pub fn record(path: Path, program: Setting, arguments: [Text]) -> Outcome {
 
   // There's no way to show output but the one that saves it first.
   claim never uses Stdout except [Session.pass_on]
+
+  // All that's written is a header or an event, and an event's output is what the filter last gave.
+  claim before io.File.add(_, written) {
+    last Header.encode returned header and header == written
+      or last Event.encode returned frame and frame == written
+  }
+
+  claim before Event.encode(event) {
+    if event.change is :output(saved) {
+      last Filter.blank_concealed returned kept and kept == saved
+    }
+  }
+
+  // There's one filter, so it never forgets that text is concealed.
+  claim Filter.new.calls.size <= 1
+  claim never uses Filter.blank_concealed except [Journal.add_output]
+
+  // The recorder replaces no file, and only removes one that it made. Its command is free to.
+  claim never uses files except [
+    io.create_new,
+    io.File.add,
+    io.File.size,
+    io.File.sync,
+    io.sync_parent,
+    io.remove,
+    system.private_file_modes,
+    exec.start,
+  ]
+  claim before io.remove(removed, _) {
+    any io.create_new(made, _) returned _ { made == removed }
+  }
 
   // Signals are caught first, so that no change of size is missed.
   (outcome, _) = sockets.until_signal([:term, :hup, :int, :quit], hang_up_grace + 5s, () => {
