@@ -52,7 +52,7 @@ fn first_body(bytes: [u8]) -> [u8]? {
   bytes[4..end]
 }
 
-spec fn is_frame(bytes: [u8]) -> Bool {
+pub spec fn is_frame(bytes: [u8]) -> Bool {
   end = bytes.size - 4
   bytes.size >= overhead
     and bytes.le32(0) is some(size)
@@ -61,7 +61,7 @@ spec fn is_frame(bytes: [u8]) -> Bool {
     and checksum == crc.crc32_of(0, bytes[..end])
 }
 
-spec fn body_of(frame: [u8]) -> [u8] {
+pub spec fn body_of(frame: [u8]) -> [u8] {
   if frame.size >= overhead { frame[4..frame.size - 4] } else { [] }
 }
 
@@ -74,7 +74,8 @@ spec fn first_frame_size(bytes: [u8]) -> Int {
   if size <= bytes.size and is_frame(bytes[..size]) { size } else { 0 }
 }
 
-spec fn bodies_in(file: [u8]) -> [[u8]] {
+pub spec fn bodies_in(file: [u8]) -> [[u8]] {
+  claim result.sum(body => body.size + overhead) <= file.size
   decreases file.size
 
   size = first_frame_size(file)
@@ -82,14 +83,17 @@ spec fn bodies_in(file: [u8]) -> [[u8]] {
 }
 
 // The first `size` bytes of a file that the frames were written to, one after another.
-spec fn cut_file(frames: [[u8]], size: Int) -> [u8] {
+pub spec fn cut_file(frames: [[u8]], size: Int) -> [u8] {
   first = frames.first() else return []
   if size < first.size { return first[..max(size, 0)] }
   first + cut_file(frames[1..], size - first.size)
 }
 
 // The bodies of the frames that were written in full within those bytes.
-spec fn complete_bodies(frames: [[u8]], size: Int) -> [[u8]] {
+pub spec fn complete_bodies(frames: [[u8]], size: Int) -> [[u8]] {
+  claim result.size <= frames.size
+  claim every i in 0..result.size { result[i] == body_of(frames[i]) }
+
   first = frames.first() else return []
   if size < first.size { return [] }
   [body_of(first)] + complete_bodies(frames[1..], size - first.size)

@@ -1,7 +1,7 @@
 // What a recording holds, and how it's laid out in a file: a signature, a frame with the Header,
 // and then a frame for each Event. A file only ever grows, so any part of it is a recording too.
 import bytes { Bytes }
-import ./frames
+import ./frames { bodies_in, body_of, complete_bodies, cut_file, is_frame }
 
 const signature = "rewind 1\n"
 
@@ -44,14 +44,47 @@ pub table Unreadable | message: LogLine {
 }
 
 // Returns the bytes that a file begins with.
-pub fn Header.encode(self) -> List<u8> { concat([signature, frames.wrap(bytes.encode(self))]) }
+pub fn Header.encode(self) -> List<u8> {
+  claim result.starts_with(signature) and holds_header(result[signature.size..], self)
+
+  concat([signature, frames.wrap(bytes.encode(self))])
+}
 
 // Returns the bytes to add to a file.
-pub fn Event.encode(self) -> List<u8> { frames.wrap(bytes.encode(self)) }
+pub fn Event.encode(self) -> List<u8> {
+  claim holds_event(result, self)
+
+  frames.wrap(bytes.encode(self))
+}
+
+spec fn holds_header(frame: [u8], header: Header) -> Bool {
+  is_frame(frame) and bytes.spells(body_of(frame), header)
+}
+
+spec fn holds_event(frame: [u8], event: Event) -> Bool {
+  is_frame(frame) and bytes.spells(body_of(frame), event)
+}
 
 // Reads a file up to its last complete event. One that's damaged or out of order ends it too, since
 // every later screen depends on it.
 pub fn Recording.decode(file: [u8]) -> Recording {
+  claim never panics
+
+  spec whole = bodies_in(file.strip_prefix(signature) else [])
+  claim succeeds == (whole.size > 0 and bytes.try_decode<Header>(whole[0]) is not none)
+  claim if succeeds { bytes.try_decode<Header>(whole[0]) == result.header }
+
+  // Whatever is in the file, each event is all of one whole frame, and none is skipped.
+  claim if succeeds {
+    result.events.size < whole.size
+      and every i, event in result.events { bytes.try_decode<Event>(whole[i + 1]) == event }
+  }
+
+  // It only stops early at a frame that isn't an event, or that goes back in time.
+  claim if succeeds and whole.get(result.events.size + 1) is some(body) {
+    if bytes.try_decode<Event>(body) is some(next) { next.time < result.length() }
+  }
+
   framed = file.strip_prefix(signature) else {
     fail if signature.bytes.starts_with(file) { Unreadable.no_header } else { :other_format }
   }
@@ -61,7 +94,11 @@ pub fn Recording.decode(file: [u8]) -> Recording {
   header = bytes.try_decode<Header>(first) else fail Unreadable.no_header
 
   var events = List<Event>(), unread_bytes = framed.size - first.size - frames.overhead
-  for body in bodies[1..] {
+  for at, body in bodies[1..] {
+    invariant events.size == at
+    invariant unread_bytes >= bodies[at + 1..].sum(each => each.size + frames.overhead)
+    invariant every i, event in events { bytes.try_decode<Event>(bodies[i + 1]) == event }
+
     event = bytes.try_decode<Event>(body) else break
     if events.last() is some(previous) and event.time < previous.time { break }
     events.push(event)
@@ -69,6 +106,35 @@ pub fn Recording.decode(file: [u8]) -> Recording {
   }
 
   Recording { header, events, unread_bytes }
+}
+
+// Say that a header and some events were encoded, as `start` and `added`. Wherever their file is
+// cut after the header, it reads as just the events that were written in full, in order.
+pub proof fn a_cut_loses_only_the_torn_event(
+  header: Header,
+  events: List<Event>,
+  start: [u8],
+  added: [[u8]],
+  size: Size,
+  file: [u8],
+) {
+  require holds_header(start, header) and is_in_order(events) and added.size == events.size
+  require every i in 0..events.size { holds_event(added[i], events[i]) }
+  require file == signature.bytes + start + cut_file(added, size)
+
+  claim Recording.decode(file).header == header
+  claim Recording.decode(file).events == events[..complete_bodies(added, size).size]
+
+  frames.a_cut_loses_only_the_torn_frame([start] + added, start.size + size)
+  prove ([start] + added)[1..] == added
+  prove file[signature.size..] == cut_file([start] + added, start.size + size)
+  whole = bodies_in(file[signature.size..])
+  count = complete_bodies(added, size).size
+  prove whole.size == count + 1 and bytes.spells(whole[0], header)
+  prove every i in 0..count { bytes.spells(whole[i + 1], events[i]) }
+  prove bytes.try_decode<Header>(whole[0]) == header
+  prove every i in 0..count { bytes.try_decode<Event>(whole[i + 1]) == events[i] }
+  prove Recording.decode(file).events.size == count
 }
 
 // Returns none if the recording was cut off before its command ended.

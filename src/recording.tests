@@ -54,3 +54,8 @@ test "a window that's too large to hold isn't read" {
 test "another kind of file is refused" {
   expect Recording.decode("#!/bin/sh\n") fails Unreadable.other_format
 }
+
+test "so is a file whose first frame isn't a header" {
+  file = concat([signature, frames.wrap("junk"), output(0, "a").encode()])
+  expect Recording.decode(file) fails Unreadable.no_header
+}
