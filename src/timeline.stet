@@ -7,7 +7,7 @@ pub type SilenceLimit = Millis where it > 0
 // A moment at which something happened, or the start.
 data Mark { original: Millis, playback: Millis }
 
-pub type Timeline { max_silence: SilenceLimit, marks: List<Mark> }
+pub type Timeline { pub readonly max_silence: SilenceLimit, marks: List<Mark> }
   claim are_paced(@marks, @max_silence)
 
 // The wait between two events is as long as it really was, but never longer than the limit.
@@ -18,19 +18,42 @@ spec fn are_paced(marks: [Mark], max_silence: Int) -> Bool {
   }
 }
 
+// Both times only go up.
+proof fn marks_rise(marks: [Mark], max_silence: SilenceLimit) {
+  require are_paced(marks, max_silence)
+
+  claim every j in 0..marks.size {
+    every i in 0..j {
+      marks[i].original < marks[j].original and marks[i].playback < marks[j].playback
+    }
+  }
+}
+
 spec fn has_mark(marks: [Mark], moment: Int) -> Bool { marks.any(mark => mark.original == moment) }
+
+// There's a mark for each of these events, and for nothing else but the start.
+pub spec fn Timeline.is_of(self, events: [Event]) -> Bool {
+  every event in events { has_mark(@marks, event.time) }
+    and every mark in @marks { mark.original == 0 or is_event_time(events, mark.original) }
+}
+
+pub spec fn is_event_time(events: [Event], moment: Int) -> Bool {
+  events.any(event => event.time == moment)
+}
 
 pub fn Timeline.new(events: [Event], max_silence: SilenceLimit) -> Timeline {
   proved require is_in_order(events)
 
   claim result.max_silence == max_silence
-  claim every event in events { has_mark(result.marks, event.time) }
+  claim result.is_of(events)
 
   var last = Mark { original: 0, playback: 0 }
   var marks: List<Mark> = [last]
   for at, event in events {
     invariant are_paced(marks, max_silence) and last == marks[marks.size - 1]
     invariant last.original == if at == 0 { 0 } else { events[at - 1].time }
+    invariant every each in events[..at] { has_mark(marks, each.time) }
+    invariant every mark in marks { mark.original == 0 or is_event_time(events, mark.original) }
 
     if event.time <= last.original { continue }
     wait = min(event.time - last.original, max_silence)
@@ -45,6 +68,22 @@ pub fn Timeline.playback_length(self) -> Millis { @marks[@marks.size - 1].playba
 
 // The whole of a silence's skipped part has the playback time of the event that ends it.
 pub fn Timeline.playback_time(self, moment: Millis) -> Millis {
+  // From each mark to the next, it runs at the real pace up to the limit. It stops at the last.
+  claim every i in 1..@marks.size {
+    last = @marks[i - 1]
+    if last.original <= moment <= @marks[i].original {
+      result == last.playback + min(moment - last.original, @max_silence)
+    }
+  }
+
+  claim if moment >= @marks[@marks.size - 1].original { result == @playback_length() }
+
+  // So playing on from here repeats no event that has happened, and misses none that hasn't.
+  claim every each in @marks {
+    if each.original <= moment { each.playback <= result } else { result <= each.playback }
+  }
+
+  proof marks_rise(@marks, @max_silence)
   mark = @marks[@index_at(moment)]
   min(mark.playback + min(moment - mark.original, @max_silence), @playback_length())
 }
@@ -61,6 +100,11 @@ pub fn Timeline.original_time(self, playback: Int) -> Millis {
     if 0 <= playback < mark.playback { result < mark.original }
   }
 
+  // Going to a playback time and back again neither gains nor loses any.
+  claim @playback_time(result) == playback.clamp(0, @playback_length())
+  claim result <= @marks[@marks.size - 1].original
+
+  proof marks_rise(@marks, @max_silence)
   inside = playback.clamp(0, @playback_length())
   mark = @marks[@marks.partition_point(each => each.playback <= inside) - 1]
   mark.original + inside - mark.playback
@@ -68,14 +112,36 @@ pub fn Timeline.original_time(self, playback: Int) -> Millis {
 
 // The time of the first event after this moment.
 pub fn Timeline.next_change(self, moment: Millis) -> Millis? {
+  claim if result is some(next) { next > moment and has_mark(@marks, next) }
+  claim every mark in @marks {
+    if mark.original > moment { result is some(next) and next <= mark.original }
+  }
+
+  proof marks_rise(@marks, @max_silence)
   @marks.get(@index_at(moment) + 1)?.original
 }
 
 // The time of the event before the last one that this moment shows, or else the start.
 pub fn Timeline.previous_change(self, moment: Millis) -> Millis {
+  claim result <= moment and has_mark(@marks, result)
+
+  // Going there takes back one mark and no more, unless there's none to take back.
+  claim if @marks.any(mark => 0 < mark.original <= moment) {
+    @marks.any(mark => result < mark.original <= moment)
+  }
+
+  claim every first in @marks {
+    every second in @marks { not result < first.original < second.original <= moment }
+  }
+
+  proof marks_rise(@marks, @max_silence)
   @marks[max(@index_at(moment) - 1, 0)].original
 }
 
 fn Timeline.index_at(self, moment: Millis) -> Size {
+  claim result < @marks.size
+  claim every i in 0..@marks.size { (i <= result) == (@marks[i].original <= moment) }
+
+  proof marks_rise(@marks, @max_silence)
   @marks.partition_point(mark => mark.original <= moment) - 1
 }
