@@ -1,7 +1,7 @@
 // Where playback has got to, and how time and the viewer's controls move it. It uses no ports.
 import ./recording { Millis, Recording }
 import ./seeker { Seeker }
-import ./timeline { SilenceLimit, Timeline }
+import ./timeline { SilenceLimit, Timeline, is_event_time }
 
 pub table Speed | quarters: Int | label: Str {
   quarter       | 1             | "0.25"
@@ -38,8 +38,14 @@ pub type Player {
   claim every i in 0..@seeker.recording.events.size {
     (i < @seeker.shown()) == (@seeker.recording.events[i].time <= @now)
   }
+  claim @timeline.is_of(@seeker.recording.events) and @now <= @seeker.recording.length()
+  claim every method {
+    @timeline == old @timeline and @seeker.recording == old @seeker.recording
+  }
 
 pub fn Player.new(take recording: Recording, max_silence: SilenceLimit) -> Player {
+  claim result.seeker.recording == old recording and result.timeline.max_silence == max_silence
+
   timeline = Timeline(recording.events, max_silence)
   var seeker = Seeker(recording)
   seeker.seek(0)
@@ -50,8 +56,22 @@ pub fn Player.length(self) -> Millis { @seeker.recording.length() }
 pub fn Player.is_at_end(self) -> Bool { @now == @length() }
 pub fn Player.is_playing(self) -> Bool { not @is_paused and not @is_at_end() }
 
+// Where playback has got to, in playback time.
+spec fn Player.position(self) -> Int { @timeline.playback_time(@now) }
+
 // Plays on for this much real time.
 pub fn Player.advance(edit self, elapsed: Duration) {
+  claim if not (old self).is_playing() { @now == old @now }
+
+  // It moves by the real time at the chosen speed, and what's left of a millisecond is carried
+  // over.
+  spec due = old @owed + elapsed * (old @speed).quarters / 4
+  claim if (old self).is_playing() and due >= 0s {
+    @position() == min((old self).position() + due.ms(), @timeline.playback_length())
+      and @owed == due - Duration.from_ms(due.ms())
+      and @now >= old @now
+  }
+
   if not @is_playing() { return }
 
   @owed += elapsed * @speed.quarters / 4
@@ -71,6 +91,33 @@ pub fn Player.time_to_next_change(self) -> Duration? {
 
 pub fn Player.control(edit self, control: Control) {
   claim if control is :go_to(moment) { @now == min(moment, @length()) and @is_paused }
+
+  // A step forward goes to the next event, if there's one, and misses none.
+  spec events = old @seeker.recording.events
+  claim if control is :step_forward {
+    if events.any(event => event.time > old @now) {
+      @now > old @now
+        and is_event_time(events, @now)
+        and not events.any(event => old @now < event.time < @now)
+    } else {
+      @now == old @now
+    }
+  }
+
+  // A step back takes back the events of one moment, unless only those of the start are shown.
+  claim if control is :step_back {
+    @now <= old @now
+      and (if events.any(event => 0 < event.time <= old @now) {
+        events.any(event => @now < event.time <= old @now)
+      })
+      and every first in events {
+        every second in events { not @now < first.time < second.time <= old @now }
+      }
+  }
+
+  claim if control is :skip(distance) {
+    @position() == ((old self).position() + distance.ms()).clamp(0, @timeline.playback_length())
+  }
 
   match control {
     :toggle_pause if @is_at_end() => {
@@ -98,11 +145,15 @@ fn Player.skip(edit self, distance: Duration) {
 }
 
 fn Player.pause_at(edit self, moment: Millis) {
+  proved require moment <= @length()
+
   @move_to(moment)
   @is_paused = true
 }
 
 fn Player.move_to(edit self, moment: Millis) {
+  proved require moment <= @length()
+
   @now = moment
   @seeker.seek(moment)
 }

@@ -46,6 +46,27 @@ test "the speed has limits, and short steps lose no time" {
   expect playing.now == 1850
 }
 
+test "each speed plays as fast as its label says" {
+  var playing = player()
+  for _ in 0..2 { playing.control(:slower) }
+  for (label, now) in [("0.25", 25), ("0.5", 50), ("1", 100), ("2", 200), ("4", 400), ("8", 800)] {
+    var trial = copy playing
+    trial.advance(100ms)
+    expect trial.speed.label == label and trial.now == now
+    playing.control(:faster)
+  }
+
+  playing.advance(100ms)
+  expect playing.speed.label == "16" and playing.now == 1600
+}
+
+test "steps and skips stay at the start of a recording with no events" {
+  var playing = Player(recording_of([]), max_silence: 2000)
+  playing.control(each(Control.step_forward, :step_back, :skip(5s), :go_to(9), :toggle_pause))
+  playing.advance(1s)
+  expect playing.state() == (0, "") and playing.time_to_next_change() is none
+}
+
 fn after(controls: [Control]) -> (Millis, Text) {
   var playing = player()
   for control in controls { playing.control(control) }
