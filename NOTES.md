@@ -1,6 +1,7 @@
 # Notes
 
 ## Open questions about the spec
+- **May `play` set its own terminal's modes?** Rule 6 is taken to mean that Ctrl-C always stops the player, even on a file that takes hours to work out. That takes three calls which Stet counts under `programs`, so they're exceptions to `play`'s `claim never uses programs`. None can start a program, but nobody has approved them yet. Without them, Ctrl-C waits until the screen has been worked out.
 - **Should a resize fill a screen that was cleared with Ctrl-L?** The rule is that any resize fills the window, and Ctrl-L doesn't erase the rows that had scrolled off. So they come back above the prompt, where many terminals would leave the screen clear. The same goes for a program such as `top` that draws on the shell's screen, until it draws again.
 
 ## Rules that must always hold
@@ -29,4 +30,5 @@
 - Times are in milliseconds, and count the time that the machine slept. Events in the same millisecond are one step.
 - A step or a jump to a typed time pauses. A time after the end means the end.
 - Skips, percentages and the progress bar go by playback time, with silences shortened.
+- Ctrl-C ends the player by SIGINT, as it does most commands, and `q` exits with 0.
 - The player stays open at the end, and plays a file as it was when it was opened.

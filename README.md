@@ -22,6 +22,7 @@ Build it with `stet build -o rewind`, and then:
 | `h` `j` `k` `l`, `f` | Move around a screen that's larger than yours, or follow the cursor again |
 | `s` | Hide or show the status line, which makes room for one more row |
 | `q` | Quit |
+| Ctrl-C | Stop the player. If it's busy working out a screen, this takes up to 2 seconds |
 
 A silence plays for 2 seconds at most, and then the clock leaps to its end. The clock always shows the original time, both into the session and as the time of day in UTC.
 

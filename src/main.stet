@@ -1,6 +1,7 @@
 // rewind: records a terminal session, and plays it back.
 import cli
 import error
+import exec
 import io
 import terminal
 import ./offset { Offset }
@@ -66,7 +67,11 @@ fn warn_if_cut_off(recording: Recording) {
 
 fn play(file: cli.File, options: Play) -> u8 {
   claim never uses files except [files.read]
-  claim never uses programs
+
+  // These start nothing. They let Ctrl-C signal, and nothing is sent on the stream that they open.
+  claim never uses programs except [Exec.standard_stream, Exec.modes, Exec.set_modes]
+  claim before Exec.standard_stream(stream) { stream == :input }
+  claim never uses network
 
   var viewer = Viewer(Player(load(file), options.max_silence.ms()))
   if options.at is some(at) { viewer.player.control(:go_to(at.millis)) }

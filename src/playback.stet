@@ -1,5 +1,7 @@
 // Shows a Viewer on the terminal, and feeds it keys and time.
+import exec
 import io
+import net
 import tasks
 import terminal
 import extra/tui
@@ -21,6 +23,8 @@ pub fn run(screen: terminal.Screen, edit viewer: Viewer) {
   modes = tui.Modes { palette: terminal.palette(:output), narrow_box_chars: true }
   var display = tui.Display.new(modes), keys = tui.InputParser.new(input_size)
   var last_tick = Clock.monotonic(), last_input = last_tick
+  own_terminal = if Exec.standard_stream(:input) is :ok(opened) { opened } else { none }
+  let_ctrl_c_signal(own_terminal)
   while not viewer.has_quit and not tasks.is_canceled() {
     (columns, rows) = screen.size()
     viewer.resize(columns, rows)
@@ -35,7 +39,11 @@ pub fn run(screen: terminal.Screen, edit viewer: Viewer) {
       () => tasks.sleep(wait),
     )
 
-    if was_resized { display.invalidate() }
+    // That's also true after a stop, which resets the terminal's modes.
+    if was_resized {
+      display.invalidate()
+      let_ctrl_c_signal(own_terminal)
+    }
 
     now = Clock.monotonic()
     viewer.player.advance(min(now - last_tick, max_catch_up))
@@ -59,12 +67,27 @@ pub fn run(screen: terminal.Screen, edit viewer: Viewer) {
         :key(:char('z'), :ctrl) => {
           screen.suspend()
           display.invalidate()
+          let_ctrl_c_signal(own_terminal)
         }
         :key(key, mods) => viewer.press(key, mods)
         else => {}
       }
     }
   }
+}
+
+// No key is read while a screen is worked out, and a small file can make that take hours. A signal
+// ends the program even then, and the terminal is restored. If this fails, Ctrl-C comes as a key.
+fn let_ctrl_c_signal(own_terminal: net.ConnId?) {
+  connection = own_terminal else return
+  :ok(found) = Exec.modes(connection) else return
+  var modes = copy found
+
+  // Without `noflsh`, the key would throw away output, perhaps in the middle of a sequence.
+  modes.set([:isig, :noflsh], true)
+  modes.set_character(:quit, 0)
+  modes.set_character(:susp, 0)
+  _ = Exec.set_modes(connection, modes)
 }
 
 fn time_to_wait(viewer: Viewer) -> Duration {

@@ -2,6 +2,7 @@
 """Plays real recordings on a real pseudo-terminal, including a large one."""
 import os
 import signal
+import termios
 import time
 
 from harness import Terminal, run, run_tests, show
@@ -27,6 +28,37 @@ def test_a_signal_restores_the_terminal():
     terminal.expect("hello")
     terminal.process.terminate()
     assert terminal.wait_for_exit() == -signal.SIGTERM
+    assert terminal.modes() == terminal.first_modes
+
+
+def test_ctrl_c_stops_a_recording_that_takes_minutes_to_work_out():
+    # Each of these erases four million cells.
+    script = r"sleep 0.1; printf '\033[2J%.0s' $(seq 20000)"
+    assert Terminal("record", "slow", "sh", "-c", script, columns=2000, rows=2000).wait_for_exit() == 0
+
+    terminal = Terminal("play", "slow")
+    terminal.expect("playing")
+    time.sleep(0.5)
+    terminal.type("\x03")
+    assert terminal.wait_for_exit() == -signal.SIGINT
+    assert terminal.modes() == terminal.first_modes and b"\x1b[?1049l" in terminal.output
+
+
+def test_ctrl_c_is_the_only_key_that_signals_even_after_a_stop():
+    run("record", "resumed", "echo", "hello")
+    terminal = Terminal("play", "resumed")
+    terminal.expect("hello")
+    playing_modes = terminal.modes()
+    terminal.process.send_signal(signal.SIGSTOP)
+    termios.tcsetattr(terminal.slave, termios.TCSANOW, terminal.first_modes)  # as a shell does
+    terminal.process.send_signal(signal.SIGCONT)
+    terminal.expect("hello")
+    assert terminal.modes() == playing_modes
+
+    terminal.type("\x1cg")  # Ctrl-\ would send SIGQUIT.
+    terminal.expect("Go")
+    terminal.type("\x03")
+    assert terminal.wait_for_exit() == -signal.SIGINT
     assert terminal.modes() == terminal.first_modes
 
 
