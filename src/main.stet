@@ -4,6 +4,7 @@ import error
 import exec
 import io
 import terminal
+import extra/tui
 import ./offset { Offset }
 import ./playback
 import ./player { Player }
@@ -73,6 +74,21 @@ fn play(file: cli.File, options: Play) -> u8 {
   claim before Exec.standard_stream(stream) { stream == :input }
   claim never uses network
 
+  // Whatever is in the file, the terminal only gets characters and sequences that draw. The rest is
+  // std's own switching of screens, and a warning that has only numbers from the file.
+  claim before io.write_stdout(written) {
+    last tui.Display.draw returned drawing and drawing == written and tui.is_drawing_only(drawing)
+  }
+
+  claim never uses Stdout except [
+    io.write_stdout,
+    terminal.full_screen,
+    terminal.Screen.suspend,
+    terminal.Screen.wait_for_resize,
+  ]
+  claim never uses Stderr except [warn_if_cut_off]
+  claim never uses Terminal.set_exit_sequence
+
   var viewer = Viewer(Player(load(file), options.max_silence.ms()))
   if options.at is some(at) { viewer.player.control(:go_to(at.millis)) }
 
@@ -86,11 +102,31 @@ fn show(file: cli.File, options: Show) -> u8 {
   claim never uses files except [files.read]
   claim never uses programs
 
+  // Whatever is in the file, the only control character that's printed is the line break.
+  claim before Console.print(text) {
+    every char in text.chars { char == '\n' or not char.is_unsafe_to_print() }
+  }
+
+  claim never uses Stdout except [Console.print]
+  claim never uses Stderr except [warn_if_cut_off]
+
   var seeker = Seeker(load(file))
   seeker.seek(options.at?.millis else seeker.recording.length())
-  Console.print(seeker.screen().frame(0).text().trim_end())
+  Console.print(without_controls(seeker.screen().frame(0).text().trim_end()))
   warn_if_cut_off(seeker.recording)
   0
+}
+
+// The grid is only tested to hold no control characters, so this makes sure.
+fn without_controls(screen: Str) -> Text {
+  claim every char in result.chars { char == '\n' or not char.is_unsafe_to_print() }
+
+  var text = ""
+  for char in screen.chars {
+    if char == '\n' or not char.is_unsafe_to_print() { text.push_char(char) }
+  }
+
+  text
 }
 
 fn main() -> u8 {
