@@ -42,16 +42,21 @@ spec fn is_faithful(position: Position, recording: Recording) -> Bool {
     and identical(position.pane, played_from_start(recording, position.count))
 }
 
-// Once the window has been resized, nothing that happens later changes a screen. So a recording
-// that's cut off after that has the same screens as the whole one.
+// Nothing that happens later changes a screen, so a recording that's cut off has the same screens
+// as the whole one. This leaves out just a cut that loses every resize. The two grids then keep
+// different numbers of rows, and it's only tested that this can't be seen.
 pub proof fn later_events_change_no_screen(cut: Recording, whole: Recording, count: Size) {
   require cut.header == whole.header and count <= cut.events.size <= whole.events.size
   require every i in 0..cut.events.size { identical(cut.events[i], whole.events[i]) }
-  require cut.events.any(event => event.change is :resize(_))
+  require if has_resize(whole) { has_resize(cut) }
 
   claim identical(played_from_start(cut, count), played_from_start(whole, count))
 
   if count > 0 { later_events_change_no_screen(cut, whole, count - 1) }
+}
+
+spec fn has_resize(recording: Recording) -> Bool {
+  recording.events.any(event => event.change is :resize(_))
 }
 
 // `spacing` is how many bytes of events lie between two snapshots. By default it suits the window.

@@ -136,6 +136,52 @@ test "a recording that's cut off anywhere shows the whole one's screens" (steps:
   }
 }
 
+// Expects the same screen after each piece of output, whether or not a resize comes after them all.
+fn expect_no_sign_of_a_later_resize(pieces: [List<u8>]) {
+  var events: List<Event> = [output(0, "1\r\n2\r\n3\r\n4\r\na line that wraps\r\n5")]
+  for index, piece in pieces {
+    events.push(Event { time: index + 1, change: :output(piece) })
+  }
+
+  var cut = Seeker(Recording.decode(file_in_window(6, 3, events)))
+  var whole = Seeker(Recording.decode(file_in_window(6, 3, events + [resize(events.size, 9, 9)])))
+  for moment in 0..events.size {
+    shown = cut.frame_at(moment)
+    expected = whole.frame_at(moment)
+    expect shown.runs() == expected.runs() and shown.cursor == expected.cursor
+  }
+}
+
+test "no control sequence shows the rows that are kept for a later resize" {
+  (lead, trail) = each(("", ""), ("?", ""), (">", ""), ("", " "), ("", "+"), ("", "!"), ("", "$"))
+  numbers = each("", "3", "99", "8;9;9")
+  for last in '@'..='~' {
+    sequence = "\x1b[H\x1b[{lead}{numbers}{trail}{last}"
+    expect_no_sign_of_a_later_resize([concat([sequence]), concat(["x\x1bM\x1b[T"])])
+  }
+}
+
+// Ways to scroll, move back, erase and switch screens.
+const scrolling: List<Str> = [
+  "word", "日本語", "\n", "\r", "\x08", "\t", "\x1bM", "\x1bD", "\x1bE", "\x1bc", "\x1b7", "\x1b8",
+  "\x1b[H", "\x1b[9A", "\x1b[2S", "\x1b[2T", "\x1b[2L", "\x1b[2M", "\x1b[J", "\x1b[1J", "\x1b[2J",
+  "\x1b[3J", "\x1b[1;2r", "\x1b[2;3r", "\x1b[r", "\x1b[99b", "\x1b[41m", "\x1b[?6h", "\x1b[?7l",
+  "\x1b[?45h", "\x1b[?3h", "\x1b[?47h", "\x1b[?1049h", "\x1b[?1049l",
+]
+
+type Scrolling = Int where 0 <= it < scrolling.size
+type Printed = sequence(Scrolling) | byte(u8)
+type Printout = List<Printed> where it.size <= 64
+
+test "nor does any mix of scrolling and other output" (printout: Printout) {
+  pieces = printout.map(printed => match printed {
+    :sequence(index) => concat([scrolling[index]])
+    :byte(byte) => concat([[byte]])
+  })
+
+  expect_no_sign_of_a_later_resize(pieces)
+}
+
 // A slow model of a terminal that only prints whole lines, and forgets none of them.
 data Paper { lines: List<Text> = [], columns: Side = 20, rows: Side = 4 }
 
