@@ -59,3 +59,34 @@ test "nothing is added after a write has failed" {
   expect journal.failure?.reason == :full
   expect saved_events() == [output(0, "one")]
 }
+
+test "whatever the disk does, the file has the first events with no gap, or all if none failed" {
+  file = create("session", window)
+  var journal = Journal(file)
+  simulate(() => {
+    for word in ["one", "two", "three"] { journal.add_output(word) }
+    journal.finish(0)
+  })
+
+  Disk.restart(Sim.below(9))
+  changes = saved_events().map(event => event.change)
+  added = [output(0, "one"), output(0, "two"), output(0, "three"), end(0, 0)].map(it => it.change)
+  expect added.starts_with(changes)
+  if journal.failure is none { expect changes == added }
+}
+
+test "a sync that fails in the background is reported by the next event" {
+  file = create("session", window)
+  var journal = Journal(file)
+  journal.add_output("one")
+  Disk.failing_syncs = 1
+  tasks.limit_waits(1100ms, () => keep_synced(file))
+  journal.add_output("two")
+  expect journal.failure is not none
+}
+
+test "no file is left if its header can't be saved" {
+  Disk.write_at.answer_next(:failed(:full))
+  expect create("session", window) fails io.Error { reason: :full, .. }
+  expect not io.exists("session")
+}

@@ -160,6 +160,10 @@ fn Session.follow_window(edit self) {
 fn Session.pass_on(edit self, output: [u8]) -> Bool {
   claim before io.write_stdout(shown) { Journal.add_output(_, shown) returned _ }
 
+  // It's shown just as it came, even once the recording has failed.
+  claim before io.write_stdout(shown) { shown == output }
+  claim if not output.is_empty() { io.write_stdout called }
+
   if output.is_empty() { return true }
 
   @journal.add_output(output)
