@@ -97,7 +97,6 @@ pub fn Recording.decode(file: [u8]) -> Recording {
   for at, body in bodies[1..] {
     invariant events.size == at
     invariant unread_bytes >= bodies[at + 1..].sum(each => each.size + frames.overhead)
-    invariant every i, event in events { bytes.try_decode<Event>(bodies[i + 1]) == event }
 
     event = bytes.try_decode<Event>(body) else break
     if events.last() is some(previous) and event.time < previous.time { break }

@@ -49,11 +49,8 @@ pub fn Timeline.new(events: [Event], max_silence: SilenceLimit) -> Timeline {
 
   var last = Mark { original: 0, playback: 0 }
   var marks: List<Mark> = [last]
-  for at, event in events {
+  for event in events {
     invariant are_paced(marks, max_silence) and last == marks[marks.size - 1]
-    invariant last.original == if at == 0 { 0 } else { events[at - 1].time }
-    invariant every each in events[..at] { has_mark(marks, each.time) }
-    invariant every mark in marks { mark.original == 0 or is_event_time(events, mark.original) }
 
     if event.time <= last.original { continue }
     wait = min(event.time - last.original, max_silence)
@@ -117,7 +114,6 @@ pub fn Timeline.next_change(self, moment: Millis) -> Millis? {
     if mark.original > moment { result is some(next) and next <= mark.original }
   }
 
-  proof marks_rise(@marks, @max_silence)
   @marks.get(@index_at(moment) + 1)?.original
 }
 
@@ -134,7 +130,6 @@ pub fn Timeline.previous_change(self, moment: Millis) -> Millis {
     every second in @marks { not result < first.original < second.original <= moment }
   }
 
-  proof marks_rise(@marks, @max_silence)
   @marks[max(@index_at(moment) - 1, 0)].original
 }
 
@@ -142,6 +137,5 @@ fn Timeline.index_at(self, moment: Millis) -> Size {
   claim result < @marks.size
   claim every i in 0..@marks.size { (i <= result) == (@marks[i].original <= moment) }
 
-  proof marks_rise(@marks, @max_silence)
   @marks.partition_point(mark => mark.original <= moment) - 1
 }
