@@ -18,6 +18,7 @@
 - The command's terminal starts with the modes and size of the person's. With no terminal it's 80 by 24, and it's never over 2,000 by 2,000, since a player has to hold it in memory.
 - If input isn't a terminal, the command's terminal starts with echo off, and gets Ctrl-D five times a second once the input has ended.
 - A password that's typed too early, before its prompt has turned echo off, is shown on the screen and so is recorded.
+- Terminals differ over some rare sequences, such as `ESC [0:1m` or a switch of screens by mode 47. One of those may start concealment but never ends it, so text that your terminal showed after one can be saved as spaces, until the style is reset.
 - Text that's hidden only by its color, such as black on black, is saved.
 - The recording ends when the command does, even if it leaves jobs in the background.
 - If the recorder is told to stop, or its terminal or output closes, the command gets SIGHUP, and is killed 2 seconds later. If the recorder is killed, the command just gets SIGHUP.

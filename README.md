@@ -35,19 +35,36 @@ A silence plays for 2 seconds at most, and then the clock leaps to its end. The 
 **Size.** The player holds the recording in memory, which takes about twice the file's size. It makes its snapshots while it plays, at 5 to 30 MB a second, and after that a jump in a 25 MB log takes about 3 ms. A jump past the last snapshot has to wait for them, which took 9 seconds for the end of a 200 MB recording. Resizes add to that wait, since each wraps the kept rows again. With 1,000 rows of long lines, each took 2 to 6 ms and about 25 KB, and once their snapshots were made, a jump among thousands of them took 60 ms at most.
 
 ## What's proved
-- However you got to a moment, the player's grid is the one that playing every event up to that moment, in order, would give.
-- Once the window has been resized, nothing that happens later changes that grid. That a recording cut off before its first resize agrees with the whole one is only tested, and so is which lines a resize brings back.
-- Wherever a file is cut, its complete records are all read, in order, and the torn one isn't. Turning records into events is only tested.
+**Jumps**
+- However you got to a moment, the player's grid is the one that playing every event up to that moment, in order, would give. What each event does to the grid is only tested, such as which lines a resize brings back.
+- Nothing that happens later changes that grid, if the window has been resized by then or never is. Before the first resize of a recording that has one, that's only tested.
+
+**Crashes**
+- Wherever a file of events is cut after its header, it's read as just the events that were complete, in order.
+- In any file at all, each event that's read is one whole record with the right checksum. None is skipped, and reading only stops early at one that's damaged or goes back in time. Reading can't panic.
+- The recorder hands each piece of output to be saved before it shows it, unchanged, and adds no event after a write has failed. That the disk keeps what was written, and that the recorder's clock never goes back, are only tested.
+
+**Hidden typing**
 - In the recorder, only one function reads your keys, and it can't reach a file. That they don't come back as an echo is only tested.
-- Once the recorder takes text to be concealed, none of it passes its filter until the next escape sequence. Which sequences conceal is only tested.
-- The recorder hands each piece of output to be saved before it shows it, and adds no event after a write has failed.
-- On the timeline, each wait between events is the real one or the limit, whichever is shorter, and an event is due with its original time on the clock. Moving along it in real time is only tested.
+- The recorder writes only a header and events, and all the output in them has been through one filter, which follows it from the start.
+- However the output is split, that filter keeps just the bytes that it doesn't take to be concealed, apart from spaces and the CAN control. So of the text between a sequence that conceals and the next escape, only blanks and control characters, such as a line break, are saved. The blanks do show how long it was.
+- `ESC [8m` always conceals, and no output can make the filter panic or hang. Which other sequences start or end concealment is only tested, against the player's grid.
+
+**Time**
+- Each wait between events is the real one or the limit, whichever is shorter, and an event is due with its original time on the clock.
+- A step forward goes to the next event, and a step back takes back the events of just one moment. A skip moves by its length in playback time, or to the nearer end.
+- Playing moves on by the time that has passed at the chosen speed, and carries over what's left of a millisecond. Measuring that time, and which key does what, are only tested.
+
+**Your terminal and files**
+- Whatever is in the file, `play` draws only with printable characters, line breaks and sequences that place the cursor, set a style, a link or a mode, or clear or insert cells. So it can't set your title or clipboard, or make your terminal answer. That a recording can't choose a mode or a link is only tested.
+- `show` prints no control character but the line break. Both commands' messages on standard error are only tested.
 - `play` and `show` write no file and run no program.
+- `record` itself replaces no file, and only removes one that it made.
 
 ## What's only tested
-Everything else, including the relaying of keys, output and resizes, signals, kills and power cuts, the keys, the drawing, and that a recording can't send commands to your terminal. The tests in src/ use a simulated machine, and the scripts in test/ use real pseudo-terminals and need Python 3.
+Everything else, including the relaying of keys and resizes, signals, kills and power cuts, the drawing, how long a jump takes, and that Ctrl-C stops a busy player. Nothing limits the time or memory that a hostile file can take until you stop it. The tests in src/ use a simulated machine, and the scripts in test/ use real pseudo-terminals and need Python 3.
 
-Escape sequences are interpreted by the terminal emulator in extra/tui, and nothing proves that it agrees with your terminal. It shows no pictures, and your terminal may bring back other lines after a resize.
+Escape sequences are interpreted by the terminal emulator in extra/tui, and nothing proves that it, or the filter, agrees with your terminal. It shows no pictures, and your terminal may bring back other lines after a resize.
 
 ## Where things are
 | In src/ | What it has |
