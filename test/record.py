@@ -112,6 +112,15 @@ def test_closing_the_window_ends_the_recording_properly():
     assert run("show", "closed").stderr == b""
 
 
+def test_closing_a_large_window_keeps_its_last_screen():
+    script = "seq 45; echo started; exec sleep 100"
+    terminal = Terminal("record", "tall", "sh", "-c", script, columns=200, rows=50)
+    terminal.expect("started")
+    os.close(terminal.master)
+    terminal.process.wait(30)
+    assert show("tall").split() == [*map(str, range(1, 46)), "started"]
+
+
 def test_the_last_output_is_never_lost():
     for attempt in range(30):
         assert run("record", f"quick{attempt}", "seq", "5000").stdout.endswith(b"\n5000\r\n")
