@@ -10,7 +10,7 @@ import ./concealed { Filter }
 import ./journal { Journal }
 import ./keyboard
 import ./pty { Pty }
-import ./recording { Event, Header, Window }
+import ./recording { Event, Header, Window, max_side }
 
 // More than a pseudo-terminal can hold. A job that outlives the command could print forever.
 const max_leftover_bytes = 1 << 20
@@ -42,6 +42,13 @@ pub fn record(path: Path, program: Setting, arguments: [Text]) -> Outcome {
     if event.change is :output(saved) {
       last Filter.blank_concealed returned kept and kept == saved
     }
+  }
+
+  // A resize is only saved with a size that the person's terminal has just given.
+  claim before Journal.add_resize(_, window) {
+    last Terminal.size returned :ok(columns, rows)
+      and window.columns == min(columns, max_side)
+      and window.rows == min(rows, max_side)
   }
 
   // There's one filter, so it never forgets that text is concealed.
