@@ -6,21 +6,22 @@ import tasks
 import unix
 import ./recording { Window, max_side }
 
-const usual_window = Window { columns: 80, rows: 24 }
+pub const usual_window = Window { columns: 80, rows: 24 }
 const chunk_size = 64 << 10
 
 pub data Pty { child: exec.Child, terminal: net.ConnId }
 
 // The size of the person's window, or as much of it as a recording can hold. The command is given
-// this size, so what it draws always fits the recording.
-pub fn own_window() -> Window {
+// this size, so what it draws always fits the recording. Returns none if no terminal gives a size,
+// as when the window has just been closed.
+pub fn own_window() -> Window? {
   for stream in [unix.Stream.output, :input] {
     if Terminal.size(stream) is :ok(columns, rows) and columns > 0 and rows > 0 {
       return Window { columns: min(columns, max_side), rows: min(rows, max_side) }
     }
   }
 
-  usual_window
+  none
 }
 
 // The modes for the command's terminal. Call this before the person's is made raw.

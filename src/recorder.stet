@@ -79,7 +79,7 @@ pub fn record(path: Path, program: Setting, arguments: [Text]) -> Outcome {
 }
 
 fn run(path: Path, program: Setting, arguments: [Text], signals: sockets.SignalQueue) -> Outcome {
-  window = pty.own_window()
+  window = pty.own_window() else pty.usual_window
   modes = pty.own_modes()
   file = journal.create(path, window)
   command = Pty.start(program, arguments, window, modes) catch e {
@@ -152,7 +152,7 @@ fn Session.run(edit self, signals: sockets.SignalQueue) -> u8 {
 }
 
 fn Session.follow_window(edit self) {
-  window = pty.own_window()
+  window = pty.own_window() else return
   if window == @window { return }
 
   @window = window
