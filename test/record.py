@@ -112,6 +112,37 @@ def test_closing_the_window_ends_the_recording_properly():
     assert run("show", "closed").stderr == b""
 
 
+def check_that_work_is_saved(name, launch, lines, end):
+    """Records an editor that takes a while to save when it's hung up on, and prints as it does."""
+    with open("editor", "w") as editor:
+        editor.write(f"""
+            trap 'trap "" HUP; seq {lines}; sleep 0.1; touch {name}.saved; exit' HUP
+            echo started
+            for tick in $(seq 600); do sleep 0.05; done
+        """)
+    terminal = Terminal("record", name, "sh", "-c", launch)
+    terminal.expect("started")
+    end(terminal)
+    eventually(lambda: os.path.exists(f"{name}.saved"))
+
+
+def send(kind):
+    def end(terminal):
+        terminal.process.send_signal(kind)
+        terminal.wait_for_exit()
+
+    return end
+
+
+def test_an_editor_that_a_script_started_can_save_its_work():
+    check_that_work_is_saved("wrapped", "sh editor; true", 0, send(signal.SIGTERM))
+
+
+def test_what_a_command_prints_as_it_saves_its_work_is_recorded():
+    check_that_work_is_saved("chatty", "exec sh editor", 20000, send(signal.SIGTERM))
+    assert show("chatty").endswith("\n20000\n")
+
+
 def test_closing_a_large_window_keeps_its_last_screen():
     script = "seq 45; echo started; exec sleep 100"
     terminal = Terminal("record", "tall", "sh", "-c", script, columns=200, rows=50)
