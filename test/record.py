@@ -1,5 +1,6 @@
 #!/usr/bin/env python3
 """Records real commands on real pseudo-terminals."""
+import itertools
 import os
 import signal
 import stat
@@ -134,8 +135,16 @@ def send(kind):
     return end
 
 
-def test_an_editor_that_a_script_started_can_save_its_work():
-    check_that_work_is_saved("wrapped", "sh editor; true", 0, send(signal.SIGTERM))
+def close_window(terminal):
+    os.close(terminal.master)
+    terminal.process.wait(30)
+
+
+def test_however_a_session_is_ended_an_editor_can_save_its_work():
+    launches = ["exec sh editor", "sh editor; true", "exec bash --norc -ic 'sh editor; true'"]
+    endings = [send(signal.SIGTERM), send(signal.SIGHUP), send(signal.SIGKILL), close_window]
+    for number, case in enumerate(itertools.product(launches, [0, 20000], endings)):
+        check_that_work_is_saved(f"ended{number}", *case)
 
 
 def test_what_a_command_prints_as_it_saves_its_work_is_recorded():
