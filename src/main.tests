@@ -139,6 +139,22 @@ test "a request to stop hangs up on the command, and ends the recording" {
   })
 }
 
+test "a command that ignores the hang-up is recorded for 2 more seconds, and then killed" {
+  with_session(() => {
+    process = start_recording(Script {
+      ignores_signals: true,
+      steps: [:sleep(2s), :stdout("saving"), :sleep(1h)],
+    })
+
+    wait(1s)
+    process.signal(:term)
+    expect process.wait_for_exit(1900ms) is none
+    expect process.terminal_output().contains("saving")
+    expect process.wait_for_exit(200ms) == 137
+    expect run_command("show new") == CommandResult { stdout: "saving\n" }
+  })
+}
+
 test "the session goes on when the disk fills up" {
   with_session(() => {
     process = start_recording(Script {

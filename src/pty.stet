@@ -67,6 +67,9 @@ pub fn Pty.start(
   Pty { child, terminal }
 }
 
+// Signals the command and the rest of its process group, unless it has ended.
+pub fn Pty.signal(self, kind: unix.SignalKind) { _ = Exec.signal(@child, kind, group: true) }
+
 // Waits until there's output to add, or until it's canceled. A command may close its terminal and
 // run on, so the end of the output isn't reported.
 pub fn Pty.wait_for_output(self, edit output: List<u8>) {

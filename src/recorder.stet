@@ -197,9 +197,32 @@ fn Session.pass_on_leftovers(edit self) {
 
 // Ends the command as closing its window would, and returns its exit code.
 fn Session.hang_up(edit self) -> u8 {
-  ending = exec.stop(@command.child, :hup, hang_up_grace)
+  @command.signal(:hup)
+  @command.signal(:cont)
+  own_code = tasks.uncanceled(hang_up_grace, () => @pass_on_until_exit())
+
+  // This kills the command's whole group. A script can exit while its editor is still saving, so
+  // it's only for a command that hasn't exited.
+  exit_code = own_code else exit_code_of(exec.stop(@command.child, :kill, 0s))
   tasks.uncanceled(1s, () => @pass_on_leftovers())
-  exit_code_of(ending) else unix.SignalKind.kill.exit_code()
+  exit_code else unix.SignalKind.kill.exit_code()
+}
+
+// Returns the command's exit code, or none if it's canceled first.
+fn Session.pass_on_until_exit(edit self) -> u8? {
+  var output = List<u8>()
+  while not tasks.is_canceled() {
+    output.clear()
+    (_, ending) = tasks.race(
+      () => @command.wait_for_output(edit output),
+      () => exec.wait_for_end(@command.child),
+    )
+
+    _ = @pass_on(output)
+    if exit_code_of(ending) is some(code) { return code }
+  }
+
+  none
 }
 
 // The code that a shell would report, or none if the command hasn't ended.
