@@ -60,6 +60,15 @@ def test_keys_are_raw_again_after_the_recorder_is_stopped_and_resumed():
     assert terminal.modes() == terminal.first_modes
 
 
+def test_a_command_that_suspends_itself_does_not_freeze_the_terminal():
+    terminal = Terminal("record", "suspended", "bash", "--norc")
+    terminal.expect("ready> ")
+    terminal.type("suspend\r")
+    terminal.expect("ready> ")
+    terminal.type("exit 7\r")
+    assert terminal.wait_for_exit() == 7
+
+
 def test_hidden_typing_is_never_saved():
     hiders = {"no-echo": "stty -echo", "concealed": r"printf '\033[8m'", "outer": "true"}
     for name, hide in hiders.items():
