@@ -69,6 +69,17 @@ def test_a_command_that_suspends_itself_does_not_freeze_the_terminal():
     assert terminal.wait_for_exit() == 7
 
 
+def test_no_stop_of_the_command_or_its_group_keeps_keys_from_it():
+    for kind, target in itertools.product(["STOP", "TSTP", "TTIN", "TTOU"], ["$$", "0"]):
+        script = f"for turn in 1 2; do (kill -{kind} {target}); read word; echo got $word; done"
+        terminal = Terminal("record", kind + target, "sh", "-c", script)
+        terminal.expect("recording")
+        for word in ["one", "two"]:
+            terminal.type(f"{word}\n")
+            terminal.expect(f"got {word}")
+        assert terminal.wait_for_exit() == 0
+
+
 def test_hidden_typing_is_never_saved():
     hiders = {"no-echo": "stty -echo", "concealed": r"printf '\033[8m'", "outer": "true"}
     for name, hide in hiders.items():
