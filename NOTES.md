@@ -21,6 +21,7 @@
 - Terminals differ over some rare sequences, such as `ESC [0:1m` or a switch of screens by mode 47. One of those may start concealment but never ends it, so text that your terminal showed after one can be saved as spaces, until the style is reset.
 - Text that's hidden only by its color, such as black on black, is saved.
 - The recording ends when the command does, even if it leaves jobs in the background.
+- The recorded command itself can't be suspended: if it's stopped, even by `kill -STOP`, it's resumed at once. The jobs of a recorded shell can be.
 - If the recorder is told to stop, or its terminal or output closes, the command gets SIGHUP, and what it prints is still recorded. If it hasn't exited 2 seconds later, it's killed with its process group. If the recorder is killed, the command just gets SIGHUP.
 - If the file can't be written, the recorder says so at once and stops recording, but the session goes on. It then exits with 1.
 - Other failures exit with 1 too, and a wrong command line with 2. A command that a signal ended gives 128 plus the signal's number. Playing or showing a cut-off recording isn't a failure.

@@ -70,6 +70,20 @@ pub fn Pty.start(
 // Signals the command and the rest of its process group, unless it has ended.
 pub fn Pty.signal(self, kind: unix.SignalKind) { _ = Exec.signal(@child, kind, group: true) }
 
+// Waits until the command ends, or until it's canceled. A command that stops is resumed, since its
+// terminal has no shell above it to do that, and the person's keys go nowhere else.
+pub fn Pty.wait_for_end(self) -> exec.StopResult {
+  loop {
+    match Exec.wait(@child) {
+      :stopped(_) => @signal(:cont)
+      :exited(code) => return :exited(code)
+      :killed(signal) => return :killed(signal)
+      :closed | :malformed => return :gone
+      :timed_out | :canceled => return :timed_out
+    }
+  }
+}
+
 // Waits until there's output to add, or until it's canceled. A command may close its terminal and
 // run on, so the end of the output isn't reported.
 pub fn Pty.wait_for_output(self, edit output: List<u8>) {

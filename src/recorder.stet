@@ -127,7 +127,7 @@ fn Session.run(edit self, signals: sockets.SignalQueue) -> u8 {
     output.clear()
     (_, ending, signal) = tasks.race(
       () => @command.wait_for_output(edit output),
-      () => exec.wait_for_end(@command.child),
+      () => @command.wait_for_end(),
       () => signals.next(),
     )
 
@@ -213,10 +213,8 @@ fn Session.pass_on_until_exit(edit self) -> u8? {
   var output = List<u8>()
   while not tasks.is_canceled() {
     output.clear()
-    (_, ending) = tasks.race(
-      () => @command.wait_for_output(edit output),
-      () => exec.wait_for_end(@command.child),
-    )
+    (_, ending) =
+      tasks.race(() => @command.wait_for_output(edit output), () => @command.wait_for_end())
 
     _ = @pass_on(output)
     if exit_code_of(ending) is some(code) { return code }
