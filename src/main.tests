@@ -108,6 +108,27 @@ test "concealed text is shown but never written, across pieces, resizes and the 
   })
 }
 
+// Expects a recording to give the time of day at which its output appeared, to a tenth of a second.
+fn expect_true_time_of_day(sync_time: Duration, silence: Duration) {
+  with_session(() => {
+    set_disk_fault(:slow(sync_time))
+    process = start_recording(Script { steps: [:sleep(silence), :stdout("ping"), :sleep(1h)] })
+    for _ in 0..1000 {
+      if process.terminal_output().contains("ping") { break }
+      wait(20ms)
+    }
+
+    seen = Clock.now()
+    recording = new_recording()
+    saved = recording.header.started + Duration.from_ms(recording.events[0].time)
+    expect 0s <= seen - saved < 100ms
+  })
+}
+
+test "a disk that's slow to create the file doesn't shift the time of day" {
+  expect_true_time_of_day(sync_time: 2s, silence: 0s)
+}
+
 test "the command may follow a --, and is the person's shell by default" {
   with_session(() => {
     for program in ["job", "zsh", "/bin/sh"] { Exec.register(program, Script {}) }
