@@ -129,6 +129,12 @@ test "a disk that's slow to create the file doesn't shift the time of day" {
   expect_true_time_of_day(sync_time: 2s, silence: 0s)
 }
 
+type Delay = Int where 1 <= it <= 4000
+
+test "the time of day is right, whatever the delays" (sync_ms: Delay, silence_ms: Delay) {
+  expect_true_time_of_day(Duration.from_ms(sync_ms), Duration.from_ms(silence_ms))
+}
+
 test "the command may follow a --, and is the person's shell by default" {
   with_session(() => {
     for program in ["job", "zsh", "/bin/sh"] { Exec.register(program, Script {}) }
