@@ -18,12 +18,20 @@ pub type Journal {
   // The filter follows the output from its start, and nothing else can move it.
   claim every method except [add_output] { @filter == old @filter }
 
+// A file that has its header.
+pub type Created {
+  pub readonly file: io.File,
+  started: Duration,  // the header's time of day, by `since_boot`
+}
+
 // Creates a file that only this user can read, and fails if the name is taken.
-pub fn create(path: Path, window: Window) -> io.File {
+pub fn create(path: Path, window: Window) -> Created {
   system.private_file_modes()
   file = io.create_new(path, replacing: none)
+  header = Header { started: Clock.now(), window }
+  started = since_boot()
   {
-    file.add(Header { started: Clock.now(), window }.encode())
+    file.add(header.encode())
     file.sync()
     io.sync_parent(path)
   } catch e {
@@ -31,12 +39,12 @@ pub fn create(path: Path, window: Window) -> io.File {
     fail e
   }
 
-  file
+  Created { file, started }
 }
 
-// Event times count from this call.
-pub fn Journal.new(file: io.File) -> Journal {
-  Journal { file, started: since_boot(), filter: concealed.Filter() }
+// Event times count from the header's time of day, since a player adds the two.
+pub fn Journal.new(created: Created) -> Journal {
+  Journal { file: created.file, started: created.started, filter: concealed.Filter() }
 }
 
 // This clock isn't moved when the date is set, and it runs on while a laptop sleeps.

@@ -11,8 +11,8 @@ fn saved_events() -> List<Event> { Recording.decode(io.read("session")).events }
 
 test "each event is in the file, with its time, as soon as it's added" {
   sim.set_max_delay(0ms)  // Otherwise reading the file back takes 2 ms of the test's time.
-  file = create("session", window)
-  var journal = Journal(file)
+  created = create("session", window)
+  var journal = Journal(created)
   journal.add_output("$ ")
   expect saved_events() == [output(0, "$ ")]
 
@@ -25,8 +25,9 @@ test "each event is in the file, with its time, as soon as it's added" {
 }
 
 test "the time that a laptop slept is counted" {
-  file = create("session", window)
-  var journal = Journal(file)
+  sim.set_max_delay(0ms)
+  created = create("session", window)
+  var journal = Journal(created)
   Process.time_asleep += 8h
   journal.add_output("good morning")
   expect saved_events() == [output(8 * 3_600_000, "good morning")]
@@ -39,18 +40,20 @@ test "an existing file is left alone" {
 }
 
 test "a power cut keeps what was added over a second before it" {
-  file = create("session", window)
-  var journal = Journal(file)
+  sim.set_max_delay(0ms)
+  created = create("session", window)
+  var journal = Journal(created)
   journal.add_output("kept")
-  tasks.limit_waits(1100ms, () => keep_synced(file))
+  tasks.limit_waits(1100ms, () => keep_synced(created.file))
   journal.add_output("maybe lost")
   Disk.restart(each(0..9))
   expect saved_events().first() == output(0, "kept")
 }
 
 test "nothing is added after a write has failed" {
-  file = create("session", window)
-  var journal = Journal(file)
+  sim.set_max_delay(0ms)
+  created = create("session", window)
+  var journal = Journal(created)
   journal.add_output("one")
   Disk.write_at.answer_next(:failed(:full))
   journal.add_output("two")
@@ -61,8 +64,8 @@ test "nothing is added after a write has failed" {
 }
 
 test "whatever the disk does, the file has the first events with no gap, or all if none failed" {
-  file = create("session", window)
-  var journal = Journal(file)
+  created = create("session", window)
+  var journal = Journal(created)
   simulate(() => {
     for word in ["one", "two", "three"] { journal.add_output(word) }
     journal.finish(0)
@@ -76,11 +79,11 @@ test "whatever the disk does, the file has the first events with no gap, or all 
 }
 
 test "a sync that fails in the background is reported by the next event" {
-  file = create("session", window)
-  var journal = Journal(file)
+  created = create("session", window)
+  var journal = Journal(created)
   journal.add_output("one")
   Disk.failing_syncs = 1
-  tasks.limit_waits(1100ms, () => keep_synced(file))
+  tasks.limit_waits(1100ms, () => keep_synced(created.file))
   journal.add_output("two")
   expect journal.failure is not none
 }

@@ -81,14 +81,14 @@ pub fn record(path: Path, program: Setting, arguments: [Text]) -> Outcome {
 fn run(path: Path, program: Setting, arguments: [Text], signals: sockets.SignalQueue) -> Outcome {
   window = pty.own_window() else pty.usual_window
   modes = pty.own_modes()
-  file = journal.create(path, window)
+  created = journal.create(path, window)
   command = Pty.start(program, arguments, window, modes) catch e {
     io.remove(path)
     fail e
   }
 
-  io.print_error("rewind: recording to {file.name} until {program} exits")
-  var session = Session { command, window, journal: Journal(file) }
+  io.print_error("rewind: recording to {created.file.name} until {program} exits")
+  var session = Session { command, window, journal: Journal(created) }
   terminal = session.command.terminal
   previous_mode = make_keys_raw()
   exit_code = tasks.cancel_when(
@@ -96,7 +96,7 @@ fn run(path: Path, program: Setting, arguments: [Text], signals: sockets.SignalQ
     () => {
       _ = tasks.all(
         () => keyboard.relay(terminal, modes.character(:eof)),
-        () => journal.keep_synced(file),
+        () => journal.keep_synced(created.file),
       )
     },
   )
