@@ -181,6 +181,13 @@ def test_closing_a_large_window_keeps_its_last_screen():
     assert show("tall").split() == [*map(str, range(1, 46)), "started"]
 
 
+def test_output_that_cannot_be_written_is_a_failure():
+    line = '"$PROGRAM" record unshown echo hello < /dev/null > /dev/full'
+    result = subprocess.run(line, shell=True, capture_output=True)
+    assert result.returncode == 1 and b"output was lost" in result.stderr, result
+    assert show("unshown") == "hello\n"
+
+
 def test_the_last_output_is_never_lost():
     for attempt in range(30):
         assert run("record", f"quick{attempt}", "seq", "5000").stdout.endswith(b"\n5000\r\n")
