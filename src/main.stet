@@ -37,6 +37,11 @@ Show is cli.Cli { at as "--at TIME" }
 
 // Returns the command's own exit code, unless the recording is incomplete.
 fn record(file: cli.File, command: cli.Rest) -> u8 {
+  // Output is never lost without a word, unless its reader has gone or the recorder was stopped.
+  claim if succeeds {
+    every io.write_stdout failed e { e.reason is :closed | :canceled }
+  }
+
   // Options end at FILE, so a -- isn't needed, but many people write one.
   var words = command.settings()
   if command.texts() is ["--", ..] { _ = words.remove(0) }
