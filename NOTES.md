@@ -24,6 +24,7 @@
 - The recorded command itself can't be suspended: if it's stopped, even by `kill -STOP`, it's resumed at once. The jobs of a recorded shell can be.
 - If the recorder is told to stop, or its terminal or output closes, the command gets SIGHUP, and what it prints is still recorded. If it hasn't exited 2 seconds later, it's killed with its process group. If the recorder is killed, the command just gets SIGHUP.
 - If the file can't be written, the recorder says so at once and stops recording, but the session goes on. It then exits with 1.
+- If output can't be written, as to a file on a full disk, the session ends as if it had closed, and the recorder says so and exits with 1.
 - Other failures exit with 1 too, and a wrong command line with 2. A command that a signal ended gives 128 plus the signal's number. Playing or showing a cut-off recording isn't a failure.
 - A damaged event ends a recording as a cut does, since every later screen depends on it.
 - A resize to the size that the window already has changes nothing.

@@ -35,10 +35,11 @@ Rewind is cli.Cli
 Play is cli.Cli { at as "--at TIME", max_silence as "--max-silence DURATION" }
 Show is cli.Cli { at as "--at TIME" }
 
-// Returns the command's own exit code, unless the recording is incomplete.
+// Returns the command's own exit code, unless the recording or the output is incomplete.
 fn record(file: cli.File, command: cli.Rest) -> u8 {
-  // Output is never lost without a word, unless its reader has gone or the recorder was stopped.
-  claim if succeeds {
+  // Output to a file or a pipe is never lost without a word, unless its reader has gone or the
+  // recorder was stopped.
+  claim if succeeds and not Terminal.is_terminal(:output) returned true {
     every io.write_stdout failed e { e.reason is :closed | :canceled }
   }
 
@@ -47,10 +48,16 @@ fn record(file: cli.File, command: cli.Rest) -> u8 {
   if command.texts() is ["--", ..] { _ = words.remove(0) }
   program = if words.is_empty() { Env.get("SHELL") else "/bin/sh" } else { words.remove(0) }
 
+  // A write to a terminal only fails once its window has closed, which just ends the session.
+  is_on_terminal = Terminal.is_terminal(:output)
   outcome = recorder.record(file.path(), program, words.map(word => "{word}"))
   if outcome.failure is some(e) { fail error.other("the recording stopped early: {e}") }
 
   io.print_error("rewind: saved {file}")
+  if not is_on_terminal and outcome.lost_output is some(e) {
+    fail error.other("output was lost: {e}")
+  }
+
   outcome.exit_code
 }
 

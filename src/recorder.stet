@@ -20,7 +20,8 @@ const hang_up_grace = 2s
 
 pub data Outcome {
   exit_code: u8,
-  failure: io.Error?,  // why the recording stopped before the session did
+  failure: io.Error?,      // why the recording stopped before the session did
+  lost_output: io.Error?,  // why some output couldn't be shown
 }
 
 pub fn record(path: Path, program: Setting, arguments: [Text]) -> Outcome {
@@ -105,7 +106,7 @@ fn run(path: Path, program: Setting, arguments: [Text], signals: sockets.SignalQ
 
   // This only fails if the terminal has gone.
   if previous_mode is some(mode) { _ = Terminal.set_input_mode(mode) }
-  Outcome { exit_code, failure: session.journal.failure }
+  Outcome { exit_code, failure: session.journal.failure, lost_output: session.lost_output }
 }
 
 // Has each key, even Ctrl-C, come as a byte with no echo, so that the command's terminal decides
@@ -118,7 +119,20 @@ fn make_keys_raw() -> unix.InputMode? {
   }
 }
 
-type Session { command: Pty, window: Window, journal: Journal, has_warned: Bool = false }
+type Session {
+  command: Pty,
+  window: Window,
+  journal: Journal,
+  has_warned: Bool = false,
+  lost_output: io.Error? = none,
+}
+  // A failure to show output is always noted, and never forgotten.
+  claim every method {
+    if @lost_output is none {
+      old @lost_output is none
+        and every io.write_stdout failed e { e.reason is :closed | :canceled }
+    }
+  }
 
 // Returns the command's exit code.
 fn Session.run(edit self, signals: sockets.SignalQueue) -> u8 {
@@ -175,7 +189,11 @@ fn Session.pass_on(edit self, output: [u8]) -> Bool {
 
   @journal.add_output(output)
   @warn_once_of_failure()
-  io.write_stdout(output) catch _ { return false }
+  io.write_stdout(output) catch e {
+    if e.reason is not :closed | :canceled { @lost_output = e }
+    return false
+  }
+
   true
 }
 

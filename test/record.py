@@ -129,8 +129,15 @@ def test_closing_the_window_ends_the_recording_properly():
     terminal = Terminal("record", "closed", "sh", "-c", "echo started; exec sleep 100")
     terminal.expect("started")
     os.close(terminal.master)
-    terminal.process.wait(30)
+    assert terminal.process.wait(30) == 128 + signal.SIGHUP
     assert run("show", "closed").stderr == b""
+
+
+def test_closing_the_window_during_output_is_not_a_failure():
+    terminal = Terminal("record", "busy", "seq", "10000000")
+    terminal.expect("1000")
+    os.close(terminal.master)
+    assert terminal.process.wait(30) == 128 + signal.SIGHUP
 
 
 def check_that_work_is_saved(name, launch, lines, end):
