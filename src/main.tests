@@ -200,6 +200,17 @@ test "the session goes on when the disk fills up" {
   })
 }
 
+test "a resize that can't be saved is reported at once" {
+  with_session(() => {
+    process = start_recording(Script { steps: [:sleep(1h)] })
+    wait(1s)
+    set_disk_fault(:full)
+    process.resize(100, 30)
+    wait(100ms)
+    expect process.terminal_output().contains("no longer recording")
+  })
+}
+
 test "record doesn't replace a file, or leave one if the command can't start" {
   with_session(() => {
     Exec.only_scripts = true
