@@ -126,6 +126,12 @@ type Session {
   has_warned: Bool = false,
   lost_output: io.Error? = none,
 }
+  // Whatever stops the recording, the person is told before the session goes on.
+  claim every method {
+    if old @has_warned or (old @journal.failure is none and @journal.failure is not none) {
+      @has_warned
+    }
+  }
   // A failure to show output is always noted, and never forgotten.
   claim every method {
     if @lost_output is none {
