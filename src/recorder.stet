@@ -177,6 +177,7 @@ fn Session.follow_window(edit self) {
 
   @window = window
   @journal.add_resize(window)
+  @warn_once_of_failure()
 
   // This only fails if the command's terminal has gone.
   _ = Exec.resize(@command.terminal, window.rows, window.columns)
