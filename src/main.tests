@@ -262,6 +262,15 @@ test "play can start at a moment, and keep longer silences" {
   })
 }
 
+test "a time can be pasted" {
+  with_session(() => {
+    process = start_command("play session --at 0", has_terminal: true)
+    expect_view(process, 100ms, "$\n\n", "paused  1x  0:00.000")
+    process.type_text("g\x1b[200~1:30\x1b[201~\r")
+    expect_view(process, 100ms, "$ make\n\n", "paused  1x  1:30.000")
+  })
+}
+
 test "a cut-off recording plays to its last complete event" {
   with_session(() => {
     write_file("torn", session()[..session().size - end(601_500, 0).encode().size - 1])
