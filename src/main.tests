@@ -271,6 +271,28 @@ test "a time can be pasted" {
   })
 }
 
+// What a paused player shows after this input.
+fn view_after(input: Str) -> Text {
+  process = start_command("play session --at 0", has_terminal: true)
+  wait(100ms)
+  process.type_text(input)
+  wait(100ms)
+  terminal_of(process)
+}
+
+type Printable = u8 where '!' <= it <= '~'
+type Word = List<Printable> where 1 <= it.size <= 12
+
+test "a paste is like typing at the prompt, and does nothing elsewhere" (word: Word) {
+  with_session(() => {
+    text = word.map(byte => "{Char(byte)}").join("")
+    pasted = "\x1b[200~ {text}\r\x1b[201~"
+    expect view_after("g1{pasted}") == view_after("g1{text}")
+    expect view_after("gx\r{pasted}") == view_after("gx\r{text}")
+    expect view_after("{pasted}.") == view_after(".")
+  })
+}
+
 test "a cut-off recording plays to its last complete event" {
   with_session(() => {
     write_file("torn", session()[..session().size - end(601_500, 0).encode().size - 1])
