@@ -70,6 +70,7 @@ pub fn run(screen: terminal.Screen, edit viewer: Viewer) {
           let_ctrl_c_signal(own_terminal)
         }
         :key(key, mods) => viewer.press(key, mods)
+        :paste(text) => viewer.paste(text)
         else => {}
       }
     }

@@ -59,6 +59,13 @@ pub fn Viewer.press(edit self, key: Key, mods: Mods) {
   }
 }
 
+// Only the prompt for a time takes a paste. What's copied often has a space or a line break too.
+pub fn Viewer.paste(edit self, text: Str) {
+  if @mode is :typing_time(typed) | :told_time_is_invalid(typed) {
+    @mode = :typing_time(typed + text.trim())
+  }
+}
+
 fn Viewer.press_while_watching(edit self, key: Key) {
   match key {
     :char('q') => @has_quit = true
