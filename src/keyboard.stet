@@ -10,6 +10,10 @@ const end_key_interval = 200ms
 pub fn relay(terminal: net.ConnId, end_key: u8) {
   claim never uses files
 
+  // Standard error may be a file too.
+  claim never uses Stderr
+  claim never uses Log
+
   while Stdin.read(4096) is :ok(keys) {
     if Net.write(terminal, keys) is not :sent { break }
   }

@@ -119,6 +119,16 @@ pub fn Player.control(edit self, control: Control) {
     @position() == ((old self).position() + distance.ms()).clamp(0, @timeline.playback_length())
   }
 
+  claim if control is :go_to_tenths(tenths) {
+    @position() == @timeline.playback_length() * tenths / 10
+  }
+
+  // Pausing or changing speed never loses the viewer's place. At the end, space starts again.
+  claim if control is :faster | :slower { @now == old @now }
+  claim if control is :toggle_pause {
+    @now == if (old self).is_at_end() { 0 } else { old @now }
+  }
+
   match control {
     :toggle_pause if @is_at_end() => {
       @move_to(0)
@@ -138,7 +148,11 @@ pub fn Player.control(edit self, control: Control) {
 }
 
 // Uses some spare time to make later jumps instant.
-pub fn Player.prepare(edit self) { @seeker.add_snapshot() }
+pub fn Player.prepare(edit self) {
+  claim @now == old @now
+
+  @seeker.add_snapshot()
+}
 
 fn Player.skip(edit self, distance: Duration) {
   @move_to(@timeline.original_time(@timeline.playback_time(@now) + distance.ms()))

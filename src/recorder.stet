@@ -132,6 +132,9 @@ type Session {
       @has_warned
     }
   }
+  claim every method {
+    if @has_warned and not old @has_warned { Stderr.write called }
+  }
   // A failure to show output is always noted, and never forgotten.
   claim every method {
     if @lost_output is none {
