@@ -2,13 +2,15 @@
 """Records real commands on real pseudo-terminals."""
 import itertools
 import os
+import select
 import signal
 import stat
 import subprocess
 import termios
 import threading
+import time
 
-from harness import Terminal, contents, eventually, run, run_tests, show
+from harness import PROGRAM, Terminal, contents, eventually, run, run_tests, show
 
 
 def test_a_shell_session():
@@ -123,6 +125,36 @@ def test_a_request_to_stop_ends_the_recording_properly():
     assert terminal.wait_for_exit() == 128 + signal.SIGHUP, terminal.output
     assert terminal.modes() == terminal.first_modes
     assert run("show", "stopped").stderr == b""
+
+
+def check_a_stop_behind_a_slow_terminal(bytes_per_second, ignores_hang_up):
+    name = f"behind-{bytes_per_second}-{ignores_hang_up}"
+    script = ("trap '' HUP; " if ignores_hang_up else "") + "exec seq 10000000"
+    master, slave = os.openpty()
+    process = subprocess.Popen(
+        [PROGRAM, "record", name, "sh", "-c", script],
+        stdin=subprocess.DEVNULL,
+        stdout=slave,
+        stderr=subprocess.PIPE,
+    )
+    os.read(master, 1)
+    time.sleep(0.3)
+    process.terminate()
+
+    def read_a_little():  # 50 times a second
+        if select.select([master], [], [], 0)[0]:
+            os.read(master, bytes_per_second // 50)
+        return process.poll() is not None
+
+    eventually(read_a_little)
+    messages = process.stderr.read().decode().splitlines()
+    assert messages[1:] == [f"rewind: saved {name}"], messages
+    assert process.returncode == 128 + (signal.SIGKILL if ignores_hang_up else signal.SIGHUP)
+    assert run("show", name).stderr == b""
+
+
+def test_a_stop_behind_a_stalled_terminal_ends_the_recording_properly():
+    check_a_stop_behind_a_slow_terminal(0, ignores_hang_up=True)
 
 
 def test_closing_the_window_ends_the_recording_properly():
