@@ -9,6 +9,7 @@ import subprocess
 import termios
 import threading
 import time
+from concurrent.futures import ThreadPoolExecutor
 
 from harness import PROGRAM, Terminal, contents, eventually, run, run_tests, show
 
@@ -155,6 +156,12 @@ def check_a_stop_behind_a_slow_terminal(bytes_per_second, ignores_hang_up):
 
 def test_a_stop_behind_a_stalled_terminal_ends_the_recording_properly():
     check_a_stop_behind_a_slow_terminal(0, ignores_hang_up=True)
+
+
+def test_so_does_a_stop_behind_a_terminal_of_any_speed():
+    cases = list(itertools.product([50, 1200, 2500, 10_000, 100_000], [False, True]))
+    with ThreadPoolExecutor(len(cases)) as pool:
+        list(pool.map(lambda case: check_a_stop_behind_a_slow_terminal(*case), cases))
 
 
 def test_closing_the_window_ends_the_recording_properly():
