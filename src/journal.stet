@@ -69,7 +69,7 @@ pub fn Journal.add_resize(edit self, window: Window) { @add(:resize(window)) }
 pub fn Journal.finish(edit self, exit_code: u8) {
   @add(:end(exit_code))
   if @failure is none {
-    as_cleanup(() => @file.sync()) catch e { @failure = e }
+    tasks.uncanceled(forever, () => @file.sync()) catch e { @failure = e }
   }
 }
 
@@ -84,8 +84,8 @@ fn Journal.add(edit self, take change: Change) {
   time: Millis = (since_boot() - @started).ms()
   frame = Event { time, change }.encode()
 
-  // The last events are added after a signal has canceled the session.
-  as_cleanup(() => @file.add(frame)) catch e { @failure = e }
+  // The last events may be added long after a signal has canceled the session.
+  tasks.uncanceled(forever, () => @file.add(frame)) catch e { @failure = e }
 }
 
 // Runs until it's canceled. It has a task of its own, so that a slow disk doesn't delay the

@@ -18,6 +18,11 @@ const max_leftover_bytes = 1 << 20
 // How long the command gets to save its work when the recorder is told to stop.
 const hang_up_grace = 2s
 
+// How long the recorder then gets before the signal ends it. Waiting for the command and showing
+// its last output take up to 4 seconds, three writes to a slow terminal may each overrun by 2, and
+// the rest is for the last sync.
+const stop_limit = 15s
+
 pub data Outcome {
   exit_code: u8,
   failure: io.Error?,      // why the recording stopped before the session did
@@ -72,7 +77,7 @@ pub fn record(path: Path, program: Setting, arguments: [Text]) -> Outcome {
   }
 
   // Signals are caught first, so that no change of size is missed.
-  (outcome, _) = sockets.until_signal([:term, :hup, :int, :quit], hang_up_grace + 5s, () => {
+  (outcome, _) = sockets.until_signal([:term, :hup, :int, :quit], stop_limit, () => {
     sockets.receive_signals([:winch, :cont], signals => run(path, program, arguments, signals))
   })
 
