@@ -1,6 +1,9 @@
 # Notes
 
 ## Open questions about the spec
+- **Should text be blanked if only some terminals hide it?** Rule 1 says so, but these are saved today: text in its background's color, such as `ESC [30;40m`, text inside a title that's never ended, and text that tmux conceals but the player's grid doesn't. That happens after a soft reset, a reset inside `ESC P` or in a long list of styles, a restore of a cursor that was saved on the other screen, or a broken sequence such as `ESC [38;2;8m`. Blanking them would also blank text that other terminals did show.
+- **Should piped input get through unchanged?** It's taken as typing, so the command's terminal silently cuts a line at 4,095 bytes and obeys control characters. A Ctrl-S with no Ctrl-Q after it hangs the command's output. Giving the command the pipe itself would mend both, but a pipe could then no longer type into a shell or an editor.
+- **Should the player refuse a file that takes too much memory?** It has no limit, since one could refuse a real recording. A made-up file of 870 KB took 1.3 GB in under 4 seconds, so a larger one could fill memory before you press Ctrl-C.
 - **May `play` set its own terminal's modes?** Rule 6 is taken to mean that Ctrl-C always stops the player, even on a file that takes hours to work out. That takes three calls which Stet counts under `programs`, so they're exceptions to `play`'s `claim never uses programs`. None can start a program, but nobody has approved them yet. Without them, Ctrl-C waits until the screen has been worked out.
 - **Should a resize fill a screen that was cleared with Ctrl-L?** The rule is that any resize fills the window, and Ctrl-L doesn't erase the rows that had scrolled off. So they come back above the prompt, where many terminals would leave the screen clear. The same goes for a program such as `top` that draws on the shell's screen, until it draws again.
 
@@ -18,8 +21,8 @@
 - The command's terminal starts with the modes and size of the person's. With no terminal it's 80 by 24, and it's never over 2,000 by 2,000, since a player has to hold it in memory.
 - If input isn't a terminal, the command's terminal starts with echo off, and gets Ctrl-D five times a second once the input has ended.
 - A password that's typed too early, before its prompt has turned echo off, is shown on the screen and so is recorded.
-- Terminals differ over some rare sequences, such as `ESC [0:1m` or a switch of screens by mode 47. One of those may start concealment but never ends it, so text that your terminal showed after one can be saved as spaces, until the style is reset.
-- Text that's hidden only by its color, such as black on black, is saved.
+- Terminals differ over some rare sequences, such as `ESC [0:1m` or a switch of screens by mode 47. Apart from those in the first question above, one of them may start concealment but never ends it, so text that your terminal showed after one can be saved as spaces, until the style is reset.
+- The command doesn't get variables whose names begin with `STET_`.
 - The recording ends when the command does, even if it leaves jobs in the background.
 - The recorded command itself can't be suspended: if it's stopped, even by `kill -STOP`, it's resumed at once. The jobs of a recorded shell can be.
 - If the recorder is told to stop, or its terminal or output closes, the command gets SIGHUP, and what it prints is still recorded. If it hasn't exited 2 seconds later, it's killed with its process group. If the recorder is killed, the command just gets SIGHUP.
@@ -31,6 +34,7 @@
 - If the window is resized while an editor is open, the shell's screen behind it is wrapped again. Any empty rows below its cursor are only filled at the first resize after the editor has closed.
 - If a window gets too small for the rows from the cursor down, the last of them are lost. They never scrolled off, so they don't come back.
 - Times are in milliseconds, and count the time that the machine slept. Events in the same millisecond are one step.
+- A paste does nothing in the player, except at the prompt for a time.
 - A step or a jump to a typed time pauses. A time after the end means the end.
 - Skips, percentages and the progress bar go by playback time, with silences shortened.
 - Ctrl-C ends the player by SIGINT, as it does most commands, and `q` exits with 0.

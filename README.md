@@ -28,21 +28,25 @@ A silence plays for 2 seconds at most, and then the clock leaps to its end. The 
 
 **Resizes.** After any resize, the lines are wrapped again, and those that had scrolled off come back to fill the window. In every recording, the last 1,000 rows that scrolled off can come back, unless the command erased them, as `clear` does. A line that wraps counts as several rows, so a very narrow window keeps fewer lines. A full-screen program's own screen isn't wrapped or filled, since it draws that again itself.
 
-**Hidden typing.** Keys are never saved, only what the command prints. So a password at a prompt isn't in the recording, and nor is piped input, unless the command prints it. Text that the terminal was told to conceal is saved as spaces. Anything that was on the screen is saved, so only you can read the file until you share it.
+**Hidden typing.** Keys are never saved, only what the command prints. So a password at a prompt isn't in the recording, and nor is piped input, unless the command prints it. Text that the terminal was told to conceal is saved as spaces. But text that's hidden only by its color is saved, and so is text that tmux conceals after a few rare sequences, which NOTES.md lists. Anything that was on the screen is saved, so only you can read the file until you share it.
 
 **Crashes.** If the recorder is killed, the file has all that was shown. A power cut loses about the last second. The recording plays up to its last complete event, and the player says that it's cut off.
 
-**Size.** The player holds the recording in memory, which takes about twice the file's size. It makes its snapshots while it plays, at 5 to 30 MB a second, and after that a jump in a 25 MB log takes about 3 ms. A jump past the last snapshot has to wait for them, which took 9 seconds for the end of a 200 MB recording. Resizes add to that wait, since each wraps the kept rows again. With 1,000 rows of long lines, each took 2 to 6 ms and about 25 KB, and once their snapshots were made, a jump among thousands of them took 60 ms at most.
+**Size.** The player holds the recording in memory, which for a plain log takes about twice the file's size. A session of single keys took 5 times its size, and a densely colored log with a resize 14 times. It makes its snapshots while it plays, at 2 to 30 MB a second, and after that a jump in a 25 MB log takes about 3 ms, or 140 ms in a flood of very short lines in a large, resized window. A jump past the last snapshot has to wait for them, which took 9 seconds for the end of a 200 MB recording. Resizes add to that wait, since each wraps the kept rows again. With 1,000 rows of long lines, each took 2 to 6 ms and about 25 KB, and once their snapshots were made, a jump among thousands of them took 60 ms at most.
 
 ## What's proved
 **Jumps**
 - However you got to a moment, the player's grid is the one that playing every event up to that moment, in order, would give. What each event does to the grid is only tested, such as which lines a resize brings back.
 - Nothing that happens later changes that grid, if the window has been resized by then or never is. Before the first resize of a recording that has one, that's only tested.
 
+**Resizes**
+- The recorder only saves a resize to a size that your terminal has just given, up to 2,000 by 2,000. That it notices every resize is only tested.
+
 **Crashes**
 - Wherever a file of events is cut after its header, it's read as just the events that were complete, in order.
 - In any file at all, each event that's read is one whole record with the right checksum. None is skipped, and reading only stops early at one that's damaged or goes back in time. Reading can't panic.
 - The recorder hands each piece of output to be saved before it shows it, unchanged, and adds no event after a write has failed. That the disk keeps what was written, and that the recorder's clock never goes back, are only tested.
+- If a write fails during the session, the recorder prints a warning before it goes on. What that says is only tested.
 
 **Hidden typing**
 - In the recorder, only one function reads your keys, and it can't reach a file. That they don't come back as an echo is only tested.
@@ -51,20 +55,21 @@ A silence plays for 2 seconds at most, and then the clock leaps to its end. The 
 - `ESC [8m` always conceals, and no output can make the filter panic or hang. Which other sequences start or end concealment is only tested, against the player's grid.
 
 **Time**
-- Each wait between events is the real one or the limit, whichever is shorter, and an event is due with its original time on the clock.
-- A step forward goes to the next event, and a step back takes back the events of just one moment. A skip moves by its length in playback time, or to the nearer end.
+- Each wait between events is the real one or the limit, whichever is shorter, and an event is due with its original time on the clock. That the recorder saved the right times, and the time of day, are only tested.
+- A step forward goes to the next event, and a step back takes back the events of just one moment. A skip moves by its length in playback time, or to the nearer end, and a percentage goes to that share of it. Pausing or changing speed keeps your place.
 - Playing moves on by the time that has passed at the chosen speed, and carries over what's left of a millisecond. Measuring that time, and which key does what, are only tested.
 
 **Your terminal and files**
 - Whatever is in the file, `play` draws only with printable characters, line breaks and sequences that place the cursor, set a style, a link or a mode, or clear or insert cells. So it can't set your title or clipboard, or make your terminal answer. That a recording can't choose a mode or a link is only tested.
-- `show` prints no control character but the line break. Both commands' messages on standard error are only tested.
+- `show` prints no control character but the line break. That it prints the whole screen of the right moment is only tested, as are both commands' messages on standard error.
 - `play` and `show` write no file and run no program.
 - `record` itself replaces no file, and only removes one that it made.
+- `record` fails if a write of its output to a file or a pipe does, unless the reader had gone or the session was being stopped.
 
 ## What's only tested
 Everything else, including the relaying of keys and resizes, signals, kills and power cuts, the drawing, how long a jump takes, and that Ctrl-C stops a busy player. Nothing limits the time or memory that a hostile file can take until you stop it. The tests in src/ use a simulated machine, and the scripts in test/ use real pseudo-terminals and need Python 3.
 
-Escape sequences are interpreted by the terminal emulator in extra/tui, and nothing proves that it, or the filter, agrees with your terminal. It shows no pictures, and your terminal may bring back other lines after a resize.
+Escape sequences are interpreted by the terminal emulator in extra/tui, and nothing proves that it, or the filter, agrees with your terminal. It shows no pictures, it prints a tmux window's title (`ESC k`) as text, and your terminal may bring back other lines after a resize.
 
 ## Where things are
 | In src/ | What it has |
