@@ -99,6 +99,17 @@ def test_piped_input_is_relayed_but_not_saved():
     assert b"hunter2" not in contents("piped")
 
 
+def test_piped_input_is_not_cut_translated_or_obeyed():
+    cases = [
+        ("-c", b"x" * 10_000 + b"\n", 10_001),
+        ("-l", b"a,b\r\nc,d\r\n", 2),
+        ("-c", bytes(range(256)) * 4, 1024),
+    ]
+    for flag, data, count in cases:
+        assert run("record", f"count{count}", "wc", flag, input=data).returncode == 0
+        assert show(f"count{count}") == f"{count}\n", show(f"count{count}")
+
+
 def test_a_resize_reaches_the_command_and_the_recording():
     script = "trap 'stty size; printf %050d 0; exit' WINCH; stty size; while :; do sleep 0.05; done"
     terminal = Terminal("record", "resized", "sh", "-c", script)
