@@ -35,6 +35,12 @@ pub fn record(path: Path, program: Setting, arguments: [Text]) -> Outcome {
   claim never uses Exec.standard_stream except [pty.own_modes]
   claim never uses Exec.open_stream
 
+  // Input that isn't a terminal is the command's own, and the recorder reads none of it.
+  claim before Stdin.read(_) { Terminal.is_terminal(:input) returned true }
+  claim before exec.start(_, options) {
+    options.input is :inherit or Terminal.is_terminal(:input) returned true
+  }
+
   // There's no way to show output but the one that saves it first.
   claim never uses Stdout except [Session.pass_on]
 

@@ -12,9 +12,9 @@ PATIENCE = 30  # seconds, which only a failing test waits for
 
 
 class Terminal:
-    """A terminal window with the program running in it."""
+    """A terminal window with the program running in it, or a shell that starts it."""
 
-    def __init__(self, *arguments, columns=80, rows=24, echo=True):
+    def __init__(self, *arguments, program=PROGRAM, columns=80, rows=24, echo=True):
         self.master, self.slave = os.openpty()
         self.resize(columns, rows)
         if not echo:
@@ -25,7 +25,7 @@ class Terminal:
         self.output = b""
         self.seen = 0
         self.process = subprocess.Popen(
-            [PROGRAM, *arguments],
+            [program, *arguments],
             stdin=self.slave,
             stdout=self.slave,
             stderr=self.slave,

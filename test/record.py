@@ -2,6 +2,7 @@
 """Records real commands on real pseudo-terminals."""
 import itertools
 import os
+import random
 import select
 import signal
 import stat
@@ -11,7 +12,7 @@ import threading
 import time
 from concurrent.futures import ThreadPoolExecutor
 
-from harness import PROGRAM, Terminal, contents, eventually, run, run_tests, show
+from harness import PATIENCE, PROGRAM, Terminal, contents, eventually, run, run_tests, show
 
 
 def test_a_shell_session():
@@ -108,6 +109,37 @@ def test_piped_input_is_not_cut_translated_or_obeyed():
     for flag, data, count in cases:
         assert run("record", f"count{count}", "wc", flag, input=data).returncode == 0
         assert show(f"count{count}") == f"{count}\n", show(f"count{count}")
+
+
+def output_of(line, has_terminal):
+    if has_terminal:
+        terminal = Terminal("-c", line, program="bash")
+        assert terminal.wait_for_exit() == 0, terminal.output
+    else:
+        subprocess.run(["bash", "-c", line], check=True, timeout=PATIENCE, start_new_session=True)
+    return contents("out").replace(b"\r", b"")
+
+
+def test_any_command_gets_any_input_as_it_would_unrecorded():
+    feeds = [
+        "cat data | {}",
+        "(head -c 9 data; sleep 0.05; tail -c +10 data) | {}",
+        "{} < data",
+        "({}; cksum) < data",  # What it doesn't read is left for the next command.
+        "rm -f fifo; mkfifo fifo; cat data > fifo & (sleep 0.05; {}) < fifo",
+    ]
+    commands = [
+        "cksum",
+        "sh -c 'test -t 0; echo $?; head -c 5 | cksum'",
+        "bash -c 'until read -t 0; do sleep 0.01; done; cksum'",  # It waits until it can read.
+    ]
+    cases = itertools.product([0, 300, 1 << 20], feeds, commands, [False, True])
+    for seed, (size, feed, command, has_terminal) in enumerate(cases):
+        with open("data", "wb") as data:
+            data.write(random.Random(seed).randbytes(size))
+        line = f"exec > out 2> /dev/null; {feed}"
+        recorded = output_of(line.format(f'"$PROGRAM" record fed{seed} {command}'), has_terminal)
+        assert recorded == output_of(line.format(command), has_terminal), (size, feed, command)
 
 
 def test_a_resize_reaches_the_command_and_the_recording():
