@@ -2,24 +2,23 @@
 
 ## Open questions about the spec
 - **Should text be blanked if only some terminals hide it?** Rule 1 says so, but these are saved today: text in its background's color, such as `ESC [30;40m`, text inside a title that's never ended, and text that tmux conceals but the player's grid doesn't. That happens after a soft reset, a reset inside `ESC P` or in a long list of styles, a restore of a cursor that was saved on the other screen, or a broken sequence such as `ESC [38;2;8m`. Blanking them would also blank text that other terminals did show.
-- **Should piped input get through unchanged?** It's taken as typing, so the command's terminal silently cuts a line at 4,095 bytes and obeys control characters. A Ctrl-S with no Ctrl-Q after it hangs the command's output. Giving the command the pipe itself would mend both, but a pipe could then no longer type into a shell or an editor.
 - **Should the player refuse a file that takes too much memory?** It has no limit, since one could refuse a real recording. A made-up file of 870 KB took 1.3 GB in under 4 seconds, so a larger one could fill memory before you press Ctrl-C.
 - **May `play` set its own terminal's modes?** Rule 6 is taken to mean that Ctrl-C always stops the player, even on a file that takes hours to work out. That takes three calls which Stet counts under `programs`, so they're exceptions to `play`'s `claim never uses programs`. None can start a program, but nobody has approved them yet. Without them, Ctrl-C waits until the screen has been worked out.
 - **Should a resize fill a screen that was cleared with Ctrl-L?** The rule is that any resize fills the window, and Ctrl-L doesn't erase the rows that had scrolled off. So they come back above the prompt, where many terminals would leave the screen clear. The same goes for a program such as `top` that draws on the shell's screen, until it draws again.
 
 ## Rules that must always hold
-1. What I type out of sight, such as a password, is never in the recording. Hidden typing is whatever the terminal didn't show.
+1. What I type out of sight, such as a password, or pipe in is never in the recording, unless the command shows it. Hidden typing is whatever the terminal didn't show.
 2. Jumping to a moment shows exactly the screen that playing from the start would show, and stays instant in a long recording with resizes.
 3. If the recorder is killed, the recording plays up to its last complete event, and never shows a part of one.
 4. A long silence is shortened, but the clock still tells me when each thing really happened.
-5. Being recorded doesn't harm my work: my keys, output and window size get through, and no file is overwritten.
+5. Being recorded doesn't harm my work: my keys, input, output and window size get through unchanged, and no file is overwritten.
 6. Watching a recording can't take over my terminal, whatever is in the file.
 7. The screen at a moment depends only on what had happened by then. A recording that's cut off shows the same screens as the whole one, up to its last complete event.
 
 ## Other rules that a user would notice
 - `record` refuses a name that's taken, and leaves no file if the command can't start. The command line and the environment aren't saved, as they may hold secrets.
 - The command's terminal starts with the modes and size of the person's. With no terminal it's 80 by 24, and it's never over 2,000 by 2,000, since a player has to hold it in memory.
-- If input isn't a terminal, the command's terminal starts with echo off, and gets Ctrl-D five times a second once the input has ended.
+- If input isn't a terminal, the command gets it byte for byte, and then its end, as it would unrecorded. It doesn't count as typing, even into a shell. The command's terminal then starts with echo off, and gets Ctrl-D five times a second.
 - A password that's typed too early, before its prompt has turned echo off, is shown on the screen and so is recorded.
 - Terminals differ over some rare sequences, such as `ESC [0:1m` or a switch of screens by mode 47. Apart from those in the first question above, one of them may start concealment but never ends it, so text that your terminal showed after one can be saved as spaces, until the style is reset.
 - The command doesn't get variables whose names begin with `STET_`.

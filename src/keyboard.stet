@@ -14,7 +14,7 @@ pub fn relay(terminal: net.ConnId, end_key: u8) {
   claim never uses Stderr
   claim never uses Log
 
-  while Stdin.read(4096) is :ok(keys) {
+  while Terminal.is_terminal(:input) and Stdin.read(4096) is :ok(keys) {
     if Net.write(terminal, keys) is not :sent { break }
   }
 

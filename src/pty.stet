@@ -9,6 +9,9 @@ import ./recording { Window, max_side }
 pub const usual_window = Window { columns: 80, rows: 24 }
 const chunk_size = 64 << 10
 
+// How often a terminal that the command has closed is tried again.
+const reopen_interval = 50ms
+
 pub data Pty { child: exec.Child, terminal: net.ConnId }
 
 // The size of the person's window, or as much of it as a recording can hold. The command is given
@@ -28,7 +31,7 @@ pub fn own_window() -> Window? {
 pub fn own_modes() -> exec.TerminalModes {
   claim never uses network.io
 
-  // Input from a pipe was never on anyone's screen, and an echo would put it in the recording.
+  // Nobody is typing, so the keys that end its input shouldn't show.
   if not Terminal.is_terminal(:input) {
     var modes = exec.TerminalModes {}
     modes.set([:echo], false)
@@ -46,7 +49,8 @@ pub fn Pty.start(
   modes: exec.TerminalModes,
 ) -> Pty {
   options = exec.Start {
-    input: :terminal,
+    // A terminal would cut long lines, change line endings and obey control characters.
+    input: if Terminal.is_terminal(:input) { :terminal } else { :inherit },
     output: :terminal,
     error: :terminal,
     columns: window.columns,
@@ -63,7 +67,9 @@ pub fn Pty.start(
     :failed(cause) => fail error.other("{program} can't be run: {cause}")
   }
 
-  terminal = Exec.stream(child, :input) else panic("the command's input is a terminal")
+  terminal = Exec.stream(child, :input)
+    else Exec.stream(child, :output)
+    else panic("the command has a terminal")
   Pty { child, terminal }
 }
 
@@ -85,10 +91,10 @@ pub fn Pty.wait_for_end(self) -> exec.StopResult {
 }
 
 // Waits until there's output to add, or until it's canceled. A command may close its terminal and
-// run on, so the end of the output isn't reported.
+// run on, and even open /dev/tty later to ask for a password, so the output never ends.
 pub fn Pty.wait_for_output(self, edit output: List<u8>) {
-  if Net.read(@terminal, edit output, chunk_size) is :closed | :malformed {
-    _ = tasks.sleep(forever)
+  while Net.read(@terminal, edit output, chunk_size) is :closed | :malformed {
+    if tasks.sleep(reopen_interval) != :woke { return }
   }
 }
 

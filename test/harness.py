@@ -67,7 +67,10 @@ class Terminal:
 
 
 def run(*arguments, input=b""):
-    return subprocess.run([PROGRAM, *arguments], input=input, capture_output=True, timeout=PATIENCE)
+    """Runs the program with no terminal."""
+    return subprocess.run(
+        [PROGRAM, *arguments], input=input, capture_output=True, timeout=PATIENCE, start_new_session=True
+    )
 
 
 def show(*arguments):

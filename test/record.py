@@ -142,6 +142,23 @@ def test_any_command_gets_any_input_as_it_would_unrecorded():
         assert recorded == output_of(line.format(command), has_terminal), (size, feed, command)
 
 
+def test_a_pipe_into_a_shell_is_a_script_and_not_typing():
+    assert run("record", "script", "sh", input=b"echo $((6 * 7))\n").stdout == b"42\r\n"
+
+
+def test_with_no_terminal_a_read_of_the_terminal_ends():
+    script = "for turn in 1 2; do read word < /dev/tty; echo $?; done; cat"
+    assert run("record", "nobody", "sh", "-c", script, input=b"data").stdout == b"1\r\n1\r\ndata"
+
+
+def test_a_command_that_redirects_its_output_can_still_show_a_prompt():
+    script = "exec > /dev/null 2>&1; sleep 0.2; echo Password: > /dev/tty; exec sleep 100"
+    terminal = Terminal("-c", f'exec "$PROGRAM" record late sh -c "{script}" < /dev/null', program="sh")
+    terminal.expect("Password:")
+    terminal.process.terminate()
+    terminal.wait_for_exit()
+
+
 def test_a_resize_reaches_the_command_and_the_recording():
     script = "trap 'stty size; printf %050d 0; exit' WINCH; stty size; while :; do sleep 0.05; done"
     terminal = Terminal("record", "resized", "sh", "-c", script)
