@@ -2,7 +2,8 @@ stet 55 sha384:26ddffcae810c9e652173bd82c143449b901fbec22662ef3d37be99e9c436ea6b
 
 // All that this program may access. If its code needs more, stet check says what to add.
 limits src/main.stet
-  may edit args
+  // Keys are read from /dev/tty when standard input is the command's data.
+  may edit args, /dev/tty
   // It records whichever command the person names.
   may run anything
   only src/pty may use exec.any_program

@@ -1,22 +1,118 @@
 // Passes the person's keys to the command. This is the only part of the recorder that sees them.
+import error
+import exec
 import net
+import sockets
 import tasks
+import unix
+
+const chunk_size = 4096
 
 // A terminal's input has no lasting end, and a shell can miss a Ctrl-D that comes while it's
 // changing modes, so that key is repeated.
 const end_key_interval = 200ms
 
+// If standard input is the command's data, keys come from the terminal that the recorder runs on.
+type Source = standard_input | own_terminal(net.Conn) | nowhere
+
+pub type Keyboard { source: Source }
+
+pub fn Keyboard.open() -> Keyboard {
+  claim never uses network.io
+
+  if Terminal.is_terminal(:input) { return Keyboard { source: :standard_input } }
+  if is_background_job_of_script() { return Keyboard { source: :nowhere } }
+
+  :ok(opened) = Exec.open_stream("/dev/tty", :reads) else return Keyboard { source: :nowhere }
+  Keyboard { source: :own_terminal(opened) }
+}
+
+// A script's `&` leaves a job in the foreground group, and only has it ignore these two signals.
+fn is_background_job_of_script() -> Bool {
+  :held(level, caught) = Signals.catch([:int, :quit], false, 1000) else return false
+  _ = Signals.release(level, false)
+  caught.is_empty()
+}
+
+// Whether what the person types is meant for the command. In the background, it's for their shell.
+fn Keyboard.has_keys(self) -> Bool {
+  match @source {
+    :standard_input => true
+    :own_terminal(own) =>
+      Exec.foreground(own) is :ok(group) and group == Process.identity().process_group
+    :nowhere => false
+  }
+}
+
+// The modes for the command's terminal. Call this before the person's is made raw.
+pub fn Keyboard.modes(self) -> exec.TerminalModes {
+  claim never uses network.io
+
+  // Nobody is typing, so the keys that end its input shouldn't show.
+  if not @has_keys() {
+    var modes = exec.TerminalModes {}
+    modes.set([:echo], false)
+    return modes
+  }
+
+  if @source is :own_terminal(own) {
+    if Exec.modes(own) is :ok(modes) { return modes }
+  } else if Exec.standard_stream(:input) is :ok(input) and Exec.modes(input) is :ok(modes) {
+    return modes
+  }
+
+  fail error.other("the terminal's modes can't be read")
+}
+
+// Has each key, even Ctrl-C, come as a byte with no echo, so that the command's terminal decides
+// what it does.
+pub fn Keyboard.make_raw(self) {
+  if @has_keys() and Terminal.set_input_mode(:raw) is :failed(cause) {
+    fail error.other("the terminal's mode can't be set: {cause}")
+  }
+}
+
+// This only fails if the terminal has gone.
+pub fn Keyboard.restore(self) {
+  if @has_keys() { _ = Terminal.set_input_mode(:normal) }
+}
+
 // Runs until it's canceled. `end_key` is the key that ends input, which is usually Ctrl-D.
-pub fn relay(terminal: net.ConnId, end_key: u8) {
+pub fn Keyboard.relay(self, terminal: net.ConnId, end_key: u8) {
   claim never uses files
 
   // Standard error may be a file too.
   claim never uses Stderr
   claim never uses Log
 
-  while Terminal.is_terminal(:input) and Stdin.read(4096) is :ok(keys) {
-    if Net.write(terminal, keys) is not :sent { break }
+  loop {
+    @relay_while_there_are_keys(terminal)
+    _ = Net.write(terminal, [end_key])
+    if tasks.sleep(end_key_interval) != :woke { return }
+  }
+}
+
+fn Keyboard.relay_while_there_are_keys(self, terminal: net.ConnId) {
+  if @source is :own_terminal(own) and @has_keys() {
+    // A shell sends no signal when it brings a running job to the foreground.
+    @make_raw() catch _ { return }
+
+    // A read in the background would stop the recorder.
+    tasks.cancel_when(() => copy_keys(own, terminal), () => @wait_for_background())
   }
 
-  while tasks.sleep(end_key_interval) == :woke { _ = Net.write(terminal, [end_key]) }
+  while Terminal.is_terminal(:input) and Stdin.read(chunk_size) is :ok(keys) {
+    if Net.write(terminal, keys) is not :sent { return }
+  }
+}
+
+fn copy_keys(from: net.Conn, to: net.ConnId) {
+  var keys = List<u8>()
+  while Net.read(from, edit keys, chunk_size) is :ok(_) and Net.write(to, keys) is :sent {
+    keys.clear()
+  }
+}
+
+fn Keyboard.wait_for_background(self) {
+  while @has_keys() and tasks.sleep(end_key_interval) == :woke {}
 }

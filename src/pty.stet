@@ -27,21 +27,6 @@ pub fn own_window() -> Window? {
   none
 }
 
-// The modes for the command's terminal. Call this before the person's is made raw.
-pub fn own_modes() -> exec.TerminalModes {
-  claim never uses network.io
-
-  // Nobody is typing, so the keys that end its input shouldn't show.
-  if not Terminal.is_terminal(:input) {
-    var modes = exec.TerminalModes {}
-    modes.set([:echo], false)
-    return modes
-  }
-
-  if Exec.standard_stream(:input) is :ok(input) and Exec.modes(input) is :ok(modes) { return modes }
-  fail error.other("the terminal's modes can't be read")
-}
-
 pub fn Pty.start(
   program: Setting,
   arguments: [Text],

@@ -1,5 +1,4 @@
 // Runs a command on a pseudo-terminal, and shows and records all that it prints.
-import error
 import exec
 import io
 import sockets
@@ -8,7 +7,7 @@ import tasks
 import unix
 import ./concealed { Filter }
 import ./journal { Journal }
-import ./keyboard
+import ./keyboard { Keyboard }
 import ./pty { Pty }
 import ./recording { Event, Header, Window, max_side }
 
@@ -30,10 +29,11 @@ pub data Outcome {
 }
 
 pub fn record(path: Path, program: Setting, arguments: [Text]) -> Outcome {
-  // Only `keyboard.relay` reads keys, and it can't reach a file. `pty.own_modes` can't read them.
-  claim never uses Stdin except [keyboard.relay]
-  claim never uses Exec.standard_stream except [pty.own_modes]
-  claim never uses Exec.open_stream
+  // Only `Keyboard.relay` reads keys, and it can't reach a file. The other two can't read them.
+  claim never uses Stdin except [Keyboard.relay]
+  claim never uses Exec.standard_stream except [Keyboard.modes]
+  claim never uses Exec.open_stream except [Keyboard.open]
+  claim never uses network.io except [Keyboard.relay, Pty.wait_for_output, Pty.read_waiting_output]
 
   // Input that isn't a terminal is the command's own, and the recorder reads none of it.
   claim before Stdin.read(_) { Terminal.is_terminal(:input) returned true }
@@ -77,22 +77,35 @@ pub fn record(path: Path, program: Setting, arguments: [Text]) -> Outcome {
     io.remove,
     system.private_file_modes,
     exec.start,
+    Exec.open_stream,
   ]
+  claim before Exec.open_stream(_, direction) { direction == :reads }
   claim before io.remove(removed, _) {
     any io.create_new(made, _) returned _ { made == removed }
   }
 
+  keyboard = Keyboard.open()
+
   // Signals are caught first, so that no change of size is missed.
   (outcome, _) = sockets.until_signal([:term, :hup, :int, :quit], stop_limit, () => {
-    sockets.receive_signals([:winch, :cont], signals => run(path, program, arguments, signals))
+    sockets.receive_signals(
+      [:winch, :cont],
+      signals => run(path, program, arguments, keyboard, signals),
+    )
   })
 
   outcome
 }
 
-fn run(path: Path, program: Setting, arguments: [Text], signals: sockets.SignalQueue) -> Outcome {
+fn run(
+  path: Path,
+  program: Setting,
+  arguments: [Text],
+  keyboard: Keyboard,
+  signals: sockets.SignalQueue,
+) -> Outcome {
   window = pty.own_window() else pty.usual_window
-  modes = pty.own_modes()
+  modes = keyboard.modes()
   created = journal.create(path, window)
   command = Pty.start(program, arguments, window, modes) catch e {
     io.remove(path)
@@ -102,9 +115,9 @@ fn run(path: Path, program: Setting, arguments: [Text], signals: sockets.SignalQ
   io.print_error("rewind: recording to {created.file.name} until {program} exits")
   var session = Session { command, window, journal: Journal(created) }
   terminal = session.command.terminal
-  previous_mode = make_keys_raw()
+  keyboard.make_raw()
   exit_code = tasks.cancel_when(
-    () => session.run(signals),
+    () => session.run(keyboard, signals),
     () => {
       _ = tasks.all(
         () => keyboard.relay(terminal, modes.character(:eof)),
@@ -114,20 +127,8 @@ fn run(path: Path, program: Setting, arguments: [Text], signals: sockets.SignalQ
   )
 
   session.journal.finish(exit_code)
-
-  // This only fails if the terminal has gone.
-  if previous_mode is some(mode) { _ = Terminal.set_input_mode(mode) }
+  keyboard.restore()
   Outcome { exit_code, failure: session.journal.failure, lost_output: session.lost_output }
-}
-
-// Has each key, even Ctrl-C, come as a byte with no echo, so that the command's terminal decides
-// what it does. Returns the previous mode, or none if the keys don't come from a terminal.
-fn make_keys_raw() -> unix.InputMode? {
-  if not Terminal.is_terminal(:input) { return none }
-  match Terminal.set_input_mode(:raw) {
-    :done(previous) => previous
-    :failed(cause) => fail error.other("the terminal's mode can't be set: {cause}")
-  }
 }
 
 type Session {
@@ -155,7 +156,7 @@ type Session {
   }
 
 // Returns the command's exit code.
-fn Session.run(edit self, signals: sockets.SignalQueue) -> u8 {
+fn Session.run(edit self, keyboard: Keyboard, signals: sockets.SignalQueue) -> u8 {
   var output = List<u8>()
   while not tasks.is_canceled() {
     output.clear()
@@ -170,7 +171,7 @@ fn Session.run(edit self, signals: sockets.SignalQueue) -> u8 {
 
     // A shell resets the terminal when it stops a job.
     if signal is some(:cont) {
-      _ = make_keys_raw() catch _ { break }
+      keyboard.make_raw() catch _ { break }
     }
 
     was_shown = @pass_on(output)

@@ -48,7 +48,8 @@ def test_the_command_keeps_its_umask():
 
 def test_the_command_gets_the_descriptors_that_the_shell_opened():
     line = '"$PROGRAM" record descriptor cat <(echo through) < /dev/null'
-    assert subprocess.run(["bash", "-c", line], capture_output=True).stdout == b"through\r\n"
+    result = subprocess.run(["bash", "-c", line], capture_output=True, start_new_session=True)
+    assert result.stdout == b"through\r\n"
 
 
 def test_keys_are_raw_again_after_the_recorder_is_stopped_and_resumed():
@@ -159,6 +160,68 @@ def test_a_command_that_redirects_its_output_can_still_show_a_prompt():
     terminal.wait_for_exit()
 
 
+ASK = "stty -echo < /dev/tty; echo Password:; read word < /dev/tty; echo got ${#word}; cat"
+
+
+def test_a_command_with_piped_input_gets_keys_from_its_terminal():
+    for name, feed in {"asks": "seq 3 | {}", "asks-file": "seq 3 > three; {} < three"}.items():
+        terminal = Terminal("-c", feed.format(f"$PROGRAM record {name} sh -c '{ASK}'"), program="sh")
+        terminal.expect("Password:")
+        time.sleep(0.5)  # The read doesn't end while it waits.
+        terminal.type("hunter2\r")
+        assert terminal.wait_for_exit() == 0
+        assert terminal.output.endswith(f"rewind: saved {name}\r\n".encode())
+        assert terminal.modes() == terminal.first_modes
+        assert show(name) == "Password:\ngot 7\n1\n2\n3\n"
+        assert b"hunter2" not in contents(name) + terminal.output
+
+
+def test_those_keys_are_only_echoed_if_my_terminal_would():
+    for echo, screen in [(True, "Name: ann\n"), (False, "Name:\n")]:
+        line = f"seq 3 | $PROGRAM record echo{echo} sh -c 'printf \"Name: \"; read name < /dev/tty'"
+        terminal = Terminal("-c", line, program="sh", echo=echo)
+        terminal.expect("Name: ")
+        terminal.type("ann\r")
+        assert terminal.wait_for_exit() == 0
+        assert show(f"echo{echo}") == screen and terminal.modes() == terminal.first_modes
+
+
+def test_in_the_background_that_read_ends_and_my_terminal_is_left_alone():
+    for name, job_control in {"job": "set -m", "script-job": "set +m"}.items():
+        line = f"{job_control}; seq 3 | $PROGRAM record {name} sh -c '{ASK}; sleep 0.5' & wait $!; head -1"
+        terminal = Terminal("-c", line, program="bash")
+        terminal.expect("got 0")
+        assert terminal.modes() == terminal.first_modes
+        terminal.type("mine\r")
+        assert terminal.wait_for_exit() == 0 and terminal.output.count(b"mine") == 2
+        assert show(name) == "Password:\ngot 0\n1\n2\n3\n"
+
+
+def test_keys_follow_a_recorder_that_moves_to_the_background_and_back():
+    with open("mover", "w") as script:
+        script.write("""
+            exec < /dev/tty
+            echo first; read word; echo got $word
+            sleep 0.1; kill -STOP $PPID; read word; echo ended
+            until read word; do :; done; echo got $word
+        """)
+    terminal = Terminal("--norc", program="bash")
+    terminal.type("$PROGRAM record moved sh mover < /dev/null\r")
+    terminal.expect("first")
+    terminal.type("one\r")
+    terminal.expect("Stopped")
+    terminal.type("bg\r")
+    terminal.expect("ended")
+    terminal.type("echo $((6 * 7)); fg\r")
+    terminal.expect("42")
+    eventually(lambda: not terminal.modes()[3] & termios.ISIG)
+    terminal.type("two\r")
+    terminal.expect("saved moved\r\n")
+    terminal.type("exit\r")
+    assert terminal.wait_for_exit() == 0
+    assert show("moved") == "first\none\ngot one\nended\ntwo\ngot two\n"
+
+
 def test_a_resize_reaches_the_command_and_the_recording():
     script = "trap 'stty size; printf %050d 0; exit' WINCH; stty size; while :; do sleep 0.05; done"
     terminal = Terminal("record", "resized", "sh", "-c", script)
@@ -197,6 +260,7 @@ def check_a_stop_behind_a_slow_terminal(bytes_per_second, ignores_hang_up):
         stdin=subprocess.DEVNULL,
         stdout=slave,
         stderr=subprocess.PIPE,
+        start_new_session=True,
     )
     os.read(master, 1)
     time.sleep(0.3)
@@ -289,7 +353,7 @@ def test_closing_a_large_window_keeps_its_last_screen():
 
 def test_output_that_cannot_be_written_is_a_failure():
     line = '"$PROGRAM" record unshown echo hello < /dev/null > /dev/full'
-    result = subprocess.run(line, shell=True, capture_output=True)
+    result = subprocess.run(line, shell=True, capture_output=True, start_new_session=True)
     assert result.returncode == 1 and b"output was lost" in result.stderr, result
     assert show("unshown") == "hello\n"
 
