@@ -108,6 +108,36 @@ test "concealed text is shown but never written, across pieces, resizes and the 
   })
 }
 
+// Records a prompt that prints a password in this style, and returns the last screen.
+fn screen_with_password_in(style: Str) -> Text {
+  printed = "Password: {style}hunter2\r\n\x1b[0mok"
+  process = start_recording(Script { steps: [:stdout(printed)] })
+  expect process.wait_for_exit(1s) == 0 and process.terminal_output().contains(printed)
+  run_command("show new").stdout
+}
+
+test "a password in its background's color is never written" {
+  style = each("\x1b[30;40m", "\x1b[31m\x1b[48;5;1m", "\x1b[97;107m", "\x1b[38;2;9;9;9;48;2;9;9;9m")
+  with_session(() => {
+    expect screen_with_password_in(style) == "Password:\nok\n"
+    expect count_writes_containing("hunter2") == 0
+  })
+}
+
+test "text that's only hard to see is saved" {
+  style = each("\x1b[30m", "\x1b[31;40m", "\x1b[1;30;40m", "\x1b[30;40m\x1b[39m")
+  with_session(() => {
+    expect screen_with_password_in(style) == "Password: hunter2\nok\n"
+  })
+}
+
+test "an older recording keeps its text in its background's color" {
+  with_session(() => {
+    write_file("older", file_of([output(0, "\x1b[30;40mhunter2"), end(0, 0)]))
+    expect run_command("show older").stdout == "hunter2\n"
+  })
+}
+
 // Expects a recording to give the time of day at which its output appeared, to a tenth of a second.
 fn expect_true_time_of_day(sync_time: Duration, silence: Duration) {
   with_session(() => {
