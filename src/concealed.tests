@@ -26,7 +26,10 @@ test "switching screens saves the cursor's style, in place of the one saved befo
 }
 
 test "output that conceals nothing is saved unchanged" (output: List<u8>) {
-  without_conceal = output.filter(byte => byte != '8')
+  // Concealing takes an 8, or else a color, which has a 3 or a 9, and a background, with a 4 or
+  // a 1.
+  left_out = each("839", "841")
+  without_conceal = output.filter(byte => not left_out.bytes.has(byte))
   var filter = Filter()
   expect filter.blank_concealed(without_conceal) == without_conceal
 }
@@ -76,11 +79,25 @@ fn Pair.after(take self, output: [u8]) -> Pair {
 }
 
 // The grid doesn't say whether it's concealing, so this prints the character at the left edge and
-// looks. A hidden one moves the cursor and leaves a blank.
+// looks. A hidden one moves the cursor, and leaves a blank or can't be told from its background.
 fn Pair.fate_on_grid(self, char: Str) -> Fate {
   frame = @frame_after("\r{char}")
   if frame.cursor == @frame_after("\r").cursor { return :unprinted }
-  if frame.text().starts_with(char) { :shown } else { :hidden }
+  if frame.text().starts_with(char) and not blends_in(frame.runs()[0][0].style) {
+    :shown
+  } else {
+    :hidden
+  }
+}
+
+fn blends_in(style: tui.Style) -> Bool {
+  basic: List<tui.Color> = [:black, :red, :green, :yellow, :blue, :magenta, :cyan, :white]
+  [color, background] = [style.color, style.background].map(color => {
+    if basic.find(color) is some(number) { tui.Color.numbered(u8(number)) } else { color }
+  }) else panic("there are two")
+
+  is_brightened = style.bold and color is :numbered(0..=7)
+  color != :usual and color == background and not is_brightened
 }
 
 // It ends any sequence, and shows the cursor.
@@ -121,6 +138,48 @@ test "the filter and the grid read a style's codes alike" {
   expect lists.filter(list => not start.after("\x1b[{list}m").agrees()) == []
 }
 
+// Each way to give a palette number as the color, if `base` is 30, or the background, if it's 40.
+fn spellings(number: Int, base: Int) -> List<Text> {
+  var codes: List<Text> = ["{base + 8};5;{number}", "{base + 8}:5:{number}"]
+  if number < 8 { codes.push("{base + number}") }
+  if 8 <= number < 16 { codes.push("{base + 52 + number}") }
+  codes
+}
+
+test "text is blanked just when it has its background's palette number, unless bold brightens it" {
+  color = each(0..256)
+  for background in [color, color ^ 1, color ^ 8, color ^ 128] {
+    for (weight, is_bold) in [("22", false), ("1", true), ("1;22", false), ("2;7", false)] {
+      is_hidden = color == background and not (is_bold and color < 8)
+      for first in spellings(color, 30) {
+        for second in spellings(background, 40) {
+          saved = filtered("\x1b[{weight};{first}m\x1b[{second}mZ")
+          expect saved.ends_with(if is_hidden { " " } else { "Z" })
+        }
+      }
+    }
+  }
+}
+
+test "or its background's red, green and blue" (red: u8, green: u8, blue: u8) {
+  color =
+    each("38;2;{red};{green};{blue}", "1;38:2:{red}:{green}:{blue}", "38:2::{red}:{green}:{blue}")
+  expect filtered("\x1b[{color};48;2;{red};{green};{blue}mZ").ends_with(" ")
+  for other in [
+    "{red ^ 1};{green};{blue}",
+    "{red};{green ^ 1};{blue}",
+    "{red};{green};{blue ^ 1}",
+  ] {
+    expect filtered("\x1b[{color};48;2;{other}mZ").ends_with("Z")
+  }
+}
+
+test "the filter and the grid read colors alike" {
+  start = Pair {}.after(each("", "\x1b[30;40m"))
+  codes = ["", "1", "22", "30", "39", "40", "49", "38;5;0", "48;2;0;0;0", "58;5;1", "4:3"]
+  expect joinings(codes, 3, ";").filter(list => not start.after("\x1b[{list}m").agrees()) == []
+}
+
 test "they agree on what any byte does to an unfinished sequence" {
   unfinished =
     each("", "\x1b", "\x1b(", "\x1b[", "\x1b[8", "\x1b[8 ", "\x1b]0;", "\x1bP", "\x1b_\x1b")
@@ -145,6 +204,12 @@ fn verdicts(output: Str) -> (Bool, Bool) {
 
 test "a style that terminals may read differently can conceal, but can't reveal" {
   expect verdicts("\x1b[8m\x1b[{each("0:1", "28:1", ":")}m") == (true, false)
+}
+
+test "the same goes for colors" {
+  expect verdicts("\x1b[30;40m\x1b[{each("0:1", "39:1", "1:1", ":")}m") == (true, false)
+  expect verdicts("\x1b[30;40m\x1b[{"0".repeat(97)}m") == (true, true)
+  expect verdicts("\x1b[{"3;".repeat(48)}30;40m") == (true, false)
 }
 
 test "so can one with over 96 bytes of codes, which the grid skips" {
@@ -186,12 +251,21 @@ test "they agree after any saves, restores and resets, and visits to the other s
   expect first_to_fail(agreed_sequences + visits, pair => pair.agrees()) is none
 }
 
+test "they agree when colors are saved, restored and reset too" {
+  colors: List<Str> = ["\x1b[30m", "\x1b[40m", "\x1b[1m", "\x1b[?1049h\x1b[m\x1b[?1049l"]
+  expect first_to_fail(agreed_sequences + colors, pair => pair.agrees()) is none
+}
+
 test "nothing that the grid hides is saved, whichever way the cursor is saved and restored" {
   disputed: List<Str> = [
     "\x1b[?47h", "\x1b[?47l", "\x1b[?1047h", "\x1b[?1047l", "\x1b[?1048h", "\x1b[?1048l",
     "\x1b[?1049h", "\x1b[?1049l", "\x1b[1;2s", "\x1b[1u",
   ]
   expect first_to_fail(agreed_sequences + disputed, pair => not pair.leaks()) is none
+
+  // Here the color is saved and restored, and the background only comes afterward.
+  colored: List<Str> = ["\x1b[30m"] + agreed_sequences[1..] + disputed
+  expect first_to_fail(colored, pair => not pair.after("\x1b[40m").leaks()) is none
 }
 
 test "what xterm would hide is blanked too, though the grid shows it" {
@@ -202,14 +276,14 @@ test "what xterm would hide is blanked too, though the grid shows it" {
     "\x1b[8m\x1b7\x1b[m\x1b[?47h\x1b[?47l\x1b8",
     "\x1b[?1049h\x1b[8m\x1b7\x1b[?1049l\x1b[?1049h\x1b8",
   )
-  expect verdicts(output) == (true, false)
+  expect verdicts(output.replace("[8m", each("[8m", "[30;40m"))) == (true, false)
 }
 
 // Parts of sequences, which join up in ways that no list of whole ones would think of.
 const fragments: List<Str> = [
   "\x1b", "\x1b[", "\x1b[?", "\x1b[8m", "\x1b[m", "\x1b]", "\x1bP", "\x07", "\x18", "\n", "0", "2",
   "5", "7", "8", "28", "38", "47", "1049", ";", ":", " ", "!", "m", "h", "l", "s", "u", "p", "c",
-  "é",
+  "é", "\x1b[30;40m", "30", "40", "48", "1",
 ]
 
 type Fragment = Int where 0 <= it < fragments.size
