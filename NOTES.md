@@ -2,8 +2,6 @@
 
 ## Open questions about the spec
 - **Who gets the keys if another command in the pipeline wants them too?** The recorder can't tell when its command is asking for keys, so it reads the terminal for the whole session, as a pager does. In `ssh host cat dump | rewind record f psql`, ssh's password prompt then competes with it. A stand-in for that prompt got every key, but Enter reached it as a carriage return. Any key that the recorder does take is shown by the command's terminal, and so is saved. A pager after the recorder can lose keys too. Starting with echo off would keep them out of the file, but an answer to an ordinary prompt would then be typed blind.
-- **Should text be blanked if only some terminals hide it?** Rule 1 says so, but these are saved today: text in its background's color, such as `ESC [30;40m`, text inside a title that's never ended, and text that tmux conceals but the player's grid doesn't. That happens after a soft reset, a reset inside `ESC P` or in a long list of styles, a restore of a cursor that was saved on the other screen, or a broken sequence such as `ESC [38;2;8m`. Blanking them would also blank text that other terminals did show.
-- **Should the player refuse a file that takes too much memory?** It has no limit, since one could refuse a real recording. A made-up file of 870 KB took 1.3 GB in under 4 seconds, so a larger one could fill memory before you press Ctrl-C.
 - **May `play` set its own terminal's modes?** Rule 6 is taken to mean that Ctrl-C always stops the player, even on a file that takes hours to work out. That takes three calls which Stet counts under `programs`, so they're exceptions to `play`'s `claim never uses programs`. None can start a program, but nobody has approved them yet. Without them, Ctrl-C waits until the screen has been worked out.
 - **Should a resize fill a screen that was cleared with Ctrl-L?** The rule is that any resize fills the window, and Ctrl-L doesn't erase the rows that had scrolled off. So they come back above the prompt, where many terminals would leave the screen clear. The same goes for a program such as `top` that draws on the shell's screen, until it draws again.
 
@@ -22,7 +20,8 @@
 - If input isn't a terminal, the command gets it byte for byte, and then its end, as it would unrecorded. It doesn't count as typing, even into a shell. If the command also asks its terminal for keys, it gets those that the person types. So Ctrl-C goes to the command alone, and not to the rest of the pipeline.
 - With no terminal, or while the recorder is in the background, as after a script's `&`, the command's terminal gets Ctrl-D five times a second, so a read of it ends. If it starts that way, its echo is off. After `fg` it gets keys, behind any Ctrl-Ds that it hasn't read.
 - A password that's typed too early, before its prompt has turned echo off, is shown on the screen and so is recorded.
-- Terminals differ over some rare sequences, such as `ESC [0:1m` or a switch of screens by mode 47. Apart from those in the first question above, one of them may start concealment but never ends it, so text that your terminal showed after one can be saved as spaces, until the style is reset.
+- Text counts as concealed while its color and its background are both set, to the same palette number or the same red, green and blue. The sixteen basic colors are numbers 0 to 15. Bold text in colors 0 to 7 is saved, and so is any other text that's merely hard to see.
+- Terminals differ over some rare sequences, such as `ESC [0:1m` or a switch of screens by mode 47. Apart from those that README.md lists, one of them may start concealment but never ends it, so text that your terminal showed after one can be saved as spaces, until the style is reset.
 - The command doesn't get variables whose names begin with `STET_`.
 - The recording ends when the command does, even if it leaves jobs in the background.
 - The recorded command itself can't be suspended: if it's stopped, even by `kill -STOP`, it's resumed at once. The jobs of a recorded shell can be.

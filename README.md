@@ -28,11 +28,16 @@ A silence plays for 2 seconds at most, and then the clock leaps to its end. The 
 
 **Resizes.** After any resize, the lines are wrapped again, and those that had scrolled off come back to fill the window. In every recording, the last 1,000 rows that scrolled off can come back, unless the command erased them, as `clear` does. A line that wraps counts as several rows, so a very narrow window keeps fewer lines. A full-screen program's own screen isn't wrapped or filled, since it draws that again itself.
 
-**Hidden typing.** Keys are never saved, only what the command prints. So a password at a prompt isn't in the recording, and nor is piped input, unless the command prints it. Text that the terminal was told to conceal is saved as spaces. But text that's hidden only by its color is saved, and so is text that tmux conceals after a few rare sequences, which NOTES.md lists. Anything that was on the screen is saved, so only you can read the file until you share it.
+**Piped input.** In `rewind record import.rec psql < dump.sql`, the command gets its input byte for byte, as it would unrecorded. If it also asks its terminal for keys, as a pager or a password prompt does, it gets those that you type. If you have no terminal, or the recorder is in the background, that read ends.
+
+**Hidden typing.** Keys are never saved, only what the command prints. So a password at a prompt isn't in the recording, and nor is piped input, unless the command prints it. Text that the terminal was told to conceal is saved as spaces. So is text whose color and background are both set, to the same palette number or the same red, green and blue. Anything that was on the screen is saved, so only you can read the file until you share it. These are saved too, though you may not have seen them:
+- Text that's merely hard to see, such as black on your terminal's own black background, or a palette color on the same shade given as red, green and blue. That includes bold text in colors 0 to 7 on the same background, since terminals brighten it.
+- Text inside a title that's never ended.
+- Text that tmux conceals but the player's grid doesn't, after a rare sequence that terminals disagree over. Those are a soft reset, a reset inside `ESC P` or in a long list of styles, a restore of a cursor that was saved on the other screen, and a broken sequence such as `ESC [38;2;8m`.
 
 **Crashes.** If the recorder is killed, the file has all that was shown. A power cut loses about the last second. The recording plays up to its last complete event, and the player says that it's cut off.
 
-**Size.** The player holds the recording in memory, which for a plain log takes about twice the file's size. A session of single keys took 5 times its size, and a densely colored log with a resize 14 times. It makes its snapshots while it plays, at 2 to 30 MB a second, and after that a jump in a 25 MB log takes about 3 ms, or 140 ms in a flood of very short lines in a large, resized window. A jump past the last snapshot has to wait for them, which took 9 seconds for the end of a 200 MB recording. Resizes add to that wait, since each wraps the kept rows again. With 1,000 rows of long lines, each took 2 to 6 ms and about 25 KB, and once their snapshots were made, a jump among thousands of them took 60 ms at most.
+**Size.** The player has no limit on memory, and a made-up file of 870 KB took 1.3 GB. It holds the whole recording, which for a plain log takes about twice the file's size. A session of single keys took 5 times its size, and a densely colored log with a resize 14 times. It makes its snapshots while it plays, at 2 to 30 MB a second, and after that a jump in a 25 MB log takes about 3 ms, or 140 ms in a flood of very short lines in a large, resized window. A jump past the last snapshot has to wait for them, which took 9 seconds for the end of a 200 MB recording. Resizes add to that wait, since each wraps the kept rows again. With 1,000 rows of long lines, each took 2 to 6 ms and about 25 KB, and once their snapshots were made, a jump among thousands of them took 60 ms at most.
 
 ## What's proved
 **Jumps**
@@ -75,6 +80,6 @@ Escape sequences are interpreted by the terminal emulator in extra/tui, and noth
 | In src/ | What it has |
 |-|-|
 | frames, recording | The file format |
-| recorder, pty, keyboard, journal, concealed | Running a command, and saving what it prints |
+| recorder, pty, keyboard, journal, concealed, pen | Running a command, and saving what it prints |
 | seeker, timeline, player | The grid and its snapshots, shortened silences, and the controls |
 | playback, viewer, viewport, status, offset | The player's terminal, keys and drawing |

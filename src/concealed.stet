@@ -1,9 +1,11 @@
 // Some password prompts leave echo on, and have the terminal conceal the text instead (ESC [8m, or
-// `tput invis`). Those keys come back as output, so they're blanked here before it's saved.
+// `tput invis`), or print it in its background's color. Those keys come back as output, so they're
+// blanked here before it's saved.
 //
 // Terminals differ over some rare sequences. One of those may start concealment here, but never
 // ends it, since a blank in a recording does less harm than a password.
 import unicode
+import ./pen { Pen }
 
 const escape = 0x1b
 const bell = 0x07
@@ -20,12 +22,16 @@ const max_agreed_parameter_bytes = 96
 // Where the output is, in the syntax of ECMA-48. A `string` is a title, a picture or the like.
 type Place = text | after_escape | in_escape | in_control_sequence | in_string
 
+// Who obeys a sequence that terminals differ over.
+type Reader = grid | xterm
+
 // Follows a command's output as far as it decides what's concealed.
 pub type Tracker {
   place: Place = :text,
   is_concealing: Bool = false,
   is_on_alternate_screen: Bool = false,
   saved: [Bool; 2] = [false, false],  // `is_concealing`, as saved with each screen's cursor
+  pens: [Pen; 2] = [Pen {}, Pen {}],  // by Reader
   parameters: List<u8> = [],
 }
 
@@ -136,9 +142,13 @@ pub proof fn the_usual_sequence_conceals(start: Tracker) {
 
 fn is_control(byte: u8) -> Bool { byte < ' ' or byte == delete }
 
-fn Tracker.is_in_concealed_text(self) -> Bool { @is_concealing and @place == :text }
+fn Tracker.conceals(self) -> Bool {
+  @is_concealing or @pens[0].is_invisible() or @pens[1].is_invisible()
+}
 
-fn Tracker.hides(self, byte: u8) -> Bool { @is_concealing and @is_printed(byte) }
+fn Tracker.is_in_concealed_text(self) -> Bool { @conceals() and @place == :text }
+
+fn Tracker.hides(self, byte: u8) -> Bool { @is_printed(byte) and @conceals() }
 
 // A character that isn't ASCII cuts a sequence short, and is printed.
 fn Tracker.is_printed(self, byte: u8) -> Bool {
@@ -197,19 +207,37 @@ fn Tracker.follow_control_sequence(edit self, byte: u8) {
 
   @place = :text
   match byte {
-    'm' => @is_concealing = conceals_after(@parameters, @is_concealing)
+    // With any other byte, as in ESC [>4;0m, it's some other command.
+    'm' if are_numbers(@parameters) => @set_style()
     'p' if @parameters == "!" => {  // a soft reset
       @is_concealing = false
+      for edit pen in @pens { pen.set_style("0") }
       @save_cursor()
     }
     's' if @parameters.is_empty() => @save_cursor()
     'u' if @parameters.is_empty() => @restore_cursor()
-    's' if are_numbers(@parameters) => @perhaps_save_cursor()
-    'u' if are_numbers(@parameters) => @perhaps_restore_cursor()
+    's' if are_numbers(@parameters) => @perhaps_save_cursor(:grid)
+    'u' if are_numbers(@parameters) => @perhaps_restore_cursor(:grid)
     'h' => for mode in private_modes(@parameters) { @set_mode(mode) }
     'l' => for mode in private_modes(@parameters) { @reset_mode(mode) }
     else => {}
   }
+}
+
+fn Tracker.set_style(edit self) {
+  @is_concealing = conceals_after(@parameters, @is_concealing)
+  if @parameters.size <= max_agreed_parameter_bytes {
+    @pens[Int(Reader.grid)].set_style(@parameters)
+  }
+
+  if not has_stray_details(@parameters) { @pens[Int(Reader.xterm)].set_style(@parameters) }
+}
+
+// Only an underline or a color has details after a colon. The grid ignores them on other codes.
+fn has_stray_details(parameters: [u8]) -> Bool {
+  parameters.has(':') and parameters.split(';').any(code => {
+    code.cut(':') is (number, some(_)) and number_in(number) is not some(4 | 38 | 48 | 58)
+  })
 }
 
 // xterm saves the cursor whenever it's sent 1048 or 1049. The grid saves it on any move to the
@@ -217,10 +245,12 @@ fn Tracker.follow_control_sequence(edit self, byte: u8) {
 fn Tracker.set_mode(edit self, mode: Int) {
   if mode is 47 | 1047 | 1049 and not @is_on_alternate_screen {
     @saved[1] = @saved[1] or @saved[0]
-    if mode == 1049 { @save_cursor() } else { @perhaps_save_cursor() }
+    edit on_grid = @pens[Int(Reader.grid)]
+    on_grid.saved[1] = on_grid.saved[0]
+    if mode == 1049 { @save_cursor() } else { @perhaps_save_cursor(:grid) }
     @is_on_alternate_screen = true
   } else if mode is 1048 | 1049 {
-    @perhaps_save_cursor()
+    @perhaps_save_cursor(:xterm)
   }
 }
 
@@ -228,22 +258,31 @@ fn Tracker.set_mode(edit self, mode: Int) {
 fn Tracker.reset_mode(edit self, mode: Int) {
   if mode is 47 | 1047 | 1049 and @is_on_alternate_screen {
     @is_on_alternate_screen = false
-    if mode == 1049 { @restore_cursor() } else { @perhaps_restore_cursor() }
+    if mode == 1049 { @restore_cursor() } else { @perhaps_restore_cursor(:grid) }
   } else if mode is 1048 | 1049 {
-    @perhaps_restore_cursor()
+    @perhaps_restore_cursor(:xterm)
   }
 }
 
-fn Tracker.save_cursor(edit self) { @saved[Int(@is_on_alternate_screen)] = @is_concealing }
-fn Tracker.restore_cursor(edit self) { @is_concealing = @saved[Int(@is_on_alternate_screen)] }
-
-// These two are for a sequence that only some terminals obey.
-fn Tracker.perhaps_save_cursor(edit self) {
-  if @is_concealing { @save_cursor() }
+fn Tracker.save_cursor(edit self) {
+  @saved[Int(@is_on_alternate_screen)] = @is_concealing
+  for edit pen in @pens { pen.save(@is_on_alternate_screen) }
 }
 
-fn Tracker.perhaps_restore_cursor(edit self) {
-  if not @is_concealing { @restore_cursor() }
+fn Tracker.restore_cursor(edit self) {
+  @is_concealing = @saved[Int(@is_on_alternate_screen)]
+  for edit pen in @pens { pen.restore(@is_on_alternate_screen) }
+}
+
+// These two are for a sequence that only some terminals obey.
+fn Tracker.perhaps_save_cursor(edit self, obeyed_by: Reader) {
+  if @is_concealing { @saved[Int(@is_on_alternate_screen)] = true }
+  @pens[Int(obeyed_by)].save(@is_on_alternate_screen)
+}
+
+fn Tracker.perhaps_restore_cursor(edit self, obeyed_by: Reader) {
+  if @saved[Int(@is_on_alternate_screen)] { @is_concealing = true }
+  @pens[Int(obeyed_by)].restore(@is_on_alternate_screen)
 }
 
 // The modes in a sequence such as ESC [?7;1049h.
@@ -255,11 +294,8 @@ fn private_modes(parameters: [u8]) -> List<Int> {
 
 fn are_numbers(parameters: [u8]) -> Bool { parameters.all(byte => byte is '0'..='9' | ';' | ':') }
 
-// Whether text is concealed after the sequence ESC [ `parameters` m, which sets its style.
+// Whether code 8 is in force after the sequence ESC [ `parameters` m, which sets its style.
 fn conceals_after(parameters: [u8], was_concealing: Bool) -> Bool {
-  // With any other byte, as in ESC [>4;0m, it's some other command.
-  if not are_numbers(parameters) { return was_concealing }
-
   codes = parameters.split(';').list()
   var is_concealing = was_concealing, at = 0
   while at < codes.size {

@@ -14,7 +14,8 @@ test filtered {
   "\x1b[8mé日\x1b(B\x1b[mé"               => "\x1b[8m   \x1b(B\x1b[mé"
   "\x1b[8m\x1b]0;title\x07a"              => "\x1b[8m\x1b]0;title\x07 "
   "\x1b[8;38;2;0;0;0ma\x1b[>4;0mb"        => "\x1b[8;38;2;0;0;0m \x1b[>4;0m "
-  "\x1b[38;5;8ma\x1b[48:5:8mb"            => "\x1b[38;5;8ma\x1b[48:5:8mb"
+  "\x1b[38;5;8ma\x1b[48:5:8mb"            => "\x1b[38;5;8ma\x1b[48:5:8m "
+  "\x1b[38;5;8ma\x1b[39;48:5:8mb"         => "\x1b[38;5;8ma\x1b[39;48:5:8mb"
   "\x1b7\x1b[8ma\x1b8b"                   => "\x1b7\x1b[8m \x1b8b"
   "\x1b[8ma\x1bcb"                        => "\x1b[8m \x1bcb"
   "\x1b[8m\x1b7\x1b[!p\x1b8a"             => "\x1b[8m\x1b7\x1b[!p\x1b8a"
