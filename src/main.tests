@@ -535,3 +535,22 @@ test "play goes back before a resize, and steps over it again" {
     expect terminal_of(process, 220, 60).starts_with(log_from(12) + "\n─")
   })
 }
+
+// Expects `show` and `play` to have this screen at the end of a recording of 60 columns by 10 rows.
+fn expect_last_screen(events: [Event], screen: Str) {
+  with_session(() => {
+    write_file("old", file_in_window(60, 10, events))
+    expect run_command("show old").stdout == "{screen}\n"
+
+    process = start_command("play old", has_terminal: true)
+    process.resize(80, 40)
+    wait(200ms)
+    expect terminal_of(process, 80, 40).starts_with("{screen}\n\n")
+  })
+}
+
+test "a tmux window's title shows nothing, wherever it's split" {
+  printed = "\x1bkann@db:~\x1b\\$ echo hi"
+  at = each(0..=printed.size)
+  expect_last_screen([output(0, printed[..at]), output(10, printed[at..])], "$ echo hi")
+}
