@@ -174,12 +174,7 @@ type Printed = sequence(Scrolling) | byte(u8)
 type Printout = List<Printed> where it.size <= 64
 
 test "nor does any mix of scrolling and other output" (printout: Printout) {
-  pieces = printout.map(printed => match printed {
-    :sequence(index) => concat([scrolling[index]])
-    :byte(byte) => concat([[byte]])
-  })
-
-  expect_no_sign_of_a_later_resize(pieces)
+  expect_no_sign_of_a_later_resize(printout.map(printed => bytes_of([printed])))
 }
 
 // A slow model of a terminal that only prints whole lines, and forgets none of them.
@@ -303,5 +298,63 @@ test "a row of spaces makes room for lines that come back, but a colored bar doe
   for (below, screen) in [(" ".repeat(50), "1\n2\n$"), ("\n\n\x1b[41m\x1b[K", "$")] {
     var seeker = Seeker(recording_of([output(0, "{lines}{below}\x1b[H"), resize(1, 21, 4)]))
     expect seeker.text_at(1) == screen
+  }
+}
+
+// The last screen of a recording that prints this in events of `size` bytes, and is then enlarged.
+fn enlarged_after(printed: [u8], size: Size) -> tui.Frame {
+  var events = printed.chunks(size).map(chunk => Event { time: 0, change: :output(chunk) })
+  events.push(resize(1, 30, 40))
+  var seeker = Seeker(recording_of(events), spacing: 100)
+  seeker.frame_at(1)
+}
+
+fn expect_same_screen(first: tui.Frame, second: tui.Frame) {
+  expect first.runs() == second.runs() and first.cursor == second.cursor
+}
+
+fn bytes_of(printout: [Printed]) -> List<u8> {
+  printout.flat_map(printed => match printed {
+    :sequence(index) => concat([scrolling[index]])
+    :byte(byte) => concat([[byte]])
+  })
+}
+
+// Sequences that the output may be in the middle of.
+const unfinished: List<Str> = ["", "\x1b", "\x1b(", "\x1b[2", "\x1b]0;", "\x1bP", "\x1bk"]
+
+test "no kind of title leaves a trace, whatever it says and wherever it comes" (
+  printout: Printout,
+  title: Text,
+  event_size: Extent,
+) {
+  before = concat([bytes_of(printout), each(unfinished)])
+  start = each("\x1bk", "\x1b\x00k", "\x1b]0;", "\x1b]2;", "\x1b_")
+  words = title.bytes.filter(byte => byte is not 0x07 | 0x18 | 0x1a | 0x1b)
+  expect_same_screen(
+    enlarged_after(concat([before, start, words, each("\x1b\\", "\x07"), "ok"]), event_size),
+    enlarged_after(concat([before, "\x1b\\ok"]), 1000),
+  )
+}
+
+test "no other k starts a title" {
+  start = each(unfinished)
+  for byte in 0..256 {
+    printed = concat([start, [u8(byte)], "k1\x1b\\2"])
+    var pane = Pane.new(20, 4, 1000)
+    _ = pane.push(printed)
+    resize_slowly(edit pane, 30, 40)
+
+    // Most controls don't interrupt a sequence.
+    is_passed_over = byte is 0..=0x17 | 0x19 | 0x1c..=0x1f | 0x7f
+    is_title = byte == 0x1b
+      or (start == "\x1b" and (byte == 'k' or is_passed_over))
+      or (start == "\x1bk" and byte is not 0x07 | 0x18 | 0x1a)
+    shown = enlarged_after(printed, 1)
+    if is_title {
+      expect shown.text().trim() == "2"
+    } else {
+      expect_same_screen(shown, pane.frame(0))
+    }
   }
 }
