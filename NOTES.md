@@ -30,6 +30,7 @@
 - If output can't be written, as to a file on a full disk, the session ends as if it had closed, and the recorder says so and exits with 1.
 - Other failures exit with 1 too, and a wrong command line with 2. A command that a signal ended gives 128 plus the signal's number. Playing or showing a cut-off recording isn't a failure.
 - A damaged event ends a recording as a cut does, since every later screen depends on it.
+- A title shows nothing, including a tmux window's (`ESC k`). It ends at a bell or at the next escape sequence.
 - A resize to the size that the window already has changes nothing.
 - If the window is resized while an editor is open, the shell's screen behind it is wrapped again. Any empty rows below its cursor are only filled at the first resize after the editor has closed.
 - If a window gets too small for the rows from the cursor down, the last of them are lost. They never scrolled off, so they don't come back.

@@ -74,12 +74,12 @@ A silence plays for 2 seconds at most, and then the clock leaps to its end. The 
 ## What's only tested
 Everything else, including the relaying of keys and resizes, signals, kills and power cuts, the drawing, how long a jump takes, and that Ctrl-C stops a busy player. Nothing limits the time or memory that a hostile file can take until you stop it. The tests in src/ use a simulated machine, and the scripts in test/ use real pseudo-terminals and need Python 3.
 
-Escape sequences are interpreted by the terminal emulator in extra/tui, and nothing proves that it, or the filter, agrees with your terminal. It shows no pictures, it prints a tmux window's title (`ESC k`) as text, and your terminal may bring back other lines after a resize.
+Escape sequences are interpreted by the terminal emulator in extra/tui, and nothing proves that it, or the filter, agrees with your terminal. It shows no pictures or titles, and your terminal may bring back other lines after a resize.
 
 ## Where things are
 | In src/ | What it has |
 |-|-|
 | frames, recording | The file format |
 | recorder, pty, keyboard, journal, concealed, pen | Running a command, and saving what it prints |
-| seeker, timeline, player | The grid and its snapshots, shortened silences, and the controls |
+| grid, seeker, timeline, player | The grid and its snapshots, shortened silences, and the controls |
 | playback, viewer, viewport, status, offset | The player's terminal, keys and drawing |

@@ -1,7 +1,8 @@
 // Works out the screen at any moment of a recording. It keeps a grid of characters, and copies of
 // it at intervals, so a jump in either direction only replays the events since the nearest copy.
-import extra/tui { Pane, Style }
-import ./recording { Event, Millis, Recording, Window }
+import extra/tui { Pane }
+import ./grid { Grid }
+import ./recording { Event, Millis, Recording }
 
 // How many of the rows that scrolled off a resize can bring back.
 const kept_rows = 1000
@@ -17,9 +18,9 @@ const spacing_per_cell = 8
 // output. With more, a window that's dragged about would fill memory with snapshots.
 const resize_cost = 16 << 10
 
-// The grid after the first `count` events. A snapshot is a copy of the whole Pane, and not what
+// The grid after the first `count` events. A snapshot is a copy of the whole Grid, and not what
 // `Pane.snapshot` returns, which leaves some of its state out.
-data Position { count: Size, pane: Pane }
+data Position { count: Size, grid: Grid }
 
 pub type Seeker {
   pub readonly recording: Recording,
@@ -32,14 +33,14 @@ pub type Seeker {
   claim every snapshot in @snapshots { is_faithful(snapshot, @recording) }
 
 // The screen that playing the first `count` events, one after another, would show.
-pub spec fn played_from_start(recording: Recording, count: Int) -> Pane {
+pub spec fn played_from_start(recording: Recording, count: Int) -> Grid {
   if not 0 < count <= recording.events.size { return blank_screen(recording) }
   applied(played_from_start(recording, count - 1), recording.events[count - 1])
 }
 
 spec fn is_faithful(position: Position, recording: Recording) -> Bool {
   position.count <= recording.events.size
-    and identical(position.pane, played_from_start(recording, position.count))
+    and identical(position.grid, played_from_start(recording, position.count))
 }
 
 // Nothing that happens later changes a screen, so a recording that's cut off has the same screens
@@ -63,11 +64,11 @@ spec fn has_resize(recording: Recording) -> Bool {
 pub fn Seeker.new(take recording: Recording, spacing: Size? = none) -> Seeker {
   claim result.recording == old recording
 
-  start = Position { count: 0, pane: blank_screen(recording) }
+  start = Position { count: 0, grid: blank_screen(recording) }
   Seeker { recording, spacing, current: start, snapshots: [start] }
 }
 
-pub fn Seeker.screen(self) -> read Pane { @current.pane }
+pub fn Seeker.screen(self) -> read Pane { @current.grid.pane }
 
 // How many events the screen shows.
 pub fn Seeker.shown(self) -> Size { @current.count }
@@ -78,7 +79,7 @@ pub fn Seeker.seek(edit self, moment: Millis) {
     (i < @shown()) == (@recording.events[i].time <= moment)
   }
 
-  claim identical(@screen(), played_from_start(@recording, @shown()))
+  claim identical(@screen(), played_from_start(@recording, @shown()).pane)
   claim @recording == old @recording
 
   count = @recording.events.partition_point(event => event.time <= moment)
@@ -103,7 +104,7 @@ pub fn Seeker.add_snapshot(edit self) {
   if @has_all_snapshots() { return }
 
   var next = @snapshots[@snapshots.size - 1]
-  spacing = @spacing else spacing_for(next.pane)
+  spacing = @spacing else spacing_for(next.grid.pane)
   next.play_to(count_after(@recording.events, next.count, spacing), @recording)
   @snapshots.push(next)
 }
@@ -135,59 +136,31 @@ fn Position.play_to(edit self, count: Size, recording: Recording) {
   claim is_faithful(self, recording) and @count == count
 
   for index in @count..count {
-    invariant identical(@pane, played_from_start(recording, index))
+    invariant identical(@grid, played_from_start(recording, index))
 
-    apply(edit @pane, recording.events[index])
+    apply(edit @grid, recording.events[index])
   }
 
   @count = count
 }
 
-fn blank_screen(recording: Recording) -> Pane {
-  window = recording.header.window
-
+fn blank_screen(recording: Recording) -> Grid {
   // Keeping the rows that scroll off is slow, and only a resize can show them. So a recording with
   // no resize looks the same without them.
   is_resized = recording.events.any(event => event.change is :resize(_))
-  Pane.new(window.columns, window.rows, if is_resized { kept_rows } else { 0 })
+  Grid(recording.header.window, if is_resized { kept_rows } else { 0 })
 }
 
-fn apply(edit pane: Pane, event: Event) {
+fn apply(edit grid: Grid, event: Event) {
   match event.change {
-    // The recorded terminal has already answered the command's queries, so replies are dropped.
-    :output(bytes) => _ = pane.push(bytes)
-    :resize(window) => resize_and_fill(edit pane, window)
+    :output(bytes) => grid.push(bytes)
+    :resize(window) => grid.resize(window)
     :end(_) => {}
   }
 }
 
-// Wraps the lines again, and fills the window with the rows that had scrolled off. A full-screen
-// program's own screen has none of those.
-fn resize_and_fill(edit pane: Pane, window: Window) {
-  if (window.columns, window.rows) == (pane.columns, pane.rows) { return }
-
-  pane.resize(window.columns, window.rows)
-
-  // That can leave empty rows below the cursor. A pane that grows gets rows back at the top, and
-  // one that shrinks drops those below the cursor first, so doing both trades the one for the
-  // other.
-  spare_rows = min(empty_rows_at_bottom(pane), pane.scrollback_size())
-  pane.resize(window.columns, window.rows + spare_rows)
-  pane.resize(window.columns, window.rows)
-}
-
-// Spaces don't show, unless they have a style such as a background.
-fn empty_rows_at_bottom(pane: Pane) -> Size {
-  for count in 0..pane.rows {
-    runs = pane.row(pane.lines_scrolled + pane.rows - 1 - count)
-    if runs.any(run => not run.text.is_blank() or run.style != Style {}) { return count }
-  }
-
-  pane.rows
-}
-
 // `apply` in the form that a claim can call.
-fn applied(take pane: Pane, event: Event) -> Pane {
-  apply(edit pane, event)
-  pane
+fn applied(take grid: Grid, event: Event) -> Grid {
+  apply(edit grid, event)
+  grid
 }

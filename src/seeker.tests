@@ -1,3 +1,4 @@
+import extra/tui { Style }
 import ./recording { Side }
 import ./samples { file_in_window, output, recording_of, resize }
 
