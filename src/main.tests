@@ -554,3 +554,28 @@ test "a tmux window's title shows nothing, wherever it's split" {
   at = each(0..=printed.size)
   expect_last_screen([output(0, printed[..at]), output(10, printed[at..])], "$ echo hi")
 }
+
+fn numbered_lines(first: Int, last: Int, separator: Str) -> Text {
+  List.filled_by(last + 1 - first, index => "{first + index}").join(separator)
+}
+
+// Prints the lines 1 to 30, and then this.
+fn after_thirty_lines(printed: Str) -> Event {
+  output(0, "{numbered_lines(1, 30, "\r\n")}\r\n{printed}")
+}
+
+test "a resize doesn't refill a screen that was cleared" {
+  cleared = after_thirty_lines(each("\x1b[H\x1b[J", "\x1b[H\x1b[2J") + "hi\r\n")
+  expect_last_screen([cleared, each(resize(10, 70, 10), resize(10, 60, 14))], "hi")
+}
+
+test "rows that scroll off after that still come back" {
+  lines = numbered_lines(101, 115, "\r\n")
+  cleared = after_thirty_lines("{each("\x1b[H\x1b[J", "\x1b[H\x1b[2J")}{lines}\r\n")
+  expect_last_screen([cleared, resize(10, 60, 30)], numbered_lines(101, 115, "\n"))
+}
+
+test "erasing part of the screen, or a full-screen program's own, doesn't count" {
+  erased = after_thirty_lines(each("\x1b[J", "\x1b[?1049h\x1b[H\x1b[2J\x1b[?1049l"))
+  expect_last_screen([erased, resize(10, 60, 14)], numbered_lines(18, 30, "\n"))
+}
