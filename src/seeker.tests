@@ -49,6 +49,7 @@ table Piece        | bytes: [u8] {
   main_screen      | "\x1b[?1049l"
   up               | "\x1b[A"
   clear_screen     | "\x1b[2J"
+  title_start      | "\x1bk"
   scroll_region    | "\x1b[1;2r"
   save_cursor      | "\x1b7"
   restore_cursor   | "\x1b8"
@@ -95,6 +96,11 @@ fn can_fill(pane: Pane) -> Bool {
     and last_row.all(run => run.text.is_blank() and run.style == Style {})
 }
 
+// A piece as the emulator alone would have to be given it.
+fn spelled_out(piece: [u8]) -> List<u8> {
+  piece.replace("\x1b[2J", "\x1b[2J\x1b[3J").replace("\x1bk", "\x1b]0;")
+}
+
 test "any jumps show what playing from the start does" (steps: List<Step>, jumps: List<u8>) {
   events = [resize(0, 2, 2)] + events_of(steps)
   time = steps.count(step => step is :wait)
@@ -105,7 +111,7 @@ test "any jumps show what playing from the start does" (steps: List<Step>, jumps
     moment = Int(jump) % (time + 2)
     var pane = Pane.new(20, 4, 1000)
     for event in events.filter(each => each.time <= moment) {
-      if event.change is :output(bytes) { _ = pane.push(bytes) }
+      if event.change is :output(bytes) { _ = pane.push(spelled_out(bytes)) }
       if event.change is :resize(window) { resize_slowly(edit pane, window.columns, window.rows) }
     }
 
@@ -167,7 +173,7 @@ const scrolling: List<Str> = [
   "word", "日本語", "\n", "\r", "\x08", "\t", "\x1bM", "\x1bD", "\x1bE", "\x1bc", "\x1b7", "\x1b8",
   "\x1b[H", "\x1b[9A", "\x1b[2S", "\x1b[2T", "\x1b[2L", "\x1b[2M", "\x1b[J", "\x1b[1J", "\x1b[2J",
   "\x1b[3J", "\x1b[1;2r", "\x1b[2;3r", "\x1b[r", "\x1b[99b", "\x1b[41m", "\x1b[?6h", "\x1b[?7l",
-  "\x1b[?45h", "\x1b[?3h", "\x1b[?47h", "\x1b[?1049h", "\x1b[?1049l",
+  "\x1b[?45h", "\x1b[?3h", "\x1b[?47h", "\x1b[?1049h", "\x1b[?1049l", "\x1bk",
 ]
 
 type Scrolling = Int where 0 <= it < scrolling.size
@@ -198,7 +204,30 @@ fn Paper.screen(self) -> Text { copy @wrapped().last_items(@rows - 1).join("\n")
 // A log has a line of each length from 1 to this, and then an empty one.
 type Longest = Int where 4 <= it <= 10
 type Extent = Int where 1 <= it <= 12
-type LogStep = log(Longest) | drag(Extent, Extent) | erase_all
+
+// Each of these clears the shell's screen, and leaves the cursor at the top left.
+table Clearing            | text: Str {
+  with_kept_rows          | "\x1b[H\x1b[2J\x1b[3J"
+  whole                   | "\x1b[H\x1b[2J"
+  whole_from_below        | "\x1b[2J\x1b[H"
+  down                    | "\x1b[H\x1b[J"
+  down_in_full            | "\x1b[1;1H\x1b[0J"
+  down_after_moving_up    | "\r\x1b[99A\x1b[J"
+  down_with_cursor_hidden | "\x1b[?25l\x1b[H\x1b[J\x1b[?25h"
+  down_in_origin_mode     | "\x1b[?6h\x1b[J\x1b[?6l"
+  after_an_editor         | "\x1b[?1049h\x1b[?1049l\x1b[H\x1b[J"
+}
+
+// None of these changes it.
+table Keeping         | text: Str {
+  editor_clears       | "\x1b[?1049h\x1b[2J\x1b[H\x1b[J\x1b[?1049l"
+  older_editor_clears | "\x1b7\x1b[?47h\x1b[H\x1b[2J\x1b[?47l\x1b8"
+  in_a_title          | "\x1bk[2J\x1b\\"
+  canceled            | "\x1b[2\x18"
+  looks_at_the_corner | "\x1b7\x1b[H\x1b8"
+}
+
+type LogStep = log(Longest) | drag(Extent, Extent) | clear(Clearing) | keep(Keeping)
 
 // Even in one column, these take fewer than 1,000 rows.
 type LogSteps = List<LogStep> where it.size <= 16
@@ -216,10 +245,11 @@ fn Paper.take_step(edit self, step: LogStep, time: Millis) -> Event {
       @rows = rows
       resize(time, columns, rows)
     }
-    :erase_all => {
+    :clear(clearing) => {
       @lines.clear()
-      output(time, "\x1b[H\x1b[2J\x1b[3J")
+      output(time, clearing.text)
     }
+    :keep(keeping) => output(time, keeping.text)
   }
 }
 
@@ -280,8 +310,8 @@ test "wherever the cursor is, a resize fills the window and harms no text" (
   expect marked_text(seeker.screen()) == marked_text(unfilled)
 }
 
-test "a cleared screen is filled too, but only by a new size and with rows that weren't erased" {
-  printed = output(0, "1\r\n2\r\n3\r\n4\r\n5\r\n6\x1b[H\x1b[2J$")
+test "a partly erased screen is filled too, but only by a new size and with rows that weren't erased" {
+  printed = output(0, "1\r\n2\r\n3\r\n4\r\n5\r\n6\x1b[H$\x1b[J")
   events = [printed, resize(1, 20, 4), resize(2, 21, 4), output(3, "\x1b[H\x1b[2J\x1b[3J$")]
   var seeker = Seeker(recording_of(events + [resize(4, 22, 9)]))
   expect [1, 2, 4].map(moment => seeker.text_at(moment)) == ["$", "1\n2\n$", "$"]
@@ -295,7 +325,7 @@ test "an editor's screen is left alone, and the lines are back when it exits" {
 }
 
 test "a row of spaces makes room for lines that come back, but a colored bar doesn't" {
-  lines = "1\r\n2\r\n3\r\n4\r\n5\r\n6\x1b[H\x1b[2J$\r\n"
+  lines = "1\r\n2\r\n3\r\n4\r\n5\r\n6\x1b[H$\x1b[J\r\n"
   for (below, screen) in [(" ".repeat(50), "1\n2\n$"), ("\n\n\x1b[41m\x1b[K", "$")] {
     var seeker = Seeker(recording_of([output(0, "{lines}{below}\x1b[H"), resize(1, 21, 4)]))
     expect seeker.text_at(1) == screen
@@ -358,4 +388,41 @@ test "no other k starts a title" {
       expect_same_screen(shown, pane.frame(0))
     }
   }
+}
+
+// Whether the first of these lines, which has scrolled off, comes back after the output.
+fn keeps_rows(printed: [u8], event_size: Size) -> Bool {
+  enlarged_after(concat(["first\r\n2\r\n3\r\n4\r\nxx", printed]), event_size)
+    .text()
+    .contains("first")
+}
+
+test "an erase loses the rows that scrolled off just when it covers the whole screen" {
+  region = each("", "\x1b[2;3r", "\x1b[2;3r\x1b[?6h", "\x1b[1;3r\x1b[?6h")
+  (row, column) = each((1, 1), (1, 2), (2, 1), (4, 20))
+  is_in_corner = (row, column) == (1, 1) and region != "\x1b[2;3r\x1b[?6h"
+  for kind in ["", "0", "1", "2"] {
+    is_cleared = kind == "2" or (kind != "1" and is_in_corner)
+    expect keeps_rows("{region}\x1b[{row};{column}H\x1b[{kind}J", 1) != is_cleared
+  }
+}
+
+test "and just when the grid obeys it, however it's spelled or split" {
+  size = each(1, 1000)
+  zeros = "0".repeat(95)
+  for numbers in ["", "2", "02", "2;1", ";1", "2:1", "20", "4294967298", "{zeros}2", "0{zeros}2"] {
+    for byte in "\x00\r\x18\x1a\x1b 0;?>K[\x7fé".bytes {
+      for body in [concat([numbers]), concat([[byte], numbers]), concat([numbers, [byte]])] {
+        printed = concat(["\x1b[H\x1b[", body, "J"])
+        var pane = Pane.new(20, 4, 0)
+        _ = pane.push(concat(["\r\n\r\n\r\nxx", printed]))
+        expect keeps_rows(printed, size) == pane.frame(0).text().contains("xx")
+      }
+    }
+  }
+}
+
+test "it makes no difference how the output is split" (printout: Printout, event_size: Extent) {
+  printed = concat(["1\r\n2\r\n3\r\n4\r\n5", bytes_of(printout)])
+  expect_same_screen(enlarged_after(printed, event_size), enlarged_after(printed, 1000))
 }
