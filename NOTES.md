@@ -3,7 +3,6 @@
 ## Open questions about the spec
 - **Who gets the keys if another command in the pipeline wants them too?** The recorder can't tell when its command is asking for keys, so it reads the terminal for the whole session, as a pager does. In `ssh host cat dump | rewind record f psql`, ssh's password prompt then competes with it. A stand-in for that prompt got every key, but Enter reached it as a carriage return. Any key that the recorder does take is shown by the command's terminal, and so is saved. A pager after the recorder can lose keys too. Starting with echo off would keep them out of the file, but an answer to an ordinary prompt would then be typed blind.
 - **May `play` set its own terminal's modes?** Rule 6 is taken to mean that Ctrl-C always stops the player, even on a file that takes hours to work out. That takes three calls which Stet counts under `programs`, so they're exceptions to `play`'s `claim never uses programs`. None can start a program, but nobody has approved them yet. Without them, Ctrl-C waits until the screen has been worked out.
-- **Should a resize fill a screen that was cleared with Ctrl-L?** The rule is that any resize fills the window, and Ctrl-L doesn't erase the rows that had scrolled off. So they come back above the prompt, where many terminals would leave the screen clear. The same goes for a program such as `top` that draws on the shell's screen, until it draws again.
 
 ## Rules that must always hold
 1. What I type out of sight, such as a password, or pipe in is never in the recording, unless the command shows it. Hidden typing is whatever the terminal didn't show.
@@ -31,6 +30,7 @@
 - Other failures exit with 1 too, and a wrong command line with 2. A command that a signal ended gives 128 plus the signal's number. Playing or showing a cut-off recording isn't a failure.
 - A damaged event ends a recording as a cut does, since every later screen depends on it.
 - A title shows nothing, including a tmux window's (`ESC k`). It ends at a bell or at the next escape sequence.
+- Clearing the shell's whole screen, by `ESC [2J` or by erasing down from its top left corner, erases the rows that had scrolled off. Rows that scroll off afterward come back as usual. Clearing a full-screen program's own screen doesn't count.
 - A resize to the size that the window already has changes nothing.
 - If the window is resized while an editor is open, the shell's screen behind it is wrapped again. Any empty rows below its cursor are only filled at the first resize after the editor has closed.
 - If a window gets too small for the rows from the cursor down, the last of them are lost. They never scrolled off, so they don't come back.

@@ -26,7 +26,7 @@ Build it with `stet build -o rewind`, and then:
 
 A silence plays for 2 seconds at most, and then the clock leaps to its end. The clock always shows the original time, both into the session and as the time of day in UTC.
 
-**Resizes.** After any resize, the lines are wrapped again, and those that had scrolled off come back to fill the window. In every recording, the last 1,000 rows that scrolled off can come back, unless the command erased them, as `clear` does. A line that wraps counts as several rows, so a very narrow window keeps fewer lines. A full-screen program's own screen isn't wrapped or filled, since it draws that again itself.
+**Resizes.** After any resize, the lines are wrapped again, and those that had scrolled off come back to fill the window. In every recording, the last 1,000 rows that scrolled off can come back, unless the command erased them or cleared the shell's whole screen, as `clear` and Ctrl-L do. A line that wraps counts as several rows, so a very narrow window keeps fewer lines. A full-screen program's own screen isn't wrapped or filled, since it draws that again itself.
 
 **Piped input.** In `rewind record import.rec psql < dump.sql`, the command gets its input byte for byte, as it would unrecorded. If it also asks its terminal for keys, as a pager or a password prompt does, it gets those that you type. If you have no terminal, or the recorder is in the background, that read ends.
 

@@ -7,10 +7,17 @@ const cancel = 0x18
 const substitute = 0x1a
 const delete = 0x7f
 
-// Where the output is, as far as those rules need to know. An escape starts a sequence anywhere.
-type Place = elsewhere | after_escape
+// The emulator skips a sequence whose numbers take up more.
+const max_number_bytes = 96
 
-pub type Grid { pub readonly pane: Pane, place: Place = :elsewhere }
+// Where the output is, as far as those rules need to know. An escape starts a sequence anywhere.
+type Place = elsewhere | after_escape | in_numbers
+
+pub type Grid {
+  pub readonly pane: Pane,
+  place: Place = :elsewhere,
+  numbers: List<u8> = [],  // what has followed ESC [
+}
 
 // `kept_rows` is how many of the rows that scrolled off a resize can bring back.
 pub fn Grid.new(window: Window, kept_rows: Size) -> Grid {
@@ -29,6 +36,10 @@ pub fn Grid.push(edit self, output: [u8]) {
       @pass_on(output[passed..at])
       @pass_on("]2;")
       passed = at + 1
+    } else if @place == :in_numbers and byte == 'J' {
+      @pass_on(output[passed..at + 1])
+      @follow_erase()
+      passed = at + 1
     }
 
     @follow(byte)
@@ -42,12 +53,42 @@ pub fn Grid.push(edit self, output: [u8]) {
 fn Grid.pass_on(edit self, output: [u8]) { _ = @pane.push(output) }
 
 fn Grid.follow(edit self, byte: u8) {
-  match byte {
-    grid.escape => @place = :after_escape
-    grid.cancel | grid.substitute => @place = :elsewhere
-    0..=0x1f | grid.delete => {}  // Other controls don't interrupt a sequence.
-    else => @place = :elsewhere
+  if byte == escape {
+    @place = :after_escape
+  } else if byte == cancel or byte == substitute {
+    @place = :elsewhere
+  } else if byte < ' ' or byte == delete {
+    // Other controls don't interrupt a sequence.
+  } else if @place == :after_escape and byte == '[' {
+    @place = :in_numbers
+    @numbers.clear()
+  } else if @place == :in_numbers
+      and byte is '0'..='9' | ':' | ';'
+      and @numbers.size < max_number_bytes {
+    @numbers.push(byte)
+  } else {
+    @place = :elsewhere
   }
+}
+
+// Call this after ESC [ `numbers` J. If that cleared the whole screen, the rows that had scrolled
+// off count as erased too. A full-screen program's own screen has none, so it leaves the shell's.
+fn Grid.follow_erase(edit self) {
+  if @pane.scrollback_size() == 0 { return }
+
+  (first, _) = @numbers.cut(';').0.cut(':')
+  kind = if first.is_empty() { 0 } else { first.to_int() }
+  if kind == 2 or (kind == 0 and @is_cursor_in_corner()) { @pass_on("\x1b[3J") }
+}
+
+// Asking for the cursor's position is quick, but the answer may count from the top of a scroll
+// region. A frame has the true position, as long as the cursor is shown.
+fn Grid.is_cursor_in_corner(edit self) -> Bool {
+  if @pane.push("\x1b[6n") != "\x1b[1;1R" { return false }
+
+  var shown = copy @pane
+  _ = shown.push("\x1b[?25h")
+  shown.frame(0).cursor == (0, 0)
 }
 
 // Wraps the lines again, and fills the window with the rows that had scrolled off. A full-screen

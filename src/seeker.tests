@@ -416,7 +416,7 @@ test "and just when the grid obeys it, however it's spelled or split" {
         printed = concat(["\x1b[H\x1b[", body, "J"])
         var pane = Pane.new(20, 4, 0)
         _ = pane.push(concat(["\r\n\r\n\r\nxx", printed]))
-        expect keeps_rows(printed, size) == pane.frame(0).text().contains("xx")
+        expect keeps_rows(printed, size) != pane.frame(0).text().is_blank()
       }
     }
   }
