@@ -82,4 +82,4 @@ Escape sequences are interpreted by the terminal emulator in extra/tui, and noth
 | frames, recording | The file format |
 | recorder, pty, keyboard, journal, concealed, pen | Running a command, and saving what it prints |
 | grid, seeker, timeline, player | The grid and its snapshots, shortened silences, and the controls |
-| playback, viewer, viewport, status, offset | The player's terminal, keys and drawing |
+| playback, keys, viewer, viewport, status, offset | The player's terminal, keys and drawing |

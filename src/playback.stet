@@ -69,8 +69,8 @@ pub fn run(screen: terminal.Screen, edit viewer: Viewer) {
           display.invalidate()
           let_ctrl_c_signal(own_terminal)
         }
-        :key(key, mods) => viewer.press(key, mods)
-        :paste(text) => viewer.paste(text)
+        :key(key, mods) => if viewer.mode.press(key, mods) is some(command) { viewer.obey(command) }
+        :paste(text) => viewer.mode.paste(text)
         else => {}
       }
     }

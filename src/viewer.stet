@@ -1,7 +1,7 @@
-// What the viewer sees, and what their keys do. It uses no ports.
-import extra/tui { Frame, Key, Mods, Style }
-import ./offset { Offset }
-import ./player { Control, Player }
+// What the viewer sees, and what their commands do. It uses no ports.
+import extra/tui { Frame, Style }
+import ./keys { Command, Mode }
+import ./player { Player }
 import ./status
 import ./viewport { Origin, Viewport }
 
@@ -22,15 +22,10 @@ const help: List<Text> = [
   "q           quit",
 ]
 
-type Mode = watching | reading_help | typing_time(typed: Text) | told_time_is_invalid(typed: Text)
-
-// How many columns h and l move by.
-const sideways_step = 8
-
 pub type Viewer {
   pub player: Player,
   pub readonly has_quit: Bool = false,
-  mode: Mode = :watching,
+  pub mode: Mode = :watching,
   columns: Size = 80,
   rows: Size = 24,
   shows_status: Bool = true,
@@ -45,76 +40,13 @@ pub fn Viewer.resize(edit self, columns: Size, rows: Size) {
   @rows = rows
 }
 
-pub fn Viewer.press(edit self, key: Key, mods: Mods) {
-  if (key, mods) is (:char('c'), :ctrl) { @has_quit = true }
-  if mods != :plain { return }
-
-  match @mode {
-    :watching => @press_while_watching(key)
-    :reading_help => {
-      @mode = :watching
-      if key != :char('?') { @press_while_watching(key) }
-    }
-    :typing_time(typed) | :told_time_is_invalid(typed) => @press_while_typing(key, typed)
-  }
-}
-
-// Only the prompt for a time takes a paste. What's copied often has a space or a line break too.
-pub fn Viewer.paste(edit self, text: Str) {
-  if @mode is :typing_time(typed) | :told_time_is_invalid(typed) {
-    @mode = :typing_time(typed + text.trim())
-  }
-}
-
-fn Viewer.press_while_watching(edit self, key: Key) {
-  match key {
-    :char('q') => @has_quit = true
-    :char('?') => @mode = :reading_help
-    :char('g') => @mode = :typing_time("")
-    :char('s') => @shows_status = not @shows_status
-    :char('h') => @move_view(-sideways_step, 0)
-    :char('l') => @move_view(sideways_step, 0)
-    :char('k') => @move_view(0, -1)
-    :char('j') => @move_view(0, 1)
-    :char('f') => @chosen_origin = none
-    else => if control_for(key) is some(control) { @player.control(control) }
-  }
-}
-
-fn Viewer.press_while_typing(edit self, key: Key, take typed: Text) {
-  match key {
-    :escape => @mode = :watching
-    :enter if typed.is_empty() => @mode = :watching
-    :enter => if Offset.read(typed) is some(offset) {
-      @player.control(:go_to(offset.millis))
-      @mode = :watching
-    } else {
-      @mode = :told_time_is_invalid(typed)
-    }
-    :backspace => {
-      _ = typed.pop()
-      @mode = :typing_time(typed)
-    }
-    :char(char) => @mode = :typing_time("{typed}{char}")
-    else => {}
-  }
-}
-
-fn control_for(key: Key) -> Control? {
-  match key {
-    :char(' ') => :toggle_pause
-    :char('.') => :step_forward
-    :char(',') => :step_back
-    :char('+' | '=') => :faster
-    :char('-') => :slower
-    :right => :skip(5s)
-    :left => :skip(-5s)
-    :up => :skip(1m)
-    :down => :skip(-1m)
-    :home => :go_to_tenths(0)
-    :end => :go_to_tenths(10)
-    :char(digit) => :go_to_tenths(try digit.to_digit(10))
-    else => none
+pub fn Viewer.obey(edit self, command: Command) {
+  match command {
+    :control(control) => @player.control(control)
+    :move_view(columns, rows) => @move_view(columns, rows)
+    :follow_cursor => @chosen_origin = none
+    :toggle_status => @shows_status = not @shows_status
+    :quit => @has_quit = true
   }
 }
 

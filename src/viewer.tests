@@ -1,3 +1,4 @@
+import extra/tui { Key, Mods }
 import ./recording { Event }
 import ./samples { end, output, recording_of }
 
@@ -5,6 +6,10 @@ fn viewer_of(events: [Event]) -> Viewer { Viewer(Player(recording_of(events), ma
 
 fn counting() -> Viewer {
   viewer_of([output(0, "one"), output(90_000, " two"), end(100_000, 0)])
+}
+
+fn Viewer.press(edit self, key: Key, mods: Mods) {
+  if @mode.press(key, mods) is some(command) { @obey(command) }
 }
 
 fn Viewer.type_keys(edit self, keys: Str) {

@@ -1,0 +1,98 @@
+// What the viewer's keys mean. That never depends on the recording, so it takes no time to find
+// out.
+import extra/tui { Key, Mods }
+import ./offset { Offset }
+import ./player { Control }
+
+// How many columns h and l move by.
+const sideways_step = 8
+
+pub type Mode =
+  | watching
+  | reading_help
+  | typing_time(typed: Text)
+  | told_time_is_invalid(typed: Text)
+
+pub type Command =
+  | control(Control)
+  | move_view(columns: Int, rows: Int)
+  | follow_cursor
+  | toggle_status
+  | quit
+
+// Returns what the key asks for, if that's more than a change of mode.
+pub fn Mode.press(edit self, key: Key, mods: Mods) -> Command? {
+  if (key, mods) is (:char('c'), :ctrl) { return :quit }
+  if mods != :plain { return none }
+
+  match self {
+    :watching => @press_while_watching(key)
+    :reading_help => {
+      self = :watching
+      if key == :char('?') { none } else { @press_while_watching(key) }
+    }
+    :typing_time(typed) | :told_time_is_invalid(typed) => @press_while_typing(key, typed)
+  }
+}
+
+// Only the prompt for a time takes a paste. What's copied often has a space or a line break too.
+pub fn Mode.paste(edit self, text: Str) {
+  if self is :typing_time(typed) | :told_time_is_invalid(typed) {
+    self = :typing_time(typed + text.trim())
+  }
+}
+
+fn Mode.press_while_watching(edit self, key: Key) -> Command? {
+  if key == :char('?') { self = :reading_help }
+  if key == :char('g') { self = :typing_time("") }
+
+  match key {
+    :char('q') => :quit
+    :char('s') => :toggle_status
+    :char('h') => :move_view(-sideways_step, 0)
+    :char('l') => :move_view(sideways_step, 0)
+    :char('k') => :move_view(0, -1)
+    :char('j') => :move_view(0, 1)
+    :char('f') => :follow_cursor
+    else => :control(try control_for(key))
+  }
+}
+
+fn Mode.press_while_typing(edit self, key: Key, take typed: Text) -> Command? {
+  match key {
+    :escape => self = :watching
+    :enter if typed.is_empty() => self = :watching
+    :enter => if Offset.read(typed) is some(offset) {
+      self = :watching
+      return :control(:go_to(offset.millis))
+    } else {
+      self = :told_time_is_invalid(typed)
+    }
+    :backspace => {
+      _ = typed.pop()
+      self = :typing_time(typed)
+    }
+    :char(char) => self = :typing_time("{typed}{char}")
+    else => {}
+  }
+
+  none
+}
+
+fn control_for(key: Key) -> Control? {
+  match key {
+    :char(' ') => :toggle_pause
+    :char('.') => :step_forward
+    :char(',') => :step_back
+    :char('+' | '=') => :faster
+    :char('-') => :slower
+    :right => :skip(5s)
+    :left => :skip(-5s)
+    :up => :skip(1m)
+    :down => :skip(-1m)
+    :home => :go_to_tenths(0)
+    :end => :go_to_tenths(10)
+    :char(digit) => :go_to_tenths(try digit.to_digit(10))
+    else => none
+  }
+}
