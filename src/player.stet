@@ -25,9 +25,10 @@ pub type Control =
   | go_to_tenths(Tenths)
   | go_to(Millis)
 
+// A copy shares the recording and the grids, so it's cheap.
 pub type Player {
   pub readonly seeker: Seeker,
-  pub readonly timeline: Timeline,
+  pub readonly timeline: Frozen<Timeline>,
   pub readonly now: Millis,  // the original time, which the clock shows
   pub readonly speed: Speed = :normal,
   pub readonly is_paused: Bool = false,
@@ -46,7 +47,7 @@ pub type Player {
 pub fn Player.new(take recording: Recording, max_silence: SilenceLimit) -> Player {
   claim result.seeker.recording == old recording and result.timeline.max_silence == max_silence
 
-  timeline = Timeline(recording.events, max_silence)
+  timeline = Frozen.of(Timeline(recording.events, max_silence))
   var seeker = Seeker(recording)
   seeker.seek(0)
   Player { seeker, timeline, now: 0 }

@@ -27,7 +27,7 @@ Event is Bytes { is_saved = true }
 
 pub type Recording {
   pub readonly header: Header,
-  pub readonly events: List<Event>,
+  pub readonly events: Frozen<List<Event>>,
   pub readonly unread_bytes: Size,  // what the file has after its last complete event
 }
   claim is_in_order(@events)
@@ -104,7 +104,7 @@ pub fn Recording.decode(file: [u8]) -> Recording {
     unread_bytes -= body.size + frames.overhead
   }
 
-  Recording { header, events, unread_bytes }
+  Recording { header, events: Frozen.of(events), unread_bytes }
 }
 
 // Say that a header and some events were encoded, as `start` and `added`. Wherever their file is

@@ -6,13 +6,13 @@ fn session() -> List<Event> {
 
 test "a whole recording reads back" {
   recording = recording_of(session())
-  expect recording == Recording { header: header(), events: session(), unread_bytes: 0 }
+  expect recording == Recording { header: header(), events: Frozen.of(session()), unread_bytes: 0 }
   expect recording.exit_code() == 3 and recording.length() == 1000
 }
 
 test "any events read back" (events: List<Event>) {
   in_order = events.sorted_by(event => event.time)
-  expect recording_of(in_order).events == in_order
+  expect recording_of(in_order).events.value == in_order
 }
 
 test "a file that's cut at any byte has exactly the events that were complete" {
@@ -28,19 +28,20 @@ test "a file that's cut at any byte has exactly the events that were complete" {
     while file_of(events[..complete + 1]).size <= size { complete += 1 }
 
     recording = Recording.decode(file[..size])
-    expect recording.events == events[..complete]
+    expect recording.events.value == events[..complete]
     expect recording.unread_bytes == size - file_of(events[..complete]).size
     expect recording.exit_code() is none
   }
 }
 
 test "an event that goes back in time ends the recording" {
-  expect recording_of([output(5, "a"), output(4, "b"), output(6, "c")]).events == [output(5, "a")]
+  expect recording_of([output(5, "a"), output(4, "b"), output(6, "c")]).events.value
+    == [output(5, "a")]
 }
 
 test "a frame that isn't an event ends the recording" {
   file = file_of([output(5, "a")]) + frames.wrap("junk") + output(6, "b").encode()
-  expect Recording.decode(file).events == [output(5, "a")]
+  expect Recording.decode(file).events.value == [output(5, "a")]
 }
 
 test "a window that's too large to hold isn't read" {

@@ -25,8 +25,8 @@ data Position { count: Size, grid: Grid }
 pub type Seeker {
   pub readonly recording: Recording,
   spacing: Size?,
-  current: Position,
-  snapshots: List<Position>,
+  current: Frozen<Position>,
+  snapshots: List<Frozen<Position>>,
 }
   claim @snapshots.size > 0 and @snapshots[0].count == 0
   claim is_faithful(@current, @recording)
@@ -64,7 +64,7 @@ spec fn has_resize(recording: Recording) -> Bool {
 pub fn Seeker.new(take recording: Recording, spacing: Size? = none) -> Seeker {
   claim result.recording == old recording
 
-  start = Position { count: 0, grid: blank_screen(recording) }
+  start = Frozen.of(Position { count: 0, grid: blank_screen(recording) })
   Seeker { recording, spacing, current: start, snapshots: [start] }
 }
 
@@ -88,7 +88,7 @@ pub fn Seeker.seek(edit self, moment: Millis) {
   // The first snapshot has a count of 0, so there's always one that isn't too far on.
   nearest = @snapshots[@snapshots.partition_point(snapshot => snapshot.count <= count) - 1]
   if not nearest.count <= @current.count <= count { @current = nearest }
-  @current.play_to(count, @recording)
+  if @current.count < count { @current = Frozen.of(played_to(@current, count, @recording)) }
 }
 
 // How many events the snapshots cover so far.
@@ -103,10 +103,10 @@ pub fn Seeker.add_snapshot(edit self) {
 
   if @has_all_snapshots() { return }
 
-  var next = @snapshots[@snapshots.size - 1]
-  spacing = @spacing else spacing_for(next.grid.pane)
-  next.play_to(count_after(@recording.events, next.count, spacing), @recording)
-  @snapshots.push(next)
+  last = @snapshots[@snapshots.size - 1]
+  spacing = @spacing else spacing_for(last.grid.pane)
+  count = count_after(@recording.events, last.count, spacing)
+  @snapshots.push(Frozen.of(played_to(last, count, @recording)))
 }
 
 fn spacing_for(pane: Pane) -> Int {
@@ -130,18 +130,19 @@ fn count_after(events: [Event], count: Size, size: Int) -> Size {
   events.size
 }
 
-fn Position.play_to(edit self, count: Size, recording: Recording) {
-  proved require is_faithful(self, recording) and @count <= count <= recording.events.size
+fn played_to(start: Position, count: Size, recording: Recording) -> Position {
+  proved require is_faithful(start, recording) and start.count <= count <= recording.events.size
 
-  claim is_faithful(self, recording) and @count == count
+  claim is_faithful(result, recording) and result.count == count
 
-  for index in @count..count {
-    invariant identical(@grid, played_from_start(recording, index))
+  var grid = copy start.grid
+  for index in start.count..count {
+    invariant identical(grid, played_from_start(recording, index))
 
-    apply(edit @grid, recording.events[index])
+    apply(edit grid, recording.events[index])
   }
 
-  @count = count
+  Position { count, grid }
 }
 
 fn blank_screen(recording: Recording) -> Grid {
