@@ -31,17 +31,44 @@ def test_a_signal_restores_the_terminal():
     assert terminal.modes() == terminal.first_modes
 
 
-def test_ctrl_c_stops_a_recording_that_takes_minutes_to_work_out():
+def record_slow(name):
+    """Records a command whose screen takes minutes to work out."""
     # Each of these erases four million cells.
-    script = r"sleep 0.1; printf '\033[2J%.0s' $(seq 20000)"
-    assert Terminal("record", "slow", "sh", "-c", script, columns=2000, rows=2000).wait_for_exit() == 0
+    script = r"sleep 0.1; printf 'x\033[2J%.0s' $(seq 20000)"
+    assert Terminal("record", name, "sh", "-c", script, columns=2000, rows=2000).wait_for_exit() == 0
 
-    terminal = Terminal("play", "slow")
-    terminal.expect("playing")
-    time.sleep(0.5)
-    terminal.type("\x03")
-    assert terminal.wait_for_exit() == -signal.SIGINT
-    assert terminal.modes() == terminal.first_modes and b"\x1b[?1049l" in terminal.output
+
+def check_that_it_stops(terminal, keys, exit_code):
+    started = time.monotonic()
+    terminal.type(keys)
+    assert terminal.wait_for_exit() == exit_code
+    assert time.monotonic() - started < 3
+    assert terminal.modes() == terminal.first_modes
+    assert terminal.output.rfind(b"\x1b[?1049l") > terminal.output.rfind(b"\x1b[?1049h") >= 0
+
+
+STOPS = [("q", 0), ("\x03", -signal.SIGINT)]
+
+
+def test_q_or_ctrl_c_stops_a_recording_that_takes_minutes_to_work_out():
+    record_slow("slow")
+    for key, exit_code in STOPS:
+        terminal = Terminal("play", "slow")
+        terminal.expect("playing")
+        time.sleep(1)
+        check_that_it_stops(terminal, key, exit_code)
+
+
+def test_ctrl_s_does_not_freeze_the_player():
+    run("record", "two", "sh", "-c", "echo one; sleep 2; echo two")
+    terminal = Terminal("play", "two")
+    terminal.expect("one")
+    started = time.monotonic()
+    time.sleep(1)
+    terminal.type("\x13")
+    terminal.expect("two")
+    assert time.monotonic() - started < 3
+    check_that_it_stops(terminal, "q", 0)
 
 
 def test_ctrl_c_is_the_only_key_that_signals_even_after_a_stop():
