@@ -80,11 +80,15 @@ fn warn_if_cut_off(recording: Recording) {
 
 fn play(file: cli.File, options: Play) -> u8 {
   claim never uses files except [files.read]
-
-  // These start nothing. They let Ctrl-C signal, and nothing is sent on the stream that they open.
-  claim never uses programs except [Exec.standard_stream, Exec.modes, Exec.set_modes]
-  claim before Exec.standard_stream(stream) { stream == :input }
+  claim never uses programs
   claim never uses network
+
+  // Only std's full screen sets the terminal's modes, and it puts them back.
+  claim never uses Terminal.set_input_mode except [
+    terminal.full_screen,
+    terminal.Screen.suspend,
+    terminal.Screen.wait_for_resize,
+  ]
 
   // Whatever is in the file, the terminal only gets characters and sequences that draw. The rest is
   // std's own switching of screens, and a warning that has only numbers from the file.

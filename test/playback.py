@@ -1,5 +1,6 @@
 #!/usr/bin/env python3
 """Plays real recordings on a real pseudo-terminal, including a large one."""
+import itertools
 import os
 import signal
 import termios
@@ -57,6 +58,40 @@ def test_q_or_ctrl_c_stops_a_recording_that_takes_minutes_to_work_out():
         terminal.expect("playing")
         time.sleep(1)
         check_that_it_stops(terminal, key, exit_code)
+
+
+def test_whatever_keeps_it_busy_and_whatever_was_typed_meanwhile():
+    record_slow("busy")
+    starts = [[], ["--at", "0"], ["--at", "1:00"]]  # It plays, makes snapshots or jumps.
+    typed = ["", "9", "." * 10_000, "g5\r", "gq\r\x7f\r", "?", "\x1b[200~q\x1b[201~"]
+    for number, (options, keys) in enumerate(itertools.product(starts, typed)):
+        terminal = Terminal("play", "busy", *options)
+        terminal.expect("\x1b[?1049h")
+        time.sleep(0.4)
+        terminal.type(keys)
+        time.sleep(0.1)
+        assert terminal.process.poll() is None
+        check_that_it_stops(terminal, *STOPS[number % 2])
+
+
+def test_ctrl_c_stops_it_in_the_middle_of_anything():
+    run("record", "idle", "echo", "hello")
+    for keys in ["g1", "?", "\x1b", "\x1b[1", "\x1b[200~a paste"]:
+        terminal = Terminal("play", "idle")
+        terminal.expect("hello")
+        check_that_it_stops(terminal, keys + "\x03", -signal.SIGINT)
+
+
+def test_no_control_key_is_taken_by_the_terminal():
+    run("record", "controls", "echo", "hello")
+    terminal = Terminal("play", "controls")
+    terminal.expect("hello")
+    for key in set(range(32)) - {0x03, 0x1a, 0x1b}:  # not Ctrl-C, Ctrl-Z or Esc
+        terminal.type(chr(key) + "g")
+        terminal.expect("Go")
+        terminal.type("\r")
+        terminal.expect("UTC")
+    check_that_it_stops(terminal, "q", 0)
 
 
 def test_ctrl_s_does_not_freeze_the_player():
