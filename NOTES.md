@@ -2,7 +2,6 @@
 
 ## Open questions about the spec
 - **Who gets the keys if another command in the pipeline wants them too?** The recorder can't tell when its command is asking for keys, so it reads the terminal for the whole session, as a pager does. In `ssh host cat dump | rewind record f psql`, ssh's password prompt then competes with it. A stand-in for that prompt got every key, but Enter reached it as a carriage return. Any key that the recorder does take is shown by the command's terminal, and so is saved. A pager after the recorder can lose keys too. Starting with echo off would keep them out of the file, but an answer to an ordinary prompt would then be typed blind.
-- **May `play` set its own terminal's modes?** Rule 6 is taken to mean that Ctrl-C always stops the player, even on a file that takes hours to work out. That takes three calls which Stet counts under `programs`, so they're exceptions to `play`'s `claim never uses programs`. None can start a program, but nobody has approved them yet. Without them, Ctrl-C waits until the screen has been worked out.
 
 ## Rules that must always hold
 1. What I type out of sight, such as a password, or pipe in is never in the recording, unless the command shows it. Hidden typing is whatever the terminal didn't show.
@@ -10,8 +9,8 @@
 3. If the recorder is killed, the recording plays up to its last complete event, and never shows a part of one.
 4. A long silence is shortened, but the clock still tells me when each thing really happened.
 5. Being recorded doesn't harm my work: my keys, input, output and window size get through unchanged, and no file is overwritten.
-6. Watching a recording can't take over my terminal, whatever is in the file.
-7. The screen at a moment depends only on what had happened by then. A recording that's cut off shows the same screens as the whole one, up to its last complete event.
+6. Watching a recording can't take over my terminal, whatever is in the file. I can always stop the player and get my terminal back.
+7. The screen at a moment depends only on what had happened by then, however the output was split into events. A recording that's cut off shows the same screens as the whole one, up to its last complete event.
 
 ## Other rules that a user would notice
 - `record` refuses a name that's taken, and leaves no file if the command can't start. The command line and the environment aren't saved, as they may hold secrets.
@@ -38,5 +37,5 @@
 - A paste does nothing in the player, except at the prompt for a time.
 - A step or a jump to a typed time pauses. A time after the end means the end.
 - Skips, percentages and the progress bar go by playback time, with silences shortened.
-- Ctrl-C ends the player by SIGINT, as it does most commands, and `q` exits with 0.
+- Ctrl-C ends the player by SIGINT, as it does most commands, but a script that started the player isn't signaled. `q` exits with 0, except at the prompt for a time. Both work within 3 seconds while the player is busy, and other keys wait their turn. No key freezes it, not even Ctrl-S.
 - The player stays open at the end, and plays a file as it was when it was opened.

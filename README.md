@@ -21,8 +21,7 @@ Build it with `stet build -o rewind`, and then:
 | `0` to `9`, Home, End | Go to 0% to 90%, the start or the end |
 | `h` `j` `k` `l`, `f` | Move around a screen that's larger than yours, or follow the cursor again |
 | `s` | Hide or show the status line, which makes room for one more row |
-| `q` | Quit |
-| Ctrl-C | Stop the player. If it's busy working out a screen, this takes up to 2 seconds |
+| `q`, Ctrl-C | Quit, even while the player is busy working out a screen |
 
 A silence plays for 2 seconds at most, and then the clock leaps to its end. The clock always shows the original time, both into the session and as the time of day in UTC.
 
@@ -67,12 +66,12 @@ A silence plays for 2 seconds at most, and then the clock leaps to its end. The 
 **Your terminal and files**
 - Whatever is in the file, `play` draws only with printable characters, line breaks and sequences that place the cursor, set a style, a link or a mode, or clear or insert cells. So it can't set your title or clipboard, or make your terminal answer. That a recording can't choose a mode or a link is only tested.
 - `show` prints no control character but the line break. That it prints the whole screen of the right moment is only tested, as are both commands' messages on standard error.
-- `play` and `show` write no file and run no program.
+- `play` and `show` write no file and run no program. `play` sets none of your terminal's modes itself, and leaves that to the standard library's full screen.
 - `record` itself replaces no file, and only removes one that it made.
 - `record` fails if a write of its output to a file or a pipe does, unless the reader had gone or the session was being stopped.
 
 ## What's only tested
-Everything else, including the relaying of keys and resizes, signals, kills and power cuts, the drawing, how long a jump takes, and that Ctrl-C stops a busy player. Nothing limits the time or memory that a hostile file can take until you stop it. The tests in src/ use a simulated machine, and the scripts in test/ use real pseudo-terminals and need Python 3.
+Everything else, including the relaying of keys and resizes, signals, kills and power cuts, the drawing, how long a jump takes, and that `q` and Ctrl-C stop a busy player. Nothing limits the time or memory that a hostile file can take until you stop it. While the file is first being read, which took 1.3 seconds for 440 MB, Ctrl-C works at once and `q` waits. If your terminal has stopped taking output, Ctrl-C takes some 5 seconds, and `q` waits for the terminal. The tests in src/ use a simulated machine, and the scripts in test/ use real pseudo-terminals and need Python 3.
 
 Escape sequences are interpreted by the terminal emulator in extra/tui, and nothing proves that it, or the filter, agrees with your terminal. It shows no pictures or titles, and your terminal may bring back other lines after a resize.
 

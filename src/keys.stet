@@ -18,11 +18,13 @@ pub type Command =
   | move_view(columns: Int, rows: Int)
   | follow_cursor
   | toggle_status
+  | suspend
   | quit
 
 // Returns what the key asks for, if that's more than a change of mode.
 pub fn Mode.press(edit self, key: Key, mods: Mods) -> Command? {
-  if (key, mods) is (:char('c'), :ctrl) { return :quit }
+  if (key, mods) is (:char('c'), :ctrl) { return :quit }  // if a terminal sends it as a sequence
+  if (key, mods) is (:char('z'), :ctrl) { return :suspend }
   if mods != :plain { return none }
 
   match self {

@@ -105,12 +105,13 @@ fn play(file: cli.File, options: Play) -> u8 {
   claim never uses Stderr except [warn_if_cut_off]
   claim never uses Terminal.set_exit_sequence
 
-  var viewer = Viewer(Player(load(file), options.max_silence.ms()))
-  if options.at is some(at) { viewer.player.control(:go_to(at.millis)) }
+  recording = load(file)
+  (_, signal) = terminal.full_screen(2s, screen => {
+    playback.run(screen, recording, options.max_silence.ms(), options.at?.millis)
+  })
 
-  (_, signal) = terminal.full_screen(2s, screen => playback.run(screen, edit viewer))
   if signal is some(received) { Signals.exit_with_signal(received) }
-  warn_if_cut_off(viewer.player.seeker.recording)
+  warn_if_cut_off(recording)
   0
 }
 

@@ -1,13 +1,21 @@
 // Shows a Viewer on the terminal, and feeds it keys and time.
-import exec
+//
+// A small file can take hours to work out. So all that depends on the recording is computed on
+// another thread, and keys are read in a task of their own, which can end the player at any time.
+import cores
 import io
-import net
+import queue
 import tasks
 import terminal
 import extra/tui
+import ./keys { Command, Mode }
+import ./player { Player }
+import ./recording { Millis, Recording }
+import ./timeline { SilenceLimit }
 import ./viewer { Viewer }
 
 const input_size = 4096
+const ctrl_c = 0x03
 
 // How often the clock is redrawn while nothing else changes.
 const clock_interval = 100ms
@@ -18,77 +26,100 @@ const min_frame_interval = 15ms
 // After a stall or Ctrl-Z, playback goes on from where it was, and doesn't rush to catch up.
 const max_catch_up = 500ms
 
-// Runs until the viewer quits, the terminal goes away or a signal cancels it.
-pub fn run(screen: terminal.Screen, edit viewer: Viewer) {
+// What some keys asked for, and the mode that they left.
+data Typed { commands: List<Command>, mode: Mode }
+
+shared port Inbox = queue.Queue<Typed> { handle }
+
+fn inbox(take request: queue.Request<Typed>) -> queue.Response<Typed> { Inbox.handle(request) }
+
+// Runs until the viewer quits, the terminal goes away or a signal cancels it. It starts paused if
+// it's given a moment to start `at`.
+pub fn run(screen: terminal.Screen, recording: Recording, max_silence: SilenceLimit, at: Millis?) {
+  // The queue never fills, or a q could be stuck behind other keys.
+  with Inbox = queue.Queue<Typed>.new(Size.largest()) {
+    tasks.cancel_when(() => {
+      viewer = cores.compute(() => first_view(recording, max_silence, at)) else return
+      keep_drawing(screen, viewer)
+    }, read_keys)
+  }
+}
+
+fn first_view(recording: Recording, max_silence: SilenceLimit, at: Millis?) -> Viewer {
+  var viewer = Viewer(Player(recording, max_silence))
+  if at is some(moment) { viewer.player.control(:go_to(moment)) }
+  viewer
+}
+
+// Returns once the player should stop.
+fn read_keys() {
+  var parser = tui.InputParser.new(input_size), mode = Mode.watching
+  loop {
+    match tasks.limit_waits(parser.next_timeout() else forever, () => Stdin.read(input_size)) {
+      // Ctrl-C works even in the middle of a sequence or a paste, as a terminal's own would.
+      :ok(bytes) if bytes.has(ctrl_c) => return Signals.exit_with_signal(:int)
+      :ok(bytes) => parser.push(bytes)
+      // Only a wait tells the Esc key from the start of a longer sequence.
+      :timed_out => parser.flush()
+      :canceled | :closed | :failed(_) | :malformed => return
+    }
+
+    var commands = List<Command>()
+    while parser.next() is some(event) {
+      if event is :paste(text) { mode.paste(text) }
+      if event is :key(key, mods) and mode.press(key, mods) is some(command) {
+        if command is :quit { return }
+        commands.push(command)
+      }
+    }
+
+    _ = queue.put(inbox, Typed { commands, mode })
+  }
+}
+
+// What has happened since the last frame.
+data News { elapsed: Duration = 0s, typed: List<Typed> = [], is_idle: Bool = false }
+
+fn keep_drawing(screen: terminal.Screen, take viewer: Viewer) {
   modes = tui.Modes { palette: terminal.palette(:output), narrow_box_chars: true }
-  var display = tui.Display.new(modes), keys = tui.InputParser.new(input_size)
-  var last_tick = Clock.monotonic(), last_input = last_tick
-  own_terminal = if Exec.standard_stream(:input) is :ok(opened) { opened } else { none }
-  let_ctrl_c_signal(own_terminal)
-  while not viewer.has_quit and not tasks.is_canceled() {
+  var display = tui.Display.new(modes), news = News {}, last_tick = Clock.monotonic()
+  loop {
     (columns, rows) = screen.size()
-    viewer.resize(columns, rows)
+    (next, frame) = cores.compute(() => caught_up(copy viewer, news, columns, rows)) else return
+    viewer = next
 
     // The recording's own bytes never reach the terminal, so they can't give it commands.
-    io.write_stdout(display.draw(viewer.frame())) catch _ { return }
+    io.write_stdout(display.draw(frame)) catch _ { return }
 
-    wait = min(time_to_wait(viewer), keys.next_timeout() else forever)
+    wait = time_to_wait(viewer)
     (input, was_resized, _) = tasks.race(
-      () => Stdin.read(input_size),
+      () => queue.pop_many(inbox, Size.largest()),
       () => screen.wait_for_resize(),
       () => tasks.sleep(wait),
     )
 
-    // That's also true after a stop, which resets the terminal's modes.
-    if was_resized {
-      display.invalidate()
-      let_ctrl_c_signal(own_terminal)
-    }
-
     now = Clock.monotonic()
-    viewer.player.advance(min(now - last_tick, max_catch_up))
+    typed = if input is :ok(all) { all } else { [] }
+    news = News { elapsed: min(now - last_tick, max_catch_up), typed, is_idle: typed.is_empty() }
     last_tick = now
 
-    match input {
-      :ok(bytes) => {
-        keys.push(bytes)
-        last_input = now
-      }
-      :timed_out | :canceled => {
-        // Only a wait tells the Esc key from the start of a longer sequence.
-        if keys.next_timeout() is some(timeout) and now - last_input >= timeout { keys.flush() }
-        viewer.player.prepare()
-      }
-      :closed | :failed(_) | :malformed => return
-    }
-
-    while keys.next() is some(event) {
-      match event {
-        :key(:char('z'), :ctrl) => {
-          screen.suspend()
-          display.invalidate()
-          let_ctrl_c_signal(own_terminal)
-        }
-        :key(key, mods) => if viewer.mode.press(key, mods) is some(command) { viewer.obey(command) }
-        :paste(text) => viewer.mode.paste(text)
-        else => {}
-      }
-    }
+    is_suspended = typed.any(each => each.commands.has(:suspend))
+    if is_suspended { screen.suspend() }
+    if is_suspended or was_resized { display.invalidate() }
   }
 }
 
-// No key is read while a screen is worked out, and a small file can make that take hours. A signal
-// ends the program even then, and the terminal is restored. If this fails, Ctrl-C comes as a key.
-fn let_ctrl_c_signal(own_terminal: net.ConnId?) {
-  connection = own_terminal else return
-  :ok(found) = Exec.modes(connection) else return
-  var modes = copy found
+fn caught_up(take viewer: Viewer, news: News, columns: Size, rows: Size) -> (Viewer, tui.Frame) {
+  viewer.resize(columns, rows)
+  viewer.player.advance(news.elapsed)
+  if news.is_idle { viewer.player.prepare() }
+  for typed in news.typed {
+    for command in typed.commands { viewer.obey(command) }
+    viewer.mode = typed.mode
+  }
 
-  // Without `noflsh`, the key would throw away output, perhaps in the middle of a sequence.
-  modes.set([:isig, :noflsh], true)
-  modes.set_character(:quit, 0)
-  modes.set_character(:susp, 0)
-  _ = Exec.set_modes(connection, modes)
+  frame = viewer.frame()
+  (viewer, frame)
 }
 
 fn time_to_wait(viewer: Viewer) -> Duration {

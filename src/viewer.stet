@@ -24,7 +24,6 @@ const help: List<Text> = [
 
 pub type Viewer {
   pub player: Player,
-  pub readonly has_quit: Bool = false,
   pub mode: Mode = :watching,
   columns: Size = 80,
   rows: Size = 24,
@@ -46,7 +45,7 @@ pub fn Viewer.obey(edit self, command: Command) {
     :move_view(columns, rows) => @move_view(columns, rows)
     :follow_cursor => @chosen_origin = none
     :toggle_status => @shows_status = not @shows_status
-    :quit => @has_quit = true
+    :suspend | :quit => {}  // These are for the terminal, and leave the view as it is.
   }
 }
 

@@ -14,7 +14,9 @@ fn Viewer.press(edit self, key: Key, mods: Mods) {
 
 fn Viewer.type_keys(edit self, keys: Str) {
   for char in keys.chars {
-    @press(if char == '\r' { :enter } else { :char(char) }, :plain)
+    command = @mode.press(if char == '\r' { :enter } else { :char(char) }, :plain) else continue
+    expect command != :quit
+    @obey(command)
   }
 }
 
@@ -33,7 +35,7 @@ test "g jumps to a typed time, and pauses there" {
 test "a mistyped time can be mended or dropped" {
   var viewer = counting()
   viewer.type_keys("g95q\r")
-  expect viewer.lines()[23].contains("Not a time") and not viewer.has_quit
+  expect viewer.lines()[23].contains("Not a time")
   viewer.press(:backspace, :plain)
   viewer.type_keys("\r")
   expect viewer.player.now == 95_000

@@ -106,7 +106,7 @@ def test_ctrl_s_does_not_freeze_the_player():
     check_that_it_stops(terminal, "q", 0)
 
 
-def test_ctrl_c_is_the_only_key_that_signals_even_after_a_stop():
+def test_only_ctrl_c_ends_it_by_a_signal_even_after_a_stop():
     run("record", "resumed", "echo", "hello")
     terminal = Terminal("play", "resumed")
     terminal.expect("hello")
@@ -122,6 +122,19 @@ def test_ctrl_c_is_the_only_key_that_signals_even_after_a_stop():
     terminal.type("\x03")
     assert terminal.wait_for_exit() == -signal.SIGINT
     assert terminal.modes() == terminal.first_modes
+
+
+def test_ctrl_z_suspends_it_until_fg():
+    run("record", "suspended", "echo", "hello")
+    terminal = Terminal("--norc", program="bash")
+    terminal.type("$PROGRAM play suspended\r")
+    terminal.expect("hello")
+    terminal.type("\x1a")
+    terminal.expect("Stopped")
+    terminal.type("fg; exit\r")
+    terminal.expect("hello")
+    terminal.type("q")
+    assert terminal.wait_for_exit() == 0
 
 
 def test_the_largest_window():
