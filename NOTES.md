@@ -1,7 +1,7 @@
 # Notes
 
 ## Open questions about the spec
-- **Who gets the keys if another command in the pipeline wants them too?** The recorder can't tell when its command is asking for keys, so it reads the terminal for the whole session, as a pager does. In `ssh host cat dump | rewind record f psql`, ssh's password prompt then competes with it. A stand-in for that prompt got every key, but Enter reached it as a carriage return. Any key that the recorder does take is shown by the command's terminal, and so is saved. A pager after the recorder can lose keys too. Starting with echo off would keep them out of the file, but an answer to an ordinary prompt would then be typed blind.
+- **Who gets the keys if another command in the pipeline wants them too?** The recorder can't tell when its command is asking for keys, so it reads the terminal for the whole session, as a pager does. In `ssh host cat dump | rewind record f psql`, ssh's password prompt then competes with it. A stand-in for that prompt got every key, but Enter reached it as a carriage return. Any key that the recorder does take is shown by the command's terminal, and so is saved. Starting with echo off would keep those out of the file, but an answer to an ordinary prompt would then be typed blind. A pager after the recorder can lose keys too, and two recorders that run at once in the foreground, as under `make -j`, can leave the terminal raw. `setsid` keeps a recorder away from the terminal.
 
 ## Rules that must always hold
 1. What I type out of sight, such as a password, or pipe in is never in the recording, unless the command shows it. Hidden typing is whatever the terminal didn't show.

@@ -40,7 +40,7 @@ A silence plays for 2 seconds at most, and then the clock leaps to its end. The 
 
 ## What's proved
 **Jumps**
-- However you got to a moment, the player's grid is the one that playing every event up to that moment, in order, would give. What each event does to the grid is only tested, such as which lines a resize brings back.
+- However you got to a moment, the player's grid is the one that playing every event up to that moment, in order, would give. What each event does to the grid is only tested, such as which lines a resize brings back, that titles show nothing, and that it doesn't matter how the output was split.
 - Nothing that happens later changes that grid, if the window has been resized by then or never is. Before the first resize of a recording that has one, that's only tested.
 
 **Resizes**
@@ -52,11 +52,14 @@ A silence plays for 2 seconds at most, and then the clock leaps to its end. The 
 - The recorder hands each piece of output to be saved before it shows it, unchanged, and adds no event after a write has failed. That the disk keeps what was written, and that the recorder's clock never goes back, are only tested.
 - If a write fails during the session, the recorder prints a warning before it goes on. What that says is only tested.
 
+**Piped input**
+- If standard input isn't a terminal, the command is started with that same input, and the recorder reads none of it. That the command gets your keys too is only tested.
+
 **Hidden typing**
 - In the recorder, only one function reads your keys, and it can't reach a file. That they don't come back as an echo is only tested.
 - The recorder writes only a header and events, and all the output in them has been through one filter, which follows it from the start.
 - However the output is split, that filter keeps just the bytes that it doesn't take to be concealed, apart from spaces and the CAN control. So of the text between a sequence that conceals and the next escape, only blanks and control characters, such as a line break, are saved. The blanks do show how long it was.
-- `ESC [8m` always conceals, and no output can make the filter panic or hang. Which other sequences start or end concealment is only tested, against the player's grid.
+- `ESC [8m` always conceals, and no output can make the filter panic or hang. Which other sequences start or end concealment, including the rule for colors, is only tested, mostly against the player's grid.
 
 **Time**
 - Each wait between events is the real one or the limit, whichever is shorter, and an event is due with its original time on the clock. That the recorder saved the right times, and the time of day, are only tested.

@@ -28,6 +28,7 @@ pub fn Keyboard.open() -> Keyboard {
 }
 
 // A script's `&` leaves a job in the foreground group, and only has it ignore these two signals.
+// Catching leaves out those that are ignored, and it's undone at once, so any grace period will do.
 fn is_background_job_of_script() -> Bool {
   :held(level, caught) = Signals.catch([:int, :quit], false, 1000) else return false
   _ = Signals.release(level, false)
@@ -80,6 +81,10 @@ pub fn Keyboard.restore(self) {
 // Runs until it's canceled. `end_key` is the key that ends input, which is usually Ctrl-D.
 pub fn Keyboard.relay(self, terminal: net.ConnId, end_key: u8) {
   claim never uses files
+
+  // The recorder's claims say when it may call this one.
+  claim never uses Stdin except [Stdin.read]
+  claim never uses Stdin.read_into
 
   // Standard error may be a file too.
   claim never uses Stderr

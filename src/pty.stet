@@ -52,6 +52,7 @@ pub fn Pty.start(
     :failed(cause) => fail error.other("{program} can't be run: {cause}")
   }
 
+  // It's only given for the first stream that's on it.
   terminal = Exec.stream(child, :input)
     else Exec.stream(child, :output)
     else panic("the command has a terminal")
