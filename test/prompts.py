@@ -1,0 +1,52 @@
+"""Commands that ask their terminal for keys. Run one as `python3 prompts.py NAME ARGUMENTS`."""
+import os
+import select
+import sys
+import termios
+from contextlib import contextmanager
+from termios import ECHO, ECHOK, ICANON, ICRNL, IEXTEN, ISIG, OPOST
+
+TTY = os.open("/dev/tty", os.O_RDWR)
+
+# The input, output and local flags that each kind of prompt turns off.
+STYLES = {
+    "line": (0, 0, ECHO),
+    "keys": (0, 0, ECHO | ICANON),
+    "raw": (ICRNL, OPOST, ECHO | ECHOK | ICANON | ISIG | IEXTEN),
+}
+
+
+@contextmanager
+def hiding(style):
+    found, modes = termios.tcgetattr(TTY), termios.tcgetattr(TTY)
+    for field, flags in zip([0, 1, 3], STYLES[style]):
+        modes[field] &= ~flags
+    termios.tcsetattr(TTY, termios.TCSANOW, modes)
+    try:
+        yield
+    finally:
+        termios.tcsetattr(TTY, termios.TCSANOW, found)
+
+
+def read_line(enter=b"\n", seconds=20):
+    line = b""
+    while not line.endswith(enter):
+        if not select.select([TTY], [], [], seconds)[0]:
+            sys.exit("timed out")
+        line += os.read(TTY, 1)
+    return line[:-1].decode()
+
+
+def check_password(password, style="line", seconds=20):
+    with hiding(style):
+        os.write(TTY, b"Password: ")
+        if read_line(b"\r" if style == "raw" else b"\n", float(seconds)) != password:
+            sys.exit("wrong")
+
+
+def ask(*options):
+    check_password("ZQXJKVWY", *options)
+    print("1\n2\n3")
+
+
+globals()[sys.argv[1]](*sys.argv[2:])
