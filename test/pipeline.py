@@ -5,6 +5,7 @@ import os
 import shlex
 import sys
 import time
+from concurrent.futures import ThreadPoolExecutor
 
 from harness import Terminal, run_tests, saved_output
 
@@ -36,10 +37,38 @@ class Pipeline(Terminal):
         assert self.modes() == self.first_modes, self.line
 
 
+def check_each(check, cases):
+    with ThreadPoolExecutor(8) as pool:
+        runs = [pool.submit(check, *case) for case in cases]
+    failures = [run.exception() for run in runs if run.exception()]
+    assert not failures, f"{len(failures)} of {len(runs)} failed, such as {failures[0]!r}"
+
+
 def test_a_prompt_earlier_in_the_pipeline_gets_my_password():
     pipeline = Pipeline("PROMPTS ask | RECORD wc -l")
     pipeline.answer("Password: ", f"{PASSWORD}\r", gap=0.1)
     pipeline.finish(b"3\r\n")
+
+
+def test_so_does_any_prompt_ahead_of_any_command_that_is_not_asking_for_keys():
+    commands = {
+        "wc -l": b"3\r\n",
+        "sh -c 'echo Importing; wc -l'": b"Importing\r\n3\r\n",
+        "sh -c 'stty -echo < /dev/tty; wc -l'": b"3\r\n",
+        "PROMPTS pager": b"\x1b[?1049h\x1b[?1h\x1b=\r1\r\n2\r\n3\r\n",
+    }
+    orders = ["{} | {}", "(sleep 0.3; {}) | {}", "{} | (sleep 0.3; {})"]
+
+    def check(style, command, order, gap):
+        pipeline = Pipeline(order.format(f"PROMPTS ask {style}", f"RECORD {command}"))
+        pipeline.answer("Password: ", f"{PASSWORD}\r", gap)
+        if "pager" in command:
+            pipeline.expect("3\r")
+            pipeline.type("q")
+        pipeline.finish(commands[command])
+        assert not set(PASSWORD.encode()) & set(pipeline.output), pipeline.output
+
+    check_each(check, itertools.product(["line", "keys", "raw"], commands, orders, [0, 0.1]))
 
 
 run_tests(globals())

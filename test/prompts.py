@@ -28,25 +28,32 @@ def hiding(style):
         termios.tcsetattr(TTY, termios.TCSANOW, found)
 
 
-def read_line(enter=b"\n", seconds=20):
+def read_until(key, seconds=20):
     line = b""
-    while not line.endswith(enter):
+    while not line.endswith(key):
         if not select.select([TTY], [], [], seconds)[0]:
             sys.exit("timed out")
-        line += os.read(TTY, 1)
+        line += os.read(TTY, 1) or sys.exit("no more keys")
     return line[:-1].decode()
 
 
 def check_password(password, style="line", seconds=20):
     with hiding(style):
         os.write(TTY, b"Password: ")
-        if read_line(b"\r" if style == "raw" else b"\n", float(seconds)) != password:
+        if read_until(b"\r" if style == "raw" else b"\n", float(seconds)) != password:
             sys.exit("wrong")
 
 
 def ask(*options):
     check_password("ZQXJKVWY", *options)
     print("1\n2\n3")
+
+
+def pager():
+    with hiding("keys"):
+        os.write(1, b"\x1b[?1049h\x1b[?1h\x1b=\r")
+        os.write(1, sys.stdin.buffer.read())
+        read_until(b"q")
 
 
 globals()[sys.argv[1]](*sys.argv[2:])
