@@ -14,7 +14,7 @@
 
 ## Other rules that a user would notice
 - `record` refuses a name that's taken, and leaves no file if the command can't start. The command line and the environment aren't saved, as they may hold secrets.
-- The command's terminal starts with the modes and size of the person's. With no terminal it's 80 by 24, and it's never over 2,000 by 2,000, since a player has to hold it in memory.
+- The command's terminal starts with the modes and size of the person's. With piped input, it starts with echo on and reading whole lines, and if the person's had either off, Enter, Ctrl-C and line breaks are also set to work as usual. With no terminal it's 80 by 24, and it's never over 2,000 by 2,000, since a player has to hold it in memory.
 - If input isn't a terminal, the command gets it byte for byte, and then its end, as it would unrecorded. It doesn't count as typing, even into a shell. If the command also asks its terminal for keys, it gets those that the person types. So Ctrl-C goes to the command alone, and not to the rest of the pipeline.
 - With no terminal, or while the recorder is in the background, as after a script's `&`, the command's terminal gets Ctrl-D five times a second, so a read of it ends. If it starts that way, its echo is off. After `fg` it gets keys, behind any Ctrl-Ds that it hasn't read.
 - A password that's typed too early, before its prompt has turned echo off, is shown on the screen and so is recorded.

@@ -5,6 +5,7 @@ import net
 import sockets
 import tasks
 import unix
+import ./pipe
 
 const chunk_size = 4096
 
@@ -15,7 +16,7 @@ const end_key_interval = 200ms
 // If standard input is the command's data, keys come from the terminal that the recorder runs on.
 type Source = standard_input | own_terminal(net.Conn) | nowhere
 
-pub type Keyboard { source: Source }
+pub type Keyboard { source: Source, is_in_pipeline: Bool = false }
 
 pub fn Keyboard.open() -> Keyboard {
   claim never uses network.io
@@ -24,7 +25,7 @@ pub fn Keyboard.open() -> Keyboard {
   if is_background_job_of_script() { return Keyboard { source: :nowhere } }
 
   :ok(opened) = Exec.open_stream("/dev/tty", :reads) else return Keyboard { source: :nowhere }
-  Keyboard { source: :own_terminal(opened) }
+  Keyboard { source: :own_terminal(opened), is_in_pipeline: pipe.is_input_piped() }
 }
 
 // A script's `&` leaves a job in the foreground group, and only has it ignore these two signals.
@@ -57,12 +58,29 @@ pub fn Keyboard.modes(self) -> exec.TerminalModes {
   }
 
   if @source is :own_terminal(own) {
-    if Exec.modes(own) is :ok(modes) { return modes }
+    if Exec.modes(own) is :ok(modes) {
+      return if @is_in_pipeline { without_prompt(modes) } else { modes }
+    }
   } else if Exec.standard_stream(:input) is :ok(input) and Exec.modes(input) is :ok(modes) {
     return modes
   }
 
   fail error.other("the terminal's modes can't be read")
+}
+
+// Undoes what a prompt earlier in the pipeline may have done to the person's modes. One that reads
+// raw keys also changes how Enter, Ctrl-C and line breaks work.
+fn without_prompt(take modes: exec.TerminalModes) -> exec.TerminalModes {
+  if modes.has(:echo) and modes.has(:icanon) { return modes }
+
+  modes.set(
+    [:echo, :echoe, :echok, :echoctl, :icanon, :iexten, :isig, :icrnl, :opost, :onlcr],
+    true,
+  )
+  modes.set([:echonl, :inlcr, :igncr], false)
+  modes.set_character(:min, 1)
+  modes.set_character(:time, 0)
+  modes
 }
 
 // Has each key, even Ctrl-C, come as a byte with no echo, so that the command's terminal decides

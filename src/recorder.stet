@@ -73,6 +73,7 @@ pub fn record(path: Path, program: Setting, arguments: [Text]) -> Outcome {
     io.File.add,
     io.File.size,
     io.File.sync,
+    io.stat,
     io.sync_parent,
     io.remove,
     system.private_file_modes,

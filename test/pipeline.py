@@ -71,4 +71,18 @@ def test_so_does_any_prompt_ahead_of_any_command_that_is_not_asking_for_keys():
     check_each(check, itertools.product(["line", "keys", "raw"], commands, orders, [0, 0.1]))
 
 
+def test_the_command_starts_with_my_modes_and_not_those_of_an_earlier_prompt():
+    def check(style):
+        command = "sh -c 'stty -g < /dev/tty; wc -l'"
+        pipeline = Pipeline(f"""
+            stty erase ^H; stty -g
+            PROMPTS hold {style} 2 | (read held; RECORD {command})
+            stty erase '^?'
+        """)
+        pipeline.expect("\r\n")
+        pipeline.finish(pipeline.output[:pipeline.seen] + b"0\r\n")
+
+    check_each(check, [["line"], ["keys"], ["raw"]])
+
+
 run_tests(globals())

@@ -3,6 +3,7 @@ import os
 import select
 import sys
 import termios
+import time
 from contextlib import contextmanager
 from termios import ECHO, ECHOK, ICANON, ICRNL, IEXTEN, ISIG, OPOST
 
@@ -54,6 +55,12 @@ def pager():
         os.write(1, b"\x1b[?1049h\x1b[?1h\x1b=\r")
         os.write(1, sys.stdin.buffer.read())
         read_until(b"q")
+
+
+def hold(style, seconds):
+    with hiding(style):
+        print("held", flush=True)
+        time.sleep(float(seconds))
 
 
 globals()[sys.argv[1]](*sys.argv[2:])

@@ -176,9 +176,9 @@ def test_a_command_with_piped_input_gets_keys_from_its_terminal():
         assert b"hunter2" not in contents(name) + terminal.output
 
 
-def test_those_keys_are_only_echoed_if_my_terminal_would():
+def test_with_input_from_a_file_those_keys_are_only_echoed_if_my_terminal_would():
     for echo, screen in [(True, "Name: ann\n"), (False, "Name:\n")]:
-        line = f"seq 3 | $PROGRAM record echo{echo} sh -c 'printf \"Name: \"; read name < /dev/tty'"
+        line = f"seq 3 > three; < three $PROGRAM record echo{echo} sh -c 'printf \"Name: \"; read name < /dev/tty'"
         terminal = Terminal("-c", line, program="sh", echo=echo)
         terminal.expect("Name: ")
         terminal.type("ann\r")
