@@ -35,6 +35,8 @@ pub type Tracker {
   parameters: List<u8> = [],
 }
 
+pub fn Tracker.new() -> Tracker { Tracker {} }
+
 // Takes a command's output, which may be split anywhere.
 pub type Filter { pub readonly tracker: Tracker = Tracker {}, partial_char: List<u8> = [] }
 
@@ -150,8 +152,10 @@ fn Tracker.is_in_concealed_text(self) -> Bool { @conceals() and @place == :text 
 
 fn Tracker.hides(self, byte: u8) -> Bool { @is_printed(byte) and @conceals() }
 
+pub fn Tracker.is_after_escape(self) -> Bool { @place == :after_escape }
+
 // A character that isn't ASCII cuts a sequence short, and is printed.
-fn Tracker.is_printed(self, byte: u8) -> Bool {
+pub fn Tracker.is_printed(self, byte: u8) -> Bool {
   if byte > delete { @place != :in_string } else { @place == :text and not is_control(byte) }
 }
 
@@ -168,7 +172,7 @@ fn columns_completed_by(edit partial_char: List<u8>, byte: u8) -> Size {
   width
 }
 
-fn Tracker.follow(edit self, byte: u8) {
+pub fn Tracker.follow(edit self, byte: u8) {
   if @is_printed(byte) {
     @place = :text
   } else if byte == escape {
