@@ -1,21 +1,24 @@
 # Notes
 
 ## Open questions about the spec
-- **Who gets the keys if another command in the pipeline wants them too?** The recorder can't tell when its command is asking for keys, so it reads the terminal for the whole session, as a pager does. In `ssh host cat dump | rewind record f psql`, ssh's password prompt then competes with it. A stand-in for that prompt got every key, but Enter reached it as a carriage return. Any key that the recorder does take is shown by the command's terminal, and so is saved. Starting with echo off would keep those out of the file, but an answer to an ordinary prompt would then be typed blind. A pager after the recorder can lose keys too, and two recorders that run at once in the foreground, as under `make -j`, can leave the terminal raw. `setsid` keeps a recorder away from the terminal.
+None.
 
 ## Rules that must always hold
 1. What I type out of sight, such as a password, or pipe in is never in the recording, unless the command shows it. Hidden typing is whatever the terminal didn't show.
 2. Jumping to a moment shows exactly the screen that playing from the start would show, and stays instant in a long recording with resizes.
 3. If the recorder is killed, the recording plays up to its last complete event, and never shows a part of one.
 4. A long silence is shortened, but the clock still tells me when each thing really happened.
-5. Being recorded doesn't harm my work: my keys, input, output and window size get through unchanged, and no file is overwritten.
+5. Being recorded doesn't harm my work: my keys, input, output and window size get through unchanged, my terminal is left as it was, and no file is overwritten.
 6. Watching a recording can't take over my terminal, whatever is in the file. I can always stop the player and get my terminal back.
 7. The screen at a moment depends only on what had happened by then, however the output was split into events. A recording that's cut off shows the same screens as the whole one, up to its last complete event.
+8. A password that I type for an earlier command in the pipeline reaches it whole and is never saved, unless the recorded command is asking for keys too.
 
 ## Other rules that a user would notice
 - `record` refuses a name that's taken, and leaves no file if the command can't start. The command line and the environment aren't saved, as they may hold secrets.
 - The command's terminal starts with the modes and size of the person's. With piped input, it starts with echo on and reading whole lines, and if the person's had either off, Enter, Ctrl-C and line breaks are also set to work as usual. With no terminal it's 80 by 24, and it's never over 2,000 by 2,000, since a player has to hold it in memory.
-- If input isn't a terminal, the command gets it byte for byte, and then its end, as it would unrecorded. It doesn't count as typing, even into a shell. If the command also asks its terminal for keys, it gets those that the person types. So Ctrl-C goes to the command alone, and not to the rest of the pipeline.
+- If input isn't a terminal, the command gets it byte for byte, and then its end, as it would unrecorded. It doesn't count as typing, even into a shell. While the command gets the person's keys, Ctrl-C goes to it alone, and not to the rest of the pipeline.
+- Input counts as piped if it's a pipe, a named pipe or a socket. A device such as /dev/null counts as a file.
+- While the recorder leaves the terminal alone, Ctrl-C tells it to stop, and Ctrl-Z suspends it with the pipeline, though its command runs on. Output is shown under the terminal's own modes then, so a bare line feed usually starts a new line.
 - With no terminal, or while the recorder is in the background, as after a script's `&`, the command's terminal gets Ctrl-D five times a second, so a read of it ends. If it starts that way, its echo is off. After `fg` it gets keys, behind any Ctrl-Ds that it hasn't read.
 - A password that's typed too early, before its prompt has turned echo off, is shown on the screen and so is recorded.
 - Text counts as concealed while its color and its background are both set, to the same palette number or the same red, green and blue. The sixteen basic colors are numbers 0 to 15. Bold text in colors 0 to 7 is saved, and so is any other text that's merely hard to see.

@@ -29,6 +29,10 @@ A silence plays for 2 seconds at most, and then the clock leaps to its end. The 
 
 **Piped input.** In `rewind record import.rec psql < dump.sql`, the command gets its input byte for byte, as it would unrecorded. If it also asks its terminal for keys, as a pager or a password prompt does, it gets those that you type. If you have no terminal, or the recorder is in the background, that read ends.
 
+**Other prompts in a pipeline.** In `ssh host cat dump | rewind record f psql`, ssh may want your keys too. So while anything can still write to its piped input, the recorder leaves your terminal alone, unless the command has printed some text and has its echo off, as a pager or a password prompt has. Escape sequences, control characters and spaces aren't text. Leaving it alone means reading no key and changing no mode, so Ctrl-C stops the whole pipeline, and a command that reads its terminal waits. Each change takes a quarter of a second at most, and on letting go, the recorder puts back the modes that it found. There are two limits:
+- A prompt with echo on gets no answer until the pipe's writers have finished.
+- Programs that want your keys at the same time compete, including a pager after the recorder, or a second recorder.
+
 **Hidden typing.** Keys are never saved, only what the command prints. So a password at a prompt isn't in the recording, and nor is piped input, unless the command prints it. Text that the terminal was told to conceal is saved as spaces. So is text whose color and background are both set, to the same palette number or the same red, green and blue. Anything that was on the screen is saved, so only you can read the file until you share it. These are saved too, though you may not have seen them:
 - Text that's merely hard to see, such as black on your terminal's own black background, or a palette color on the same shade given as red, green and blue. That includes bold text in colors 0 to 7 on the same background, since terminals brighten it.
 - Text inside a title that's never ended.

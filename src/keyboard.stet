@@ -1,11 +1,12 @@
-// Passes the person's keys to the command. This is the only part of the recorder that sees them.
+// Passes the person's keys to the command. In the recorder, only this module and `turns` see them.
 import error
 import exec
 import net
 import sockets
 import tasks
 import unix
-import ./pipe
+import ./pipe { Pipe }
+import ./turns { Turns }
 
 const chunk_size = 4096
 
@@ -16,7 +17,10 @@ const end_key_interval = 200ms
 // If standard input is the command's data, keys come from the terminal that the recorder runs on.
 type Source = standard_input | own_terminal(net.Conn) | nowhere
 
-pub type Keyboard { source: Source, is_in_pipeline: Bool = false }
+pub type Keyboard {
+  source: Source,
+  piped_input: Pipe? = none,  // if its writers share that terminal
+}
 
 pub fn Keyboard.open() -> Keyboard {
   claim never uses network.io
@@ -25,7 +29,7 @@ pub fn Keyboard.open() -> Keyboard {
   if is_background_job_of_script() { return Keyboard { source: :nowhere } }
 
   :ok(opened) = Exec.open_stream("/dev/tty", :reads) else return Keyboard { source: :nowhere }
-  Keyboard { source: :own_terminal(opened), is_in_pipeline: pipe.is_input_piped() }
+  Keyboard { source: :own_terminal(opened), piped_input: Pipe.of_input() }
 }
 
 // A script's `&` leaves a job in the foreground group, and only has it ignore these two signals.
@@ -59,7 +63,7 @@ pub fn Keyboard.modes(self) -> exec.TerminalModes {
 
   if @source is :own_terminal(own) {
     if Exec.modes(own) is :ok(modes) {
-      return if @is_in_pipeline { without_prompt(modes) } else { modes }
+      return if @piped_input is none { modes } else { without_prompt(modes) }
     }
   } else if Exec.standard_stream(:input) is :ok(input) and Exec.modes(input) is :ok(modes) {
     return modes
@@ -84,8 +88,9 @@ fn without_prompt(take modes: exec.TerminalModes) -> exec.TerminalModes {
 }
 
 // Has each key, even Ctrl-C, come as a byte with no echo, so that the command's terminal decides
-// what it does.
+// what it does. With piped input, `relay` does that when it's the command's turn.
 pub fn Keyboard.make_raw(self) {
+  if @piped_input is not none { return }
   if @has_keys() and Terminal.set_input_mode(:raw) is :failed(cause) {
     fail error.other("the terminal's mode can't be set: {cause}")
   }
@@ -108,11 +113,22 @@ pub fn Keyboard.relay(self, terminal: net.ConnId, end_key: u8) {
   claim never uses Stderr
   claim never uses Log
 
+  var turns = @turns_with(terminal)
   loop {
-    @relay_while_there_are_keys(terminal)
+    if edit turns is some(piped) {
+      while @has_keys() and piped.step() {}
+    } else {
+      @relay_while_there_are_keys(terminal)
+    }
+
     _ = Net.write(terminal, [end_key])
     if tasks.sleep(end_key_interval) != :woke { return }
   }
+}
+
+fn Keyboard.turns_with(self, terminal: net.ConnId) -> Turns? {
+  :own_terminal(own) = @source else return none
+  Turns(own, terminal, try @piped_input)
 }
 
 fn Keyboard.relay_while_there_are_keys(self, terminal: net.ConnId) {

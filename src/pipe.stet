@@ -1,5 +1,32 @@
 // The pipe that's the recorder's standard input, and so the command's. Nothing here reads it.
+import error
+import exec
 import io
+import net
+import tasks
 
-// Some shells, such as ksh, join a pipeline with sockets.
-pub fn is_input_piped() -> Bool { io.stat("/dev/stdin")?.kind is some(:pipe | :socket) }
+pub type Pipe { stream: net.ConnId, has_closed: Bool = false }
+
+// Returns none if the input is something else, such as a file or /dev/null.
+pub fn Pipe.of_input() -> Pipe? {
+  claim never uses network.io
+
+  // Some shells, such as ksh, join a pipeline with sockets.
+  if io.stat("/dev/stdin")?.kind is not some(:pipe | :socket) { return none }
+
+  match Exec.standard_stream(:input) {
+    :ok(stream) => Pipe { stream }
+    :failed(cause) => fail error.other("the input can't be watched: {cause}")
+  }
+}
+
+// Whether anything can still write to it, however much is waiting to be read.
+pub fn Pipe.has_writers(edit self) -> Bool {
+  claim never uses network.io except [Net.wait_for_close]
+
+  if not @has_closed {
+    @has_closed = tasks.limit_waits(1ms, () => Net.wait_for_close(@stream)) is :closed
+  }
+
+  not @has_closed
+}

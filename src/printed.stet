@@ -2,6 +2,9 @@
 // aren't text.
 import ./concealed { Tracker }
 
+// One task sees the output, and another relays the keys.
+pub shared port Printed = TextFinder { follow, has_text }
+
 pub type TextFinder {
   is_found: Bool = false,
   tracker: Tracker = Tracker(),

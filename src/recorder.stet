@@ -8,6 +8,8 @@ import unix
 import ./concealed { Filter }
 import ./journal { Journal }
 import ./keyboard { Keyboard }
+import ./pipe { Pipe }
+import ./printed { Printed, TextFinder }
 import ./pty { Pty }
 import ./recording { Event, Header, Window, max_side }
 
@@ -29,9 +31,9 @@ pub data Outcome {
 }
 
 pub fn record(path: Path, program: Setting, arguments: [Text]) -> Outcome {
-  // Only `Keyboard.relay` reads keys, and it can't reach a file. The other two can't read them.
+  // Only `Keyboard.relay` reads keys, and it can't reach a file. The others can't read them.
   claim never uses Stdin except [Keyboard.relay]
-  claim never uses Exec.standard_stream except [Keyboard.modes]
+  claim never uses Exec.standard_stream except [Keyboard.modes, Pipe.of_input]
   claim never uses Exec.open_stream except [Keyboard.open]
   claim never uses network.io except [Keyboard.relay, Pty.wait_for_output, Pty.read_waiting_output]
 
@@ -89,10 +91,9 @@ pub fn record(path: Path, program: Setting, arguments: [Text]) -> Outcome {
 
   // Signals are caught first, so that no change of size is missed.
   (outcome, _) = sockets.until_signal([:term, :hup, :int, :quit], stop_limit, () => {
-    sockets.receive_signals(
-      [:winch, :cont],
-      signals => run(path, program, arguments, keyboard, signals),
-    )
+    sockets.receive_signals([:winch, :cont], signals => with Printed = TextFinder() {
+      run(path, program, arguments, keyboard, signals)
+    })
   })
 
   outcome
@@ -210,6 +211,7 @@ fn Session.pass_on(edit self, output: [u8]) -> Bool {
 
   if output.is_empty() { return true }
 
+  Printed.follow(output)
   @journal.add_output(output)
   @warn_once_of_failure()
   io.write_stdout(output) catch e {

@@ -3,11 +3,14 @@
 import itertools
 import os
 import shlex
+import signal
 import sys
+import termios
+import threading
 import time
 from concurrent.futures import ThreadPoolExecutor
 
-from harness import Terminal, run_tests, saved_output
+from harness import Terminal, run, run_tests, saved_output, show
 
 PROMPTS = shlex.join([sys.executable, "-S", os.path.join(os.path.dirname(__file__), "prompts.py")])
 PASSWORD = "ZQXJKVWY"
@@ -30,6 +33,9 @@ class Pipeline(Terminal):
         for piece in keys if gap else [keys]:
             self.type(piece)
             time.sleep(gap)
+
+    def is_raw(self):
+        return not self.modes()[3] & (termios.ISIG | termios.ICANON | termios.ECHO)
 
     def finish(self, saved):
         assert self.wait_for_exit() == 0, (self.line, self.output)
@@ -83,6 +89,127 @@ def test_the_command_starts_with_my_modes_and_not_those_of_an_earlier_prompt():
         pipeline.finish(pipeline.output[:pipeline.seen] + b"0\r\n")
 
     check_each(check, [["line"], ["keys"], ["raw"]])
+
+
+def test_ctrl_c_stops_the_whole_pipeline_while_my_terminal_is_left_alone():
+    pipeline = Pipeline("sleep 30 | RECORD wc -l")
+    pipeline.expect("recording to")
+    time.sleep(1)
+    assert pipeline.modes() == pipeline.first_modes
+    pipeline.type("\x03")
+    pipeline.process.wait(3)  # Bash waits for both commands.
+    assert pipeline.modes() == pipeline.first_modes and run("show", pipeline.file).stderr == b""
+
+
+def test_ctrl_z_stops_it_too_and_fg_goes_back_to_the_prompt():
+    shell = Terminal("--norc", program="bash")
+    shell.type("(read word < /dev/tty; echo ${#word}) | $PROGRAM record paused cat\r")
+    shell.expect("recording to")
+    shell.type("\x1a")
+    shell.expect("Stopped")
+    shell.expect("ready> ")
+    shell.type("fg; exit\r")
+    shell.expect("paused cat")
+    time.sleep(0.5)
+    assert shell.modes() == shell.first_modes
+    shell.type(f"{PASSWORD}\r")
+    assert shell.wait_for_exit() == 0 and saved_output("paused") == b"8\r\n"
+
+
+def test_the_command_can_ask_for_a_password_while_its_pipe_is_full():
+    pipeline = Pipeline("seq 100000 | RECORD PROMPTS log_in")
+    pipeline.answer("Password: ", "hunter2\r")
+    pipeline.finish(b"Password: 100000\r\n")
+    assert b"hunter2" not in pipeline.output
+
+
+def test_a_prompt_with_echo_on_is_answered_once_the_writers_have_finished():
+    def check(writer):
+        pipeline = Pipeline(f"{writer} | RECORD PROMPTS confirm")
+        pipeline.answer("Go on? ", "yes\r")
+        pipeline.finish(b"Go on? yes\r\n3\r\n")
+        assert show(pipeline.file) == "Go on? yes\n3\n"
+
+    check_each(check, [["seq 3"], ["(sleep 2; seq 3)"]])
+
+
+def test_each_prompt_gets_its_own_password():
+    pipeline = Pipeline("(sleep 3; PROMPTS ask) | RECORD PROMPTS log_in")
+    pipeline.answer("Password: ", "hunter2\r")
+    pipeline.answer("Password: ", f"{PASSWORD}\r")
+    pipeline.finish(b"Password: 3\r\n")
+    assert b"hunter2" not in pipeline.output and PASSWORD.encode() not in pipeline.output
+
+
+def test_a_pager_gets_my_keys_though_its_input_never_ends():
+    pipeline = Pipeline("yes | RECORD PROMPTS first_line")
+    pipeline.answer("y\r", "q")
+    pipeline.finish(b"y\r\n")
+    assert show(pipeline.file) == "y\n"
+
+
+class IdlePipeline(Pipeline):
+    """The pipe stays open, and the test itself acts for the command, on the command's terminal."""
+
+    def __init__(self):
+        super().__init__("yes | RECORD sh -c 'echo $PPID $(tty <&2) idle; exec sleep 100'")
+        self.expect("idle")
+        recorder, name = self.output[:self.seen].split()[-3:-1]
+        self.recorder, self.inner = int(recorder), os.open(name, os.O_RDWR | os.O_NOCTTY)
+
+    def set_asking(self, is_asking):
+        modes = termios.tcgetattr(self.inner)
+        modes[3] = 0 if is_asking else termios.ECHO
+        termios.tcsetattr(self.inner, termios.TCSANOW, modes)
+        started = time.monotonic()
+        self.read_until(lambda: self.is_raw() == is_asking, "the turn to change")
+        return time.monotonic() - started
+
+    def stop(self):
+        os.kill(self.recorder, signal.SIGTERM)
+        assert self.wait_for_exit() == 128 + signal.SIGHUP
+
+
+def test_turns_change_quickly_and_each_puts_back_the_modes_that_it_found():
+    pipeline = IdlePipeline()
+    for flag in [termios.ECHO, termios.ICANON, termios.ECHOCTL] * 3:
+        found = pipeline.modes()
+        found[3] ^= flag
+        termios.tcsetattr(pipeline.slave, termios.TCSANOW, found)
+        found = pipeline.modes()
+        assert pipeline.set_asking(True) < 0.25
+        pipeline.type("\r")
+        assert os.read(pipeline.inner, 9) == b"\n"
+        assert pipeline.set_asking(False) < 0.25 and pipeline.modes() == found
+
+    termios.tcsetattr(pipeline.slave, termios.TCSANOW, pipeline.first_modes)
+    pipeline.stop()
+    assert pipeline.modes() == pipeline.first_modes
+
+
+def test_a_turn_goes_on_after_the_recorder_is_stopped_and_resumed():
+    pipeline = IdlePipeline()
+    pipeline.set_asking(True)
+    os.kill(pipeline.recorder, signal.SIGSTOP)
+    termios.tcsetattr(pipeline.slave, termios.TCSANOW, pipeline.first_modes)  # as a shell does
+    os.kill(pipeline.recorder, signal.SIGCONT)
+    pipeline.read_until(pipeline.is_raw, "raw modes")
+    pipeline.stop()
+    assert pipeline.modes() == pipeline.first_modes
+
+
+def test_a_paste_that_the_command_is_slow_to_read_neither_delays_a_turn_nor_is_lost():
+    pipeline = IdlePipeline()
+    pipeline.set_asking(True)
+    pasted, received = " ".join(map(str, range(50_000))), b""
+    threading.Thread(target=pipeline.type, args=[pasted], daemon=True).start()
+    time.sleep(0.5)
+    assert pipeline.set_asking(False) < 0.25
+    pipeline.set_asking(True)
+    while not received.endswith(b"49999"):
+        received += os.read(pipeline.inner, 1 << 16)
+    assert received.decode() == pasted
+    pipeline.stop()
 
 
 run_tests(globals())

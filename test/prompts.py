@@ -63,4 +63,25 @@ def hold(style, seconds):
         time.sleep(float(seconds))
 
 
+def count_lines():
+    print(len(sys.stdin.readlines()))
+
+
+def log_in():
+    check_password("hunter2")
+    count_lines()
+
+
+def confirm():
+    os.write(TTY, b"Go on? ")
+    read_until(b"\n")
+    count_lines()
+
+
+def first_line():
+    with hiding("keys"):
+        os.write(1, sys.stdin.buffer.readline())
+        read_until(b"q")
+
+
 globals()[sys.argv[1]](*sys.argv[2:])
