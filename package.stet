@@ -3,9 +3,8 @@ stet 55 sha384:26ddffcae810c9e652173bd82c143449b901fbec22662ef3d37be99e9c436ea6b
 // All that this program may access. If its code needs more, stet check says what to add.
 limits src/main.stet
   // Keys are read from /dev/tty when standard input is the command's data.
-  may edit args, /dev/tty
-  // This is only to see whether it's a pipe.
-  may read /dev/stdin
+  // /dev/stdin is only for telling whether that's a pipe with writers.
+  may edit args, /dev/tty, /dev/stdin
   // It records whichever command the person names.
   may run anything
   only src/pty may use exec.any_program

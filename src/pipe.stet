@@ -1,4 +1,5 @@
-// The pipe that's the recorder's standard input, and so the command's. Nothing here reads it.
+// The pipe that's the recorder's standard input, and so the command's. Nothing here reads or writes
+// any of its data.
 import error
 import exec
 import io
@@ -14,10 +15,15 @@ pub fn Pipe.of_input() -> Pipe? {
   // Some shells, such as ksh, join a pipeline with sockets.
   if io.stat("/dev/stdin")?.kind is not some(:pipe | :socket) { return none }
 
-  match Exec.standard_stream(:input) {
-    :ok(stream) => Pipe { stream }
+  stream = match Exec.standard_stream(:input) {
+    :ok(opened) => opened
     :failed(cause) => fail error.other("the input can't be watched: {cause}")
   }
+
+  // That opens the pipe anew, and Linux only tells a new reader that a named pipe has closed once
+  // it has seen a writer. They may all have finished already, so this one comes and goes.
+  _ = Exec.open_stream("/dev/stdin", :writes)
+  Pipe { stream }
 }
 
 // Whether anything can still write to it, however much is waiting to be read.

@@ -82,7 +82,10 @@ pub fn record(path: Path, program: Setting, arguments: [Text]) -> Outcome {
     exec.start,
     Exec.open_stream,
   ]
-  claim before Exec.open_stream(_, direction) { direction == :reads }
+  claim before Exec.open_stream(_, direction) {
+    direction == :reads or last io.stat returned some(input) and input.kind is :pipe | :socket
+  }
+
   claim before io.remove(removed, _) {
     any io.create_new(made, _) returned _ { made == removed }
   }

@@ -124,13 +124,19 @@ def test_the_command_can_ask_for_a_password_while_its_pipe_is_full():
 
 
 def test_a_prompt_with_echo_on_is_answered_once_the_writers_have_finished():
-    def check(writer):
-        pipeline = Pipeline(f"{writer} | RECORD PROMPTS confirm")
+    def check(feed):
+        pipeline = Pipeline(f"{feed} RECORD PROMPTS confirm")
         pipeline.answer("Go on? ", "yes\r")
         pipeline.finish(b"Go on? yes\r\n3\r\n")
         assert show(pipeline.file) == "Go on? yes\n3\n"
 
-    check_each(check, [["seq 3"], ["(sleep 2; seq 3)"]])
+    check_each(check, [
+        ["seq 3 |"],
+        ["(sleep 2; seq 3) |"],
+        ["mkfifo slow; (sleep 2; seq 3) > slow & < slow"],
+        ["mkfifo quick; seq 3 > quick & exec < quick; wait;"],
+        ["mkfifo gone; seq 3 > gone & exec < gone; wait; rm gone;"],
+    ])
 
 
 def test_each_prompt_gets_its_own_password():
