@@ -20,6 +20,7 @@ None.
 - Input counts as piped if it's a pipe, a named pipe or a socket. A device such as /dev/null counts as a file. Once a named pipe's writers have all finished, one that opens it later doesn't count.
 - To see whether a named pipe's writers have already finished, the recorder opens it for writing as it starts, and closes it at once. If it isn't allowed to, it takes them to be still there.
 - While the recorder leaves the terminal alone, Ctrl-C tells it to stop, and Ctrl-Z suspends it with the pipeline, though its command runs on. Output is shown under the terminal's own modes then, so a bare line feed usually starts a new line.
+- If another prompt is open just as the recorder takes the terminal or lets go, the modes from before both of them are the ones that are left at the end, so long as that prompt has finished by then.
 - With no terminal, or while the recorder is in the background, as after a script's `&`, the command's terminal gets Ctrl-D five times a second, so a read of it ends. If it starts that way, its echo is off. After `fg` it gets keys, behind any Ctrl-Ds that it hasn't read.
 - A password that's typed too early, before its prompt has turned echo off, is shown on the screen and so is recorded.
 - Text counts as concealed while its color and its background are both set, to the same palette number or the same red, green and blue. The sixteen basic colors are numbers 0 to 15. Bold text in colors 0 to 7 is saved, and so is any other text that's merely hard to see.

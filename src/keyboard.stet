@@ -122,8 +122,10 @@ pub fn Keyboard.relay(self, terminal: net.ConnId, end_key: u8) {
     }
 
     _ = Net.write(terminal, [end_key])
-    if tasks.sleep(end_key_interval) != :woke { return }
+    if tasks.sleep(end_key_interval) != :woke { break }
   }
+
+  if @has_keys() and edit turns is some(piped) { piped.finish() }
 }
 
 fn Keyboard.turns_with(self, terminal: net.ConnId) -> Turns? {

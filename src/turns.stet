@@ -13,12 +13,15 @@ const chunk_size = 4096
 // Nothing tells the recorder when a terminal's modes change, so it looks this often.
 const look_interval = 20ms
 
+type ModeChange { found: exec.TerminalModes, raw: exec.TerminalModes }
+
 pub type Turns {
   own: read net.Conn,   // the person's terminal
   command: net.ConnId,  // the command's
   input: Pipe,
   is_holding: Bool = false,  // whether the recorder has made the person's terminal raw
-  keys: List<u8> = [],       // those that the command's terminal hasn't had room for
+  last_change: ModeChange? = none,
+  keys: List<u8> = [],  // those that the command's terminal hasn't had room for
 }
 
 pub fn Turns.new(own: net.Conn, command: net.ConnId, take input: Pipe) -> Turns {
@@ -45,6 +48,12 @@ pub fn Turns.step(edit self) -> Bool {
   not tasks.is_canceled()
 }
 
+// Call this when the session ends. It works in a canceled task.
+pub fn Turns.finish(edit self) {
+  @let_go()
+  if not tasks.uncanceled(forever, () => @input.has_writers()) { @undo_stale_raw_modes() }
+}
+
 fn Turns.is_commands_turn(edit self) -> Bool {
   not @input.has_writers() or (Printed.has_text() and has_echo_off(@command))
 }
@@ -53,20 +62,37 @@ fn has_echo_off(terminal: net.Conn) -> Bool {
   Exec.modes(terminal) is :ok(modes) and not modes.has(:echo)
 }
 
-// A shell resets the terminal when it stops a job, so it may have to be made raw again.
+// Makes the terminal raw, or raw again if a shell or another prompt has put back its own modes.
 fn Turns.hold(edit self) -> Bool {
-  :ok(modes) = Exec.modes(@own) else return false
-  if @is_holding and not modes.has(:icanon) { return true }
+  :ok(now) = Exec.modes(@own) else return false
+  if @is_holding and not now.has(:icanon) { return true }
+
+  @let_go()
+  @undo_stale_raw_modes()
+  :ok(found) = Exec.modes(@own) else return false
   if Terminal.set_input_mode(:raw) is :failed(_) { return false }
 
   @is_holding = true
+  if Exec.modes(@own) is :ok(raw) { @last_change = ModeChange { found, raw } }
   true
 }
 
 // Puts back the modes that this turn began with. That only fails if the terminal has gone.
 fn Turns.let_go(edit self) {
-  if @is_holding { _ = Terminal.set_input_mode(:normal) }
+  if not @is_holding { return }
+
   @is_holding = false
+  :ok(now) = Exec.modes(@own) else return
+  _ = Terminal.set_input_mode(:normal)
+
+  // If another prompt has turned echo back on meanwhile, the modes that were found were its own.
+  if now.has(:echo) { _ = Exec.set_modes(@own, now) }
+}
+
+// A prompt that began during a turn, and ended after it, has put back the recorder's raw modes.
+fn Turns.undo_stale_raw_modes(self) {
+  change = @last_change else return
+  if Exec.modes(@own) is :ok(now) and now == change.raw { _ = Exec.set_modes(@own, change.found) }
 }
 
 fn Turns.read_keys(edit self) -> Bool {

@@ -218,4 +218,32 @@ def test_a_paste_that_the_command_is_slow_to_read_neither_delays_a_turn_nor_is_l
     pipeline.stop()
 
 
+def test_however_two_prompts_overlap_my_terminal_ends_as_it_began():
+    def check(order, after):
+        name = f"step{next(numbers)}"
+        first, second = (f"PROMPTS hide_between {name}{who} {name}{who.upper()}" for who in "ab")
+        pipeline = Pipeline(f'{first} | RECORD sh -c "{second}; cat; {after}"')
+        for step in order:
+            open(name + step, "w").close()
+            if step.islower():
+                pipeline.expect("hidden")
+            time.sleep(0.3)
+        pipeline.finish(b"hidden")
+
+    # A small letter starts a prompt, and its capital ends it.
+    orders = ["aAbB", "abAB", "abBA", "baAB", "baBA", "bBaA"]
+    check_each(check, itertools.product(orders, ["true", "sleep 0.3"]))
+
+
+def test_so_it_does_if_an_earlier_prompt_ends_just_as_the_session_does():
+    pipeline = IdlePipeline()
+    hidden = pipeline.modes()
+    hidden[3] &= ~termios.ECHO
+    termios.tcsetattr(pipeline.slave, termios.TCSANOW, hidden)
+    pipeline.set_asking(True)
+    termios.tcsetattr(pipeline.slave, termios.TCSANOW, pipeline.first_modes)
+    pipeline.stop()
+    assert pipeline.modes() == pipeline.first_modes
+
+
 run_tests(globals())

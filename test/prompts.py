@@ -84,4 +84,19 @@ def first_line():
         read_until(b"q")
 
 
+def hide_between(start, end):
+    """Keeps echo off from when one file appears until another does."""
+    def wait_for(name):
+        for _ in range(2000):
+            if os.path.exists(name):
+                return
+            time.sleep(0.01)
+        sys.exit("timed out")
+
+    wait_for(start)
+    with hiding("line"):
+        os.write(TTY, b"hidden")
+        wait_for(end)
+
+
 globals()[sys.argv[1]](*sys.argv[2:])
