@@ -1,7 +1,8 @@
 # Notes
 
 ## Open questions about the spec
-None.
+- **Should keys that an earlier prompt left unread go to the command?** The ticket gives the command my keys once the writers have finished, but its echo would then save a password whose prompt had timed out. Rule 8 comes first, so if the recorder saw my echo off while it left the terminal alone, and the command's is on, it drops a line that's unfinished at that moment, even one that I typed in sight. If a whole line lay unread with echo off for a tenth of a second or so, it drops all that's waiting. Other lines are passed on, so a password that's pasted twice at once has its second copy shown and saved.
+- **Is a command that started in the background asking for keys after `fg`?** Its echo starts off, as nothing changes there, so it counts as asking as soon as it has printed text. It then competes with an earlier prompt, though the keys that it takes aren't echoed.
 
 ## Rules that must always hold
 1. What I type out of sight, such as a password, or pipe in is never in the recording, unless the command shows it. Hidden typing is whatever the terminal didn't show.

@@ -5,6 +5,7 @@ import exec
 import net
 import tasks
 import unix
+import ./backlog { Backlog, restore_end_keys }
 import ./pipe { Pipe }
 import ./printed { Printed }
 
@@ -21,7 +22,8 @@ pub type Turns {
   input: Pipe,
   is_holding: Bool = false,  // whether the recorder has made the person's terminal raw
   last_change: ModeChange? = none,
-  keys: List<u8> = [],  // those that the command's terminal hasn't had room for
+  backlog: Backlog? = none,  // if the terminal has been left alone since keys were last read
+  keys: List<u8> = [],       // those that the command's terminal hasn't had room for
 }
 
 pub fn Turns.new(own: net.Conn, command: net.ConnId, take input: Pipe) -> Turns {
@@ -33,6 +35,7 @@ pub fn Turns.new(own: net.Conn, command: net.ConnId, take input: Pipe) -> Turns 
 pub fn Turns.step(edit self) -> Bool {
   if not @is_commands_turn() {
     @let_go()
+    @watch_backlog()
     if tasks.sleep(look_interval) != :woke { return false }
   } else if not @hold() or not @read_keys() {
     return false
@@ -95,7 +98,24 @@ fn Turns.undo_stale_raw_modes(self) {
   if Exec.modes(@own) is :ok(now) and now == change.raw { _ = Exec.set_modes(@own, change.found) }
 }
 
+fn Turns.watch_backlog(edit self) {
+  var backlog = @backlog else Backlog()
+  backlog.look(has_echo_off(@own), Net.peek(@own) is :has_input)
+  @backlog = backlog
+}
+
+// A terminal holds no more than one chunk.
+fn Turns.read_backlog(edit self, backlog: Backlog) {
+  :ok(modes) = Exec.modes(@command) else return
+  var waiting = List<u8>()
+  _ = Net.read_some(@own, edit waiting, chunk_size)
+  if modes.has(:echo) { waiting.truncate(backlog.safe_size(waiting)) }
+  restore_end_keys(edit waiting, modes.character(:eof))
+  @keys.append(waiting)
+}
+
 fn Turns.read_keys(edit self) -> Bool {
+  if @backlog.take() is some(backlog) { @read_backlog(backlog) }
   if not @keys.is_empty() { return true }
 
   tasks.limit_waits(look_interval, () => Net.read(@own, edit @keys, chunk_size)) is :ok(_)

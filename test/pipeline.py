@@ -246,4 +246,22 @@ def test_so_it_does_if_an_earlier_prompt_ends_just_as_the_session_does():
     assert pipeline.modes() == pipeline.first_modes
 
 
+def test_a_password_that_its_prompt_never_read_is_not_saved():
+    def check(prompt, keys):
+        pipeline = Pipeline(f"PROMPTS {prompt} | RECORD sh -c 'cat > /dev/null; sleep 0.3'")
+        pipeline.read_until(lambda: not pipeline.modes()[3] & termios.ECHO, "the prompt")
+        pipeline.answer("recording to", keys)
+        pipeline.finish(b"")
+
+    check_each(check, [("ask line 3", PASSWORD), ("hold line 3", f"{PASSWORD}\r")])
+
+
+def test_lines_and_ctrl_d_that_follow_my_password_wait_for_the_command():
+    pipeline = Pipeline("(PROMPTS ask; sleep 1) | RECORD sh -c 'wc -c < /dev/tty'")
+    pipeline.answer("Password: ", f"{PASSWORD}\r")
+    pipeline.read_until(lambda: pipeline.modes() == pipeline.first_modes, "the prompt to end")
+    pipeline.type("yes\r\x04")
+    pipeline.finish(b"yes\r\n4\r\n")
+
+
 run_tests(globals())
