@@ -70,7 +70,6 @@ fn Turns.hold(edit self) -> Bool {
   :ok(now) = Exec.modes(@own) else return false
   if @is_holding and not now.has(:icanon) { return true }
 
-  @let_go()
   @undo_stale_raw_modes()
   :ok(found) = Exec.modes(@own) else return false
   if Terminal.set_input_mode(:raw) is :failed(_) { return false }
@@ -82,14 +81,8 @@ fn Turns.hold(edit self) -> Bool {
 
 // Puts back the modes that this turn began with. That only fails if the terminal has gone.
 fn Turns.let_go(edit self) {
-  if not @is_holding { return }
-
+  if @is_holding { _ = Terminal.set_input_mode(:normal) }
   @is_holding = false
-  :ok(now) = Exec.modes(@own) else return
-  _ = Terminal.set_input_mode(:normal)
-
-  // If another prompt has turned echo back on meanwhile, the modes that were found were its own.
-  if now.has(:echo) { _ = Exec.set_modes(@own, now) }
 }
 
 // A prompt that began during a turn, and ended after it, has put back the recorder's raw modes.

@@ -14,6 +14,7 @@ from harness import Terminal, run, run_tests, saved_output, show
 
 PROMPTS = shlex.join([sys.executable, "-S", os.path.join(os.path.dirname(__file__), "prompts.py")])
 PASSWORD = "ZQXJKVWY"
+STYLES = ["line", "keys", "raw"]
 numbers = itertools.count()
 
 
@@ -74,7 +75,7 @@ def test_so_does_any_prompt_ahead_of_any_command_that_is_not_asking_for_keys():
         pipeline.finish(commands[command])
         assert not set(PASSWORD.encode()) & set(pipeline.output), pipeline.output
 
-    check_each(check, itertools.product(["line", "keys", "raw"], commands, orders, [0, 0.1]))
+    check_each(check, itertools.product(STYLES, commands, orders, [0, 0.1]))
 
 
 def test_the_command_starts_with_my_modes_and_not_those_of_an_earlier_prompt():
@@ -88,7 +89,7 @@ def test_the_command_starts_with_my_modes_and_not_those_of_an_earlier_prompt():
         pipeline.expect("\r\n")
         pipeline.finish(pipeline.output[:pipeline.seen] + b"0\r\n")
 
-    check_each(check, [["line"], ["keys"], ["raw"]])
+    check_each(check, itertools.product(STYLES))
 
 
 def test_ctrl_c_stops_the_whole_pipeline_while_my_terminal_is_left_alone():
@@ -219,9 +220,9 @@ def test_a_paste_that_the_command_is_slow_to_read_neither_delays_a_turn_nor_is_l
 
 
 def test_however_two_prompts_overlap_my_terminal_ends_as_it_began():
-    def check(order, after):
+    def check(style, order, after):
         name = f"step{next(numbers)}"
-        first, second = (f"PROMPTS hide_between {name}{who} {name}{who.upper()}" for who in "ab")
+        first, second = (f"PROMPTS hide_between {style} {name}{who} {name}{who.upper()}" for who in "ab")
         pipeline = Pipeline(f'{first} | RECORD sh -c "{second}; cat; {after}"')
         for step in order:
             open(name + step, "w").close()
@@ -232,7 +233,7 @@ def test_however_two_prompts_overlap_my_terminal_ends_as_it_began():
 
     # A small letter starts a prompt, and its capital ends it.
     orders = ["aAbB", "abAB", "abBA", "baAB", "baBA", "bBaA"]
-    check_each(check, itertools.product(orders, ["true", "sleep 0.3"]))
+    check_each(check, itertools.product(STYLES, orders, ["true", "sleep 0.3"]))
 
 
 def test_so_it_does_if_an_earlier_prompt_ends_just_as_the_session_does():

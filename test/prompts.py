@@ -84,7 +84,7 @@ def first_line():
         read_until(b"q")
 
 
-def hide_between(start, end):
+def hide_between(style, start, end):
     """Keeps echo off from when one file appears until another does."""
     def wait_for(name):
         for _ in range(2000):
@@ -94,7 +94,7 @@ def hide_between(start, end):
         sys.exit("timed out")
 
     wait_for(start)
-    with hiding("line"):
+    with hiding(style):
         os.write(TTY, b"hidden")
         wait_for(end)
 
