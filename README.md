@@ -33,6 +33,8 @@ A silence plays for 2 seconds at most, and then the clock leaps to its end. The 
 - A prompt with echo on gets no answer until the pipe's writers have finished.
 - Programs that want your keys at the same time compete, including a pager after the recorder, or a second recorder.
 
+Keys that you type meanwhile wait for the command. But if an earlier prompt has had your echo off, an unfinished line, or one that the prompt left unread for a while, is dropped if the command would echo it, since it may be a password.
+
 **Hidden typing.** Keys are never saved, only what the command prints. So a password at a prompt isn't in the recording, and nor is piped input, unless the command prints it. Text that the terminal was told to conceal is saved as spaces. So is text whose color and background are both set, to the same palette number or the same red, green and blue. Anything that was on the screen is saved, so only you can read the file until you share it. These are saved too, though you may not have seen them:
 - Text that's merely hard to see, such as black on your terminal's own black background, or a palette color on the same shade given as red, green and blue. That includes bold text in colors 0 to 7 on the same background, since terminals brighten it.
 - Text inside a title that's never ended.
@@ -58,9 +60,10 @@ A silence plays for 2 seconds at most, and then the clock leaps to its end. The 
 
 **Piped input**
 - If standard input isn't a terminal, the command is started with that same input, and the recorder reads none of it. That the command gets your keys too is only tested.
+- Once the recorder has found that its input is a pipe, it only reads a key or changes your terminal's modes if it has seen the pipe close, or if at its latest look the command had printed text and had its echo off. The one exception is putting your modes back, which it does at the first look that finds otherwise. Telling a pipe from a file, what counts as text, how soon it looks, and which modes your terminal is left with are only tested.
 
 **Hidden typing**
-- In the recorder, only one function reads your keys, and it can't reach a file. That they don't come back as an echo is only tested.
+- In the recorder, your keys are only read under one function, and it can't reach a file. That they don't come back as an echo is only tested.
 - The recorder writes only a header and events, and all the output in them has been through one filter, which follows it from the start.
 - However the output is split, that filter keeps just the bytes that it doesn't take to be concealed, apart from spaces and the CAN control. So of the text between a sequence that conceals and the next escape, only blanks and control characters, such as a line break, are saved. The blanks do show how long it was.
 - `ESC [8m` always conceals, and no output can make the filter panic or hang. Which other sequences start or end concealment, including the rule for colors, is only tested, mostly against the player's grid.
@@ -87,5 +90,6 @@ Escape sequences are interpreted by the terminal emulator in extra/tui, and noth
 |-|-|
 | frames, recording | The file format |
 | recorder, pty, keyboard, journal, concealed, pen | Running a command, and saving what it prints |
+| turns, pipe, printed, backlog | Sharing your terminal with earlier commands in a pipeline |
 | grid, seeker, timeline, player | The grid and its snapshots, shortened silences, and the controls |
 | playback, keys, viewer, viewport, status, offset | The player's terminal, keys and drawing |

@@ -21,6 +21,7 @@ pub type Keyboard {
   source: Source,
   piped_input: Pipe? = none,  // if its writers share that terminal
 }
+  claim @piped_input is none or @source is :own_terminal(_)
 
 pub fn Keyboard.open() -> Keyboard {
   claim never uses network.io
@@ -75,6 +76,8 @@ pub fn Keyboard.modes(self) -> exec.TerminalModes {
 // Undoes what a prompt earlier in the pipeline may have done to the person's modes. One that reads
 // raw keys also changes how Enter, Ctrl-C and line breaks work.
 fn without_prompt(take modes: exec.TerminalModes) -> exec.TerminalModes {
+  claim result.has(:echo) and result.has(:icanon)
+
   if modes.has(:echo) and modes.has(:icanon) { return modes }
 
   modes.set(
@@ -90,6 +93,8 @@ fn without_prompt(take modes: exec.TerminalModes) -> exec.TerminalModes {
 // Has each key, even Ctrl-C, come as a byte with no echo, so that the command's terminal decides
 // what it does. With piped input, `relay` does that when it's the command's turn.
 pub fn Keyboard.make_raw(self) {
+  claim before Terminal.set_input_mode(_) { @piped_input is none }
+
   if @piped_input is not none { return }
   if @has_keys() and Terminal.set_input_mode(:raw) is :failed(cause) {
     fail error.other("the terminal's mode can't be set: {cause}")
@@ -98,7 +103,9 @@ pub fn Keyboard.make_raw(self) {
 
 // This only fails if the terminal has gone.
 pub fn Keyboard.restore(self) {
-  if @has_keys() { _ = Terminal.set_input_mode(:normal) }
+  claim before Terminal.set_input_mode(_) { @piped_input is none }
+
+  if @piped_input is none and @has_keys() { _ = Terminal.set_input_mode(:normal) }
 }
 
 // Runs until it's canceled. `end_key` is the key that ends input, which is usually Ctrl-D.
@@ -112,6 +119,10 @@ pub fn Keyboard.relay(self, terminal: net.ConnId, end_key: u8) {
   // Standard error may be a file too.
   claim never uses Stderr
   claim never uses Log
+
+  // With piped input, keys are only read by taking turns.
+  claim never uses Net.read except [Turns.step, Keyboard.relay_while_there_are_keys]
+  claim before Keyboard.relay_while_there_are_keys(_) { @piped_input is none }
 
   var turns = @turns_with(terminal)
   loop {
@@ -129,6 +140,8 @@ pub fn Keyboard.relay(self, terminal: net.ConnId, end_key: u8) {
 }
 
 fn Keyboard.turns_with(self, terminal: net.ConnId) -> Turns? {
+  claim (result is none) == (@piped_input is none)
+
   :own_terminal(own) = @source else return none
   Turns(own, terminal, try @piped_input)
 }

@@ -6,7 +6,7 @@ import io
 import net
 import tasks
 
-pub type Pipe { stream: net.ConnId, has_closed: Bool = false }
+pub type Pipe { stream: net.ConnId, pub readonly has_closed: Bool = false }
 
 // Returns none if the input is something else, such as a file or /dev/null.
 pub fn Pipe.of_input() -> Pipe? {
@@ -29,6 +29,8 @@ pub fn Pipe.of_input() -> Pipe? {
 // Whether anything can still write to it, however much is waiting to be read.
 pub fn Pipe.has_writers(edit self) -> Bool {
   claim never uses network.io except [Net.wait_for_close]
+  claim @has_closed == (old @has_closed or Net.wait_for_close returned :closed)
+  claim result == not @has_closed
 
   if not @has_closed {
     @has_closed = tasks.limit_waits(1ms, () => Net.wait_for_close(@stream)) is :closed

@@ -12,6 +12,7 @@ import ./pipe { Pipe }
 import ./printed { Printed, TextFinder }
 import ./pty { Pty }
 import ./recording { Event, Header, Window, max_side }
+import ./turns { Turns }
 
 // More than a pseudo-terminal can hold. A job that outlives the command could print forever.
 const max_leftover_bytes = 1 << 20
@@ -36,6 +37,15 @@ pub fn record(path: Path, program: Setting, arguments: [Text]) -> Outcome {
   claim never uses Exec.standard_stream except [Keyboard.modes, Pipe.of_input]
   claim never uses Exec.open_stream except [Keyboard.open]
   claim never uses network.io except [Keyboard.relay, Pty.wait_for_output, Pty.read_waiting_output]
+
+  // These say when they may change the modes of the person's terminal.
+  claim never uses Terminal.set_input_mode except [
+    Keyboard.make_raw,
+    Keyboard.restore,
+    Turns.step,
+    Turns.finish,
+  ]
+  claim never uses Exec.set_modes except [Turns.step, Turns.finish]
 
   // Input that isn't a terminal is the command's own, and the recorder reads none of it.
   claim before Stdin.read(_) { Terminal.is_terminal(:input) returned true }

@@ -33,6 +33,17 @@ pub fn Turns.new(own: net.Conn, command: net.ConnId, take input: Pipe) -> Turns 
 // Relays keys for a moment if it's the command's turn, and otherwise leaves the terminal alone.
 // Returns false if the terminal has gone, or if it's canceled.
 pub fn Turns.step(edit self) -> Bool {
+  // Out of turn, no key is read, and the only change of modes is to let go.
+  claim before Net.read(_) { last Turns.is_commands_turn returned true }
+  claim before Net.read_some(_) { last Turns.is_commands_turn returned true }
+  claim before Exec.set_modes(_) { last Turns.is_commands_turn returned true }
+  claim before Terminal.set_input_mode(mode) {
+    last Turns.is_commands_turn returned true or (old @is_holding and mode == :normal)
+  }
+
+  claim if old @is_holding and not @is_holding { Terminal.set_input_mode(:normal) called }
+  claim if @is_holding { last Turns.is_commands_turn returned true }
+
   if not @is_commands_turn() {
     @let_go()
     @watch_backlog()
@@ -53,11 +64,22 @@ pub fn Turns.step(edit self) -> Bool {
 
 // Call this when the session ends. It works in a canceled task.
 pub fn Turns.finish(edit self) {
+  claim before Terminal.set_input_mode(mode) { old @is_holding and mode == :normal }
+  claim before Exec.set_modes(_) { last Pipe.has_writers returned false }
+
   @let_go()
   if not tasks.uncanceled(forever, () => @input.has_writers()) { @undo_stale_raw_modes() }
 }
 
 fn Turns.is_commands_turn(edit self) -> Bool {
+  claim result
+    == (@input.has_closed or (Printed.has_text returned true and has_echo_off returned true))
+
+  // A key that an earlier command may want is never taken for a terminal that would echo it.
+  claim if result and not @input.has_closed {
+    last Exec.modes returned :ok(modes) and not modes.has(:echo)
+  }
+
   not @input.has_writers() or (Printed.has_text() and has_echo_off(@command))
 }
 
@@ -111,6 +133,6 @@ fn Turns.read_keys(edit self) -> Bool {
   if @backlog.take() is some(backlog) { @read_backlog(backlog) }
   if not @keys.is_empty() { return true }
 
-  tasks.limit_waits(look_interval, () => Net.read(@own, edit @keys, chunk_size)) is :ok(_)
-    | :timed_out
+  ending = tasks.limit_waits(look_interval, () => Net.read(@own, edit @keys, chunk_size))
+  ending is :ok(_) | :timed_out
 }
