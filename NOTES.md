@@ -1,8 +1,8 @@
 # Notes
 
 ## Open questions about the spec
-- **Should keys that an earlier prompt left unread go to the command?** The ticket gives the command my keys once the writers have finished, but its echo would then save a password whose prompt had timed out. Rule 8 comes first, so if the recorder saw my echo off while it left the terminal alone, and the command's is on, it drops a line that's unfinished at that moment, even one that I typed in sight. If a whole line lay unread with echo off for a tenth of a second or so, it drops all that's waiting. Other lines are passed on, so a password that's pasted twice at once has its second copy shown and saved.
-- **Is a command that started in the background asking for keys after `fg`?** Its echo starts off, as nothing changes there, so it counts as asking as soon as it has printed text. It then competes with an earlier prompt, though the keys that it takes aren't echoed.
+- **Does `n` count a match that's exactly at the clock's time, after I've moved?** It does, as Enter does, so Home and `n` can't skip a match at 0:00.000. `N` goes to the last match before that time.
+- **Where do rows go that leave the screen by some other way than its top?** They weren't erased, so rule 9 keeps them. A row that scrolls out of a scroll region, is pushed off the bottom, or no longer fits the window stays in the transcript just after the row that was above it. So a pager that scrolls back on the shell's own screen, as `less -X` does, gives a line once for each time that it printed it.
 
 ## Rules that must always hold
 1. What I type out of sight, such as a password, or pipe in is never in the recording, unless the command shows it. Hidden typing is whatever the terminal didn't show.
@@ -10,9 +10,12 @@
 3. If the recorder is killed, the recording plays up to its last complete event, and never shows a part of one.
 4. A long silence is shortened, but the clock still tells me when each thing really happened.
 5. Being recorded doesn't harm my work: my keys, input, output and window size get through unchanged, my terminal is left as it was, and no file is overwritten.
-6. Watching a recording can't take over my terminal, whatever is in the file. I can always stop the player and get my terminal back.
+6. Watching, reading or searching a recording can't take over my terminal, whatever is in the file. I can always stop the player and get my terminal back.
 7. The screen at a moment depends only on what had happened by then, however the output was split into events. A recording that's cut off shows the same screens as the whole one, up to its last complete event.
 8. A password that I type for an earlier command in the pipeline reaches it whole and is never saved, unless the recorded command is asking for keys too.
+9. Every line that was printed on the shell's screen, and not overwritten or erased in place, is in the transcript exactly once and in order, however fast it came and however the window was resized.
+10. A search misses no matching line and invents none, and takes me to exactly the screen that playing from the start would show.
+11. Concealed text and titles are never in a transcript, and never found.
 
 ## Other rules that a user would notice
 - `record` refuses a name that's taken, and leaves no file if the command can't start. The command line and the environment aren't saved, as they may hold secrets.
@@ -22,6 +25,8 @@
 - To see whether a named pipe's writers have already finished, the recorder opens it for writing as it starts, and closes it at once. If it isn't allowed to, it takes them to be still there.
 - While the recorder leaves the terminal alone, Ctrl-C tells it to stop, and Ctrl-Z suspends it with the pipeline, though its command runs on. Output is shown under the terminal's own modes then, so a bare line feed usually starts a new line.
 - If another prompt is open just as the recorder takes the terminal or lets go, the modes from before both of them are the ones that are left at the end, so long as that prompt has finished by then.
+- Keys that an earlier prompt left unread don't go to a command that would echo them. If the recorder saw my echo off while it left the terminal alone, and the command's is on, it drops a line that's unfinished at that moment, even one that I typed in sight. If a whole line lay unread with echo off for a tenth of a second or so, it drops all that's waiting. Other lines are passed on.
+- A command that started in the background has its echo off, so after `fg` it counts as asking for keys as soon as it has printed text. It then competes with an earlier prompt, though the keys that it takes aren't echoed.
 - With no terminal, or while the recorder is in the background, as after a script's `&`, the command's terminal gets Ctrl-D five times a second, so a read of it ends. If it starts that way, its echo is off. After `fg` it gets keys, behind any Ctrl-Ds that it hasn't read.
 - A password that's typed too early, before its prompt has turned echo off, is shown on the screen and so is recorded.
 - Text counts as concealed while its color and its background are both set, to the same palette number or the same red, green and blue. The sixteen basic colors are numbers 0 to 15. Bold text in colors 0 to 7 is saved, and so is any other text that's merely hard to see.
@@ -32,16 +37,21 @@
 - If the recorder is told to stop, or its terminal or output closes, the command gets SIGHUP, and what it prints is still recorded. If it hasn't exited 2 seconds later, it's killed with its process group. If the recorder is killed, the command just gets SIGHUP.
 - If the file can't be written, the recorder says so at once and stops recording, but the session goes on. It then exits with 1.
 - If output can't be written, as to a file on a full disk, the session ends as if it had closed, and the recorder says so and exits with 1.
-- Other failures exit with 1 too, and a wrong command line with 2. A command that a signal ended gives 128 plus the signal's number. Playing or showing a cut-off recording isn't a failure.
+- Other failures exit with 1 too, and a wrong command line with 2. A command that a signal ended gives 128 plus the signal's number. Playing, showing, reading or searching a cut-off recording isn't a failure.
 - A damaged event ends a recording as a cut does, since every later screen depends on it.
 - A title shows nothing, including a tmux window's (`ESC k`). It ends at a bell or at the next escape sequence.
 - Clearing the shell's whole screen, by `ESC [2J` or by erasing down from its top left corner, erases the rows that had scrolled off. Rows that scroll off afterward come back as usual. Clearing a full-screen program's own screen doesn't count.
 - A resize to the size that the window already has changes nothing.
 - If the window is resized while an editor is open, the shell's screen behind it is wrapped again. Any empty rows below its cursor are only filled at the first resize after the editor has closed.
-- If a window gets too small for the rows from the cursor down, the last of them are lost. They never scrolled off, so they don't come back.
+- If a window gets too small for the rows from the cursor down, the last of them are lost. They never scrolled off, so they don't come back, though the transcript has them.
 - Times are in milliseconds, and count the time that the machine slept. Events in the same millisecond are one step.
-- A paste does nothing in the player, except at the prompt for a time.
+- A paste does nothing in the player, except at a prompt. There it loses the spaces and line breaks at its ends.
 - A step or a jump to a typed time pauses. A time after the end means the end.
 - Skips, percentages and the progress bar go by playback time, with silences shortened.
-- Ctrl-C ends the player by SIGINT, as it does most commands, but a script that started the player isn't signaled. `q` exits with 0, except at the prompt for a time. Both work within 3 seconds while the player is busy, and other keys wait their turn. No key freezes it, not even Ctrl-S.
+- Ctrl-C ends the player by SIGINT, as it does most commands, but a script that started the player isn't signaled. `q` exits with 0, except at a prompt. Both work within 3 seconds while the player is busy, and other keys wait their turn. No key freezes it, not even Ctrl-S.
 - The player stays open at the end, and plays a file as it was when it was opened.
+- For a transcript, a clear is one of the shell's whole screen, as above. Any other erase, and deleting a row, is in place, so that text is gone.
+- A line's text is compared from one moment to the next, so printing it again, or in another color, doesn't change its time. An empty line that never had text counts as 0:00.000.
+- Text in its background's color is spaces in a transcript and a search, even in an older recording that still has it.
+- A full-screen program's rows are searched one by one, as they are at the end of each moment.
+- The row with a match goes away at a step, a skip, a jump or a space, and stays for a change of speed or of view, even `s`. `Not found` is on that row too, until the next command, and doesn't pause the player. `n` and `N` do nothing before the first search, and Enter at an empty prompt just closes it.

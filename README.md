@@ -33,7 +33,7 @@ A silence plays for 2 seconds at most, and then the clock leaps to its end. The 
 - A prompt with echo on gets no answer until the pipe's writers have finished.
 - Programs that want your keys at the same time compete, including a pager after the recorder, or a second recorder.
 
-Keys that you type meanwhile wait for the command. But if an earlier prompt has had your echo off, an unfinished line, or one that the prompt left unread for a while, is dropped if the command would echo it, since it may be a password.
+Keys that you type meanwhile wait for the command. But if an earlier prompt has had your echo off, an unfinished line, or one that the prompt left unread for a while, is dropped if the command would echo it, since it may be a password. A password that's pasted twice at once is a limit: the prompt reads the first copy, and the second goes to the command, which may show it and so have it saved.
 
 **Hidden typing.** Keys are never saved, only what the command prints. So a password at a prompt isn't in the recording, and nor is piped input, unless the command prints it. Text that the terminal was told to conceal is saved as spaces. So is text whose color and background are both set, to the same palette number or the same red, green and blue. Anything that was on the screen is saved, so only you can read the file until you share it. These are saved too, though you may not have seen them:
 - Text that's merely hard to see, such as black on your terminal's own black background, or a palette color on the same shade given as red, green and blue. That includes bold text in colors 0 to 7 on the same background, since terminals brighten it.
