@@ -1,8 +1,7 @@
 // The text of one row of a screen, cell by cell.
 
-// A wide character has a `left` cell and a `right` one. If it doesn't fit at the end of a row, it
-// leaves a `gap` there, which isn't a space in the line.
-pub type Part = whole | left | right | gap
+// A wide character has a `left` cell and a `right` one.
+pub type Part = whole | left | right
 
 pub data Cell {
   char: Char = ' ',
@@ -20,7 +19,7 @@ pub fn Cells.text(self) -> Text {
   var text = ""
   text.reserve(@items.size)
   for cell in @items {
-    if cell.part is :right | :gap { continue }
+    if cell.part == :right { continue }
     text.push_char(cell.char)
     if not cell.marks.is_empty() { text.add(cell.marks) }
   }

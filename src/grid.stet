@@ -7,6 +7,9 @@ const cancel = 0x18
 const substitute = 0x1a
 const delete = 0x7f
 
+// How many of the rows that scrolled off a resize can bring back.
+pub const kept_rows = 1000
+
 // The emulator skips a sequence whose numbers take up more.
 const max_number_bytes = 96
 
@@ -19,9 +22,9 @@ pub type Grid {
   numbers: List<u8> = [],  // what has followed ESC [
 }
 
-// `kept_rows` is how many of the rows that scrolled off a resize can bring back.
-pub fn Grid.new(window: Window, kept_rows: Size) -> Grid {
-  Grid { pane: Pane.new(window.columns, window.rows, kept_rows) }
+// It keeps `rows_to_keep` of the rows that scroll off.
+pub fn Grid.new(window: Window, rows_to_keep: Size) -> Grid {
+  Grid { pane: Pane.new(window.columns, window.rows, rows_to_keep) }
 }
 
 // Takes a command's output, which may be split anywhere.

@@ -1,11 +1,8 @@
 // Works out the screen at any moment of a recording. It keeps a grid of characters, and copies of
 // it at intervals, so a jump in either direction only replays the events since the nearest copy.
 import extra/tui { Pane }
-import ./grid { Grid }
+import ./grid { Grid, kept_rows }
 import ./recording { Event, Millis, Recording }
-
-// How many of the rows that scrolled off a resize can bring back.
-const kept_rows = 1000
 
 // A jump replays about this much output at most, which takes some 10 ms.
 const usual_spacing = 128 << 10

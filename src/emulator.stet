@@ -1,0 +1,186 @@
+// A terminal that keeps only text, for the transcript. The player's grid can't serve for that. It
+// doesn't say which rows changed or moved, it drops some without a trace, and reading all of its
+// rows at each moment is far too slow. The tests check that the two always have the same text.
+import unicode
+import extra/tui { Style }
+import ./cells { Cell }
+import ./lexer { Token }
+import ./page { Page }
+import ./recording { Window }
+
+const usual_tab_width = 8
+
+// The column is one past the last while the next character would wrap.
+data Cursor { column: Size = 0, row: Size = 0, style: Style = Style {} }
+
+pub type Emulator {
+  page: Page,
+  cursor: Cursor = Cursor {},
+  tab_stops: List<Bool>,  // by column
+}
+
+pub fn Emulator.new(window: Window) -> Emulator {
+  Emulator { page: Page(window), tab_stops: List.filled_by(window.columns, is_usual_tab_stop) }
+}
+
+fn is_usual_tab_stop(column: Size) -> Bool { column % usual_tab_width == 0 }
+
+pub fn Emulator.obey(edit self, token: Token) {
+  match token {
+    :char(char) => @print(char)
+    :control(byte) => @obey_control(byte)
+    :escape(body, last) => @obey_escape(body, last)
+    :sequence(body, last) => if are_numbers(body) { @obey_sequence(body, last) }
+  }
+}
+
+fn Emulator.print(edit self, char: Char) {
+  width = if char <= '~' { 1 } else { unicode.char_width(char) }
+  if width == 0 or width > @page.columns { return }
+
+  if @cursor.column + width > @page.columns { @wrap() }
+  is_styled = @cursor.style != Style {}
+  cell = Cell { char, part: if width == 2 { :left } else { :whole }, is_styled }
+  @page.cells(@cursor.row).put(@cursor.column, cell)
+  @cursor.column += width
+}
+
+fn Emulator.wrap(edit self) {
+  @page.wrap(@cursor.row, leaves_gap: @cursor.column < @page.columns)
+  @line_feed()
+  @cursor.column = 0
+}
+
+fn Emulator.obey_control(edit self, byte: u8) {
+  match byte {
+    '\x08' => @move_to(@column() - 1, @cursor.row)
+    '\t' => @tab_forward(1)
+    '\n' | '\x0b' | '\x0c' => @line_feed()
+    '\r' => @cursor.column = 0
+    else => {}
+  }
+}
+
+fn Emulator.obey_escape(edit self, body: [u8], last: u8) {
+  if not body.is_empty() { return }
+
+  match last {
+    'D' => @line_feed()
+    'E' => {
+      @line_feed()
+      @cursor.column = 0
+    }
+    'H' => @tab_stops[@column()] = true
+    else => {}
+  }
+}
+
+fn Emulator.obey_sequence(edit self, numbers: [u8], last: u8) {
+  kind = number_at(numbers, 0)
+  count = max(kind, 1)
+  (column, row, columns) = (@column(), @cursor.row, @page.columns)
+  cells = min(count, columns - column)
+  match last {
+    'A' => @move_to(column, row - count)
+    'B' | 'e' => @move_to(column, row + count)
+    'C' | 'a' => @move_to(column + count, row)
+    'D' => @move_to(column - count, row)
+    'E' => @move_to(0, row + count)
+    'F' => @move_to(0, row - count)
+    'G' | '`' => @move_to(count - 1, row)
+    'H' | 'f' => @move_to(number_at(numbers, 1) - 1, count - 1)
+    'd' => @move_to(column, count - 1)
+    'I' => {
+      @cursor.column = column
+      @tab_forward(count)
+    }
+    'Z' => @tab_back(count)
+    'g' if kind == 0 => @tab_stops[column] = false
+    'g' if kind == 3 => @tab_stops = List.filled(columns, false)
+    'J' => @erase_in_window(kind)
+    'K' => @erase_in_row(kind)
+    'X' => @page.erase_cells(row, column, column + cells, @has_background())
+    '@' => @page.cells(row).insert(column, cells, columns, @has_background())
+    'P' => @page.cells(row).delete(column, cells, columns, @has_background())
+    'm' => @cursor.style = @cursor.style.after_codes(numbers)
+    else => {}
+  }
+}
+
+// The column that the cursor is shown in.
+fn Emulator.column(self) -> Size { min(@cursor.column, @page.columns - 1) }
+
+// What's erased gets the background's color.
+fn Emulator.has_background(self) -> Bool { @cursor.style.background != :usual }
+
+// The cursor stops at the window's edges.
+fn Emulator.move_to(edit self, column: Int, row: Int) {
+  @cursor.column = column.clamp(0, @page.columns - 1)
+  @cursor.row = row.clamp(0, @page.height - 1)
+}
+
+fn Emulator.line_feed(edit self) {
+  if @cursor.row == @page.height - 1 { @page.scroll_up(@has_background()) }
+  @move_to(@cursor.column, @cursor.row + 1)
+}
+
+fn Emulator.tab_forward(edit self, count: Size) {
+  var left = count
+  while left > 0 and @cursor.column < @page.columns - 1 {
+    @cursor.column += 1
+    if @tab_stops[@cursor.column] { left -= 1 }
+  }
+}
+
+fn Emulator.tab_back(edit self, count: Size) {
+  var left = count
+  @cursor.column = @column()
+  while left > 0 and @cursor.column > 0 {
+    @cursor.column -= 1
+    if @tab_stops[@cursor.column] { left -= 1 }
+  }
+}
+
+fn Emulator.erase_in_row(edit self, kind: Size) {
+  (from, to) = match kind {
+    0 => (@cursor.column, @page.columns)
+    1 => (0, @column() + 1)
+    2 => (0, @page.columns)
+    else => return
+  }
+
+  @page.erase_cells(@cursor.row, from, to, @has_background())
+}
+
+fn Emulator.erase_in_window(edit self, kind: Size) {
+  (column, row) = (@cursor.column, @cursor.row)
+  is_styled = @has_background()
+  if kind == 2 or (kind == 0 and (column, row) == (0, 0)) {
+    @page.wipe(is_styled)
+  } else if kind == 0 {
+    @erase_in_row(0)
+    @page.erase_rows(row + 1, @page.height, is_styled)
+    if column == 0 { @page.start_line(row) }
+
+    // In one column, the grid takes a cursor that's about to wrap to be in the corner.
+    if (@column(), row) == (0, 0) { @page.keep_at_most(0) }
+  } else if kind == 1 {
+    @page.start_line(0)
+    @page.erase_rows(0, row, is_styled)
+    @erase_in_row(1)
+  } else if kind == 3 {
+    @page.keep_at_most(0)
+  }
+}
+
+fn are_numbers(body: [u8]) -> Bool { body.all(byte => byte is '0'..='9' | ':' | ';') }
+
+// One that's left out is 0. A number may have details after a colon, which only a style uses.
+fn number_at(numbers: [u8], index: Size) -> Size {
+  var number = 0
+  for digit in (numbers.split(';').get(index) else return 0).cut(':').0 {
+    number = min(number * 10 + Int(digit - '0'), 0xffff)  // No window is that large.
+  }
+
+  number
+}

@@ -1,0 +1,83 @@
+// These tests give the same output to the emulator and to the player's grid.
+import random
+import ./grid { Grid, kept_rows }
+import ./lexer { Lexer }
+
+type Step = print(List<u8>)
+
+fn rows_of(pane: tui.Pane) -> List<Text> {
+  first = pane.lines_scrolled - pane.scrollback_size()
+  List.filled_by(pane.scrollback_size() + pane.rows, index => {
+    text = pane.row(first + index).map(run => run.text).join("")
+    if text.ends_with("\n") { "{text.trim_end()}\n" } else { text }
+  })
+}
+
+// Describes the first difference between the two, if there's one.
+fn difference(window: Window, steps: [Step]) -> Text? {
+  var grid = Grid(window, kept_rows), emulator = Emulator(window), lexer = Lexer()
+  var history = "{window}"
+  for step in steps {
+    match step {
+      :print(output) => {
+        grid.push(output)
+        lexer.read(output, token => emulator.obey(token))
+        history.add(" {output.percent_encode()}")
+      }
+    }
+
+    (ours, theirs) = (emulator.page.kept_text(), rows_of(grid.pane))
+    if ours != theirs { return "after {history}, it has {ours} and not {theirs}" }
+  }
+
+  none
+}
+
+// The same, without the steps that have nothing to do with it.
+fn plainest_difference(window: Window, take steps: List<Step>) -> Text? {
+  _ = try difference(window, steps)
+  for index in reverse 0..steps.size {
+    fewer = steps[..index] + steps[index + 1..]
+    if difference(window, fewer) is not none { steps = fewer }
+  }
+
+  difference(window, steps)
+}
+
+const texts: List<Str> = ["a", "bc", "defgh", "ijklmnopqrs", " ", "   ", "é", "日", "本語", "\r\n"]
+
+const commands: List<Str> = [
+  "\r", "\n", "\x08", "\t", "\x0b", "\x0c", "\x1bD", "\x1bE", "\x1bH", "\x1b[m", "\x1b[31m",
+  "\x1b[41m", "\x1b[H", "\x1b]0;title\x07", "\x1bktitle\x1b\\",
+]
+
+const numbers: List<Str> = [
+  "", "", "0", "1", "2", "3", "5", "99", "2;3", ";2", "1;2", "2:1", "99999",
+]
+
+fn any_of(edit rng: random.Rng, choices: [Str]) -> Str { choices[rng.below(choices.size)] }
+
+fn any_output(edit rng: random.Rng) -> List<u8> {
+  match rng.below(3) {
+    0 => concat([any_of(edit rng, texts)])
+    1 => concat([any_of(edit rng, commands)])
+    else => {
+      lasts = "ABCDEFGHIJKPXZ@`adefg"
+      concat(["\x1b[", any_of(edit rng, numbers), [lasts[rng.below(lasts.size)]]])
+    }
+  }
+}
+
+fn any_window(edit rng: random.Rng) -> Window {
+  Window { columns: 1 + rng.below(10), rows: 1 + rng.below(5) }
+}
+
+fn any_difference(edit rng: random.Rng) -> Text? {
+  window = any_window(edit rng)
+  plainest_difference(window, List.filled_by(40, _ => Step.print(any_output(edit rng))))
+}
+
+test "it has the same text as the grid, whatever is printed" (seed: u64) {
+  var rng = random.new(seed)
+  for _ in 0..20 { expect any_difference(edit rng) is none }
+}

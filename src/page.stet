@@ -1,0 +1,82 @@
+// One screen's rows, and those that have scrolled off it.
+import ./cells { Cell, Cells }
+import ./grid { kept_rows }
+import ./recording { Side, Window }
+
+// How a row ends. A wide character that doesn't fit leaves a gap, which isn't a space in the line.
+type End = line_break | wrap | wrap_with_gap
+
+data Row { cells: Cells = Cells {}, end: End = :line_break }
+
+// Only the end of a line loses its spaces.
+fn Row.text(self) -> Text {
+  var text = @cells.text()
+  if @end == :line_break { text.truncate(text.trim_end().size) }
+  if @end == :wrap_with_gap and text.ends_with(" ") { _ = text.pop() }
+  text
+}
+
+// Its methods count rows from the top of the window.
+pub type Page {
+  pub readonly columns: Side,
+  pub readonly height: Side,
+  rows: Deque<Row>,  // those that a resize can bring back, and then the window's
+}
+
+pub fn Page.new(window: Window) -> Page {
+  rows = Deque.of(List.filled(window.rows, Row {}))
+  Page { columns: window.columns, height: window.rows, rows }
+}
+
+// How many rows there are above the window.
+fn Page.top(self) -> Size { @rows.size - @height }
+
+fn Page.blank_row(self, is_styled: Bool) -> Row {
+  Row {
+    cells: Cells { items: List.filled(if is_styled { @columns } else { 0 }, Cell { is_styled }) },
+  }
+}
+
+pub fn Page.cells(edit self, row: Size) -> edit Cells { @rows[@top() + row].cells }
+
+// Makes this row's line go on in the next row.
+pub fn Page.wrap(edit self, row: Size, leaves_gap: Bool) {
+  edit wrapped = @rows[@top() + row]
+  wrapped.cells.pad_to(@columns)
+  wrapped.end = if leaves_gap { :wrap_with_gap } else { :wrap }
+}
+
+// Makes this row the start of a line.
+pub fn Page.start_line(edit self, row: Size) {
+  if edit @rows.get(@top() + row - 1) is some(above) { above.end = :line_break }
+}
+
+// An erase that reaches the end of a row ends its line there.
+pub fn Page.erase_cells(edit self, row: Size, from: Size, to: Size, is_styled: Bool) {
+  @cells(row).erase(from, to, is_styled)
+  if from < to and to == @columns { @rows[@top() + row].end = :line_break }
+}
+
+pub fn Page.erase_rows(edit self, from: Size, to: Size, is_styled: Bool) {
+  for row in from..to { @erase_cells(row, 0, @columns, is_styled) }
+}
+
+// Clears the window, and no row comes back after that.
+pub fn Page.wipe(edit self, is_styled: Bool) {
+  @rows = Deque.of(List.filled(@height, @blank_row(is_styled)))
+}
+
+// Leaves at most this many rows that can come back.
+pub fn Page.keep_at_most(edit self, count: Size) {
+  while @top() > count { @rows.pop_front() }
+}
+
+pub fn Page.scroll_up(edit self, is_styled: Bool) {
+  @rows.push_back(@blank_row(is_styled))
+  @keep_at_most(kept_rows)
+}
+
+// Each row that's kept, as `tui.Pane.row` gives its text.
+pub fn Page.kept_text(self) -> List<Text> {
+  @rows.map(row => if row.end == :line_break { "{row.text()}\n" } else { row.text() })
+}
