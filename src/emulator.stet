@@ -11,16 +11,32 @@ import ./recording { Window }
 const usual_tab_width = 8
 
 // The column is one past the last while the next character would wrap.
-data Cursor { column: Size = 0, row: Size = 0, style: Style = Style {} }
+data Cursor {
+  column: Size = 0,
+  row: Size = 0,
+  style: Style = Style {},
+  counts_from_region: Bool = false,  // origin mode
+}
+
+data Modes { wraps: Bool = true, inserts: Bool = false, line_feed_returns: Bool = false }
+
+// The rows that scroll.
+data Region { top: Size = 0, end: Size }
 
 pub type Emulator {
   page: Page,
   cursor: Cursor = Cursor {},
+  modes: Modes = Modes {},
+  region: Region,
   tab_stops: List<Bool>,  // by column
 }
 
 pub fn Emulator.new(window: Window) -> Emulator {
-  Emulator { page: Page(window), tab_stops: List.filled_by(window.columns, is_usual_tab_stop) }
+  Emulator {
+    page: Page(window),
+    region: Region { end: window.rows },
+    tab_stops: List.filled_by(window.columns, is_usual_tab_stop),
+  }
 }
 
 fn is_usual_tab_stop(column: Size) -> Bool { column % usual_tab_width == 0 }
@@ -30,7 +46,13 @@ pub fn Emulator.obey(edit self, token: Token) {
     :char(char) => @print(char)
     :control(byte) => @obey_control(byte)
     :escape(body, last) => @obey_escape(body, last)
-    :sequence(body, last) => if are_numbers(body) { @obey_sequence(body, last) }
+    :sequence(body, last) => if are_numbers(body) {
+      @obey_sequence(body, last)
+    } else if last is 'h' | 'l'
+        and body.strip_prefix("?") is some(numbers)
+        and are_numbers(numbers) {
+      for mode in numbers.split(';') { @set_private_mode(number_at(mode, 0), last == 'h') }
+    }
   }
 }
 
@@ -38,7 +60,14 @@ fn Emulator.print(edit self, char: Char) {
   width = if char <= '~' { 1 } else { unicode.char_width(char) }
   if width == 0 or width > @page.columns { return }
 
-  if @cursor.column + width > @page.columns { @wrap() }
+  if @cursor.column + width > @page.columns {
+    if @modes.wraps { @wrap() } else { @cursor.column = @page.columns - width }
+  }
+
+  if @modes.inserts {
+    @page.cells(@cursor.row).insert(@cursor.column, width, @page.columns, false)
+  }
+
   is_styled = @cursor.style != Style {}
   cell = Cell { char, part: if width == 2 { :left } else { :whole }, is_styled }
   @page.cells(@cursor.row).put(@cursor.column, cell)
@@ -46,7 +75,11 @@ fn Emulator.print(edit self, char: Char) {
 }
 
 fn Emulator.wrap(edit self) {
-  @page.wrap(@cursor.row, leaves_gap: @cursor.column < @page.columns)
+  // Below the region, the last row is written over again.
+  if @cursor.row < @page.height - 1 or @region.end == @page.height {
+    @page.wrap(@cursor.row, leaves_gap: @cursor.column < @page.columns)
+  }
+
   @line_feed()
   @cursor.column = 0
 }
@@ -55,7 +88,10 @@ fn Emulator.obey_control(edit self, byte: u8) {
   match byte {
     '\x08' => @move_to(@column() - 1, @cursor.row)
     '\t' => @tab_forward(1)
-    '\n' | '\x0b' | '\x0c' => @line_feed()
+    '\n' | '\x0b' | '\x0c' => {
+      @line_feed()
+      if @modes.line_feed_returns { @cursor.column = 0 }
+    }
     '\r' => @cursor.column = 0
     else => {}
   }
@@ -70,6 +106,7 @@ fn Emulator.obey_escape(edit self, body: [u8], last: u8) {
       @line_feed()
       @cursor.column = 0
     }
+    'M' => @reverse_line_feed()
     'H' => @tab_stops[@column()] = true
     else => {}
   }
@@ -81,15 +118,15 @@ fn Emulator.obey_sequence(edit self, numbers: [u8], last: u8) {
   (column, row, columns) = (@column(), @cursor.row, @page.columns)
   cells = min(count, columns - column)
   match last {
-    'A' => @move_to(column, row - count)
-    'B' | 'e' => @move_to(column, row + count)
+    'A' => @move_down(column, -count)
+    'B' | 'e' => @move_down(column, count)
     'C' | 'a' => @move_to(column + count, row)
     'D' => @move_to(column - count, row)
-    'E' => @move_to(0, row + count)
-    'F' => @move_to(0, row - count)
+    'E' => @move_down(0, count)
+    'F' => @move_down(0, -count)
     'G' | '`' => @move_to(count - 1, row)
-    'H' | 'f' => @move_to(number_at(numbers, 1) - 1, count - 1)
-    'd' => @move_to(column, count - 1)
+    'H' | 'f' => @place_cursor(number_at(numbers, 1) - 1, count - 1)
+    'd' => @place_cursor(column, count - 1)
     'I' => {
       @cursor.column = column
       @tab_forward(count)
@@ -102,6 +139,9 @@ fn Emulator.obey_sequence(edit self, numbers: [u8], last: u8) {
     'X' => @page.erase_cells(row, column, column + cells, @has_background())
     '@' => @page.cells(row).insert(column, cells, columns, @has_background())
     'P' => @page.cells(row).delete(column, cells, columns, @has_background())
+    'L' | 'M' | 'S' | 'T' => @move_rows(last, count)
+    'r' => @set_region(count - 1, number_at(numbers, 1))
+    'h' | 'l' => for mode in numbers.split(';') { @set_mode(number_at(mode, 0), last == 'h') }
     'm' => @cursor.style = @cursor.style.after_codes(numbers)
     else => {}
   }
@@ -119,9 +159,70 @@ fn Emulator.move_to(edit self, column: Int, row: Int) {
   @cursor.row = row.clamp(0, @page.height - 1)
 }
 
+// It doesn't cross the region's top on its way up, or the region's bottom on its way down.
+fn Emulator.move_down(edit self, column: Int, rows: Int) {
+  first = if @cursor.row >= @region.top { @region.top } else { 0 }
+  end = if @cursor.row < @region.end { @region.end } else { @page.height }
+  @move_to(column, (@cursor.row + rows).clamp(first, end - 1))
+}
+
+fn Emulator.place_cursor(edit self, column: Int, row: Size) {
+  @move_to(
+    column,
+    if @cursor.counts_from_region { min(@region.top + row, @region.end - 1) } else { row },
+  )
+}
+
 fn Emulator.line_feed(edit self) {
-  if @cursor.row == @page.height - 1 { @page.scroll_up(@has_background()) }
-  @move_to(@cursor.column, @cursor.row + 1)
+  if @cursor.row == @region.end - 1 { @page.scroll_up(@region.top, @region.end, @has_background()) }
+  @move_down(@cursor.column, 1)
+}
+
+fn Emulator.reverse_line_feed(edit self) {
+  if @cursor.row != @region.top { return @move_down(@cursor.column, -1) }
+
+  @page.scroll_down(@region.top, @region.end, @has_background())
+}
+
+// L and M insert and delete rows at the cursor, and S and T scroll the whole region.
+fn Emulator.move_rows(edit self, command: u8, count: Size) {
+  is_at_cursor = command is 'L' | 'M'
+  (from, to) = (if is_at_cursor { @cursor.row } else { @region.top }, @region.end)
+  if not @region.top <= from < to { return }
+
+  if is_at_cursor { @cursor.column = 0 }
+  for _ in 0..min(count, to - from) {
+    match command {
+      'M' => @page.delete_row(from, to, @has_background())
+      'S' => @page.scroll_up(from, to, @has_background())
+      else => @page.scroll_down(from, to, @has_background())
+    }
+  }
+}
+
+// An `end` of 0 means the window's.
+fn Emulator.set_region(edit self, top: Size, end: Size) {
+  region = Region { top, end: if end == 0 { @page.height } else { min(end, @page.height) } }
+  if region.end - region.top < 2 { return }
+
+  @region = region
+  @place_cursor(0, 0)
+}
+
+fn Emulator.set_mode(edit self, mode: Size, is_on: Bool) {
+  if mode == 4 { @modes.inserts = is_on }
+  if mode == 20 { @modes.line_feed_returns = is_on }
+}
+
+fn Emulator.set_private_mode(edit self, mode: Size, is_on: Bool) {
+  match mode {
+    6 => {
+      @cursor.counts_from_region = is_on
+      @place_cursor(0, 0)
+    }
+    7 => @modes.wraps = is_on
+    else => {}
+  }
 }
 
 fn Emulator.tab_forward(edit self, count: Size) {

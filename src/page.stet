@@ -71,9 +71,29 @@ pub fn Page.keep_at_most(edit self, count: Size) {
   while @top() > count { @rows.pop_front() }
 }
 
-pub fn Page.scroll_up(edit self, is_styled: Bool) {
-  @rows.push_back(@blank_row(is_styled))
-  @keep_at_most(kept_rows)
+// These three move the rows from `from` up to `to` by one, and leave the others where they are.
+pub fn Page.scroll_up(edit self, from: Size, to: Size, is_styled: Bool) {
+  @rows.insert(@top() + to, @blank_row(is_styled))
+  if from == 0 { return @keep_at_most(kept_rows) }
+
+  // Only a row that leaves by the window's top can come back.
+  @rows.remove(@top() - 1 + from)
+  @start_line(from)
+}
+
+pub fn Page.scroll_down(edit self, from: Size, to: Size, is_styled: Bool) {
+  @start_line(from)
+  top = @top()
+  @rows.insert(top + from, @blank_row(is_styled))
+  @rows.remove(top + to)
+  @start_line(to)
+}
+
+pub fn Page.delete_row(edit self, from: Size, to: Size, is_styled: Bool) {
+  @start_line(from)
+  top = @top()
+  @rows.insert(top + to, @blank_row(is_styled))
+  @rows.remove(top + from)
 }
 
 // Each row that's kept, as `tui.Pane.row` gives its text.
