@@ -10,12 +10,17 @@ import ./recording { Window }
 
 const usual_tab_width = 8
 
+// What the characters from _ to ~ are in the set that draws lines.
+const line_drawing: List<Char> = " ◆▒␉␌␍␊°±␤␋┘┐┌└┼⎺⎻─⎼⎽├┤┴┬│≤≥π≠£·".char_list()
+
 // The column is one past the last while the next character would wrap.
 data Cursor {
   column: Size = 0,
   row: Size = 0,
   style: Style = Style {},
-  counts_from_region: Bool = false,  // origin mode
+  counts_from_region: Bool = false,         // origin mode
+  draws_lines: [Bool; 2] = [false, false],  // for each of the two character sets
+  is_shifted: Bool = false,                 // whether it uses the second one
 }
 
 data Modes { wraps: Bool = true, inserts: Bool = false, line_feed_returns: Bool = false }
@@ -23,9 +28,15 @@ data Modes { wraps: Bool = true, inserts: Bool = false, line_feed_returns: Bool 
 // The rows that scroll.
 data Region { top: Size = 0, end: Size }
 
+// The shell's screen, while a full-screen program's own is in front of it.
+data Behind { page: Page, saved: Cursor }
+
 pub type Emulator {
   page: Page,
+  behind: Behind? = none,
   cursor: Cursor = Cursor {},
+  saved: Cursor = Cursor {},
+  last_char: Char = ' ',
   modes: Modes = Modes {},
   region: Region,
   tab_stops: List<Bool>,  // by column
@@ -43,7 +54,7 @@ fn is_usual_tab_stop(column: Size) -> Bool { column % usual_tab_width == 0 }
 
 pub fn Emulator.obey(edit self, token: Token) {
   match token {
-    :char(char) => @print(char)
+    :char(char) => @print(@in_current_set(char))
     :control(byte) => @obey_control(byte)
     :escape(body, last) => @obey_escape(body, last)
     :sequence(body, last) => if are_numbers(body) {
@@ -52,8 +63,15 @@ pub fn Emulator.obey(edit self, token: Token) {
         and body.strip_prefix("?") is some(numbers)
         and are_numbers(numbers) {
       for mode in numbers.split(';') { @set_private_mode(number_at(mode, 0), last == 'h') }
+    } else if body == "!" and last == 'p' {
+      @reset_modes()
     }
   }
+}
+
+fn Emulator.in_current_set(self, char: Char) -> Char {
+  if not @cursor.draws_lines[Int(@cursor.is_shifted)] { return char }
+  line_drawing.get(Int(char) - Int('_')) else char
 }
 
 fn Emulator.print(edit self, char: Char) {
@@ -72,6 +90,7 @@ fn Emulator.print(edit self, char: Char) {
   cell = Cell { char, part: if width == 2 { :left } else { :whole }, is_styled }
   @page.cells(@cursor.row).put(@cursor.column, cell)
   @cursor.column += width
+  @last_char = char
 }
 
 fn Emulator.wrap(edit self) {
@@ -93,11 +112,13 @@ fn Emulator.obey_control(edit self, byte: u8) {
       if @modes.line_feed_returns { @cursor.column = 0 }
     }
     '\r' => @cursor.column = 0
+    '\x0e' | '\x0f' => @cursor.is_shifted = byte == '\x0e'
     else => {}
   }
 }
 
 fn Emulator.obey_escape(edit self, body: [u8], last: u8) {
+  if body is ['(' | ')'] { @cursor.draws_lines[Int(body == ")")] = last == '0' }
   if not body.is_empty() { return }
 
   match last {
@@ -108,6 +129,9 @@ fn Emulator.obey_escape(edit self, body: [u8], last: u8) {
     }
     'M' => @reverse_line_feed()
     'H' => @tab_stops[@column()] = true
+    '7' => @saved = @cursor
+    '8' => @restore_cursor()
+    'c' => @reset()
     else => {}
   }
 }
@@ -140,6 +164,9 @@ fn Emulator.obey_sequence(edit self, numbers: [u8], last: u8) {
     '@' => @page.cells(row).insert(column, cells, columns, @has_background())
     'P' => @page.cells(row).delete(column, cells, columns, @has_background())
     'L' | 'M' | 'S' | 'T' => @move_rows(last, count)
+    'b' => for _ in 0..min(count, columns) { @print(@last_char) }
+    's' => @saved = @cursor
+    'u' => @restore_cursor()
     'r' => @set_region(count - 1, number_at(numbers, 1))
     'h' | 'l' => for mode in numbers.split(';') { @set_mode(number_at(mode, 0), last == 'h') }
     'm' => @cursor.style = @cursor.style.after_codes(numbers)
@@ -221,8 +248,47 @@ fn Emulator.set_private_mode(edit self, mode: Size, is_on: Bool) {
       @place_cursor(0, 0)
     }
     7 => @modes.wraps = is_on
+    47 | 1047 | 1049 => if is_on { @open_full_screen() } else { @close_full_screen() }
     else => {}
   }
+}
+
+fn Emulator.restore_cursor(edit self) {
+  @cursor = @saved
+  if @cursor.counts_from_region {
+    @cursor.row = @cursor.row.clamp(@region.top, @region.end - 1)
+  }
+}
+
+fn Emulator.open_full_screen(edit self) {
+  if @behind is not none { return }
+
+  blank = Page.full_screen(Window { columns: @page.columns, rows: @page.height })
+  @behind = Behind { page: replace(edit @page, blank), saved: @cursor }
+}
+
+fn Emulator.close_full_screen(edit self) {
+  Behind { page, saved } = @behind.take() else return
+  @page = page
+  @saved = saved
+  @restore_cursor()
+}
+
+// A soft reset, which leaves the text and the cursor's place alone.
+fn Emulator.reset_modes(edit self) {
+  @cursor = Cursor { column: @cursor.column, row: @cursor.row }
+  @saved = Cursor {}
+  @modes = Modes { line_feed_returns: @modes.line_feed_returns }  // as on the grid
+  @region = Region { end: @page.height }
+}
+
+fn Emulator.reset(edit self) {
+  @close_full_screen()
+  @page.wipe(is_styled: false)
+  @cursor = Cursor {}
+  @reset_modes()
+  @tab_stops = List.filled_by(@page.columns, is_usual_tab_stop)
+  @last_char = ' '
 }
 
 fn Emulator.tab_forward(edit self, count: Size) {

@@ -48,8 +48,10 @@ const texts: List<Str> = ["a", "bc", "defgh", "ijklmnopqrs", " ", "   ", "é", "
 
 const commands: List<Str> = [
   "\r", "\n", "\x08", "\t", "\x0b", "\x0c", "\x1bD", "\x1bE", "\x1bH", "\x1b[m", "\x1b[31m",
-  "\x1b[41m", "\x1b[H", "\x1b]0;title\x07", "\x1bktitle\x1b\\", "\x1bM", "\x1b[1;2r", "\x1b[2;4r",
-  "\x1b[4h", "\x1b[4l", "\x1b[20h", "\x1b[4;20l", "\x1b[?6h", "\x1b[?6l", "\x1b[?7h", "\x1b[?25;7l",
+  "\x1b[41m", "\x1b[H", "\x1b]0;title\x07", "\x1bktitle\x1b\\", "\x1bM", "\x1b7", "\x1b8", "\x1bc",
+  "\x1b[!p", "\x1b(0", "\x1b(B", "\x1b)0", "\x0e", "\x0f", "\x1b[?1049h", "\x1b[?1049l",
+  "\x1b[?47h", "\x1b[?1047l", "\x1b[1;2r", "\x1b[2;4r", "\x1b[4h", "\x1b[4l", "\x1b[20h",
+  "\x1b[4;20l", "\x1b[?6h", "\x1b[?6l", "\x1b[?7h", "\x1b[?25;7l",
 ]
 
 const numbers: List<Str> = [
@@ -63,7 +65,7 @@ fn any_output(edit rng: random.Rng) -> List<u8> {
     0 => concat([any_of(edit rng, texts)])
     1 => concat([any_of(edit rng, commands)])
     else => {
-      lasts = "ABCDEFGHIJKLMPSTXZ@`adefgr"
+      lasts = "ABCDEFGHIJKLMPSTXZ@`abdefgrsu"
       concat(["\x1b[", any_of(edit rng, numbers), [lasts[rng.below(lasts.size)]]])
     }
   }

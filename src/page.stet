@@ -20,6 +20,7 @@ fn Row.text(self) -> Text {
 pub type Page {
   pub readonly columns: Side,
   pub readonly height: Side,
+  is_shells: Bool = true,  // Otherwise it's a full-screen program's own, which keeps no other rows.
   rows: Deque<Row>,  // those that a resize can bring back, and then the window's
 }
 
@@ -27,6 +28,8 @@ pub fn Page.new(window: Window) -> Page {
   rows = Deque.of(List.filled(window.rows, Row {}))
   Page { columns: window.columns, height: window.rows, rows }
 }
+
+pub fn Page.full_screen(window: Window) -> Page { Page { ..Page(window), is_shells: false } }
 
 // How many rows there are above the window.
 fn Page.top(self) -> Size { @rows.size - @height }
@@ -74,7 +77,7 @@ pub fn Page.keep_at_most(edit self, count: Size) {
 // These three move the rows from `from` up to `to` by one, and leave the others where they are.
 pub fn Page.scroll_up(edit self, from: Size, to: Size, is_styled: Bool) {
   @rows.insert(@top() + to, @blank_row(is_styled))
-  if from == 0 { return @keep_at_most(kept_rows) }
+  if from == 0 { return @keep_at_most(if @is_shells { kept_rows } else { 0 }) }
 
   // Only a row that leaves by the window's top can come back.
   @rows.remove(@top() - 1 + from)
