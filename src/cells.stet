@@ -12,6 +12,8 @@ pub data Cell {
 
 pub fn Cell.is_space(self) -> Bool { @char == ' ' and @part != :right and @marks.is_empty() }
 
+pub fn Cell.width(self) -> Size { if @part == :left { 2 } else { 1 } }
+
 // The row is blank after its last item, so a short line costs little in a wide window.
 pub data Cells { items: List<Cell> = [] }
 
@@ -33,7 +35,7 @@ pub fn Cells.is_blank(self) -> Bool { @items.all(cell => cell.is_space()) }
 pub fn Cells.put(edit self, column: Size, take cell: Cell) {
   if column == @items.size and cell.part == :whole { return @items.push(cell) }
 
-  end = column + if cell.part == :left { 2 } else { 1 }
+  end = column + cell.width()
   @split_at(column)
   @split_at(end)
   @pad_to(end)
@@ -74,6 +76,11 @@ pub fn Cells.delete(edit self, column: Size, count: Size, columns: Size, is_styl
   @pad_to(columns)
   @items.remove_range(column, column + count)
   @items.grow_by(count, Cell { is_styled })
+}
+
+// Returns the column at which the character that covers this one starts.
+pub fn Cells.start_of(self, column: Size) -> Size {
+  if @items.get(column)?.part == :right { column - 1 } else { column }
 }
 
 pub fn Cells.pad_to(edit self, columns: Size) { @items.grow_to(columns, Cell {}) }

@@ -290,16 +290,16 @@ fn Tracker.perhaps_restore_cursor(edit self, obeyed_by: Reader) {
 }
 
 // The modes in a sequence such as ESC [?7;1049h.
-fn private_modes(parameters: [u8]) -> List<Int> {
+pub fn private_modes(parameters: [u8]) -> List<Int> {
   numbers = parameters.strip_prefix("?") else return []
   if not are_numbers(numbers) or parameters.size > max_agreed_parameter_bytes { return [] }
   numbers.split(';').filter_map(number => number_in(number))
 }
 
-fn are_numbers(parameters: [u8]) -> Bool { parameters.all(byte => byte is '0'..='9' | ';' | ':') }
+pub fn are_numbers(parameters: [u8]) -> Bool { parameters.all(byte => byte is '0'..='9' | ';' | ':') }
 
 // Whether code 8 is in force after the sequence ESC [ `parameters` m, which sets its style.
-fn conceals_after(parameters: [u8], was_concealing: Bool) -> Bool {
+pub fn conceals_after(parameters: [u8], was_concealing: Bool) -> Bool {
   codes = parameters.split(';').list()
   var is_concealing = was_concealing, at = 0
   while at < codes.size {

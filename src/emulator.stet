@@ -4,11 +4,16 @@
 import unicode
 import extra/tui { Style }
 import ./cells { Cell }
+import ./concealed { are_numbers }
 import ./lexer { Token }
 import ./page { Page }
+import ./pen { Pen }
 import ./recording { Window }
 
 const usual_tab_width = 8
+
+// The grid keeps no more than this on one character.
+const max_marks = 15
 
 // What the characters from _ to ~ are in the set that draws lines.
 const line_drawing: List<Char> = " ◆▒␉␌␍␊°±␤␋┘┐┌└┼⎺⎻─⎼⎽├┤┴┬│≤≥π≠£·".char_list()
@@ -18,6 +23,7 @@ data Cursor {
   column: Size = 0,
   row: Size = 0,
   style: Style = Style {},
+  is_concealing: Bool = false,
   counts_from_region: Bool = false,         // origin mode
   draws_lines: [Bool; 2] = [false, false],  // for each of the two character sets
   is_shifted: Bool = false,                 // whether it uses the second one
@@ -37,6 +43,7 @@ pub type Emulator {
   cursor: Cursor = Cursor {},
   saved: Cursor = Cursor {},
   last_char: Char = ' ',
+  may_join: Bool = false,  // whether the next character can be more of an emoji
   modes: Modes = Modes {},
   region: Region,
   tab_stops: List<Bool>,  // by column
@@ -59,10 +66,8 @@ pub fn Emulator.obey(edit self, token: Token) {
     :escape(body, last) => @obey_escape(body, last)
     :sequence(body, last) => if are_numbers(body) {
       @obey_sequence(body, last)
-    } else if last is 'h' | 'l'
-        and body.strip_prefix("?") is some(numbers)
-        and are_numbers(numbers) {
-      for mode in numbers.split(';') { @set_private_mode(number_at(mode, 0), last == 'h') }
+    } else if last is 'h' | 'l' {
+      for mode in concealed.private_modes(body) { @set_private_mode(mode, last == 'h') }
     } else if body == "!" and last == 'p' {
       @reset_modes()
     }
@@ -75,22 +80,76 @@ fn Emulator.in_current_set(self, char: Char) -> Char {
 }
 
 fn Emulator.print(edit self, char: Char) {
-  width = if char <= '~' { 1 } else { unicode.char_width(char) }
-  if width == 0 or width > @page.columns { return }
+  if char.is_unsafe_to_print() or (char > '~' and @join(char)) { return }
+
+  @put(char, width_of(char))
+}
+
+fn width_of(char: Char) -> Int {
+  if char <= '~' { 1 } else { unicode.char_width(char) }
+}
+
+// An older recording can still have text in its background's color.
+fn Emulator.conceals(self) -> Bool {
+  @cursor.is_concealing or (Pen { style: @cursor.style }).is_invisible()
+}
+
+// Gives a character cells of its own.
+fn Emulator.put(edit self, char: Char, width: Int, take marks: Text = "") {
+  if width > @page.columns { return }
 
   if @cursor.column + width > @page.columns {
     if @modes.wraps { @wrap() } else { @cursor.column = @page.columns - width }
   }
 
-  if @modes.inserts {
-    @page.cells(@cursor.row).insert(@cursor.column, width, @page.columns, false)
+  (column, is_styled) = (@cursor.column, @cursor.style != Style {})
+  is_concealed = @conceals()
+  columns = @page.columns
+  edit cells = @page.cells(@cursor.row)
+  if @modes.inserts { cells.insert(column, width, columns, false) }
+  if is_concealed {
+    for at in column..column + width { cells.put(at, Cell { is_styled }) }
+  } else {
+    cells.put(column, Cell {
+      char,
+      part: if width == 2 { :left } else { :whole },
+      is_styled,
+      marks,
+    })
   }
 
-  is_styled = @cursor.style != Style {}
-  cell = Cell { char, part: if width == 2 { :left } else { :whole }, is_styled }
-  @page.cells(@cursor.row).put(@cursor.column, cell)
   @cursor.column += width
   @last_char = char
+  @may_join = true
+}
+
+// Adds an accent or a part of an emoji to the character before the cursor. Returns false if this
+// character needs cells of its own.
+fn Emulator.join(edit self, char: Char) -> Bool {
+  is_mark = width_of(char) == 0
+  if @cursor.column == 0 or not (is_mark or @may_join) { return is_mark }
+
+  (is_concealed, columns) = (@conceals(), @page.columns)
+  edit cells = @page.cells(@cursor.row)
+  cells.pad_to(@cursor.column)
+  start = cells.start_of(@cursor.column - 1)
+  edit cell = cells.items[start]
+  joined = "{cell.char}{cell.marks}{char}"
+  width = unicode.display_width(joined)
+  if not is_mark and (width > 2 or unicode.grapheme_count(joined) > 1) { return false }
+  if is_concealed or cell.marks.char_count() == max_marks { return true }
+
+  if width <= cell.width() {
+    cell.marks.push_char(char)
+  } else if @may_join and width <= columns {
+    // It has become wide, so it may no longer fit on its row.
+    (first, marks) = (cell.char, "{cell.marks}{char}")
+    cell = Cell {}
+    @cursor.column = start
+    @put(first, width, marks)
+  }
+
+  true
 }
 
 fn Emulator.wrap(edit self) {
@@ -106,12 +165,12 @@ fn Emulator.wrap(edit self) {
 fn Emulator.obey_control(edit self, byte: u8) {
   match byte {
     '\x08' => @move_to(@column() - 1, @cursor.row)
-    '\t' => @tab_forward(1)
+    '\t' => if @cursor.column < @page.columns { @tab(1) }
     '\n' | '\x0b' | '\x0c' => {
       @line_feed()
       if @modes.line_feed_returns { @cursor.column = 0 }
     }
-    '\r' => @cursor.column = 0
+    '\r' => @move_to(0, @cursor.row)
     '\x0e' | '\x0f' => @cursor.is_shifted = byte == '\x0e'
     else => {}
   }
@@ -141,6 +200,8 @@ fn Emulator.obey_sequence(edit self, numbers: [u8], last: u8) {
   count = max(kind, 1)
   (column, row, columns) = (@column(), @cursor.row, @page.columns)
   cells = min(count, columns - column)
+  if last is 'P' | 'S' | 'T' | 'X' | '@' or (last is 'J' | 'K' and kind <= 2) { @may_join = false }
+
   match last {
     'A' => @move_down(column, -count)
     'B' | 'e' => @move_down(column, count)
@@ -151,11 +212,8 @@ fn Emulator.obey_sequence(edit self, numbers: [u8], last: u8) {
     'G' | '`' => @move_to(count - 1, row)
     'H' | 'f' => @place_cursor(number_at(numbers, 1) - 1, count - 1)
     'd' => @place_cursor(column, count - 1)
-    'I' => {
-      @cursor.column = column
-      @tab_forward(count)
-    }
-    'Z' => @tab_back(count)
+    'I' => @tab(count)
+    'Z' => @tab(-count)
     'g' if kind == 0 => @tab_stops[column] = false
     'g' if kind == 3 => @tab_stops = List.filled(columns, false)
     'J' => @erase_in_window(kind)
@@ -168,8 +226,11 @@ fn Emulator.obey_sequence(edit self, numbers: [u8], last: u8) {
     's' => @saved = @cursor
     'u' => @restore_cursor()
     'r' => @set_region(count - 1, number_at(numbers, 1))
-    'h' | 'l' => for mode in numbers.split(';') { @set_mode(number_at(mode, 0), last == 'h') }
-    'm' => @cursor.style = @cursor.style.after_codes(numbers)
+    'h' | 'l' => for mode in numbers.split(';') { @set_mode(mode.to_int(), last == 'h') }
+    'm' => {
+      @cursor.style = @cursor.style.after_codes(numbers)
+      @cursor.is_concealing = concealed.conceals_after(numbers, @cursor.is_concealing)
+    }
     else => {}
   }
 }
@@ -182,6 +243,7 @@ fn Emulator.has_background(self) -> Bool { @cursor.style.background != :usual }
 
 // The cursor stops at the window's edges.
 fn Emulator.move_to(edit self, column: Int, row: Int) {
+  @may_join = false
   @cursor.column = column.clamp(0, @page.columns - 1)
   @cursor.row = row.clamp(0, @page.height - 1)
 }
@@ -209,6 +271,7 @@ fn Emulator.reverse_line_feed(edit self) {
   if @cursor.row != @region.top { return @move_down(@cursor.column, -1) }
 
   @page.scroll_down(@region.top, @region.end, @has_background())
+  @may_join = false
 }
 
 // L and M insert and delete rows at the cursor, and S and T scroll the whole region.
@@ -217,7 +280,7 @@ fn Emulator.move_rows(edit self, command: u8, count: Size) {
   (from, to) = (if is_at_cursor { @cursor.row } else { @region.top }, @region.end)
   if not @region.top <= from < to { return }
 
-  if is_at_cursor { @cursor.column = 0 }
+  if is_at_cursor { @move_to(0, from) }
   for _ in 0..min(count, to - from) {
     match command {
       'M' => @page.delete_row(from, to, @has_background())
@@ -236,12 +299,12 @@ fn Emulator.set_region(edit self, top: Size, end: Size) {
   @place_cursor(0, 0)
 }
 
-fn Emulator.set_mode(edit self, mode: Size, is_on: Bool) {
+fn Emulator.set_mode(edit self, mode: Int?, is_on: Bool) {
   if mode == 4 { @modes.inserts = is_on }
   if mode == 20 { @modes.line_feed_returns = is_on }
 }
 
-fn Emulator.set_private_mode(edit self, mode: Size, is_on: Bool) {
+fn Emulator.set_private_mode(edit self, mode: Int, is_on: Bool) {
   match mode {
     6 => {
       @cursor.counts_from_region = is_on
@@ -255,6 +318,7 @@ fn Emulator.set_private_mode(edit self, mode: Size, is_on: Bool) {
 
 fn Emulator.restore_cursor(edit self) {
   @cursor = @saved
+  @may_join = false
   if @cursor.counts_from_region {
     @cursor.row = @cursor.row.clamp(@region.top, @region.end - 1)
   }
@@ -291,21 +355,15 @@ fn Emulator.reset(edit self) {
   @last_char = ' '
 }
 
-fn Emulator.tab_forward(edit self, count: Size) {
-  var left = count
-  while left > 0 and @cursor.column < @page.columns - 1 {
-    @cursor.column += 1
-    if @tab_stops[@cursor.column] { left -= 1 }
+// Goes forward or back by this many tab stops.
+fn Emulator.tab(edit self, count: Int) {
+  var column = @column(), left = count.abs()
+  while left > 0 and @tab_stops.get(column + count.sign()) is some(is_stop) {
+    column += count.sign()
+    if is_stop { left -= 1 }
   }
-}
 
-fn Emulator.tab_back(edit self, count: Size) {
-  var left = count
-  @cursor.column = @column()
-  while left > 0 and @cursor.column > 0 {
-    @cursor.column -= 1
-    if @tab_stops[@cursor.column] { left -= 1 }
-  }
+  @move_to(column, @cursor.row)
 }
 
 fn Emulator.erase_in_row(edit self, kind: Size) {
@@ -339,8 +397,6 @@ fn Emulator.erase_in_window(edit self, kind: Size) {
     @page.keep_at_most(0)
   }
 }
-
-fn are_numbers(body: [u8]) -> Bool { body.all(byte => byte is '0'..='9' | ':' | ';') }
 
 // One that's left out is 0. A number may have details after a colon, which only a style uses.
 fn number_at(numbers: [u8], index: Size) -> Size {

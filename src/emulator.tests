@@ -44,30 +44,58 @@ fn plainest_difference(window: Window, take steps: List<Step>) -> Text? {
   difference(window, steps)
 }
 
-const texts: List<Str> = ["a", "bc", "defgh", "ijklmnopqrs", " ", "   ", "é", "日", "本語", "\r\n"]
+const texts: List<Str> = [
+  "a",
+  "bc",
+  "defgh",
+  "ijklmnopqrs",
+  " ",
+  "   ",
+  "é",
+  "日",
+  "本語",
+  "\u{301}",
+  "\u{200d}",
+  "\u{fe0f}",
+  "❤",
+  "👩",
+  "🏽",
+  "🇩",
+  "👩\u{200d}",
+  "\u{202e}",
+  "\u{9b}",
+  "\r\n",
+]
 
 const commands: List<Str> = [
   "\r", "\n", "\x08", "\t", "\x0b", "\x0c", "\x1bD", "\x1bE", "\x1bH", "\x1b[m", "\x1b[31m",
-  "\x1b[41m", "\x1b[H", "\x1b]0;title\x07", "\x1bktitle\x1b\\", "\x1bM", "\x1b7", "\x1b8", "\x1bc",
-  "\x1b[!p", "\x1b(0", "\x1b(B", "\x1b)0", "\x0e", "\x0f", "\x1b[?1049h", "\x1b[?1049l",
-  "\x1b[?47h", "\x1b[?1047l", "\x1b[1;2r", "\x1b[2;4r", "\x1b[4h", "\x1b[4l", "\x1b[20h",
-  "\x1b[4;20l", "\x1b[?6h", "\x1b[?6l", "\x1b[?7h", "\x1b[?25;7l",
+  "\x1b[42m", "\x1b[8m", "\x1b[28m", "\x1b[0;38;5;8m", "\x1b[H", "\x1b]0;title\x07",
+  "\x1bktitle\x1b\\", "\x1bM", "\x1b7", "\x1b8", "\x1bc", "\x1b[!p", "\x1b(0", "\x1b(B", "\x1b)0",
+  "\x0e", "\x0f", "\x1b[?1049h", "\x1b[?1049l", "\x1b[?47h", "\x1b[?1047l", "\x1b[1;2r",
+  "\x1b[2;4r", "\x1b[4h", "\x1b[4l", "\x1b[20h", "\x1b[4;20l", "\x1b[?6h", "\x1b[?6l", "\x1b[?7h",
+  "\x1b[?25;7l",
 ]
 
 const numbers: List<Str> = [
   "", "", "0", "1", "2", "3", "5", "99", "2;3", ";2", "1;2", "2:1", "99999",
 ]
 
+// Any byte may follow one of these.
+const unfinished: List<Str> = [
+  "", "\x1b", "\x1b(", "\x1b((", "\x1b#", "\x1b[", "\x1b[2", "\x1b[?", "\x1b[?2", "\x1b[?7:1",
+  "\x1b[>1", "\x1b[2 ", "\x1b[!", "\x1b[1!", "\x1b[4:1", "\x1b[8:1", "\x1b[38;2;8", "\x1b[38;8",
+  "\x1b[?1048", "\x1b]0;", "\x1bP",
+]
+
 fn any_of(edit rng: random.Rng, choices: [Str]) -> Str { choices[rng.below(choices.size)] }
 
 fn any_output(edit rng: random.Rng) -> List<u8> {
-  match rng.below(3) {
-    0 => concat([any_of(edit rng, texts)])
-    1 => concat([any_of(edit rng, commands)])
-    else => {
-      lasts = "ABCDEFGHIJKLMPSTXZ@`abdefgrsu"
-      concat(["\x1b[", any_of(edit rng, numbers), [lasts[rng.below(lasts.size)]]])
-    }
+  lasts = "ABCDEFGHIJKLMPSTXZ@`abdefgrsu"
+  match rng.below(10) {
+    0..=2 => concat([any_of(edit rng, texts)])
+    3..=5 => concat([any_of(edit rng, commands)])
+    6..=8 => concat(["\x1b[", any_of(edit rng, numbers), [lasts[rng.below(lasts.size)]]])
+    else => concat([any_of(edit rng, unfinished), [u8(rng.below(256))]])
   }
 }
 
