@@ -12,7 +12,9 @@ pub data Cell {
 
 pub fn Cell.is_space(self) -> Bool { @char == ' ' and @part != :right and @marks.is_empty() }
 
-pub fn Cell.width(self) -> Size { if @part == :left { 2 } else { 1 } }
+pub fn Cell.width(self) -> Size {
+  if @part == :left { 2 } else { 1 }
+}
 
 // The row is blank after its last item, so a short line costs little in a wide window.
 pub data Cells { items: List<Cell> = [] }
@@ -30,6 +32,13 @@ pub fn Cells.text(self) -> Text {
 }
 
 pub fn Cells.is_blank(self) -> Bool { @items.all(cell => cell.is_space()) }
+
+pub fn Cells.has_style(self) -> Bool { @items.any(cell => cell.is_styled) }
+
+// How many cells there are before the spaces at the end.
+pub fn Cells.text_size(self) -> Size {
+  (@items.find_last_where(cell => not cell.is_space()) else return 0) + 1
+}
 
 // Writes a `whole` cell, or a `left` one and its right half.
 pub fn Cells.put(edit self, column: Size, take cell: Cell) {
@@ -65,6 +74,7 @@ pub fn Cells.insert(edit self, column: Size, count: Size, columns: Size, is_styl
   rest = @items.split_off(column)
   @items.grow_by(count, Cell { is_styled })
   @items.append(rest)
+  @items.truncate(columns)
 }
 
 // Takes cells out, and adds blanks at the end of the row's `columns`.

@@ -296,7 +296,9 @@ pub fn private_modes(parameters: [u8]) -> List<Int> {
   numbers.split(';').filter_map(number => number_in(number))
 }
 
-pub fn are_numbers(parameters: [u8]) -> Bool { parameters.all(byte => byte is '0'..='9' | ';' | ':') }
+pub fn are_numbers(parameters: [u8]) -> Bool {
+  parameters.all(byte => byte is '0'..='9' | ';' | ':')
+}
 
 // Whether code 8 is in force after the sequence ESC [ `parameters` m, which sets its style.
 pub fn conceals_after(parameters: [u8], was_concealing: Bool) -> Bool {

@@ -6,7 +6,7 @@ import extra/tui { Style }
 import ./cells { Cell }
 import ./concealed { are_numbers }
 import ./lexer { Token }
-import ./page { Page }
+import ./page { Page, Place }
 import ./pen { Pen }
 import ./recording { Window }
 
@@ -72,6 +72,38 @@ pub fn Emulator.obey(edit self, token: Token) {
       @reset_modes()
     }
   }
+}
+
+pub fn Emulator.resize(edit self, window: Window) {
+  if (window.columns, window.rows) == (@page.columns, @page.height) { return }
+
+  resize_page(edit @page, window, edit @cursor, edit @saved, is_in_front: true)
+  if edit @behind is some(shell) {
+    var unused = Cursor {}
+    resize_page(edit shell.page, window, edit shell.saved, edit unused, is_in_front: false)
+  }
+
+  @region = Region { end: window.rows }
+  @tab_stops =
+    List.filled_by(window.columns, column => @tab_stops.get(column) else is_usual_tab_stop(column))
+  @may_join = false
+}
+
+fn resize_page(
+  edit page: Page,
+  window: Window,
+  edit cursor: Cursor,
+  edit saved: Cursor,
+  is_in_front: Bool,
+) {
+  var places = [
+    Place { column: cursor.column, row: cursor.row },
+    Place { column: saved.column, row: saved.row },
+  ]
+  page.resize(window, edit places)
+  if is_in_front { page.fill(edit places) }
+  cursor = Cursor { ..cursor, column: places[0].column, row: places[0].row }
+  saved = Cursor { ..saved, column: places[1].column, row: places[1].row }
 }
 
 fn Emulator.in_current_set(self, char: Char) -> Char {
@@ -318,7 +350,8 @@ fn Emulator.set_private_mode(edit self, mode: Int, is_on: Bool) {
 
 fn Emulator.restore_cursor(edit self) {
   @cursor = @saved
-  @may_join = false
+  @move_to(@saved.column, @saved.row)
+  if @saved.column == @page.columns { @cursor.column = @saved.column }  // It was about to wrap.
   if @cursor.counts_from_region {
     @cursor.row = @cursor.row.clamp(@region.top, @region.end - 1)
   }

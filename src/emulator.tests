@@ -2,8 +2,9 @@
 import random
 import ./grid { Grid, kept_rows }
 import ./lexer { Lexer }
+import ./recording { Side }
 
-type Step = print(List<u8>)
+type Step = print(List<u8>) | resize(Window)
 
 fn rows_of(pane: tui.Pane) -> List<Text> {
   first = pane.lines_scrolled - pane.scrollback_size()
@@ -23,6 +24,11 @@ fn difference(window: Window, steps: [Step]) -> Text? {
         grid.push(output)
         lexer.read(output, token => emulator.obey(token))
         history.add(" {output.percent_encode()}")
+      }
+      :resize(size) => {
+        grid.resize(size)
+        emulator.resize(size)
+        history.add(" {size.columns}x{size.rows}")
       }
     }
 
@@ -99,16 +105,37 @@ fn any_output(edit rng: random.Rng) -> List<u8> {
   }
 }
 
-fn any_window(edit rng: random.Rng) -> Window {
-  Window { columns: 1 + rng.below(10), rows: 1 + rng.below(5) }
+fn any_window(edit rng: random.Rng, min_columns: Side) -> Window {
+  Window { columns: min_columns + rng.below(10), rows: 1 + rng.below(5) }
+}
+
+// A resize to one column makes the grid lose wide characters, which a transcript has to keep. So
+// only a session that's all ASCII gets that narrow.
+fn any_step(edit rng: random.Rng, is_ascii: Bool) -> Step {
+  if rng.below(8) == 0 {
+    return :resize(any_window(edit rng, if is_ascii { 1 } else { 2 }))
+  }
+
+  :print(any_output(edit rng).filter(byte => byte < 0x80 or not is_ascii))
 }
 
 fn any_difference(edit rng: random.Rng) -> Text? {
-  window = any_window(edit rng)
-  plainest_difference(window, List.filled_by(40, _ => Step.print(any_output(edit rng))))
+  window = any_window(edit rng, 1)
+  is_ascii = rng.below(3) == 0
+  plainest_difference(window, List.filled_by(40, _ => any_step(edit rng, is_ascii)))
 }
 
 test "it has the same text as the grid, whatever is printed" (seed: u64) {
   var rng = random.new(seed)
   for _ in 0..20 { expect any_difference(edit rng) is none }
+}
+
+test "the same rows come back as on the grid, when there are more than it keeps" {
+  log = List.filled_by(400, number => "{number} {"x".repeat(number % 30)}\r\n").join("")
+  var steps: List<Step> = [:print(log.bytes)]
+  for (columns, rows) in [(3, 5), (40, 300), (7, 2), (2, 1200), (50, 9)] {
+    steps.extend([:resize(Window { columns, rows }), :print(concat(["\x1b[Hmark\x1b[9999B", log]))])
+  }
+
+  expect difference(Window { columns: 10, rows: 4 }, steps) is none
 }

@@ -1,7 +1,10 @@
 // One screen's rows, and those that have scrolled off it.
+part page_resize
+
 import ./cells { Cell, Cells }
 import ./grid { kept_rows }
 import ./recording { Side, Window }
+import ./wrapping { Spot, Unwrapped }
 
 // How a row ends. A wide character that doesn't fit leaves a gap, which isn't a space in the line.
 type End = line_break | wrap | wrap_with_gap
@@ -16,12 +19,17 @@ fn Row.text(self) -> Text {
   text
 }
 
+fn Row.wrap(edit self, columns: Side, leaves_gap: Bool) {
+  @cells.pad_to(columns)
+  @end = if leaves_gap { :wrap_with_gap } else { :wrap }
+}
+
 // Its methods count rows from the top of the window.
 pub type Page {
   pub readonly columns: Side,
-  pub readonly height: Side,
+  pub readonly height: Size,
   is_shells: Bool = true,  // Otherwise it's a full-screen program's own, which keeps no other rows.
-  rows: Deque<Row>,  // those that a resize can bring back, and then the window's
+  rows: Deque<Row>,        // those that a resize can bring back, and then the window's
 }
 
 pub fn Page.new(window: Window) -> Page {
@@ -34,6 +42,10 @@ pub fn Page.full_screen(window: Window) -> Page { Page { ..Page(window), is_shel
 // How many rows there are above the window.
 fn Page.top(self) -> Size { @rows.size - @height }
 
+fn Page.max_kept(self) -> Size {
+  if @is_shells { kept_rows } else { 0 }
+}
+
 fn Page.blank_row(self, is_styled: Bool) -> Row {
   Row {
     cells: Cells { items: List.filled(if is_styled { @columns } else { 0 }, Cell { is_styled }) },
@@ -44,9 +56,7 @@ pub fn Page.cells(edit self, row: Size) -> edit Cells { @rows[@top() + row].cell
 
 // Makes this row's line go on in the next row.
 pub fn Page.wrap(edit self, row: Size, leaves_gap: Bool) {
-  edit wrapped = @rows[@top() + row]
-  wrapped.cells.pad_to(@columns)
-  wrapped.end = if leaves_gap { :wrap_with_gap } else { :wrap }
+  @rows[@top() + row].wrap(@columns, leaves_gap)
 }
 
 // Makes this row the start of a line.
@@ -77,7 +87,7 @@ pub fn Page.keep_at_most(edit self, count: Size) {
 // These three move the rows from `from` up to `to` by one, and leave the others where they are.
 pub fn Page.scroll_up(edit self, from: Size, to: Size, is_styled: Bool) {
   @rows.insert(@top() + to, @blank_row(is_styled))
-  if from == 0 { return @keep_at_most(if @is_shells { kept_rows } else { 0 }) }
+  if from == 0 { return @keep_at_most(@max_kept()) }
 
   // Only a row that leaves by the window's top can come back.
   @rows.remove(@top() - 1 + from)
