@@ -6,6 +6,7 @@ import extra/tui { Style }
 import ./cells { Cell }
 import ./concealed { are_numbers }
 import ./lexer { Token }
+import ./lines { Line }
 import ./page { Page, Place }
 import ./pen { Pen }
 import ./recording { Window }
@@ -72,6 +73,12 @@ pub fn Emulator.obey(edit self, token: Token) {
       @reset_modes()
     }
   }
+}
+
+// All the lines of the shell's screen.
+pub fn Emulator.into_lines(take self) -> List<Line> {
+  @close_full_screen()
+  @page.into_lines()
 }
 
 pub fn Emulator.resize(edit self, window: Window) {

@@ -5,12 +5,14 @@ import exec
 import io
 import terminal
 import extra/tui
+import ./lines { Line }
 import ./offset { Offset }
 import ./playback
 import ./player { Player }
 import ./recorder
 import ./recording { Recording, max_millis }
 import ./seeker { Seeker }
+import ./transcript { Transcript }
 import ./viewer { Viewer }
 
 // Records a terminal session, and plays it back.
@@ -19,6 +21,7 @@ type Rewind =
   | record(file: cli.File, command: cli.Rest)
   | play(file: cli.File, Play)  // play a recording
   | show(file: cli.File, Show)  // print the screen at one moment, as plain text
+  | text(file: cli.File)        // print every line, including those that scrolled off
 
 data Play {
   at: Offset?,                   // start paused at this time into the recording, such as 1:30
@@ -134,7 +137,30 @@ fn show(file: cli.File, options: Show) -> u8 {
   0
 }
 
-// The grid is only tested to hold no control characters, so this makes sure.
+fn print_transcript(file: cli.File) -> u8 {
+  claim never uses files except [files.read]
+  claim never uses programs
+  claim never uses Stdout except [print_lines]
+  claim never uses Stderr except [warn_if_cut_off]
+
+  recording = load(file)
+  print_lines(Transcript(recording).lines)
+  warn_if_cut_off(recording)
+  0
+}
+
+fn print_lines(lines: [Line]) {
+  // Whatever is in the file, the only control character that's printed is the line break.
+  claim before Console.print(text) {
+    every char in text.chars { char == '\n' or not char.is_unsafe_to_print() }
+  }
+
+  claim never uses Stdout except [Console.print]
+
+  for line in lines { Console.print(without_controls(line.text)) }
+}
+
+// The grid and the transcript are only tested to hold no control characters, so this makes sure.
 fn without_controls(screen: Str) -> Text {
   claim every char in result.chars { char == '\n' or not char.is_unsafe_to_print() }
 
@@ -152,6 +178,7 @@ fn main() -> u8 {
     :record(file, words) => record(file, words)
     :play(file, options) => play(file, options)
     :show(file, options) => show(file, options)
+    :text(file) => print_transcript(file)
   } catch e {
     io.report(1, "rewind: {e}")
   }

@@ -5,7 +5,7 @@ import server/scenarios {
   CommandResult, HostProcess, becomes_true, count_writes_containing, power_loss, read_file_bytes,
   run_command, set_disk_fault, start_command, wait, write_file,
 }
-import ./recording { Event, Side, Window }
+import ./recording { Event, Millis, Side, Window }
 import ./samples { end, file_in_window, file_of, output, resize }
 
 with scenarios
@@ -578,4 +578,60 @@ test "rows that scroll off after that still come back" {
 test "erasing part of the screen, or a full-screen program's own, doesn't count" {
   erased = after_thirty_lines(each("\x1b[J", "\x1b[?1049h\x1b[H\x1b[2J\x1b[?1049l"))
   expect_last_screen([erased, resize(10, 60, 14)], numbered_lines(18, 30, "\n"))
+}
+
+// Here \n stands for a carriage return and a line feed.
+fn print_at(second: Millis, text: Str) -> Event {
+  output(second * 1000, text.replace("\n", "\r\n"))
+}
+
+// Runs a test's commands on a recording `f`, which ends a second after these events.
+fn with_events(events: [Event], scene: fn(), columns: Side = 80, rows: Side = 24) {
+  with_session(() => {
+    last = events[events.size - 1].time
+    write_file("f", file_in_window(columns, rows, events + [end(last + 1000, 0)]))
+    scene()
+  })
+}
+
+fn prints(lines: [Str]) -> CommandResult {
+  CommandResult { stdout: lines.map(line => "{line}\n").join("") }
+}
+
+// The lines 1 to 3,000, with this as the 137th.
+fn flood(odd_one: Str) -> Text {
+  List.filled_by(3000, at => if at == 136 { "{odd_one}\n" } else { "line {at + 1}\n" }).join("")
+}
+
+fn flooded() -> List<Event> { [print_at(1, flood("\x1b[31mError\x1b[0m: db refused"))] }
+
+test "text prints every line of a flood" {
+  with_events(flooded(), () => {
+    expect run_command("text f") == CommandResult { stdout: flood("Error: db refused") }
+  })
+}
+
+test "text prints what clears and resets wiped, however the output is split" {
+  printed = "\x1b[H\x1b[2J\x1b[3Jthree\r\n\x1bcfour\r\n\x1b[H\x1b[Jfive\r\n"
+  pieces =
+    printed.bytes.chunks(each(1, 100)).map(piece => Event { time: 2000, change: :output(piece) })
+  with_events([print_at(1, "one\ntwo\n")] + pieces, () => {
+    expect run_command("text f") == prints(["one", "two", "three", "four", "five"])
+  })
+}
+
+// Writes a recording `f` that has a title and concealed text, and is cut off in its second event.
+fn write_torn_secrets() {
+  events = [print_at(1, "\x1b]0;token\x1b\\a\x1b[8mtoken\x1b[0mb\n"), print_at(2, "late\n")]
+  write_file("f", file_in_window(80, 24, events[..1]) + events[1].encode()[..12])
+}
+
+const torn_warning =
+  "rewind: the recording is cut off at 0:01.000, before 12 bytes that can't be read\n"
+
+test "text leaves out hidden text, and says when a recording is cut off" {
+  with_session(() => {
+    write_torn_secrets()
+    expect run_command("text f") == CommandResult { stdout: "a     b\n", stderr: torn_warning }
+  })
 }

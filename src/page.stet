@@ -1,8 +1,9 @@
-// One screen's rows, and those that have scrolled off it.
+// One screen's rows, and the lines that have left it.
 part page_resize
 
 import ./cells { Cell, Cells }
 import ./grid { kept_rows }
+import ./lines { Line, Lines, Piece }
 import ./recording { Side, Window }
 import ./wrapping { Spot, Unwrapped }
 
@@ -29,7 +30,8 @@ pub type Page {
   pub readonly columns: Side,
   pub readonly height: Size,
   is_shells: Bool = true,  // Otherwise it's a full-screen program's own, which keeps no other rows.
-  rows: Deque<Row>,        // those that a resize can bring back, and then the window's
+  rows: Deque<Row>,  // those that a resize can bring back, and then the window's
+  finished: Lines = Lines(),  // all that's above those
 }
 
 pub fn Page.new(window: Window) -> Page {
@@ -61,7 +63,8 @@ pub fn Page.wrap(edit self, row: Size, leaves_gap: Bool) {
 
 // Makes this row the start of a line.
 pub fn Page.start_line(edit self, row: Size) {
-  if edit @rows.get(@top() + row - 1) is some(above) { above.end = :line_break }
+  edit above = @rows.get(@top() + row - 1) else return @finished.end_line()
+  above.end = :line_break
 }
 
 // An erase that reaches the end of a row ends its line there.
@@ -74,14 +77,30 @@ pub fn Page.erase_rows(edit self, from: Size, to: Size, is_styled: Bool) {
   for row in from..to { @erase_cells(row, 0, @columns, is_styled) }
 }
 
-// Clears the window, and no row comes back after that.
+// Clears the window. Its lines are finished, and no row comes back after that.
 pub fn Page.wipe(edit self, is_styled: Bool) {
-  @rows = Deque.of(List.filled(@height, @blank_row(is_styled)))
+  top = @top()
+  while @rows.size > top and @rows[@rows.size - 1].cells.is_blank() { @rows.pop_back() }
+  while not @rows.is_empty() { @finish_first_row() }
+  @finished.end_line()
+  for _ in 0..@height { @rows.push_back(@blank_row(is_styled)) }
 }
 
 // Leaves at most this many rows that can come back.
 pub fn Page.keep_at_most(edit self, count: Size) {
-  while @top() > count { @rows.pop_front() }
+  while @top() > count { @finish_first_row() }
+}
+
+fn Page.finish_first_row(edit self) {
+  row = @rows.remove(0)
+  if @is_shells {
+    @finished.add(Piece { text: row.text(), goes_on: row.end != :line_break })
+  }
+}
+
+pub fn Page.into_lines(take self) -> List<Line> {
+  @wipe(is_styled: false)
+  @finished.into_list()
 }
 
 // These three move the rows from `from` up to `to` by one, and leave the others where they are.

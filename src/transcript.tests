@@ -1,0 +1,58 @@
+import ./recording { Event, Millis, Side }
+import ./samples { file_in_window, output, resize }
+
+fn transcript_of(columns: Side, rows: Side, events: [Event]) -> Transcript {
+  Transcript(Recording.decode(file_in_window(columns, rows, events)))
+}
+
+// The lines, with a | between them, in a window of 10 columns and 4 rows.
+fn text_after(events: [Event]) -> Text {
+  transcript_of(10, 4, events).lines.map(line => line.text).join("|")
+}
+
+// Here \n stands for a carriage return and a line feed.
+fn print(time: Millis, text: Str) -> Event { output(time, text.replace("\n", "\r\n")) }
+
+fn text_of(printed: Str) -> Text { text_after([print(0, printed)]) }
+
+test text_of {
+  ""                                    => ""
+  "\n\n"                                => ""
+  "\na  \n\nb\n\n"                      => "|a||b"
+  "1\n2\n3\n4\n5\n6"                    => "1|2|3|4|5|6"
+  "ten chars!\nnext"                    => "ten chars!|next"
+  "a line          that wraps\nnext"    => "a line          that wraps|next"
+  "123456789日本"                       => "123456789日本"
+  "10%\r50%\rdone"                      => "done"
+  "a\x1b[8mb\x1b[m \x1b[30;40mc\x1b[md" => "a   d"
+  "\x1b]0;title\x07\x1bktitle\x1b\\a"   => "a"
+  "a\n\x1b[?1049h1\n2\n3\n4\n5\x1b[2J6" => "a"
+  "a\n\x1b[?1049hb\x1b[?1049lc"         => "a|c"
+  "a\n\x1b[?1049hb\x1bcc"               => "a|c"
+}
+
+test "what's wiped is kept once, and doesn't run into what follows" {
+  wipe = each("\x1b[H\x1b[2J", "\x1b[2J\x1b[3J\x1b[H", "\x1b[3J\x1b[H\x1b[J", "\x1bc")
+  expect text_of("1\n2\n3\n4\n5\n{wipe}{wipe}6") == "1|2|3|4|5|6"
+  expect text_of("{"x".repeat(50)} {wipe}6") == "{"x".repeat(50)}|6"
+}
+
+test "what's erased in place is gone" {
+  expect text_of("1\n2\n3\x1b[A\r\x1b[J4") == "1|4"
+  expect text_of("1\n2\n3\x1b[A\x1b[2K") == "1||3"
+  expect text_of("1\n2\n3\x1b[A\x1b[M") == "1|3"
+}
+
+test "a line stays whole when its start can no longer come back" {
+  expect text_of("{"x".repeat(50)}\x1b[3Jyz") == "{"x".repeat(50)}yz"
+}
+
+test "a row that a resize brings back can still be rewritten" {
+  expect text_after([print(0, "1\n2\n3\n4\n5"), resize(1, 10, 5), print(2, "\x1b[Hone")])
+    == "one|2|3|4|5"
+}
+
+test "a window of one column loses no wide character" {
+  events = [print(0, "日a本\n語\n"), resize(1, 1, 3), print(2, "b\n")]
+  expect text_after(events + each([], [resize(3, 9, 9)])) == "日a本|語|b"
+}
