@@ -193,12 +193,11 @@ fn Emulator.join(edit self, char: Char) -> Bool {
 
 fn Emulator.wrap(edit self) {
   // Below the region, the last row is written over again.
-  if @cursor.row < @page.height - 1 or @region.end == @page.height {
-    @page.wrap(@cursor.row, leaves_gap: @cursor.column < @page.columns)
-  }
-
+  has_next_row = @cursor.row < @page.height - 1 or @region.end == @page.height
+  leaves_gap = @cursor.column < @page.columns
   @line_feed()
   @cursor.column = 0
+  if has_next_row { @page.continue_line(@cursor.row, leaves_gap) }
 }
 
 fn Emulator.obey_control(edit self, byte: u8) {

@@ -1,10 +1,17 @@
-// These tests give the same output to the emulator and to the player's grid.
+// Most of these tests give the same output to the emulator and to the player's grid.
 import random
 import ./grid { Grid, kept_rows }
 import ./lexer { Lexer }
 import ./recording { Side }
 
 type Step = print(List<u8>) | resize(Window)
+
+fn Emulator.take_step(edit self, step: Step, edit lexer: Lexer) {
+  match step {
+    :print(output) => lexer.read(output, token => @obey(token))
+    :resize(window) => @resize(window)
+  }
+}
 
 fn rows_of(pane: tui.Pane) -> List<Text> {
   first = pane.lines_scrolled - pane.scrollback_size()
@@ -19,15 +26,14 @@ fn difference(window: Window, steps: [Step]) -> Text? {
   var grid = Grid(window, kept_rows), emulator = Emulator(window), lexer = Lexer()
   var history = "{window}"
   for step in steps {
+    emulator.take_step(step, edit lexer)
     match step {
       :print(output) => {
         grid.push(output)
-        lexer.read(output, token => emulator.obey(token))
         history.add(" {output.percent_encode()}")
       }
       :resize(size) => {
         grid.resize(size)
-        emulator.resize(size)
         history.add(" {size.columns}x{size.rows}")
       }
     }
@@ -138,4 +144,41 @@ test "the same rows come back as on the grid, when there are more than it keeps"
   }
 
   expect difference(Window { columns: 10, rows: 4 }, steps) is none
+}
+
+// None of these writes over any text, or erases it in place.
+const harmless: List<Str> = [
+  "\n", "\x1bM", "\x1b[2S", "\x1b[2T", "\x1b[L", "\x1b[9L", "\x1b[2;4r", "\x1b[1;2r", "\x1b[r",
+  "\x1b[H", "\x1b[9B", "\x1b[2J", "\x1b[3J", "\x1b[r\x1b[?1049h\x1b[Mown\x1b[1J", "\x1b[?1049l",
+  "\x1bc",
+]
+
+fn Emulator.written_lines(self) -> List<Line> {
+  (copy self).into_lines().filter(line => not line.text.is_empty())
+}
+
+fn letters_in(lines: [Line]) -> Text { lines.map(line => line.text.replace(" ", "")).join("") }
+
+test "whatever was printed, no scroll, clear or resize loses, repeats or reorders any of it" (
+  seed: u64,
+) {
+  var rng = random.new(seed)
+  for _ in 0..10 {
+    var emulator = Emulator(any_window(edit rng, 1)), lexer = Lexer()
+    for _ in 0..40 {
+      emulator.take_step(any_step(edit rng, is_ascii: false), edit lexer)
+    }
+
+    emulator.take_step(:print([0x18]), edit lexer)  // It ends any unfinished sequence.
+    for _ in 0..15 {
+      before = emulator.written_lines()
+      emulator.take_step(:print(any_of(edit rng, harmless).bytes), edit lexer)
+
+      // A row that's inserted can cut a line in two.
+      scrolled = emulator.written_lines()
+      expect letters_in(scrolled) == letters_in(before)
+      if rng.below(3) == 0 { emulator.resize(any_window(edit rng, 1)) }
+      expect emulator.written_lines() == scrolled
+    }
+  }
 }

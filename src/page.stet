@@ -3,27 +3,10 @@ part page_resize
 
 import ./cells { Cell, Cells }
 import ./grid { kept_rows }
-import ./lines { Line, Lines, Piece }
+import ./lines { Line, Lines }
 import ./recording { Side, Window }
+import ./row { Row }
 import ./wrapping { Spot, Unwrapped }
-
-// How a row ends. A wide character that doesn't fit leaves a gap, which isn't a space in the line.
-type End = line_break | wrap | wrap_with_gap
-
-data Row { cells: Cells = Cells {}, end: End = :line_break }
-
-// Only the end of a line loses its spaces.
-fn Row.text(self) -> Text {
-  var text = @cells.text()
-  if @end == :line_break { text.truncate(text.trim_end().size) }
-  if @end == :wrap_with_gap and text.ends_with(" ") { _ = text.pop() }
-  text
-}
-
-fn Row.wrap(edit self, columns: Side, leaves_gap: Bool) {
-  @cells.pad_to(columns)
-  @end = if leaves_gap { :wrap_with_gap } else { :wrap }
-}
 
 // Its methods count rows from the top of the window.
 pub type Page {
@@ -56,15 +39,26 @@ fn Page.blank_row(self, is_styled: Bool) -> Row {
 
 pub fn Page.cells(edit self, row: Size) -> edit Cells { @rows[@top() + row].cells }
 
-// Makes this row's line go on in the next row.
-pub fn Page.wrap(edit self, row: Size, leaves_gap: Bool) {
-  @rows[@top() + row].wrap(@columns, leaves_gap)
+// Makes this row more of the line that's above it.
+pub fn Page.continue_line(edit self, row: Size, leaves_gap: Bool) {
+  index = @top() + row
+  edit above = @rows.get(index - 1) else return
+  above.wrap(@columns, leaves_gap)
+
+  if above.lost.is_empty() { return }
+
+  // Lost rows can't be in the middle of a line, so they move to its end.
+  above.cut_from_next()
+  lost = above.take_lost()
+  var last = index
+  while @rows[last].wraps() { last += 1 }
+  @rows[last].add_lost_before(lost)
 }
 
 // Makes this row the start of a line.
 pub fn Page.start_line(edit self, row: Size) {
   edit above = @rows.get(@top() + row - 1) else return @finished.end_line()
-  above.end = :line_break
+  above.cut_from_next()
 }
 
 // An erase that reaches the end of a row ends its line there.
@@ -80,7 +74,7 @@ pub fn Page.erase_rows(edit self, from: Size, to: Size, is_styled: Bool) {
 // Clears the window. Its lines are finished, and no row comes back after that.
 pub fn Page.wipe(edit self, is_styled: Bool) {
   top = @top()
-  while @rows.size > top and @rows[@rows.size - 1].cells.is_blank() { @rows.pop_back() }
+  while @rows.size > top and @rows[@rows.size - 1].is_empty() { @rows.pop_back() }
   while not @rows.is_empty() { @finish_first_row() }
   @finished.end_line()
   for _ in 0..@height { @rows.push_back(@blank_row(is_styled)) }
@@ -93,9 +87,7 @@ pub fn Page.keep_at_most(edit self, count: Size) {
 
 fn Page.finish_first_row(edit self) {
   row = @rows.remove(0)
-  if @is_shells {
-    @finished.add(Piece { text: row.text(), goes_on: row.end != :line_break })
-  }
+  if @is_shells { row.finish(edit @finished) }
 }
 
 pub fn Page.into_lines(take self) -> List<Line> {
@@ -109,26 +101,43 @@ pub fn Page.scroll_up(edit self, from: Size, to: Size, is_styled: Bool) {
   if from == 0 { return @keep_at_most(@max_kept()) }
 
   // Only a row that leaves by the window's top can come back.
-  @rows.remove(@top() - 1 + from)
-  @start_line(from)
+  @lose(@top() - 1 + from)
 }
 
 pub fn Page.scroll_down(edit self, from: Size, to: Size, is_styled: Bool) {
   @start_line(from)
   top = @top()
   @rows.insert(top + from, @blank_row(is_styled))
-  @rows.remove(top + to)
-  @start_line(to)
+  @drop_off_bottom(top + to)
 }
 
 pub fn Page.delete_row(edit self, from: Size, to: Size, is_styled: Bool) {
   @start_line(from)
   top = @top()
   @rows.insert(top + to, @blank_row(is_styled))
+  lost = @rows[top + from].take_lost()
   @rows.remove(top + from)
+  if edit @rows.get(top + from - 1) is some(above) {
+    above.add_lost(lost)
+  } else {
+    for piece in take lost.into_list() { @finished.add(piece) }
+  }
+}
+
+// Takes a row off the screen for good. Nothing erased it, so the row above keeps its text.
+fn Page.lose(edit self, index: Size) {
+  row = @rows.remove(index)
+  edit above = @rows[index - 1]
+  if @is_shells { above.keep_lost(row) } else { above.cut_from_next() }
+}
+
+// An empty row that's pushed down and out was never a line.
+fn Page.drop_off_bottom(edit self, index: Size) {
+  if @rows[index].is_empty() { @rows.remove(index) } else { @lose(index) }
+  @rows[index - 1].cut_from_next()
 }
 
 // Each row that's kept, as `tui.Pane.row` gives its text.
 pub fn Page.kept_text(self) -> List<Text> {
-  @rows.map(row => if row.end == :line_break { "{row.text()}\n" } else { row.text() })
+  @rows.map(row => if row.wraps() { row.text() } else { "{row.text()}\n" })
 }

@@ -57,10 +57,7 @@ fn Page.shrink(edit self, height: Size, edit places: Places) {
   @keep_at_most(@max_kept())
 }
 
-fn Page.drop_last_row(edit self) {
-  @rows.pop_back()
-  @rows[@rows.size - 1].end = :line_break
-}
+fn Page.drop_last_row(edit self) { @drop_off_bottom(@rows.size - 1) }
 
 fn Page.crop(edit self, columns: Side, edit places: Places) {
   for row in 0..@height {
@@ -106,7 +103,7 @@ fn Page.is_last_row_spare(self) -> Bool {
 // the end of the row above.
 fn Page.top_left(self) -> Place {
   top = @top()
-  if @rows.get(top - 1)?.end is not some(:wrap | :wrap_with_gap) { return Place { row: top } }
+  if top == 0 or not @rows[top - 1].wraps() { return Place { row: top } }
   Place { column: @columns, row: top - 1 }
 }
 
@@ -115,15 +112,15 @@ fn wrapped_again(take rows: List<Row>, columns: Side, edit marks: List<Place>) -
   old_marks = copy marks
   var new_rows = Deque<Row>(), line = Unwrapped(), spots = List<(Size, Spot)>()
   for index, row in take rows {
-    start = line.size()
+    (start, wraps) = (line.size(), row.wraps())
     line.add(take row.cells, has_gap: row.end == :wrap_with_gap)
     for which, mark in old_marks {
       if mark.row == index {
-        spots.push((which, line.spot(start + mark.column, goes_on: row.end != :line_break)))
+        spots.push((which, line.spot(start + mark.column, goes_on: wraps)))
       }
     }
 
-    if row.end != :line_break { continue }
+    if wraps { continue }
 
     wrapped = replace(edit line, Unwrapped()).wrapped(columns)
     for (which, spot) in replace(edit spots, []) {
@@ -131,14 +128,16 @@ fn wrapped_again(take rows: List<Row>, columns: Side, edit marks: List<Place>) -
       marks[which] = Place { column, row: new_rows.size + row_in_line }
     }
 
-    for at in 0..wrapped.row_count() {
+    last = wrapped.row_count() - 1
+    for at in 0..last {
       var new_row = Row { cells: wrapped.row(at) }
-      if at + 1 < wrapped.row_count() {
-        new_row.wrap(columns, leaves_gap: new_row.cells.items.size < columns)
-      }
-
+      new_row.wrap(columns, leaves_gap: new_row.cells.items.size < columns)
       new_rows.push_back(new_row)
     }
+
+    var last_row = Row { cells: wrapped.row(last), end: row.end, lost: take row.lost }
+    last_row.pass_on_spaces(wrapped.spaces_from_rows_above())
+    new_rows.push_back(last_row)
   }
 
   new_rows

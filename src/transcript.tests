@@ -56,3 +56,34 @@ test "a window of one column loses no wide character" {
   events = [print(0, "日a本\n語\n"), resize(1, 1, 3), print(2, "b\n")]
   expect text_after(events + each([], [resize(3, 9, 9)])) == "日a本|語|b"
 }
+
+test "rows that scroll out of a region are kept in their place" {
+  expect text_of("head\x1b[4Hfoot\x1b[2;3r\x1b[2H1\na line that wraps twice\n2\n3")
+    == "head|1|a line that wraps twice|2|3|foot"
+  expect text_of("\x1b[4Hfoot\x1b[1;3r1\n2\n3\n4\n5") == "1|2|3|4|5|foot"
+}
+
+test "so are those that are pushed off the bottom, unless they're empty" {
+  expect text_of("1\n2\n\n4\x1b[H\x1bMb\r\x1b[La\x1b[4H\n5") == "a|b|1|2||4|5"
+  expect text_of("1\n2\x1b[H\x1bMb\r\x1b[La\x1b[4H\n3") == "a|b|1|2|3"
+}
+
+test "so are those that a window gets too small for, even in the middle of a line" {
+  events = [print(0, "1\nbroken    in two\n3\x1b[H"), resize(1, each(10, 4), 2), resize(2, 20, 9)]
+  expect text_after(events + [print(3, "one\n\n4")]) == "one|broken    in two|3|4"
+}
+
+test "rows that were lost outlive the row above them" {
+  events = [print(0, "1\n2\n3\x1b[H"), resize(1, 10, 1)]
+  expect text_after(events + [print(2, "\x1b[M")]) == "2|3"
+  expect text_after(events + [print(2, "a line that wraps")]) == "a line that wraps|2|3"
+
+  rewritten = print(3, "\na line that wraps\x1b[HA LONGER ONE")
+  expect text_after(events + [resize(2, 10, 4), rewritten, resize(4, 20, 4)])
+    == "A LONGER ONEline that wraps|2|3"
+}
+
+test "a line keeps its spaces when its end is lost and its start is wrapped again" {
+  line = "a{" ".repeat(20)}z"
+  expect text_after([print(0, "{line}\x1b[H"), resize(1, 10, 2), resize(2, each(1..30), 2)]) == line
+}

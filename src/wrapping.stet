@@ -53,6 +53,12 @@ pub fn Wrapped.row(self, index: Size) -> Cells {
   Cells { items: @line.cells[start..end] }
 }
 
+// If the line used to end in a blank row, the spaces of the rows above that may now be at its end.
+pub fn Wrapped.spaces_from_rows_above(self) -> Size {
+  last = @row_count() - 1
+  @line.text_size - @starts[last] - @row(last).text_size()
+}
+
 // Returns a column and a row. A cursor that's past the text stays on the last row, and is only
 // about to wrap if the text fills that.
 pub fn Wrapped.place_of(self, spot: Spot) -> (Size, Size) {

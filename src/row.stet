@@ -1,0 +1,78 @@
+// One row of a page.
+import ./cells { Cells }
+import ./lines { Lines, Piece }
+import ./recording { Side }
+
+// How a row ends. A wide character that doesn't fit leaves a gap, which isn't a space in the line.
+pub type End = line_break | wrap | wrap_with_gap | wrap_to_lost_row
+
+// `lost` has rows that came next, and left the screen by some other way than its top. They can't be
+// in the transcript until this row is.
+pub data Row { cells: Cells = Cells {}, end: End = :line_break, lost: Deque<Piece> = Deque() }
+
+// Whether its line goes on in the screen's next row.
+pub fn Row.wraps(self) -> Bool { @end is :wrap | :wrap_with_gap }
+
+pub fn Row.is_empty(self) -> Bool { @cells.is_blank() and @lost.is_empty() }
+
+// Only a row that wraps has spaces at its end.
+pub fn Row.text(self) -> Text {
+  var text = @cells.text()
+  if not @wraps() { text.truncate(text.trim_end().size) }
+  if @end == :wrap_with_gap and text.ends_with(" ") { _ = text.pop() }
+  text
+}
+
+pub fn Row.wrap(edit self, columns: Side, leaves_gap: Bool) {
+  @cells.pad_to(columns)
+  @end = if leaves_gap { :wrap_with_gap } else { :wrap }
+}
+
+// Ends any line that runs into the screen's next row.
+pub fn Row.cut_from_next(edit self) {
+  if edit @lost.last() is some(piece) { piece.goes_on = false } else { @end = :line_break }
+}
+
+fn Row.piece(self) -> Piece { Piece { text: @text(), goes_on: @end != :line_break } }
+
+pub fn Row.finish(take self, edit lines: Lines) {
+  lines.add(@piece())
+  for piece in take @lost.into_list() { lines.add(piece) }
+}
+
+// Keeps the text of the screen's next row, which is leaving it.
+pub fn Row.keep_lost(edit self, take next: Row) {
+  @lost.push_back(next.piece())
+  @add_lost(take next.lost)
+  if not @wraps() { return }
+
+  text = @text()
+  @end = :wrap_to_lost_row
+  @pass_on_spaces(text.size - text.trim_end().size)
+}
+
+// A row that doesn't wrap loses its last spaces, so any that are in the middle of a line go to the
+// lost row that has the rest of it.
+pub fn Row.pass_on_spaces(edit self, count: Size) {
+  if @end == :wrap_to_lost_row { @lost[0].text.insert(0, " ".repeat(count)) }
+}
+
+pub fn Row.take_lost(edit self) -> Deque<Piece> { replace(edit @lost, Deque()) }
+
+pub fn Row.add_lost(edit self, take pieces: Deque<Piece>) { @lost = joined(@take_lost(), pieces) }
+
+pub fn Row.add_lost_before(edit self, take pieces: Deque<Piece>) {
+  @end = :line_break
+  @lost = joined(pieces, @take_lost())
+}
+
+// It moves the shorter one, or a long scroll would move the same rows again at each step.
+fn joined(take first: Deque<Piece>, take second: Deque<Piece>) -> Deque<Piece> {
+  if first.size < second.size {
+    while first.pop_back() is some(piece) { second.push_front(piece) }
+    return second
+  }
+
+  while second.pop_front() is some(piece) { first.push_back(piece) }
+  first
+}
