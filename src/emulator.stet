@@ -9,7 +9,7 @@ import ./lexer { Token }
 import ./lines { Line }
 import ./page { Page, Place }
 import ./pen { Pen }
-import ./recording { Window }
+import ./recording { Millis, Window }
 
 const usual_tab_width = 8
 
@@ -59,6 +59,12 @@ pub fn Emulator.new(window: Window) -> Emulator {
 }
 
 fn is_usual_tab_stop(column: Size) -> Bool { column % usual_tab_width == 0 }
+
+// Ends the current moment. All that it's given from here on happens at `time`.
+pub fn Emulator.start_moment(edit self, time: Millis) {
+  @page.start_moment(time)
+  if edit @behind is some(shell) { shell.page.start_moment(time) }
+}
 
 pub fn Emulator.obey(edit self, token: Token) {
   match token {
@@ -366,7 +372,7 @@ fn Emulator.restore_cursor(edit self) {
 fn Emulator.open_full_screen(edit self) {
   if @behind is not none { return }
 
-  blank = Page.full_screen(Window { columns: @page.columns, rows: @page.height })
+  blank = Page.full_screen(Window { columns: @page.columns, rows: @page.height }, @page.now)
   @behind = Behind { page: replace(edit @page, blank), saved: @cursor }
 }
 

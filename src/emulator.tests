@@ -159,24 +159,32 @@ fn Emulator.written_lines(self) -> List<Line> {
 
 fn letters_in(lines: [Line]) -> Text { lines.map(line => line.text.replace(" ", "")).join("") }
 
-test "whatever was printed, no scroll, clear or resize loses, repeats or reorders any of it" (
+test "whatever was printed, no scroll, clear or resize loses, repeats or reorders it, or counts as a change" (
   seed: u64,
 ) {
   var rng = random.new(seed)
   for _ in 0..10 {
     var emulator = Emulator(any_window(edit rng, 1)), lexer = Lexer()
-    for _ in 0..40 {
+    for time in 0..40 {
+      emulator.start_moment(time)
       emulator.take_step(any_step(edit rng, is_ascii: false), edit lexer)
     }
 
     emulator.take_step(:print([0x18]), edit lexer)  // It ends any unfinished sequence.
-    for _ in 0..15 {
+    for time in 40..55 {
+      emulator.start_moment(2 * time)
       before = emulator.written_lines()
       emulator.take_step(:print(any_of(edit rng, harmless).bytes), edit lexer)
 
       // A row that's inserted can cut a line in two.
       scrolled = emulator.written_lines()
       expect letters_in(scrolled) == letters_in(before)
+      if scrolled.map(line => line.text) == before.map(line => line.text) {
+        // If it only cut off spaces, the time of an erase among them can go with them.
+        for index, line in scrolled { expect line.time <= before[index].time }
+      }
+
+      emulator.start_moment(2 * time + 1)
       if rng.below(3) == 0 { emulator.resize(any_window(edit rng, 1)) }
       expect emulator.written_lines() == scrolled
     }

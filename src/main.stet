@@ -5,7 +5,7 @@ import exec
 import io
 import terminal
 import extra/tui
-import ./lines { Line }
+import ./lines { Line, starting_at }
 import ./offset { Offset }
 import ./playback
 import ./player { Player }
@@ -19,9 +19,9 @@ import ./viewer { Viewer }
 type Rewind =
   // record a command, or your shell
   | record(file: cli.File, command: cli.Rest)
-  | play(file: cli.File, Play)  // play a recording
-  | show(file: cli.File, Show)  // print the screen at one moment, as plain text
-  | text(file: cli.File)        // print every line, including those that scrolled off
+  | play(file: cli.File, Play)     // play a recording
+  | show(file: cli.File, Show)     // print the screen at one moment, as plain text
+  | text(file: cli.File, Excerpt)  // print every line, including those that scrolled off
 
 data Play {
   at: Offset?,                   // start paused at this time into the recording, such as 1:30
@@ -34,9 +34,16 @@ data Show {
   at: Offset?,  // the time into the recording, such as 1:30 (default: the end)
 }
 
+data Excerpt {
+  times: Bool,    // put the time at which each line last changed before it
+  from: Offset?,  // start at the first line whose time is this or later
+  to: Offset?,    // act as if the recording had ended at this time
+} where (from?.millis else 0) <= (to?.millis else max_millis), "--from is later than --to"
+
 Rewind is cli.Cli
 Play is cli.Cli { at as "--at TIME", max_silence as "--max-silence DURATION" }
 Show is cli.Cli { at as "--at TIME" }
+Excerpt is cli.Cli { from as "--from TIME", to as "--to TIME" }
 
 // Returns the command's own exit code, unless the recording or the output is incomplete.
 fn record(file: cli.File, command: cli.Rest) -> u8 {
@@ -137,19 +144,20 @@ fn show(file: cli.File, options: Show) -> u8 {
   0
 }
 
-fn print_transcript(file: cli.File) -> u8 {
+fn print_transcript(file: cli.File, options: Excerpt) -> u8 {
   claim never uses files except [files.read]
   claim never uses programs
   claim never uses Stdout except [print_lines]
   claim never uses Stderr except [warn_if_cut_off]
 
   recording = load(file)
-  print_lines(Transcript(recording).lines)
+  transcript = Transcript(recording, options.to?.millis else max_millis)
+  print_lines(starting_at(transcript.lines, options.from?.millis else 0), options.times)
   warn_if_cut_off(recording)
   0
 }
 
-fn print_lines(lines: [Line]) {
+fn print_lines(lines: [Line], with_times: Bool) {
   // Whatever is in the file, the only control character that's printed is the line break.
   claim before Console.print(text) {
     every char in text.chars { char == '\n' or not char.is_unsafe_to_print() }
@@ -157,7 +165,11 @@ fn print_lines(lines: [Line]) {
 
   claim never uses Stdout except [Console.print]
 
-  for line in lines { Console.print(without_controls(line.text)) }
+  for line in lines {
+    has_time = with_times and not line.text.is_empty()
+    text = if has_time { "{Offset { millis: line.time }}  {line.text}" } else { copy line.text }
+    Console.print(without_controls(text))
+  }
 }
 
 // The grid and the transcript are only tested to hold no control characters, so this makes sure.
@@ -178,7 +190,7 @@ fn main() -> u8 {
     :record(file, words) => record(file, words)
     :play(file, options) => play(file, options)
     :show(file, options) => show(file, options)
-    :text(file) => print_transcript(file)
+    :text(file, options) => print_transcript(file, options)
   } catch e {
     io.report(1, "rewind: {e}")
   }

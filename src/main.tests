@@ -635,3 +635,79 @@ test "text leaves out hidden text, and says when a recording is cut off" {
     expect run_command("text f") == CommandResult { stdout: "a     b\n", stderr: torn_warning }
   })
 }
+
+fn progress() -> List<Event> {
+  [
+    print_at(1, "$ make\n"),
+    print_at(2, "10%"),
+    print_at(3, "\r50%"),
+    print_at(4, "\rdone\n\n"),
+    print_at(65, "$ "),
+  ]
+}
+
+test "text gives each line's time, and can start or end at a time" {
+  with_events(progress(), () => {
+    expect run_command("text f --times")
+      == prints(["0:01.000  $ make", "0:04.000  done", "", "1:05.000  $"])
+    expect run_command("text f --to 3") == prints(["$ make", "50%"])
+    expect run_command("text f --from 2") == prints(["done", "", "$"])
+    expect run_command("text f --from 3 --to 3") == prints(["50%"])
+    expect run_command("text f --from 2:00") == prints([])
+    expect run_command("text f --from 4 --to 3").exit_code == 2
+  })
+}
+
+fn wraps_and_resizes() -> List<Event> {
+  [
+    print_at(1, "abcdefghijKLMNOPQRSTuv\n0123456789\nend\n"),
+    resize(2000, 40, 10),
+    resize(3000, 5, 2),
+    resize(4000, 10, 3),
+    print_at(5, "x".repeat(100_000)),
+    resize(6000, 30, 8),
+    print_at(7, "x".repeat(100_000) + "\n"),
+  ]
+}
+
+test "a line that wrapped is one line, and a resize doesn't change its time" {
+  with_events(wraps_and_resizes(), columns: 10, rows: 3, scene: () => {
+    expect run_command("text f --times") == prints([
+      "0:01.000  abcdefghijKLMNOPQRSTuv",
+      "0:01.000  0123456789",
+      "0:01.000  end",
+      "0:07.000  {"x".repeat(200_000)}",
+    ])
+  })
+}
+
+fn pulls() -> List<Event> {
+  [
+    print_at(1, "a: waiting\nb: waiting\n"),
+    print_at(2, "\x1b[A\x1b[2Kb: pulled\n"),
+    print_at(3, "\x1b[2A\x1b[2Ka: pulled\n\n"),
+  ]
+}
+
+test "lines that finish out of order stay in their places" {
+  with_events(pulls(), () => {
+    expect run_command("text f --times") == prints(["0:03.000  a: pulled", "0:02.000  b: pulled"])
+    expect run_command("text f --from 3") == prints(["a: pulled", "b: pulled"])
+  })
+}
+
+fn paging() -> List<Event> {
+  [
+    print_at(1, "$ less log\n"),
+    print_at(2, "\x1b[?1049h\x1b[Hok\ndisk full"),
+    print_at(3, "\x1b[H\x1b[2Jdisk full\nDisk full again"),
+    print_at(4, "\x1b[?1049l$ echo disk\ndisk\n"),
+  ]
+}
+
+test "text leaves out a full-screen program's own screen" {
+  with_events(paging(), () => {
+    expect run_command("text f") == prints(["$ less log", "$ echo disk", "disk"])
+    expect run_command("text f --to 3") == prints(["$ less log"])
+  })
+}

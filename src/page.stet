@@ -4,7 +4,7 @@ part page_resize
 import ./cells { Cell, Cells }
 import ./grid { kept_rows }
 import ./lines { Line, Lines }
-import ./recording { Side, Window }
+import ./recording { Millis, Side, Window }
 import ./row { Row }
 import ./wrapping { Spot, Unwrapped }
 
@@ -15,6 +15,8 @@ pub type Page {
   is_shells: Bool = true,  // Otherwise it's a full-screen program's own, which keeps no other rows.
   rows: Deque<Row>,  // those that a resize can bring back, and then the window's
   finished: Lines = Lines(),  // all that's above those
+  pub readonly now: Millis = 0,
+  first_touched: Size = 0,  // No row before this index has changed during this moment.
 }
 
 pub fn Page.new(window: Window) -> Page {
@@ -22,7 +24,9 @@ pub fn Page.new(window: Window) -> Page {
   Page { columns: window.columns, height: window.rows, rows }
 }
 
-pub fn Page.full_screen(window: Window) -> Page { Page { ..Page(window), is_shells: false } }
+pub fn Page.full_screen(window: Window, now: Millis) -> Page {
+  Page { ..Page(window), is_shells: false, now }
+}
 
 // How many rows there are above the window.
 fn Page.top(self) -> Size { @rows.size - @height }
@@ -37,11 +41,59 @@ fn Page.blank_row(self, is_styled: Bool) -> Row {
   }
 }
 
-pub fn Page.cells(edit self, row: Size) -> edit Cells { @rows[@top() + row].cells }
+// Ends the current moment. All that happens to the page from here on happens at `time`.
+pub fn Page.start_moment(edit self, time: Millis) {
+  @settle()
+  @now = time
+}
+
+// Comparing whole moments means that text which is erased and printed again hasn't changed.
+fn Page.settle(edit self) {
+  for index in reverse 0..@rows.size {
+    @settle_row(index, @now)
+
+    // Text that comes or goes after a blank part of a line matters to the row above that too.
+    if index < @first_touched and (@starts_line(index) or not @rows[index].cells.is_blank()) {
+      break
+    }
+  }
+
+  @first_touched = @rows.size
+}
+
+fn Page.starts_line(self, index: Size) -> Bool { index == 0 or not @rows[index - 1].wraps() }
+
+fn Page.settle_row(edit self, index: Size, time: Millis) {
+  is_continued = match @rows[index].end {
+    :line_break => false
+    :wrap | :wrap_with_gap => @rows.get(index + 1) is some(next) and next.has_more_text()
+    :wrap_to_lost_row => @rows[index].settled.is_continued
+  }
+
+  is_first = @starts_line(index)
+  edit row = @rows[index]
+  row.settle(time, is_continued)
+
+  // Whatever happened to spaces at the end of a line, it didn't change the line's text.
+  if not is_first and not row.has_more_text() { row.time = 0 }
+}
+
+// Call this before a row, or how it's joined to the one above, changes. Returns its index.
+fn Page.touch(edit self, row: Size) -> Size {
+  index = @top() + row
+  @first_touched = min(@first_touched, index)
+  index
+}
+
+pub fn Page.cells(edit self, row: Size) -> edit Cells {
+  index = @touch(row)
+  @rows[index].is_touched = true
+  @rows[index].cells
+}
 
 // Makes this row more of the line that's above it.
 pub fn Page.continue_line(edit self, row: Size, leaves_gap: Bool) {
-  index = @top() + row
+  index = @touch(row)
   edit above = @rows.get(index - 1) else return
   above.wrap(@columns, leaves_gap)
 
@@ -57,7 +109,8 @@ pub fn Page.continue_line(edit self, row: Size, leaves_gap: Bool) {
 
 // Makes this row the start of a line.
 pub fn Page.start_line(edit self, row: Size) {
-  edit above = @rows.get(@top() + row - 1) else return @finished.end_line()
+  index = @touch(row)
+  edit above = @rows.get(index - 1) else return @finished.end_line()
   above.cut_from_next()
 }
 
@@ -73,6 +126,7 @@ pub fn Page.erase_rows(edit self, from: Size, to: Size, is_styled: Bool) {
 
 // Clears the window. Its lines are finished, and no row comes back after that.
 pub fn Page.wipe(edit self, is_styled: Bool) {
+  @settle()
   top = @top()
   while @rows.size > top and @rows[@rows.size - 1].is_empty() { @rows.pop_back() }
   while not @rows.is_empty() { @finish_first_row() }
@@ -86,6 +140,8 @@ pub fn Page.keep_at_most(edit self, count: Size) {
 }
 
 fn Page.finish_first_row(edit self) {
+  @settle_row(0, @now)
+  @first_touched = max(@first_touched - 1, 0)
   row = @rows.remove(0)
   if @is_shells { row.finish(edit @finished) }
 }
@@ -97,7 +153,8 @@ pub fn Page.into_lines(take self) -> List<Line> {
 
 // These three move the rows from `from` up to `to` by one, and leave the others where they are.
 pub fn Page.scroll_up(edit self, from: Size, to: Size, is_styled: Bool) {
-  @rows.insert(@top() + to, @blank_row(is_styled))
+  index = @touch(to)
+  @rows.insert(index, @blank_row(is_styled))
   if from == 0 { return @keep_at_most(@max_kept()) }
 
   // Only a row that leaves by the window's top can come back.
@@ -126,6 +183,9 @@ pub fn Page.delete_row(edit self, from: Size, to: Size, is_styled: Bool) {
 
 // Takes a row off the screen for good. Nothing erased it, so the row above keeps its text.
 fn Page.lose(edit self, index: Size) {
+  @settle_row(index, @now)
+  @settle_row(index - 1, @now)
+  @first_touched = min(@first_touched, index)
   row = @rows.remove(index)
   edit above = @rows[index - 1]
   if @is_shells { above.keep_lost(row) } else { above.cut_from_next() }

@@ -9,6 +9,7 @@ pub type Places = [Place; 2]
 
 // Each cursor stays with its text.
 pub fn Page.resize(edit self, window: Window, edit places: Places) {
+  @settle()
   if window.columns != @columns {
     if @is_shells {
       @wrap_again(window.columns, edit places)
@@ -78,6 +79,10 @@ fn Page.wrap_again(edit self, columns: Side, edit places: Places) {
   @rows = wrapped_again(replace(edit @rows, Deque()).into_list(), columns, edit marks)
   @columns = columns
 
+  // Each row has its line's time, which wrapping doesn't change.
+  for index in reverse 0..@rows.size { @settle_row(index, @rows[index].time) }
+  @first_touched = @rows.size
+
   // Spare rows at the bottom make room before any scroll off.
   (cursor_row, old_top) = (marks[0].row, marks[2].row)
   while @rows.size > max(old_top + @height, cursor_row + 1) and @is_last_row_spare() {
@@ -103,16 +108,17 @@ fn Page.is_last_row_spare(self) -> Bool {
 // the end of the row above.
 fn Page.top_left(self) -> Place {
   top = @top()
-  if top == 0 or not @rows[top - 1].wraps() { return Place { row: top } }
+  if @starts_line(top) { return Place { row: top } }
   Place { column: @columns, row: top - 1 }
 }
 
 // Returns the same lines in rows of a new width, and moves each mark along with its text.
 fn wrapped_again(take rows: List<Row>, columns: Side, edit marks: List<Place>) -> Deque<Row> {
   old_marks = copy marks
-  var new_rows = Deque<Row>(), line = Unwrapped(), spots = List<(Size, Spot)>()
+  var new_rows = Deque<Row>(), line = Unwrapped(), spots = List<(Size, Spot)>(), time: Millis = 0
   for index, row in take rows {
     (start, wraps) = (line.size(), row.wraps())
+    time = max(time, row.time)
     line.add(take row.cells, has_gap: row.end == :wrap_with_gap)
     for which, mark in old_marks {
       if mark.row == index {
@@ -130,14 +136,15 @@ fn wrapped_again(take rows: List<Row>, columns: Side, edit marks: List<Place>) -
 
     last = wrapped.row_count() - 1
     for at in 0..last {
-      var new_row = Row { cells: wrapped.row(at) }
+      var new_row = Row { cells: wrapped.row(at), time, is_touched: true }
       new_row.wrap(columns, leaves_gap: new_row.cells.items.size < columns)
       new_rows.push_back(new_row)
     }
 
-    var last_row = Row { cells: wrapped.row(last), end: row.end, lost: take row.lost }
+    var last_row = Row { ..row, cells: wrapped.row(last), time, is_touched: true }
     last_row.pass_on_spaces(wrapped.spaces_from_rows_above())
     new_rows.push_back(last_row)
+    time = 0
   }
 
   new_rows

@@ -1,19 +1,32 @@
 // One row of a page.
 import ./cells { Cells }
 import ./lines { Lines, Piece }
-import ./recording { Side }
+import ./recording { Millis, Side }
 
 // How a row ends. A wide character that doesn't fit leaves a gap, which isn't a space in the line.
 pub type End = line_break | wrap | wrap_with_gap | wrap_to_lost_row
 
+// What a row gives its line: its text without any last spaces, and whether more text follows.
+pub data Share { text: Text = "", is_continued: Bool = false }
+
 // `lost` has rows that came next, and left the screen by some other way than its top. They can't be
 // in the transcript until this row is.
-pub data Row { cells: Cells = Cells {}, end: End = :line_break, lost: Deque<Piece> = Deque() }
+pub data Row {
+  cells: Cells = Cells {},
+  end: End = :line_break,
+  lost: Deque<Piece> = Deque(),
+  settled: Share = Share {},  // as of the last moment that has ended
+  time: Millis = 0,           // when that last changed
+  is_touched: Bool = false,   // whether the cells may have changed since
+}
 
 // Whether its line goes on in the screen's next row.
 pub fn Row.wraps(self) -> Bool { @end is :wrap | :wrap_with_gap }
 
 pub fn Row.is_empty(self) -> Bool { @cells.is_blank() and @lost.is_empty() }
+
+// Whether its line has any text from here on.
+pub fn Row.has_more_text(self) -> Bool { not @cells.is_blank() or @settled.is_continued }
 
 // Only a row that wraps has spaces at its end.
 pub fn Row.text(self) -> Text {
@@ -21,6 +34,17 @@ pub fn Row.text(self) -> Text {
   if not @wraps() { text.truncate(text.trim_end().size) }
   if @end == :wrap_with_gap and text.ends_with(" ") { _ = text.pop() }
   text
+}
+
+// Gives the row this time if its share of its line has changed.
+pub fn Row.settle(edit self, time: Millis, is_continued: Bool) {
+  if not @is_touched and is_continued == @settled.is_continued { return }
+
+  var share = Share { text: @cells.text(), is_continued }
+  share.text.truncate(share.text.trim_end().size)
+  if share != @settled { @time = time }
+  @settled = share
+  @is_touched = false
 }
 
 pub fn Row.wrap(edit self, columns: Side, leaves_gap: Bool) {
@@ -33,7 +57,9 @@ pub fn Row.cut_from_next(edit self) {
   if edit @lost.last() is some(piece) { piece.goes_on = false } else { @end = :line_break }
 }
 
-fn Row.piece(self) -> Piece { Piece { text: @text(), goes_on: @end != :line_break } }
+fn Row.piece(self) -> Piece {
+  Piece { text: @text(), time: @time, goes_on: @end != :line_break }
+}
 
 pub fn Row.finish(take self, edit lines: Lines) {
   lines.add(@piece())

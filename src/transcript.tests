@@ -87,3 +87,42 @@ test "a line keeps its spaces when its end is lost and its start is wrapped agai
   line = "a{" ".repeat(20)}z"
   expect text_after([print(0, "{line}\x1b[H"), resize(1, 10, 2), resize(2, each(1..30), 2)]) == line
 }
+
+// Each line and its time, after each piece is printed at a moment of its own, counting from 1.
+fn times_of(pieces: [Str]) -> Text {
+  events = List.filled_by(pieces.size, index => print(index + 1, pieces[index]))
+  transcript_of(10, 4, events).lines.map(line => "{line.time} {line.text}").join("|")
+}
+
+test "a line's time is when its text last changed" {
+  expect times_of(["a", "b", "\n", "c"]) == "2 ab|4 c"
+  expect times_of(["ab", "\x08\x1b[K"]) == "2 a"
+  expect times_of(["a\nb", "\x1b[H\x1b[K"]) == "2 |1 b"
+  expect times_of(["a", "\r\x1b[K", "a"]) == "3 a"
+  expect times_of(["a line that wraps", "\x1b[HA"]) == "2 A line that wraps"
+}
+
+test "cutting or joining lines changes their text" {
+  expect times_of(["0123456789ab", each("\r\x1b[K", "\r\x1b[J", "\x1b[M")]) == "2 0123456789"
+  expect times_of(["a{" ".repeat(20)}z", "\r\x1b[K"]) == "2 a"
+  expect times_of(["a{" ".repeat(20)}z", "\x1b[L", "\x1b[H"]).starts_with("2 a|")
+  expect times_of(["0123456789\nab", "\x1b[H0123456789ab"]) == "2 0123456789ab"
+}
+
+test "spaces at its end, colors and printing it again don't" {
+  expect times_of(["a", each("  ", " ".repeat(30), "\r\x1b[31ma", "\x1b[2K\ra")]) == "1 a"
+  expect times_of(["\na line that wraps", "\x1b[A\r\x1b[Ja line that wraps"])
+    == "0 |1 a line that wraps"
+
+  expect times_of(["a\nb", "\r\x1b[K", "\x1b[1;10H  "]) == "1 a"
+
+  events = [print(1, "a"), print(2, "\r\x1b[K"), print(2, "a")]
+  expect transcript_of(10, 4, events).lines == [Line { text: "a", time: 1 }]
+}
+
+test "nor does scrolling, in any direction or region" {
+  scroll = each("\n\n\n\n\n", "\x1b[2T", "\x1b[2H\x1b[L", "\x1b[2;4r\x1b[S", "\x1b[1;3r\x1b[2S")
+  lines =
+    times_of(["a\n", "a line that wraps\n", "b", scroll]).split('|').filter(line => line != "0 ")
+  expect lines.join("|") == "1 a|2 a line that wraps|3 b"
+}
