@@ -81,6 +81,11 @@ pub fn Emulator.obey(edit self, token: Token) {
   }
 }
 
+// Ends the moment, and returns the rows of a full-screen program's own screen, if one is shown.
+pub fn Emulator.full_screen_rows(edit self) -> List<Line> {
+  if @page.is_shells { [] } else { @page.settled_rows() }
+}
+
 // All the lines of the shell's screen.
 pub fn Emulator.into_lines(take self) -> List<Line> {
   @close_full_screen()

@@ -2,7 +2,10 @@
 import random
 import ./grid { Grid, kept_rows }
 import ./lexer { Lexer }
-import ./recording { Side }
+import ./recording { Event, Recording, Side }
+import ./samples { file_in_window, output }
+import ./seeker { Seeker }
+import ./transcript { Transcript }
 
 type Step = print(List<u8>) | resize(Window)
 
@@ -188,5 +191,44 @@ test "whatever was printed, no scroll, clear or resize loses, repeats or reorder
       if rng.below(3) == 0 { emulator.resize(any_window(edit rng, 1)) }
       expect emulator.written_lines() == scrolled
     }
+  }
+}
+
+// A slow model, which looks at all of the player's screen at each moment.
+fn new_rows_in_player(recording: Recording) -> List<Line> {
+  var seeker = Seeker(recording), rows = List<Line>(), before = List<Text>()
+  for time in 0..=recording.length() {
+    seeker.seek(time)
+    var shown = seeker.screen().frame(0).text().lines().map(line => copy line)
+    var asked = copy seeker.screen()
+    if asked.push("\x18\x1b[?1049$p") != "\x1b[?1049;1$y" { shown.clear() }
+    for text in shown {
+      if not text.is_empty() and not before.has(text) { rows.push(Line { text, time }) }
+    }
+
+    before = shown
+  }
+
+  rows
+}
+
+test "a full-screen program's new rows are those that the player shows" (seed: u64) {
+  var rng = random.new(seed)
+  for _ in 0..10 {
+    var events: List<Event> = [output(0, "\x1b[?1049h")], time = 0
+    for _ in 0..40 {
+      time += rng.below(2)
+      events.push(Event {
+        time,
+        change: match any_step(edit rng, is_ascii: false) {
+          :print(bytes) => :output(bytes)
+          :resize(window) => :resize(window)
+        },
+      })
+    }
+
+    window = any_window(edit rng, 1)
+    recording = Recording.decode(file_in_window(window.columns, window.rows, events))
+    expect Transcript(recording).full_screen_rows == new_rows_in_player(recording)
   }
 }

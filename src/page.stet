@@ -12,8 +12,9 @@ import ./wrapping { Spot, Unwrapped }
 pub type Page {
   pub readonly columns: Side,
   pub readonly height: Size,
-  is_shells: Bool = true,  // Otherwise it's a full-screen program's own, which keeps no other rows.
-  rows: Deque<Row>,  // those that a resize can bring back, and then the window's
+  // Otherwise it's a full-screen program's own, which keeps no other rows.
+  pub readonly is_shells: Bool = true,
+  rows: Deque<Row>,           // those that a resize can bring back, and then the window's
   finished: Lines = Lines(),  // all that's above those
   pub readonly now: Millis = 0,
   first_touched: Size = 0,  // No row before this index has changed during this moment.
@@ -195,6 +196,16 @@ fn Page.lose(edit self, index: Size) {
 fn Page.drop_off_bottom(edit self, index: Size) {
   if @rows[index].is_empty() { @rows.remove(index) } else { @lose(index) }
   @rows[index - 1].cut_from_next()
+}
+
+// Ends the moment, and returns the window's rows, each with the time that it last changed.
+pub fn Page.settled_rows(edit self) -> List<Line> {
+  @settle()
+  top = @top()
+  List.filled_by(@height, row => Line {
+    text: @rows[top + row].settled.text,
+    time: @rows[top + row].time,
+  })
 }
 
 // Each row that's kept, as `tui.Pane.row` gives its text.

@@ -6,15 +6,20 @@ import ./recording { Millis, Recording, max_millis }
 
 pub data Transcript {
   lines: List<Line>,  // of the shell's screen, in order
+
+  // Each row of a full-screen program that wasn't anywhere on its screen the moment before.
+  full_screen_rows: List<Line>,
 }
 
 // It's as if the recording had ended at the time `to`.
 pub fn Transcript.new(recording: Recording, to: Millis = max_millis) -> Transcript {
   var lexer = Lexer(), emulator = Emulator(recording.header.window)
+  var full_screen_rows = List<Line>(), before = List<Line>()
   for moment in recording.events.chunks_by(event => event.time) {
-    if moment[0].time > to { break }
+    time = moment[0].time
+    if time > to { break }
 
-    emulator.start_moment(moment[0].time)
+    emulator.start_moment(time)
     for event in moment {
       match event.change {
         :output(bytes) => lexer.read(bytes, token => emulator.obey(token))
@@ -22,7 +27,17 @@ pub fn Transcript.new(recording: Recording, to: Millis = max_millis) -> Transcri
         :end(_) => {}
       }
     }
+
+    shown = emulator.full_screen_rows()
+    for row in shown {
+      has_changed = row.time == time and not row.text.is_empty()
+      if has_changed and not before.any(each => each.text == row.text) {
+        full_screen_rows.push(row)
+      }
+    }
+
+    before = shown
   }
 
-  Transcript { lines: emulator.into_lines() }
+  Transcript { lines: emulator.into_lines(), full_screen_rows }
 }

@@ -126,3 +126,17 @@ test "nor does scrolling, in any direction or region" {
     times_of(["a\n", "a line that wraps\n", "b", scroll]).split('|').filter(line => line != "0 ")
   expect lines.join("|") == "1 a|2 a line that wraps|3 b"
 }
+
+fn full_screen_rows_of(pieces: [Str]) -> Text {
+  events = List.filled_by(pieces.size, index => print(index, pieces[index]))
+  transcript_of(10, 4, events).full_screen_rows.map(row => "{row.time} {row.text}").join("|")
+}
+
+test "a full-screen program's row counts when it wasn't anywhere on the screen the moment before" {
+  open = "\x1b[?1049h\x1b[H"
+  expect full_screen_rows_of(["a\n{open}a\na", "\nb\nc\nd", "\x1b[2J\x1b[Hd\na"])
+    == "0 a|0 a|1 b|1 c|1 d"
+  expect full_screen_rows_of(["{open}a", "\rb", "\ra"]) == "0 a|1 b|2 a"
+  expect full_screen_rows_of(["{open}a", "\x1b[?1049l", "{open}a"]) == "0 a|2 a"
+  expect full_screen_rows_of(["{open}gone\ra line that wraps"]) == "0 a line tha|0 t wraps"
+}
