@@ -7,7 +7,7 @@ pub data Line { text: Text, time: Millis }
 // A row that can no longer change. If it `goes_on`, the next one is more of its line.
 pub data Piece { text: Text, time: Millis, goes_on: Bool }
 
-pub type Lines { complete: List<Line> = [], unfinished: Line? = none }
+pub type Lines { complete: List<Line> = [], pub readonly unfinished: Line? = none }
 
 pub fn Lines.new() -> Lines { Lines {} }
 

@@ -129,10 +129,18 @@ pub fn Page.erase_rows(edit self, from: Size, to: Size, is_styled: Bool) {
 pub fn Page.wipe(edit self, is_styled: Bool) {
   @settle()
   top = @top()
-  while @rows.size > top and @rows[@rows.size - 1].is_empty() { @rows.pop_back() }
+  while @rows.size > top and @has_nothing_to_keep(@rows.size - 1) { @rows.pop_back() }
   while not @rows.is_empty() { @finish_first_row() }
   @finished.end_line()
   for _ in 0..@height { @rows.push_back(@blank_row(is_styled)) }
+}
+
+// An empty row still matters if it was the rest of a line whose start is finished or lost, since it
+// has the time at which that rest was erased.
+fn Page.has_nothing_to_keep(self, index: Size) -> Bool {
+  if not @rows[index].is_empty() { return false }
+  above = @rows.get(index - 1) else return @finished.unfinished is none
+  above.lost.last()?.goes_on != true
 }
 
 // Leaves at most this many rows that can come back.
@@ -194,7 +202,7 @@ fn Page.lose(edit self, index: Size) {
 
 // An empty row that's pushed down and out was never a line.
 fn Page.drop_off_bottom(edit self, index: Size) {
-  if @rows[index].is_empty() { @rows.remove(index) } else { @lose(index) }
+  if @has_nothing_to_keep(index) { @rows.remove(index) } else { @lose(index) }
   @rows[index - 1].cut_from_next()
 }
 

@@ -106,6 +106,7 @@ test "cutting or joining lines changes their text" {
   expect times_of(["0123456789ab", each("\r\x1b[K", "\r\x1b[J", "\x1b[M")]) == "2 0123456789"
   expect times_of(["a{" ".repeat(20)}z", "\r\x1b[K"]) == "2 a"
   expect times_of(["a{" ".repeat(20)}z", "\x1b[L", "\x1b[H"]).starts_with("2 a|")
+  expect times_of(["0123456789ab\n\n\n\x1b[3J", "\x1b[H\x1b[K"]) == "2 0123456789"
   expect times_of(["0123456789\nab", "\x1b[H0123456789ab"]) == "2 0123456789ab"
 }
 
