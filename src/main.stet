@@ -11,6 +11,7 @@ import ./playback
 import ./player { Player }
 import ./recorder
 import ./recording { Recording, max_millis }
+import ./search { Query }
 import ./seeker { Seeker }
 import ./transcript { Transcript }
 import ./viewer { Viewer }
@@ -19,9 +20,10 @@ import ./viewer { Viewer }
 type Rewind =
   // record a command, or your shell
   | record(file: cli.File, command: cli.Rest)
-  | play(file: cli.File, Play)     // play a recording
-  | show(file: cli.File, Show)     // print the screen at one moment, as plain text
-  | text(file: cli.File, Excerpt)  // print every line, including those that scrolled off
+  | play(file: cli.File, Play)         // play a recording
+  | show(file: cli.File, Show)         // print the screen at one moment, as plain text
+  | text(file: cli.File, Excerpt)      // print every line, including those that scrolled off
+  | find(file: cli.File, text: Query)  // print each line that has this text, and its time
 
 data Play {
   at: Offset?,                   // start paused at this time into the recording, such as 1:30
@@ -157,6 +159,20 @@ fn print_transcript(file: cli.File, options: Excerpt) -> u8 {
   0
 }
 
+// Exits with 1 if there's no match, as grep does.
+fn find(file: cli.File, query: Query) -> u8 {
+  claim never uses files except [files.read]
+  claim never uses programs
+  claim never uses Stdout except [print_lines]
+  claim never uses Stderr except [warn_if_cut_off]
+
+  recording = load(file)
+  matches = search.matches(Transcript(recording), query)
+  print_lines(matches, with_times: true)
+  warn_if_cut_off(recording)
+  if matches.is_empty() { 1 } else { 0 }
+}
+
 fn print_lines(lines: [Line], with_times: Bool) {
   // Whatever is in the file, the only control character that's printed is the line break.
   claim before Console.print(text) {
@@ -191,6 +207,7 @@ fn main() -> u8 {
     :play(file, options) => play(file, options)
     :show(file, options) => show(file, options)
     :text(file, options) => print_transcript(file, options)
+    :find(file, query) => find(file, query)
   } catch e {
     io.report(1, "rewind: {e}")
   }
