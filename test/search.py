@@ -1,0 +1,94 @@
+#!/usr/bin/env python3
+"""Reads and searches real recordings, including ones of 25 MB."""
+import os
+import time
+import zlib
+
+from harness import OUTPUT_TAG, Terminal, contents, run, run_tests
+
+SIZE = 25_000_000
+LIMIT = 10  # seconds
+
+
+def packed(kind, number):
+    """A number or a size, as std/bytes writes it."""
+    if number < 24:
+        return bytes([kind + number])
+    size = (number.bit_length() + 7) // 8
+    return bytes([kind + 23 + size]) + number.to_bytes(size, "little")
+
+
+def write_recording(name, pieces, columns=200, rows=50):
+    """Each piece of output gets a moment of its own, which a real command couldn't be sure of."""
+    assert Terminal("record", name, "true", columns=columns, rows=rows).wait_for_exit() == 0
+    empty = contents(name)
+    header_end = 9 + 8 + int.from_bytes(empty[9:13], "little")
+    with open(name, "wb") as file:
+        file.write(empty[:header_end])
+        for moment, piece in enumerate(pieces):
+            body = OUTPUT_TAG + packed(0x40, len(piece)) + piece + packed(0, moment)
+            frame = len(body).to_bytes(4, "little") + body
+            file.write(frame + zlib.crc32(frame).to_bytes(4, "little"))
+    assert os.path.getsize(name) >= SIZE
+
+
+def in_pieces(output):
+    return [output[at:at + 65536] for at in range(0, len(output), 65536)]
+
+
+def printed_in_time(*arguments):
+    started = time.monotonic()
+    result = run(*arguments)
+    took = time.monotonic() - started
+    print(f"{' '.join(arguments)} takes {took:.1f} s")
+    assert result.returncode == 0 and took < LIMIT, result.stderr
+    return result.stdout
+
+
+def found(name, text):
+    return [line.split(b"  ", 1)[1] for line in printed_in_time("find", name, text).splitlines()]
+
+
+def test_a_real_log_is_all_there():
+    log = b"".join(b"step %d %s.\n" % (n, b"x" * (n % 150)) for n in range(290_000))
+    assert len(log) >= SIZE
+    assert run("record", "log", "cat", input=log).returncode == 0
+    assert printed_in_time("text", "log") == log
+    assert found("log", "STEP 137 ") == [log.splitlines()[137]]
+
+
+def test_a_flood_of_short_lines_in_a_large_window():
+    lines = [b"%d" % n for n in range(3_000_000)]
+    write_recording("short", in_pieces(b"\r\n".join(lines)))
+    assert printed_in_time("text", "short").splitlines() == lines
+    assert found("short", "2999999") == [b"2999999"]
+
+
+LINES = [b"line %d of a log that goes on for a long time" % n for n in range(500_000)]
+
+
+def test_a_moment_for_each_colored_line():
+    write_recording("slow", (b"\x1b[1;32m%s\x1b[m\r\n" % line for line in LINES))
+    assert printed_in_time("text", "slow").splitlines() == LINES
+    assert found("slow", "line") == LINES
+
+
+def test_a_full_screen_program_that_scrolls_at_each_moment():
+    write_recording("tmux", [b"\x1b[?1049h\x1b[1;49r"] + [line + b"\r\n" for line in LINES])
+    assert found("tmux", "line") == LINES
+
+
+def test_a_log_that_scrolls_under_a_heading_or_backward():
+    write_recording("region", [b"top\x1b[2;49r\n"] + [line + b"\r\n" for line in LINES])
+    assert printed_in_time("text", "region").splitlines() == [b"top"] + LINES
+    write_recording("backward", (b"\r\x1bM" + line for line in LINES))
+    assert printed_in_time("text", "backward").splitlines() == LINES[::-1]
+
+
+def test_one_endless_line():
+    line = "日本 é".encode() * (SIZE // 9)
+    write_recording("endless", in_pieces(line))
+    assert printed_in_time("text", "endless") == line + b"\n"
+
+
+run_tests(globals())
