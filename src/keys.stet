@@ -3,6 +3,7 @@
 import extra/tui { Key, Mods }
 import ./offset { Offset }
 import ./player { Control }
+import ./search { Query }
 
 // How many columns h and l move by.
 const sideways_step = 8
@@ -12,9 +13,13 @@ pub type Mode =
   | reading_help
   | typing_time(typed: Text)
   | told_time_is_invalid(typed: Text)
+  | typing_search(typed: Text)
 
 pub type Command =
   | control(Control)
+  | search(Query)
+  | next_match
+  | previous_match
   | move_view(columns: Int, rows: Int)
   | follow_cursor
   | toggle_status
@@ -33,23 +38,31 @@ pub fn Mode.press(edit self, key: Key, mods: Mods) -> Command? {
       self = :watching
       if key == :char('?') { none } else { @press_while_watching(key) }
     }
-    :typing_time(typed) | :told_time_is_invalid(typed) => @press_while_typing(key, typed)
+    :typing_time(typed) | :told_time_is_invalid(typed) | :typing_search(typed) =>
+      @press_while_typing(key, typed)
   }
 }
 
-// Only the prompt for a time takes a paste. What's copied often has a space or a line break too.
+// Only a prompt takes a paste. What's copied often has a space or a line break too.
 pub fn Mode.paste(edit self, text: Str) {
-  if self is :typing_time(typed) | :told_time_is_invalid(typed) {
-    self = :typing_time(typed + text.trim())
+  if self is :typing_time(typed) | :told_time_is_invalid(typed) | :typing_search(typed) {
+    @set_typed(typed + text.trim())
   }
+}
+
+fn Mode.set_typed(edit self, take typed: Text) {
+  self = if self is :typing_search(_) { :typing_search(typed) } else { :typing_time(typed) }
 }
 
 fn Mode.press_while_watching(edit self, key: Key) -> Command? {
   if key == :char('?') { self = :reading_help }
   if key == :char('g') { self = :typing_time("") }
+  if key == :char('/') { self = :typing_search("") }
 
   match key {
     :char('q') => :quit
+    :char('n') => :next_match
+    :char('N') => :previous_match
     :char('s') => :toggle_status
     :char('h') => :move_view(-sideways_step, 0)
     :char('l') => :move_view(sideways_step, 0)
@@ -64,6 +77,10 @@ fn Mode.press_while_typing(edit self, key: Key, take typed: Text) -> Command? {
   match key {
     :escape => self = :watching
     :enter if typed.is_empty() => self = :watching
+    :enter if self is :typing_search(_) => {
+      self = :watching
+      return :search(typed)
+    }
     :enter => if Offset.read(typed) is some(offset) {
       self = :watching
       return :control(:go_to(offset.millis))
@@ -72,9 +89,9 @@ fn Mode.press_while_typing(edit self, key: Key, take typed: Text) -> Command? {
     }
     :backspace => {
       _ = typed.pop()
-      self = :typing_time(typed)
+      @set_typed(typed)
     }
-    :char(char) => self = :typing_time("{typed}{char}")
+    :char(char) => @set_typed("{typed}{char}")
     else => {}
   }
 

@@ -767,3 +767,43 @@ test "text and find print no control but the line break" (attacks: Attacks) {
     }
   })
 }
+
+// Presses keys in a player of `f`, and expects it to be paused with this below the usual screen.
+fn expect_stop(process: HostProcess, keys: Str, clock: Str, search_row: Str) {
+  process.type_text(keys)
+  wait(100ms)
+  rows = terminal_of(process, 100, 30).lines().map(line => copy line)
+  expect rows[..24].join("\n").trim_end() == run_command("show f --at {clock}").stdout.trim_end()
+  expect rows[28] == search_row and rows[29].contains("paused  1x  {clock} /")
+}
+
+fn start_player(options: Str) -> HostProcess {
+  process = start_command("play f {options}", has_terminal: true)
+  process.resize(100, 30)
+  wait(100ms)
+  process
+}
+
+test "the player shows a match that has scrolled off" {
+  with_events(flooded(), () => {
+    process = start_player("")
+    expect_stop(process, "/refused\r", "0:01.000", "1 of 1: Error: db refused")
+    expect terminal_of(process, 100, 30).starts_with("line 2978\n")
+    expect terminal_of(process, 100, 30).contains("line 3000\n")
+  })
+}
+
+test "the player goes from match to match, and keeps its place if there's none" {
+  with_events(paging(), () => {
+    process = start_player("--at 2.5")
+    expect_stop(process, "/disk\r", "0:03.000", "2 of 4: Disk full again")
+    expect_stop(process, "n", "0:04.000", "3 of 4: $ echo disk")
+    expect_stop(process, "n", "0:04.000", "4 of 4: disk")
+    expect_stop(process, "n", "0:02.000", "1 of 4: disk full")
+    expect_stop(process, "N", "0:04.000", "4 of 4: disk")
+    expect_stop(process, "\x1b[H", "0:00.000", "")
+    expect_stop(process, "n", "0:02.000", "1 of 4: disk full")
+    expect_stop(process, "/quota\r", "0:02.000", "Not found")
+    expect_stop(process, "/\x1b[200~full again\n\x1b[201~\r", "0:03.000", "1 of 1: Disk full again")
+  })
+}

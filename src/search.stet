@@ -1,5 +1,6 @@
 // Finds a text in all that a recording printed.
 import ./lines { Line }
+import ./recording { Millis }
 import ./transcript { Transcript }
 
 pub type Query = Text where not it.is_empty(), "can't be empty"
@@ -30,4 +31,32 @@ pub fn matches(transcript: Transcript, query: Query) -> List<Line> {
   found.append(transcript.full_screen_rows.filter(row => row.text.lower_ascii().contains(lower)))
   found.sort_by_int(line => line.time)
   found
+}
+
+// Returns the index of the first match at or after this time, or else wraps around to the first.
+pub fn first_from(matches: [Line], time: Millis) -> Size {
+  require matches.size > 0
+
+  claim result < matches.size
+  claim if matches.any(each => each.time >= time) {
+    matches[result].time >= time and every each in matches[..result] { each.time < time }
+  } else {
+    result == 0
+  }
+
+  matches.find_where(each => each.time >= time) else 0
+}
+
+// Returns the index of the last match before this time, or else wraps around to the last.
+pub fn last_before(matches: [Line], time: Millis) -> Size {
+  require matches.size > 0
+
+  claim result < matches.size
+  claim if matches.any(each => each.time < time) {
+    matches[result].time < time and every each in matches[result + 1..] { each.time >= time }
+  } else {
+    result == matches.size - 1
+  }
+
+  matches.find_last_where(each => each.time < time) else matches.size - 1
 }

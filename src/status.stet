@@ -1,8 +1,10 @@
-// The line at the bottom of the player, with the clock and the progress bar.
+// The lines at the bottom of the player, with the clock and the progress bar, and a match.
 import time
+import unicode
 import extra/tui
 import ./offset { Offset }
 import ./player { Player }
+import ./search { Query }
 
 // Returns a line that's `columns` wide, or wider if even the clock doesn't fit.
 pub fn line(player: Player, is_cropped: Bool, columns: Size) -> Text {
@@ -31,4 +33,14 @@ fn progress_bar(player: Player, width: Size) -> Text {
   total = player.timeline.playback_length()
   done = if total == 0 { width } else { width * player.timeline.playback_time(player.now) / total }
   "━".repeat(done) + "─".repeat(width - done)
+}
+
+// Returns the label, and then the part of the text that fits around the query. It may be wider than
+// `columns`, with the rest of the text.
+pub fn match_line(label: Str, text: Str, query: Query, columns: Size) -> Text {
+  start =
+    text.lower_ascii().bytes.find_bytes(query.lower_ascii()) else panic("a match has the query")
+  room = columns - label.size
+  room_before = max((room - tui.display_width(query)) / 2, room - tui.display_width(text[start..]))
+  "{label}{unicode.truncate_start(text[..start], room_before, ellipsis: "")}{text[start..]}"
 }

@@ -1,8 +1,11 @@
 // What the viewer sees, and what their commands do. It uses no ports.
 import extra/tui { Frame, Style }
 import ./keys { Command, Mode }
+import ./lines { Line }
 import ./player { Player }
+import ./search { Query }
 import ./status
+import ./transcript { Transcript }
 import ./viewport { Origin, Viewport }
 
 const bar_style = Style { reverse: true }
@@ -14,6 +17,8 @@ const help: List<Text> = [
   "↓ ↑         skip a minute",
   "- +         slower or faster",
   "g           go to a time",
+  "/           search for a text",
+  "n N         go to the next or previous match",
   "0 to 9      go to 0% to 90%",
   "Home End    go to the start or the end",
   "h j k l     move around a cropped screen",
@@ -22,13 +27,19 @@ const help: List<Text> = [
   "q           quit",
 ]
 
+// The latest search. The player is still paused at the `current` match, if there's one.
+data Found { query: Query, matches: Frozen<List<Line>>, current: Size? = none }
+
 pub type Viewer {
   pub player: Player,
   pub mode: Mode = :watching,
   columns: Size = 80,
   rows: Size = 24,
   shows_status: Bool = true,
-  chosen_origin: Origin? = none,  // none while the view follows the cursor
+  chosen_origin: Origin? = none,           // none while the view follows the cursor
+  transcript: Frozen<Transcript>? = none,  // It's slow to make, so that waits for the first search.
+  found: Found? = none,
+  says_not_found: Bool = false,
 }
 
 pub fn Viewer.new(take player: Player) -> Viewer { Viewer { player } }
@@ -40,8 +51,15 @@ pub fn Viewer.resize(edit self, columns: Size, rows: Size) {
 }
 
 pub fn Viewer.obey(edit self, command: Command) {
+  @says_not_found = false
   match command {
-    :control(control) => @player.control(control)
+    :control(control) => {
+      @player.control(control)
+      if control is not :faster | :slower and edit @found is some(found) { found.current = none }
+    }
+    :search(query) => @search(query)
+    :next_match => @go_to_match(:next)
+    :previous_match => @go_to_match(:previous)
     :move_view(columns, rows) => @move_view(columns, rows)
     :follow_cursor => @chosen_origin = none
     :toggle_status => @shows_status = not @shows_status
@@ -49,10 +67,45 @@ pub fn Viewer.obey(edit self, command: Command) {
   }
 }
 
+fn Viewer.search(edit self, query: Query) {
+  transcript = @transcript else Frozen.of(Transcript(@player.seeker.recording))
+  @found = Found { query, matches: Frozen.of(search.matches(transcript, query)) }
+  @transcript = transcript
+  @go_to_match(:next)
+}
+
+type Direction = next | previous
+
+fn Viewer.go_to_match(edit self, direction: Direction) {
+  edit found = @found else return
+  count = found.matches.size
+  if count == 0 {
+    @says_not_found = true
+    return
+  }
+
+  index = match (direction, found.current) {
+    (:next, some(current)) => (current + 1) % count
+    (:previous, some(current)) => (current + count - 1) % count
+    (:next, none) => search.first_from(found.matches, @player.now)
+    (:previous, none) => search.last_before(found.matches, @player.now)
+  }
+
+  found.current = index
+  @player.control(:go_to(found.matches[index].time))
+}
+
+fn Viewer.has_search_row(self) -> Bool { @says_not_found or @found?.current is not none }
+
+fn Viewer.search_row(self) -> Text {
+  Found { query, matches, current: some(index) } = @found else return "Not found"
+  status.match_line("{index + 1} of {matches.size}: ", matches[index].text, query, @columns)
+}
+
 fn Viewer.recorded_screen(self) -> Frame { @player.seeker.screen().frame(0) }
 
 fn Viewer.viewport(self) -> Viewport {
-  Viewport { columns: @columns, rows: max(@rows - Int(@shows_status), 0) }
+  Viewport { columns: @columns, rows: max(@rows - Int(@shows_status) - Int(@has_search_row()), 0) }
 }
 
 fn Viewer.origin(self, recorded: Frame) -> Origin {
@@ -75,11 +128,17 @@ pub fn Viewer.frame(self) -> Frame {
     frame.put(0, @rows - 1, status.line(@player, is_cropped, @columns), bar_style)
   }
 
+  if @has_search_row() {
+    row = @rows - 1 - Int(@shows_status)
+    frame.put(0, row, @search_row() + " ".repeat(@columns), bar_style)
+  }
+
   match @mode {
     :watching => {}
     :reading_help => draw_help(edit frame)
     :typing_time(typed) => draw_prompt(edit frame, "Go to (such as 90 or 1:30): {typed}")
     :told_time_is_invalid(typed) => draw_prompt(edit frame, "Not a time. Try 90 or 1:30: {typed}")
+    :typing_search(typed) => draw_prompt(edit frame, "Search for: {typed}")
   }
 
   frame

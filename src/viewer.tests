@@ -1,5 +1,5 @@
 import extra/tui { Key, Mods }
-import ./recording { Event }
+import ./recording { Event, Millis }
 import ./samples { end, output, recording_of }
 
 fn viewer_of(events: [Event]) -> Viewer { Viewer(Player(recording_of(events), max_silence: 2000)) }
@@ -103,4 +103,97 @@ test "any keys can be pressed at any size" (keys: List<Key>, columns: Small, row
     frame = viewer.frame()
     expect (frame.columns, frame.rows) == (columns, rows)
   }
+}
+
+// There's an x at the start, two at 2 s and one at 4 s.
+fn searching() -> Viewer {
+  viewer_of([output(0, "x1\r\n"), output(2000, "x2\r\nX3\r\n"), output(4000, "x4"), end(5000, 0)])
+}
+
+// The clock, and the row above the status line.
+fn after_keys(keys: Str) -> (Millis, Text) {
+  var viewer = searching()
+  viewer.type_keys(keys)
+  (viewer.player.now, viewer.lines()[22])
+}
+
+test after_keys {
+  "/x\r"          => (0, "1 of 4: x1")
+  "g1\r/x\r"      => (2000, "2 of 4: x2")
+  "g2\r/x\rn"     => (2000, "3 of 4: X3")
+  "g2\r/x\rn/x\r" => (2000, "2 of 4: x2")
+  "g4.5\r/x\r"    => (0, "1 of 4: x1")
+  "/x\rN"         => (4000, "4 of 4: x4")
+  "/x\rNn"        => (0, "1 of 4: x1")
+  "/x\rNN"        => (2000, "3 of 4: X3")
+  "/x\r."         => (2000, "")
+  "/x\r "         => (0, "")
+  "/x\r.n"        => (2000, "2 of 4: x2")
+  "/x\r.N"        => (0, "1 of 4: x1")
+  "/x\rg3\rN"     => (2000, "3 of 4: X3")
+  "/x\r0N"        => (4000, "4 of 4: x4")
+  "/x\r+-hjklfn"  => (2000, "2 of 4: x2")
+  "/x\r+jf/\r"    => (0, "1 of 4: x1")
+  "/x\rn/q\r"     => (2000, "Not found")
+  "/x\rn/q\r+"    => (2000, "")
+  "/x\rn/q\r+N"   => (2000, "Not found")
+  "nN"            => (0, "")
+}
+
+test "a match pauses the player, and a search that finds nothing doesn't" {
+  var viewer = searching()
+  viewer.type_keys("/y\r")
+  expect viewer.player.is_playing() and viewer.lines()[23].contains("playing")
+  viewer.type_keys("/x\r")
+  expect viewer.lines()[23].contains("paused")
+}
+
+test "a search can be mended, pasted or dropped" {
+  var viewer = searching()
+  viewer.type_keys("/xq")
+  expect viewer.lines()[23] == " Search for: xq"
+  viewer.press(:backspace, :plain)
+  viewer.mode.paste(" 4\n")
+  viewer.type_keys("\r")
+  expect viewer.lines()[22] == "1 of 1: x4"
+
+  viewer.type_keys("/x1")
+  viewer.press(:escape, :plain)
+  expect viewer.player.now == 4000 and viewer.lines()[22] == "1 of 1: x4"
+}
+
+test "a match has a row of its own, with or without the status line" {
+  var viewer = viewer_at_size("1\r\n2\r\n3\r\n4", 80, 4)
+  viewer.type_keys("/1\r")
+  expect viewer.lines().map(line => copy line.first_bytes(2)) == ["3 ", "4 ", "1 ", " C"]
+  viewer.type_keys("s")
+  expect viewer.lines().map(line => copy line.first_bytes(2)) == ["2 ", "3 ", "4 ", "1 "]
+}
+
+// The match's row in a terminal that leaves 10 columns for the line.
+fn shown_around(line: Str) -> Text {
+  var viewer = viewer_at_size(line, 18, 9)
+  viewer.type_keys("/ab\r")
+  copy viewer.lines()[7].trim_prefix("1 of 1: ")
+}
+
+test shown_around {
+  "12345678AB"             => "12345678AB"
+  "ab3456789012"           => "ab34567890"
+  "123456789ab"            => "23456789ab"
+  "123456789ab123456789"   => "6789ab1234"
+  "一二三四五ab六七八九十" => "四五ab六七"
+}
+
+test "the help lists the keys for searching" {
+  var viewer = counting()
+  viewer.type_keys("?")
+  expect viewer.lines().any(line => line.contains("/           search"))
+  expect viewer.lines().any(line => line.contains("n N"))
+}
+
+test "a match can be shown at any size" (columns: Small, rows: Small, indent: Small) {
+  var viewer = viewer_at_size("{"日".repeat(indent)}needle{"é".repeat(99)}", columns, rows)
+  viewer.type_keys("/NEEDLE\r")
+  expect viewer.frame().text().contains("needle") or columns < 14 or rows < 2
 }
