@@ -2,6 +2,7 @@
 import fcntl
 import os
 import select
+import signal
 import struct
 import subprocess
 import termios
@@ -65,6 +66,18 @@ class Terminal:
 
         self.read_until(has_ended, "it to exit")
         return self.process.returncode
+
+
+def check_that_it_stops(terminal, keys, exit_code):
+    started = time.monotonic()
+    terminal.type(keys)
+    assert terminal.wait_for_exit() == exit_code
+    assert time.monotonic() - started < 3
+    assert terminal.modes() == terminal.first_modes
+    assert terminal.output.rfind(b"\x1b[?1049l") > terminal.output.rfind(b"\x1b[?1049h") >= 0
+
+
+STOPS = [("q", 0), ("\x03", -signal.SIGINT)]
 
 
 def run(*arguments, input=b""):

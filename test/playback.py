@@ -6,7 +6,7 @@ import signal
 import termios
 import time
 
-from harness import Terminal, run, run_tests, show
+from harness import STOPS, Terminal, check_that_it_stops, run, run_tests, show
 
 
 def test_a_silence_is_shortened_and_the_terminal_is_restored():
@@ -37,18 +37,6 @@ def record_slow(name):
     # Each of these erases four million cells.
     script = r"sleep 0.1; printf 'x\033[2J%.0s' $(seq 20000)"
     assert Terminal("record", name, "sh", "-c", script, columns=2000, rows=2000).wait_for_exit() == 0
-
-
-def check_that_it_stops(terminal, keys, exit_code):
-    started = time.monotonic()
-    terminal.type(keys)
-    assert terminal.wait_for_exit() == exit_code
-    assert time.monotonic() - started < 3
-    assert terminal.modes() == terminal.first_modes
-    assert terminal.output.rfind(b"\x1b[?1049l") > terminal.output.rfind(b"\x1b[?1049h") >= 0
-
-
-STOPS = [("q", 0), ("\x03", -signal.SIGINT)]
 
 
 def test_q_or_ctrl_c_stops_a_recording_that_takes_minutes_to_work_out():

@@ -4,7 +4,7 @@ import os
 import time
 import zlib
 
-from harness import OUTPUT_TAG, Terminal, contents, run, run_tests
+from harness import OUTPUT_TAG, STOPS, Terminal, check_that_it_stops, contents, run, run_tests
 
 SIZE = 25_000_000
 LIMIT = 10  # seconds
@@ -56,6 +56,13 @@ def test_a_real_log_is_all_there():
     assert printed_in_time("text", "log") == log
     assert found("log", "STEP 137 ") == [log.splitlines()[137]]
 
+    terminal = Terminal("play", "log", "--at", "0")
+    terminal.expect("paused")
+    terminal.type("/step 289990 \r")
+    terminal.expect("289990 xxx")
+    terminal.type("q")
+    assert terminal.wait_for_exit() == 0
+
 
 def test_a_flood_of_short_lines_in_a_large_window():
     lines = [b"%d" % n for n in range(3_000_000)]
@@ -89,6 +96,21 @@ def test_one_endless_line():
     line = "日本 é".encode() * (SIZE // 9)
     write_recording("endless", in_pieces(line))
     assert printed_in_time("text", "endless") == line + b"\n"
+
+
+def test_q_or_ctrl_c_stops_the_player_during_a_search():
+    # Each eight bytes fill a row, so a search takes about a minute.
+    write_recording("rows", [b""] + in_pieces(b"\rx\x1b[999b" * 3_200_000), columns=1000, rows=5)
+    for key, exit_code in STOPS:
+        terminal = Terminal("play", "rows", "--at", "0")
+        terminal.expect("paused")
+        terminal.type("/q")
+        terminal.expect("Search")
+        terminal.type("\r")
+        time.sleep(3)
+        assert terminal.process.poll() is None
+        check_that_it_stops(terminal, key, exit_code)
+        assert b"found" not in terminal.output
 
 
 run_tests(globals())
