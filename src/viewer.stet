@@ -29,6 +29,7 @@ const help: List<Text> = [
 
 // The latest search. The player is still paused at the `current` match, if there's one.
 data Found { query: Query, matches: Frozen<List<Line>>, current: Size? = none }
+  where (current else -1) < matches.size
 
 pub type Viewer {
   pub player: Player,
@@ -68,6 +69,16 @@ pub fn Viewer.obey(edit self, command: Command) {
 }
 
 fn Viewer.search(edit self, query: Query) {
+  // It has the matches that `find` prints, and goes to the first from the clock's time.
+  spec matches =
+    search.matches(old @transcript else Transcript(old @player.seeker.recording), query)
+  claim @found is some(found) and found.matches == matches
+  claim if matches.is_empty() {
+    @says_not_found and @player.now == old @player.now
+  } else {
+    @is_paused_at(search.first_from(matches, old @player.now))
+  }
+
   transcript = @transcript else Frozen.of(Transcript(@player.seeker.recording))
   @found = Found { query, matches: Frozen.of(search.matches(transcript, query)) }
   @transcript = transcript
@@ -76,7 +87,36 @@ fn Viewer.search(edit self, query: Query) {
 
 type Direction = next | previous
 
+// The player's own claims add that its screen is the one that playing from the start would show.
+spec fn Viewer.is_paused_at(self, index: Int) -> Bool {
+  @found is some(found)
+    and found.current == index
+    and 0 <= index < found.matches.size
+    and @player.is_paused
+    and @player.now == min(found.matches[index].time, @player.length())
+}
+
 fn Viewer.go_to_match(edit self, direction: Direction) {
+  claim @found?.matches == old @found?.matches
+
+  // With no match to go to, I keep my place.
+  claim if old @found is some(found) and found.matches.is_empty() { @says_not_found }
+  claim if (old @found?.matches.size else 0) == 0 {
+    @player.now == old @player.now and @player.is_paused == old @player.is_paused
+  }
+
+  // From a match it goes to the very next or previous one, so pressing n again and again skips
+  // none.
+  claim if old @found is some(found) and found.matches.size > 0 {
+    last = found.matches.size - 1
+    @is_paused_at(match (direction, found.current) {
+      (:next, some(current)) => if current == last { 0 } else { current + 1 }
+      (:previous, some(current)) => if current == 0 { last } else { current - 1 }
+      (:next, none) => search.first_from(found.matches, old @player.now)
+      (:previous, none) => search.last_before(found.matches, old @player.now)
+    })
+  }
+
   edit found = @found else return
   count = found.matches.size
   if count == 0 {
