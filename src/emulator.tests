@@ -16,6 +16,11 @@ fn Emulator.take_step(edit self, step: Step, edit lexer: Lexer) {
   }
 }
 
+// Each row that's kept, as `tui.Pane.row` gives its text.
+fn Emulator.kept_text(self) -> List<Text> {
+  @page.rows.map(row => if row.wraps() { row.text() } else { "{row.text()}\n" })
+}
+
 fn rows_of(pane: tui.Pane) -> List<Text> {
   first = pane.lines_scrolled - pane.scrollback_size()
   List.filled_by(pane.scrollback_size() + pane.rows, index => {
@@ -41,7 +46,7 @@ fn difference(window: Window, steps: [Step]) -> Text? {
       }
     }
 
-    (ours, theirs) = (emulator.page.kept_text(), rows_of(grid.pane))
+    (ours, theirs) = (emulator.kept_text(), rows_of(grid.pane))
     if ours != theirs { return "after {history}, it has {ours} and not {theirs}" }
   }
 

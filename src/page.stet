@@ -12,10 +12,9 @@ import ./wrapping { Spot, Unwrapped }
 pub type Page {
   pub readonly columns: Side,
   pub readonly height: Size,
-  // Otherwise it's a full-screen program's own, which keeps no other rows.
-  pub readonly is_shells: Bool = true,
-  rows: Deque<Row>,           // those that a resize can bring back, and then the window's
-  finished: Lines = Lines(),  // all that's above those
+  pub readonly is_shells: Bool = true,  // A full-screen program's page keeps only its window.
+  pub readonly rows: Deque<Row>,        // those that a resize can bring back, and then the window's
+  finished: Lines = Lines(),            // all that's above those
   pub readonly now: Millis = 0,
   first_touched: Size = 0,  // No row before this index has changed during this moment.
 }
@@ -97,7 +96,6 @@ pub fn Page.continue_line(edit self, row: Size, leaves_gap: Bool) {
   index = @touch(row)
   edit above = @rows.get(index - 1) else return
   above.wrap(@columns, leaves_gap)
-
   if above.lost.is_empty() { return }
 
   // Lost rows can't be in the middle of a line, so they move to its end.
@@ -214,9 +212,4 @@ pub fn Page.settled_rows(edit self) -> List<Line> {
     text: @rows[top + row].settled.text,
     time: @rows[top + row].time,
   })
-}
-
-// Each row that's kept, as `tui.Pane.row` gives its text.
-pub fn Page.kept_text(self) -> List<Text> {
-  @rows.map(row => if row.wraps() { row.text() } else { "{row.text()}\n" })
 }
