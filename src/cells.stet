@@ -19,10 +19,12 @@ pub fn Cell.width(self) -> Size {
 // The row is blank after its last item, so a short line costs little in a wide window.
 pub data Cells { items: List<Cell> = [] }
 
+// It leaves out the spaces at the end.
 pub fn Cells.text(self) -> Text {
   var text = ""
-  text.reserve(@items.size)
-  for cell in @items {
+  size = @text_size()
+  text.reserve(size)
+  for cell in @items[..size] {
     if cell.part == :right { continue }
     text.push_char(cell.char)
     if not cell.marks.is_empty() { text.add(cell.marks) }

@@ -10,7 +10,7 @@ fn sample() -> Cells {
 fn after(change: fn(edit Cells)) -> Text {
   var cells = sample()
   change(edit cells)
-  copy cells.text().trim_end()
+  cells.text()
 }
 
 test "a character replaces what was in its cells" {

@@ -29,19 +29,18 @@ pub fn Row.is_empty(self) -> Bool { @cells.is_blank() and @lost.is_empty() }
 pub fn Row.has_more_text(self) -> Bool { not @cells.is_blank() or @settled.is_continued }
 
 // Only a row that wraps has spaces at its end.
-pub fn Row.text(self) -> Text {
-  var text = @cells.text()
-  if not @wraps() { text.truncate(text.trim_end().size) }
-  if @end == :wrap_with_gap and text.ends_with(" ") { _ = text.pop() }
-  text
+pub fn Row.text(self) -> Text { @cells.text() + " ".repeat(@last_spaces()) }
+
+fn Row.last_spaces(self) -> Size {
+  if not @wraps() { return 0 }
+  max(@cells.items.size - @cells.text_size() - Int(@end == :wrap_with_gap), 0)
 }
 
 // Gives the row this time if its share of its line has changed.
 pub fn Row.settle(edit self, time: Millis, is_continued: Bool) {
   if not @is_touched and is_continued == @settled.is_continued { return }
 
-  var share = Share { text: @cells.text(), is_continued }
-  share.text.truncate(share.text.trim_end().size)
+  share = Share { text: @cells.text(), is_continued }
   if share != @settled { @time = time }
   @settled = share
   @is_touched = false
@@ -72,9 +71,9 @@ pub fn Row.keep_lost(edit self, take next: Row) {
   @add_lost(take next.lost)
   if not @wraps() { return }
 
-  text = @text()
+  spaces = @last_spaces()
   @end = :wrap_to_lost_row
-  @pass_on_spaces(text.size - text.trim_end().size)
+  @pass_on_spaces(spaces)
 }
 
 // A row that doesn't wrap loses its last spaces, so any that are in the middle of a line go to the
