@@ -1,6 +1,6 @@
 # rewind
 
-Records a terminal session with its timing and resizes, and plays it back. You can pause, step backward, change speed or jump to any moment. It runs on Linux.
+Records a terminal session with its timing and resizes, and plays it back. You can pause, step backward, change speed or jump to any moment, and read or search all that was printed. It runs on Linux.
 
 Build it with `stet build -o rewind`, and then:
 
@@ -10,6 +10,9 @@ Build it with `stet build -o rewind`, and then:
     ./rewind play bug.rec --at 1:30       # starts paused at that moment
     ./rewind play bug.rec --max-silence 500ms
     ./rewind show bug.rec --at 1:30       # prints that moment's screen as plain text
+    ./rewind text bug.rec                 # prints every line, even those that scrolled off
+    ./rewind text bug.rec --times --from 1:30 --to 2:00
+    ./rewind find bug.rec 'db refused'    # prints each line that has this text, and its time
 
 | Key | What it does |
 |-|-|
@@ -18,12 +21,26 @@ Build it with `stet build -o rewind`, and then:
 | ← →, ↓ ↑ | Skip 5 seconds, or a minute |
 | `-` `+` | Slower or faster, from 0.25x to 16x |
 | `g` | Go to a time, such as `90`, `1:30` or `1:02:03.5` |
+| `/` | Search for a text, and pause at its first match from the clock's time on |
+| `n` `N` | Pause at the next or the previous match. All three wrap around |
 | `0` to `9`, Home, End | Go to 0% to 90%, the start or the end |
 | `h` `j` `k` `l`, `f` | Move around a screen that's larger than yours, or follow the cursor again |
 | `s` | Hide or show the status line, which makes room for one more row |
-| `q`, Ctrl-C | Quit, even while the player is busy working out a screen |
+| `q`, Ctrl-C | Quit, even while the player is busy working out a screen or searching |
 
 A silence plays for 2 seconds at most, and then the clock leaps to its end. The clock always shows the original time, both into the session and as the time of day in UTC.
+
+**Transcripts.** `text` prints every line of the shell's screen in order, including those that scrolled off or were wiped by a clear or a reset. A line that wrapped is one line, and one that was rewritten in place appears as it was left. Spaces at a line's end are dropped, and so are empty rows at the bottom of a wiped screen or the last one. A full-screen program's own screen is left out. A line's time is the last moment at which its text changed, and `--times` puts it before each line that isn't empty. `--to` acts as if the recording had ended then, and `--from` starts at the first line whose time is that or later.
+
+**Searches.** `find` prints each of those lines that has the text, in order of time, and exits with 1 if there's none. It also gives each matching row of a full-screen program, such as tmux or `less`, at a moment when that row wasn't anywhere on its screen the moment before. The text isn't a pattern, and A to Z match in either case. Put `--` before one that starts with a dash. The player goes to the same matches. It shows that moment's usual screen, and the line in a second status row, since it may have scrolled off.
+
+A search can't find:
+- Text on the shell's screen that was overwritten or erased in place, such as a progress bar's earlier states.
+- Text that runs over a line break, or over two rows of a full-screen program, as a long line in tmux or `less` does.
+- What a full-screen program never showed, or drew and replaced within one millisecond. That includes the lines of a flood that tmux skipped.
+- Concealed text, titles, hidden typing, or anything after the point where a recording is cut off.
+- Spaces at a line's end, or a tab, which the screen has as spaces.
+- Another case of a letter outside A to Z, such as É for é, or an accent that's encoded another way.
 
 **Resizes.** After any resize, the lines are wrapped again, and those that had scrolled off come back to fill the window. In every recording, the last 1,000 rows that scrolled off can come back, unless the command erased them or cleared the shell's whole screen, as `clear` and Ctrl-L do. A line that wraps counts as several rows, so a very narrow window keeps fewer lines. A full-screen program's own screen isn't wrapped or filled, since it draws that again itself.
 
@@ -42,12 +59,17 @@ Keys that you type meanwhile wait for the command. But if an earlier prompt has 
 
 **Crashes.** If the recorder is killed, the file has all that was shown. A power cut loses about the last second. The recording plays up to its last complete event, and the player says that it's cut off.
 
-**Size.** The player has no limit on memory, and a made-up file of 870 KB took 1.3 GB. It holds the whole recording, which for a plain log takes about twice the file's size. A session of single keys took 5 times its size, and a densely colored log with a resize 14 times. It makes its snapshots while it plays, at 2 to 30 MB a second, and after that a jump in a 25 MB log takes about 3 ms, or 140 ms in a flood of very short lines in a large, resized window. A jump past the last snapshot has to wait for them, which took 9 seconds for the end of a 200 MB recording. Resizes add to that wait, since each wraps the kept rows again. With 1,000 rows of long lines, each took 2 to 6 ms and about 25 KB, and once their snapshots were made, a jump among thousands of them took 60 ms at most.
+**Size.** The player has no limit on memory, and a made-up file of 870 KB took 1.3 GB. It holds the whole recording, which for a plain log takes about twice the file's size. A session of single keys took 5 times its size, and a densely colored log with a resize 14 times. It makes its snapshots while it plays, at 2 to 30 MB a second, and after that a jump in a 25 MB log takes about 3 ms, or 140 ms in a flood of very short lines in a large, resized window. A jump past the last snapshot has to wait for them, which took 9 seconds for the end of a 200 MB recording. Resizes add to that wait, since each wraps the kept rows again. With 1,000 rows of long lines, each took 2 to 6 ms and about 25 KB, and once their snapshots were made, a jump among thousands of them took 60 ms at most. A transcript or a search of a 25 MB log takes 1 to 2 seconds and some 100 to 400 MB. With 2,000 resizes it took 3.5 seconds, and 3 million short lines on a colored background in a wide window took 7.5. The player makes the transcript at your first search and keeps it, and going to a match is a jump like any other.
 
 ## What's proved
 **Jumps**
 - However you got to a moment, the player's grid is the one that playing every event up to that moment, in order, would give. What each event does to the grid is only tested, such as which lines a resize brings back, that titles show nothing, and that it doesn't matter how the output was split.
 - Nothing that happens later changes that grid, if the window has been resized by then or never is. Before the first resize of a recording that has one, that's only tested.
+
+**Searches**
+- Of the transcript's lines and the full-screen rows that were collected, a search gives each one that has the text, once, and no other. They're in order of time, and ties keep their order, with the transcript's first. Collecting those lines, rows and times is only tested, so it's only tested that no printed line is lost or repeated, and that hidden text is left out.
+- In the player, a search pauses at the time of its first match from the clock on, so by the rule for jumps, the grid is that moment's usual one. From a match, the next and the previous skip none, and otherwise they count from the clock. All three wrap around, and with no match you keep your place. Which key does what, what counts as having moved, the second status row, and that later searches reuse the right transcript are only tested.
+- Starting a transcript at a time drops just the lines before the first whose time is that or later.
 
 **Resizes**
 - The recorder only saves a resize to a size that your terminal has just given, up to 2,000 by 2,000. That it notices every resize is only tested.
@@ -75,15 +97,15 @@ Keys that you type meanwhile wait for the command. But if an earlier prompt has 
 
 **Your terminal and files**
 - Whatever is in the file, `play` draws only with printable characters, line breaks and sequences that place the cursor, set a style, a link or a mode, or clear or insert cells. So it can't set your title or clipboard, or make your terminal answer. That a recording can't choose a mode or a link is only tested.
-- `show` prints no control character but the line break. That it prints the whole screen of the right moment is only tested, as are both commands' messages on standard error.
-- `play` and `show` write no file and run no program. `play` sets none of your terminal's modes itself, and leaves that to the standard library's full screen.
+- `show`, `text` and `find` print no control character but the line break. That they print the right screen or lines is only tested, as are their messages and `play`'s on standard error.
+- `play`, `show`, `text` and `find` write no file and run no program. `play` sets none of your terminal's modes itself, and leaves that to the standard library's full screen.
 - `record` itself replaces no file, and only removes one that it made.
 - `record` fails if a write of its output to a file or a pipe does, unless the reader had gone or the session was being stopped.
 
 ## What's only tested
-Everything else, including the relaying of keys and resizes, signals, kills and power cuts, the drawing, how long a jump takes, and that `q` and Ctrl-C stop a busy player. Nothing limits the time or memory that a hostile file can take until you stop it. While the file is first being read, which took 1.3 seconds for 440 MB, Ctrl-C works at once and `q` waits. If your terminal has stopped taking output, Ctrl-C takes some 5 seconds, and `q` waits for the terminal. The tests in src/ use a simulated machine, and the scripts in test/ use real pseudo-terminals and need Python 3.
+Everything else, including the relaying of keys and resizes, signals, kills and power cuts, the drawing, how long a jump or a search takes, and that `q` and Ctrl-C stop a busy player. Nothing limits the time or memory that a hostile file can take until you stop it. While the file is first being read, which took 1.3 seconds for 440 MB, Ctrl-C works at once and `q` waits. If your terminal has stopped taking output, Ctrl-C takes some 5 seconds, and `q` waits for the terminal. The tests in src/ use a simulated machine, and the scripts in test/ use real pseudo-terminals and need Python 3.
 
-Escape sequences are interpreted by the terminal emulator in extra/tui, and nothing proves that it, or the filter, agrees with your terminal. It shows no pictures or titles, and your terminal may bring back other lines after a resize.
+Escape sequences are interpreted by the terminal emulator in extra/tui, and nothing proves that it, or the filter, agrees with your terminal. It shows no pictures or titles, and your terminal may bring back other lines after a resize. That emulator doesn't say which rows changed or were dropped, and is too slow to read at each moment, so transcripts come from a second one that keeps only text. Tests give both the same random output and resizes, and expect the same text. They differ on purpose in two ways: a transcript leaves out text in its background's color, and keeps the wide characters that the grid loses when the window is resized to one column.
 
 ## Where things are
 | In src/ | What it has |
@@ -92,4 +114,6 @@ Escape sequences are interpreted by the terminal emulator in extra/tui, and noth
 | recorder, pty, keyboard, journal, concealed, pen | Running a command, and saving what it prints |
 | turns, pipe, printed, backlog | Sharing your terminal with earlier commands in a pipeline |
 | grid, seeker, timeline, player | The grid and its snapshots, shortened silences, and the controls |
+| transcript, lines, search | A recording's lines and their times, and finding a text in them |
+| emulator, lexer, page, page_resize, row, cells, wrapping | The emulator that keeps only text, and forgets no row |
 | playback, keys, viewer, viewport, status, offset | The player's terminal, keys and drawing |
