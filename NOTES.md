@@ -52,6 +52,7 @@
 - The player stays open at the end, and plays a file as it was when it was opened.
 - For a transcript, a clear is one of the shell's whole screen, as above. Any other erase, and deleting a row, is in place, so that text is gone.
 - A line's text is compared from one moment to the next, so printing it again, or in another color, doesn't change its time. An empty line that never had text counts as 0:00.000.
+- A transcript has a line as the player's screen had it. So if a resize comes while a line ends in spaces that no longer fit its last row, the rest of the line follows without them, and a row that's inserted in the middle of a wrapped line cuts it in two.
 - Text in its background's color is spaces in a transcript and a search, even in an older recording that still has it.
 - A full-screen program's rows are searched one by one, as they are at the end of each moment.
 - The row with a match goes away at a step, a skip, a jump or a space, and stays for a change of speed or of view, even `s`. `Not found` is on that row too, until the next command, and doesn't pause the player. `n` and `N` do nothing before the first search, and Enter at an empty prompt just closes it.
