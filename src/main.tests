@@ -768,6 +768,106 @@ test "text and find print no control but the line break" (attacks: Attacks) {
   })
 }
 
+// What `less -X` prints in a window of 4 rows. Each letter of a page is one of its lines.
+const pager_start = "$ git log\nA\nB\nC\n:"
+const pager_quit = "\r\x1b[K$ echo hi\nhi\n$ "
+
+fn page_on(page: Str) -> Text { "\r\x1b[K{page.chars.map(line => "{line}\n").join("")}:" }
+
+fn page_back(page: Str) -> Text {
+  "\r\x1b[K{page.chars.map(line => "\x1b[H\x1bM{line}\n").join("")}\x1b[4H\x1b[K:"
+}
+
+fn one_each_second(pieces: [Text]) -> List<Event> {
+  List.filled_by(pieces.size, index => print_at(index + 1, pieces[index]))
+}
+
+fn forward_and_back() -> List<Event> {
+  one_each_second([pager_start, page_on("DEF"), page_back("CBA"), pager_quit])
+}
+
+fn byte_by_byte(events: [Event]) -> List<Event> {
+  events.flat_map(event => {
+    :output(bytes) = event.change else panic("it's all output")
+    bytes.map(byte => Event { time: event.time, change: :output([byte]) })
+  })
+}
+
+test "the lines that a pager pushed off the bottom come before the next command" {
+  with_events(each(forward_and_back(), byte_by_byte(forward_and_back())), rows: 4, scene: () => {
+    expect run_command("text f --times") == prints([
+      "0:01.000  $ git log",
+      "0:01.000  A",
+      "0:01.000  B",
+      "0:01.000  C",
+      "0:03.000  A",
+      "0:03.000  B",
+      "0:03.000  C",
+      "0:02.000  E",
+      "0:02.000  F",
+      "0:04.000  $ echo hi",
+      "0:04.000  hi",
+      "0:04.000  $",
+    ])
+  })
+}
+
+test "--from, --to and find follow that order, and don't have the row that the pager erased" {
+  with_events(forward_and_back(), rows: 4, scene: () => {
+    expect run_command("text f --from 4") == prints(["$ echo hi", "hi", "$"])
+    expect run_command("text f --to 3")
+      == prints(["$ git log", "A", "B", "C", "A", "B", "C", ":", "E", "F"])
+    expect run_command("find f F") == prints(["0:02.000  F"])
+    expect run_command("find f D") == no_match()
+  })
+}
+
+test "a line that a pager prints again is there again" {
+  pieces = [copy pager_start, page_on("DEF"), page_back("CBA"), page_on("DEF"), pager_quit]
+  with_events(one_each_second(pieces), rows: 4, scene: () => {
+    expect run_command("text f").stdout.lines().join("|")
+      == "$ git log|A|B|C|A|B|C|E|F|D|E|F|$ echo hi|hi|$"
+    expect run_command("find f F") == prints(["0:02.000  F", "0:04.000  F"])
+    expect run_command("text f --times").stdout
+      .contains("0:02.000  E\n0:02.000  F\n0:04.000  D\n0:04.000  E\n0:04.000  F\n")
+  })
+}
+
+test "two pages back come before the next command too" {
+  pages = [page_on("DEF"), page_on("GHI"), page_back("FED"), page_back("CBA")]
+  with_events(one_each_second([pager_start] + pages + [pager_quit]), rows: 4, scene: () => {
+    text = run_command("text f").stdout
+    expect text.lines().filter(line => line != "").join("|")
+      == "$ git log|A|B|C|D|E|F|A|B|C|E|F|H|I|$ echo hi|hi|$"
+    expect text.ends_with("$ echo hi\nhi\n$\n")
+  })
+}
+
+test "completions that a shrinking window loses come before the finished command" {
+  events = [
+    print_at(1, "one\n$ cat f\nfoo\nfum\x1b[2;8H"),
+    resize(2000, 80, 2),
+    print_at(3, "oo\nhi\n$ "),
+  ]
+  with_events(events, rows: 4, scene: () => {
+    expect run_command("text f") == prints(["one", "foo", "fum", "$ cat foo", "hi", "$"])
+  })
+}
+
+test "a line that's pushed off the bottom stays after a row that isn't rewritten" {
+  events = one_each_second(["a\nb\nc\nd", "\x1b[2H\x1b[Lnew", "\x1b[HA"])
+  with_events(events, rows: 4, scene: () => {
+    expect run_command("text f") == prints(["A", "new", "b", "c", "d"])
+  })
+}
+
+test "rows that leave by the top of a region stay after a heading that's rewritten" {
+  events = one_each_second(["head 0\x1b[2;3r\x1b[2H1\n2\n3\n4", "\x1b[Hhead 9"])
+  with_events(events, rows: 3, scene: () => {
+    expect run_command("text f") == prints(["head 9", "1", "2", "3", "4"])
+  })
+}
+
 // Presses keys in a player of `f`, and expects it to be paused with this below the usual screen.
 fn expect_stop(process: HostProcess, keys: Str, clock: Str, search_row: Str) {
   process.type_text(keys)

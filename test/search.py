@@ -64,6 +64,29 @@ def test_a_real_log_is_all_there():
     assert terminal.wait_for_exit() == 0
 
 
+def test_a_real_pagers_lines_come_before_the_next_command():
+    with open("entries", "w") as file:
+        file.writelines(f"entry {n}\n" for n in range(1, 201))
+    terminal = Terminal("record", "pager", "env", "PS1=$ ", "LESS=", "sh")
+    terminal.expect("$ ")
+    for keys, shown in [
+        ("less -FRX entries\r", "entry 23"),
+        (" ", "entry 46"),
+        ("b", "entry 1\x1b"),
+        ("q", "$ "),
+        ("echo hi\r", "$ "),
+    ]:
+        terminal.type(keys)
+        terminal.expect(shown)
+        time.sleep(0.1)  # A person's keys don't all come in one millisecond.
+    terminal.type("exit\r")
+    assert terminal.wait_for_exit() == 0
+
+    before, after = run("text", "pager").stdout.split(b"$ echo hi\n")
+    assert b"".join(b"entry %d\n" % n for n in range(25, 47)) in before
+    assert after == b"hi\n$ exit\n"
+
+
 def test_a_flood_of_short_lines_in_a_large_window():
     lines = [b"%d" % n for n in range(3_000_000)]
     write_recording("short", in_pieces(b"\r\n".join(lines)))
