@@ -1,3 +1,4 @@
+import random
 import ./recording { Event, Millis, Side }
 import ./samples { file_in_window, output, resize }
 
@@ -140,4 +141,174 @@ test "a full-screen program's row counts when it wasn't anywhere on the screen t
   expect full_screen_rows_of(["{open}a", "\rb", "\ra"]) == "0 a|1 b|2 a"
   expect full_screen_rows_of(["{open}a", "\x1b[?1049l", "{open}a"]) == "0 a|2 a"
   expect full_screen_rows_of(["{open}gone\ra line that wraps"]) == "0 a line tha|0 t wraps"
+}
+
+// A pager on the shell's own screen, in a window of 10 columns. It numbers all that it prints.
+type Pager {
+  height: Side,
+  shown: Deque<Text> = Deque(),  // the rows above its prompt
+  printed: Size = 0,
+  erased: List<Text> = [],
+}
+
+// A row of the log, which may be empty or full.
+fn Pager.next_row(edit self, edit rng: random.Rng) -> Text {
+  if rng.below(5) == 0 { return "" }
+  @printed += 1
+  "<{@printed}>".pad_end(if rng.below(4) == 0 { 10 } else { 0 }, '.')
+}
+
+fn Pager.forward(edit self, count: Size, edit rng: random.Rng) -> Text {
+  var text = "\r\x1b[K"
+  for _ in 0..count {
+    row = @next_row(edit rng)
+    text.add(if row.size == 10 { "{row} \x08" } else { "{row}\n" })  // A full row wraps.
+    @shown.push_back(row)
+    if @shown.size == @height { @shown.pop_front() }
+  }
+
+  text + ":"
+}
+
+fn Pager.back(edit self, count: Size, edit rng: random.Rng) -> Text {
+  var text = "\r\x1b[K"
+  for _ in 0..count {
+    row = @next_row(edit rng)
+    text.add("\x1b[H\x1bM{row}\n")
+    @shown.push_front(row)
+  }
+
+  @erased.push(@shown[@height - 1])
+  while @shown.size >= @height { @shown.pop_back() }
+  text + "\x1b[{@height}H\x1b[K:"
+}
+
+test "however I page, the pager's lines are there once, and none follows my next command" (
+  seed: u64,
+) {
+  var rng = random.new(seed)
+  for _ in 0..10 {
+    var pager = Pager { height: 2 + rng.below(5) }
+    var events: List<Event> = [print(1, "$ less\n{pager.forward(pager.height - 1, edit rng)}")]
+    for time in 2..2 + rng.below(12) {
+      count = 1 + rng.below(2 * pager.height)
+      drawn = if rng.below(2) == 0 {
+        pager.back(count, edit rng)
+      } else {
+        pager.forward(count, edit rng)
+      }
+
+      events.push(print(time, drawn))
+    }
+
+    events.push(print(20, "\r\x1b[K{["", "\n", "~/src\n"][rng.below(3)]}$ "))
+    if rng.below(2) == 0 { events.push(resize(21, 3 + rng.below(20), 1 + rng.below(8))) }
+    command = ["cat f", "cat a name that wraps"][rng.below(2)]
+    answer = "\nanswer".repeat(rng.below(9))
+    events.extend([print(22, command), print(23, "{answer}\n$ ")])
+
+    text = transcript_of(10, pager.height, events).lines.map(line => line.text).join("\n")
+    expect text.ends_with("\n$ {command}{answer}\n$")
+    for number in 1..=pager.printed {
+      is_erased = pager.erased.any(row => row.starts_with("<{number}>"))
+      expect text.count("<{number}>") == Int(not is_erased)
+    }
+  }
+}
+
+// A slow model, which has every row that there ever was, from the top down.
+type Model { rows: List<ModelRow> = [], written: Size = 0, now: Millis = 0 }
+
+data ModelRow {
+  line: Line,
+  is_shown: Bool = true,
+  fell_at: Millis? = none,  // when it left by a bottom edge, or the row that it stays after did
+}
+
+// The index of a row of the screen. Past the last of them, it's the end.
+fn Model.index_of(self, row: Size) -> Size {
+  shown = List.filled_by(@rows.size, index => index).filter(index => @rows[index].is_shown)
+  shown.get(row) else @rows.size
+}
+
+fn Model.new_line(edit self) -> Line {
+  @written += 1
+  Line { text: "{@written}", time: @now }
+}
+
+fn Model.insert(edit self, row: Size) {
+  @rows.insert(@index_of(row), ModelRow { line: @new_line() })
+}
+
+fn Model.rewrite(edit self, row: Size) {
+  line = @new_line()
+  @rows[@index_of(row)].line = line
+}
+
+fn Model.leave_by_top(edit self, row: Size) { @rows[@index_of(row)].is_shown = false }
+
+fn Model.leave_by_bottom(edit self, row: Size) {
+  for index in @index_of(row)..@index_of(row + 1) {
+    @rows[index].is_shown = false
+    @rows[index].fell_at = @rows[index].fell_at else @now
+  }
+}
+
+// What puts the newest line on this row.
+fn Model.drawing(self, row: Size) -> Text { "\x1b[r\x1b[{row + 1}H{@written}" }
+
+fn Model.lines(self) -> List<Line> {
+  var lines = List<Line>()
+  for row in @rows {
+    var place = lines.size
+    if row.fell_at is some(moment) {
+      while place > 0 and lines[place - 1].time > moment { place -= 1 }
+    }
+
+    lines.insert(place, row.line)
+  }
+
+  lines
+}
+
+test "a line that leaves by a bottom edge follows the last one above that's no later" (seed: u64) {
+  var rng = random.new(seed)
+  for _ in 0..10 {
+    var model = Model {}, events = List<Event>(), height = 7
+    for row in 0..height {
+      model.insert(row)
+      events.push(print(0, model.drawing(row)))
+    }
+
+    for _ in 0..40 {
+      model.now += rng.below(2)
+      top = rng.below(height - 1)
+      end = top + 2 + rng.below(height - top - 1)
+      region = "\x1b[{top + 1};{end}r"
+      match rng.below(10) {
+        0..=2 => {
+          model.leave_by_bottom(end - 1)
+          model.insert(top)
+          events.push(print(model.now, "{region}\x1b[T{model.drawing(top)}"))
+        }
+        3..=4 => {
+          model.insert(end)
+          model.leave_by_top(top)
+          events.push(print(model.now, "{region}\x1b[S{model.drawing(end - 1)}"))
+        }
+        5 if height > 2 => {
+          height -= 1
+          model.leave_by_bottom(height)
+          events.extend([print(model.now, "\x1b[H"), resize(model.now, 10, height)])
+        }
+        else => {
+          row = rng.below(height)
+          model.rewrite(row)
+          events.push(print(model.now, model.drawing(row)))
+        }
+      }
+    }
+
+    expect transcript_of(10, 7, events).lines == model.lines()
+  }
 }
