@@ -1,8 +1,7 @@
 # Notes
 
 ## Open questions about the spec
-- **Does `n` count a match that's exactly at the clock's time, after I've moved?** It does, as Enter does, so Home and `n` can't skip a match at 0:00.000. `N` goes to the last match before that time.
-- **Where do rows go that leave the screen by some other way than its top?** They weren't erased, so rule 9 keeps them. A row that scrolls out of a scroll region, is pushed off the bottom, or no longer fits the window stays in the transcript just after the row that was above it. So a pager that scrolls back on the shell's own screen, as `less -X` does, gives a line once for each time that it printed it.
+- **What if a pager's last page back and the next command come in the same millisecond,** as they might over a stalled ssh link? The command's time is then no later than the moment at which the lines left, so they stay after it, although rule 12 says otherwise.
 
 ## Rules that must always hold
 1. What I type out of sight, such as a password, or pipe in is never in the recording, unless the command shows it. Hidden typing is whatever the terminal didn't show.
@@ -13,9 +12,10 @@
 6. Watching, reading or searching a recording can't take over my terminal, whatever is in the file. I can always stop the player and get my terminal back.
 7. The screen at a moment depends only on what had happened by then, however the output was split into events. A recording that's cut off shows the same screens as the whole one, up to its last complete event.
 8. A password that I type for an earlier command in the pipeline reaches it whole and is never saved, unless the recorded command is asking for keys too.
-9. Every line that was printed on the shell's screen, and not overwritten or erased in place, is in the transcript exactly once and in order, however fast it came and however the window was resized.
+9. Every line that was printed on the shell's screen, and not overwritten or erased in place, is in the transcript exactly once, however fast it came and however the window was resized. It's in the screen's order, unless it left by a bottom edge as README.md describes.
 10. A search misses no matching line and invents none, and takes me to exactly the screen that playing from the start would show.
 11. Concealed text and titles are never in a transcript, and never found.
+12. After I page back and quit a pager, none of its lines comes between my next command and that command's output.
 
 ## Other rules that a user would notice
 - `record` refuses a name that's taken, and leaves no file if the command can't start. The command line and the environment aren't saved, as they may hold secrets.
@@ -51,8 +51,11 @@
 - Ctrl-C ends the player by SIGINT, as it does most commands, but a script that started the player isn't signaled. `q` exits with 0, except at a prompt. Both work within 3 seconds while the player is busy, and other keys wait their turn. No key freezes it, not even Ctrl-S.
 - The player stays open at the end, and plays a file as it was when it was opened.
 - For a transcript, a clear is one of the shell's whole screen, as above. Any other erase, and deleting a row, is in place, so that text is gone.
+- A line that left by a bottom edge comes first in the transcript if every line above it is later. A wrapped line has only left once its first row has. Rows that left by the top of a region go along with the row above them, if that leaves by a bottom edge.
+- An empty row stays in the transcript if lines left from just below it, even when they go ahead of it. So a transcript that ends as a pager quits can end in an empty line.
 - A line's text is compared from one moment to the next, so printing it again, or in another color, doesn't change its time. An empty line that never had text counts as 0:00.000.
 - A transcript has a line as the player's screen had it. So if a resize comes while a line ends in spaces that no longer fit its last row, the rest of the line follows without them, and a row that's inserted in the middle of a wrapped line cuts it in two.
 - Text in its background's color is spaces in a transcript and a search, even in an older recording that still has it.
 - A full-screen program's rows are searched one by one, as they are at the end of each moment.
+- After I've moved, `n` counts a match that's exactly at the clock's time, as Enter does, so Home and `n` can't skip a match at 0:00.000. `N` goes to the last match before that time.
 - The row with a match goes away at a step, a skip, a jump or a space, and stays for a change of speed or of view, even `s`. `Not found` is on that row too, until the next command, and doesn't pause the player. `n` and `N` do nothing before the first search, and Enter at an empty prompt just closes it.

@@ -32,10 +32,13 @@ A silence plays for 2 seconds at most, and then the clock leaps to its end. The 
 
 **Transcripts.** `text` prints every line of the shell's screen in order, including those that scrolled off or were wiped by a clear or a reset. A line that wrapped is one line, and one that was rewritten in place appears as it was left. Spaces at a line's end are dropped, and so are empty rows at the bottom of a wiped screen or the last one. A full-screen program's own screen is left out. A line's time is the last moment at which its text changed, and `--times` puts it before each line that isn't empty. `--to` acts as if the recording had ended then, and `--from` starts at the first line whose time is that or later.
 
+Lines that leave the screen by another way than its top are kept too, so a line that a pager such as `less -X` prints again is there again. One that leaves by the bottom of the screen or of a scroll region, or that a shrinking window loses, goes just after the last line above it whose time is no later than the moment at which it left. Such lines are taken from the top down. So a pager's lines come ahead of the command that you type after it. A row that leaves by the top of a scroll region stays after the row above it.
+
 **Searches.** `find` prints each of those lines that has the text, in order of time, and exits with 1 if there's none. It also gives each matching row of a full-screen program, such as tmux or `less`, at a moment when that row wasn't anywhere on its screen the moment before. The text isn't a pattern, and A to Z match in either case. Put `--` before one that starts with a dash. The player goes to the same matches. It shows that moment's usual screen, and the line in a second status row, since it may have scrolled off.
 
 A search can't find:
 - Text on the shell's screen that was overwritten or erased in place, such as a progress bar's earlier states.
+- A line that a pager erased to draw its prompt, as `less -X` does each time that you go back, unless it printed that line another time.
 - Text that runs over a line break, or over two rows of a full-screen program, as a long line in tmux or `less` does.
 - What a full-screen program never showed, or drew and replaced within one millisecond. That includes the lines of a flood that tmux skipped.
 - Concealed text, titles, hidden typing, or anything after the point where a recording is cut off.
@@ -67,7 +70,7 @@ Keys that you type meanwhile wait for the command. But if an earlier prompt has 
 - Nothing that happens later changes that grid, if the window has been resized by then or never is. Before the first resize of a recording that has one, that's only tested.
 
 **Searches**
-- Of the transcript's lines and the full-screen rows that were collected, a search gives each one that has the text, once, and no other. They're in order of time, and ties keep their order, with the transcript's first. Collecting those lines, rows and times is only tested, so it's only tested that no printed line is lost or repeated, and that hidden text is left out.
+- Of the transcript's lines and the full-screen rows that were collected, a search gives each one that has the text, once, and no other. They're in order of time, and ties keep their order, with the transcript's first. Collecting those lines, rows and times is only tested, so it's only tested that no printed line is lost or repeated, that each is in its right place, and that hidden text is left out.
 - In the player, a search pauses at the time of its first match from the clock on, so by the rule for jumps, the grid is that moment's usual one. From a match, the next and the previous skip none, and otherwise they count from the clock. All three wrap around, and with no match you keep your place. Which key does what, what counts as having moved, the second status row, and that later searches reuse the right transcript are only tested.
 - Starting a transcript at a time drops just the lines before the first whose time is that or later.
 
@@ -103,7 +106,7 @@ Keys that you type meanwhile wait for the command. But if an earlier prompt has 
 - `record` fails if a write of its output to a file or a pipe does, unless the reader had gone or the session was being stopped.
 
 ## What's only tested
-Everything else, including the relaying of keys and resizes, signals, kills and power cuts, the drawing, how long a jump or a search takes, and that `q` and Ctrl-C stop a busy player. Nothing limits the time or memory that a hostile file can take until you stop it. While the file is first being read, which took 1.3 seconds for 440 MB, Ctrl-C works at once and `q` waits. If your terminal has stopped taking output, Ctrl-C takes some 5 seconds, and `q` waits for the terminal. The tests in src/ use a simulated machine, and the scripts in test/ use real pseudo-terminals and need Python 3.
+Everything else, including the relaying of keys and resizes, signals, kills and power cuts, the drawing, how long a jump or a search takes, and that `q` and Ctrl-C stop a busy player. Nothing limits the time or memory that a hostile file can take until you stop it. While the file is first being read, which took 1.3 seconds for 440 MB, Ctrl-C works at once and `q` waits. If your terminal has stopped taking output, Ctrl-C takes some 5 seconds, and `q` waits for the terminal. The tests in src/ use a simulated machine, and the scripts in test/ use real pseudo-terminals and need Python 3 and `less`.
 
 Escape sequences are interpreted by the terminal emulator in extra/tui, and nothing proves that it, or the filter, agrees with your terminal. It shows no pictures or titles, and your terminal may bring back other lines after a resize. That emulator doesn't say which rows changed or were dropped, and is too slow to read at each moment, so transcripts come from a second one that keeps only text. Tests give both the same random output and resizes, and expect the same text. They differ on purpose in two ways: a transcript leaves out text in its background's color, and keeps the wide characters that the grid loses when the window is resized to one column.
 
@@ -114,6 +117,6 @@ Escape sequences are interpreted by the terminal emulator in extra/tui, and noth
 | recorder, pty, keyboard, journal, concealed, pen | Running a command, and saving what it prints |
 | turns, pipe, printed, backlog | Sharing your terminal with earlier commands in a pipeline |
 | grid, seeker, timeline, player | The grid and its snapshots, shortened silences, and the controls |
-| transcript, lines, search | A recording's lines and their times, and finding a text in them |
+| transcript, lines, order, search | A recording's lines, their times and their order, and finding a text in them |
 | emulator, lexer, page, page_resize, row, cells, wrapping | The emulator that keeps only text, and forgets no row |
 | playback, keys, viewer, viewport, status, offset | The player's terminal, keys and drawing |

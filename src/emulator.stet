@@ -6,7 +6,7 @@ import extra/tui { Style }
 import ./cells { Cell }
 import ./concealed { are_numbers }
 import ./lexer { Token }
-import ./lines { Line }
+import ./lines { Line, Lines }
 import ./page { Page, Place }
 import ./pen { Pen }
 import ./recording { Millis, Window }
@@ -87,7 +87,7 @@ pub fn Emulator.full_screen_rows(edit self) -> List<Line> {
 }
 
 // All the lines of the shell's screen.
-pub fn Emulator.into_lines(take self) -> List<Line> {
+pub fn Emulator.into_lines(take self) -> Lines {
   @close_full_screen()
   @page.into_lines()
 }

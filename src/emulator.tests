@@ -161,9 +161,17 @@ const harmless: List<Str> = [
   "\x1bc",
 ]
 
+// In the screen's order, before any lost line moves ahead of those that were rewritten later.
 fn Emulator.written_lines(self) -> List<Line> {
-  (copy self).into_lines().filter(line => not line.text.is_empty())
+  (copy self).into_lines().complete.filter(line => not line.text.is_empty())
 }
+
+// The same lines, in the transcript's order.
+fn Emulator.transcript_lines(self) -> List<Line> {
+  (copy self).into_lines().into_list().filter(line => not line.text.is_empty())
+}
+
+fn by_text(lines: [Line]) -> List<Line> { lines.sorted_by(line => (line.text[..], line.time)) }
 
 fn letters_in(lines: [Line]) -> Text { lines.map(line => line.text.replace(" ", "")).join("") }
 
@@ -192,9 +200,13 @@ test "whatever was printed, no scroll, clear or resize loses, repeats or reorder
         for index, line in scrolled { expect line.time <= before[index].time }
       }
 
+      transcript = emulator.transcript_lines()
+      expect by_text(transcript) == by_text(scrolled)
+
       emulator.start_moment(2 * time + 1)
       if rng.below(3) == 0 { emulator.resize(any_window(edit rng, 1)) }
       expect emulator.written_lines() == scrolled
+      expect emulator.transcript_lines() == transcript
     }
   }
 }

@@ -153,9 +153,9 @@ fn Page.finish_first_row(edit self) {
   if @is_shells { row.finish(edit @finished) }
 }
 
-pub fn Page.into_lines(take self) -> List<Line> {
+pub fn Page.into_lines(take self) -> Lines {
   @wipe(is_styled: false)
-  @finished.into_list()
+  take @finished
 }
 
 // These three move the rows from `from` up to `to` by one, and leave the others where they are.
@@ -165,7 +165,7 @@ pub fn Page.scroll_up(edit self, from: Size, to: Size, is_styled: Bool) {
   if from == 0 { return @keep_at_most(@max_kept()) }
 
   // Only a row that leaves by the window's top can come back.
-  @lose(@top() - 1 + from)
+  @lose(@top() - 1 + from, fell_at: none)
 }
 
 pub fn Page.scroll_down(edit self, from: Size, to: Size, is_styled: Bool) {
@@ -184,23 +184,23 @@ pub fn Page.delete_row(edit self, from: Size, to: Size, is_styled: Bool) {
   if edit @rows.get(top + from - 1) is some(above) {
     above.add_lost(lost)
   } else {
-    for piece in take lost.into_list() { @finished.add(piece) }
+    @finished.add_lost(lost)
   }
 }
 
 // Takes a row off the screen for good. Nothing erased it, so the row above keeps its text.
-fn Page.lose(edit self, index: Size) {
+fn Page.lose(edit self, index: Size, fell_at: Millis?) {
   @settle_row(index, @now)
   @settle_row(index - 1, @now)
   @first_touched = min(@first_touched, index)
   row = @rows.remove(index)
   edit above = @rows[index - 1]
-  if @is_shells { above.keep_lost(row) } else { above.cut_from_next() }
+  if @is_shells { above.keep_lost(row, fell_at) } else { above.cut_from_next() }
 }
 
 // An empty row that's pushed down and out was never a line.
 fn Page.drop_off_bottom(edit self, index: Size) {
-  if @has_nothing_to_keep(index) { @rows.remove(index) } else { @lose(index) }
+  if @has_nothing_to_keep(index) { @rows.remove(index) } else { @lose(index, fell_at: @now) }
   @rows[index - 1].cut_from_next()
 }
 

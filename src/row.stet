@@ -1,6 +1,6 @@
 // One row of a page.
 import ./cells { Cells }
-import ./lines { Lines, Piece }
+import ./lines { Fall, Lines, Piece }
 import ./recording { Millis, Side }
 
 // How a row ends. A wide character that doesn't fit leaves a gap, which isn't a space in the line.
@@ -62,12 +62,14 @@ fn Row.piece(self) -> Piece {
 
 pub fn Row.finish(take self, edit lines: Lines) {
   lines.add(@piece())
-  for piece in take @lost.into_list() { lines.add(piece) }
+  lines.add_lost(take @lost)
 }
 
-// Keeps the text of the screen's next row, which is leaving it.
-pub fn Row.keep_lost(edit self, take next: Row) {
-  @lost.push_back(next.piece())
+// Keeps the text of the screen's next row, which is leaving it, by a bottom edge if it has
+// `fell_at`.
+pub fn Row.keep_lost(edit self, take next: Row, fell_at: Millis?) {
+  fall = fell_at.map(time => Fall { time, kept: next.lost.size })
+  @lost.push_back(Piece { ..next.piece(), fall })
   @add_lost(take next.lost)
   if not @wraps() { return }
 

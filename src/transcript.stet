@@ -39,5 +39,5 @@ pub fn Transcript.new(recording: Recording, to: Millis = max_millis) -> Transcri
     before = shown
   }
 
-  Transcript { lines: emulator.into_lines(), full_screen_rows }
+  Transcript { lines: emulator.into_lines().into_list(), full_screen_rows }
 }

@@ -77,11 +77,21 @@ test "so are those that a window gets too small for, even in the middle of a lin
 test "rows that were lost outlive the row above them" {
   events = [print(0, "1\n2\n3\x1b[H"), resize(1, 10, 1)]
   expect text_after(events + [print(2, "\x1b[M")]) == "2|3"
-  expect text_after(events + [print(2, "a line that wraps")]) == "a line that wraps|2|3"
+  expect text_after(events + [print(1, "a line that wraps")]) == "a line that wraps|2|3"
+  expect text_after(events + [print(2, "a line that wraps")]) == "2|3|a line that wraps"
 
   rewritten = print(3, "\na line that wraps\x1b[HA LONGER ONE")
   expect text_after(events + [resize(2, 10, 4), rewritten, resize(4, 20, 4)])
-    == "A LONGER ONEline that wraps|2|3"
+    == "2|3|A LONGER ONEline that wraps"
+}
+
+test "a row that left by a region's top stays after the row above it, when that's pushed off" {
+  events = [print(1, "1\n2\n3\n4\x1b[3;4r\x1b[S\x1b[1;2r\x1b[T"), print(2, "a\nb")]
+  expect text_after(events) == "2|3|a|b|4"
+}
+
+test "a lost line stops at an empty one that never had text" {
+  expect text_after([print(1, "1\n\n3\n4\x1b[3H\x1b[L"), print(2, "\x1b[Ha\n\nb\nc")]) == "a||4|b|c"
 }
 
 test "a line keeps its spaces when its end is lost and its start is wrapped again" {
@@ -201,14 +211,14 @@ test "however I page, the pager's lines are there once, and none follows my next
       events.push(print(time, drawn))
     }
 
-    events.push(print(20, "\r\x1b[K{["", "\n", "~/src\n"][rng.below(3)]}$ "))
+    events.push(print(20, "\r\x1b[K{["", "\n", "~/src\n"][rng.below(3)]}$"))
     if rng.below(2) == 0 { events.push(resize(21, 3 + rng.below(20), 1 + rng.below(8))) }
     command = ["cat f", "cat a name that wraps"][rng.below(2)]
     answer = "\nanswer".repeat(rng.below(9))
-    events.extend([print(22, command), print(23, "{answer}\n$ ")])
+    events.extend([print(22, " {command}"), print(23, "{answer}\n$ ")])
 
     text = transcript_of(10, pager.height, events).lines.map(line => line.text).join("\n")
-    expect text.ends_with("\n$ {command}{answer}\n$")
+    expect text.ends_with("$ {command}{answer}\n$")
     for number in 1..=pager.printed {
       is_erased = pager.erased.any(row => row.starts_with("<{number}>"))
       expect text.count("<{number}>") == Int(not is_erased)
