@@ -99,6 +99,17 @@ test "a line keeps its spaces when its end is lost and its start is wrapped agai
   expect text_after([print(0, "{line}\x1b[H"), resize(1, 10, 2), resize(2, each(1..30), 2)]) == line
 }
 
+test "but not at one that a later line wrapped into, and then gave up" {
+  paged = print(1, "1\n2\n3\n4\x1b[H\x1bM0\x1b[4H\x1b[K:")
+  wrapped: List<Event> = each(
+    [print(2, "\r$ ls -l -a -h")],
+    [print(3, "\r$ ls -l -a ")],
+    [print(2, "\r$ ls -l"), resize(2, 5, 4)],
+  )
+  shortened = [print(3, "\r\x1b[K"), print(each(3, 4), "\x1b[A\x1b[5G\x1b[K")]
+  expect text_after([paged] + wrapped + shortened + [print(5, "\n\nhi")]) == "0|1|2|4|$ ls||hi"
+}
+
 // Each line and its time, after each piece is printed at a moment of its own, counting from 1.
 fn times_of(pieces: [Str]) -> Text {
   events = List.filled_by(pieces.size, index => print(index + 1, pieces[index]))
@@ -193,6 +204,12 @@ fn Pager.back(edit self, count: Size, edit rng: random.Rng) -> Text {
   text + "\x1b[{@height}H\x1b[K:"
 }
 
+// Typing that wraps into this many more rows, and is erased from its end, from the time 21 on.
+fn typo(rows: Size) -> List<Event> {
+  erasing = List.filled_by(rows, row => print(22 + row, "\x1b[2K\x1b[A"))
+  [print(21, "x".repeat(10 * rows))] + erasing + [print(22 + rows, "\x1b[K")]
+}
+
 test "however I page, the pager's lines are there once, and none follows my next command" (
   seed: u64,
 ) {
@@ -212,13 +229,15 @@ test "however I page, the pager's lines are there once, and none follows my next
     }
 
     events.push(print(20, "\r\x1b[K{["", "\n", "~/src\n"][rng.below(3)]}$"))
-    if rng.below(2) == 0 { events.push(resize(21, 3 + rng.below(20), 1 + rng.below(8))) }
+    if rng.below(2) == 0 { events.extend(typo(rows: 1 + rng.below(pager.height - 1))) }
+    if rng.below(2) == 0 { events.push(resize(28, 3 + rng.below(20), 1 + rng.below(8))) }
     command = ["cat f", "cat a name that wraps"][rng.below(2)]
-    answer = "\nanswer".repeat(rng.below(9))
-    events.extend([print(22, " {command}"), print(23, "{answer}\n$ ")])
+    events.push(print(29, " {command}"))
+    answer = List.filled_by(rng.below(9), _ => ["\nanswer", "\n"][rng.below(2)]).join("")
+    events.push(print(30, "{answer}\n$ "))
 
     text = transcript_of(10, pager.height, events).lines.map(line => line.text).join("\n")
-    expect text.ends_with("$ {command}{answer}\n$")
+    expect text.trim_end().ends_with("$ {command}{answer}\n$")
     for number in 1..=pager.printed {
       is_erased = pager.erased.any(row => row.starts_with("<{number}>"))
       expect text.count("<{number}>") == Int(not is_erased)
