@@ -52,6 +52,7 @@
 - The player stays open at the end, and plays a file as it was when it was opened.
 - For a transcript, a clear is one of the shell's whole screen, as above. Any other erase, and deleting a row, is in place, so that text is gone.
 - A line that left by a bottom edge comes first in the transcript if every line above it is later. A wrapped line has only left once its first row has. Rows that left by the top of a region go along with the row above them, if that leaves by a bottom edge.
+- Such a line also goes ahead of an empty row that a later line wrapped into and then gave up, as when I shorten a long command, though that row counts as 0:00.000. Rule 12 needs that.
 - An empty row stays in the transcript if lines left from just below it, even when they go ahead of it. So a transcript that ends as a pager quits can end in an empty line.
 - A line's text is compared from one moment to the next, so printing it again, or in another color, doesn't change its time. An empty line that never had text counts as 0:00.000.
 - A transcript has a line as the player's screen had it. So if a resize comes while a line ends in spaces that no longer fit its last row, the rest of the line follows without them, and a row that's inserted in the middle of a wrapped line cuts it in two.

@@ -1,12 +1,12 @@
 // The lines of a transcript, and how rows are joined into them.
-import ./order
+import ./order { Placing }
 import ./recording { Millis }
 
 // `time` is the last moment at which the text changed.
 pub data Line { text: Text, time: Millis }
 
 // A row that can no longer change. If it `goes_on`, the next one is more of its line.
-pub data Piece { text: Text, time: Millis, goes_on: Bool, fall: Fall? = none }
+pub data Piece { text: Text, time: Millis, goes_on: Bool, passed_at: Millis, fall: Fall? = none }
 
 // When a row left by a bottom edge, and how many lost rows it was keeping. Those come next.
 pub data Fall { time: Millis, kept: Size }
@@ -14,7 +14,7 @@ pub data Fall { time: Millis, kept: Size }
 pub type Lines {
   pub readonly complete: List<Line> = [],  // in the screen's order
   pub readonly unfinished: Line? = none,
-  fell_at: List<Millis?> = [],  // for each line up to the last that fell
+  placings: List<Placing> = [],  // for each line, up to the last that needs one
 }
 
 pub fn Lines.new() -> Lines { Lines {} }
@@ -25,9 +25,9 @@ pub fn Lines.add(edit self, take piece: Piece, fell_at: Millis? = none) {
     line.time = max(line.time, piece.time)
   } else {
     @unfinished = Line { text: take piece.text, time: piece.time }
-    if fell_at is not none {
-      @fell_at.grow_to(@complete.size, none)
-      @fell_at.push(fell_at)
+    if fell_at is not none or piece.passed_at > piece.time {
+      @placings.grow_to(@complete.size, Placing {})
+      @placings.push(Placing { fell_at, passed_at: piece.passed_at })
     }
   }
 
@@ -53,7 +53,7 @@ pub fn Lines.end_line(edit self) {
 // The lines in the transcript's order.
 pub fn Lines.into_list(take self) -> List<Line> {
   @end_line()
-  order.rearranged(take @complete, @fell_at)
+  order.rearranged(take @complete, @placings)
 }
 
 // Lines can finish out of order, so some of those after the first may be earlier.

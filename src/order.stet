@@ -4,10 +4,13 @@ import sorted { SortedMap }
 import ./lines { Line }
 import ./recording { Millis, max_millis }
 
+// A line that fell before `passed_at` may have been above this one, so it goes ahead of it.
+pub data Placing { fell_at: Millis? = none, passed_at: Millis = 0 }
+
 // Takes the lines from the top down, and puts each one that fell just after the last line above it
-// whose time is no later than its fall, or else first. `fell_at` may end at the last that fell.
-pub fn rearranged(take lines: List<Line>, fell_at: [Millis?]) -> List<Line> {
-  if fell_at.is_empty() { return lines }
+// whose time is no later than its fall, or else first. The last lines may have no placing.
+pub fn rearranged(take lines: List<Line>, placings: [Placing]) -> List<Line> {
+  if placings.is_empty() { return lines }
 
   // The lines so far, as a linked list of their indexes. A line may have to pass millions of
   // others, so it looks its place up among the anchors, which are the lines that only later ones
@@ -15,13 +18,14 @@ pub fn rearranged(take lines: List<Line>, fell_at: [Millis?]) -> List<Line> {
   var first: Size? = none, next: List<Size?> = List.filled(lines.size, none)
   var anchors: SortedMap<Int, Size> = SortedMap.new()
   for index, line in lines {
-    latest = (fell_at.get(index) else none) else max_millis
+    placing = placings.get(index) else Placing {}
+    (time, latest) = (max(line.time, placing.passed_at), placing.fell_at else max_millis)
     var earlier = anchors.iter().at_most(latest).descending()
     edit link = if earlier.next() is some(anchor) { next[anchor.value] } else { first }
     following = replace(edit link, index)
     next[index] = following
-    anchors.remove_range(line.time, latest + 1)
-    _ = anchors.put(line.time, index)
+    anchors.remove_range(time, latest + 1)
+    _ = anchors.put(time, index)
   }
 
   var result = List<Line>()

@@ -103,6 +103,7 @@ pub fn Page.continue_line(edit self, row: Size, leaves_gap: Bool) {
   lost = above.take_lost()
   var last = index
   while @rows[last].wraps() { last += 1 }
+  for passed in index..=last { @rows[passed].passed_at = @now }
   @rows[last].add_lost_before(lost)
 }
 

@@ -116,9 +116,11 @@ fn Page.top_left(self) -> Place {
 fn wrapped_again(take rows: List<Row>, columns: Side, edit marks: List<Place>) -> Deque<Row> {
   old_marks = copy marks
   var new_rows = Deque<Row>(), line = Unwrapped(), spots = List<(Size, Spot)>(), time: Millis = 0
+  var passed_at: Millis = 0
   for index, row in take rows {
     (start, wraps) = (line.size(), row.wraps())
     time = max(time, row.time)
+    passed_at = if start == 0 { max(time, row.passed_at) } else { max(time, passed_at) }
     line.add(take row.cells, has_gap: row.end == :wrap_with_gap)
     for which, mark in old_marks {
       if mark.row == index {
@@ -136,12 +138,12 @@ fn wrapped_again(take rows: List<Row>, columns: Side, edit marks: List<Place>) -
 
     last = wrapped.row_count() - 1
     for at in 0..last {
-      var new_row = Row { cells: wrapped.row(at), time, is_touched: true }
+      var new_row = Row { cells: wrapped.row(at), time, passed_at, is_touched: true }
       new_row.wrap(columns, leaves_gap: new_row.cells.items.size < columns)
       new_rows.push_back(new_row)
     }
 
-    var last_row = Row { ..row, cells: wrapped.row(last), time, is_touched: true }
+    var last_row = Row { ..row, cells: wrapped.row(last), time, passed_at, is_touched: true }
     last_row.pass_on_spaces(wrapped.spaces_from_rows_above())
     new_rows.push_back(last_row)
     time = 0

@@ -18,6 +18,11 @@ pub data Row {
   settled: Share = Share {},  // as of the last moment that has ended
   time: Millis = 0,           // when that last changed
   is_touched: Bool = false,   // whether the cells may have changed since
+
+  // Lost rows move to the end of a line that wraps. Any that fell before this moment may have come
+  // from above this row, so they still go ahead of it if it starts a line again, with an older
+  // time.
+  passed_at: Millis = 0,
 }
 
 // Whether its line goes on in the screen's next row.
@@ -57,7 +62,7 @@ pub fn Row.cut_from_next(edit self) {
 }
 
 fn Row.piece(self) -> Piece {
-  Piece { text: @text(), time: @time, goes_on: @end != :line_break }
+  Piece { text: @text(), time: @time, goes_on: @end != :line_break, passed_at: @passed_at }
 }
 
 pub fn Row.finish(take self, edit lines: Lines) {
