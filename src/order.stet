@@ -1,6 +1,6 @@
 // Where a line goes in the transcript once it has fallen, which is to leave by the bottom of the
 // screen or of a scroll region, or to be lost by a shrinking window.
-import sorted { SortedMap }
+import sorted { Entry, SortedMap }
 import ./lines { Line }
 import ./recording { Millis, max_millis }
 
@@ -16,15 +16,19 @@ pub fn rearranged(take lines: List<Line>, placings: [Placing]) -> List<Line> {
   // others, so it looks its place up among the anchors, which are the lines that only later ones
   // follow.
   var first: Size? = none, next: List<Size?> = List.filled(lines.size, none)
-  var anchors: SortedMap<Int, Size> = SortedMap.new()
+  var anchors: SortedMap<Millis, Size> = SortedMap.new()
   for index, line in lines {
     placing = placings.get(index) else Placing {}
     (time, latest) = (max(line.time, placing.passed_at), placing.fell_at else max_millis)
-    var earlier = anchors.iter().at_most(latest).descending()
-    edit link = if earlier.next() is some(anchor) { next[anchor.value] } else { first }
+    edit link = if last_until(anchors, latest) is some(anchor) { next[anchor.value] } else { first }
     following = replace(edit link, index)
     next[index] = following
-    anchors.remove_range(time, latest + 1)
+
+    // `remove_range` would take far longer for each line.
+    while last_until(anchors, latest) is some(anchor) and anchor.key > time {
+      _ = anchors.remove(anchor.key)
+    }
+
     _ = anchors.put(time, index)
   }
 
@@ -35,4 +39,9 @@ pub fn rearranged(take lines: List<Line>, placings: [Placing]) -> List<Line> {
   }
 
   result
+}
+
+fn last_until(anchors: SortedMap<Millis, Size>, latest: Millis) -> Entry<Millis, Size>? {
+  var earlier = anchors.iter().at_most(latest).descending()
+  earlier.next()
 }

@@ -115,6 +115,36 @@ def test_a_log_that_scrolls_under_a_heading_or_backward():
     assert printed_in_time("text", "backward").splitlines() == LINES[::-1]
 
 
+def page_on(lines):
+    return b"\r\x1b[K" + b"".join(line + b"\r\n" for line in lines) + b":"
+
+
+def page_back(lines):
+    drawn = b"".join(b"\x1b[H\x1bM%s\r\n" % line for line in reversed(lines))
+    return b"\r\x1b[K" + drawn + b"\x1b[50H\x1b[K:"
+
+
+QUIT = b"\r\x1b[K$ echo hi\r\nhi\r\n"
+
+
+def test_paging_back_and_forth():
+    first, second = [b"a%d" % n for n in range(49)], [b"b%d" % n for n in range(49)]
+    turns = 35_000
+    write_recording("paging", [page_on(first)] + [page_on(second), page_back(first)] * turns + [QUIT])
+    expected = first + (first + second[1:]) * turns + [b"$ echo hi", b"hi"]
+    assert printed_in_time("text", "paging").splitlines() == expected
+    assert found("paging", "b48") == [b"b48"] * turns
+
+
+def test_lost_lines_that_each_pass_many_later_ones():
+    lost, later = LINES[:250_000], LINES[250_000:]
+    backward = [b"\r\x1bM" + line for line in lost] + [b"\x1b[50T"]
+    region = [b"\x1b[50Hfoot" + b"\x1b[H" + b"head\r\n" * 49 + b"\x1b[2;49r\x1b[49H"]
+    write_recording("passing", backward + region + [b"\r\n" + line for line in later])
+    expected = lost[::-1] + [b"head"] * 49 + later + [b"foot"]
+    assert printed_in_time("text", "passing").splitlines() == expected
+
+
 def test_one_endless_line():
     line = "日本 é".encode() * (SIZE // 9)
     write_recording("endless", in_pieces(line))
