@@ -8,19 +8,20 @@ import ./recording { Millis, Side, Window }
 import ./row { Row }
 import ./wrapping { Spot, Unwrapped }
 
-// Its methods count rows from the top of the window.
+// Its methods count rows from the top of the window. The rows are boxed, since scrolling back in a
+// tall window moves a thousand of them for each line.
 pub type Page {
   pub readonly columns: Side,
   pub readonly height: Size,
   pub readonly is_shells: Bool = true,  // A full-screen program's page keeps only its window.
-  pub readonly rows: Deque<Row>,        // those that a resize can bring back, and then the window's
+  pub readonly rows: Deque<Box<Row>>,   // those that a resize can bring back, and then the window's
   finished: Lines = Lines(),            // all that's above those
   pub readonly now: Millis = 0,
   first_touched: Size = 0,  // No row before this index has changed during this moment.
 }
 
 pub fn Page.new(window: Window) -> Page {
-  rows = Deque.of(List.filled(window.rows, Row {}))
+  rows = Deque.of(List.filled(window.rows, Box.of(Row {})))
   Page { columns: window.columns, height: window.rows, rows }
 }
 
@@ -35,10 +36,9 @@ fn Page.max_kept(self) -> Size {
   if @is_shells { kept_rows } else { 0 }
 }
 
-fn Page.blank_row(self, is_styled: Bool) -> Row {
-  Row {
-    cells: Cells { items: List.filled(if is_styled { @columns } else { 0 }, Cell { is_styled }) },
-  }
+fn Page.blank_row(self, is_styled: Bool) -> Box<Row> {
+  items = List.filled(if is_styled { @columns } else { 0 }, Cell { is_styled })
+  Box.of(Row { cells: Cells { items } })
 }
 
 // Ends the current moment. All that happens to the page from here on happens at `time`.

@@ -43,7 +43,7 @@ fn Page.empty_rows_at_bottom(self) -> Size {
 
 fn Page.grow(edit self, height: Size, edit places: Places) {
   returning = min(height - @height, @top())
-  for _ in @height + returning..height { @rows.push_back(Row {}) }
+  for _ in @height + returning..height { @rows.push_back(Box.of(Row {})) }
   for edit place in places { place.row += returning }
   @height = height
   @keep_at_most(@max_kept())
@@ -90,7 +90,7 @@ fn Page.wrap_again(edit self, columns: Side, edit places: Places) {
   }
 
   top = min(max(@rows.size - @height, if is_full { 0 } else { old_top }), cursor_row)
-  while @rows.size < top + @height { @rows.push_back(Row {}) }
+  while @rows.size < top + @height { @rows.push_back(Box.of(Row {})) }
   @height = @rows.size - top
   for index, edit place in places {
     // An earlier resize may have left the saved cursor below the window, with no text to follow.
@@ -113,13 +113,19 @@ fn Page.top_left(self) -> Place {
 }
 
 // Returns the same lines in rows of a new width, and moves each mark along with its text.
-fn wrapped_again(take rows: List<Row>, columns: Side, edit marks: List<Place>) -> Deque<Row> {
+fn wrapped_again(
+  take rows: List<Box<Row>>,
+  columns: Side,
+  edit marks: List<Place>,
+) -> Deque<Box<Row>> {
   old_marks = copy marks
-  var new_rows = Deque<Row>(), line = Unwrapped(), spots = List<(Size, Spot)>(), time: Millis = 0
-  var passed_at: Millis = 0
+  var new_rows = Deque<Box<Row>>(), line = Unwrapped(), spots = List<(Size, Spot)>()
+  var time: Millis = 0, passed_at: Millis = 0
   for index, row in take rows {
     (start, wraps) = (line.size(), row.wraps())
     time = max(time, row.time)
+
+    // Lost rows stay at the line's end, so they pass each of its new rows.
     passed_at = if start == 0 { max(time, row.passed_at) } else { max(time, passed_at) }
     line.add(take row.cells, has_gap: row.end == :wrap_with_gap)
     for which, mark in old_marks {
@@ -140,12 +146,12 @@ fn wrapped_again(take rows: List<Row>, columns: Side, edit marks: List<Place>) -
     for at in 0..last {
       var new_row = Row { cells: wrapped.row(at), time, passed_at, is_touched: true }
       new_row.wrap(columns, leaves_gap: new_row.cells.items.size < columns)
-      new_rows.push_back(new_row)
+      new_rows.push_back(Box.of(new_row))
     }
 
-    var last_row = Row { ..row, cells: wrapped.row(last), time, passed_at, is_touched: true }
+    var last_row = Row { ..row.value, cells: wrapped.row(last), time, passed_at, is_touched: true }
     last_row.pass_on_spaces(wrapped.spaces_from_rows_above())
-    new_rows.push_back(last_row)
+    new_rows.push_back(Box.of(last_row))
     time = 0
   }
 

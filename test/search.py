@@ -115,25 +115,26 @@ def test_a_log_that_scrolls_under_a_heading_or_backward():
     assert printed_in_time("text", "backward").splitlines() == LINES[::-1]
 
 
-def page_on(lines):
-    return b"\r\x1b[K" + b"".join(line + b"\r\n" for line in lines) + b":"
+def page_on(page):
+    return b"\r\x1b[K" + b"".join(line + b"\r\n" for line in page) + b":"
 
 
-def page_back(lines):
-    drawn = b"".join(b"\x1b[H\x1bM%s\r\n" % line for line in reversed(lines))
-    return b"\r\x1b[K" + drawn + b"\x1b[50H\x1b[K:"
-
-
-QUIT = b"\r\x1b[K$ echo hi\r\nhi\r\n"
+def page_back(page):
+    drawn = b"".join(b"\x1b[H\x1bM%s\r\n" % line for line in reversed(page))
+    return b"\r\x1b[K" + drawn + b"\x1b[%dH\x1b[K:" % (len(page) + 1)
 
 
 def test_paging_back_and_forth():
-    first, second = [b"a%d" % n for n in range(49)], [b"b%d" % n for n in range(49)]
-    turns = 35_000
-    write_recording("paging", [page_on(first)] + [page_on(second), page_back(first)] * turns + [QUIT])
-    expected = first + (first + second[1:]) * turns + [b"$ echo hi", b"hi"]
-    assert printed_in_time("text", "paging").splitlines() == expected
-    assert found("paging", "b48") == [b"b48"] * turns
+    for rows in [24, 2000]:
+        first = [b"entry %d" % n for n in range(1, rows)]
+        second = [b"entry %d" % n for n in range(rows, 2 * rows - 1)]
+        turn = [page_on(second), page_back(first)]
+        turns = SIZE // len(b"".join(turn)) + 1
+        name = f"paging{rows}"
+        write_recording(name, [page_on(first)] + turn * turns + [b"\r\x1b[K$ echo hi\r\nhi"], rows=rows)
+        expected = first + (first + second[1:]) * turns + [b"$ echo hi", b"hi"]
+        assert printed_in_time("text", name).splitlines() == expected
+        assert found(name, second[-1].decode()) == [second[-1]] * turns
 
 
 def test_lost_lines_that_each_pass_many_later_ones():
