@@ -210,6 +210,8 @@ fn typo(rows: Size) -> List<Event> {
   [print(21, "x".repeat(10 * rows))] + erasing + [print(22 + rows, "\x1b[K")]
 }
 
+fn without_empty_lines(text: Str) -> Text { text.lines().filter(line => line != "").join("\n") }
+
 test "however I page, the pager's lines are there once, and none follows my next command" (
   seed: u64,
 ) {
@@ -229,15 +231,24 @@ test "however I page, the pager's lines are there once, and none follows my next
     }
 
     events.push(print(20, "\r\x1b[K{["", "\n", "~/src\n"][rng.below(3)]}$"))
-    if rng.below(2) == 0 { events.extend(typo(rows: 1 + rng.below(pager.height - 1))) }
-    if rng.below(2) == 0 { events.push(resize(28, 3 + rng.below(20), 1 + rng.below(8))) }
+    (has_typo, is_resized) = (rng.below(2) == 0, rng.below(2) == 0)
+    if has_typo { events.extend(typo(rows: 1 + rng.below(pager.height - 1))) }
+    if is_resized { events.push(resize(28, 3 + rng.below(20), 1 + rng.below(8))) }
     command = ["cat f", "cat a name that wraps"][rng.below(2)]
     events.push(print(29, " {command}"))
     answer = List.filled_by(rng.below(9), _ => ["\nanswer", "\n"][rng.below(2)]).join("")
     events.push(print(30, "{answer}\n$ "))
 
     text = transcript_of(10, pager.height, events).lines.map(line => line.text).join("\n")
-    expect text.trim_end().ends_with("$ {command}{answer}\n$")
+    ending = "$ {command}{answer}\n$"
+
+    // The resize can lose one of the typo's rows, which is then an empty line, and not the pager's.
+    if has_typo and is_resized {
+      expect without_empty_lines(text).ends_with(without_empty_lines(ending))
+    } else {
+      expect (if has_typo { text.trim_end() } else { text[..] }).ends_with(ending)
+    }
+
     for number in 1..=pager.printed {
       is_erased = pager.erased.any(row => row.starts_with("<{number}>"))
       expect text.count("<{number}>") == Int(not is_erased)
