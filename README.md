@@ -30,9 +30,9 @@ Build it with `stet build -o rewind`, and then:
 
 A silence plays for 2 seconds at most, and then the clock leaps to its end. The clock always shows the original time, both into the session and as the time of day in UTC.
 
-**Transcripts.** `text` prints every line of the shell's screen in order, including those that scrolled off or were wiped by a clear or a reset. A line that wrapped is one line, and one that was rewritten in place appears as it was left. Spaces at a line's end are dropped, and so are empty rows at the bottom of a wiped screen or the last one. A full-screen program's own screen is left out. A line's time is the last moment at which its text changed, and `--times` puts it before each line that isn't empty. `--to` acts as if the recording had ended then, and `--from` starts at the first line whose time is that or later.
+**Transcripts.** `text` prints every line of the shell's screen from the top down, including those that scrolled off or were wiped by a clear or a reset. A line that wrapped is one line, and one that was rewritten in place appears as it was left. Spaces at a line's end are dropped, and so are empty rows at the bottom of a wiped screen or the last one. A full-screen program's own screen is left out. A line's time is the last moment at which its text changed, and `--times` puts it before each line that isn't empty. `--to` acts as if the recording had ended then, and `--from` starts at the first line whose time is that or later.
 
-Lines that leave the screen by another way than its top are kept too, so a line that a pager such as `less -X` prints again is there again. One that leaves by the bottom of the screen or of a scroll region, or that a shrinking window loses, goes just after the last line above it whose time is no later than the moment at which it left. Such lines are taken from the top down. So a pager's lines come ahead of the command that you type after it. A row that leaves by the top of a scroll region stays after the row above it.
+Lines that leave the screen by another way than its top are kept too, so a line that a pager such as `less -X` prints again is there again. One that leaves by the bottom of the screen or of a scroll region, or that a shrinking window loses, goes just after the last line above it whose time is no later than the moment at which it left. Such lines are taken from the top down. So a pager's lines come ahead of the command that you type after it, unless both came in the same millisecond. A row that leaves by the top of a scroll region stays after the row above it.
 
 **Searches.** `find` prints each of those lines that has the text, in order of time, and exits with 1 if there's none. It also gives each matching row of a full-screen program, such as tmux or `less`, at a moment when that row wasn't anywhere on its screen the moment before. The text isn't a pattern, and A to Z match in either case. Put `--` before one that starts with a dash. The player goes to the same matches. It shows that moment's usual screen, and the line in a second status row, since it may have scrolled off.
 
@@ -62,7 +62,7 @@ Keys that you type meanwhile wait for the command. But if an earlier prompt has 
 
 **Crashes.** If the recorder is killed, the file has all that was shown. A power cut loses about the last second. The recording plays up to its last complete event, and the player says that it's cut off.
 
-**Size.** The player has no limit on memory, and a made-up file of 870 KB took 1.3 GB. It holds the whole recording, which for a plain log takes about twice the file's size. A session of single keys took 5 times its size, and a densely colored log with a resize 14 times. It makes its snapshots while it plays, at 2 to 30 MB a second, and after that a jump in a 25 MB log takes about 3 ms, or 140 ms in a flood of very short lines in a large, resized window. A jump past the last snapshot has to wait for them, which took 9 seconds for the end of a 200 MB recording. Resizes add to that wait, since each wraps the kept rows again. With 1,000 rows of long lines, each took 2 to 6 ms and about 25 KB, and once their snapshots were made, a jump among thousands of them took 60 ms at most. A transcript or a search of a 25 MB log takes 1 to 2 seconds and some 100 to 400 MB. With 2,000 resizes it took 3.5 seconds, and 3 million short lines on a colored background in a wide window took 7.5. The player makes the transcript at your first search and keeps it, and going to a match is a jump like any other.
+**Size.** The player has no limit on memory, and a made-up file of 870 KB took 1.3 GB. It holds the whole recording, which for a plain log takes about twice the file's size. A session of single keys took 5 times its size, and a densely colored log with a resize 14 times. It makes its snapshots while it plays, at 2 to 30 MB a second, and after that a jump in a 25 MB log takes about 3 ms, or 140 ms in a flood of very short lines in a large, resized window. A jump past the last snapshot has to wait for them, which took 9 seconds for the end of a 200 MB recording. Resizes add to that wait, since each wraps the kept rows again. With 1,000 rows of long lines, each took 2 to 6 ms and about 25 KB, and once their snapshots were made, a jump among thousands of them took 60 ms at most. A transcript or a search of a 25 MB log takes 1 to 2 seconds and some 100 to 400 MB. With 2,000 resizes it took 3.5 seconds, and 3 million short lines on a colored background in a wide window took 7.5. Paging back and forth took 1 to 3 seconds, or 6 with one-letter lines in a window of 2,000 rows. The player makes the transcript at your first search and keeps it, and going to a match is a jump like any other.
 
 ## What's proved
 **Jumps**

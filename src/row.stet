@@ -19,9 +19,8 @@ pub data Row {
   time: Millis = 0,           // when that last changed
   is_touched: Bool = false,   // whether the cells may have changed since
 
-  // Lost rows move to the end of a line that wraps. Any that fell before this moment may have come
-  // from above this row, so they still go ahead of it if it starts a line again, with an older
-  // time.
+  // Lost rows move to the end of a line that wraps, so any that fell before this moment may have
+  // come from above this row. They go ahead of it if it starts a line again, whatever its time.
   passed_at: Millis = 0,
 }
 
@@ -70,8 +69,7 @@ pub fn Row.finish(take self, edit lines: Lines) {
   lines.add_lost(take @lost)
 }
 
-// Keeps the text of the screen's next row, which is leaving it, by a bottom edge if it has
-// `fell_at`.
+// Keeps the text of the screen's next row, which is leaving it. Only a bottom edge gives `fell_at`.
 pub fn Row.keep_lost(edit self, take next: Row, fell_at: Millis?) {
   fall = fell_at.map(time => Fall { time, kept: next.lost.size })
   @lost.push_back(Piece { ..next.piece(), fall })
