@@ -1,7 +1,7 @@
 # Notes
 
 ## Open questions about the spec
-- **What if a pager's last page back and the next command come in the same millisecond,** as they might over a stalled ssh link? The command's time is then no later than the moment at which the lines left, so they stay after it, although rule 12 says otherwise.
+- **Should `--append` carry on a recording that's damaged in the middle?** A new session could only be read if all that follows the damage were removed, which may be whole sessions. Rule 5 says that no file is overwritten, so it's refused for now. One that's just cut off is carried on.
 
 ## Rules that must always hold
 1. What I type out of sight, such as a password, or pipe in is never in the recording, unless the command shows it. Hidden typing is whatever the terminal didn't show.
@@ -15,10 +15,16 @@
 9. Every line that was printed on the shell's screen, and not overwritten or erased in place, is in the transcript exactly once, however fast it came and however the window was resized. It's in the screen's order, unless it left by a bottom edge as README.md describes.
 10. A search misses no matching line and invents none, and takes me to exactly the screen that playing from the start would show.
 11. Concealed text and titles are never in a transcript, and never found.
-12. After I page back and quit a pager, none of its lines comes between my next command and that command's output.
+12. After I page back and quit a pager, none of its lines comes between my next command and that command's output, unless the last page back and that command came in the same millisecond.
+13. Carrying on changes nothing that the recording already showed. Each screen, line and time up to its old end is as before.
+14. From the start of a new session, each screen is the one that a recording of that session alone would show.
 
 ## Other rules that a user would notice
-- `record` refuses a name that's taken, and leaves no file if the command can't start. The command line and the environment aren't saved, as they may hold secrets.
+- Without `--append`, `record` refuses a name that's taken. If the command can't start, it leaves no new file, and an old one has the bytes that it had. The command line and the environment aren't saved, as they may hold secrets.
+- `--append` carries on a cut-off recording from its last complete event. Once the command has started, it removes the bytes after that, which couldn't be read. Only the last session's end decides whether a recording is said to be cut off.
+- `--append` refuses a file that another recorder is still writing, or that its disk can't lock. It also refuses one with no whole header, such as an empty file, one with a whole event after a damaged one, and a made-up one whose clock would be past 2,000 years.
+- `--append` leaves the file's permissions alone, so whoever could read the old sessions can read the new one.
+- A new session starts at least a millisecond after the old end, even if the date has been set back. Its time of day is always that of the machine that recorded it.
 - The command's terminal starts with the modes and size of the person's. With piped input, it starts with echo on and reading whole lines, and if the person's had either off, Enter, Ctrl-C and line breaks are also set to work as usual. With no terminal it's 80 by 24, and it's never over 2,000 by 2,000, since a player has to hold it in memory.
 - If input isn't a terminal, the command gets it byte for byte, and then its end, as it would unrecorded. It doesn't count as typing, even into a shell. While the command gets the person's keys, Ctrl-C goes to it alone, and not to the rest of the pipeline.
 - Input counts as piped if it's a pipe, a named pipe or a socket. A device such as /dev/null counts as a file. Once a named pipe's writers have all finished, one that opens it later doesn't count.
@@ -51,12 +57,12 @@
 - Ctrl-C ends the player by SIGINT, as it does most commands, but a script that started the player isn't signaled. `q` exits with 0, except at a prompt. Both work within 3 seconds while the player is busy, and other keys wait their turn. No key freezes it, not even Ctrl-S.
 - The player stays open at the end, and plays a file as it was when it was opened.
 - For a transcript, a clear is one of the shell's whole screen, as above. Any other erase, and deleting a row, is in place, so that text is gone.
-- A line that left by a bottom edge comes first in the transcript if every line above it is later. A wrapped line has only left once its first row has. Rows that left by the top of a region go along with the row above them, if that leaves by a bottom edge.
+- A line that left by a bottom edge comes first among its session's lines if every line above it is later. A wrapped line has only left once its first row has. Rows that left by the top of a region go along with the row above them, if that leaves by a bottom edge.
 - Such a line also goes ahead of an empty row that a later line wrapped into and then gave up, as when I shorten a long command, though that row counts as 0:00.000. Rule 12 needs that.
 - An empty row stays in the transcript if lines left from just below it, even when they go ahead of it. So a transcript that ends as a pager quits can end in an empty line.
 - A line's text is compared from one moment to the next, so printing it again, or in another color, doesn't change its time. An empty line that never had text counts as 0:00.000.
 - A transcript has a line as the player's screen had it. So if a resize comes while a line ends in spaces that no longer fit its last row, the rest of the line follows without them, and a row that's inserted in the middle of a wrapped line cuts it in two.
 - Text in its background's color is spaces in a transcript and a search, even in an older recording that still has it.
-- A full-screen program's rows are searched one by one, as they are at the end of each moment.
+- A full-screen program's rows are searched one by one, as they are at the end of each moment. A row that an earlier session left on the screen is found again if the new one draws it.
 - After I've moved, `n` counts a match that's exactly at the clock's time, as Enter does, so Home and `n` can't skip a match at 0:00.000. `N` goes to the last match before that time.
 - The row with a match goes away at a step, a skip, a jump or a space, and stays for a change of speed or of view, even `s`. `Not found` is on that row too, until the next command, and doesn't pause the player. `n` and `N` do nothing before the first search, and Enter at an empty prompt just closes it.
