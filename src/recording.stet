@@ -1,5 +1,6 @@
 // What a recording holds, and how it's laid out in a file: a signature, a frame with the Header,
-// and then a frame for each Event. A file only ever grows, so any part of it is a recording too.
+// and then a frame for each Event. Events are only ever added, so any part of it is a recording
+// too.
 import bytes { Bytes }
 import ./frames { bodies_in, body_of, complete_bodies, cut_file, is_frame }
 
@@ -19,7 +20,12 @@ pub data Window { columns: Side, rows: Side }
 pub data Header { started: Moment, window: Window }
 
 // There's no case for keys. They're never saved, so a hidden one can't be.
-pub type Change = output(List<u8>) | resize(Window) | end(exit_code: u8)
+pub type Change =
+  | output(List<u8>)
+  | resize(Window)
+  | end(exit_code: u8)
+  | new_session(Header)  // The recording is carried on, and nothing of the old screen is left.
+
 pub data Event { time: Millis, change: Change }
 
 Header is Bytes { is_saved = true }

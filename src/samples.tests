@@ -14,6 +14,12 @@ pub fn resize(time: Millis, columns: Side, rows: Side) -> Event {
 
 pub fn end(time: Millis, exit_code: u8) -> Event { Event { time, change: :end(exit_code) } }
 
+// The date wasn't changed during the break.
+pub fn new_session(time: Millis, columns: Side, rows: Side) -> Event {
+  started = header().started + Duration.from_ms(time)
+  Event { time, change: :new_session(Header { started, window: Window { columns, rows } }) }
+}
+
 pub fn file_of(events: [Event]) -> List<u8> { file_in_window(20, 4, events) }
 
 pub fn file_in_window(columns: Side, rows: Side, events: [Event]) -> List<u8> {

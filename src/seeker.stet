@@ -2,7 +2,7 @@
 // it at intervals, so a jump in either direction only replays the events since the nearest copy.
 import extra/tui { Pane }
 import ./grid { Grid, kept_rows }
-import ./recording { Event, Millis, Recording }
+import ./recording { Event, Millis, Recording, Window }
 
 // A jump replays about this much output at most, which takes some 10 ms.
 const usual_spacing = 128 << 10
@@ -12,7 +12,8 @@ const usual_spacing = 128 << 10
 const spacing_per_cell = 8
 
 // A resize wraps all the kept rows again, which can take milliseconds, so it counts as this much
-// output. With more, a window that's dragged about would fill memory with snapshots.
+// output. With more, a window that's dragged about would fill memory with snapshots. A new
+// session counts the same, since it makes a whole grid.
 const resize_cost = 16 << 10
 
 // The grid after the first `count` events. A snapshot is a copy of the whole Grid, and not what
@@ -31,8 +32,8 @@ pub type Seeker {
 
 // The screen that playing the first `count` events, one after another, would show.
 pub spec fn played_from_start(recording: Recording, count: Int) -> Grid {
-  if not 0 < count <= recording.events.size { return blank_screen(recording) }
-  applied(played_from_start(recording, count - 1), recording.events[count - 1])
+  if not 0 < count <= recording.events.size { return first_screen(recording) }
+  applied(played_from_start(recording, count - 1), recording.events, count - 1)
 }
 
 spec fn is_faithful(position: Position, recording: Recording) -> Bool {
@@ -61,7 +62,7 @@ spec fn has_resize(recording: Recording) -> Bool {
 pub fn Seeker.new(take recording: Recording, spacing: Size? = none) -> Seeker {
   claim result.recording == old recording
 
-  start = Frozen.of(Position { count: 0, grid: blank_screen(recording) })
+  start = Frozen.of(Position { count: 0, grid: first_screen(recording) })
   Seeker { recording, spacing, current: start, snapshots: [start] }
 }
 
@@ -120,7 +121,7 @@ fn count_after(events: [Event], count: Size, size: Int) -> Size {
   for index in count..events.size {
     played += 32  // An event with little or no output still takes time to play.
     if events[index].change is :output(bytes) { played += bytes.size }
-    if events[index].change is :resize(_) { played += resize_cost }
+    if events[index].change is :resize(_) | :new_session(_) { played += resize_cost }
     if played >= size { return index + 1 }
   }
 
@@ -136,29 +137,44 @@ fn played_to(start: Position, count: Size, recording: Recording) -> Position {
   for index in start.count..count {
     invariant identical(grid, played_from_start(recording, index))
 
-    apply(edit grid, recording.events[index])
+    apply(edit grid, recording.events, index)
   }
 
   Position { count, grid }
 }
 
-fn blank_screen(recording: Recording) -> Grid {
-  // Keeping the rows that scroll off is slow, and only a resize can show them. So a recording with
-  // no resize looks the same without them.
-  is_resized = recording.events.any(event => event.change is :resize(_))
-  Grid(recording.header.window, if is_resized { kept_rows } else { 0 })
+fn first_screen(recording: Recording) -> Grid {
+  blank_screen(recording.header.window, recording.events, from: 0)
 }
 
-fn apply(edit grid: Grid, event: Event) {
-  match event.change {
+// The screen that a session starts on. Its events begin at the index `from`.
+fn blank_screen(window: Window, events: [Event], from: Size) -> Grid {
+  // Keeping the rows that scroll off is slow, and only a resize can show them. So a session with
+  // no resize looks the same without them.
+  Grid(window, if is_resized(events, from) { kept_rows } else { 0 })
+}
+
+// Whether there's a resize between this index and the end of its session.
+fn is_resized(events: [Event], from: Size) -> Bool {
+  for index in from..events.size {
+    if events[index].change is :resize(_) { return true }
+    if events[index].change is :new_session(_) { return false }
+  }
+
+  false
+}
+
+fn apply(edit grid: Grid, events: [Event], index: Size) {
+  match events[index].change {
     :output(bytes) => grid.push(bytes)
     :resize(window) => grid.resize(window)
     :end(_) => {}
+    :new_session(header) => grid = blank_screen(header.window, events, from: index + 1)
   }
 }
 
 // `apply` in the form that a claim can call.
-fn applied(take grid: Grid, event: Event) -> Grid {
-  apply(edit grid, event)
+fn applied(take grid: Grid, events: [Event], index: Size) -> Grid {
+  apply(edit grid, events, index)
   grid
 }

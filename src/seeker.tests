@@ -1,6 +1,6 @@
 import extra/tui { Style }
 import ./recording { Side }
-import ./samples { file_in_window, output, recording_of, resize }
+import ./samples { file_in_window, new_session, output, recording_of, resize }
 
 fn Seeker.text_at(edit self, moment: Millis) -> Text {
   @seek(moment)
@@ -35,6 +35,12 @@ test "snapshots are spread evenly, so no jump replays much" {
 
 test "no jump replays many resizes, though they take few bytes" {
   var seeker = Seeker(recording_of(List.filled_by(24, time => resize(time, 40 + time, 4))))
+  while not seeker.has_all_snapshots() { seeker.add_snapshot() }
+  expect seeker.snapshots.map(snapshot => snapshot.count) == [0, 8, 16, 24]
+}
+
+test "nor many starts of sessions" {
+  var seeker = Seeker(recording_of(List.filled_by(24, time => new_session(time, 40, 4))))
   while not seeker.has_all_snapshots() { seeker.add_snapshot() }
   expect seeker.snapshots.map(snapshot => snapshot.count) == [0, 8, 16, 24]
 }
@@ -123,6 +129,30 @@ test "any jumps show what playing from the start does" (steps: List<Step>, jumps
 fn Seeker.frame_at(edit self, moment: Millis) -> tui.Frame {
   @seek(moment)
   @screen().frame(0)
+}
+
+test "each session shows the screens that it would alone" (
+  first: List<Step>,
+  second: List<Step>,
+  columns: Small,
+  rows: Small,
+) {
+  earlier = [output(0, "1\r\n2\r\n3\r\n4\r\n5")] + events_of(first)
+  later = [output(0, "a line that wraps around")] + events_of(second)
+  start = earlier[earlier.size - 1].time + 2
+  moved = later.map(event => Event { ..event, time: start + event.time })
+  var whole =
+    Seeker(recording_of(earlier + [new_session(start, columns, rows)] + moved), spacing: 100)
+
+  var alone = Seeker(Recording.decode(file_in_window(columns, rows, later)))
+  for moment in reverse 0..=alone.recording.length() {
+    expect_same_screen(whole.frame_at(start + moment), alone.frame_at(moment))
+  }
+
+  var before = Seeker(recording_of(earlier))
+  for moment in 0..start {
+    expect_same_screen(whole.frame_at(moment), before.frame_at(moment))
+  }
 }
 
 test "a recording that's cut off anywhere shows the whole one's screens" (steps: List<Step>) {

@@ -5,7 +5,7 @@ import ./lines { Line }
 import ./recording { Millis, Recording, max_millis }
 
 pub data Transcript {
-  lines: List<Line>,  // of the shell's screen, in order
+  lines: List<Line>,  // of the shell's screen, in order, for each session in turn
 
   // Each row of a full-screen program that wasn't anywhere on its screen the moment before.
   full_screen_rows: List<Line>,
@@ -14,7 +14,7 @@ pub data Transcript {
 // It's as if the recording had ended at the time `to`.
 pub fn Transcript.new(recording: Recording, to: Millis = max_millis) -> Transcript {
   var lexer = Lexer(), emulator = Emulator(recording.header.window)
-  var full_screen_rows = List<Line>(), before = List<Line>()
+  var lines = List<Line>(), full_screen_rows = List<Line>(), before = List<Line>()
   for moment in recording.events.chunks_by(event => event.time) {
     time = moment[0].time
     if time > to { break }
@@ -25,6 +25,12 @@ pub fn Transcript.new(recording: Recording, to: Millis = max_millis) -> Transcri
         :output(bytes) => lexer.read(bytes, token => emulator.obey(token))
         :resize(window) => emulator.resize(window)
         :end(_) => {}
+        :new_session(header) => {
+          lines.append(replace(edit emulator, Emulator(header.window)).into_lines().into_list())
+          emulator.start_moment(time)
+          lexer = Lexer()
+          before.clear()
+        }
       }
     }
 
@@ -39,5 +45,6 @@ pub fn Transcript.new(recording: Recording, to: Millis = max_millis) -> Transcri
     before = shown
   }
 
-  Transcript { lines: emulator.into_lines().into_list(), full_screen_rows }
+  lines.append(emulator.into_lines().into_list())
+  Transcript { lines, full_screen_rows }
 }

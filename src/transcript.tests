@@ -1,6 +1,6 @@
 import random
 import ./recording { Event, Millis, Side }
-import ./samples { file_in_window, output, resize }
+import ./samples { file_in_window, new_session, output, resize }
 
 fn transcript_of(columns: Side, rows: Side, events: [Event]) -> Transcript {
   Transcript(Recording.decode(file_in_window(columns, rows, events)))
@@ -162,6 +162,61 @@ test "a full-screen program's row counts when it wasn't anywhere on the screen t
   expect full_screen_rows_of(["{open}a", "\rb", "\ra"]) == "0 a|1 b|2 a"
   expect full_screen_rows_of(["{open}a", "\x1b[?1049l", "{open}a"]) == "0 a|2 a"
   expect full_screen_rows_of(["{open}gone\ra line that wraps"]) == "0 a line tha|0 t wraps"
+}
+
+test "a session's lines follow the last one's, whatever that was in the middle of" {
+  mess = each("", "\n\n", "\x1b[?1049hmenu", "\x1b[8m", "\x1b(0", "\x1b]0;", "\x1b[2", "\x1b[1;2r")
+  events = [print(1, "one{mess}"), new_session(5, 10, 4), new_session(7, 2, 2), print(7, "two")]
+  expect transcript_of(10, 4, events).lines
+    == [Line { text: "one", time: 1 }, Line { text: "two", time: 7 }]
+}
+
+test "a full-screen row that the last session left is found again in the next" {
+  menu = "\x1b[?1049hmenu"
+  expect transcript_of(10, 4, [
+    print(1, menu),
+    new_session(2, 10, 4),
+    print(2, menu),
+  ]).full_screen_rows == [Line { text: "menu", time: 1 }, Line { text: "menu", time: 2 }]
+}
+
+const session_pieces: List<Str> = [
+  "word", "a line that wraps", "\n", "\r", "\x1b[H", "\x1bM", "\x1b[K", "\x1b[2J", "\x1b[2;3r",
+  "\x1b[?1049h", "\x1b[?1049l", "\x1b[8m", "\x1b]0;", "\x1b[",
+]
+
+fn random_session(start: Millis, edit rng: random.Rng) -> List<Event> {
+  var events = List<Event>(), time = start
+  for _ in 0..rng.below(30) {
+    time += rng.below(2)
+    events.push(
+      if rng.below(10) == 0 {
+        resize(time, 1 + rng.below(12), 1 + rng.below(6))
+      } else {
+        print(time, session_pieces[rng.below(session_pieces.size)])
+      }
+    )
+  }
+
+  events
+}
+
+test "carrying on adds just what the new session has alone, and changes nothing" (seed: u64) {
+  var rng = random.new(seed), events = random_session(0, edit rng)
+  for start in [100, 200, 300] {
+    before = transcript_of(10, 4, events)
+    (columns, rows) = (1 + rng.below(12), 1 + rng.below(6))
+    added = random_session(start, edit rng)
+    alone = transcript_of(columns, rows, added)
+
+    events.extend([new_session(start, columns, rows)] + added)
+    recording = Recording.decode(file_in_window(10, 4, events))
+    expect Transcript(recording, to: start - 1) == before
+    expect Transcript(recording) == Transcript {
+      lines: before.lines + alone.lines,
+      full_screen_rows: before.full_screen_rows + alone.full_screen_rows,
+    }
+  }
 }
 
 // A pager on the shell's own screen, in a window of 10 columns. It numbers all that it prints.
