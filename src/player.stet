@@ -1,5 +1,5 @@
 // Where playback has got to, and how time and the viewer's controls move it. It uses no ports.
-import ./recording { Millis, Recording }
+import ./recording { Millis, Recording, Start }
 import ./seeker { Seeker }
 import ./timeline { SilenceLimit, Timeline, is_event_time }
 
@@ -29,6 +29,7 @@ pub type Control =
 pub type Player {
   pub readonly seeker: Seeker,
   pub readonly timeline: Frozen<Timeline>,
+  session_starts: Frozen<List<Start>>,
   pub readonly now: Millis,  // the original time, which the clock shows
   pub readonly speed: Speed = :normal,
   pub readonly is_paused: Bool = false,
@@ -48,14 +49,20 @@ pub fn Player.new(take recording: Recording, max_silence: SilenceLimit) -> Playe
   claim result.seeker.recording == old recording and result.timeline.max_silence == max_silence
 
   timeline = Frozen.of(Timeline(recording.events, max_silence))
+  session_starts = Frozen.of(recording.session_starts())
   var seeker = Seeker(recording)
   seeker.seek(0)
-  Player { seeker, timeline, now: 0 }
+  Player { seeker, timeline, session_starts, now: 0 }
 }
 
 pub fn Player.length(self) -> Millis { @seeker.recording.length() }
 pub fn Player.is_at_end(self) -> Bool { @now == @length() }
 pub fn Player.is_playing(self) -> Bool { not @is_paused and not @is_at_end() }
+
+pub fn Player.time_of_day(self) -> Moment {
+  start = @session_starts.last_where(each => each.time <= @now) else panic("the first is at 0")
+  start.time_of_day + Duration.from_ms(@now - start.time)
+}
 
 // Where playback has got to, in playback time.
 spec fn Player.position(self) -> Int { @timeline.playback_time(@now) }

@@ -149,3 +149,18 @@ pub fn Recording.exit_code(self) -> u8? {
 
 // The time of the last event.
 pub fn Recording.length(self) -> Millis { @events.last()?.time else 0 }
+
+// When a session began, into the recording and by its own machine's clock. The two needn't agree
+// with those of an earlier session, since the date may have been set back.
+pub data Start { time: Millis, time_of_day: Moment }
+
+pub fn Recording.session_starts(self) -> List<Start> {
+  var starts: List<Start> = [Start { time: 0, time_of_day: @header.started }]
+  for event in @events {
+    if event.change is :new_session(header) {
+      starts.push(Start { time: event.time, time_of_day: header.started })
+    }
+  }
+
+  starts
+}

@@ -24,7 +24,7 @@ fn state(player: Player) -> Str {
 
 // It's in UTC, as the viewer may not be where the recording was made.
 fn time_of_day(player: Player) -> Text {
-  at = time.time_of_day(player.seeker.recording.header.started + Duration.from_ms(player.now))
+  at = time.time_of_day(player.time_of_day())
   "{at.hour.zero_pad(2)}:{at.minute.zero_pad(2)}:{at.second.zero_pad(2)} UTC"
 }
 

@@ -1,6 +1,6 @@
 import extra/tui { Key, Mods }
-import ./recording { Event, Millis }
-import ./samples { end, output, recording_of }
+import ./recording { Event, Header, Millis }
+import ./samples { end, header, output, recording_of }
 
 fn viewer_of(events: [Event]) -> Viewer { Viewer(Player(recording_of(events), max_silence: 2000)) }
 
@@ -30,6 +30,17 @@ test "g jumps to a typed time, and pauses there" {
   expect viewer.lines()[0] == "one two             │"
   expect viewer.lines()[23]
     == " paused  1x  1:30.000 / 1:40.000  14:01:30 UTC  ━━━━━━━━━━━────────────  ? keys"
+}
+
+test "each session has its own machine's time of day, even if that's behind the last one's" {
+  behind = Header { ..header(), started: header().started - 1h }
+  var viewer =
+    viewer_of([end(2000, 0), Event { time: 5000, change: :new_session(behind) }, end(9000, 0)])
+
+  for (time, shown) in [("5", "13:00:00"), ("4.999", "14:00:04"), ("8", "13:00:03")] {
+    viewer.type_keys("g{time}\r")
+    expect viewer.lines()[23].contains("{shown} UTC")
+  }
 }
 
 test "a mistyped time can be mended or dropped" {
