@@ -4,10 +4,13 @@ import system
 import tasks
 import unix
 import ./concealed { tracker_after, unconcealed, without_blanks }
-import ./recording { Change, Event, Header, Millis, Window }
+import ./recording { Change, Event, Header, Millis, Recording, Window, max_millis }
 
 // A killed recorder loses nothing, and a power cut loses about this much.
 const sync_interval = 1s
+
+// A session that starts by then has over 2,000 years left on its clock.
+const latest_start = Duration.from_ms(max_millis / 2)
 
 pub type Journal {
   file: read io.File,
@@ -19,13 +22,14 @@ pub type Journal {
   claim every method except [add_output] { @filter == old @filter }
 
 // A file that has its header.
-pub type Created {
+pub type Opened {
   pub readonly file: io.File,
-  started: Duration,  // the header's time of day, by `since_boot`
+  started: Duration,                    // when the recording's clock was at 0, by `since_boot`
+  pub readonly old_size: Size? = none,  // of the recording that it already had
 }
 
 // Creates a file that only this user can read, and fails if the name is taken.
-pub fn create(path: Path, window: Window) -> Created {
+pub fn create(path: Path, window: Window) -> Opened {
   system.private_file_modes()
   file = io.create_new(path, replacing: none)
   header = Header { started: Clock.now(), window }
@@ -39,16 +43,64 @@ pub fn create(path: Path, window: Window) -> Created {
     fail e
   }
 
-  Created { file, started }
+  Opened { file, started }
+}
+
+// Why a recording can't be carried on.
+pub table Refusal | message: LogLine {
+  damaged         | "is damaged"
+  out_of_time     | "has no time left on its clock"
+}
+
+// Creates the file, or else opens the recording that's in it, and leaves its bytes as they were.
+pub fn create_or_reopen(path: Path, window: Window) -> Opened {
+  create(path, window) catch io.Error { reason: :exists, .. } { reopen(path, window) }
+}
+
+fn reopen(path: Path, window: Window) -> Opened {
+  file = io.open_to_write(path, create: false)
+  if file.stat().kind != :file { fail file.error(:not_file) }
+
+  contents = file.read_all()
+  recording = Recording.decode(contents)
+  if recording.unread_bytes > 0 { fail Refusal.damaged }
+
+  start = start_of_next_session(recording, Clock.now())
+  if start > latest_start { fail Refusal.out_of_time }
+
+  started = since_boot() - start
+  check_for_room(file, contents.size, Event { time: start.ms(), change: session_in(window) })
+  Opened { file, started, old_size: contents.size }
+}
+
+// The break is as long as the date says, unless that has been set back.
+fn start_of_next_session(recording: Recording, now: Moment) -> Duration {
+  // A session that began in an old event's millisecond would hide that moment's screen.
+  claim every event in recording.events { event.time < result.ms() }
+
+  max(now - recording.header.started, Duration.from_ms(recording.length() + 1))
+}
+
+fn session_in(window: Window) -> Change { :new_session(Header { started: Clock.now(), window }) }
+
+// A disk only says that it's full when it's written to, so this adds an event and takes it back.
+fn check_for_room(file: io.File, size: Size, event: Event) {
+  var failure: io.Error? = none
+  file.add(event.encode()) catch e { failure = e }
+  tasks.uncanceled(forever, () => file.resize(size))
+  if failure is some(e) { fail e }
+  file.sync()
 }
 
 // Event times count from the header's time of day, since a player adds the two.
-pub fn Journal.new(created: Created) -> Journal {
-  Journal { file: created.file, started: created.started, filter: concealed.Filter() }
+pub fn Journal.new(opened: Opened) -> Journal {
+  Journal { file: opened.file, started: opened.started, filter: concealed.Filter() }
 }
 
 // This clock isn't moved when the date is set, and it runs on while a laptop sleeps.
 fn since_boot() -> Duration { Process.read_clock(:since_boot) / 1000 * 1us }
+
+pub fn Journal.carry_on(edit self, window: Window) { @add(session_in(window)) }
 
 pub fn Journal.add_output(edit self, output: [u8]) {
   claim @filter.tracker == tracker_after(old @filter.tracker, output)

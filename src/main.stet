@@ -5,12 +5,13 @@ import exec
 import io
 import terminal
 import extra/tui
+import ./journal { Refusal }
 import ./lines { Line, starting_at }
 import ./offset { Offset }
 import ./playback
 import ./player { Player }
 import ./recorder
-import ./recording { Recording, max_millis }
+import ./recording { Recording, Unreadable, max_millis }
 import ./search { Query }
 import ./seeker { Seeker }
 import ./transcript { Transcript }
@@ -19,11 +20,15 @@ import ./viewer { Viewer }
 // Records a terminal session, and plays it back.
 type Rewind =
   // record a command, or your shell
-  | record(file: cli.File, command: cli.Rest)
+  | record(file: cli.File, command: cli.Rest, Record)
   | play(file: cli.File, Play)         // play a recording
   | show(file: cli.File, Show)         // print the screen at one moment, as plain text
   | text(file: cli.File, Excerpt)      // print every line, including those that scrolled off
   | find(file: cli.File, text: Query)  // print each line that has this text, and its time
+
+data Record {
+  append: Bool,  // add this session to the recording in FILE, if there's one
+}
 
 data Play {
   at: Offset?,                   // start paused at this time into the recording, such as 1:30
@@ -43,12 +48,13 @@ data Excerpt {
 } where (from?.millis else 0) <= (to?.millis else max_millis), "--from is later than --to"
 
 Rewind is cli.Cli
+Record is cli.Cli
 Play is cli.Cli { at as "--at TIME", max_silence as "--max-silence DURATION" }
 Show is cli.Cli { at as "--at TIME" }
 Excerpt is cli.Cli { from as "--from TIME", to as "--to TIME" }
 
 // Returns the command's own exit code, unless the recording or the output is incomplete.
-fn record(file: cli.File, command: cli.Rest) -> u8 {
+fn record(file: cli.File, command: cli.Rest, options: Record) -> u8 {
   // Output to a file or a pipe is never lost without a word, unless its reader has gone or the
   // recorder was stopped.
   claim if succeeds and not Terminal.is_terminal(:output) returned true {
@@ -62,7 +68,17 @@ fn record(file: cli.File, command: cli.Rest) -> u8 {
 
   // A write to a terminal only fails once its window has closed, which just ends the session.
   is_on_terminal = Terminal.is_terminal(:output)
-  outcome = recorder.record(file.path(), program, words.map(word => "{word}"))
+  arguments = words.map(word => "{word}")
+  outcome = recorder.record(file.path(), options.append, program, arguments) catch e {
+    match e {
+      io.Error { reason: :exists, .. } =>
+        fail error.other("{file} already exists. To carry on a recording, use record --append")
+      Unreadable(problem) => fail error.other("{file} {problem.message}")
+      Refusal(problem) => fail error.other("{file} {problem.message}")
+      else => fail e
+    }
+  }
+
   if outcome.failure is some(e) { fail error.other("the recording stopped early: {e}") }
 
   io.print_error("rewind: saved {file}")
@@ -203,7 +219,7 @@ fn without_controls(screen: Str) -> Text {
 fn main() -> u8 {
   command = cli.read<Rewind>("rewind") catch e { return cli.report(e) }
   match command {
-    :record(file, words) => record(file, words)
+    :record(file, words, options) => record(file, words, options)
     :play(file, options) => play(file, options)
     :show(file, options) => show(file, options)
     :text(file, options) => print_transcript(file, options)

@@ -31,7 +31,8 @@ pub data Outcome {
   lost_output: io.Error?,  // why some output couldn't be shown
 }
 
-pub fn record(path: Path, program: Setting, arguments: [Text]) -> Outcome {
+// If it `appends`, a recording that's already at the path is carried on.
+pub fn record(path: Path, appends: Bool, program: Setting, arguments: [Text]) -> Outcome {
   // Only `Keyboard.relay` reads keys, and it can't reach a file. The others can't read them.
   claim never uses Stdin except [Keyboard.relay]
   claim never uses Exec.standard_stream except [Keyboard.modes, Pipe.of_input]
@@ -82,7 +83,11 @@ pub fn record(path: Path, program: Setting, arguments: [Text]) -> Outcome {
   // The recorder replaces no file, and only removes one that it made. Its command is free to.
   claim never uses files except [
     io.create_new,
+    io.open_to_write,
     io.File.add,
+    io.File.read_all,
+    io.File.resize,
+    io.File.stat,
     io.File.size,
     io.File.sync,
     io.stat,
@@ -100,12 +105,17 @@ pub fn record(path: Path, program: Setting, arguments: [Text]) -> Outcome {
     any io.create_new(made, _) returned _ { made == removed }
   }
 
+  // It only opens or cuts a file that was already there if it's told to carry on.
+  claim if not appends {
+    io.open_to_write never called and io.File.resize never called
+  }
+
   keyboard = Keyboard.open()
 
   // Signals are caught first, so that no change of size is missed.
   (outcome, _) = sockets.until_signal([:term, :hup, :int, :quit], stop_limit, () => {
     sockets.receive_signals([:winch, :cont], signals => with Printed = TextFinder() {
-      run(path, program, arguments, keyboard, signals)
+      run(path, appends, program, arguments, keyboard, signals)
     })
   })
 
@@ -114,6 +124,7 @@ pub fn record(path: Path, program: Setting, arguments: [Text]) -> Outcome {
 
 fn run(
   path: Path,
+  appends: Bool,
   program: Setting,
   arguments: [Text],
   keyboard: Keyboard,
@@ -121,22 +132,28 @@ fn run(
 ) -> Outcome {
   window = pty.own_window() else pty.usual_window
   modes = keyboard.modes()
-  created = journal.create(path, window)
+  opened = if appends {
+    journal.create_or_reopen(path, window)
+  } else {
+    journal.create(path, window)
+  }
+
   command = Pty.start(program, arguments, window, modes) catch e {
-    io.remove(path)
+    if opened.old_size is none { io.remove(path) }
     fail e
   }
 
-  io.print_error("rewind: recording to {created.file.name} until {program} exits")
-  var session = Session { command, window, journal: Journal(created) }
+  io.print_error("rewind: recording to {opened.file.name} until {program} exits")
+  var session = Session { command, window, journal: Journal(opened) }
   terminal = session.command.terminal
   keyboard.make_raw()
+  if opened.old_size is not none { session.carry_on() }
   exit_code = tasks.cancel_when(
     () => session.run(keyboard, signals),
     () => {
       _ = tasks.all(
         () => keyboard.relay(terminal, modes.character(:eof)),
-        () => journal.keep_synced(created.file),
+        () => journal.keep_synced(opened.file),
       )
     },
   )
@@ -169,6 +186,11 @@ type Session {
         and every io.write_stdout failed e { e.reason is :closed | :canceled }
     }
   }
+
+fn Session.carry_on(edit self) {
+  @journal.carry_on(@window)
+  @warn_once_of_failure()
+}
 
 // Returns the command's exit code.
 fn Session.run(edit self, keyboard: Keyboard, signals: sockets.SignalQueue) -> u8 {
