@@ -21,7 +21,7 @@ pub type Journal {
   // The filter follows the output from its start, and nothing else can move it.
   claim every method except [add_output] { @filter == old @filter }
 
-// A file that has its header.
+// A file that has its header. It's locked, so that no other recorder adds to it meanwhile.
 pub type Opened {
   pub readonly file: io.File,
   started: Duration,                    // when the recording's clock was at 0, by `since_boot`
@@ -32,6 +32,10 @@ pub type Opened {
 pub fn create(path: Path, window: Window) -> Opened {
   system.private_file_modes()
   file = io.create_new(path, replacing: none)
+
+  // If the disk has no locks, `reopen` can't get one either.
+  file.lock() catch _ {}
+
   header = Header { started: Clock.now(), window }
   started = since_boot()
   {
@@ -48,6 +52,7 @@ pub fn create(path: Path, window: Window) -> Opened {
 
 // Why a recording can't be carried on.
 pub table Refusal | message: LogLine {
+  in_use          | "is still being recorded"
   damaged         | "is damaged"
   out_of_time     | "has no time left on its clock"
 }
@@ -60,6 +65,11 @@ pub fn create_or_reopen(path: Path, window: Window) -> Opened {
 fn reopen(path: Path, window: Window) -> Opened {
   file = io.open_to_write(path, create: false)
   if file.stat().kind != :file { fail file.error(:not_file) }
+
+  file.lock(wait: 0s) catch io.Error { reason: :busy, .. } { fail Refusal.in_use }
+
+  // The lock's last holder may have removed the file, if its command couldn't start.
+  if io.stat(path)?.is_same_file(file.stat()) != true { fail file.error(:changed) }
 
   contents = file.read_all()
   recording = Recording.decode(contents)

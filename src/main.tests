@@ -3,8 +3,8 @@ import exec { Script }
 import time
 import extra/tui
 import server/scenarios {
-  CommandResult, HostProcess, becomes_true, count_writes_containing, main_host, power_loss,
-  read_file_bytes, run_command, set_disk_fault, start_command, wait, write_file,
+  CommandResult, HostProcess, becomes_true, check_concurrent, count_writes_containing, main_host,
+  power_loss, read_file_bytes, run_command, set_disk_fault, start_command, wait, write_file,
 }
 import ./recording { Event, Header, Millis, Side, Window }
 import ./samples { end, file_in_window, file_of, output, resize }
@@ -1082,5 +1082,59 @@ test "the refusal of a name that's taken mentions --append" {
       exit_code: 1,
       stderr: "rewind: session already exists. To carry on a recording, use record --append\n",
     }
+  })
+}
+
+test "a recording that's still being made is refused, until its recorder has gone" {
+  with_session(() => {
+    _ = record_printing("old", "")
+    Exec.register("slow", Script { steps: [:stdout("one\r\n"), :sleep(1h)] })
+    (arguments, name) = each(("f", "f"), ("--append f", "f"), ("--append old", "old"))
+    first = start_command("record {arguments} slow", piped_input: "")
+    wait(2s)
+    before = read_file_bytes(name)
+    expect record_printing("--append {name}", "two\n")
+      == CommandResult { exit_code: 1, stderr: "rewind: {name} is still being recorded\n" }
+    expect read_file_bytes(name) == before
+
+    first.signal(each(:term, :kill))
+    wait(1s)
+    expect record_printing("--append {name}", "three\n").exit_code == 0
+    expect run_command("text {name}") == prints(["one", "three"])
+  })
+}
+
+test "two recorders that carry on at once lose no session" {
+  with_session(() => {
+    for word in ["one", "two"] { Exec.register(word, Script { steps: [:stdout(word)] }) }
+    name = each("session", "new")
+    check_concurrent(
+      "record --append {name} one",
+      "record --append {name} two",
+      reads: ["text {name}"],
+      busy: ["still being recorded", "before the session began"],
+    )
+  })
+}
+
+test "nor is one lost with a file that another recorder made, and then removes" {
+  with_session(() => {
+    Exec.only_scripts = true
+    Exec.register("job", Script { steps: [:stdout("one")] })
+    check_concurrent(
+      "record new no-such-command",
+      "record --append new job",
+      reads: ["text new"],
+      busy: ["still being recorded", "before the session began"],
+    )
+  })
+}
+
+test "a disk with no locks can still hold a recording, but it can't be carried on" {
+  with_session(() => {
+    main_host().edit_disk(disk => { disk.has_flock = false })
+    expect record_printing("f", "one\n").exit_code == 0
+    expect record_printing("--append f", "two\n").exit_code == 1
+    expect run_command("text f") == prints(["one"])
   })
 }

@@ -85,6 +85,7 @@ pub fn record(path: Path, appends: Bool, program: Setting, arguments: [Text]) ->
     io.create_new,
     io.open_to_write,
     io.File.add,
+    io.File.lock,
     io.File.read_all,
     io.File.resize,
     io.File.stat,
