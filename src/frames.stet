@@ -38,6 +38,16 @@ pub fn split(file: [u8]) -> List<[u8]> {
   bodies
 }
 
+// Whether a whole frame starts anywhere in these bytes. It looks from the end, where what might be
+// a frame is short, and so is quick to check.
+pub fn has_whole_frame(bytes: [u8]) -> Bool {
+  for start in reverse 0..bytes.size {
+    if first_body(bytes[start..]) is not none { return true }
+  }
+
+  false
+}
+
 fn first_body(bytes: [u8]) -> [u8]? {
   claim never panics
   claim match result {

@@ -4,6 +4,7 @@ import system
 import tasks
 import unix
 import ./concealed { tracker_after, unconcealed, without_blanks }
+import ./frames
 import ./recording { Change, Event, Header, Millis, Recording, Window, max_millis }
 
 // A killed recorder loses nothing, and a power cut loses about this much.
@@ -25,7 +26,7 @@ pub type Journal {
 pub type Opened {
   pub readonly file: io.File,
   started: Duration,                    // when the recording's clock was at 0, by `since_boot`
-  pub readonly old_size: Size? = none,  // of the recording that it already had
+  pub readonly old_size: Size? = none,  // of the recording that it had, without a torn end
 }
 
 // Creates a file that only this user can read, and fails if the name is taken.
@@ -53,7 +54,7 @@ pub fn create(path: Path, window: Window) -> Opened {
 // Why a recording can't be carried on.
 pub table Refusal | message: LogLine {
   in_use          | "is still being recorded"
-  damaged         | "is damaged"
+  damaged         | "is damaged, and carrying on would lose the events after that"
   out_of_time     | "has no time left on its clock"
 }
 
@@ -73,14 +74,15 @@ fn reopen(path: Path, window: Window) -> Opened {
 
   contents = file.read_all()
   recording = Recording.decode(contents)
-  if recording.unread_bytes > 0 { fail Refusal.damaged }
+  old_size = contents.size - recording.unread_bytes
+  if frames.has_whole_frame(contents[old_size..]) { fail Refusal.damaged }
 
   start = start_of_next_session(recording, Clock.now())
   if start > latest_start { fail Refusal.out_of_time }
 
   started = since_boot() - start
   check_for_room(file, contents.size, Event { time: start.ms(), change: session_in(window) })
-  Opened { file, started, old_size: contents.size }
+  Opened { file, started, old_size }
 }
 
 // The break is as long as the date says, unless that has been set back.
@@ -110,7 +112,12 @@ pub fn Journal.new(opened: Opened) -> Journal {
 // This clock isn't moved when the date is set, and it runs on while a laptop sleeps.
 fn since_boot() -> Duration { Process.read_clock(:since_boot) / 1000 * 1us }
 
-pub fn Journal.carry_on(edit self, window: Window) { @add(session_in(window)) }
+// Starts a session after the file's first `old_size` bytes. It couldn't be read behind a torn
+// event.
+pub fn Journal.carry_on(edit self, old_size: Size, window: Window) {
+  tasks.uncanceled(forever, () => @file.resize(old_size)) catch e { @failure = e }
+  @add(session_in(window))
+}
 
 pub fn Journal.add_output(edit self, output: [u8]) {
   claim @filter.tracker == tracker_after(old @filter.tracker, output)

@@ -1,7 +1,7 @@
 import sim
 import system { FakeDisk }
 import ./recording { Recording }
-import ./samples { end, output, resize }
+import ./samples { end, file_of, output, resize }
 
 with Fs, Disk, FileInfo, FileControl = FakeDisk.new(), Process = unix.FakeProcess {}
 
@@ -92,4 +92,39 @@ test "no file is left if its header can't be saved" {
   Disk.write_at.answer_next(:failed(:full))
   expect create("session", window) fails io.Error { reason: :full, .. }
   expect not io.exists("session")
+}
+
+fn add_session() -> io.Error? {
+  opened = create_or_reopen("session", window)
+  var journal = Journal(opened)
+  journal.carry_on(opened.old_size else panic("there was a recording"), window)
+  journal.add_output("two")
+  journal.finish(0)
+  journal.failure
+}
+
+fn old_events() -> List<Event> { [output(0, "one"), resize(5, 9, 9), end(9, 1)] }
+
+test "a file that's cut at any byte keeps its complete events, and gets the new ones" {
+  file = file_of(old_events())
+  for size in file_of([]).size..=file.size {
+    io.save("session", file[..size])
+    complete = saved_events()
+    expect add_session() is none
+    expect saved_events().starts_with(complete)
+    expect saved_events()[complete.size..].map(event => event.change)
+      is [:new_session(_), :output(_), :end(0)]
+  }
+}
+
+test "whatever the disk does, carrying on loses no old event, and no new one without a word" {
+  io.save("session", file_of(old_events()) + output(10, "torn").encode()[..each(0, 12)])
+  var is_saved = false
+  simulate(() => {
+    is_saved = (add_session() is none) catch _ { false }
+  })
+
+  Disk.restart(Sim.below(9))
+  expect saved_events().starts_with(old_events())
+  if is_saved { expect saved_events().size == old_events().size + 3 }
 }

@@ -1050,11 +1050,12 @@ test "--append refuses a file that isn't a recording" {
 }
 
 test "or that can't be written" {
-  expect_refusal(session(), "\"f\": ", () => {
+  contents = copy session()[..session().size - each(0, 3)]
+  expect_refusal(contents, "\"f\": ", () => {
     match each(0..3) {
       0 => main_host().edit_disk(disk => disk.denied.push("f"))
       1 => set_disk_fault(:full)
-      else => main_host().edit_disk(disk => { disk.max_file_size = session().size + 5 })
+      else => main_host().edit_disk(disk => { disk.max_file_size = contents.size + 5 })
     }
   })
 }
@@ -1068,11 +1069,13 @@ test "or whose clock would run out" {
 test "a command that can't start leaves an old recording as it was, and no new one" {
   with_session(() => {
     Exec.only_scripts = true
-    for name in ["session", "new"] {
+    write_file("torn", session()[..session().size - 3])
+    for name in ["session", "torn", "new"] {
       expect run_command("record --append {name} no-such-command").exit_code == 1
     }
 
     expect read_file_bytes("session") == session() and read_file_bytes("new") is none
+    expect read_file_bytes("torn") == session()[..session().size - 3]
   })
 }
 
@@ -1136,5 +1139,37 @@ test "a disk with no locks can still hold a recording, but it can't be carried o
     expect record_printing("f", "one\n").exit_code == 0
     expect record_printing("--append f", "two\n").exit_code == 1
     expect run_command("text f") == prints(["one"])
+  })
+}
+
+test "a cut-off recording is carried on from its last complete event" {
+  with_session(() => {
+    last = print_at(2, "torn {"x".repeat(200)}").encode()
+    tail: List<u8> = each([], copy last[..3], copy last[..last.size - 1], List.filled(5000, u8(0)))
+    write_file("f", file_of([print_at(1, "one\n")]) + tail)
+    expect record_printing("--append f", "two\n").exit_code == 0
+    expect run_command("text f") == prints(["one", "two"])
+    expect Recording.decode(read_file_bytes("f") else panic("it's there")).unread_bytes == 0
+  })
+}
+
+test "one that has whole events after a damaged one is refused" {
+  var contents = session()
+  contents[file_of([]).size + each(0, 3, 12)] ^= 1
+  expect_refusal(contents + each([], [u8(7)]), "f is damaged")
+}
+
+test "a kill or a power cut in an added session loses no earlier one" {
+  with_session(() => {
+    _ = record_printing("f", "one\n")
+    Exec.register("slow", Script { steps: [:stdout("two\r\n"), :sleep(1h)] })
+    process = start_command("record --append f slow", piped_input: "")
+    wait(2s)
+    if each(true, false) { process.signal(:kill) } else { power_loss() }
+    text = run_command("text f")
+    expect text.stdout == "one\ntwo\n" and text.stderr.contains("cut off")
+
+    _ = record_printing("--append f", "three\n")
+    expect run_command("text f") == prints(["one", "two", "three"])
   })
 }

@@ -148,7 +148,7 @@ fn run(
   var session = Session { command, window, journal: Journal(opened) }
   terminal = session.command.terminal
   keyboard.make_raw()
-  if opened.old_size is not none { session.carry_on() }
+  if opened.old_size is some(size) { session.carry_on(size) }
   exit_code = tasks.cancel_when(
     () => session.run(keyboard, signals),
     () => {
@@ -188,8 +188,8 @@ type Session {
     }
   }
 
-fn Session.carry_on(edit self) {
-  @journal.carry_on(@window)
+fn Session.carry_on(edit self, old_size: Size) {
+  @journal.carry_on(old_size, @window)
   @warn_once_of_failure()
 }
 
