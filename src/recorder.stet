@@ -11,7 +11,7 @@ import ./keyboard { Keyboard }
 import ./pipe { Pipe }
 import ./printed { Printed, TextFinder }
 import ./pty { Pty }
-import ./recording { Event, Header, Window, max_side }
+import ./recording { Event, Header, Recording, Window, max_side }
 import ./turns { Turns }
 
 // More than a pseudo-terminal can hold. A job that outlives the command could print forever.
@@ -109,6 +109,21 @@ pub fn record(path: Path, appends: Bool, program: Setting, arguments: [Text]) ->
   // It only opens or cuts a file that was already there if it's told to carry on.
   claim if not appends {
     io.open_to_write never called and io.File.resize never called
+  }
+
+  // It then cuts off nothing that could be read, and only while it has the file to itself.
+  claim before io.File.resize(_, size) {
+    io.File.lock returned _
+      and last io.File.read_all returned contents
+      and last Recording.decode returned recording
+      and size >= contents.size - recording.unread_bytes
+  }
+
+  // The command only runs once a file that's new, or is a recording, has taken a write.
+  claim before exec.start(_, _) {
+    (io.create_new returned _ or Recording.decode returned _)
+      and io.File.add returned _
+      and io.File.sync returned _
   }
 
   keyboard = Keyboard.open()

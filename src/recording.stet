@@ -86,6 +86,12 @@ pub fn Recording.decode(file: [u8]) -> Recording {
       and every i, event in result.events { bytes.try_decode<Event>(whole[i + 1]) == event }
   }
 
+  // The unread bytes are just those after the last event's frame.
+  claim if succeeds {
+    file.size - result.unread_bytes
+      == signature.size + whole[..result.events.size + 1].sum(body => body.size + frames.overhead)
+  }
+
   // It only stops early at a frame that isn't an event, or that goes back in time.
   claim if succeeds and whole.get(result.events.size + 1) is some(body) {
     if bytes.try_decode<Event>(body) is some(next) { next.time < result.length() }
@@ -102,6 +108,8 @@ pub fn Recording.decode(file: [u8]) -> Recording {
   var events = List<Event>(), unread_bytes = framed.size - first.size - frames.overhead
   for at, body in bodies[1..] {
     invariant events.size == at
+    invariant framed.size - unread_bytes
+      == bodies[..at + 1].sum(each => each.size + frames.overhead)
     invariant unread_bytes >= bodies[at + 1..].sum(each => each.size + frames.overhead)
 
     event = bytes.try_decode<Event>(body) else break

@@ -2,7 +2,7 @@
 // it at intervals, so a jump in either direction only replays the events since the nearest copy.
 import extra/tui { Pane }
 import ./grid { Grid, kept_rows }
-import ./recording { Event, Millis, Recording, Window }
+import ./recording { Change, Event, Millis, Recording, Window }
 
 // A jump replays about this much output at most, which takes some 10 ms.
 const usual_spacing = 128 << 10
@@ -32,8 +32,23 @@ pub type Seeker {
 
 // The screen that playing the first `count` events, one after another, would show.
 pub spec fn played_from_start(recording: Recording, count: Int) -> Grid {
-  if not 0 < count <= recording.events.size { return first_screen(recording) }
-  applied(played_from_start(recording, count - 1), recording.events, count - 1)
+  events = recording.events
+  if not 0 < count <= events.size {
+    return blank_screen(recording.header.window, has_resize(events, from: 0))
+  }
+
+  match events[count - 1].change {
+    :new_session(header) => blank_screen(header.window, has_resize(events, from: count))
+    else => applied(played_from_start(recording, count - 1), events[count - 1].change)
+  }
+}
+
+// Whether there's a resize between the index `from` and the end of its session.
+spec fn has_resize(events: [Event], from: Int) -> Bool {
+  any at in max(from, 0)..events.size {
+    events[at].change is :resize(_)
+      and every i in max(from, 0)..at { events[i].change is not :new_session(_) }
+  }
 }
 
 spec fn is_faithful(position: Position, recording: Recording) -> Bool {
@@ -42,27 +57,73 @@ spec fn is_faithful(position: Position, recording: Recording) -> Bool {
 }
 
 // Nothing that happens later changes a screen, so a recording that's cut off has the same screens
-// as the whole one. This leaves out just a cut that loses every resize. The two grids then keep
-// different numbers of rows, and it's only tested that this can't be seen.
+// as the whole one. This leaves out just a cut that loses every resize of its session. The two
+// grids then keep different numbers of rows, and it's only tested that this can't be seen.
 pub proof fn later_events_change_no_screen(cut: Recording, whole: Recording, count: Size) {
-  require cut.header == whole.header and count <= cut.events.size <= whole.events.size
-  require every i in 0..cut.events.size { identical(cut.events[i], whole.events[i]) }
-  require if has_resize(whole) { has_resize(cut) }
+  require is_start_of(cut, whole) and count <= cut.events.size
+  require every from in 0..=count {
+    if begins_session(cut.events, from) and has_resize(whole.events, from) {
+      has_resize(cut.events, from)
+    }
+  }
 
   claim identical(played_from_start(cut, count), played_from_start(whole, count))
 
   if count > 0 { later_events_change_no_screen(cut, whole, count - 1) }
 }
 
-spec fn has_resize(recording: Recording) -> Bool {
-  recording.events.any(event => event.change is :resize(_))
+// Carrying on changes no screen that the recording already showed.
+pub proof fn carrying_on_changes_no_screen(before: Recording, after: Recording, count: Size) {
+  require is_start_of(before, after) and count <= before.events.size < after.events.size
+  require after.events[before.events.size].change is :new_session(_)
+
+  claim identical(played_from_start(before, count), played_from_start(after, count))
+
+  later_events_change_no_screen(before, after, count)
+}
+
+// Say that a session begins at the index `from`, and that `alone` is a recording of just that
+// session. Then each of its screens is the same in both.
+pub proof fn a_session_shows_what_it_would_alone(
+  whole: Recording,
+  from: Size,
+  alone: Recording,
+  count: Size,
+) {
+  require 0 < from <= whole.events.size - alone.events.size and count <= alone.events.size
+  require whole.events[from - 1].change is :new_session(header) and header == alone.header
+  require every i in 0..alone.events.size {
+    identical(alone.events[i].change, whole.events[from + i].change)
+      and alone.events[i].change is not :new_session(_)
+  }
+
+  require if whole.events.get(from + alone.events.size) is some(next) {
+    next.change is :new_session(_)
+  }
+
+  claim identical(played_from_start(whole, from + count), played_from_start(alone, count))
+
+  if count > 0 {
+    a_session_shows_what_it_would_alone(whole, from, alone, count - 1)
+  }
+}
+
+spec fn is_start_of(part: Recording, whole: Recording) -> Bool {
+  part.header == whole.header
+    and part.events.size <= whole.events.size
+    and every i in 0..part.events.size { identical(part.events[i], whole.events[i]) }
+}
+
+spec fn begins_session(events: [Event], index: Int) -> Bool {
+  index == 0 or (0 < index <= events.size and events[index - 1].change is :new_session(_))
 }
 
 // `spacing` is how many bytes of events lie between two snapshots. By default it suits the window.
 pub fn Seeker.new(take recording: Recording, spacing: Size? = none) -> Seeker {
   claim result.recording == old recording
 
-  start = Frozen.of(Position { count: 0, grid: first_screen(recording) })
+  grid = blank_screen(recording.header.window, is_resized(recording.events, from: 0))
+  start = Frozen.of(Position { count: 0, grid })
   Seeker { recording, spacing, current: start, snapshots: [start] }
 }
 
@@ -137,25 +198,27 @@ fn played_to(start: Position, count: Size, recording: Recording) -> Position {
   for index in start.count..count {
     invariant identical(grid, played_from_start(recording, index))
 
-    apply(edit grid, recording.events, index)
+    change = recording.events[index].change
+    if change is :new_session(header) {
+      grid = blank_screen(header.window, is_resized(recording.events, from: index + 1))
+    } else {
+      apply(edit grid, change)
+    }
   }
 
   Position { count, grid }
 }
 
-fn first_screen(recording: Recording) -> Grid {
-  blank_screen(recording.header.window, recording.events, from: 0)
-}
-
-// The screen that a session starts on. Its events begin at the index `from`.
-fn blank_screen(window: Window, events: [Event], from: Size) -> Grid {
+// The screen that a session starts on.
+fn blank_screen(window: Window, will_be_resized: Bool) -> Grid {
   // Keeping the rows that scroll off is slow, and only a resize can show them. So a session with
   // no resize looks the same without them.
-  Grid(window, if is_resized(events, from) { kept_rows } else { 0 })
+  Grid(window, if will_be_resized { kept_rows } else { 0 })
 }
 
-// Whether there's a resize between this index and the end of its session.
 fn is_resized(events: [Event], from: Size) -> Bool {
+  claim result == has_resize(events, from)
+
   for index in from..events.size {
     if events[index].change is :resize(_) { return true }
     if events[index].change is :new_session(_) { return false }
@@ -164,17 +227,13 @@ fn is_resized(events: [Event], from: Size) -> Bool {
   false
 }
 
-fn apply(edit grid: Grid, events: [Event], index: Size) {
-  match events[index].change {
-    :output(bytes) => grid.push(bytes)
-    :resize(window) => grid.resize(window)
-    :end(_) => {}
-    :new_session(header) => grid = blank_screen(header.window, events, from: index + 1)
-  }
+fn apply(edit grid: Grid, change: Change) {
+  if change is :output(bytes) { grid.push(bytes) }
+  if change is :resize(window) { grid.resize(window) }
 }
 
 // `apply` in the form that a claim can call.
-fn applied(take grid: Grid, events: [Event], index: Size) -> Grid {
-  apply(edit grid, events, index)
+fn applied(take grid: Grid, change: Change) -> Grid {
+  apply(edit grid, change)
   grid
 }
