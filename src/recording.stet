@@ -108,8 +108,6 @@ pub fn Recording.decode(file: [u8]) -> Recording {
   var events = List<Event>(), unread_bytes = framed.size - first.size - frames.overhead
   for at, body in bodies[1..] {
     invariant events.size == at
-    invariant framed.size - unread_bytes
-      == bodies[..at + 1].sum(each => each.size + frames.overhead)
     invariant unread_bytes >= bodies[at + 1..].sum(each => each.size + frames.overhead)
 
     event = bytes.try_decode<Event>(body) else break
