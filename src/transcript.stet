@@ -26,7 +26,7 @@ pub fn Transcript.new(recording: Recording, to: Millis = max_millis) -> Transcri
         :resize(window) => emulator.resize(window)
         :end(_) => {}
         :new_session(header) => {
-          lines.append(replace(edit emulator, Emulator(header.window)).into_lines().into_list())
+          add_lines(edit lines, replace(edit emulator, Emulator(header.window)))
           emulator.start_moment(time)
           lexer = Lexer()
           before.clear()
@@ -45,6 +45,12 @@ pub fn Transcript.new(recording: Recording, to: Millis = max_millis) -> Transcri
     before = shown
   }
 
-  lines.append(emulator.into_lines().into_list())
+  add_lines(edit lines, emulator)
   Transcript { lines, full_screen_rows }
+}
+
+// Appending to an empty list would hold a long session's lines in memory twice.
+fn add_lines(edit lines: List<Line>, take session: Emulator) {
+  added = session.into_lines().into_list()
+  if lines.is_empty() { lines = added } else { lines.append(added) }
 }
