@@ -1,7 +1,7 @@
 # Notes
 
 ## Open questions about the spec
-- **Should `--append` carry on a recording that's damaged in the middle?** A new session could only be read if all that follows the damage were removed, which may be whole sessions. Rule 5 says that no file is overwritten, so it's refused for now. One that's just cut off is carried on.
+- **Should `--append` carry on a recording that's damaged in the middle?** A new session could only be read if all that follows the damage were removed, which may be whole sessions. Rule 5 says that no file is overwritten, so it's refused for now. One that's just cut off is carried on, unless a power cut left a gap before its last events, which looks the same as damage.
 
 ## Rules that must always hold
 1. What I type out of sight, such as a password, or pipe in is never in the recording, unless the command shows it. Hidden typing is whatever the terminal didn't show.

@@ -6,6 +6,7 @@ Build it with `stet build -o rewind`, and then:
 
     ./rewind record bug.rec               # records your shell until you exit it
     ./rewind record list.rec ls -l /      # records one command, and exits with its code
+    ./rewind record --append bug.rec      # records another session at the end of that file
     ./rewind play bug.rec                 # plays it. Press ? for the keys
     ./rewind play bug.rec --at 1:30       # starts paused at that moment
     ./rewind play bug.rec --max-silence 500ms
@@ -29,6 +30,8 @@ Build it with `stet build -o rewind`, and then:
 | `q`, Ctrl-C | Quit, even while the player is busy working out a screen or searching |
 
 A silence plays for 2 seconds at most, and then the clock leaps to its end. The clock always shows the original time, both into the session and as the time of day in UTC.
+
+**Carrying on.** `record --append FILE` adds a session to a recording, as often as you like, and creates the file if there's none. Times still count from the start of the first session, and the break is a silence like any other, through which the old screen stays up. The new session starts on an empty screen of its own size, and its lines follow the old ones in the transcript. A recording that was cut off is carried on from its last complete event, and the torn bytes after that are removed. If the file isn't a recording, can't be written, is still being recorded or is damaged in the middle, `record` exits with 1 and runs nothing. Then, or if the command can't start, the file's bytes are as they were. A build from before this option only reads the first session.
 
 **Transcripts.** `text` prints every line of the shell's screen from the top down, including those that scrolled off or were wiped by a clear or a reset. A line that wrapped is one line, and one that was rewritten in place appears as it was left. Spaces at a line's end are dropped, and so are empty rows at the bottom of a wiped screen or the last one. A full-screen program's own screen is left out. A line's time is the last moment at which its text changed, and `--times` puts it before each line that isn't empty. `--to` acts as if the recording had ended then, and `--from` starts at the first line whose time is that or later.
 
@@ -55,19 +58,25 @@ A search can't find:
 
 Keys that you type meanwhile wait for the command. But if an earlier prompt has had your echo off, an unfinished line, or one that the prompt left unread for a while, is dropped if the command would echo it, since it may be a password. A password that's pasted twice at once is a limit: the prompt reads the first copy, and the second goes to the command, which may show it and so have it saved.
 
-**Hidden typing.** Keys are never saved, only what the command prints. So a password at a prompt isn't in the recording, and nor is piped input, unless the command prints it. Text that the terminal was told to conceal is saved as spaces. So is text whose color and background are both set, to the same palette number or the same red, green and blue. Anything that was on the screen is saved, so only you can read the file until you share it. These are saved too, though you may not have seen them:
+**Hidden typing.** Keys are never saved, only what the command prints. So a password at a prompt isn't in the recording, and nor is piped input, unless the command prints it. Text that the terminal was told to conceal is saved as spaces. So is text whose color and background are both set, to the same palette number or the same red, green and blue. Anything that was on the screen is saved, so only you can read the file until you share it. A session that you add to a shared file is shared too. These are saved too, though you may not have seen them:
 - Text that's merely hard to see, such as black on your terminal's own black background, or a palette color on the same shade given as red, green and blue. That includes bold text in colors 0 to 7 on the same background, since terminals brighten it.
 - Text inside a title that's never ended.
 - Text that tmux conceals but the player's grid doesn't, after a rare sequence that terminals disagree over. Those are a soft reset, a reset inside `ESC P` or in a long list of styles, a restore of a cursor that was saved on the other screen, and a broken sequence such as `ESC [38;2;8m`.
 
 **Crashes.** If the recorder is killed, the file has all that was shown. A power cut loses about the last second. The recording plays up to its last complete event, and the player says that it's cut off.
 
-**Size.** The player has no limit on memory, and a made-up file of 870 KB took 1.3 GB. It holds the whole recording, which for a plain log takes about twice the file's size. A session of single keys took 5 times its size, and a densely colored log with a resize 14 times. It makes its snapshots while it plays, at 2 to 30 MB a second, and after that a jump in a 25 MB log takes about 3 ms, or 140 ms in a flood of very short lines in a large, resized window. A jump past the last snapshot has to wait for them, which took 9 seconds for the end of a 200 MB recording. Resizes add to that wait, since each wraps the kept rows again. With 1,000 rows of long lines, each took 2 to 6 ms and about 25 KB, and once their snapshots were made, a jump among thousands of them took 60 ms at most. A transcript or a search of a 25 MB log takes 1 to 2 seconds and some 100 to 400 MB. With 2,000 resizes it took 3.5 seconds, and 3 million short lines on a colored background in a wide window took 7.5. Paging back and forth took 1 to 3 seconds, or 6 with one-letter lines in a window of 2,000 rows. The player makes the transcript at your first search and keeps it, and going to a match is a jump like any other.
+**Size.** The player has no limit on memory, and a made-up file of 870 KB took 1.3 GB. It holds the whole recording, which for a plain log takes about twice the file's size. A session of single keys took 5 times its size, and a densely colored log with a resize 14 times. It makes its snapshots while it plays, at 2 to 30 MB a second, and after that a jump in a 25 MB log takes about 3 ms, or 140 ms in a flood of very short lines in a large, resized window. A jump past the last snapshot has to wait for them, which took 9 seconds for the end of a 200 MB recording. Resizes add to that wait, since each wraps the kept rows again. With 1,000 rows of long lines, each took 2 to 6 ms and about 25 KB, and once their snapshots were made, a jump among thousands of them took 60 ms at most. A transcript or a search of a 25 MB log takes 1 to 2 seconds and some 100 to 400 MB. With 2,000 resizes it took 3.5 seconds, and 3 million short lines on a colored background in a wide window took 7.5. Paging back and forth took 1 to 3 seconds, or 6 with one-letter lines in a window of 2,000 rows. The player makes the transcript at your first search and keeps it, and going to a match is a jump like any other. `--append` reads the whole recording before it starts the command, which for 500 MB took 0.7 seconds and, briefly, 1.1 GB.
 
 ## What's proved
 **Jumps**
 - However you got to a moment, the player's grid is the one that playing every event up to that moment, in order, would give. What each event does to the grid is only tested, such as which lines a resize brings back, that titles show nothing, and that it doesn't matter how the output was split.
-- Nothing that happens later changes that grid, if the window has been resized by then or never is. Before the first resize of a recording that has one, that's only tested.
+- Nothing that happens later changes that grid, if the window has been resized by then in that session, or never is in it. Before the first resize of a session that has one, that's only tested.
+
+**Carrying on**
+- Adding a session after a recording's events changes none of the grids that they gave, and from the session's start, each grid is the one that a recording of it alone would give. The same two rules for the transcript and for searches are only tested.
+- The time that's worked out for a new session's start is later than every old event. That its events get their times from that, the length of the break and the time of day are only tested.
+- `record` only opens or cuts an existing file with `--append`. It locks that file and reads it first, and never cuts it to less than its header and the events that could be read. That it only writes after those events, that it refuses a file that's damaged in the middle, and that the lock keeps other recorders out are only tested.
+- The command only starts once a file has been created or read as a recording, and a write and a sync have succeeded. That a refusal leaves every byte as it was is only tested.
 
 **Searches**
 - Of the transcript's lines and the full-screen rows that were collected, a search gives each one that has the text, once, and no other. They're in order of time, and ties keep their order, with the transcript's first. Collecting those lines, rows and times is only tested, so it's only tested that no printed line is lost or repeated, that each is in its right place, and that hidden text is left out.
@@ -102,7 +111,7 @@ Keys that you type meanwhile wait for the command. But if an earlier prompt has 
 - Whatever is in the file, `play` draws only with printable characters, line breaks and sequences that place the cursor, set a style, a link or a mode, or clear or insert cells. So it can't set your title or clipboard, or make your terminal answer. That a recording can't choose a mode or a link is only tested.
 - `show`, `text` and `find` print no control character but the line break. That they print the right screen or lines is only tested, as are their messages and `play`'s on standard error.
 - `play`, `show`, `text` and `find` write no file and run no program. `play` sets none of your terminal's modes itself, and leaves that to the standard library's full screen.
-- `record` itself replaces no file, and only removes one that it made.
+- `record` itself replaces no file, and only removes one that it made. What `--append` may do to an existing one is under Carrying on.
 - `record` fails if a write of its output to a file or a pipe does, unless the reader had gone or the session was being stopped.
 
 ## What's only tested
