@@ -68,19 +68,22 @@ Keys that you type meanwhile wait for the command. But if an earlier prompt has 
 **Size.** The player has no limit on memory, and a made-up file of 870 KB took 1.3 GB. It holds the whole recording, which for a plain log takes about twice the file's size. A session of single keys took 5 times its size, and a densely colored log with a resize 14 times. It makes its snapshots while it plays, at 2 to 30 MB a second, and after that a jump in a 25 MB log takes about 3 ms, or 140 ms in a flood of very short lines in a large, resized window. A jump past the last snapshot has to wait for them, which took 9 seconds for the end of a 200 MB recording. Resizes add to that wait, since each wraps the kept rows again. With 1,000 rows of long lines, each took 2 to 6 ms and about 25 KB, and once their snapshots were made, a jump among thousands of them took 60 ms at most. A transcript or a search of a 25 MB log takes 1 to 2 seconds and some 100 to 400 MB. With 2,000 resizes it took 3.5 seconds, and 3 million short lines on a colored background in a wide window took 7.5. Paging back and forth took 1 to 3 seconds, or 6 with one-letter lines in a window of 2,000 rows. The player makes the transcript at your first search and keeps it, and going to a match is a jump like any other. `--append` reads the whole recording before it starts the command, which for 500 MB took 0.7 seconds and, briefly, 1.1 GB.
 
 ## What's proved
+The *grid* is the player's own copy of the recorded screen, and an *event* is a piece of output, a resize, or a session's start or end. Throughout, drawing the grid, which key does what, and the words of each message are only tested. REVIEWS.md lists the known bugs, which are all in parts that aren't proved.
+
 **Jumps**
 - However you got to a moment, the player's grid is the one that playing every event up to that moment, in order, would give. What each event does to the grid is only tested, such as which lines a resize brings back, that titles show nothing, and that it doesn't matter how the output was split.
-- Nothing that happens later changes that grid, if the window has been resized by then in that session, or never is in it. Before the first resize of a session that has one, that's only tested.
+- Nothing that happens later changes a moment's grid. For the moments before a session's first resize, if it has one, that's only tested.
 
 **Carrying on**
 - Adding a session after a recording's events changes none of the grids that they gave, and from the session's start, each grid is the one that a recording of it alone would give. The same two rules for the transcript and for searches are only tested.
-- The time that's worked out for a new session's start is later than every old event. That its events get their times from that, the length of the break and the time of day are only tested.
-- `record` only opens or cuts an existing file with `--append`. It locks that file and reads it first, and never cuts it to less than its header and the events that could be read. That it only writes after those events, that it refuses a file that's damaged in the middle, and that the lock keeps other recorders out are only tested.
+- A new session's start is set later than every old event. The times that its events then get, the length of the break and the time of day are only tested.
+- `record` only opens or cuts an existing file with `--append`. Before a cut, it locks the file and reads it, and it cuts off nothing that could be read. It's only tested that it writes just after the old events, that it tells a cut-off file from a damaged one, and that the lock keeps other recorders out.
 - The command only starts once a file has been created or read as a recording, and a write and a sync have succeeded. That a refusal leaves every byte as it was is only tested.
 
 **Searches**
-- Of the transcript's lines and the full-screen rows that were collected, a search gives each one that has the text, once, and no other. They're in order of time, and ties keep their order, with the transcript's first. Collecting those lines, rows and times is only tested, so it's only tested that no printed line is lost or repeated, that each is in its right place, and that hidden text is left out.
-- In the player, a search pauses at the time of its first match from the clock on, so by the rule for jumps, the grid is that moment's usual one. From a match, the next and the previous skip none, and otherwise they count from the clock. All three wrap around, and with no match you keep your place. Which key does what, what counts as having moved, the second status row, and that later searches reuse the right transcript are only tested.
+- A search looks through the transcript's lines, and the rows that were collected from full-screen programs. It gives each one that has the text, once, and no others. They're in order of time, and ties keep their order, with the transcript's first.
+- Making the transcript and collecting those rows are only tested. So it isn't proved that every printed line is there, once, in its place and with its time, or that hidden text is left out. A resize during output is known to lose part of a line now and then.
+- In the player, a search pauses at its first match from the clock's time on, with that moment's usual grid. From a match, going to the next or the previous skips none. After you've moved, they count from the clock. All three wrap around, and with no match you keep your place. What counts as having moved, and that later searches reuse the right transcript, are only tested.
 - Starting a transcript at a time drops just the lines before the first whose time is that or later.
 
 **Resizes**
@@ -88,28 +91,29 @@ Keys that you type meanwhile wait for the command. But if an earlier prompt has 
 
 **Crashes**
 - Wherever a file of events is cut after its header, it's read as just the events that were complete, in order.
-- In any file at all, each event that's read is one whole record with the right checksum. None is skipped, and reading only stops early at one that's damaged or goes back in time. Reading can't panic.
-- The recorder hands each piece of output to be saved before it shows it, unchanged, and adds no event after a write has failed. That the disk keeps what was written, and that the recorder's clock never goes back, are only tested.
-- If a write fails during the session, the recorder prints a warning before it goes on. What that says is only tested.
+- In any file at all, each event that's read is one whole record with the right checksum. None is skipped, and reading only stops early at one that's damaged or goes back in time. That you're warned of this is only tested, and there's no warning if it stops just after a session's end.
+- Reading the events can't panic. For working out their screens and lines, that's only tested.
+- The recorder hands each piece of output to be saved before it shows it, and adds no event after a write has failed. It's only tested that it misses none of the command's output, that the disk keeps what was written, and that the recorder's clock never goes back.
+- If a write fails during the session, the recorder prints a warning before it goes on.
 
 **Piped input**
 - If standard input isn't a terminal, the command is started with that same input, and the recorder reads none of it. That the command gets your keys too is only tested.
-- Once the recorder has found that its input is a pipe, it only reads a key or changes your terminal's modes if it has seen the pipe close, or if at its latest look the command had printed text and had its echo off. The one exception is putting your modes back, which it does at the first look that finds otherwise. Telling a pipe from a file, what counts as text, how soon it looks, and which modes your terminal is left with are only tested.
+- If its input is a pipe, the recorder reads no key and changes none of your terminal's modes until the pipe has closed, or the command has printed text and has its echo off. If it then sees the echo come back on while the pipe is open, it puts your modes back and leaves your terminal alone again. Telling a pipe from a file, what counts as text, how soon it looks, and which modes your terminal is left with are only tested.
 
 **Hidden typing**
-- In the recorder, your keys are only read under one function, and it can't reach a file. That they don't come back as an echo is only tested.
+- The code that reads your keys can't reach a file. But it passes them to the command's terminal, and what that echoes is saved. That hidden typing isn't echoed is only tested. A password for a prompt in `<(…)`, or later in the pipeline, is known to be echoed and saved now and then.
 - The recorder writes only a header and events, and all the output in them has been through one filter, which follows it from the start.
-- However the output is split, that filter keeps just the bytes that it doesn't take to be concealed, apart from spaces and the CAN control. So of the text between a sequence that conceals and the next escape, only blanks and control characters, such as a line break, are saved. The blanks do show how long it was.
+- However the output is split, that filter removes the text that it takes to be concealed, and otherwise changes only blanks (spaces and the CAN control). From a sequence that conceals up to the next escape, only blanks and control characters, such as a line break, are saved. The blanks do show how long the text was.
 - `ESC [8m` always conceals, and no output can make the filter panic or hang. Which other sequences start or end concealment, including the rule for colors, is only tested, mostly against the player's grid.
 
 **Time**
-- Each wait between events is the real one or the limit, whichever is shorter, and an event is due with its original time on the clock. That the recorder saved the right times, and the time of day, are only tested.
+- Each wait between events is the real one or the limit, whichever is shorter, and an event is due with its original time on the clock. That the recorder saved the right times, and the time of day, are only tested. They're known to be late for output that comes while the recorder is stopped, which it is if you start it with `&` and its input is your terminal.
 - A step forward goes to the next event, and a step back takes back the events of just one moment. A skip moves by its length in playback time, or to the nearer end, and a percentage goes to that share of it. Pausing or changing speed keeps your place.
-- Playing moves on by the time that has passed at the chosen speed, and carries over what's left of a millisecond. Measuring that time, and which key does what, are only tested.
+- Playing moves on by the time that has passed at the chosen speed, and carries over what's left of a millisecond. Measuring that time is only tested.
 
 **Your terminal and files**
 - Whatever is in the file, `play` draws only with printable characters, line breaks and sequences that place the cursor, set a style, a link or a mode, or clear or insert cells. So it can't set your title or clipboard, or make your terminal answer. That a recording can't choose a mode or a link is only tested.
-- `show`, `text` and `find` print no control character but the line break. That they print the right screen or lines is only tested, as are their messages and `play`'s on standard error.
+- `show`, `text` and `find` print no control character but the line break. That they print the right screen or lines is only tested, as is all that they and `play` print on standard error.
 - `play`, `show`, `text` and `find` write no file and run no program. `play` sets none of your terminal's modes itself, and leaves that to the standard library's full screen.
 - `record` itself replaces no file, and only removes one that it made. What `--append` may do to an existing one is under Carrying on.
 - `record` fails if a write of its output to a file or a pipe does, unless the reader had gone or the session was being stopped.
