@@ -152,7 +152,11 @@ fn show(file: cli.File, options: Show) -> u8 {
     every char in text.chars { char == '\n' or not char.is_unsafe_to_print() }
   }
 
-  claim never uses Stdout except [Console.print]
+  // It only succeeds if what it printed was written, or is just waiting for a slow reader.
+  claim if succeeds { last Stdout.flush returned :done | :failed(:busy) }
+  claim after Console.print(_) returned _ { Stdout.flush called }
+
+  claim never uses Stdout except [Console.print, Stdout.flush]
   claim never uses Stderr except [warn_if_cut_off]
 
   var seeker = Seeker(load(file))
@@ -195,7 +199,11 @@ fn print_lines(lines: [Line], with_times: Bool) {
     every char in text.chars { char == '\n' or not char.is_unsafe_to_print() }
   }
 
-  claim never uses Stdout except [Console.print]
+  // It only succeeds if what it printed was written, or is just waiting for a slow reader.
+  claim if succeeds { last Stdout.flush returned :done | :failed(:busy) }
+  claim after Console.print(_) returned _ { Stdout.flush called }
+
+  claim never uses Stdout except [Console.print, Stdout.flush]
 
   for line in lines {
     has_time = with_times and not line.text.is_empty()
