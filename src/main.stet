@@ -162,6 +162,7 @@ fn show(file: cli.File, options: Show) -> u8 {
   var seeker = Seeker(load(file))
   seeker.seek(options.at?.millis else seeker.recording.length())
   Console.print(without_controls(seeker.screen().frame(0).text().trim_end()))
+  finish_printing()
   warn_if_cut_off(seeker.recording)
   0
 }
@@ -209,6 +210,16 @@ fn print_lines(lines: [Line], with_times: Bool) {
     has_time = with_times and not line.text.is_empty()
     text = if has_time { "{Offset { millis: line.time }}  {line.text}" } else { copy line.text }
     Console.print(without_controls(text))
+  }
+
+  finish_printing()
+}
+
+// A print doesn't say if it fails. If nothing asks, the program ends with 101, as if it had
+// crashed.
+fn finish_printing() {
+  if Stdout.flush() is :failed(cause) and cause != :busy {
+    fail error.other("the output couldn't be written: {cause}")
   }
 }
 
