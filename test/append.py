@@ -7,13 +7,7 @@ import subprocess
 import time
 from concurrent.futures import ThreadPoolExecutor
 
-from harness import PROGRAM, Terminal, contents, run, run_tests, show
-
-
-def text(name):
-    result = run("text", name)
-    assert result.returncode == 0 and result.stderr == b"", result
-    return result.stdout.decode().splitlines()
+from harness import PROGRAM, Terminal, contents, run, run_tests, show, text
 
 
 def append(name, *command):

@@ -93,6 +93,12 @@ def show(*arguments):
     return result.stdout.decode()
 
 
+def text(*arguments):
+    result = run("text", *arguments)
+    assert result.returncode == 0 and result.stderr == b"", result
+    return result.stdout.decode().splitlines()
+
+
 def contents(name):
     with open(name, "rb") as file:
         return file.read()
