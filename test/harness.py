@@ -7,6 +7,7 @@ import struct
 import subprocess
 import termios
 import time
+from concurrent.futures import ThreadPoolExecutor
 
 PROGRAM = os.environ["PROGRAM"]
 PATIENCE = 30  # seconds, which only a failing test waits for
@@ -122,6 +123,13 @@ def eventually(is_true):
     while not is_true():
         assert time.monotonic() < deadline, "it never happened"
         time.sleep(0.02)
+
+
+def check_each(check, cases):
+    with ThreadPoolExecutor(8) as pool:
+        runs = [pool.submit(check, *case) for case in cases]
+    failures = [run.exception() for run in runs if run.exception()]
+    assert not failures, f"{len(failures)} of {len(runs)} failed, such as {failures[0]!r}"
 
 
 def run_tests(names):

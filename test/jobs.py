@@ -1,9 +1,13 @@
 #!/usr/bin/env python3
 """Records commands that leave jobs running."""
+import itertools
 import os
+import signal
 import time
 
-from harness import Terminal, contents, eventually, run, run_tests, text
+from harness import Terminal, check_each, contents, eventually, run, run_tests, text
+
+numbers = itertools.count()
 
 
 def test_a_script_keeps_the_helper_that_writes_its_log():
@@ -34,6 +38,93 @@ def test_it_exits_at_once_if_no_job_has_its_terminal():
     # The other scripts keep the machine busy, so the best of a few runs counts.
     for number, script in enumerate(["true", "sleep 2 > /dev/null 2>&1 &"]):
         assert min(seconds(f"quick{number}{attempt}", script) for attempt in range(3)) < 0.5
+
+
+def finish_in_a_shell(line, done):
+    """Runs a line as a job of a shell that stays open until a file appears. Returns its exit code."""
+    shell = Terminal("-c", f"set -m; {line}; echo code $? > {done}.code; exec sleep 60", program="bash")
+    try:
+        shell.read_until(lambda: os.path.exists(done) and os.path.exists(f"{done}.code"), line)
+        eventually(lambda: contents(f"{done}.code"))
+        return contents(f"{done}.code")
+    finally:
+        shell.process.kill()
+
+
+def test_any_job_that_would_finish_unrecorded_finishes():
+    works = [
+        "sleep 0.3",
+        "sleep 1.5; seq 30000",  # more than a terminal holds, after the recorder has gone
+        "sleep 1.5; ! read word <&2",
+    ]
+    launches = ["({}) &", "true > >({});", "set -m; ({}) &", "nohup sh -c '{}' &"]
+    endings = ["exit 3", "kill $$"]
+
+    def check(work, launch, ending):
+        codes = []
+        for recorder in ["", '"$PROGRAM" record {}.rec']:
+            name = f"job{next(numbers)}"
+            with open(f"{name}.sh", "w") as script:
+                script.write(f"{launch.format(f'{work} && touch {name}')} {ending}")
+            codes.append(finish_in_a_shell(f"{recorder.format(name)} bash {name}.sh", name))
+        assert codes[0] == codes[1], (work, launch, ending, codes)
+
+    check_each(check, itertools.product(works, launches, endings))
+
+
+def test_what_they_print_in_the_next_second_is_saved_and_the_rest_is_dropped():
+    def check(place):
+        name = f"late{next(numbers)}"
+        script = f"(sleep 0.3; echo soon {place}; sleep 2; echo late && touch {name}.done) &"
+        terminal = Terminal("record", name, "sh", "-c", script)
+        assert terminal.wait_for_exit() == 0 and b"soon\r\n" in terminal.output
+        eventually(lambda: os.path.exists(f"{name}.done"))
+        assert terminal.wait_for_exit() == 0 and b"late\r\n" not in terminal.output
+        assert text(name) == ["soon"]
+
+    check_each(check, [[""], [">&2"], ["> /dev/tty"]])
+
+
+def test_a_stop_in_that_second_leaves_them_running():
+    for kind in [signal.SIGTERM, signal.SIGKILL]:
+        name = f"stopped{kind}"
+        script = f"(sleep 0.3; echo alone; sleep 1; touch {name}.done) &"
+        terminal = Terminal("record", name, "sh", "-c", script)
+        terminal.expect("alone")
+        terminal.process.send_signal(kind)
+        terminal.wait_for_exit()
+        eventually(lambda: os.path.exists(f"{name}.done"))
+
+
+def is_running(pid):
+    try:
+        return b") Z " not in contents(f"/proc/{pid}/stat")
+    except (FileNotFoundError, ProcessLookupError):
+        return False
+
+
+def test_a_stop_before_the_command_ends_still_ends_its_jobs():
+    for kind, trap in [(signal.SIGTERM, ""), (signal.SIGKILL, ""), (signal.SIGTERM, "trap '' HUP;")]:
+        script = f"{trap} sleep 60 & echo $! started; wait"
+        terminal = Terminal("record", f"ended{next(numbers)}", "sh", "-c", script)
+        terminal.expect(" started")
+        job = int(terminal.output[:terminal.seen].split()[-2])
+        terminal.process.send_signal(kind)
+        terminal.wait_for_exit()
+        eventually(lambda: not is_running(job))
+
+
+def test_nothing_of_the_recorder_outlasts_the_jobs():
+    def is_marked(pid):
+        try:
+            return mark.encode() in contents(f"/proc/{pid}/environ")
+        except OSError:
+            return False
+
+    mark = f"MARK={os.getpid()}"
+    line = f'{mark} "$PROGRAM" record marked sh -c "sleep 1.5 &"'
+    assert Terminal("-c", line, program="sh").wait_for_exit() == 0
+    eventually(lambda: not any(is_marked(pid) for pid in os.listdir("/proc") if pid.isdigit()))
 
 
 run_tests(globals())

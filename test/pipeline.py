@@ -8,9 +8,8 @@ import sys
 import termios
 import threading
 import time
-from concurrent.futures import ThreadPoolExecutor
 
-from harness import Terminal, run, run_tests, saved_output, show
+from harness import Terminal, check_each, run, run_tests, saved_output, show
 
 PROMPTS = shlex.join([sys.executable, "-S", os.path.join(os.path.dirname(__file__), "prompts.py")])
 PASSWORD = "ZQXJKVWY"
@@ -42,13 +41,6 @@ class Pipeline(Terminal):
         assert self.wait_for_exit() == 0, (self.line, self.output)
         assert saved_output(self.file) == saved, (self.line, saved_output(self.file))
         assert self.modes() == self.first_modes, self.line
-
-
-def check_each(check, cases):
-    with ThreadPoolExecutor(8) as pool:
-        runs = [pool.submit(check, *case) for case in cases]
-    failures = [run.exception() for run in runs if run.exception()]
-    assert not failures, f"{len(failures)} of {len(runs)} failed, such as {failures[0]!r}"
 
 
 def test_a_prompt_earlier_in_the_pipeline_gets_my_password():
