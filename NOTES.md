@@ -1,7 +1,7 @@
 # Notes
 
 ## Open questions about the spec
-- **Should `--append` carry on a recording that's damaged in the middle?** A new session could only be read if all that follows the damage were removed, which may be whole sessions. Rule 5 says that no file is overwritten, so it's refused for now. One that's just cut off is carried on, unless a power cut left a gap before its last events, which looks the same as damage.
+None.
 
 ## Rules that must always hold
 1. What I type out of sight, such as a password, or pipe in is never in the recording, unless the command shows it. Hidden typing is whatever the terminal didn't show.
@@ -18,11 +18,12 @@
 12. After I page back and quit a pager, none of its lines comes between my next command and that command's output, unless the last page back and that command came in the same millisecond.
 13. Carrying on changes nothing that the recording already showed. Each screen, line and time up to its old end is as before.
 14. From the start of a new session, each screen is the one that a recording of that session alone would show.
+15. A command that ends by itself leaves the same jobs running as it would unrecorded.
 
 ## Other rules that a user would notice
 - Without `--append`, `record` refuses a name that's taken. If the command can't start, it leaves no new file, and an old one has the bytes that it had. The command line and the environment aren't saved, as they may hold secrets.
 - `--append` carries on a cut-off recording from its last complete event. Once the command has started, it removes the bytes after that, which couldn't be read. Only the last session's end decides whether a recording is said to be cut off.
-- `--append` refuses a file that another recorder is still writing, or that its disk can't lock. It also refuses one with no whole header, such as an empty file, one with a whole event after a damaged one, and a made-up one whose clock would be past 2,000 years.
+- `--append` refuses a file that another recorder is still writing, or that its disk can't lock. It also refuses one with no whole header, such as an empty file, one with a whole event after a damaged one, as a power cut can leave, and a made-up one whose clock would be past 2,000 years.
 - `--append` leaves the file's permissions alone, so whoever could read the old sessions can read the new one.
 - A new session starts at least a millisecond after the old end, even if the date has been set back. Its time of day is always that of the machine that recorded it.
 - The command's terminal starts with the modes and size of the person's. With piped input, it starts with echo on and reading whole lines, and if the person's had either off, Enter, Ctrl-C and line breaks are also set to work as usual. With no terminal it's 80 by 24, and it's never over 2,000 by 2,000, since a player has to hold it in memory.
@@ -38,12 +39,13 @@
 - Text counts as concealed while its color and its background are both set, to the same palette number or the same red, green and blue. The sixteen basic colors are numbers 0 to 15. Bold text in colors 0 to 7 is saved, and so is any other text that's merely hard to see.
 - Terminals differ over some rare sequences, such as `ESC [0:1m` or a switch of screens by mode 47. Apart from those that README.md lists, one of them may start concealment but never ends it, so text that your terminal showed after one can be saved as spaces, until the style is reset.
 - The command doesn't get variables whose names begin with `STET_`.
-- The recording ends when the command does, even if it leaves jobs in the background.
+- A command that a key or its own signal ended has ended by itself too, so its jobs run on. They also do if the recorder is stopped in the second after that end. Keys that I type in that second don't go to them.
+- The command's parent is a helper of the recorder's, and not the recorder. Signaling it to stop ends the command as stopping the recorder does.
 - The recorded command itself can't be suspended: if it's stopped, even by `kill -STOP`, it's resumed at once. The jobs of a recorded shell can be.
 - If the recorder is told to stop, or its terminal or output closes, the command gets SIGHUP, and what it prints is still recorded. If it hasn't exited 2 seconds later, it's killed with its process group. If the recorder is killed, the command just gets SIGHUP.
 - If the file can't be written, the recorder says so at once and stops recording, but the session goes on. It then exits with 1.
 - If output can't be written, as to a file on a full disk, the session ends as if it had closed, and the recorder says so and exits with 1.
-- Other failures exit with 1 too, and a wrong command line with 2. A command that a signal ended gives 128 plus the signal's number. Playing, showing, reading or searching a cut-off recording isn't a failure.
+- Other failures exit with 1 too, including output that `show`, `text` or `find` can't write, and a wrong command line with 2. A command that a signal ended gives 128 plus the signal's number. Playing, showing, reading or searching a cut-off recording isn't a failure.
 - A damaged event ends a recording as a cut does, since every later screen depends on it.
 - A title shows nothing, including a tmux window's (`ESC k`). It ends at a bell or at the next escape sequence.
 - Clearing the shell's whole screen, by `ESC [2J` or by erasing down from its top left corner, erases the rows that had scrolled off. Rows that scroll off afterward come back as usual. Clearing a full-screen program's own screen doesn't count.

@@ -50,6 +50,8 @@ A search can't find:
 
 **Resizes.** After any resize, the lines are wrapped again, and those that had scrolled off come back to fill the window. In every recording, the last 1,000 rows that scrolled off can come back, unless the command erased them or cleared the shell's whole screen, as `clear` and Ctrl-L do. A line that wraps counts as several rows, so a very narrow window keeps fewer lines. A full-screen program's own screen isn't wrapped or filled, since it draws that again itself.
 
+**Jobs that are left.** When the command ends by itself, the jobs that it leaves run on, such as the `tee` of a script that begins `exec > >(tee job.log)`. `record` exits at once if none of them has its terminal. Otherwise it shows and saves what they print for one more second. Anything later is dropped, and neither shown nor saved: a small process keeps the terminal open until the last job has closed it, so that printing doesn't fail. From then on, a job that reads that terminal gets the end of its input, and it can't open /dev/tty anew.
+
 **Piped input.** In `rewind record import.rec psql < dump.sql`, the command gets its input byte for byte, as it would unrecorded. If it also asks its terminal for keys, as a pager or a password prompt does, it gets those that you type. If you have no terminal, or the recorder is in the background, that read ends.
 
 **Other prompts in a pipeline.** In `ssh host cat dump | rewind record f psql`, ssh may want your keys too. So while anything can still write to its piped input, the recorder leaves your terminal alone, unless the command has printed some text and has its echo off, as a pager or a password prompt has. Escape sequences, control characters and spaces aren't text. Leaving it alone means reading no key and changing no mode, so Ctrl-C stops the whole pipeline, and a command that reads its terminal waits. Each change takes a quarter of a second at most, and on letting go, the recorder puts back the modes that it found. There are two limits:
@@ -128,6 +130,7 @@ Escape sequences are interpreted by the terminal emulator in extra/tui, and noth
 |-|-|
 | frames, recording | The file format |
 | recorder, pty, keyboard, journal, concealed, pen | Running a command, and saving what it prints |
+| roles, leader, keeper | The helper processes that let the command's jobs outlive it |
 | turns, pipe, printed, backlog | Sharing your terminal with earlier commands in a pipeline |
 | grid, seeker, timeline, player | The grid and its snapshots, shortened silences, and the controls |
 | transcript, lines, order, search | A recording's lines, their times and their order, and finding a text in them |

@@ -6,12 +6,15 @@ import io
 import terminal
 import extra/tui
 import ./journal { Refusal }
+import ./keeper
+import ./leader
 import ./lines { Line, starting_at }
 import ./offset { Offset }
 import ./playback
 import ./player { Player }
 import ./recorder
 import ./recording { Recording, Unreadable, max_millis }
+import ./roles { Role }
 import ./search { Query }
 import ./seeker { Seeker }
 import ./transcript { Transcript }
@@ -236,6 +239,15 @@ fn without_controls(screen: Str) -> Text {
 }
 
 fn main() -> u8 {
+  arguments: List<Text> = Env.args().map(word => "{word}")
+  if arguments is [flag, ..] and Role.from_flag(flag) is some(role) {
+    return match role {
+      :lead_session => leader.lead(arguments[1..])
+      :become_command => leader.become_command(arguments[1..])
+      :keep_terminal => keeper.keep()
+    }
+  }
+
   command = cli.read<Rewind>("rewind") catch e { return cli.report(e) }
   match command {
     :record(file, words, options) => record(file, words, options)

@@ -53,10 +53,30 @@ test "a file that can't be played is reported" {
   })
 }
 
+// A script plays the session's leader, and the command below it. The real one is in test/.
+fn register_leader(program: Str, script: Script) {
+  Exec.register("/proc/self/exe", script, ["--lead-session", program])
+}
+
+fn register(program: Str, script: Script) {
+  register_leader(program, Script {
+    ..script,
+    steps: [exec.ScriptStep.stderr("\n")] + script.steps,
+  })
+}
+
+fn register_missing(program: Str) {
+  refusal = "can't be run: no such file or folder\n"
+  register_leader(program, Script { code: 1, steps: [:stderr(refusal)] })
+}
+
+// The commands that leaders were given.
+fn commands_run() -> List<List<Text>> { Exec.calls.map(words => copy words[2..]) }
+
 // Starts to record a command that follows this script, in the file `new`.
 fn start_recording(script: Script) -> HostProcess {
   Exec.terminal = exec.TerminalModes {}
-  Exec.register("job", script)
+  register("job", script)
   start_command("record new job --flag", has_terminal: true)
 }
 
@@ -77,7 +97,7 @@ test "record relays keys and output, and saves the output, the resizes and the e
     process.type_text("hunter2\r")
     expect process.wait_for_exit(1s) == 3
     expect process.terminal_output().contains("Password: welcome")
-    expect Exec.calls == [["job", "--flag"]]
+    expect commands_run() == [["job", "--flag"]]
     expect Exec.resize.calls.map(call => (call.args.columns, call.args.rows)) == [(100, 30)]
 
     recording = new_recording()
@@ -168,12 +188,12 @@ test "the time of day is right, whatever the delays" (sync_ms: Delay, silence_ms
 
 test "the command may follow a --, and is the person's shell by default" {
   with_session(() => {
-    for program in ["job", "zsh", "/bin/sh"] { Exec.register(program, Script {}) }
+    for program in ["job", "zsh", "/bin/sh"] { register(program, Script {}) }
     for line in ["record a -- job -- x", "SHELL=zsh record b", "record c --"] {
       expect run_command(line).exit_code == 0
     }
 
-    expect Exec.calls == [["job", "--", "x"], ["zsh"], ["/bin/sh"]]
+    expect commands_run() == [["job", "--", "x"], ["zsh"], ["/bin/sh"]]
   })
 }
 
@@ -197,7 +217,7 @@ test "a request to stop hangs up on the command, and ends the recording" {
   })
 }
 
-test "a command that ignores the hang-up is recorded for 2 more seconds, and then killed" {
+test "a command that ignores the hang-up is still recorded, and a leader that's stuck is killed" {
   with_session(() => {
     process = start_recording(Script {
       ignores_signals: true,
@@ -206,7 +226,7 @@ test "a command that ignores the hang-up is recorded for 2 more seconds, and the
 
     wait(1s)
     process.signal(:term)
-    expect process.wait_for_exit(1900ms) is none
+    expect process.wait_for_exit(2900ms) is none
     expect process.terminal_output().contains("saving")
     expect process.wait_for_exit(200ms) == 137
     expect run_command("show new") == CommandResult { stdout: "saving\n" }
@@ -244,7 +264,7 @@ test "a resize that can't be saved is reported at once" {
 
 test "record doesn't replace a file, or leave one if the command can't start" {
   with_session(() => {
-    Exec.only_scripts = true
+    register_missing("job")
     expect run_command("record session job").exit_code == 1
     expect read_file_bytes("session") == session()
     expect run_command("record new job") == CommandResult {
@@ -911,7 +931,7 @@ test "the player goes from match to match, and keeps its place if there's none" 
 
 // Records a command that prints this. Here \n stands for a carriage return and a line feed.
 fn record_printing(arguments: Str, printed: Str, code: Int = 0) -> CommandResult {
-  Exec.register("job", Script { code, steps: [:stdout(printed.replace("\n", "\r\n"))] })
+  register("job", Script { code, steps: [:stdout(printed.replace("\n", "\r\n"))] })
   run_command("record {arguments} job")
 }
 
@@ -972,7 +992,7 @@ test "the new session has its own window" {
     first_end = Offset { millis: new_recording().length() }
 
     Exec.terminal = exec.TerminalModes {}
-    Exec.register("job", Script { steps: [:sleep(1s), :stdout("{ys}\r\n")] })
+    register("job", Script { steps: [:sleep(1s), :stdout("{ys}\r\n")] })
     process = start_command("record --append new job", has_terminal: true)
     process.resize(40, 10)
     expect process.wait_for_exit(2s) == 0
@@ -1004,7 +1024,7 @@ test "so do its lines, when the new session's window grows" {
     _ = record_printing("f", "{hundred}\n")
 
     Exec.terminal = exec.TerminalModes {}
-    Exec.register("job", Script { steps: [:stdout("two\r\n"), :sleep(2s)] })
+    register("job", Script { steps: [:stdout("two\r\n"), :sleep(2s)] })
     process = start_command("record --append f job", has_terminal: true)
     wait(1s)
     process.resize(80, 40)
@@ -1017,9 +1037,9 @@ test "so do its lines, when the new session's window grows" {
 test "--append creates a file, can be used again, and is the command's own after the name" {
   with_session(() => {
     for printed in ["one", ""] { expect record_printing("--append f", printed).exit_code == 0 }
-    Exec.register("echo", Script { steps: [:stdout("--append\r\n")] })
+    register("echo", Script { steps: [:stdout("--append\r\n")] })
     expect run_command("record --append f echo --append").exit_code == 0
-    expect Exec.calls.last() == ["echo", "--append"]
+    expect commands_run().last() == ["echo", "--append"]
     expect run_command("text f") == prints(["one", "--append"])
   })
 }
@@ -1068,7 +1088,7 @@ test "or whose clock would run out" {
 
 test "a command that can't start leaves an old recording as it was, and no new one" {
   with_session(() => {
-    Exec.only_scripts = true
+    register_missing("no-such-command")
     write_file("torn", session()[..session().size - 3])
     for name in ["session", "torn", "new"] {
       expect run_command("record --append {name} no-such-command").exit_code == 1
@@ -1091,7 +1111,7 @@ test "the refusal of a name that's taken mentions --append" {
 test "a recording that's still being made is refused, until its recorder has gone" {
   with_session(() => {
     _ = record_printing("old", "")
-    Exec.register("slow", Script { steps: [:stdout("one\r\n"), :sleep(1h)] })
+    register("slow", Script { steps: [:stdout("one\r\n"), :sleep(1h)] })
     (arguments, name) = each(("f", "f"), ("--append f", "f"), ("--append old", "old"))
     first = start_command("record {arguments} slow", piped_input: "")
     wait(2s)
@@ -1109,7 +1129,7 @@ test "a recording that's still being made is refused, until its recorder has gon
 
 test "two recorders that carry on at once lose no session" {
   with_session(() => {
-    for word in ["one", "two"] { Exec.register(word, Script { steps: [:stdout(word)] }) }
+    for word in ["one", "two"] { register(word, Script { steps: [:stdout(word)] }) }
     name = each("session", "new")
     check_concurrent(
       "record --append {name} one",
@@ -1122,8 +1142,8 @@ test "two recorders that carry on at once lose no session" {
 
 test "nor is one lost with a file that another recorder made, and then removes" {
   with_session(() => {
-    Exec.only_scripts = true
-    Exec.register("job", Script { steps: [:stdout("one")] })
+    register_missing("no-such-command")
+    register("job", Script { steps: [:stdout("one")] })
     check_concurrent(
       "record new no-such-command",
       "record --append new job",
@@ -1162,7 +1182,7 @@ test "one that has whole events after a damaged one is refused" {
 test "a kill or a power cut in an added session loses no earlier one" {
   with_session(() => {
     _ = record_printing("f", "one\n")
-    Exec.register("slow", Script { steps: [:stdout("two\r\n"), :sleep(1h)] })
+    register("slow", Script { steps: [:stdout("two\r\n"), :sleep(1h)] })
     process = start_command("record --append f slow", piped_input: "")
     wait(2s)
     if each(true, false) { process.signal(:kill) } else { power_loss() }

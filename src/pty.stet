@@ -2,9 +2,12 @@
 import error
 import exec
 import net
+import system
 import tasks
 import unix
+import ./leader
 import ./recording { Window, max_side }
+import ./roles
 
 pub const usual_window = Window { columns: 80, rows: 24 }
 const chunk_size = 64 << 10
@@ -12,7 +15,8 @@ const chunk_size = 64 << 10
 // How often a terminal that the command has closed is tried again.
 const reopen_interval = 50ms
 
-pub data Pty { child: exec.Child, terminal: net.ConnId }
+// The `leader` starts the command, and sends `reports` of it.
+pub type Pty { leader: exec.Child, reports: net.ConnId, pub readonly terminal: net.ConnId }
 
 // The size of the person's window, or as much of it as a recording can hold. The command is given
 // this size, so what it draws always fits the recording. Returns none if no terminal gives a size,
@@ -37,18 +41,19 @@ pub fn Pty.start(
     // A terminal would cut long lines, change line endings and obey control characters.
     input: if Terminal.is_terminal(:input) { :terminal } else { :inherit },
     output: :terminal,
-    error: :terminal,
+    error: :pipe,
     columns: window.columns,
     rows: window.rows,
     terminal_modes: modes,
     passes_inherited_fds: true,  // as for `diff <(a) <(b)`
-    // If the recorder is killed, an editor or a shell can save its work, as when a window closes.
-    parent_death_signal: :hup,
   }
 
-  child = match exec.start(exec.any_program(program, arguments), options) {
-    :started(started) => started
-    :not_runnable => fail error.other("{program} isn't a program")
+  // It outlives a recorder that's killed, so that an editor or a shell can save its work, as when a
+  // window closes.
+  words = ["{program}"] + arguments
+  child = match exec.start_detached(roles.command(:lead_session, words), options) {
+    :started(id) => id.into_owner()
+    :not_runnable => panic("this program is running")
     :failed(cause) => fail error.other("{program} can't be run: {cause}")
   }
 
@@ -56,25 +61,40 @@ pub fn Pty.start(
   terminal = Exec.stream(child, :input)
     else Exec.stream(child, :output)
     else panic("the command has a terminal")
-  Pty { child, terminal }
-}
-
-// Signals the command and the rest of its process group, unless it has ended.
-pub fn Pty.signal(self, kind: unix.SignalKind) { _ = Exec.signal(@child, kind, group: true) }
-
-// Waits until the command ends, or until it's canceled. A command that stops is resumed, since its
-// terminal has no shell above it to do that, and the person's keys go nowhere else.
-pub fn Pty.wait_for_end(self) -> exec.StopResult {
-  loop {
-    match Exec.wait(@child) {
-      :stopped(_) => @signal(:cont)
-      :exited(code) => return :exited(code)
-      :killed(signal) => return :killed(signal)
-      :closed | :malformed => return :gone
-      :timed_out | :canceled => return :timed_out
-    }
+  reports = Exec.stream(child, :error) else panic("the leader has a pipe")
+  refusal = tasks.uncanceled(forever, () => read_line(reports)) else "can't be run"
+  if not refusal.is_empty() {
+    fail error.other("{program} {system.unquoted_line(refusal)}")
   }
+
+  Pty { leader: child, reports, terminal }
 }
+
+// Leaves the next line unread. Returns none if the pipe closes first.
+fn read_line(pipe: net.ConnId) -> Text? {
+  var line = List<u8>()
+  while Net.read(pipe, edit line, 1) is :ok(_) {
+    if line.strip_suffix("\n") is some(text) { return text.utf8_lossy() }
+  }
+
+  none
+}
+
+// Returns the command's exit code, or none if it's canceled first.
+pub fn Pty.wait_for_exit(self) -> u8? {
+  // A line this short comes in one piece.
+  var line = List<u8>()
+  if Net.read(@reports, edit line, "255\n".size) is :timed_out | :canceled { return none }
+  if line.trim().to_int() is some(code) { u8.of(code) } else { leader.wait_for_exit(@leader) }
+}
+
+// Has the leader end the command, which may take it `leader.hang_up_grace`.
+pub fn Pty.hang_up(self) {
+  for kind in [unix.SignalKind.hup, :cont] { _ = Exec.signal(@leader, kind, group: false) }
+}
+
+// Returns the exit code of a leader that had to be killed.
+pub fn Pty.kill(self) -> u8 { leader.kill(@leader) }
 
 // Waits until there's output to add, or until it's canceled. A command may close its terminal and
 // run on, and even open /dev/tty later to ask for a password, so the output never ends.
@@ -82,6 +102,19 @@ pub fn Pty.wait_for_output(self, edit output: List<u8>) {
   while Net.read(@terminal, edit output, chunk_size) is :closed | :malformed {
     if tasks.sleep(reopen_interval) != :woke { return }
   }
+}
+
+// Once the command has ended, the output does end, when no job has the terminal. Returns false
+// then, or if nothing comes in time.
+pub fn Pty.wait_for_jobs_output(self, edit output: List<u8>, patience: Duration) -> Bool {
+  patience > 0s
+    and tasks.limit_waits(patience, () => Net.read(@terminal, edit output, chunk_size)) is :ok(_)
+}
+
+// Whether a job still has the terminal. This drops any output that's waiting.
+pub fn Pty.has_jobs(self) -> Bool {
+  var output = List<u8>()
+  Net.read_some(@terminal, edit output, chunk_size) is :ok(_)
 }
 
 // Adds output that has already arrived, and returns false if there's none.

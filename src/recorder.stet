@@ -7,7 +7,9 @@ import tasks
 import unix
 import ./concealed { Filter }
 import ./journal { Journal }
+import ./keeper
 import ./keyboard { Keyboard }
+import ./leader
 import ./pipe { Pipe }
 import ./printed { Printed, TextFinder }
 import ./pty { Pty }
@@ -17,11 +19,14 @@ import ./turns { Turns }
 // More than a pseudo-terminal can hold. A job that outlives the command could print forever.
 const max_leftover_bytes = 1 << 20
 
-// How long the command gets to save its work when the recorder is told to stop.
-const hang_up_grace = 2s
+// How long the jobs that the command leaves are still recorded.
+const jobs_grace = 1s
+
+// How long the leader gets to end the command when the recorder is told to stop.
+const leader_grace = leader.hang_up_grace + 1s
 
 // How long the recorder then gets before the signal ends it. Waiting for the command and showing
-// its last output take up to 4 seconds, three writes to a slow terminal may each overrun by 2, and
+// its last output take up to 5 seconds, three writes to a slow terminal may each overrun by 2, and
 // the rest is for the last sync.
 const stop_limit = 15s
 
@@ -37,7 +42,15 @@ pub fn record(path: Path, appends: Bool, program: Setting, arguments: [Text]) ->
   claim never uses Stdin except [Keyboard.relay]
   claim never uses Exec.standard_stream except [Keyboard.modes, Pipe.of_input]
   claim never uses Exec.open_stream except [Keyboard.open]
-  claim never uses network.io except [Keyboard.relay, Pty.wait_for_output, Pty.read_waiting_output]
+  claim never uses network.io except [
+    Keyboard.relay,
+    Pty.start,
+    Pty.wait_for_exit,
+    Pty.wait_for_output,
+    Pty.wait_for_jobs_output,
+    Pty.read_waiting_output,
+    Pty.has_jobs,
+  ]
 
   // These say when they may change the modes of the person's terminal.
   claim never uses Terminal.set_input_mode except [
@@ -50,8 +63,8 @@ pub fn record(path: Path, appends: Bool, program: Setting, arguments: [Text]) ->
 
   // Input that isn't a terminal is the command's own, and the recorder reads none of it.
   claim before Stdin.read(_) { Terminal.is_terminal(:input) returned true }
-  claim before exec.start(_, options) {
-    options.input is :inherit or Terminal.is_terminal(:input) returned true
+  claim before exec.start_detached(_, options) {
+    options.input is :inherit or Terminal.is_terminal(:input) returned true or Pty.start returned _
   }
 
   // There's no way to show output but the one that saves it first.
@@ -95,7 +108,7 @@ pub fn record(path: Path, appends: Bool, program: Setting, arguments: [Text]) ->
     io.sync_parent,
     io.remove,
     system.private_file_modes,
-    exec.start,
+    exec.start_detached,
     Exec.open_stream,
   ]
   claim before Exec.open_stream(_, direction) {
@@ -120,7 +133,7 @@ pub fn record(path: Path, appends: Bool, program: Setting, arguments: [Text]) ->
   }
 
   // The command only runs once a file that's new, or is a recording, has taken a write.
-  claim before exec.start(_, _) {
+  claim before exec.start_detached(_, _) {
     (io.create_new returned _ or Recording.decode returned _)
       and io.File.add returned _
       and io.File.sync returned _
@@ -164,7 +177,7 @@ fn run(
   terminal = session.command.terminal
   keyboard.make_raw()
   if opened.old_size is some(size) { session.carry_on(size) }
-  exit_code = tasks.cancel_when(
+  ending = tasks.cancel_when(
     () => session.run(keyboard, signals),
     () => {
       _ = tasks.all(
@@ -174,10 +187,17 @@ fn run(
     },
   )
 
-  session.journal.finish(exit_code)
+  if ending.was_its_own { session.see_off_jobs() }
+  session.journal.finish(ending.exit_code)
   keyboard.restore()
-  Outcome { exit_code, failure: session.journal.failure, lost_output: session.lost_output }
+  Outcome {
+    exit_code: ending.exit_code,
+    failure: session.journal.failure,
+    lost_output: session.lost_output,
+  }
 }
+
+data Ending { exit_code: u8, was_its_own: Bool }
 
 type Session {
   command: Pty,
@@ -208,14 +228,13 @@ fn Session.carry_on(edit self, old_size: Size) {
   @warn_once_of_failure()
 }
 
-// Returns the command's exit code.
-fn Session.run(edit self, keyboard: Keyboard, signals: sockets.SignalQueue) -> u8 {
+fn Session.run(edit self, keyboard: Keyboard, signals: sockets.SignalQueue) -> Ending {
   var output = List<u8>()
   while not tasks.is_canceled() {
     output.clear()
-    (_, ending, signal) = tasks.race(
+    (_, own_code, signal) = tasks.race(
       () => @command.wait_for_output(edit output),
-      () => @command.wait_for_end(),
+      () => @command.wait_for_exit(),
       () => signals.next(),
     )
 
@@ -228,15 +247,11 @@ fn Session.run(edit self, keyboard: Keyboard, signals: sockets.SignalQueue) -> u
     }
 
     was_shown = @pass_on(output)
-    if exit_code_of(ending) is some(code) {
-      @pass_on_leftovers()
-      return code
-    }
-
+    if own_code is some(exit_code) { return Ending { exit_code, was_its_own: true } }
     if not was_shown { break }
   }
 
-  @hang_up()
+  Ending { exit_code: @hang_up(), was_its_own: false }
 }
 
 fn Session.follow_window(edit self) {
@@ -282,7 +297,22 @@ fn Session.warn_once_of_failure(edit self) {
   _ = Stderr.write("\r\nrewind: no longer recording: {failure}\r\n")
 }
 
-// Passes on what the command printed just before it ended.
+// Records the command's last output, and that of its jobs for a moment, and leaves them running.
+fn Session.see_off_jobs(edit self) {
+  deadline = Clock.monotonic() + jobs_grace
+  var output = List<u8>()
+  while @command.wait_for_jobs_output(edit output, deadline - Clock.monotonic())
+      and @pass_on(output) {
+    output.clear()
+  }
+
+  @pass_on_leftovers()
+  if @command.has_jobs() and not tasks.uncanceled(1s, () => keeper.hand_over(@command.terminal)) {
+    _ = Stderr.write("\r\nrewind: the jobs that are left can no longer print\r\n")
+  }
+}
+
+// Passes on the output that's waiting.
 fn Session.pass_on_leftovers(edit self) {
   var output = List<u8>()
   while output.size < max_leftover_bytes and @command.read_waiting_output(edit output) {}
@@ -291,15 +321,10 @@ fn Session.pass_on_leftovers(edit self) {
 
 // Ends the command as closing its window would, and returns its exit code.
 fn Session.hang_up(edit self) -> u8 {
-  @command.signal(:hup)
-  @command.signal(:cont)
-  own_code = tasks.uncanceled(hang_up_grace, () => @pass_on_until_exit())
-
-  // This kills the command's whole group. A script can exit while its editor is still saving, so
-  // it's only for a command that hasn't exited.
-  exit_code = own_code else exit_code_of(exec.stop(@command.child, :kill, 0s))
+  @command.hang_up()
+  exit_code = tasks.uncanceled(leader_grace, () => @pass_on_until_exit()) else @command.kill()
   tasks.uncanceled(1s, () => @pass_on_leftovers())
-  exit_code else unix.SignalKind.kill.exit_code()
+  exit_code
 }
 
 // Returns the command's exit code, or none if it's canceled first.
@@ -307,21 +332,12 @@ fn Session.pass_on_until_exit(edit self) -> u8? {
   var output = List<u8>()
   while not tasks.is_canceled() {
     output.clear()
-    (_, ending) =
-      tasks.race(() => @command.wait_for_output(edit output), () => @command.wait_for_end())
+    (_, exit_code) =
+      tasks.race(() => @command.wait_for_output(edit output), () => @command.wait_for_exit())
 
     _ = @pass_on(output)
-    if exit_code_of(ending) is some(code) { return code }
+    if exit_code is not none { return exit_code }
   }
 
   none
-}
-
-// The code that a shell would report, or none if the command hasn't ended.
-fn exit_code_of(ending: exec.StopResult) -> u8? {
-  match ending {
-    :exited(code) => u8(code)
-    :killed(signal) => u8(128 + signal)
-    :gone | :timed_out => none
-  }
 }

@@ -13,6 +13,9 @@ PROGRAM = os.environ["PROGRAM"]
 PATIENCE = 30  # seconds, which only a failing test waits for
 OUTPUT_TAG = bytes.fromhex("822073d8c6c1ad36")
 
+# In a recorded script, this is the recorder's pid. The script's own parent is its session's leader.
+RECORDER = '$(cut -d " " -f 4 /proc/$PPID/stat)'
+
 
 class Terminal:
     """A terminal window with the program running in it, or a shell that starts it."""

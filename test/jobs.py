@@ -5,7 +5,7 @@ import os
 import signal
 import time
 
-from harness import Terminal, check_each, contents, eventually, run, run_tests, text
+from harness import PROGRAM, Terminal, check_each, contents, eventually, run, run_tests, text
 
 numbers = itertools.count()
 
@@ -124,6 +124,14 @@ def test_nothing_of_the_recorder_outlasts_the_jobs():
     mark = f"MARK={os.getpid()}"
     line = f'{mark} "$PROGRAM" record marked sh -c "sleep 1.5 &"'
     assert Terminal("-c", line, program="sh").wait_for_exit() == 0
+
+    # The command's end and the hang-up then come together.
+    for attempt in range(10):
+        script = "trap '' HUP; echo started; read word"
+        terminal = Terminal(mark, PROGRAM, "record", f"marked{attempt}", "sh", "-c", script, program="env")
+        terminal.expect("started")
+        terminal.process.kill()
+
     eventually(lambda: not any(is_marked(pid) for pid in os.listdir("/proc") if pid.isdigit()))
 
 

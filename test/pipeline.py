@@ -9,7 +9,7 @@ import termios
 import threading
 import time
 
-from harness import Terminal, check_each, run, run_tests, saved_output, show
+from harness import RECORDER, Terminal, check_each, run, run_tests, saved_output, show
 
 PROMPTS = shlex.join([sys.executable, "-S", os.path.join(os.path.dirname(__file__), "prompts.py")])
 PASSWORD = "ZQXJKVWY"
@@ -151,7 +151,7 @@ class IdlePipeline(Pipeline):
     """The pipe stays open, and the test itself acts for the command, on the command's terminal."""
 
     def __init__(self):
-        super().__init__("yes | RECORD sh -c 'echo $PPID $(tty <&2) idle; exec sleep 100'")
+        super().__init__(f"yes | RECORD sh -c 'echo {RECORDER} $(tty <&2) idle; exec sleep 100'")
         self.expect("idle")
         recorder, name = self.output[:self.seen].split()[-3:-1]
         self.recorder, self.inner = int(recorder), os.open(name, os.O_RDWR | os.O_NOCTTY)

@@ -12,7 +12,7 @@ import threading
 import time
 from concurrent.futures import ThreadPoolExecutor
 
-from harness import PATIENCE, PROGRAM, Terminal, contents, eventually, run, run_tests, show
+from harness import PATIENCE, PROGRAM, RECORDER, Terminal, contents, eventually, run, run_tests, show
 
 
 def test_a_shell_session():
@@ -199,10 +199,10 @@ def test_in_the_background_that_read_ends_and_my_terminal_is_left_alone():
 
 def test_keys_follow_a_recorder_that_moves_to_the_background_and_back():
     with open("mover", "w") as script:
-        script.write("""
+        script.write(f"""
             exec < /dev/tty
             echo first; read word; echo got $word
-            sleep 0.1; kill -STOP $PPID; read word; echo ended
+            sleep 0.1; kill -STOP {RECORDER}; read word; echo ended
             until read word; do :; done; echo got $word
         """)
     terminal = Terminal("--norc", program="bash")
@@ -249,6 +249,26 @@ def test_a_request_to_stop_ends_the_recording_properly():
     assert terminal.wait_for_exit() == 128 + signal.SIGHUP, terminal.output
     assert terminal.modes() == terminal.first_modes
     assert run("show", "stopped").stderr == b""
+
+
+def test_a_command_that_ignores_the_hang_up_is_recorded_for_2_more_seconds_and_then_killed():
+    script = "trap '' HUP; echo started; sleep 1; echo saving; sleep 1.9; echo too late; exec sleep 100"
+    terminal = Terminal("record", "ignored", "sh", "-c", script)
+    terminal.expect("started")
+    started = time.monotonic()
+    terminal.process.terminate()
+    assert terminal.wait_for_exit() == 128 + signal.SIGKILL and time.monotonic() - started >= 2
+    assert show("ignored") == "started\nsaving\n"
+
+
+def test_a_command_that_cannot_start_is_reported():
+    with open("plain", "w") as plain:
+        plain.write("no first line")
+    os.chmod("plain", 0o700)
+    for command, reason in [("./plain", "isn't a program"), ("./none", "can't be run: no such file or folder")]:
+        result = run("record", "unstarted", command)
+        assert (result.returncode, result.stderr.decode()) == (1, f'rewind: "{command}" {reason}\n')
+        assert not os.path.exists("unstarted")
 
 
 def check_a_stop_behind_a_slow_terminal(bytes_per_second, ignores_hang_up):
@@ -365,8 +385,10 @@ def test_the_last_output_is_never_lost():
 
 
 def test_a_job_left_in_the_background_does_not_hold_the_recorder():
-    script = "trap '' HUP; timeout 20 yes & sleep 0.1; exit 5"
+    started = time.monotonic()
+    script = "trap '' HUP; timeout 6 yes & sleep 0.1; exit 5"
     assert run("record", "left", "sh", "-c", script).returncode == 5
+    assert time.monotonic() - started < 5
 
 
 def test_a_command_that_closes_its_terminal_runs_to_its_end():
