@@ -72,6 +72,21 @@ class Terminal:
         return self.process.returncode
 
 
+class Shell(Terminal):
+    """An interactive bash, which has job control."""
+
+    def __init__(self):
+        super().__init__("--norc", "+o", "history", program="bash")
+        self.expect("ready> ")
+
+    def wait_until_recorder_has_keys(self):
+        self.read_until(lambda: not self.modes()[3] & termios.ISIG, "raw modes")
+
+    def leave(self):
+        self.type("exit 0\r")
+        assert self.wait_for_exit() == 0, self.output
+
+
 def check_that_it_stops(terminal, keys, exit_code):
     started = time.monotonic()
     terminal.type(keys)
