@@ -1,10 +1,12 @@
 #!/usr/bin/env python3
 """Records in the background of a real shell, whose terminal is still the recorder's input."""
+import itertools
 import time
 
-from harness import Shell, Terminal, run_tests, text
+from harness import RECORDER, Shell, Terminal, check_each, run_tests, text
 
 ASK = """sh -c 'printf "Name? "; read n; echo "hello $n"'"""
+numbers = itertools.count()
 
 
 def seconds_in(name):
@@ -35,6 +37,62 @@ def test_it_works_under_timeout_in_a_script():
     terminal = Terminal("-c", "timeout 10 $PROGRAM record limited echo hi; exit $?", program="bash")
     assert terminal.wait_for_exit() == 0 and terminal.modes() == terminal.first_modes
     assert text("limited") == ["hi"]
+
+
+class Job(Shell):
+    """Records a script, which goes on once the recorder is in the background."""
+
+    def __init__(self, script, line, is_moved):
+        super().__init__()
+        self.file = f"job{next(numbers)}"
+        with open(f"{self.file}.sh", "w") as file:
+            if is_moved:
+                file.write(f"sleep 0.3; kill -TSTP $(cut -d ' ' -f 5 /proc/{RECORDER}/stat | sed s/^/-/)\n")
+            file.write(f"until [ -e {self.file}.go ]; do sleep 0.02; done\n{script}")
+        self.type(line.format(f"$PROGRAM record {self.file} bash {self.file}.sh"))
+        self.type("\r" if is_moved else " &\r")
+        if is_moved:
+            self.expect("Stopped")
+            self.type("bg\r")
+        self.type("echo $((6 * 7))\r")
+        self.expect("42\r\n")
+        open(f"{self.file}.go", "w").close()
+
+
+def test_however_it_got_there_each_line_has_its_time_and_my_shell_has_my_keys():
+    def check(line, is_moved):
+        job = Job("for tick in 1 2 3; do echo $EPOCHREALTIME; sleep 1; done", line, is_moved)
+        for number in range(5):
+            job.type(f"echo $(({number} + 100))\r")
+            job.expect(str(number + 100))
+            time.sleep(0.3)
+        job.expect(f"saved {job.file}")
+        job.type("wait; echo code $?\r")
+        job.expect("code 0")
+        job.leave()
+        assert job.modes() == job.first_modes and job.output.count(b"Stopped") == is_moved
+        delays = [float(printed) - saved for printed, saved in zip(text(job.file), seconds_in(job.file))]
+        assert len(delays) == 3 and max(delays) - min(delays) < 0.3, (line, delays)
+
+    lines = ["{}", "{} < /dev/null", "{} < /dev/tty", "{} > /dev/null", "{} | cat", "true | {}"]
+    check_each(check, itertools.product(lines, [False, True]))
+
+
+def test_after_fg_a_command_has_my_window_and_just_the_keys_that_follow():
+    def check(is_moved):
+        job = Job("read n; stty size; echo hello $n; exec sleep 100", "{}", is_moved)
+        job.resize(70, 20)
+        job.type("echo mine; sleep 1; fg\r")
+        job.wait_until_recorder_has_keys()
+        time.sleep(0.3)
+        job.type("anx\x7fn\r")
+        job.expect("hello")
+        job.type("\x03")
+        job.expect(f"saved {job.file}")
+        job.leave()
+        assert text(job.file) == ["ann", "20 70", "hello ann", "^C"], text(job.file)
+
+    check_each(check, [[False], [True]])
 
 
 run_tests(globals())
