@@ -19,6 +19,7 @@ None.
 13. Carrying on changes nothing that the recording already showed. Each screen, line and time up to its old end is as before.
 14. From the start of a new session, each screen is the one that a recording of that session alone would show.
 15. A command that ends by itself leaves the same jobs running as it would unrecorded.
+16. Output is saved with the time at which it was printed, in the foreground or the background.
 
 ## Other rules that a user would notice
 - Without `--append`, `record` refuses a name that's taken. If the command can't start, it leaves no new file, and an old one has the bytes that it had. The command line and the environment aren't saved, as they may hold secrets.
@@ -26,15 +27,16 @@ None.
 - `--append` refuses a file that another recorder is still writing, or that its disk can't lock. It also refuses one with no whole header, such as an empty file, one with a whole event after a damaged one, as a power cut can leave, and a made-up one whose clock would be past 2,000 years.
 - `--append` leaves the file's permissions alone, so whoever could read the old sessions can read the new one.
 - A new session starts at least a millisecond after the old end, even if the date has been set back. Its time of day is always that of the machine that recorded it.
-- The command's terminal starts with the modes and size of the person's. With piped input, it starts with echo on and reading whole lines, and if the person's had either off, Enter, Ctrl-C and line breaks are also set to work as usual. With no terminal it's 80 by 24, and it's never over 2,000 by 2,000, since a player has to hold it in memory.
+- The command's terminal starts with the modes and size of the person's. With piped input, or in the background with my terminal as input, it starts with echo on and reading whole lines, and if the person's had either off, Enter, Ctrl-C and line breaks are also set to work as usual. With no terminal it's 80 by 24, and it's never over 2,000 by 2,000, since a player has to hold it in memory.
 - If input isn't a terminal, the command gets it byte for byte, and then its end, as it would unrecorded. It doesn't count as typing, even into a shell. While the command gets the person's keys, Ctrl-C goes to it alone, and not to the rest of the pipeline.
 - Input counts as piped if it's a pipe, a named pipe or a socket. A device such as /dev/null counts as a file. Once a named pipe's writers have all finished, one that opens it later doesn't count.
 - To see whether a named pipe's writers have already finished, the recorder opens it for writing as it starts, and closes it at once. If it isn't allowed to, it takes them to be still there.
 - While the recorder leaves the terminal alone, Ctrl-C tells it to stop, and Ctrl-Z suspends it with the pipeline, though its command runs on. Output is shown under the terminal's own modes then, so a bare line feed usually starts a new line.
 - If another prompt is open just as the recorder takes the terminal or lets go, the modes from before both of them are the ones that are left at the end, so long as that prompt has finished by then.
 - Keys that an earlier prompt left unread don't go to a command that would echo them. If the recorder saw my echo off while it left the terminal alone, and the command's is on, it drops a line that's unfinished at that moment, even one that I typed in sight. If a whole line lay unread with echo off for a tenth of a second or so, it drops all that's waiting. Other lines are passed on.
-- A command that started in the background has its echo off, so after `fg` it counts as asking for keys as soon as it has printed text. It then competes with an earlier prompt, though the keys that it takes aren't echoed.
-- With no terminal, or while the recorder is in the background, as after a script's `&`, the command's terminal gets Ctrl-D five times a second, so a read of it ends. If it starts that way, its echo is off. After `fg` it gets keys, behind any Ctrl-Ds that it hasn't read.
+- A command that started in the background with redirected input has its echo off, so after `fg` it counts as asking for keys as soon as it has printed text. It then competes with an earlier prompt, though the keys that it takes aren't echoed.
+- With no terminal, or while the recorder is in the background with redirected input, as after a script's `&`, the command's terminal gets Ctrl-D five times a second, so a read of it ends. If it starts that way, its echo is off. After `fg` it gets keys, behind any Ctrl-Ds that it hasn't read.
+- In the background, the command's window still follows mine.
 - A password that's typed too early, before its prompt has turned echo off, is shown on the screen and so is recorded.
 - Text counts as concealed while its color and its background are both set, to the same palette number or the same red, green and blue. The sixteen basic colors are numbers 0 to 15. Bold text in colors 0 to 7 is saved, and so is any other text that's merely hard to see.
 - Terminals differ over some rare sequences, such as `ESC [0:1m` or a switch of screens by mode 47. Apart from those that README.md lists, one of them may start concealment but never ends it, so text that your terminal showed after one can be saved as spaces, until the style is reset.

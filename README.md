@@ -52,6 +52,8 @@ A search can't find:
 
 **Jobs that are left.** When the command ends by itself, the jobs that it leaves run on, such as the `tee` of a script that begins `exec > >(tee job.log)`. `record` exits at once if none of them has its terminal. Otherwise it shows and saves what they print for one more second. Anything later is dropped, and neither shown nor saved: a small process keeps the terminal open until the last job has closed it, so that printing doesn't fail. From then on, a job that reads that terminal gets the end of its input, and it can't open /dev/tty anew.
 
+**In the background.** After `&`, or under `timeout` in a script, the recorder goes on showing and saving output, with its real times. If its input is your terminal, a command that reads it waits until you use `fg`, and then gets the keys that you type from there on. A recorder that's suspended can't save anything, though its command runs on, so what's printed meanwhile gets the time at which it's resumed. That takes `kill -STOP`, a Ctrl-Z that goes to a whole pipeline, or output in the background after `stty tostop`.
+
 **Piped input.** In `rewind record import.rec psql < dump.sql`, the command gets its input byte for byte, as it would unrecorded. If it also asks its terminal for keys, as a pager or a password prompt does, it gets those that you type. If you have no terminal, or the recorder is in the background, that read ends.
 
 **Other prompts in a pipeline.** In `ssh host cat dump | rewind record f psql`, ssh may want your keys too. So while anything can still write to its piped input, the recorder leaves your terminal alone, unless the command has printed some text and has its echo off, as a pager or a password prompt has. Escape sequences, control characters and spaces aren't text. Leaving it alone means reading no key and changing no mode, so Ctrl-C stops the whole pipeline, and a command that reads its terminal waits. Each change takes a quarter of a second at most, and on letting go, the recorder puts back the modes that it found. There are two limits:
@@ -109,7 +111,7 @@ The *grid* is the player's own copy of the recorded screen, and an *event* is a 
 - `ESC [8m` always conceals, and no output can make the filter panic or hang. Which other sequences start or end concealment, including the rule for colors, is only tested, mostly against the player's grid.
 
 **Time**
-- Each wait between events is the real one or the limit, whichever is shorter, and an event is due with its original time on the clock. That the recorder saved the right times, and the time of day, are only tested. They're known to be late for output that comes while the recorder is stopped, which it is if you start it with `&` and its input is your terminal.
+- Each wait between events is the real one or the limit, whichever is shorter, and an event is due with its original time on the clock. That the recorder saved the right times, and the time of day, are only tested. They're late for output that comes while the recorder is suspended.
 - A step forward goes to the next event, and a step back takes back the events of just one moment. A skip moves by its length in playback time, or to the nearer end, and a percentage goes to that share of it. Pausing or changing speed keeps your place.
 - Playing moves on by the time that has passed at the chosen speed, and carries over what's left of a millisecond. Measuring that time is only tested.
 
@@ -129,7 +131,7 @@ Escape sequences are interpreted by the terminal emulator in extra/tui, and noth
 | In src/ | What it has |
 |-|-|
 | frames, recording | The file format |
-| recorder, pty, keyboard, journal, concealed, pen | Running a command, and saving what it prints |
+| recorder, pty, keyboard, foreground, journal, concealed, pen | Running a command, and saving what it prints |
 | roles, leader, keeper | The helper processes that let the command's jobs outlive it |
 | turns, pipe, printed, backlog | Sharing your terminal with earlier commands in a pipeline |
 | grid, seeker, timeline, player | The grid and its snapshots, shortened silences, and the controls |

@@ -5,17 +5,16 @@ import net
 import sockets
 import tasks
 import unix
+import ./foreground
 import ./pipe { Pipe }
 import ./turns { Turns }
-
-const chunk_size = 4096
 
 // A terminal's input has no lasting end, and a shell can miss a Ctrl-D that comes while it's
 // changing modes, so that key is repeated.
 const end_key_interval = 200ms
 
 // If standard input is the command's data, keys come from the terminal that the recorder runs on.
-type Source = standard_input | own_terminal(net.Conn) | nowhere
+type Source = standard_input(net.ConnId) | own_terminal(net.Conn) | nowhere
 
 pub type Keyboard {
   source: Source,
@@ -26,7 +25,18 @@ pub type Keyboard {
 pub fn Keyboard.open() -> Keyboard {
   claim never uses network.io
 
-  if Terminal.is_terminal(:input) { return Keyboard { source: :standard_input } }
+  // Input that isn't a terminal is never taken for keys.
+  claim if succeeds and result.source is :standard_input(_) {
+    Terminal.is_terminal(:input) returned true
+  }
+
+  if Terminal.is_terminal(:input) {
+    return match Exec.standard_stream(:input) {
+      :ok(input) => Keyboard { source: :standard_input(input) }
+      :failed(cause) => fail error.other("the terminal can't be opened: {cause}")
+    }
+  }
+
   if is_background_job_of_script() { return Keyboard { source: :nowhere } }
 
   :ok(opened) = Exec.open_stream("/dev/tty", :reads) else return Keyboard { source: :nowhere }
@@ -41,40 +51,52 @@ fn is_background_job_of_script() -> Bool {
   caught.is_empty()
 }
 
-// Whether what the person types is meant for the command. In the background, it's for their shell.
+fn Keyboard.terminal(self) -> net.ConnId? {
+  match @source {
+    :standard_input(input) => input
+    :own_terminal(own) => own.id()
+    :nowhere => none
+  }
+}
+
+pub fn Keyboard.is_in_background(self) -> Bool {
+  @terminal() is some(own) and foreground.is_in_background(own)
+}
+
+// Whether what the person types is meant for the command. Standard input may be some other terminal
+// than the one that the recorder runs on, and then it has no foreground.
 fn Keyboard.has_keys(self) -> Bool {
   match @source {
-    :standard_input => true
+    :standard_input(_) => not @is_in_background()
     :own_terminal(own) =>
       Exec.foreground(own) is :ok(group) and group == Process.identity().process_group
     :nowhere => false
   }
 }
 
+// Whether the command's reads wait for `fg`, as they would unrecorded. Otherwise they end.
+fn Keyboard.has_keys_later(self) -> Bool { @source is :standard_input(_) and @is_in_background() }
+
 // The modes for the command's terminal. Call this before the person's is made raw.
 pub fn Keyboard.modes(self) -> exec.TerminalModes {
   claim never uses network.io
 
   // Nobody is typing, so the keys that end its input shouldn't show.
-  if not @has_keys() {
+  if @source is not :standard_input(_) and not @has_keys() {
     var modes = exec.TerminalModes {}
     modes.set([:echo], false)
     return modes
   }
 
-  if @source is :own_terminal(own) {
-    if Exec.modes(own) is :ok(modes) {
-      return if @piped_input is none { modes } else { without_prompt(modes) }
-    }
-  } else if Exec.standard_stream(:input) is :ok(input) and Exec.modes(input) is :ok(modes) {
-    return modes
+  if @terminal() is some(own) and Exec.modes(own) is :ok(modes) {
+    return if @piped_input is none and @has_keys() { modes } else { without_prompt(modes) }
   }
 
   fail error.other("the terminal's modes can't be read")
 }
 
-// Undoes what a prompt earlier in the pipeline may have done to the person's modes. One that reads
-// raw keys also changes how Enter, Ctrl-C and line breaks work.
+// Undoes what a prompt in the pipeline, or the shell's own, may have done to the person's modes.
+// One that reads raw keys also changes how Enter, Ctrl-C and line breaks work.
 fn without_prompt(take modes: exec.TerminalModes) -> exec.TerminalModes {
   claim result.has(:echo) and result.has(:icanon)
 
@@ -112,10 +134,6 @@ pub fn Keyboard.restore(self) {
 pub fn Keyboard.relay(self, terminal: net.ConnId, end_key: u8) {
   claim never uses files
 
-  // The recorder's claims say when it may call this one.
-  claim never uses Stdin except [Stdin.read]
-  claim never uses Stdin.read_into
-
   // Standard error may be a file too.
   claim never uses Stderr
   claim never uses Log
@@ -132,8 +150,11 @@ pub fn Keyboard.relay(self, terminal: net.ConnId, end_key: u8) {
       @relay_while_there_are_keys(terminal)
     }
 
-    _ = Net.write(terminal, [end_key])
-    if tasks.sleep(end_key_interval) != :woke { break }
+    is_waiting = @has_keys_later()
+    if not is_waiting { _ = Net.write(terminal, [end_key]) }
+    if tasks.sleep(if is_waiting { foreground.look_interval } else { end_key_interval }) != :woke {
+      break
+    }
   }
 
   if @has_keys() and edit turns is some(piped) { piped.finish() }
@@ -147,22 +168,18 @@ fn Keyboard.turns_with(self, terminal: net.ConnId) -> Turns? {
 }
 
 fn Keyboard.relay_while_there_are_keys(self, terminal: net.ConnId) {
-  if @source is :own_terminal(own) and @has_keys() {
-    // A shell sends no signal when it brings a running job to the foreground.
-    @make_raw() catch _ { return }
+  own = @terminal() else return
+  if not @has_keys() { return }
 
-    // A read in the background would stop the recorder.
-    tasks.cancel_when(() => copy_keys(own, terminal), () => @wait_for_background())
-  }
-
-  while Terminal.is_terminal(:input) and Stdin.read(chunk_size) is :ok(keys) {
-    if Net.write(terminal, keys) is not :sent { return }
-  }
+  @make_raw() catch _ { return }
+  tasks.cancel_when(() => copy_keys(own, terminal), () => @wait_for_background())
 }
 
 fn copy_keys(from: net.Conn, to: net.ConnId) {
   var keys = List<u8>()
-  while Net.read(from, edit keys, chunk_size) is :ok(_) and Net.write(to, keys) is :sent {
+  while foreground.wait_for_keys(from)
+      and foreground.read_keys(from, edit keys)
+      and Net.write(to, keys) is :sent {
     keys.clear()
   }
 }

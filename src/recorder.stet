@@ -6,6 +6,7 @@ import system
 import tasks
 import unix
 import ./concealed { Filter }
+import ./foreground
 import ./journal { Journal }
 import ./keeper
 import ./keyboard { Keyboard }
@@ -39,8 +40,8 @@ pub data Outcome {
 // If it `appends`, a recording that's already at the path is carried on.
 pub fn record(path: Path, appends: Bool, program: Setting, arguments: [Text]) -> Outcome {
   // Only `Keyboard.relay` reads keys, and it can't reach a file. The others can't read them.
-  claim never uses Stdin except [Keyboard.relay]
-  claim never uses Exec.standard_stream except [Keyboard.modes, Pipe.of_input]
+  claim never uses Stdin
+  claim never uses Exec.standard_stream except [Keyboard.open, Pipe.of_input]
   claim never uses Exec.open_stream except [Keyboard.open]
   claim never uses network.io except [
     Keyboard.relay,
@@ -62,7 +63,6 @@ pub fn record(path: Path, appends: Bool, program: Setting, arguments: [Text]) ->
   claim never uses Exec.set_modes except [Turns.step, Turns.finish]
 
   // Input that isn't a terminal is the command's own, and the recorder reads none of it.
-  claim before Stdin.read(_) { Terminal.is_terminal(:input) returned true }
   claim before exec.start_detached(_, options) {
     options.input is :inherit or Terminal.is_terminal(:input) returned true or Pty.start returned _
   }
@@ -229,20 +229,24 @@ fn Session.carry_on(edit self, old_size: Size) {
 }
 
 fn Session.run(edit self, keyboard: Keyboard, signals: sockets.SignalQueue) -> Ending {
-  var output = List<u8>()
+  var output = List<u8>(), is_in_background = keyboard.is_in_background()
   while not tasks.is_canceled() {
     output.clear()
+
+    // In the background, no signal tells of a resize, or of being brought back.
+    patience = if is_in_background { foreground.look_interval } else { forever }
     (_, own_code, signal) = tasks.race(
       () => @command.wait_for_output(edit output),
       () => @command.wait_for_exit(),
-      () => signals.next(),
+      () => signals.next(patience),
     )
 
     // The person's window has already changed, so this output will be shown at the new size.
-    if signal is not none { @follow_window() }
+    if signal is not none or is_in_background { @follow_window() }
 
     // A shell resets the terminal when it stops a job.
-    if signal is some(:cont) {
+    if signal is some(:cont) or is_in_background {
+      is_in_background = keyboard.is_in_background()
       keyboard.make_raw() catch _ { break }
     }
 

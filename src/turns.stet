@@ -6,10 +6,9 @@ import net
 import tasks
 import unix
 import ./backlog { Backlog, restore_end_keys }
+import ./foreground
 import ./pipe { Pipe }
 import ./printed { Printed }
-
-const chunk_size = 4096
 
 // Nothing tells the recorder when a terminal's modes change, so it looks this often.
 const look_interval = 20ms
@@ -31,7 +30,7 @@ pub fn Turns.new(own: net.Conn, command: net.ConnId, take input: Pipe) -> Turns 
 }
 
 // Relays keys for a moment if it's the command's turn, and otherwise leaves the terminal alone.
-// Returns false if the terminal has gone, or if it's canceled.
+// Returns false if the terminal has gone, the recorder is in the background, or it's canceled.
 pub fn Turns.step(edit self) -> Bool {
   // Out of turn, no key is read, and the only change of modes is to let go.
   claim before Net.read(_) { last Turns.is_commands_turn returned true }
@@ -42,9 +41,14 @@ pub fn Turns.step(edit self) -> Bool {
   }
 
   claim if old @is_holding and not @is_holding { Terminal.set_input_mode(:normal) called }
-  claim if @is_holding { last Turns.is_commands_turn returned true }
+  claim if @is_holding and not foreground.is_in_background returned true {
+    last Turns.is_commands_turn returned true
+  }
 
-  if not @is_commands_turn() {
+  is_commands_turn = @is_commands_turn()
+  if foreground.is_in_background(@own) { return false }
+
+  if not is_commands_turn {
     @let_go()
     @watch_backlog()
     if tasks.sleep(look_interval) != :woke { return false }
@@ -119,11 +123,10 @@ fn Turns.watch_backlog(edit self) {
   @backlog = backlog
 }
 
-// A terminal holds no more than one chunk.
 fn Turns.read_backlog(edit self, backlog: Backlog) {
   :ok(modes) = Exec.modes(@command) else return
   var waiting = List<u8>()
-  _ = Net.read_some(@own, edit waiting, chunk_size)
+  _ = foreground.read_keys(@own, edit waiting)
   if modes.has(:echo) { waiting.truncate(backlog.safe_size(waiting)) }
   restore_end_keys(edit waiting, modes.character(:eof))
   @keys.append(waiting)
@@ -133,6 +136,6 @@ fn Turns.read_keys(edit self) -> Bool {
   if @backlog.take() is some(backlog) { @read_backlog(backlog) }
   if not @keys.is_empty() { return true }
 
-  ending = tasks.limit_waits(look_interval, () => Net.read(@own, edit @keys, chunk_size))
-  ending is :ok(_) | :timed_out
+  not tasks.limit_waits(look_interval, () => foreground.wait_for_keys(@own))
+    or foreground.read_keys(@own, edit @keys)
 }
