@@ -64,6 +64,9 @@ class Terminal:
         self.read_until(lambda: wanted in self.output[self.seen:], repr(text))
         self.seen = self.output.index(wanted, self.seen) + len(wanted)
 
+    def wait_until_recorder_has_keys(self):
+        self.read_until(lambda: not self.modes()[3] & termios.ISIG, "raw modes")
+
     def wait_for_exit(self):
         def has_ended():
             return self.process.poll() is not None and not select.select([self.master], [], [], 0)[0]
@@ -78,9 +81,6 @@ class Shell(Terminal):
     def __init__(self):
         super().__init__("--norc", "+o", "history", program="bash")
         self.expect("ready> ")
-
-    def wait_until_recorder_has_keys(self):
-        self.read_until(lambda: not self.modes()[3] & termios.ISIG, "raw modes")
 
     def leave(self):
         self.type("exit 0\r")
