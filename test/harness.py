@@ -58,6 +58,10 @@ class Terminal:
             if select.select([self.master], [], [], 0.01)[0]:
                 self.output += os.read(self.master, 1 << 16)
 
+    def read_for(self, seconds):
+        deadline = time.monotonic() + seconds
+        self.read_until(lambda: time.monotonic() > deadline, "time to pass")
+
     def expect(self, text):
         """Waits for the text to be printed, after the text that was last expected."""
         wanted = text.encode()

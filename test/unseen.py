@@ -1,8 +1,13 @@
 #!/usr/bin/env python3
 """Types at commands whose output, and so whose echo, doesn't go to my terminal."""
+import itertools
+import os
+import random
 import subprocess
+import termios
+import time
 
-from harness import Terminal, contents, run_tests
+from harness import Terminal, check_each, contents, eventually, run_tests, saved_output
 
 subprocess.run(["ssh-keygen", "-q", "-t", "ed25519", "-N", "hunter2", "-f", "key"], check=True)
 PUBLIC_KEY = contents("key.pub").split()[1]
@@ -30,6 +35,49 @@ def test_one_that_is_typed_at_its_prompt_is_nowhere():
     terminal.type("hunter2\r")
     assert terminal.wait_for_exit() == 0 and PUBLIC_KEY in contents("late.out")
     assert b"hunter2" not in terminal.output + contents("late") + contents("late.out")
+
+
+def test_wherever_the_output_goes_a_key_is_shown_or_not_saved():
+    _, other_window = os.openpty()
+    places = ["", "> /dev/tty", "> {}.out", "> /dev/null", "&> {}.out", "| cat > /dev/null", "| cat"]
+    places += [f"> {os.ttyname(other_window)}", "> >(cat > /dev/null)"]
+    feeds = ["{}", "{} < /dev/null", "true | {}"]
+
+    def check(seed, place, feed):
+        # The test itself acts for the command, and changes its modes at random.
+        name, rng = f"typed{seed}", random.Random(seed)
+        script = f"echo ready; exec 3>&1; tty <&3 > {name}.tty; exec sleep 100"
+        line = f"{feed.format(f'$PROGRAM record {name} sh -c {script!r}')} {place.format(name)}"
+        terminal = Terminal("-c", line, program="bash")
+        eventually(lambda: os.path.exists(f"{name}.tty") and contents(f"{name}.tty"))
+        inner = os.open(contents(f"{name}.tty").strip(), os.O_RDWR | os.O_NOCTTY)
+        for word in (f"<{number}>".encode() for number in range(6)):
+            modes = termios.tcgetattr(inner)
+            has_echo = rng.random() < 0.6
+            modes[3] = termios.ISIG | termios.ECHO * has_echo | rng.choice([0, termios.ICANON])
+            termios.tcsetattr(inner, termios.TCSANOW, modes)
+            time.sleep(0.3)
+            terminal.type(f"{word.decode()}\r")
+            received = b""
+            while not received.endswith(b"\n"):
+                received += os.read(inner, 99)
+            assert received == word + b"\n", (line, received)
+
+            if has_echo:
+                terminal.read_until(lambda: word in terminal.output, f"{word} to be shown by {line}")
+                eventually(lambda: word in saved_output(name))
+            else:
+                terminal.read_for(0.1)
+                assert word not in terminal.output + saved_output(name), line
+
+        os.close(inner)
+        terminal.type("\x03")
+        terminal.wait_for_exit()
+        if place in ["", "> /dev/tty"]:
+            assert all(terminal.output.count(b"<%d>" % number) <= 1 for number in range(6)), line
+
+    cases = itertools.product(places, feeds)
+    check_each(check, [(seed, *case) for seed, case in enumerate(cases)])
 
 
 run_tests(globals())
