@@ -20,6 +20,7 @@ None.
 14. From the start of a new session, each screen is the one that a recording of that session alone would show.
 15. A command that ends by itself leaves the same jobs running as it would unrecorded.
 16. Output is saved with the time at which it was printed, in the foreground or the background.
+17. A key that my terminal never showed is never saved, unless the command prints it, wherever the output goes.
 
 ## Other rules that a user would notice
 - Without `--append`, `record` refuses a name that's taken. If the command can't start, it leaves no new file, and an old one has the bytes that it had. The command line and the environment aren't saved, as they may hold secrets.

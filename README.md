@@ -50,6 +50,8 @@ A search can't find:
 
 **Resizes.** After any resize, the lines are wrapped again, and those that had scrolled off come back to fill the window. In every recording, the last 1,000 rows that scrolled off can come back, unless the command erased them or cleared the shell's whole screen, as `clear` and Ctrl-L do. A line that wraps counts as several rows, so a very narrow window keeps fewer lines. A full-screen program's own screen isn't wrapped or filled, since it draws that again itself.
 
+**Redirected output.** Take care with `record f COMMAND > out` or `| tee log`: that output is what a terminal would get. It has the command's prompts and errors, the echo of your keys, and CR LF at the end of each line. So with a file you won't see a prompt, and can't tell when it's safe to type a password. Wherever the output goes, the recorder shows each key on your terminal if the command's echoes it, so if you see your password, it has been saved. With `tee`, you see such keys twice. A shell or an editor prints your keys itself, and those only go to the output. The recorder looks at the echo as it hands keys over, so it can miss those that arrive in the instant when echo comes on, or the end of a paste of over 4 KB that the command hadn't read by then.
+
 **Jobs that are left.** When the command ends by itself, the jobs that it leaves run on, such as the `tee` of a script that begins `exec > >(tee job.log)`. `record` exits at once if none of them has its terminal. Otherwise it shows and saves what they print for one more second. Anything later is dropped, and neither shown nor saved: a small process keeps the terminal open until the last job has closed it, so that printing doesn't fail. From then on, a job that reads that terminal gets the end of its input, and it can't open /dev/tty anew.
 
 **In the background.** After `&`, or under `timeout` in a script, the recorder goes on showing and saving output, with its real times. If its input is your terminal, a command that reads it waits until you use `fg`, and then gets the keys that you type from there on. A recorder that's suspended can't save anything, though its command runs on, so what's printed meanwhile gets the time at which it's resumed. That takes `kill -STOP`, a Ctrl-Z that goes to a whole pipeline, or output in the background after `stty tostop`.
@@ -131,7 +133,7 @@ Escape sequences are interpreted by the terminal emulator in extra/tui, and noth
 | In src/ | What it has |
 |-|-|
 | frames, recording | The file format |
-| recorder, pty, keyboard, foreground, journal, concealed, pen | Running a command, and saving what it prints |
+| recorder, pty, keyboard, foreground, echo, journal, concealed, pen | Running a command, and saving what it prints |
 | roles, leader, keeper | The helper processes that let the command's jobs outlive it |
 | turns, pipe, printed, backlog | Sharing your terminal with earlier commands in a pipeline |
 | grid, seeker, timeline, player | The grid and its snapshots, shortened silences, and the controls |

@@ -5,6 +5,7 @@ import net
 import sockets
 import tasks
 import unix
+import ./echo { Echo }
 import ./foreground
 import ./pipe { Pipe }
 import ./turns { Turns }
@@ -18,6 +19,7 @@ type Source = standard_input(net.ConnId) | own_terminal(net.Conn) | nowhere
 
 pub type Keyboard {
   source: Source,
+  echo: Echo = Echo.unneeded(),
   piped_input: Pipe? = none,  // if its writers share that terminal
 }
   claim @piped_input is none or @source is :own_terminal(_)
@@ -32,7 +34,7 @@ pub fn Keyboard.open() -> Keyboard {
 
   if Terminal.is_terminal(:input) {
     return match Exec.standard_stream(:input) {
-      :ok(input) => Keyboard { source: :standard_input(input) }
+      :ok(input) => Keyboard { source: :standard_input(input), echo: Echo.open(input) }
       :failed(cause) => fail error.other("the terminal can't be opened: {cause}")
     }
   }
@@ -40,7 +42,8 @@ pub fn Keyboard.open() -> Keyboard {
   if is_background_job_of_script() { return Keyboard { source: :nowhere } }
 
   :ok(opened) = Exec.open_stream("/dev/tty", :reads) else return Keyboard { source: :nowhere }
-  Keyboard { source: :own_terminal(opened), piped_input: Pipe.of_input() }
+  echo = Echo.open(opened)
+  Keyboard { source: :own_terminal(opened), echo, piped_input: Pipe.of_input() }
 }
 
 // A script's `&` leaves a job in the foreground group, and only has it ignore these two signals.
@@ -164,7 +167,7 @@ fn Keyboard.turns_with(self, terminal: net.ConnId) -> Turns? {
   claim (result is none) == (@piped_input is none)
 
   :own_terminal(own) = @source else return none
-  Turns(own, terminal, try @piped_input)
+  Turns(own, terminal, @echo, try @piped_input)
 }
 
 fn Keyboard.relay_while_there_are_keys(self, terminal: net.ConnId) {
@@ -172,15 +175,15 @@ fn Keyboard.relay_while_there_are_keys(self, terminal: net.ConnId) {
   if not @has_keys() { return }
 
   @make_raw() catch _ { return }
-  tasks.cancel_when(() => copy_keys(own, terminal), () => @wait_for_background())
+  tasks.cancel_when(() => @copy_keys(own, terminal), () => @wait_for_background())
 }
 
-fn copy_keys(from: net.Conn, to: net.ConnId) {
+fn Keyboard.copy_keys(self, from: net.Conn, to: net.ConnId) {
   var keys = List<u8>()
-  while foreground.wait_for_keys(from)
-      and foreground.read_keys(from, edit keys)
-      and Net.write(to, keys) is :sent {
-    keys.clear()
+  while foreground.wait_for_keys(from) and foreground.read_keys(from, edit keys) {
+    while not keys.is_empty() {
+      if not @echo.send(edit keys, to) or tasks.is_canceled() { return }
+    }
   }
 }
 

@@ -11,7 +11,6 @@ import ./journal { Journal }
 import ./keeper
 import ./keyboard { Keyboard }
 import ./leader
-import ./pipe { Pipe }
 import ./printed { Printed, TextFinder }
 import ./pty { Pty }
 import ./recording { Event, Header, Recording, Window, max_side }
@@ -41,7 +40,7 @@ pub data Outcome {
 pub fn record(path: Path, appends: Bool, program: Setting, arguments: [Text]) -> Outcome {
   // Only `Keyboard.relay` reads keys, and it can't reach a file. The others can't read them.
   claim never uses Stdin
-  claim never uses Exec.standard_stream except [Keyboard.open, Pipe.of_input]
+  claim never uses Exec.standard_stream except [Keyboard.open]
   claim never uses Exec.open_stream except [Keyboard.open]
   claim never uses network.io except [
     Keyboard.relay,
@@ -112,7 +111,9 @@ pub fn record(path: Path, appends: Bool, program: Setting, arguments: [Text]) ->
     Exec.open_stream,
   ]
   claim before Exec.open_stream(_, direction) {
-    direction == :reads or last io.stat returned some(input) and input.kind is :pipe | :socket
+    direction == :reads
+      or Terminal.is_terminal(:output) called
+      or last io.stat returned some(input) and input.kind is :pipe | :socket
   }
 
   claim before io.remove(removed, _) {

@@ -6,6 +6,7 @@ import net
 import tasks
 import unix
 import ./backlog { Backlog, restore_end_keys }
+import ./echo { Echo }
 import ./foreground
 import ./pipe { Pipe }
 import ./printed { Printed }
@@ -18,6 +19,7 @@ type ModeChange { found: exec.TerminalModes, raw: exec.TerminalModes }
 pub type Turns {
   own: read net.Conn,   // the person's terminal
   command: net.ConnId,  // the command's
+  echo: read Echo,
   input: Pipe,
   is_holding: Bool = false,  // whether the recorder has made the person's terminal raw
   last_change: ModeChange? = none,
@@ -25,8 +27,8 @@ pub type Turns {
   keys: List<u8> = [],       // those that the command's terminal hasn't had room for
 }
 
-pub fn Turns.new(own: net.Conn, command: net.ConnId, take input: Pipe) -> Turns {
-  Turns { own, command, input }
+pub fn Turns.new(own: net.Conn, command: net.ConnId, echo: Echo, take input: Pipe) -> Turns {
+  Turns { own, command, echo, input }
 }
 
 // Relays keys for a moment if it's the command's turn, and otherwise leaves the terminal alone.
@@ -57,10 +59,9 @@ pub fn Turns.step(edit self) -> Bool {
   }
 
   // A command that isn't reading mustn't keep the recorder from letting go.
-  if not @keys.is_empty() {
-    (ending, sent) =
-      tasks.limit_waits(look_interval, () => net.write_counted(@command, @keys, forever))
-    @keys.remove_range(0, if ending is :closed { @keys.size } else { sent })
+  if not @keys.is_empty()
+      and not tasks.limit_waits(look_interval, () => @echo.send(edit @keys, @command)) {
+    @keys.clear()
   }
 
   not tasks.is_canceled()
