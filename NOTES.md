@@ -11,7 +11,7 @@ None.
 5. Being recorded doesn't harm my work: my keys, input, output and window size get through unchanged, my terminal is left as it was, and no file is overwritten.
 6. Watching, reading or searching a recording can't take over my terminal, whatever is in the file. I can always stop the player and get my terminal back.
 7. The screen at a moment depends only on what had happened by then, however the output was split into events. A recording that's cut off shows the same screens as the whole one, up to its last complete event.
-8. A password that I type for an earlier command in the pipeline reaches it whole and is never saved, unless the recorded command is asking for keys too.
+8. A password that I type for another program in the pipeline, or in `<(…)`, reaches it whole and is never saved, unless the recorded command is asking for keys too.
 9. Every line that was printed on the shell's screen, and not overwritten or erased in place, is in the transcript exactly once, however fast it came and however the window was resized. It's in the screen's order, unless it left by a bottom edge as README.md describes.
 10. A search misses no matching line and invents none, and takes me to exactly the screen that playing from the start would show.
 11. Concealed text and titles are never in a transcript, and never found.
@@ -28,13 +28,15 @@ None.
 - `--append` refuses a file that another recorder is still writing, or that its disk can't lock. It also refuses one with no whole header, such as an empty file, one with a whole event after a damaged one, as a power cut can leave, and a made-up one whose clock would be past 2,000 years.
 - `--append` leaves the file's permissions alone, so whoever could read the old sessions can read the new one.
 - A new session starts at least a millisecond after the old end, even if the date has been set back. Its time of day is always that of the machine that recorded it.
-- The command's terminal starts with the modes and size of the person's. With piped input, or in the background with my terminal as input, it starts with echo on and reading whole lines, and if the person's had either off, Enter, Ctrl-C and line breaks are also set to work as usual. With no terminal it's 80 by 24, and it's never over 2,000 by 2,000, since a player has to hold it in memory.
+- The command's terminal starts with the modes and size of the person's. If it has any pipe, or in the background with my terminal as input, it starts with echo on and reading whole lines, and if the person's had either off, Enter, Ctrl-C and line breaks are also set to work as usual. With no terminal it's 80 by 24, and it's never over 2,000 by 2,000, since a player has to hold it in memory.
 - If input isn't a terminal, the command gets it byte for byte, and then its end, as it would unrecorded. It doesn't count as typing, even into a shell. While the command gets the person's keys, Ctrl-C goes to it alone, and not to the rest of the pipeline.
 - Input counts as piped if it's a pipe, a named pipe or a socket. A device such as /dev/null counts as a file. Once a named pipe's writers have all finished, one that opens it later doesn't count.
 - To see whether a named pipe's writers have already finished, the recorder opens it for writing as it starts, and closes it at once. If it isn't allowed to, it takes them to be still there.
-- While the recorder leaves the terminal alone, Ctrl-C tells it to stop, and Ctrl-Z suspends it with the pipeline, though its command runs on. Output is shown under the terminal's own modes then, so a bare line feed usually starts a new line.
+- While the recorder leaves the terminal alone, Ctrl-Z suspends it with the pipeline, though its command runs on. Ctrl-C and Ctrl-\ tell it to stop if piped input is its only pipe. If it has another, it passes their signals on to the command, whoever sent them. Output is shown under the terminal's own modes then, so a bare line feed usually starts a new line.
 - If another prompt is open just as the recorder takes the terminal or lets go, the modes from before both of them are the ones that are left at the end, so long as that prompt has finished by then.
-- Keys that an earlier prompt left unread don't go to a command that would echo them. If the recorder saw my echo off while it left the terminal alone, and the command's is on, it drops a line that's unfinished at that moment, even one that I typed in sight. If a whole line lay unread with echo off for a tenth of a second or so, it drops all that's waiting. Other lines are passed on.
+- A pipe that's only the recorder's standard error doesn't make it share my terminal, and nor does a named pipe or a socket that isn't its input or output. The command's other pipes count for the whole session, even once their programs have finished.
+- While my own echo is off, as after `stty -echo`, a command with other pipes gets no answer to a question that it would echo. If another prompt has had it off, an answer can show once more than usual.
+- Keys that another prompt left unread don't go to a command that would echo them. If the recorder saw my echo off while it left the terminal alone, and the command's is on, it drops a line that's unfinished at that moment, even one that I typed in sight. If a whole line lay unread with echo off for a tenth of a second or so, it drops all that's waiting. Other lines are passed on.
 - A command that started in the background with redirected input has its echo off, so after `fg` it counts as asking for keys as soon as it has printed text. It then competes with an earlier prompt, though the keys that it takes aren't echoed.
 - With no terminal, or while the recorder is in the background with redirected input, as after a script's `&`, the command's terminal gets Ctrl-D five times a second, so a read of it ends. If it starts that way, its echo is off. After `fg` it gets keys, behind any Ctrl-Ds that it hasn't read.
 - In the background, the command's window still follows mine.

@@ -64,6 +64,12 @@ A search can't find:
 
 Keys that you type meanwhile wait for the command. But if an earlier prompt has had your echo off, an unfinished line, or one that the prompt left unread for a while, is dropped if the command would echo it, since it may be a password. A password that's pasted twice at once is a limit: the prompt reads the first copy, and the second goes to the command, which may show it and so have it saved.
 
+**Prompts in `<(…)`, or later in the pipeline.** In `rewind record f diff <(ssh-keygen -y -f key) key.pub` or `rewind record f COMMAND | tee log`, the command has a pipe besides its input. Then the recorder leaves your terminal alone too, unless the command has printed text and has its echo or its line editing off, or is a shell that has done so and is running a job. For all other questions there's one rule: a line that you type in sight, and that no other program reads within about a tenth of a second, goes to the command. If that has printed no text yet, the wait is 2 seconds. Your terminal shows such a line as you type it, and the command's echoes it again. Piped input comes first, so while it has writers, no line goes to the command this way. The limits are:
+- A password that you type ahead of another program's prompt by more than that wait is shown, goes to the command and is saved. So is the second copy of one that's pasted twice, and if its prompt lasted under a fiftieth of a second, that copy may be saved without being shown.
+- If the command asks for hidden or single keys while another prompt is open, they compete.
+- A command that turns its echo off but has printed no text has its lines shown by your terminal, though they aren't saved.
+- A program that shares no pipe with the command isn't noticed, such as one that a script started with `&`.
+
 **Hidden typing.** Keys are never saved, only what the command prints. So a password at a prompt isn't in the recording, and nor is piped input, unless the command prints it. Text that the terminal was told to conceal is saved as spaces. So is text whose color and background are both set, to the same palette number or the same red, green and blue. Anything that was on the screen is saved, so only you can read the file until you share it. A session that you add to a shared file is shared too. These are saved too, though you may not have seen them:
 - Text that's merely hard to see, such as black on your terminal's own black background, or a palette color on the same shade given as red, green and blue. That includes bold text in colors 0 to 7 on the same background, since terminals brighten it.
 - Text inside a title that's never ended.
@@ -102,12 +108,14 @@ The *grid* is the player's own copy of the recorded screen, and an *event* is a 
 - The recorder hands each piece of output to be saved before it shows it, and adds no event after a write has failed. It's only tested that it misses none of the command's output, that the disk keeps what was written, and that the recorder's clock never goes back.
 - If a write fails during the session, the recorder prints a warning before it goes on.
 
-**Piped input**
+**Pipes**
 - If standard input isn't a terminal, the command is started with that same input, and the recorder reads none of it. That the command gets your keys too is only tested.
-- If its input is a pipe, the recorder reads no key and changes none of your terminal's modes until the pipe has closed, or the command has printed text and has its echo off. If it then sees the echo come back on while the pipe is open, it puts your modes back and leaves your terminal alone again. Telling a pipe from a file, what counts as text, how soon it looks, and which modes your terminal is left with are only tested.
+- If its input is a pipe, the recorder reads no key and changes none of your terminal's modes until the pipe has closed, or the command has printed text and has its echo off. If it then sees the echo come back on while the pipe is open, it puts your modes back and leaves your terminal alone again.
+- If the command has other pipes, the recorder only takes your terminal once the command has printed text. Otherwise it reads a key only just after it has seen that your echo is on. That a prompt there gets your whole password, and that the command gets your answers, are only tested.
+- Telling a pipe from a file, what counts as text, how soon it looks, and which modes your terminal is left with are only tested.
 
 **Hidden typing**
-- The code that reads your keys can't reach a file. But it passes them to the command's terminal, and what that echoes is saved. That hidden typing isn't echoed is only tested. A password for a prompt in `<(…)`, or later in the pipeline, is known to be echoed and saved now and then.
+- The code that reads your keys can't reach a file. But it passes them to the command's terminal, and what that echoes is saved. That hidden typing isn't echoed is only tested. So is the rule that what's echoed is shown on your terminal.
 - The recorder writes only a header and events, and all the output in them has been through one filter, which follows it from the start.
 - However the output is split, that filter removes the text that it takes to be concealed, and otherwise changes only blanks (spaces and the CAN control). From a sequence that conceals up to the next escape, only blanks and control characters, such as a line break, are saved. The blanks do show how long the text was.
 - `ESC [8m` always conceals, and no output can make the filter panic or hang. Which other sequences start or end concealment, including the rule for colors, is only tested, mostly against the player's grid.
@@ -135,7 +143,7 @@ Escape sequences are interpreted by the terminal emulator in extra/tui, and noth
 | frames, recording | The file format |
 | recorder, pty, keyboard, foreground, echo, journal, concealed, pen | Running a command, and saving what it prints |
 | roles, leader, keeper | The helper processes that let the command's jobs outlive it |
-| turns, pipe, printed, backlog | Sharing your terminal with earlier commands in a pipeline |
+| turns, pipe, printed, backlog | Sharing your terminal with the programs at the other ends of the command's pipes |
 | grid, seeker, timeline, player | The grid and its snapshots, shortened silences, and the controls |
 | transcript, lines, order, search | A recording's lines, their times and their order, and finding a text in them |
 | emulator, lexer, page, page_resize, row, cells, wrapping | The emulator that keeps only text, and forgets no row |

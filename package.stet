@@ -5,6 +5,8 @@ limits src/main.stet
   // Keys are read from /dev/tty when standard input is the command's data.
   // /dev/stdin is only for telling whether that's a pipe with writers.
   may edit args, /dev/tty, /dev/stdin
+  // These tell whether the command has other pipes.
+  may read /proc/self/fdinfo, /dev/stdout
   // It records whichever command the person names, and copies of itself help with that.
   may run anything
   only src/leader, src/roles may use exec.any_program

@@ -6,10 +6,11 @@
 const max_looks_at_line = 5
 
 // A terminal that's made raw gives this for each Ctrl-D that was waiting.
-const end_mark = 0
+pub const end_mark = 0
 
 pub type Backlog {
-  was_echo_off: Bool = false,
+  pub readonly was_echo_off: Bool = false,
+  pub readonly looks_at_input: Int = 0,  // how often what's waiting has been seen
   looks_at_hidden_line: Int = 0,  // how often what's waiting has been seen while echo was off
 }
 
@@ -18,6 +19,7 @@ pub fn Backlog.new() -> Backlog { Backlog {} }
 // Takes what can be seen without reading a key. A line only counts as input once it's finished.
 pub fn Backlog.look(edit self, is_echo_off: Bool, has_input: Bool) {
   if is_echo_off { @was_echo_off = true }
+  @looks_at_input = if has_input { @looks_at_input + 1 } else { 0 }
   if not has_input { @looks_at_hidden_line = 0 } else if is_echo_off { @looks_at_hidden_line += 1 }
 }
 

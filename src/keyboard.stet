@@ -20,9 +20,12 @@ type Source = standard_input(net.ConnId) | own_terminal(net.Conn) | nowhere
 pub type Keyboard {
   source: Source,
   echo: Echo = Echo.unneeded(),
-  piped_input: Pipe? = none,  // if its writers share that terminal
+  piped_input: Pipe? = none,                   // Its writers share that terminal.
+  pub readonly has_other_pipes: Bool = false,  // So do the programs at their other ends.
 }
-  claim @piped_input is none or @source is :own_terminal(_)
+  claim @source is not :nowhere or not @is_shared()
+
+fn Keyboard.is_shared(self) -> Bool { @piped_input is not none or @has_other_pipes }
 
 pub fn Keyboard.open() -> Keyboard {
   claim never uses network.io
@@ -34,7 +37,11 @@ pub fn Keyboard.open() -> Keyboard {
 
   if Terminal.is_terminal(:input) {
     return match Exec.standard_stream(:input) {
-      :ok(input) => Keyboard { source: :standard_input(input), echo: Echo.open(input) }
+      :ok(input) => Keyboard {
+        source: :standard_input(input),
+        echo: Echo.open(input),
+        has_other_pipes: pipe.has_other_pipes(),
+      }
       :failed(cause) => fail error.other("the terminal can't be opened: {cause}")
     }
   }
@@ -42,8 +49,8 @@ pub fn Keyboard.open() -> Keyboard {
   if is_background_job_of_script() { return Keyboard { source: :nowhere } }
 
   :ok(opened) = Exec.open_stream("/dev/tty", :reads) else return Keyboard { source: :nowhere }
-  echo = Echo.open(opened)
-  Keyboard { source: :own_terminal(opened), echo, piped_input: Pipe.of_input() }
+  (echo, has_other_pipes) = (Echo.open(opened), pipe.has_other_pipes())
+  Keyboard { source: :own_terminal(opened), echo, piped_input: Pipe.of_input(), has_other_pipes }
 }
 
 // A script's `&` leaves a job in the foreground group, and only has it ignore these two signals.
@@ -92,7 +99,7 @@ pub fn Keyboard.modes(self) -> exec.TerminalModes {
   }
 
   if @terminal() is some(own) and Exec.modes(own) is :ok(modes) {
-    return if @piped_input is none and @has_keys() { modes } else { without_prompt(modes) }
+    return if not @is_shared() and @has_keys() { modes } else { without_prompt(modes) }
   }
 
   fail error.other("the terminal's modes can't be read")
@@ -116,11 +123,11 @@ fn without_prompt(take modes: exec.TerminalModes) -> exec.TerminalModes {
 }
 
 // Has each key, even Ctrl-C, come as a byte with no echo, so that the command's terminal decides
-// what it does. With piped input, `relay` does that when it's the command's turn.
+// what it does. If the terminal is shared, `relay` does that when it's the command's turn.
 pub fn Keyboard.make_raw(self) {
-  claim before Terminal.set_input_mode(_) { @piped_input is none }
+  claim before Terminal.set_input_mode(_) { not @is_shared() }
 
-  if @piped_input is not none { return }
+  if @is_shared() { return }
   if @has_keys() and Terminal.set_input_mode(:raw) is :failed(cause) {
     fail error.other("the terminal's mode can't be set: {cause}")
   }
@@ -128,9 +135,9 @@ pub fn Keyboard.make_raw(self) {
 
 // This only fails if the terminal has gone.
 pub fn Keyboard.restore(self) {
-  claim before Terminal.set_input_mode(_) { @piped_input is none }
+  claim before Terminal.set_input_mode(_) { not @is_shared() }
 
-  if @piped_input is none and @has_keys() { _ = Terminal.set_input_mode(:normal) }
+  if not @is_shared() and @has_keys() { _ = Terminal.set_input_mode(:normal) }
 }
 
 // Runs until it's canceled. `end_key` is the key that ends input, which is usually Ctrl-D.
@@ -141,14 +148,14 @@ pub fn Keyboard.relay(self, terminal: net.ConnId, end_key: u8) {
   claim never uses Stderr
   claim never uses Log
 
-  // With piped input, keys are only read by taking turns.
+  // If the terminal is shared, keys are only read by taking turns.
   claim never uses Net.read except [Turns.step, Keyboard.relay_while_there_are_keys]
-  claim before Keyboard.relay_while_there_are_keys(_) { @piped_input is none }
+  claim before Keyboard.relay_while_there_are_keys(_) { not @is_shared() }
 
   var turns = @turns_with(terminal)
   loop {
-    if edit turns is some(piped) {
-      while @has_keys() and piped.step() {}
+    if edit turns is some(shared_terminal) {
+      while @has_keys() and shared_terminal.step() {}
     } else {
       @relay_while_there_are_keys(terminal)
     }
@@ -160,14 +167,14 @@ pub fn Keyboard.relay(self, terminal: net.ConnId, end_key: u8) {
     }
   }
 
-  if @has_keys() and edit turns is some(piped) { piped.finish() }
+  if @has_keys() and edit turns is some(shared_terminal) { shared_terminal.finish() }
 }
 
 fn Keyboard.turns_with(self, terminal: net.ConnId) -> Turns? {
-  claim (result is none) == (@piped_input is none)
+  claim (result is not none) == @is_shared()
 
-  :own_terminal(own) = @source else return none
-  Turns(own, terminal, @echo, try @piped_input)
+  if not @is_shared() { return none }
+  Turns(try @terminal(), terminal, @echo, @piped_input, @has_other_pipes)
 }
 
 fn Keyboard.relay_while_there_are_keys(self, terminal: net.ConnId) {

@@ -1,10 +1,17 @@
-// The pipe that's the recorder's standard input, and so the command's. Nothing here reads or writes
-// any of its data.
+// The pipes that join the command to other programs, above all the one that's its standard input.
+// Nothing here reads or writes any of their data.
 import error
 import exec
 import io
 import net
 import tasks
+
+// Linux describes each of a process's descriptors here.
+const descriptions: Path = "/proc/self/fdinfo"
+
+// Some of the flags that one may have.
+const write_only = 0x1
+const non_blocking = 0x800
 
 pub type Pipe { stream: net.ConnId, pub readonly has_closed: Bool = false }
 
@@ -12,8 +19,7 @@ pub type Pipe { stream: net.ConnId, pub readonly has_closed: Bool = false }
 pub fn Pipe.of_input() -> Pipe? {
   claim never uses network.io
 
-  // Some shells, such as ksh, join a pipeline with sockets.
-  if io.stat("/dev/stdin")?.kind is not some(:pipe | :socket) { return none }
+  if not is_pipe("/dev/stdin") { return none }
 
   stream = match Exec.standard_stream(:input) {
     :ok(opened) => opened
@@ -24,6 +30,43 @@ pub fn Pipe.of_input() -> Pipe? {
   // it has seen a writer. They may all have finished already, so this one comes and goes.
   _ = Exec.open_stream("/dev/stdin", :writes)
   Pipe { stream }
+}
+
+// Whether the command has a pipe besides its input, as in `COMMAND | tee log` or `diff <(a) <(b)`.
+pub fn has_other_pipes() -> Bool {
+  if is_pipe("/dev/stdout") { return true }
+
+  input = description_of("0")
+  numbers = io.list_names(descriptions) catch io.Error { reason: :missing, .. } { return false }
+
+  // The command doesn't get the recorder's standard error.
+  inherited = numbers.filter(number => number != "2").map(number => description_of(number))
+  inherited.any(each => each != input and is_pipes_end(each))
+}
+
+// Some shells, such as ksh, join a pipeline with sockets.
+fn is_pipe(stream: Path) -> Bool { io.stat(stream)?.kind is some(:pipe | :socket) }
+
+// It's empty for a descriptor that's closed, as the listing's own is by now.
+fn description_of(number: Str) -> Text {
+  io.read_text("{descriptions}/{number}") catch io.Error { reason: :missing, .. } { "" }
+}
+
+// Only a pipe's end goes one way and has no other flag, since whatever is opened by its name gets
+// O_LARGEFILE. Asking `io.stat` would need the right to read any file.
+fn is_pipes_end(description: Str) -> Bool {
+  description.lines().any(line => {
+    line.strip_prefix("flags:")?.trim().parse_digits(8) is some(flags)
+      and flags & ~(write_only | non_blocking) == 0
+  })
+}
+
+test is_pipes_end {
+  "pos:\t0\nflags:\t00\nmnt_id:\t15\n"      => true
+  "pos:\t0\nflags:\t04001\nmnt_id:\t15\n"   => true
+  "pos:\t0\nflags:\t02\nmnt_id:\t9\n"       => false
+  "pos:\t0\nflags:\t0100000\nmnt_id:\t22\n" => false
+  ""                                        => false
 }
 
 // Whether anything can still write to it, however much is waiting to be read.

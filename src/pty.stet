@@ -93,6 +93,17 @@ pub fn Pty.hang_up(self) {
   for kind in [unix.SignalKind.hup, :cont] { _ = Exec.signal(@leader, kind, group: false) }
 }
 
+// Passes on SIGINT or SIGQUIT, as the key for it would. That key's echo would end the session if
+// the signal had ended the output's reader too, so it's only for a command such as sudo.
+pub fn interrupt(terminal: net.ConnId, kind: unix.SignalKind) {
+  :ok(group) = Exec.foreground(terminal) else return
+  if group > 1
+      and ProcessControl.signal_group(group, kind) is :failed(:denied)
+      and Exec.modes(terminal) is :ok(modes) {
+    _ = Net.write(terminal, [modes.character(if kind == :int { :intr } else { :quit })])
+  }
+}
+
 // Returns the exit code of a leader that had to be killed.
 pub fn Pty.kill(self) -> u8 { leader.kill(@leader) }
 

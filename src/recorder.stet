@@ -50,6 +50,7 @@ pub fn record(path: Path, appends: Bool, program: Setting, arguments: [Text]) ->
     Pty.wait_for_jobs_output,
     Pty.read_waiting_output,
     Pty.has_jobs,
+    pty.interrupt,
   ]
 
   // These say when they may change the modes of the person's terminal.
@@ -103,6 +104,8 @@ pub fn record(path: Path, appends: Bool, program: Setting, arguments: [Text]) ->
     io.File.stat,
     io.File.size,
     io.File.sync,
+    io.list_names,
+    io.read_text,
     io.stat,
     io.sync_parent,
     io.remove,
@@ -142,10 +145,18 @@ pub fn record(path: Path, appends: Bool, program: Setting, arguments: [Text]) ->
 
   keyboard = Keyboard.open()
 
+  // While the terminal is left alone, Ctrl-C and Ctrl-\ come as signals. They're the command's,
+  // unless it's just the last in a pipeline.
+  var stops: List<unix.SignalKind> = [:term, :hup], relayed: List<unix.SignalKind> = []
+  edit key_signals = if keyboard.has_other_pipes { relayed } else { stops }
+  key_signals.extend([:int, :quit])
+
   // Signals are caught first, so that no change of size is missed.
-  (outcome, _) = sockets.until_signal([:term, :hup, :int, :quit], stop_limit, () => {
-    sockets.receive_signals([:winch, :cont], signals => with Printed = TextFinder() {
-      run(path, appends, program, arguments, keyboard, signals)
+  (outcome, _) = sockets.until_signal(stops, stop_limit, () => {
+    sockets.receive_signals(relayed, interrupts => {
+      sockets.receive_signals([:winch, :cont], signals => with Printed = TextFinder() {
+        run(path, appends, program, arguments, keyboard, signals, interrupts)
+      })
     })
   })
 
@@ -159,6 +170,7 @@ fn run(
   arguments: [Text],
   keyboard: Keyboard,
   signals: sockets.SignalQueue,
+  interrupts: sockets.SignalQueue,
 ) -> Outcome {
   window = pty.own_window() else pty.usual_window
   modes = keyboard.modes()
@@ -183,6 +195,7 @@ fn run(
     () => {
       _ = tasks.all(
         () => keyboard.relay(terminal, modes.character(:eof)),
+        () => while interrupts.next() is some(kind) { pty.interrupt(terminal, kind) },
         () => journal.keep_synced(opened.file),
       )
     },

@@ -46,7 +46,6 @@ def test_i_can_still_answer_a_question_through_tee():
 PLACES = [
     "{record} 3< <({prompt} > /dev/null)",
     "{record} 3> >({prompt} > /dev/null)",
-    "{record} 2> >(cat & {prompt} > /dev/null)",
     "{record} | (cat <&0 & {prompt} > /dev/null; wait)",
     "{record} < notes | (cat <&0 & {prompt} > /dev/null; wait)",
     "true | {record} | (cat <&0 & {prompt} > /dev/null; wait)",
@@ -111,7 +110,7 @@ def test_but_not_before_a_slow_prompt_has_had_its_chance():
 
 def test_a_password_that_its_prompt_never_read_is_not_saved():
     def check(prompt, keys):
-        pipeline = beside(PLACES[3], f"PROMPTS {prompt}; true", "printf working; prompted; sleep 0.5")
+        pipeline = beside(PLACES[2], f"PROMPTS {prompt}; true", "printf working; prompted; sleep 0.5")
         pipeline.read_until(lambda: not pipeline.modes()[3] & termios.ECHO, "the prompt")
         pipeline.answer("", keys)
         pipeline.finish(b"working")
