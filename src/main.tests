@@ -864,6 +864,16 @@ test "two pages back come before the next command too" {
   })
 }
 
+test "a page that ends inside a wrapped line isn't joined to the next command" {
+  page = "$ less -X\nERROR 1 2  \x08\x1b[7mlog\x1b[m\x1b[K"
+  events = one_each_second([page, "\r\x1b[K$ ", "echo hi\n"]) + [resize(4000, 40, 4)]
+  with_events(events, columns: 10, rows: 4, scene: () => {
+    expect run_command("text f") == prints(["$ less -X", "ERROR 1 2", "$ echo hi"])
+    expect run_command("show f") == prints(["$ less -X", "ERROR 1 2", "$ echo hi"])
+    expect run_command("find f ERROR") == prints(["0:02.000  ERROR 1 2"])
+  })
+}
+
 test "completions that a shrinking window loses come before the finished command" {
   events = [
     print_at(1, "one\n$ cat f\nfoo\nfum\x1b[2;8H"),

@@ -4,7 +4,7 @@ import os
 import time
 import zlib
 
-from harness import OUTPUT_TAG, STOPS, Terminal, check_that_it_stops, contents, run, run_tests
+from harness import OUTPUT_TAG, STOPS, Terminal, check_that_it_stops, contents, run, run_tests, text
 
 SIZE = 25_000_000
 LIMIT = 10  # seconds
@@ -45,8 +45,8 @@ def printed_in_time(*arguments):
     return result.stdout
 
 
-def found(name, text):
-    return [line.split(b"  ", 1)[1] for line in printed_in_time("find", name, text).splitlines()]
+def found(name, wanted):
+    return [line.split(b"  ", 1)[1] for line in printed_in_time("find", name, wanted).splitlines()]
 
 
 def test_a_real_log_is_all_there():
@@ -85,6 +85,31 @@ def test_a_real_pagers_lines_come_before_the_next_command():
     before, after = run("text", "pager").stdout.split(b"$ echo hi\n")
     assert b"".join(b"entry %d\n" % n for n in range(25, 47)) in before
     assert after == b"hi\n$ exit\n"
+
+
+def test_a_page_that_ends_inside_a_wrapped_line_is_not_joined_to_the_next_command():
+    error = "ERROR " + " ".join(map(str, range(1, 51)))
+    with open("wrapped", "w") as file:
+        file.writelines(f"{line}\n" for line in [*range(1, 23), error, *range(1, 51)])
+    terminal = Terminal("record", "joined", "env", "LESS=", "bash", "--norc", "+o", "history")
+    long_command = ": " + "x" * 98
+    terminal.expect("ready> ")
+    terminal.type("less -X wrapped\r")
+    terminal.expect("ERROR")
+    terminal.expect("wrapped")
+    terminal.type("q")
+    terminal.expect("ready> ")
+    time.sleep(0.5)
+    terminal.type("echo next\r")
+    terminal.expect("ready> ")
+    for key in f"{long_command}\rexit\r":
+        terminal.type(key)
+        terminal.read_for(0.005)
+    assert terminal.wait_for_exit() == 0
+
+    assert text("joined")[23:27] == [error[:80], "ready> echo next", "next", f"ready> {long_command}"]
+    times = [run("find", "joined", word).stdout.split()[0] for word in ["ERROR", "echo next"]]
+    assert times[0] < times[1], times
 
 
 def test_a_flood_of_short_lines_in_a_large_window():
