@@ -1,6 +1,7 @@
 import random
 import ./recording { Event, Millis, Side }
 import ./samples { file_in_window, new_session, output, resize }
+import ./seeker { Seeker }
 
 fn transcript_of(columns: Side, rows: Side, events: [Event]) -> Transcript {
   Transcript(Recording.decode(file_in_window(columns, rows, events)))
@@ -296,6 +297,7 @@ test "however I page, the pager's lines are there once, and none follows my next
 
     text = transcript_of(10, pager.height, events).lines.map(line => line.text).join("\n")
     ending = "$ {command}{answer}\n$"
+    expect text.lines().has("$ {command}")
 
     // The resize can lose one of the typo's rows, which is then an empty line, and not the pager's.
     if has_typo and is_resized {
@@ -309,6 +311,46 @@ test "however I page, the pager's lines are there once, and none follows my next
       expect text.count("<{number}>") == Int(not is_erased)
     }
   }
+}
+
+// The lines of a transcript, which a window that's then made large enough has to show too.
+fn expect_lines(events: [Event], lines: [Text]) {
+  recording = Recording.decode(file_in_window(10, 4, events + [resize(1000, 99, 99)]))
+  expect Transcript(recording).lines.map(line => line.text) == lines
+
+  var seeker = Seeker(recording)
+  seeker.seek(1000)
+  expect seeker.screen().frame(0).text().trim_end() == lines.join("\n")
+}
+
+type RowCount = Int where 1 <= it <= 6
+type Leftover = Int where 1 <= it <= 8
+
+test "what replaces the last row of a wrapped line is a line of its own" (
+  rows: RowCount,
+  leftover: Leftover,
+) {
+  erase = each("\r\x1b[K", "\x1b[G\x1b[0K", "\x1b[2K\r", "\r\x1b[2K", "\r\x1b[J")
+
+  // The row may be outside those that scroll.
+  before = each("", "\x1b7\x1b[1;2r\x1b8", "\x1b7\x1b[3;4r\x1b8")
+  kept = "x".repeat(10 * rows)
+  events = [print(1, "{kept}{"y".repeat(leftover)}{before}"), print(2, "{erase}next")]
+  expect_lines(events, [kept, "next"])
+}
+
+test "so it is at the top of the window" {
+  kept = "x".repeat(10)
+  expect_lines([print(1, "{kept}y\n\n\nz\x1b[H\x1b[Knext")], [kept, "next", "", "", "z"])
+}
+
+test "a line that's typed straight through, or drawn again whole, stays one line" (rows: RowCount) {
+  at_edge = each("", " \r", " \x08", " \r\x1b[K")  // how a shell gets to the next row
+  line = "x".repeat(10 * rows) + "y"
+  expect_lines([print(1, "{"x".repeat(10)}{at_edge}".repeat(rows) + "y")], [line])
+
+  shown = "x".repeat(25)
+  expect_lines([print(1, shown), print(2, "\x1b[2K\x1b[A\x1b[2K\x1b[A\x1b[2K\r{line}")], [line])
 }
 
 // A slow model, which has every row that there ever was, from the top down.
