@@ -35,6 +35,8 @@ A silence plays for 2 seconds at most, and then the clock leaps to its end. The 
 
 **Transcripts.** `text` prints every line of the shell's screen from the top down, including those that scrolled off or were wiped by a clear or a reset. A line that wrapped is one line, and one that was rewritten in place appears as it was left. Spaces at a line's end are dropped, and so are empty rows at the bottom of a wiped screen or the last one. A full-screen program's own screen is left out. A line's time is the last moment at which its text changed, and `--times` puts it before each line that isn't empty. `--to` acts as if the recording had ended then, and `--from` starts at the first line whose time is that or later.
 
+A row that has text and is erased whole, by `ESC [K` from its first column or `ESC [2K` from any but its last, starts a new line, even if the line above had wrapped into it. So the command that replaces a pager's prompt is a line of its own. The limit is that a line is cut in two where its rest really does follow: if you page on in `less -X` from a page that ends inside a wrapped line, or delete a long command back to the start of a row and type on. A line that's typed straight through, or printed again from its start, stays whole.
+
 Lines that leave the screen by another way than its top are kept too, so a line that a pager such as `less -X` prints again is there again. One that leaves by the bottom of the screen or of a scroll region, or that a shrinking window loses, goes just after the last line above it whose time is no later than the moment at which it left. Such lines are taken from the top down. So a pager's lines come ahead of the command that you type after it, unless both came in the same millisecond. A row that leaves by the top of a scroll region stays after the row above it.
 
 **Searches.** `find` prints each of those lines that has the text, in order of time, and exits with 1 if there's none. It also gives each matching row of a full-screen program, such as tmux or `less`, at a moment when that row wasn't anywhere on its screen the moment before. The text isn't a pattern, and A to Z match in either case. Put `--` before one that starts with a dash. The player goes to the same matches. It shows that moment's usual screen, and the line in a second status row, since it may have scrolled off.
@@ -146,5 +148,5 @@ Escape sequences are interpreted by the terminal emulator in extra/tui, and noth
 | turns, pipe, printed, backlog | Sharing your terminal with the programs at the other ends of the command's pipes |
 | grid, seeker, timeline, player | The grid and its snapshots, shortened silences, and the controls |
 | transcript, lines, order, search | A recording's lines, their times and their order, and finding a text in them |
-| emulator, lexer, page, page_resize, row, cells, wrapping | The emulator that keeps only text, and forgets no row |
+| emulator, lexer, modes, page, page_resize, row, cells, wrapping | The emulator that keeps only text, and forgets no row |
 | playback, keys, viewer, viewport, status, offset | The player's terminal, keys and drawing |

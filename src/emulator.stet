@@ -5,8 +5,10 @@ import unicode
 import extra/tui { Style }
 import ./cells { Cell }
 import ./concealed { are_numbers }
-import ./lexer { Token }
+import ./grid { erases_whole_row }
+import ./lexer { Token, number_at }
 import ./lines { Line, Lines }
+import ./modes { Modes, span_in }
 import ./page { Page, Place }
 import ./pen { Pen }
 import ./recording { Millis, Window }
@@ -30,11 +32,6 @@ data Cursor {
   is_shifted: Bool = false,                 // whether it uses the second one
 }
 
-data Modes { wraps: Bool = true, inserts: Bool = false, line_feed_returns: Bool = false }
-
-// The rows that scroll.
-data Region { top: Size = 0, end: Size }
-
 // The shell's screen, while a full-screen program's own is in front of it.
 data Behind { page: Page, saved: Cursor }
 
@@ -45,15 +42,14 @@ pub type Emulator {
   saved: Cursor = Cursor {},
   last_char: Char = ' ',
   may_join: Bool = false,  // whether the next character can be more of an emoji
-  modes: Modes = Modes {},
-  region: Region,
+  modes: Modes,
   tab_stops: List<Bool>,  // by column
 }
 
 pub fn Emulator.new(window: Window) -> Emulator {
   Emulator {
     page: Page(window),
-    region: Region { end: window.rows },
+    modes: Modes(window.rows),
     tab_stops: List.filled_by(window.columns, is_usual_tab_stop),
   }
 }
@@ -67,6 +63,7 @@ pub fn Emulator.start_moment(edit self, time: Millis) {
 }
 
 pub fn Emulator.obey(edit self, token: Token) {
+  if token is not :char(_) { @modes.follow(token) }
   match token {
     :char(char) => @print(@in_current_set(char))
     :control(byte) => @obey_control(byte)
@@ -76,7 +73,7 @@ pub fn Emulator.obey(edit self, token: Token) {
     } else if last is 'h' | 'l' {
       for mode in concealed.private_modes(body) { @set_private_mode(mode, last == 'h') }
     } else if body == "!" and last == 'p' {
-      @reset_modes()
+      @reset_cursors()
     }
   }
 }
@@ -101,7 +98,7 @@ pub fn Emulator.resize(edit self, window: Window) {
     resize_page(edit shell.page, window, edit shell.saved, edit unused, is_in_front: false)
   }
 
-  @region = Region { end: window.rows }
+  @modes.resize(window.rows)
   @tab_stops =
     List.filled_by(window.columns, column => @tab_stops.get(column) else is_usual_tab_stop(column))
   @may_join = false
@@ -204,7 +201,7 @@ fn Emulator.join(edit self, char: Char) -> Bool {
 
 fn Emulator.wrap(edit self) {
   // Below the region, the last row is written over again.
-  has_next_row = @cursor.row < @page.height - 1 or @region.end == @page.height
+  has_next_row = @cursor.row < @page.height - 1 or @modes.region.end == @page.height
   leaves_gap = @cursor.column < @page.columns
   @line_feed()
   @cursor.column = 0
@@ -266,7 +263,10 @@ fn Emulator.obey_sequence(edit self, numbers: [u8], last: u8) {
     'g' if kind == 0 => @tab_stops[column] = false
     'g' if kind == 3 => @tab_stops = List.filled(columns, false)
     'J' => @erase_in_window(kind)
-    'K' => @erase_in_row(kind)
+    'K' => {
+      if erases_whole_row(kind, column, columns) { @page.start_line_if_written(row) }
+      @erase_in_row(kind)
+    }
     'X' => @page.erase_cells(row, column, column + cells, @has_background())
     '@' => @page.cells(row).insert(column, cells, columns, @has_background())
     'P' => @page.cells(row).delete(column, cells, columns, @has_background())
@@ -274,8 +274,7 @@ fn Emulator.obey_sequence(edit self, numbers: [u8], last: u8) {
     'b' => for _ in 0..min(count, columns) { @print(@last_char) }
     's' => @saved = @cursor
     'u' => @restore_cursor()
-    'r' => @set_region(count - 1, number_at(numbers, 1))
-    'h' | 'l' => for mode in numbers.split(';') { @set_mode(mode.to_int(), last == 'h') }
+    'r' if span_in(numbers, @page.height) is not none => @place_cursor(0, 0)
     'm' => {
       @cursor.style = @cursor.style.after_codes(numbers)
       @cursor.is_concealing = concealed.conceals_after(numbers, @cursor.is_concealing)
@@ -299,35 +298,42 @@ fn Emulator.move_to(edit self, column: Int, row: Int) {
 
 // It doesn't cross the region's top on its way up, or the region's bottom on its way down.
 fn Emulator.move_down(edit self, column: Int, rows: Int) {
-  first = if @cursor.row >= @region.top { @region.top } else { 0 }
-  end = if @cursor.row < @region.end { @region.end } else { @page.height }
+  first = if @cursor.row >= @modes.region.start { @modes.region.start } else { 0 }
+  end = if @cursor.row < @modes.region.end { @modes.region.end } else { @page.height }
   @move_to(column, (@cursor.row + rows).clamp(first, end - 1))
 }
 
 fn Emulator.place_cursor(edit self, column: Int, row: Size) {
   @move_to(
     column,
-    if @cursor.counts_from_region { min(@region.top + row, @region.end - 1) } else { row },
+    if @cursor.counts_from_region {
+      min(@modes.region.start + row, @modes.region.end - 1)
+    } else {
+      row
+    },
   )
 }
 
 fn Emulator.line_feed(edit self) {
-  if @cursor.row == @region.end - 1 { @page.scroll_up(@region.top, @region.end, @has_background()) }
+  if @cursor.row == @modes.region.end - 1 {
+    @page.scroll_up(@modes.region.start, @modes.region.end, @has_background())
+  }
+
   @move_down(@cursor.column, 1)
 }
 
 fn Emulator.reverse_line_feed(edit self) {
-  if @cursor.row != @region.top { return @move_down(@cursor.column, -1) }
+  if @cursor.row != @modes.region.start { return @move_down(@cursor.column, -1) }
 
-  @page.scroll_down(@region.top, @region.end, @has_background())
+  @page.scroll_down(@modes.region.start, @modes.region.end, @has_background())
   @may_join = false
 }
 
 // L and M insert and delete rows at the cursor, and S and T scroll the whole region.
 fn Emulator.move_rows(edit self, command: u8, count: Size) {
   is_at_cursor = command is 'L' | 'M'
-  (from, to) = (if is_at_cursor { @cursor.row } else { @region.top }, @region.end)
-  if not @region.top <= from < to { return }
+  (from, to) = (if is_at_cursor { @cursor.row } else { @modes.region.start }, @modes.region.end)
+  if not @modes.region.start <= from < to { return }
 
   if is_at_cursor { @move_to(0, from) }
   for _ in 0..min(count, to - from) {
@@ -339,27 +345,12 @@ fn Emulator.move_rows(edit self, command: u8, count: Size) {
   }
 }
 
-// An `end` of 0 means the window's.
-fn Emulator.set_region(edit self, top: Size, end: Size) {
-  region = Region { top, end: if end == 0 { @page.height } else { min(end, @page.height) } }
-  if region.end - region.top < 2 { return }
-
-  @region = region
-  @place_cursor(0, 0)
-}
-
-fn Emulator.set_mode(edit self, mode: Int?, is_on: Bool) {
-  if mode == 4 { @modes.inserts = is_on }
-  if mode == 20 { @modes.line_feed_returns = is_on }
-}
-
 fn Emulator.set_private_mode(edit self, mode: Int, is_on: Bool) {
   match mode {
     6 => {
       @cursor.counts_from_region = is_on
       @place_cursor(0, 0)
     }
-    7 => @modes.wraps = is_on
     47 | 1047 | 1049 => if is_on { @open_full_screen() } else { @close_full_screen() }
     else => {}
   }
@@ -370,7 +361,7 @@ fn Emulator.restore_cursor(edit self) {
   @move_to(@saved.column, @saved.row)
   if @saved.column == @page.columns { @cursor.column = @saved.column }  // It was about to wrap.
   if @cursor.counts_from_region {
-    @cursor.row = @cursor.row.clamp(@region.top, @region.end - 1)
+    @cursor.row = @cursor.row.clamp(@modes.region.start, @modes.region.end - 1)
   }
 }
 
@@ -389,18 +380,16 @@ fn Emulator.close_full_screen(edit self) {
 }
 
 // A soft reset, which leaves the text and the cursor's place alone.
-fn Emulator.reset_modes(edit self) {
+fn Emulator.reset_cursors(edit self) {
   @cursor = Cursor { column: @cursor.column, row: @cursor.row }
   @saved = Cursor {}
-  @modes = Modes { line_feed_returns: @modes.line_feed_returns }  // as on the grid
-  @region = Region { end: @page.height }
 }
 
 fn Emulator.reset(edit self) {
   @close_full_screen()
   @page.wipe(is_styled: false)
   @cursor = Cursor {}
-  @reset_modes()
+  @reset_cursors()
   @tab_stops = List.filled_by(@page.columns, is_usual_tab_stop)
   @last_char = ' '
 }
@@ -446,14 +435,4 @@ fn Emulator.erase_in_window(edit self, kind: Size) {
   } else if kind == 3 {
     @page.keep_at_most(0)
   }
-}
-
-// One that's left out is 0. A number may have details after a colon, which only a style uses.
-fn number_at(numbers: [u8], index: Size) -> Size {
-  var number = 0
-  for digit in (numbers.split(';').get(index) else return 0).cut(':').0 {
-    number = min(number * 10 + Int(digit - '0'), 0xffff)  // No window is that large.
-  }
-
-  number
 }

@@ -144,6 +144,16 @@ test "it has the same text as the grid, whatever is printed" (seed: u64) {
   for _ in 0..20 { expect any_difference(edit rng) is none }
 }
 
+// The grid takes short cuts within one piece of output.
+test "and however much of it comes at once" (seed: u64) {
+  var rng = random.new(seed)
+  for _ in 0..20 {
+    pieces = List.filled_by(8, _ => List.filled_by(8, _ => any_output(edit rng)).join([]))
+    steps = pieces.map(piece => Step.print(piece))
+    expect plainest_difference(any_window(edit rng, 1), steps) is none
+  }
+}
+
 test "the same rows come back as on the grid, when there are more than it keeps" {
   log = List.filled_by(400, number => "{number} {"x".repeat(number % 30)}\r\n").join("")
   var steps: List<Step> = [:print(log.bytes)]

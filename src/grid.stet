@@ -1,98 +1,138 @@
 // The player's grid of characters. It's extra/tui's emulator, with the rules that a recording adds.
-import extra/tui { Pane, Style }
+import extra/tui { Pane, Run, Style }
+import ./concealed { are_numbers }
+import ./lexer { Lexer, Token, number_at }
+import ./modes { Modes }
 import ./recording { Window }
 
 const escape = 0x1b
-const cancel = 0x18
-const substitute = 0x1a
-const delete = 0x7f
+const cancel = "\x18"
 
 // How many of the rows that scrolled off a resize can bring back.
 pub const kept_rows = 1000
 
-// The emulator skips a sequence whose numbers take up more.
-const max_number_bytes = 96
-
-// Where the output is, as far as those rules need to know. An escape starts a sequence anywhere.
-type Place = elsewhere | after_escape | in_numbers
-
 pub type Grid {
   pub readonly pane: Pane,
-  place: Place = :elsewhere,
-  numbers: List<u8> = [],  // what has followed ESC [
+  lexer: Lexer = Lexer(),  // It's only given commands, and no text.
+  modes: Modes,
 }
 
 // It keeps `rows_to_keep` of the rows that scroll off.
 pub fn Grid.new(window: Window, rows_to_keep: Size) -> Grid {
-  Grid { pane: Pane.new(window.columns, window.rows, rows_to_keep) }
+  Grid { pane: Pane.new(window.columns, window.rows, rows_to_keep), modes: Modes(window.rows) }
 }
 
 // Takes a command's output, which may be split anywhere.
 pub fn Grid.push(edit self, output: [u8]) {
-  var passed = 0, at = 0
+  var lexer = replace(edit @lexer, Lexer()), passed = 0, at = 0
+  var is_past_text = false  // If so, the cursor is surely not in the first column.
   while at < output.size {
-    if @place == :elsewhere { at += output[at..].find(escape) else break }
+    if not lexer.is_in_command() {
+      skipped = output[at..].find(escape) else break
+      at += skipped
+      if skipped > 0 {
+        is_past_text = lexer.is_in_text() and output[at - 1] is ' '..='~'
+      }
+    }
 
-    byte = output[at]
-    if @place == :after_escape and byte == 'k' {
+    if lexer.is_after_escape() and output[at] == 'k' {
       // The emulator doesn't know tmux's way to start a title, so it gets the usual one.
       @pass_on(output[passed..at])
       @pass_on("]2;")
       passed = at + 1
-    } else if @place == :in_numbers and byte == 'J' {
-      @pass_on(output[passed..at + 1])
-      @follow_erase()
-      passed = at + 1
     }
 
-    @follow(byte)
+    lexer.read(output[at..at + 1], token => {
+      // Colored logs are full of these, and asking where the cursor is takes time.
+      if token is :sequence(_, 'm') or (is_past_text and token is :sequence([], 'K')) { return }
+
+      is_past_text = false
+      @modes.follow(token)
+      if token is :sequence(numbers, last) and last is 'J' | 'K' and @has_rule_for(numbers) {
+        // The emulator has all of it but its last byte, so that's taken back.
+        @pass_on(output[passed..at])
+        @pass_on(cancel)
+        passed = at + 1
+        @erase(last, number_at(numbers, 0))
+      }
+    })
+
     at += 1
   }
 
   @pass_on(output[passed..])
+  @lexer = lexer
+}
+
+// Only a resize can show what these rules do, and a session with none keeps no rows.
+fn Grid.has_rule_for(self, numbers: [u8]) -> Bool {
+  @pane.max_scrollback_lines > 0 and are_numbers(numbers)
+}
+
+fn Grid.erase(edit self, command: u8, kind: Size) {
+  if command == 'J' { @erase_in_window(kind) } else { @erase_in_row(kind) }
 }
 
 // The recorded terminal has already answered the command's queries, so replies are dropped.
 fn Grid.pass_on(edit self, output: [u8]) { _ = @pane.push(output) }
 
-fn Grid.follow(edit self, byte: u8) {
-  if byte == escape {
-    @place = :after_escape
-  } else if byte == cancel or byte == substitute {
-    @place = :elsewhere
-  } else if byte < ' ' or byte == delete {
-    // Other controls don't interrupt a sequence.
-  } else if @place == :after_escape and byte == '[' {
-    @place = :in_numbers
-    @numbers.clear()
-  } else if @place == :in_numbers
-      and byte is '0'..='9' | ':' | ';'
-      and @numbers.size < max_number_bytes {
-    @numbers.push(byte)
-  } else {
-    @place = :elsewhere
-  }
-}
-
-// Call this after ESC [ `numbers` J. If that cleared the whole screen, the rows that had scrolled
-// off count as erased too. A full-screen program's own screen has none, so it leaves the shell's.
-fn Grid.follow_erase(edit self) {
+// If it clears the whole screen, the rows that had scrolled off count as erased too. A full-screen
+// program's own screen has none, so it leaves the shell's.
+fn Grid.erase_in_window(edit self, kind: Size) {
+  @pass_on("\x1b[{kind}J")
   if @pane.scrollback_size() == 0 { return }
 
-  (first, _) = @numbers.cut(';').0.cut(':')
-  kind = if first.is_empty() { 0 } else { first.to_int() }
   if kind == 2 or (kind == 0 and @is_cursor_in_corner()) { @pass_on("\x1b[3J") }
 }
 
-// Asking for the cursor's position is quick, but the answer may count from the top of a scroll
-// region. A frame has the true position, as long as the cursor is shown.
-fn Grid.is_cursor_in_corner(edit self) -> Bool {
-  if @pane.push("\x1b[6n") != "\x1b[1;1R" { return false }
+// A row that had text, and is erased whole, is no longer the rest of the line above it.
+fn Grid.erase_in_row(edit self, kind: Size) {
+  (column, reported_row) = @reported_cursor()
+  if not erases_whole_row(kind, column, @pane.columns) { return @pass_on("\x1b[{kind}K") }
 
-  var shown = copy @pane
-  _ = shown.push("\x1b[?25h")
-  shown.frame(0).cursor == (0, 0)
+  row = @origin() + reported_row
+  is_cut_off = @continues_line(row) and @row(row).any(run => not run.text.trim().is_empty())
+  @pass_on("\x1b[{kind}K")
+  if not is_cut_off { return }
+
+  // These two are the emulator's ways to start a line, and they erase nothing else.
+  if row == 0 { return @pass_on("\x1b[1J") }
+
+  region = @modes.region
+  @pass_on("\x1b[{row};{row + 1}r\x1b[{@pane.rows}B\x1b[M\x1b[{region.start + 1};{region.end}r")
+  @pass_on("\x1b[{reported_row + 1};{column + 1}H")
 }
+
+// Whether ESC [ `kind` K does. The last column is left out, since the emulator doesn't tell whether
+// a cursor there is about to wrap.
+pub fn erases_whole_row(kind: Size, column: Size, columns: Size) -> Bool {
+  column < columns - 1 and (kind == 2 or (kind == 0 and column == 0))
+}
+
+// Counts from the top of the window.
+fn Grid.row(self, row: Int) -> List<Run> { @pane.row(@pane.lines_scrolled + row) }
+
+fn Grid.continues_line(self, row: Size) -> Bool {
+  if row == 0 and @pane.scrollback_size() == 0 { return false }
+  @row(row - 1).last()?.text.ends_with("\n") != true
+}
+
+// Returns its column, and its row as counted from the `origin`.
+fn Grid.reported_cursor(edit self) -> (Size, Size) {
+  report = @pane.push("\x1b[6n")
+  numbers = report[2..report.size - 1]
+  (number_at(numbers, 1) - 1, number_at(numbers, 0) - 1)
+}
+
+// The row that the cursor's place is counted from.
+fn Grid.origin(edit self) -> Size {
+  top = @modes.region.start
+  if top > 0 and @counts_from_region() { top } else { 0 }
+}
+
+fn Grid.counts_from_region(edit self) -> Bool { @pane.push("\x1b[?6$p") == "\x1b[?6;1$y" }
+
+fn Grid.is_cursor_in_corner(edit self) -> Bool { @reported_cursor() == (0, 0) and @origin() == 0 }
 
 // Wraps the lines again, and fills the window with the rows that had scrolled off. A full-screen
 // program's own screen has none of those.
@@ -100,6 +140,7 @@ pub fn Grid.resize(edit self, window: Window) {
   if (window.columns, window.rows) == (@pane.columns, @pane.rows) { return }
 
   @pane.resize(window.columns, window.rows)
+  @modes.resize(window.rows)
 
   // That can leave empty rows below the cursor. A pane that grows gets rows back at the top, and
   // one that shrinks drops those below the cursor first, so doing both trades the one for the

@@ -26,6 +26,13 @@ pub type Lexer {
 
 pub fn Lexer.new() -> Lexer { Lexer {} }
 
+pub fn Lexer.is_in_text(self) -> Bool { @place == :text }
+
+pub fn Lexer.is_after_escape(self) -> Bool { @place == :after_escape }
+
+// If not, no command can come before the next escape.
+pub fn Lexer.is_in_command(self) -> Bool { @place is :after_escape | :in_escape | :in_sequence }
+
 // Takes output that may be split anywhere.
 pub fn Lexer.read(edit self, output: [u8], handle: fn(Token)) {
   for byte in output {
@@ -84,4 +91,15 @@ fn Lexer.read_command(edit self, byte: u8, handle: fn(Token)) {
     if @body.size > max_body_bytes { return }
     handle(if is_sequence { :sequence(@body, byte) } else { :escape(@body, byte) })
   }
+}
+
+// Returns one of a sequence's numbers. One that's left out is 0. A number may have details after a
+// colon, which only a style uses.
+pub fn number_at(numbers: [u8], index: Size) -> Size {
+  var number = 0
+  for digit in (numbers.split(';').get(index) else return 0).cut(':').0 {
+    number = min(number * 10 + Int(digit - '0'), 0xffff)  // No window is that large.
+  }
+
+  number
 }

@@ -50,6 +50,12 @@ pub fn Lines.end_line(edit self) {
   @complete.push(line)
 }
 
+// Ends any unfinished line, which lost the rest of its text at this time.
+pub fn Lines.cut_line(edit self, time: Millis) {
+  if edit @unfinished is some(line) { line.time = time }
+  @end_line()
+}
+
 // The lines in the transcript's order.
 pub fn Lines.into_list(take self) -> List<Line> {
   @end_line()

@@ -114,6 +114,16 @@ pub fn Page.start_line(edit self, row: Size) {
   above.cut_from_next()
 }
 
+// Call this before a whole row is erased. What replaces its text, such as a pager's prompt, is a
+// new line. A row that has none yet stays in its line, since zsh erases each one that it wraps
+// into.
+pub fn Page.start_line_if_written(edit self, row: Size) {
+  index = @top() + row
+  if @rows[index].cells.is_blank() { return }
+
+  if index == 0 { @finished.cut_line(@now) } else { @start_line(row) }
+}
+
 // An erase that reaches the end of a row ends its line there.
 pub fn Page.erase_cells(edit self, row: Size, from: Size, to: Size, is_styled: Bool) {
   @cells(row).erase(from, to, is_styled)

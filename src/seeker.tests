@@ -203,7 +203,7 @@ const scrolling: List<Str> = [
   "word", "日本語", "\n", "\r", "\x08", "\t", "\x1bM", "\x1bD", "\x1bE", "\x1bc", "\x1b7", "\x1b8",
   "\x1b[H", "\x1b[9A", "\x1b[2S", "\x1b[2T", "\x1b[2L", "\x1b[2M", "\x1b[J", "\x1b[1J", "\x1b[2J",
   "\x1b[3J", "\x1b[1;2r", "\x1b[2;3r", "\x1b[r", "\x1b[99b", "\x1b[41m", "\x1b[?6h", "\x1b[?7l",
-  "\x1b[?45h", "\x1b[?3h", "\x1b[?47h", "\x1b[?1049h", "\x1b[?1049l", "\x1bk",
+  "\x1b[?45h", "\x1b[?3h", "\x1b[?47h", "\x1b[?1049h", "\x1b[?1049l", "\x1bk", "\x1b[K", "\x1b[2K",
 ]
 
 type Scrolling = Int where 0 <= it < scrolling.size
