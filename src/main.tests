@@ -733,6 +733,28 @@ test "text leaves out a full-screen program's own screen" {
   })
 }
 
+fn panes() -> List<Event> {
+  [
+    print_at(0, "\x1b[?1049hAAAA|1111\nBBBB|2222\nCCCC|3333"),
+    output(1000, "\x1b[?69h\x1b[6;9s\x1b[3;6H\n"),
+  ]
+}
+
+test "a pane that scrolls between margins leaves the one beside it alone" {
+  with_events(each(panes(), byte_by_byte(panes())), columns: 9, rows: 3, scene: () => {
+    expect run_command("show f --at 1") == prints(["AAAA|2222", "BBBB|3333", "CCCC|"])
+    expect run_command("find f 3333") == prints(["0:00.000  CCCC|3333", "0:01.000  BBBB|3333"])
+  })
+}
+
+test "in a transcript, what moves between margins is rewritten in place" {
+  events = [print_at(1, "A|1\nB|2\nC|2\nD|3"), output(2000, "\x1b[?69h\x1b[3;4s\x1b[S")]
+  with_events(events, rows: 4, scene: () => {
+    expect run_command("text f --times")
+      == prints(["0:02.000  A|2", "0:01.000  B|2", "0:02.000  C|3", "0:02.000  D|"])
+  })
+}
+
 fn no_match() -> CommandResult { CommandResult { exit_code: 1 } }
 
 test "find prints each line that has a text, in either case, and takes no pattern" {

@@ -3,10 +3,11 @@
 import itertools
 import os
 import signal
+import subprocess
 import termios
 import time
 
-from harness import STOPS, Terminal, check_that_it_stops, run, run_tests, show
+from harness import STOPS, Terminal, check_that_it_stops, contents, run, run_tests, show
 
 
 def test_a_silence_is_shortened_and_the_terminal_is_restored():
@@ -179,6 +180,28 @@ def test_jumps_do_not_replay_every_resize_of_a_dragged_window():
     terminal.type("\x04")
     assert terminal.wait_for_exit() == 0
     check_that_jumps_do_not_replay("dragged", "got step499")
+
+
+def test_tmux_shows_the_same_panes_with_margins_as_without():
+    flood = "for i in $(seq 40); do printf '\\033[3%dmx%d é日\\n' $((i % 8)) $i; sleep .02; done"
+    screens = []
+    for name, options in {"plain": [], "margins": ["-T", "margins"]}.items():
+        terminal = Terminal(
+            "record", name, "tmux", "-S", f"{name}.socket", "-f", "/dev/null", "-u", *options,
+            "new", "seq 5; exec sleep 30", ";", "set", "status", "off", ";",
+            "splitw", "-h", f"sleep 1; {flood}; echo finished; exec sleep 30",
+        )
+        try:
+            terminal.expect("finished")
+            terminal.read_for(0.3)
+            screens.append(show(name))
+        finally:
+            subprocess.run(["tmux", "-S", f"{name}.socket", "kill-server"])
+        terminal.wait_for_exit()
+
+    assert b"\x1b[?69h" in contents("margins")
+    assert [row[0] for row in screens[1].splitlines()[:5]] == list("12345"), screens[1]
+    assert screens[0] == screens[1] and screens[1].count("│") == 24, screens
 
 
 run_tests(globals())
