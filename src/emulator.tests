@@ -93,7 +93,7 @@ const commands: List<Str> = [
   "\x1bktitle\x1b\\", "\x1bM", "\x1b7", "\x1b8", "\x1bc", "\x1b[!p", "\x1b(0", "\x1b(B", "\x1b)0",
   "\x0e", "\x0f", "\x1b[?1049h", "\x1b[?1049l", "\x1b[?47h", "\x1b[?1047l", "\x1b[1;2r",
   "\x1b[2;4r", "\x1b[4h", "\x1b[4l", "\x1b[20h", "\x1b[4;20l", "\x1b[?6h", "\x1b[?6l", "\x1b[?7h",
-  "\x1b[?25;7l",
+  "\x1b[?25;7l", "\x1b[?69h", "\x1b[?69l", "\x1b[?69h\x1b[2;4s", "\x1b[?69h\x1b[3s",
 ]
 
 const numbers: List<Str> = [
