@@ -54,6 +54,7 @@ None.
 - A damaged event ends a recording as a cut does, since every later screen depends on it.
 - A title shows nothing, including a tmux window's (`ESC k`). It ends at a bell or at the next escape sequence.
 - Clearing the shell's whole screen, by `ESC [2J` or by erasing down from its top left corner, erases the rows that had scrolled off. Rows that scroll off afterward come back as usual. Clearing a full-screen program's own screen doesn't count.
+- A resize or a reset takes any left and right margins away. A line that wraps at a margin counts as two. Of xterm's commands for columns and rectangles, only the margins are known.
 - A resize to the size that the window already has changes nothing.
 - If the window is resized while an editor is open, the shell's screen behind it is wrapped again. Any empty rows below its cursor are only filled at the first resize after the editor has closed.
 - If a window gets too small for the rows from the cursor down, the last of them are lost. They never scrolled off, so they don't come back, though the transcript has them.

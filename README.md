@@ -52,6 +52,8 @@ A search can't find:
 
 **Resizes.** After any resize, the lines are wrapped again, and those that had scrolled off come back to fill the window. In every recording, the last 1,000 rows that scrolled off can come back, unless the command erased them or cleared the shell's whole screen, as `clear` and Ctrl-L do. A line that wraps counts as several rows, so a very narrow window keeps fewer lines. A full-screen program's own screen isn't wrapped or filled, since it draws that again itself.
 
+**Panes.** The player has xterm's left and right margins, which tmux sets to scroll a pane that's beside another. Only the text between them moves. A transcript counts that as rewriting those rows in place, so it doesn't keep what scrolls out.
+
 **Redirected output.** Take care with `record f COMMAND > out` or `| tee log`: that output is what a terminal would get. It has the command's prompts and errors, the echo of your keys, and CR LF at the end of each line. So with a file you won't see a prompt, and can't tell when it's safe to type a password. Wherever the output goes, the recorder shows each key on your terminal if the command's echoes it, so if you see your password, it has been saved. With `tee`, you see such keys twice. A shell or an editor prints your keys itself, and those only go to the output. The recorder looks at the echo as it hands keys over, so it can miss those that arrive in the instant when echo comes on, or the end of a paste of over 4 KB that the command hadn't read by then.
 
 **Jobs that are left.** When the command ends by itself, the jobs that it leaves run on, such as the `tee` of a script that begins `exec > >(tee job.log)`. `record` exits at once if none of them has its terminal. Otherwise it shows and saves what they print for one more second. Anything later is dropped, and neither shown nor saved: a small process keeps the terminal open until the last job has closed it, so that printing doesn't fail. From then on, a job that reads that terminal gets the end of its input, and it can't open /dev/tty anew.
@@ -79,7 +81,7 @@ Keys that you type meanwhile wait for the command. But if an earlier prompt has 
 
 **Crashes.** If the recorder is killed, the file has all that was shown. A power cut loses about the last second. The recording plays up to its last complete event, and the player says that it's cut off.
 
-**Size.** The player has no limit on memory, and a made-up file of 870 KB took 1.3 GB. It holds the whole recording, which for a plain log takes about twice the file's size. A session of single keys took 5 times its size, and a densely colored log with a resize 14 times. It makes its snapshots while it plays, at 2 to 30 MB a second, and after that a jump in a 25 MB log takes about 3 ms, or 140 ms in a flood of very short lines in a large, resized window. A jump past the last snapshot has to wait for them, which took 9 seconds for the end of a 200 MB recording. Resizes add to that wait, since each wraps the kept rows again. With 1,000 rows of long lines, each took 2 to 6 ms and about 25 KB, and once their snapshots were made, a jump among thousands of them took 60 ms at most. A transcript or a search of a 25 MB log takes 1 to 2 seconds and some 100 to 400 MB. With 2,000 resizes it took 3.5 seconds, and 3 million short lines on a colored background in a wide window took 7.5. Paging back and forth took 1 to 3 seconds, or 6 with one-letter lines in a window of 2,000 rows. The player makes the transcript at your first search and keeps it, and going to a match is a jump like any other. `--append` reads the whole recording before it starts the command, which for 500 MB took 0.7 seconds and, briefly, 1.1 GB.
+**Size.** The player has no limit on memory, and a made-up file of 870 KB took 1.3 GB. It holds the whole recording, which for a plain log takes about twice the file's size. A session of single keys took 5 times its size, and a densely colored log with a resize 14 times. It makes its snapshots while it plays, at 2 to 30 MB a second, and after that a jump in a 25 MB log takes about 3 ms, or 140 ms in a flood of very short lines in a large, resized window. A jump past the last snapshot has to wait for them, which took 9 seconds for the end of a 200 MB recording. Resizes add to that wait, since each wraps the kept rows again. With 1,000 rows of long lines, each took 2 to 6 ms and about 25 KB, and once their snapshots were made, a jump among thousands of them took 60 ms at most. A transcript or a search of a 25 MB log takes 1 to 2 seconds and some 100 to 400 MB. With 2,000 resizes it took 3.5 seconds, and 3 million short lines on a colored background in a wide window took 7.5. Scrolling between margins is slow: 20,000 such scrolls in a window of 200 by 50 took 4 seconds to make snapshots of, and 1 to search, though a jump among them is quick after that. Paging back and forth took 1 to 3 seconds, or 6 with one-letter lines in a window of 2,000 rows. The player makes the transcript at your first search and keeps it, and going to a match is a jump like any other. `--append` reads the whole recording before it starts the command, which for 500 MB took 0.7 seconds and, briefly, 1.1 GB.
 
 ## What's proved
 The *grid* is the player's own copy of the recorded screen, and an *event* is a piece of output, a resize, or a session's start or end. Throughout, drawing the grid, which key does what, and the words of each message are only tested. REVIEWS.md lists the known bugs, which are all in parts that aren't proved.
@@ -137,7 +139,7 @@ The *grid* is the player's own copy of the recorded screen, and an *event* is a 
 ## What's only tested
 Everything else, including the relaying of keys and resizes, signals, kills and power cuts, the drawing, how long a jump or a search takes, and that `q` and Ctrl-C stop a busy player. Nothing limits the time or memory that a hostile file can take until you stop it. While the file is first being read, which took 1.3 seconds for 440 MB, Ctrl-C works at once and `q` waits. If your terminal has stopped taking output, Ctrl-C takes some 5 seconds, and `q` waits for the terminal. The tests in src/ use a simulated machine, and the scripts in test/ use real pseudo-terminals and need Python 3 and `less`.
 
-Escape sequences are interpreted by the terminal emulator in extra/tui, and nothing proves that it, or the filter, agrees with your terminal. It shows no pictures or titles, and your terminal may bring back other lines after a resize. That emulator doesn't say which rows changed or were dropped, and is too slow to read at each moment, so transcripts come from a second one that keeps only text. Tests give both the same random output and resizes, and expect the same text. They differ on purpose in two ways: a transcript leaves out text in its background's color, and keeps the wide characters that the grid loses when the window is resized to one column.
+Escape sequences are interpreted by the terminal emulator in extra/tui, and nothing proves that it, or the filter, agrees with your terminal. It shows no pictures or titles, and your terminal may bring back other lines after a resize. That emulator doesn't say which rows changed or were dropped, and is too slow to read at each moment, so transcripts come from a second one that keeps only text. Tests give both the same random output and resizes, and expect the same text. They differ on purpose in two ways: a transcript leaves out text in its background's color, and keeps the wide characters that the grid loses when the window is resized to one column. Margins are added in front of both, and tested against a model of xterm, but not against xterm itself. The grid only gives a row's text, so if two parts of an emoji were put side by side in cells of their own, a scroll between margins joins them, and the rest of that row is out of place.
 
 ## Where things are
 | In src/ | What it has |
@@ -146,7 +148,7 @@ Escape sequences are interpreted by the terminal emulator in extra/tui, and noth
 | recorder, pty, keyboard, foreground, echo, journal, concealed, pen | Running a command, and saving what it prints |
 | roles, leader, keeper | The helper processes that let the command's jobs outlive it |
 | turns, pipe, printed, backlog | Sharing your terminal with the programs at the other ends of the command's pipes |
-| grid, seeker, timeline, player | The grid and its snapshots, shortened silences, and the controls |
+| grid, grid_margins, margins, seeker, timeline, player | The grid and its snapshots, shortened silences, and the controls |
 | transcript, lines, order, search | A recording's lines, their times and their order, and finding a text in them |
 | emulator, lexer, modes, page, page_resize, row, cells, wrapping | The emulator that keeps only text, and forgets no row |
 | playback, keys, viewer, viewport, status, offset | The player's terminal, keys and drawing |

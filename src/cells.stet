@@ -90,6 +90,25 @@ pub fn Cells.delete(edit self, column: Size, count: Size, columns: Size, is_styl
   @items.grow_by(count, Cell { is_styled })
 }
 
+// A wide character that's only half in the range leaves a blank.
+pub fn Cells.between(self, from: Size, to: Size) -> List<Cell> {
+  var part = copy @items[min(from, @items.size)..min(to, @items.size)]
+  if part.first()?.part == :right { part[0] = Cell { is_styled: part[0].is_styled } }
+  if edit part.last() is some(last) and last.part == :left {
+    last = Cell { is_styled: last.is_styled }
+  }
+
+  part
+}
+
+// Writes whole characters over cells that have just been erased.
+pub fn Cells.paste(edit self, column: Size, take cells: List<Cell>) {
+  if cells.is_empty() { return }
+
+  @pad_to(column + cells.size)
+  for offset, cell in take cells { @items[column + offset] = cell }
+}
+
 // Returns the column at which the character that covers this one starts.
 pub fn Cells.start_of(self, column: Size) -> Size {
   if @items.get(column)?.part == :right { column - 1 } else { column }

@@ -19,6 +19,9 @@ const max_parameter_bytes = 1024
 // The player's grid skips a sequence that has more, though other terminals may obey it.
 const max_agreed_parameter_bytes = 96
 
+// While this mode is on, a terminal that has margins takes ESC [s to set them, and saves nothing.
+pub const margins_mode = 69
+
 // Where the output is, in the syntax of ECMA-48. A `string` is a title, a picture or the like.
 type Place = text | after_escape | in_escape | in_control_sequence | in_string
 
@@ -30,6 +33,7 @@ pub type Tracker {
   place: Place = :text,
   is_concealing: Bool = false,
   is_on_alternate_screen: Bool = false,
+  allows_margins: Bool = false,
   saved: [Bool; 2] = [false, false],  // `is_concealing`, as saved with each screen's cursor
   pens: [Pen; 2] = [Pen {}, Pen {}],  // by Reader
   parameters: List<u8> = [],
@@ -218,7 +222,7 @@ fn Tracker.follow_control_sequence(edit self, byte: u8) {
       for edit pen in @pens { pen.set_style("0") }
       @save_cursor()
     }
-    's' if @parameters.is_empty() => @save_cursor()
+    's' if @parameters.is_empty() and not @allows_margins => @save_cursor()
     'u' if @parameters.is_empty() => @restore_cursor()
     's' if are_numbers(@parameters) => @perhaps_save_cursor(:grid)
     'u' if are_numbers(@parameters) => @perhaps_restore_cursor(:grid)
@@ -247,6 +251,7 @@ fn has_stray_details(parameters: [u8]) -> Bool {
 // xterm saves the cursor whenever it's sent 1048 or 1049. The grid saves it on any move to the
 // alternate screen, which starts with the cursor that was saved before.
 fn Tracker.set_mode(edit self, mode: Int) {
+  if mode == margins_mode { @allows_margins = true }
   if mode is 47 | 1047 | 1049 and not @is_on_alternate_screen {
     @saved[1] = @saved[1] or @saved[0]
     edit on_grid = @pens[Int(Reader.grid)]
@@ -260,6 +265,7 @@ fn Tracker.set_mode(edit self, mode: Int) {
 
 // Likewise, xterm restores it for 1048 or 1049, and the grid on any move back.
 fn Tracker.reset_mode(edit self, mode: Int) {
+  if mode == margins_mode { @allows_margins = false }
   if mode is 47 | 1047 | 1049 and @is_on_alternate_screen {
     @is_on_alternate_screen = false
     if mode == 1049 { @restore_cursor() } else { @perhaps_restore_cursor(:grid) }

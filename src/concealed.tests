@@ -252,6 +252,13 @@ test "they agree after any saves, restores and resets, and visits to the other s
   expect first_to_fail(agreed_sequences + visits, pair => pair.agrees()) is none
 }
 
+test "setting margins doesn't replace a saved cursor that conceals" {
+  style = each("\x1b[8m", "\x1b[30;40m")
+  var filter = Filter()
+  expect not filter.blank_concealed("{style}\x1b7\x1b[m\x1b[?69h\x1b[s\x1b8hunter2")
+    .contains("hunter2")
+}
+
 test "they agree when colors are saved, restored and reset too" {
   colors: List<Str> = ["\x1b[30m", "\x1b[40m", "\x1b[1m", "\x1b[?1049h\x1b[m\x1b[?1049l"]
   expect first_to_fail(agreed_sequences + colors, pair => pair.agrees()) is none

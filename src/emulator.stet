@@ -8,7 +8,8 @@ import ./concealed { are_numbers }
 import ./grid { erases_whole_row }
 import ./lexer { Token, number_at }
 import ./lines { Line, Lines }
-import ./modes { Modes, span_in }
+import ./margins { Margins, Screen }
+import ./modes { Modes, Span, span_in }
 import ./page { Page, Place }
 import ./pen { Pen }
 import ./recording { Millis, Window }
@@ -43,6 +44,7 @@ pub type Emulator {
   last_char: Char = ' ',
   may_join: Bool = false,  // whether the next character can be more of an emoji
   modes: Modes,
+  margins: Margins = Margins(),
   tab_stops: List<Bool>,  // by column
 }
 
@@ -63,6 +65,27 @@ pub fn Emulator.start_moment(edit self, time: Millis) {
 }
 
 pub fn Emulator.obey(edit self, token: Token) {
+  if not @margins.needs(token) { return @obey_plainly(token) }
+
+  var margins = @margins
+  margins.obey(token, edit self)
+  @margins = margins
+}
+
+Emulator is Screen {
+  fn width(self) -> Size { @page.columns }
+  fn current_modes(self) -> Modes { @modes }
+  fn cursor_place(edit self) -> (Size, Size) { (@column(), @cursor.row) }
+  fn counts_from_region(edit self) -> Bool { @cursor.counts_from_region }
+  fn obey_without_margins(edit self, token: Token) { @obey_plainly(token) }
+
+  fn scroll(edit self, rows: Span, columns: Span, distance: Int) {
+    @page.rewrite_scrolled(rows, columns, distance, @has_background())
+    @last_char = ' '
+  }
+}
+
+fn Emulator.obey_plainly(edit self, token: Token) {
   if token is not :char(_) { @modes.follow(token) }
   match token {
     :char(char) => @print(@in_current_set(char))
@@ -99,6 +122,7 @@ pub fn Emulator.resize(edit self, window: Window) {
   }
 
   @modes.resize(window.rows)
+  @margins.resize()
   @tab_stops =
     List.filled_by(window.columns, column => @tab_stops.get(column) else is_usual_tab_stop(column))
   @may_join = false

@@ -93,7 +93,7 @@ const commands: List<Str> = [
   "\x1bktitle\x1b\\", "\x1bM", "\x1b7", "\x1b8", "\x1bc", "\x1b[!p", "\x1b(0", "\x1b(B", "\x1b)0",
   "\x0e", "\x0f", "\x1b[?1049h", "\x1b[?1049l", "\x1b[?47h", "\x1b[?1047l", "\x1b[1;2r",
   "\x1b[2;4r", "\x1b[4h", "\x1b[4l", "\x1b[20h", "\x1b[4;20l", "\x1b[?6h", "\x1b[?6l", "\x1b[?7h",
-  "\x1b[?25;7l", "\x1b[?69h", "\x1b[?69l", "\x1b[?69h\x1b[2;4s", "\x1b[?69h\x1b[3s",
+  "\x1b[?25;7l",
 ]
 
 const numbers: List<Str> = [
@@ -151,6 +151,31 @@ test "and however much of it comes at once" (seed: u64) {
     pieces = List.filled_by(8, _ => List.filled_by(8, _ => any_output(edit rng)).join([]))
     steps = pieces.map(piece => Step.print(piece))
     expect plainest_difference(any_window(edit rng, 1), steps) is none
+  }
+}
+
+const margin_commands: List<Str> = [
+  "\x1b[?69h\x1b[2;4s", "\x1b[?69h\x1b[3s", "\x1b[?69h", "\x1b[?69l",
+]
+
+// The grid only gives a row's text, so when it scrolls between margins, it takes any two of these
+// that are side by side for one emoji, even if they have cells of their own.
+const emoji_parts: List<Str> = ["\u{200d}", "🏽", "🇩"]
+
+test "and between margins" (seed: u64) {
+  var rng = random.new(seed)
+  for _ in 0..20 {
+    window = any_window(edit rng, 1)
+    steps = List.filled_by(40, index => if index % 6 == 0 {
+      Step.print(any_of(edit rng, margin_commands).bytes)
+    } else {
+      any_step(edit rng, is_ascii: false)
+    })
+
+    whole = steps.filter(
+      step => not (step is :print(bytes) and emoji_parts.any(part => bytes.contains(part)))
+    )
+    expect plainest_difference(window, whole) is none
   }
 }
 

@@ -1,8 +1,12 @@
 // The player's grid of characters. It's extra/tui's emulator, with the rules that a recording adds.
+part grid_margins
+
+import unicode
 import extra/tui { Pane, Run, Style }
 import ./concealed { are_numbers }
 import ./lexer { Lexer, Token, number_at }
-import ./modes { Modes }
+import ./margins { Margins, Screen }
+import ./modes { Modes, Span }
 import ./recording { Window }
 
 const escape = 0x1b
@@ -13,8 +17,11 @@ pub const kept_rows = 1000
 
 pub type Grid {
   pub readonly pane: Pane,
-  lexer: Lexer = Lexer(),  // It's only given commands, and no text.
+  lexer: Lexer = Lexer(),
+  is_lexing_all: Bool = false,  // If so, the emulator gets whole tokens, and not the output itself.
   modes: Modes,
+  margins: Margins = Margins(),
+  pub readonly cells_read: Int = 0,  // to scroll between margins, which is slow
 }
 
 // It keeps `rows_to_keep` of the rows that scroll off.
@@ -24,9 +31,26 @@ pub fn Grid.new(window: Window, rows_to_keep: Size) -> Grid {
 
 // Takes a command's output, which may be split anywhere.
 pub fn Grid.push(edit self, output: [u8]) {
-  var lexer = replace(edit @lexer, Lexer()), passed = 0, at = 0
-  var is_past_text = false  // If so, the cursor is surely not in the first column.
+  var lexer = replace(edit @lexer, Lexer()), at = 0
   while at < output.size {
+    if @is_lexing_all {
+      lexer.read(output[at..at + 1], token => @obey(token))
+      at += 1
+    } else {
+      at += @pass_until_margins(output[at..], edit lexer)
+    }
+
+    @is_lexing_all = @margins.are_set() or (@is_lexing_all and not lexer.is_in_text())
+  }
+
+  @lexer = lexer
+}
+
+// Passes output on as it is, apart from the commands that need more. Returns how much it took.
+fn Grid.pass_until_margins(edit self, output: [u8], edit lexer: Lexer) -> Size {
+  var passed = 0, at = 0
+  var is_past_text = false  // If so, the cursor is surely not in the first column.
+  while at < output.size and not @margins.are_set() {
     if not lexer.is_in_command() {
       skipped = output[at..].find(escape) else break
       at += skipped
@@ -47,30 +71,45 @@ pub fn Grid.push(edit self, output: [u8]) {
       if token is :sequence(_, 'm') or (is_past_text and token is :sequence([], 'K')) { return }
 
       is_past_text = false
-      @modes.follow(token)
-      if token is :sequence(numbers, last) and last is 'J' | 'K' and @has_rule_for(numbers) {
-        // The emulator has all of it but its last byte, so that's taken back.
-        @pass_on(output[passed..at])
-        @pass_on(cancel)
-        passed = at + 1
-        @erase(last, number_at(numbers, 0))
-      }
+      if not @margins.needs(token) and not @has_rule_for(token) { return @modes.follow(token) }
+
+      // The emulator has all of it but its last byte, so that's taken back.
+      @pass_on(output[passed..at])
+      @pass_on(cancel)
+      passed = at + 1
+      @obey(token)
     })
 
     at += 1
   }
 
+  if @margins.are_set() { return at }
+
   @pass_on(output[passed..])
-  @lexer = lexer
+  output.size
 }
 
-// Only a resize can show what these rules do, and a session with none keeps no rows.
-fn Grid.has_rule_for(self, numbers: [u8]) -> Bool {
-  @pane.max_scrollback_lines > 0 and are_numbers(numbers)
+fn Grid.obey(edit self, token: Token) {
+  var margins = @margins
+  margins.obey(token, edit self)
+  @margins = margins
 }
 
-fn Grid.erase(edit self, command: u8, kind: Size) {
-  if command == 'J' { @erase_in_window(kind) } else { @erase_in_row(kind) }
+fn Grid.obey_plainly(edit self, token: Token) {
+  @modes.follow(token)
+  match token {
+    :char(char) => @pass_on("{char}")
+    :control(byte) => @pass_on([byte])
+    :escape(body, last) => @pass_on(concat(["\x1b", body, [last]]))
+    :sequence(body, 'J') if @has_rule_for(token) => @erase_in_window(number_at(body, 0))
+    :sequence(body, 'K') if @has_rule_for(token) => @erase_in_row(number_at(body, 0))
+    :sequence(body, last) => @pass_on(concat(["\x1b[", body, [last]]))
+  }
+}
+
+// Only a resize can show what the rules for erasing do, and a session with none keeps no rows.
+fn Grid.has_rule_for(self, token: Token) -> Bool {
+  @pane.max_scrollback_lines > 0 and token is :sequence(body, 'J' | 'K') and are_numbers(body)
 }
 
 // The recorded terminal has already answered the command's queries, so replies are dropped.
@@ -127,10 +166,10 @@ fn Grid.reported_cursor(edit self) -> (Size, Size) {
 // The row that the cursor's place is counted from.
 fn Grid.origin(edit self) -> Size {
   top = @modes.region.start
-  if top > 0 and @counts_from_region() { top } else { 0 }
+  if top > 0 and @is_in_origin_mode() { top } else { 0 }
 }
 
-fn Grid.counts_from_region(edit self) -> Bool { @pane.push("\x1b[?6$p") == "\x1b[?6;1$y" }
+fn Grid.is_in_origin_mode(edit self) -> Bool { @pane.push("\x1b[?6$p") == "\x1b[?6;1$y" }
 
 fn Grid.is_cursor_in_corner(edit self) -> Bool { @reported_cursor() == (0, 0) and @origin() == 0 }
 
@@ -141,6 +180,7 @@ pub fn Grid.resize(edit self, window: Window) {
 
   @pane.resize(window.columns, window.rows)
   @modes.resize(window.rows)
+  @margins.resize()
 
   // That can leave empty rows below the cursor. A pane that grows gets rows back at the top, and
   // one that shrinks drops those below the cursor first, so doing both trades the one for the

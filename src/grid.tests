@@ -107,7 +107,7 @@ fn Xterm.take_step(edit self, edit rng: random.Rng) -> Text {
   switch = if is_on { "h" } else { "l" }
   match rng.below(26) {
     0..=5 => {
-      text = List.filled_by(2 * count, _ => "{Char("Aq3z"[rng.below(4)])}").join("")
+      text = List.filled_by(2 * count, _ => "{Char("Aq3Z"[rng.below(4)])}").join("")
       for letter in text.chars { @print(letter) }
       text
     }

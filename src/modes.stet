@@ -7,8 +7,12 @@ import ./lexer { Token, number_at }
 // Some rows or columns that are next to each other.
 pub data Span { start: Size = 0, end: Size }
 
+pub fn Span.size(self) -> Int { @end - @start }
+
+pub fn Span.has(self, place: Int) -> Bool { @start <= place < @end }
+
 pub type Modes {
-  height: Size,
+  pub readonly height: Size,
   pub readonly region: Span,  // the rows that scroll
   pub readonly wraps: Bool = true,
   pub readonly inserts: Bool = false,
@@ -53,5 +57,5 @@ pub fn span_in(numbers: [u8], size: Size) -> Span? {
     end: if last == 0 { size } else { min(last, size) },
   }
 
-  if span.end - span.start >= 2 { span } else { none }
+  if span.size() >= 2 { span } else { none }
 }

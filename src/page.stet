@@ -4,6 +4,7 @@ part page_resize
 import ./cells { Cell, Cells }
 import ./grid { kept_rows }
 import ./lines { Line, Lines }
+import ./modes { Span }
 import ./recording { Millis, Side, Window }
 import ./row { Row }
 import ./wrapping { Spot, Unwrapped }
@@ -196,6 +197,19 @@ pub fn Page.delete_row(edit self, from: Size, to: Size, is_styled: Bool) {
     above.add_lost(lost)
   } else {
     @finished.add_lost(lost)
+  }
+}
+
+// Moves a rectangle's text up, or down if `distance` is negative. Its rows stay where they are.
+pub fn Page.rewrite_scrolled(edit self, rows: Span, columns: Span, distance: Int, is_styled: Bool) {
+  for step in 0..rows.size() {
+    row = if distance > 0 { rows.start + step } else { rows.end - 1 - step }
+    is_filled = rows.has(row + distance)
+    @erase_cells(row, columns.start, columns.end, is_styled and not is_filled)
+    if is_filled {
+      moved = @rows[@top() + row + distance].cells.between(columns.start, columns.end)
+      @cells(row).paste(columns.start, moved)
+    }
   }
 }
 

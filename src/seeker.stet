@@ -16,6 +16,10 @@ const spacing_per_cell = 8
 // session counts the same, since it makes a whole grid.
 const resize_cost = 16 << 10
 
+// A few bytes can scroll a large rectangle between margins, so a snapshot also comes once that has
+// read this many cells for each byte of the spacing.
+const cells_per_byte = 32
+
 // The grid after the first `count` events. A snapshot is a copy of the whole Grid, and not what
 // `Pane.snapshot` returns, which leaves some of its state out.
 data Position { count: Size, grid: Grid }
@@ -147,7 +151,9 @@ pub fn Seeker.seek(edit self, moment: Millis) {
   // The first snapshot has a count of 0, so there's always one that isn't too far on.
   nearest = @snapshots[@snapshots.partition_point(snapshot => snapshot.count <= count) - 1]
   if not nearest.count <= @current.count <= count { @current = nearest }
-  if @current.count < count { @current = Frozen.of(played_to(@current, count, @recording)) }
+  if @current.count < count {
+    @current = Frozen.of(played_to(copy @current.value, count, @recording))
+  }
 }
 
 // How many events the snapshots cover so far.
@@ -165,7 +171,13 @@ pub fn Seeker.add_snapshot(edit self) {
   last = @snapshots[@snapshots.size - 1]
   spacing = @spacing else spacing_for(last.grid.pane)
   count = count_after(@recording.events, last.count, spacing)
-  @snapshots.push(Frozen.of(played_to(last, count, @recording)))
+  var next = played_to(last, last.count + 1, @recording)
+  while next.count < count
+      and (next.grid.cells_read - last.grid.cells_read) / cells_per_byte < spacing {
+    next = played_to(next, next.count + 1, @recording)
+  }
+
+  @snapshots.push(Frozen.of(next))
 }
 
 fn spacing_for(pane: Pane) -> Int {
@@ -189,13 +201,14 @@ fn count_after(events: [Event], count: Size, size: Int) -> Size {
   events.size
 }
 
-fn played_to(start: Position, count: Size, recording: Recording) -> Position {
+fn played_to(take start: Position, count: Size, recording: Recording) -> Position {
   proved require is_faithful(start, recording) and start.count <= count <= recording.events.size
 
   claim is_faithful(result, recording) and result.count == count
 
-  var grid = copy start.grid
-  for index in start.count..count {
+  first = start.count
+  var grid = take start.grid
+  for index in first..count {
     invariant identical(grid, played_from_start(recording, index))
 
     change = recording.events[index].change

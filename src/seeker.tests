@@ -45,6 +45,24 @@ test "nor many starts of sessions" {
   expect seeker.snapshots.map(snapshot => snapshot.count) == [0, 8, 16, 24]
 }
 
+test "nor many scrolls between margins" {
+  scrolls = List.filled_by(6, time => output(time, "\x1b[?69h\x1b[2s{"\x1b[S".repeat(200)}"))
+  var seeker = Seeker(Recording.decode(file_in_window(100, 10, scrolls)), spacing: 10_000)
+  while not seeker.has_all_snapshots() { seeker.add_snapshot() }
+  expect seeker.snapshots.map(snapshot => snapshot.count) == [0, 2, 4, 6]
+}
+
+test "a jump keeps the margins, and what's on its way between them" {
+  printed = "ab12\r\ncd34\x1b[?69h\x1b[3;4s\x1b[31m\x1b[4;3Hx日y\x1b[Tz\x1b[s\r\nend"
+  events = List.filled_by(printed.size, at => Event { time: at, change: :output([printed[at]]) })
+  var seeker = Seeker(recording_of(events), spacing: 100)
+  for moment in reverse 0..printed.size {
+    var grid = Grid(Window { columns: 20, rows: 4 }, 0)
+    grid.push(printed.bytes[..moment + 1])
+    expect_same_screen(seeker.frame_at(moment), grid.pane.frame(0))
+  }
+}
+
 // Pieces of output that leave state behind, including halves of a sequence and of a character.
 table Piece        | bytes: [u8] {
   word             | "word "
