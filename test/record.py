@@ -85,6 +85,18 @@ def test_no_stop_of_the_command_or_its_group_keeps_keys_from_it():
         assert terminal.wait_for_exit() == 0
 
 
+def test_nor_does_ctrl_z_at_a_child_that_tidies_up_before_it_stops():
+    with open("pager", "w") as pager:  # as less does, under git or man
+        pager.write("trap 'sleep 0.1; trap - TSTP; kill -TSTP $$; echo back' TSTP; echo started; read word; read word")
+    terminal = Terminal("record", "tidy", "sh", "-c", "sh pager; echo done")
+    terminal.expect("started")
+    terminal.type("\x1a")
+    terminal.expect("back")
+    terminal.type("\r\r")
+    terminal.expect("done")
+    assert terminal.wait_for_exit() == 0
+
+
 def test_hidden_typing_is_never_saved():
     hiders = {"no-echo": "stty -echo", "concealed": r"printf '\033[8m'", "outer": "true"}
     for name, hide in hiders.items():
