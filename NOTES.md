@@ -46,7 +46,7 @@ None.
 - The command doesn't get variables whose names begin with `STET_`.
 - A command that a key or its own signal ended has ended by itself too, so its jobs run on. They also do if the recorder is stopped in the second after that end. Keys that I type in that second don't go to them.
 - The command's parent is a helper of the recorder's, and not the recorder. Signaling it to stop ends the command as stopping the recorder does.
-- The recorded command itself can't be suspended: if it's stopped, even by `kill -STOP`, it's resumed at once. The jobs of a recorded shell can be.
+- The recorded command itself can't be suspended: if it's stopped, even by `kill -STOP`, it's resumed at once, and so is any child in its group that stops within a second of that. The jobs of a recorded shell can be.
 - If the recorder is told to stop, or its terminal or output closes, the command gets SIGHUP, and what it prints is still recorded. If it hasn't exited 2 seconds later, it's killed with its process group. If the recorder is killed, the command just gets SIGHUP.
 - If the file can't be written, the recorder says so at once and stops recording, but the session goes on. It then exits with 1.
 - If output can't be written, as to a file on a full disk, the session ends as if it had closed, and the recorder says so and exits with 1.

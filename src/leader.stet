@@ -16,6 +16,11 @@ import ./roles
 // How long the command gets to save its work when the recorder is told to stop.
 pub const hang_up_grace = 2s
 
+// A command's pager tidies up before it stops itself too, and nothing tells when it has. So after a
+// stop, the command's group is resumed a few more times.
+const later_resumptions = 4
+const resume_interval = 250ms
+
 type CannotStart { reason: Text }
 
 pub fn lead(words: [Text]) -> u8 {
@@ -121,13 +126,18 @@ pub fn kill(child: exec.Child) -> u8 {
 // Returns a child's exit code, or none if it's canceled first. One that stops is resumed, since its
 // terminal has no shell above it to do that, and the person's keys go nowhere else.
 pub fn wait_for_exit(child: exec.Child) -> u8? {
+  var resumptions_left = 0
   loop {
-    match Exec.wait(child) {
-      :stopped(_) => _ = Exec.signal(child, :cont, group: true)
+    patience = if resumptions_left > 0 { resume_interval } else { forever }
+    match tasks.limit_waits(patience, () => Exec.wait(child)) {
+      :stopped(_) => resumptions_left = later_resumptions
+      :timed_out if resumptions_left > 0 => resumptions_left -= 1
       :exited(code) => return exit_code_of(:exited(code))
       :killed(signal) => return exit_code_of(:killed(signal))
       :closed | :malformed | :timed_out | :canceled => return none
     }
+
+    _ = Exec.signal(child, :cont, group: true)
   }
 }
 
