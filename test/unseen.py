@@ -7,7 +7,7 @@ import subprocess
 import termios
 import time
 
-from harness import Terminal, check_each, contents, eventually, run_tests, saved_output
+from harness import Shell, Terminal, check_each, contents, eventually, run_tests, saved_output
 
 subprocess.run(["ssh-keygen", "-q", "-t", "ed25519", "-N", "hunter2", "-f", "key"], check=True)
 PUBLIC_KEY = contents("key.pub").split()[1]
@@ -78,6 +78,20 @@ def test_wherever_the_output_goes_a_key_is_shown_or_not_saved():
 
     cases = itertools.product(places, feeds)
     check_each(check, [(seed, *case) for seed, case in enumerate(cases)])
+
+
+def test_so_it_is_for_keys_that_were_pasted_with_the_line_that_starts_it():
+    # The shell has its echo off while it reads that line.
+    def check(number, place, start):
+        shell = Shell()
+        shell.type(f"$PROGRAM record pasted{number} sh -c 'echo name:; read n' {place}")
+        shell.type(f"{start}hunter2\r")
+        shell.expect(f"saved pasted{number}")
+        assert saved_output(f"pasted{number}").count(b"hunter2") == 1 and b"hunter2" in shell.output, place
+        shell.leave()
+
+    cases = itertools.product(["> /dev/null", "| cat > /dev/null"], ["\r", "& sleep 1; fg\r"])
+    check_each(check, [(number, *case) for number, case in enumerate(cases)])
 
 
 run_tests(globals())
