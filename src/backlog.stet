@@ -9,7 +9,8 @@ const max_looks_at_line = 5
 pub const end_mark = 0
 
 pub type Backlog {
-  pub readonly was_echo_off: Bool = false,
+  was_echo_off: Bool = false,
+  came_unwatched: Bool = false,  // whether what's waiting may have come while nobody looked
   pub readonly looks_at_input: Int = 0,  // how often what's waiting has been seen
   looks_at_hidden_line: Int = 0,  // how often what's waiting has been seen while echo was off
 }
@@ -17,11 +18,15 @@ pub type Backlog {
 pub fn Backlog.new() -> Backlog { Backlog {} }
 
 // Takes what can be seen without reading a key. A line only counts as input once it's finished.
-pub fn Backlog.look(edit self, is_echo_off: Bool, has_input: Bool) {
+pub fn Backlog.look(edit self, is_echo_off: Bool, has_input: Bool, follows_gap: Bool = false) {
   if is_echo_off { @was_echo_off = true }
+  @came_unwatched = has_input and (@came_unwatched or follows_gap)
   @looks_at_input = if has_input { @looks_at_input + 1 } else { 0 }
   if not has_input { @looks_at_hidden_line = 0 } else if is_echo_off { @looks_at_hidden_line += 1 }
 }
+
+// Whether the person's terminal showed all that's waiting, as far as looking can tell.
+pub fn Backlog.was_shown(self) -> Bool { not @was_echo_off and not @came_unwatched }
 
 // How many of the keys that were waiting are safe to echo. The rest may be a password.
 pub fn Backlog.safe_size(self, keys: [u8]) -> Size {

@@ -31,7 +31,8 @@ pub type Turns {
   first_asker: Int? = none,  // the process group that first asked for single or hidden keys
   is_holding: Bool = false,  // whether the recorder has made the person's terminal raw
   last_change: ModeChange? = none,
-  backlog: Backlog? = none,       // if the terminal has been left alone since keys were last read
+  backlog: Backlog? = none,  // if the terminal has been left alone since keys were last read
+  last_look: MonotonicTime,
   keys: List<u8> = [],            // those that the command's terminal hasn't had room for
   were_keys_shown: Bool = false,  // by the person's terminal, as they were typed
 }
@@ -43,7 +44,7 @@ pub fn Turns.new(
   take input: Pipe?,
   has_other_pipes: Bool,
 ) -> Turns {
-  Turns { own, command, echo, input, has_other_pipes }
+  Turns { own, command, echo, input, has_other_pipes, last_look: Clock.monotonic() }
 }
 
 // Relays keys for a moment if it's the command's turn, and otherwise leaves the terminal alone.
@@ -59,7 +60,7 @@ pub fn Turns.step(edit self) -> Bool {
   // Out of the command's turn, keys are never read while the person's terminal hides them.
   claim before Net.read_some(_) {
     last Turns.turn returned :command
-      or last Turns.turn returned :lines_left_over and last shows_lines returned true
+      or last Turns.turn returned :lines_left_over and last shows_lines(old @own) returned true
   }
 
   claim if old @is_holding and not @is_holding { Terminal.set_input_mode(:normal) called }
@@ -180,8 +181,13 @@ fn Turns.undo_stale_raw_modes(self) {
 }
 
 fn Turns.watch_backlog(edit self) {
+  // A shell has its echo off while it reads the line that starts or resumes the recorder.
+  now = Clock.monotonic()
+  follows_gap = @backlog is none or now - @last_look > answer_delay
+  @last_look = now
+
   var backlog = @backlog else Backlog()
-  backlog.look(has_echo_off(@own), Net.peek(@own) is :has_input)
+  backlog.look(has_echo_off(@own), Net.peek(@own) is :has_input, follows_gap)
   @backlog = backlog
 }
 
@@ -197,9 +203,9 @@ fn Turns.read_left_over_lines(edit self) {
   // A read gives one line, which has no line break if Ctrl-D ended it.
   var line = List<u8>()
   has_ended = not foreground.read_keys(@own, edit line)
-  if has_ended or line.last() is some(last) and last != '\n' { line.push(end_mark) }
+  if has_ended or line.last() is some(last) and last is not '\n' | '\r' { line.push(end_mark) }
   @take_waiting(line, backlog)
-  @were_keys_shown = not backlog.was_echo_off
+  @were_keys_shown = backlog.was_shown()
 }
 
 // Takes keys that were typed while the terminal was left alone.
