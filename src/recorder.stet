@@ -186,7 +186,13 @@ fn run(
   }
 
   io.print_error("rewind: recording to {opened.file.name} until {program} exits")
-  var session = Session { command, window, journal: Journal(opened) }
+  var session = Session {
+    command,
+    window,
+    journal: Journal(opened),
+    has_other_pipes: keyboard.has_other_pipes,
+  }
+
   terminal = session.command.terminal
   keyboard.make_raw()
   if opened.old_size is some(size) { session.carry_on(size) }
@@ -217,6 +223,8 @@ type Session {
   command: Pty,
   window: Window,
   journal: Journal,
+  has_other_pipes: Bool,
+  was_asking: Bool = false,
   has_warned: Bool = false,
   lost_output: io.Error? = none,
 }
@@ -298,12 +306,21 @@ fn Session.pass_on(edit self, output: [u8]) -> Bool {
   Printed.follow(output)
   @journal.add_output(output)
   @warn_once_of_failure()
+  if @has_other_pipes { @wait_for_change_of_turn() }
   io.write_stdout(output) catch e {
     if e.reason is not :closed | :canceled { @lost_output = e }
     return false
   }
 
   true
+}
+
+// A prompt mustn't appear before the person's terminal hides their keys. Nor must what follows it
+// reach another program, which may then ask, before the recorder has let go.
+fn Session.wait_for_change_of_turn(edit self) {
+  is_asking = turns.is_asking(@command.terminal)
+  if is_asking != @was_asking { _ = tasks.sleep(turns.time_to_change) }
+  @was_asking = is_asking
 }
 
 // The person shouldn't go on working in the belief that it's all being recorded.

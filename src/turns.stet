@@ -13,6 +13,9 @@ import ./printed { Printed }
 // Nothing tells the recorder when a terminal's modes change, so it looks this often.
 const look_interval = 20ms
 
+// By then it has looked, and acted.
+pub const time_to_change = 2 * look_interval + 10ms
+
 // A line is left for the others for this long, before it's taken for an answer to the command. One
 // that has printed nothing has asked nothing, so the line may be for a prompt that's still to come.
 const answer_delay = 100ms
@@ -135,12 +138,15 @@ fn Turns.turn(edit self) -> Turn {
   }
 }
 
+// Whether the command is asking for hidden or single keys.
+pub fn is_asking(command: net.Conn) -> Bool { Printed.has_text() and not shows_lines(command) }
+
 // A shell that has asked goes on wanting them while it runs a job, so that Ctrl-C just stops that.
 fn Turns.wants_each_key(edit self) -> Bool {
-  is_asking = not shows_lines(@command)
-  :ok(group) = Exec.foreground(@command) else return is_asking
-  if is_asking and @first_asker is none { @first_asker = group }
-  is_asking or (@first_asker is some(asker) and asker != group)
+  asks = is_asking(@command)
+  :ok(group) = Exec.foreground(@command) else return asks
+  if asks and @first_asker is none { @first_asker = group }
+  asks or (@first_asker is some(asker) and asker != group)
 }
 
 // Whether it's in its usual modes, which no password prompt leaves it in.

@@ -96,6 +96,20 @@ def test_and_the_command_gets_my_answer_to_any_kind_of_question_before_and_after
     check_each(check, itertools.product(PLACES, questions))
 
 
+def test_the_turn_has_changed_by_the_time_that_the_output_appears():
+    def check():
+        script = "sleep 0.3; stty -echo; printf secret:; read; stty echo; echo data; sleep 0.3"
+        pipeline = Pipeline(f"RECORD bash -c '{script}' | cat")
+        pipeline.expect("secret:")
+        assert pipeline.is_raw()
+        pipeline.type("\r")
+        pipeline.expect("data")
+        assert pipeline.modes() == pipeline.first_modes
+        pipeline.finish(b"secret:data\r\n")
+
+    check_each(check, [[]] * 4)
+
+
 def test_a_command_that_prints_no_question_gets_my_lines_too():
     pipeline = Pipeline("RECORD wc -l | cat")
     pipeline.answer("recording to", "one\rtwo\r\x04")
