@@ -34,7 +34,7 @@ None.
 - To see whether a named pipe's writers have already finished, the recorder opens it for writing as it starts, and closes it at once. If it isn't allowed to, it takes them to be still there.
 - While the recorder leaves the terminal alone, Ctrl-Z suspends it with the pipeline, though its command runs on. Ctrl-C and Ctrl-\ tell it to stop if piped input is its only pipe. If it has another, it passes their signals on to the command, whoever sent them. Output is shown under the terminal's own modes then, so a bare line feed usually starts a new line.
 - If another prompt is open just as the recorder takes the terminal or lets go, the modes from before both of them are the ones that are left at the end, so long as that prompt has finished by then.
-- A pipe that's only the recorder's standard error doesn't make it share my terminal, and nor does a named pipe or a socket that isn't its input or output. The command's other pipes count for the whole session, even once their programs have finished.
+- Besides its input and output, the recorder shares my terminal for any pipe that the command can read, and for one that it can write if an argument names it, as `>(…)` does. Other named pipes and sockets don't count. The command's other pipes count for the whole session, even once their programs have finished.
 - While my own echo is off, as after `stty -echo`, a command with other pipes gets no answer to a question that it would echo. If another prompt has had it off, an answer can show once more than usual.
 - Keys that another prompt left unread don't go to a command that would echo them. If the recorder saw my echo off while it left the terminal alone, and the command's is on, it drops a line that's unfinished at that moment, even one that I typed in sight. If a whole line lay unread with echo off for a tenth of a second or so, it drops all that's waiting. Other lines are passed on.
 - A command that started in the background with redirected input has its echo off, so after `fg` it counts as asking for keys as soon as it has printed text. It then competes with an earlier prompt, though the keys that it takes aren't echoed.

@@ -27,7 +27,8 @@ pub type Keyboard {
 
 fn Keyboard.is_shared(self) -> Bool { @piped_input is not none or @has_other_pipes }
 
-pub fn Keyboard.open() -> Keyboard {
+// `arguments` are the command's.
+pub fn Keyboard.open(arguments: [Text]) -> Keyboard {
   claim never uses network.io
 
   // Input that isn't a terminal is never taken for keys.
@@ -40,7 +41,7 @@ pub fn Keyboard.open() -> Keyboard {
       :ok(input) => Keyboard {
         source: :standard_input(input),
         echo: Echo.open(input),
-        has_other_pipes: pipe.has_other_pipes(),
+        has_other_pipes: pipe.has_other_pipes(arguments),
       }
       :failed(cause) => fail error.other("the terminal can't be opened: {cause}")
     }
@@ -49,7 +50,7 @@ pub fn Keyboard.open() -> Keyboard {
   if is_background_job_of_script() { return Keyboard { source: :nowhere } }
 
   :ok(opened) = Exec.open_stream("/dev/tty", :reads) else return Keyboard { source: :nowhere }
-  (echo, has_other_pipes) = (Echo.open(opened), pipe.has_other_pipes())
+  (echo, has_other_pipes) = (Echo.open(opened), pipe.has_other_pipes(arguments))
   Keyboard { source: :own_terminal(opened), echo, piped_input: Pipe.of_input(), has_other_pipes }
 }
 

@@ -10,6 +10,7 @@ import tasks
 const descriptions: Path = "/proc/self/fdinfo"
 
 // Some of the flags that one may have.
+const read_only = 0x0
 const write_only = 0x1
 const non_blocking = 0x800
 
@@ -33,15 +34,21 @@ pub fn Pipe.of_input() -> Pipe? {
 }
 
 // Whether the command has a pipe besides its input, as in `COMMAND | tee log` or `diff <(a) <(b)`.
-pub fn has_other_pipes() -> Bool {
+pub fn has_other_pipes(arguments: [Text]) -> Bool {
   if is_pipe("/dev/stdout") { return true }
 
   input = description_of("0")
   numbers = io.list_names(descriptions) catch io.Error { reason: :missing, .. } { return false }
+  numbers.any(number => {
+    description = description_of(number)
+    description != input and match pipes_end(description) {
+      none => false
+      some(:reads) => true
 
-  // The command doesn't get the recorder's standard error.
-  inherited = numbers.filter(number => number != "2").map(number => description_of(number))
-  inherited.any(each => each != input and is_pipes_end(each))
+      // Whatever started the person's shell may have left one of these open, for its log.
+      some(_) => arguments.any(argument => argument.contains("/fd/{number}"))
+    }
+  })
 }
 
 // Some shells, such as ksh, join a pipeline with sockets.
@@ -54,19 +61,22 @@ fn description_of(number: Str) -> Text {
 
 // Only a pipe's end goes one way and has no other flag, since whatever is opened by its name gets
 // O_LARGEFILE. Asking `io.stat` would need the right to read any file.
-fn is_pipes_end(description: Str) -> Bool {
-  description.lines().any(line => {
-    line.strip_prefix("flags:")?.trim().parse_digits(8) is some(flags)
-      and flags & ~(write_only | non_blocking) == 0
-  })
+fn pipes_end(description: Str) -> exec.Direction? {
+  line = try description.lines().first_where(line => line.starts_with("flags:"))
+  flags = try line.trim_prefix("flags:").trim().parse_digits(8)
+  match flags & ~non_blocking {
+    pipe.read_only => :reads
+    pipe.write_only => :writes
+    else => none
+  }
 }
 
-test is_pipes_end {
-  "pos:\t0\nflags:\t00\nmnt_id:\t15\n"      => true
-  "pos:\t0\nflags:\t04001\nmnt_id:\t15\n"   => true
-  "pos:\t0\nflags:\t02\nmnt_id:\t9\n"       => false
-  "pos:\t0\nflags:\t0100000\nmnt_id:\t22\n" => false
-  ""                                        => false
+test pipes_end {
+  "pos:\t0\nflags:\t00\nmnt_id:\t15\n"      => :reads
+  "pos:\t0\nflags:\t04001\nmnt_id:\t15\n"   => :writes
+  "pos:\t0\nflags:\t02\nmnt_id:\t9\n"       => none
+  "pos:\t0\nflags:\t0100000\nmnt_id:\t22\n" => none
+  ""                                        => none
 }
 
 // Whether anything can still write to it, however much is waiting to be read.

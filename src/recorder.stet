@@ -143,7 +143,7 @@ pub fn record(path: Path, appends: Bool, program: Setting, arguments: [Text]) ->
       and io.File.sync returned _
   }
 
-  keyboard = Keyboard.open()
+  keyboard = Keyboard.open(arguments)
 
   // While the terminal is left alone, Ctrl-C and Ctrl-\ come as signals. They're the command's,
   // unless it's just the last in a pipeline.

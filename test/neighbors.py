@@ -45,7 +45,7 @@ def test_i_can_still_answer_a_question_through_tee():
 # Ways for a prompt to run beside the recorder. Each shows the command's output.
 PLACES = [
     "{record} 3< <({prompt} > /dev/null)",
-    "{record} 3> >({prompt} > /dev/null)",
+    "{record} >({prompt} > /dev/null)",
     "{record} | (cat <&0 & {prompt} > /dev/null; wait)",
     "{record} < notes | (cat <&0 & {prompt} > /dev/null; wait)",
     "true | {record} | (cat <&0 & {prompt} > /dev/null; wait)",
@@ -139,6 +139,13 @@ def test_if_i_then_finish_its_line_it_is_shown_as_it_is_saved():
     pipeline.answer("timed out", "\r")
     pipeline.finish(f"name:\r\n{PASSWORD}\r\n".encode())
     assert PASSWORD.encode() in pipeline.output
+
+
+def test_a_pipe_that_was_left_open_for_a_log_does_not_count():
+    pipeline = Pipeline(f"RECORD {ASK} 3> >(cat) 2> >(cat)")
+    pipeline.wait_until_recorder_has_keys()
+    pipeline.type("ann\r")
+    assert pipeline.wait_for_exit() == 0 and pipeline.output.count(b"ann") == 2
 
 
 def test_ctrl_c_still_interrupts_the_command():
