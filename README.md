@@ -94,7 +94,7 @@ The *grid* is the player's own copy of the recorded screen, and an *event* is a 
 - Adding a session after a recording's events changes none of the grids that they gave, and from the session's start, each grid is the one that a recording of it alone would give. The same two rules for the transcript and for searches are only tested.
 - A new session's start is set later than every old event. The times that its events then get, the length of the break and the time of day are only tested.
 - `record` only opens or cuts an existing file with `--append`. Before a cut, it locks the file and reads it, and it cuts off nothing that could be read. It's only tested that it writes just after the old events, that it tells a cut-off file from a damaged one, and that the lock keeps other recorders out.
-- The command only starts once a file has been created or read as a recording, and a write and a sync have succeeded. That a refusal leaves every byte as it was is only tested.
+- The helper that starts the command only runs once a file has been created or read as a recording, and a write and a sync have succeeded. That a refusal leaves every byte as it was is only tested.
 
 **Searches**
 - A search looks through the transcript's lines, and the rows that were collected from full-screen programs. It gives each one that has the text, once, and no others. They're in order of time, and ties keep their order, with the transcript's first.
@@ -113,8 +113,8 @@ The *grid* is the player's own copy of the recorded screen, and an *event* is a 
 - If a write fails during the session, the recorder prints a warning before it goes on.
 
 **Pipes**
-- If standard input isn't a terminal, the command is started with that same input, and the recorder reads none of it. That the command gets your keys too is only tested.
-- If its input is a pipe, the recorder reads no key and changes none of your terminal's modes until the pipe has closed, or the command has printed text and has its echo off. If it then sees the echo come back on while the pipe is open, it puts your modes back and leaves your terminal alone again.
+- If standard input isn't a terminal, the recorder and each of its helpers hand that same input on to the command, and the recorder doesn't take it for your terminal. That it arrives whole, and that the command gets your keys too, are only tested.
+- If its input is a pipe, the recorder reads no key and changes none of your terminal's modes until the pipe has closed, or the command has printed text and has its echo off. If it then sees the echo come back on while the pipe is open, it leaves your terminal alone again, and puts your modes back unless it has been moved to the background.
 - If the command has other pipes, the recorder only takes your terminal once the command has printed text. Otherwise it reads a key only just after it has seen that your echo is on. That a prompt there gets your whole password, and that the command gets your answers, are only tested.
 - Telling a pipe from a file, what counts as text, how soon it looks, and which modes your terminal is left with are only tested.
 
@@ -132,12 +132,13 @@ The *grid* is the player's own copy of the recorded screen, and an *event* is a 
 **Your terminal and files**
 - Whatever is in the file, `play` draws only with printable characters, line breaks and sequences that place the cursor, set a style, a link or a mode, or clear or insert cells. So it can't set your title or clipboard, or make your terminal answer. That a recording can't choose a mode or a link is only tested.
 - `show`, `text` and `find` print no control character but the line break. That they print the right screen or lines is only tested, as is all that they and `play` print on standard error.
+- `show`, `text` and `find` only succeed if all that they printed was written, or is just waiting for a slow reader. The message and the exit code of a failure are only tested.
 - `play`, `show`, `text` and `find` write no file and run no program. `play` sets none of your terminal's modes itself, and leaves that to the standard library's full screen.
 - `record` itself replaces no file, and only removes one that it made. What `--append` may do to an existing one is under Carrying on.
 - `record` fails if a write of its output to a file or a pipe does, unless the reader had gone or the session was being stopped.
 
 ## What's only tested
-Everything else, including the relaying of keys and resizes, signals, kills and power cuts, the drawing, how long a jump or a search takes, and that `q` and Ctrl-C stop a busy player. Nothing limits the time or memory that a hostile file can take until you stop it. While the file is first being read, which took 1.3 seconds for 440 MB, Ctrl-C works at once and `q` waits. If your terminal has stopped taking output, Ctrl-C takes some 5 seconds, and `q` waits for the terminal. The tests in src/ use a simulated machine, and the scripts in test/ use real pseudo-terminals and need Python 3 and `less`.
+Everything else, including the relaying of keys and resizes, which jobs run on, recording in the background, signals, kills and power cuts, the drawing, how long a jump or a search takes, and that `q` and Ctrl-C stop a busy player. Nothing limits the time or memory that a hostile file can take until you stop it. While the file is first being read, which took 1.3 seconds for 440 MB, Ctrl-C works at once and `q` waits. If your terminal has stopped taking output, Ctrl-C takes some 5 seconds, and `q` waits for the terminal. The tests in src/ use a simulated machine, and the scripts in test/ use real pseudo-terminals and need Python 3, `less`, tmux, `ssh-keygen` and `openssl`.
 
 Escape sequences are interpreted by the terminal emulator in extra/tui, and nothing proves that it, or the filter, agrees with your terminal. It shows no pictures or titles, and your terminal may bring back other lines after a resize. That emulator doesn't say which rows changed or were dropped, and is too slow to read at each moment, so transcripts come from a second one that keeps only text. Tests give both the same random output and resizes, and expect the same text. They differ on purpose in two ways: a transcript leaves out text in its background's color, and keeps the wide characters that the grid loses when the window is resized to one column. Margins are added in front of both, and tested against a model of xterm, but not against xterm itself. The grid only gives a row's text, so if two parts of an emoji were put side by side in cells of their own, a scroll between margins joins them, and the rest of that row is out of place.
 

@@ -1,5 +1,7 @@
 # Reviews
 
+Bugs 1, 3, 6, 7, 8 and 10 have since been mended, within the limits that README.md gives, and so has the second half of 11. README.md now warns that redirected output has errors and CR LF.
+
 ## 2027-01-07, after `record --append`
 
 I ran the built program on real pseudo-terminals, and compared its screens with tmux's for bash, vim, less, top and watch. I tried prompts in and around pipelines, background jobs, text in several scripts, and the player's keys in windows down to 1 by 1. For files, I tried cuts, damage, links, pipes, one that's still being recorded, and one that's removed or overwritten meanwhile. I also tried 30 appenders at once, 15 killed sessions in a row, and some 20 MB of output in several shapes. Both rules for carrying on held in 3,000 random pairs of sessions, and nothing panicked.
