@@ -104,7 +104,7 @@ pub fn interrupt(terminal: net.ConnId, kind: unix.SignalKind) {
   }
 }
 
-// Returns the exit code of a leader that had to be killed.
+// Kills the leader, and returns its exit code.
 pub fn Pty.kill(self) -> u8 { leader.kill(@leader) }
 
 // Waits until there's output to add, or until it's canceled. A command may close its terminal and

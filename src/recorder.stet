@@ -345,6 +345,9 @@ fn Session.see_off_jobs(edit self) {
   if @command.has_jobs() and not tasks.uncanceled(1s, () => keeper.hand_over(@command.terminal)) {
     _ = Stderr.write("\r\nrewind: the jobs that are left can no longer print\r\n")
   }
+
+  // The command's use of the processor only counts as the recorder's if its leader is waited for.
+  _ = @command.kill()
 }
 
 // Passes on the output that's waiting.

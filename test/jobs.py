@@ -3,6 +3,7 @@
 import itertools
 import os
 import signal
+import sys
 import time
 
 from harness import PROGRAM, Terminal, check_each, contents, eventually, run, run_tests, text
@@ -112,6 +113,13 @@ def test_a_stop_before_the_command_ends_still_ends_its_jobs():
         terminal.process.send_signal(kind)
         terminal.wait_for_exit()
         eventually(lambda: not is_running(job))
+
+
+def test_the_commands_processor_time_still_counts_as_the_recorders():
+    before = os.times().children_user
+    busy = "import os\nwhile os.times().user < 0.5: sum(range(100_000))"
+    assert run("record", "busy", sys.executable, "-c", busy).returncode == 0
+    assert os.times().children_user - before > 0.4
 
 
 def test_nothing_of_the_recorder_outlasts_the_jobs():
