@@ -4,23 +4,18 @@
 None.
 
 ## Rules that must always hold
-1. What I type out of sight, such as a password, or pipe in is never in the recording, unless the command shows it. Hidden typing is whatever the terminal didn't show.
-2. Jumping to a moment shows exactly the screen that playing from the start would show, and stays instant in a long recording with resizes.
-3. If the recorder is killed, the recording plays up to its last complete event, and never shows a part of one.
-4. A long silence is shortened, but the clock still tells me when each thing really happened.
-5. Being recorded doesn't harm my work: my keys, input, output and window size get through unchanged, my terminal is left as it was, and no file is overwritten.
-6. Watching, reading or searching a recording can't take over my terminal, whatever is in the file. I can always stop the player and get my terminal back.
-7. The screen at a moment depends only on what had happened by then, however the output was split into events. A recording that's cut off shows the same screens as the whole one, up to its last complete event.
-8. A password that I type for another program in the pipeline, or in `<(…)`, reaches it whole and is never saved, unless the recorded command is asking for keys too.
-9. Every line that was printed on the shell's screen, and not overwritten or erased in place, is in the transcript exactly once, however fast it came and however the window was resized. It's in the screen's order, unless it left by a bottom edge as README.md describes.
-10. A search misses no matching line and invents none, and takes me to exactly the screen that playing from the start would show.
+1. What I type out of sight, such as a password, or pipe in is never in the recording, unless the command prints it. A key is out of sight if my terminal never showed it, wherever the output goes.
+2. A password that I type for another program in the pipeline, or in `<(…)`, reaches it whole and is never saved, unless the recorded command is asking for keys too.
+3. Being recorded doesn't harm my work. My keys, input, output and window size get through unchanged, my terminal is left as it was, and no file is overwritten. A command that ends by itself leaves the same jobs running as it would unrecorded.
+4. The clock tells me when each thing really happened, even where a long silence is shortened, and whether I recorded in the foreground or the background.
+5. The screen at a moment depends only on what had happened by then, however the output was split into events. So a jump, or a search, shows exactly the screen that playing from the start would. A jump is instant, even in a long recording with resizes.
+6. If the recorder is killed, the recording shows the same screens as the whole one would, up to its last complete event, and never a part of an event.
+7. Carrying on changes no screen, line or time that the recording already had. From the start of the new session, each screen is the one that a recording of that session alone would show.
+8. Every line that was printed on the shell's screen, and not overwritten or erased in place, is in the transcript exactly once, however fast it came and however the window was resized. It's in the screen's order, unless it left by a bottom edge as README.md describes.
+9. After I page back and quit a pager, none of its lines comes between my next command and that command's output, unless the last page back and that command came in the same millisecond.
+10. A search misses no matching line and invents none.
 11. Concealed text and titles are never in a transcript, and never found.
-12. After I page back and quit a pager, none of its lines comes between my next command and that command's output, unless the last page back and that command came in the same millisecond.
-13. Carrying on changes nothing that the recording already showed. Each screen, line and time up to its old end is as before.
-14. From the start of a new session, each screen is the one that a recording of that session alone would show.
-15. A command that ends by itself leaves the same jobs running as it would unrecorded.
-16. Output is saved with the time at which it was printed, in the foreground or the background.
-17. A key that my terminal never showed is never saved, unless the command prints it, wherever the output goes.
+12. Watching, reading or searching a recording can't take over my terminal, whatever is in the file. I can always stop the player and get my terminal back.
 
 ## Other rules that a user would notice
 - Without `--append`, `record` refuses a name that's taken. If the command can't start, it leaves no new file, and an old one has the bytes that it had. The command line and the environment aren't saved, as they may hold secrets.
@@ -66,7 +61,7 @@ None.
 - The player stays open at the end, and plays a file as it was when it was opened.
 - For a transcript, a clear is one of the shell's whole screen, as above. Any other erase, and deleting a row, is in place, so that text is gone.
 - A line that left by a bottom edge comes first among its session's lines if every line above it is later. A wrapped line has only left once its first row has. Rows that left by the top of a region go along with the row above them, if that leaves by a bottom edge.
-- Such a line also goes ahead of an empty row that a later line wrapped into and then gave up, as when I shorten a long command, though that row counts as 0:00.000. Rule 12 needs that.
+- Such a line also goes ahead of an empty row that a later line wrapped into and then gave up, as when I shorten a long command, though that row counts as 0:00.000. Rule 9 needs that.
 - An empty row stays in the transcript if lines left from just below it, even when they go ahead of it. So a transcript that ends as a pager quits can end in an empty line.
 - A line's text is compared from one moment to the next, so printing it again, or in another color, doesn't change its time. An empty line that never had text counts as 0:00.000.
 - A transcript has a line as the player's screen had it. So if a resize comes while a line ends in spaces that no longer fit its last row, the rest of the line follows without them, and a row that's inserted in the middle of a wrapped line cuts it in two.
