@@ -11,7 +11,6 @@ from concurrent.futures import ThreadPoolExecutor
 
 PROGRAM = os.environ["PROGRAM"]
 PATIENCE = 30  # seconds, which only a failing test waits for
-OUTPUT_TAG = bytes.fromhex("822073d8c6c1ad36")
 
 # In a recorded script, this is the recorder's pid. The script's own parent is its session's leader.
 RECORDER = '$(cut -d " " -f 4 /proc/$PPID/stat)'
@@ -125,19 +124,6 @@ def text(*arguments):
 def contents(name):
     with open(name, "rb") as file:
         return file.read()
-
-
-def saved_output(name):
-    """All the output in a recording. Each piece is a CBOR byte string, after its event's tag."""
-    rest, output = contents(name).removeprefix(b"rewind 1\n"), b""
-    while rest:
-        size = int.from_bytes(rest[:4], "little")
-        body, rest = rest[4:4 + size], rest[8 + size:]
-        if body.startswith(OUTPUT_TAG):
-            start = 9 + {0x58: 1, 0x59: 2, 0x5A: 4}.get(body[8], 0)
-            length = int.from_bytes(body[9:start], "big") or body[8] - 0x40
-            output += body[start:start + length]
-    return output
 
 
 def eventually(is_true):

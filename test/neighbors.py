@@ -4,7 +4,8 @@ import itertools
 import subprocess
 import termios
 
-from harness import check_each, contents, eventually, run_tests, saved_output, text
+from file_format import saved_output
+from harness import check_each, contents, eventually, run_tests, text
 from sharing import PASSWORD, STYLES, Pipeline
 
 ENCRYPT = "openssl enc -aes-256-cbc -pbkdf2"

@@ -7,7 +7,8 @@ import termios
 import threading
 import time
 
-from harness import RECORDER, Terminal, check_each, run, run_tests, saved_output, show
+from file_format import saved_output
+from harness import RECORDER, Terminal, check_each, run, run_tests, show
 from sharing import PASSWORD, STYLES, Pipeline, numbers
 
 

@@ -12,7 +12,8 @@ import threading
 import time
 from concurrent.futures import ThreadPoolExecutor
 
-from harness import PATIENCE, PROGRAM, RECORDER, Terminal, contents, eventually, run, run_tests, show
+from file_format import saved_output
+from harness import PATIENCE, PROGRAM, RECORDER, Terminal, contents, eventually, run, run_tests, show, text
 
 
 def test_a_shell_session():
@@ -35,6 +36,20 @@ def test_output_is_relayed_unchanged():
     terminal = Terminal("record", "raw", "sh", "-c", r"stty -opost; printf '<a\nb\377\0>'")
     assert terminal.wait_for_exit() == 0
     assert b"<a\nb\xff\0>" in terminal.output
+
+
+def test_a_long_piece_of_output_is_saved_whole():
+    assert Terminal("record", "long", "printf", "%0300d", "7").wait_for_exit() == 0
+    printed = "0" * 299 + "7"
+    assert text("long") == [printed]
+    assert show("long").splitlines() == ["0" * 80] * 3 + ["0" * 59 + "7"]
+    assert saved_output("long") == printed.encode()
+
+
+def test_the_scripts_read_back_a_piece_of_any_size():
+    for size in [1, 23, 24, 255, 256, 257, 512, 100_000]:
+        assert run("record", f"size{size}", "printf", f"%0{size}d", "7").returncode == 0
+        assert saved_output(f"size{size}") == b"7".rjust(size, b"0"), size
 
 
 def test_arguments_are_passed_unchanged():

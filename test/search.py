@@ -2,33 +2,18 @@
 """Reads and searches real recordings, including ones of 25 MB."""
 import os
 import time
-import zlib
 
-from harness import OUTPUT_TAG, STOPS, Terminal, check_that_it_stops, contents, run, run_tests, text
+from file_format import replace_events
+from harness import STOPS, Terminal, check_that_it_stops, run, run_tests, text
 
 SIZE = 25_000_000
 LIMIT = 10  # seconds
 
 
-def packed(kind, number):
-    """A number or a size, as std/bytes writes it."""
-    if number < 24:
-        return bytes([kind + number])
-    size = (number.bit_length() + 7) // 8
-    return bytes([kind + 23 + size]) + number.to_bytes(size, "little")
-
-
 def write_recording(name, pieces, columns=200, rows=50):
     """Each piece of output gets a moment of its own, which a real command couldn't be sure of."""
     assert Terminal("record", name, "true", columns=columns, rows=rows).wait_for_exit() == 0
-    empty = contents(name)
-    header_end = 9 + 8 + int.from_bytes(empty[9:13], "little")
-    with open(name, "wb") as file:
-        file.write(empty[:header_end])
-        for moment, piece in enumerate(pieces):
-            body = OUTPUT_TAG + packed(0x40, len(piece)) + piece + packed(0, moment)
-            frame = len(body).to_bytes(4, "little") + body
-            file.write(frame + zlib.crc32(frame).to_bytes(4, "little"))
+    replace_events(name, pieces)
     assert os.path.getsize(name) >= SIZE
 
 

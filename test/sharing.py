@@ -6,7 +6,8 @@ import sys
 import termios
 import time
 
-from harness import Terminal, saved_output
+from file_format import saved_output
+from harness import Terminal
 
 PROMPTS = shlex.join([sys.executable, "-S", os.path.join(os.path.dirname(__file__), "prompts.py")])
 PASSWORD = "ZQXJKVWY"

@@ -7,7 +7,8 @@ import subprocess
 import termios
 import time
 
-from harness import Shell, Terminal, check_each, contents, eventually, run_tests, saved_output
+from file_format import saved_output
+from harness import Shell, Terminal, check_each, contents, eventually, run_tests
 
 subprocess.run(["ssh-keygen", "-q", "-t", "ed25519", "-N", "hunter2", "-f", "key"], check=True)
 PUBLIC_KEY = contents("key.pub").split()[1]
