@@ -313,6 +313,15 @@ test "play can start at a moment, and keep longer silences" {
   })
 }
 
+test "= plays faster, as + does" {
+  with_events([output(4000, "late")], () => {
+    process = start_command("play f --at 1", has_terminal: true)
+    expect_view(process, 100ms, "", "paused  1x  0:01.000")
+    process.type_text("=")
+    expect_view(process, 100ms, "", "paused  2x  0:01.000")
+  })
+}
+
 test "a time can be pasted" {
   with_session(() => {
     process = start_command("play session --at 0", has_terminal: true)
@@ -755,6 +764,13 @@ test "in a transcript, what moves between margins is rewritten in place" {
   })
 }
 
+test "a title between margins shows nothing, and isn't found" {
+  with_events([output(0, "\x1b[?69h\x1b[1;4sab\x1bktitle\x1b\\cdef")], () => {
+    expect run_command(each("show f", "text f")) == prints(["abcd", "ef"])
+    expect run_command("find f title") == no_match()
+  })
+}
+
 fn no_match() -> CommandResult { CommandResult { exit_code: 1 } }
 
 test "find prints each line that has a text, in either case, and takes no pattern" {
@@ -1047,6 +1063,16 @@ test "the mess that the first session left stays behind" {
     var pane = tui.Pane.new(80, 24, 0)
     _ = pane.push(process.terminal_output())
     expect pane.frame(0).runs()[0].all(run => run.style == tui.Style {})
+  })
+}
+
+test "margins end with their session" {
+  with_session(() => {
+    _ = record_printing("f", "\x1b[?69h\x1b[1;4sabcdef")
+    expect run_command("show f") == prints(["abcd", "ef"])
+    _ = record_printing("--append f", "abcdef\n")
+    expect run_command("show f") == prints(["abcdef"])
+    expect run_command("text f") == prints(["abcd", "ef", "abcdef"])
   })
 }
 

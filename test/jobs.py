@@ -86,6 +86,14 @@ def test_what_they_print_in_the_next_second_is_saved_and_the_rest_is_dropped():
     check_each(check, [[""], [">&2"], ["> /dev/tty"]])
 
 
+def test_an_old_sessions_job_prints_nothing_into_a_new_session():
+    first = Terminal("record", "carried", "sh", "-c", "(sleep 2; echo late; touch carried.done) & echo one")
+    assert first.wait_for_exit() == 0
+    second = Terminal("record", "--append", "carried", "sh", "-c", "sleep 2; echo two")
+    assert second.wait_for_exit() == 0
+    assert os.path.exists("carried.done") and text("carried") == ["one", "two"]
+
+
 def test_a_stop_in_that_second_leaves_them_running():
     for kind in [signal.SIGTERM, signal.SIGKILL]:
         name = f"stopped{kind}"

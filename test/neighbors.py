@@ -5,7 +5,7 @@ import subprocess
 import termios
 
 from file_format import saved_output
-from harness import check_each, contents, eventually, run_tests, text
+from harness import Shell, check_each, contents, eventually, run_tests, text
 from sharing import PASSWORD, STYLES, Pipeline
 
 ENCRYPT = "openssl enc -aes-256-cbc -pbkdf2"
@@ -155,6 +155,18 @@ def test_ctrl_c_still_interrupts_the_command():
         pipeline = Pipeline(f"trap : INT; {line}; exit $PIPESTATUS")
         pipeline.answer("started", "\x03")
         assert pipeline.wait_for_exit() == 7, pipeline.output
+
+
+def test_ctrl_backslash_goes_to_the_command_and_does_not_cut_the_recording_off():
+    shell = Shell()
+    shell.type("""$PROGRAM record quit sh -c 'trap "exit 9" QUIT; echo started; sleep 30' <(true)\r""")
+    shell.expect("started\r")
+    shell.type("\x1c")
+    shell.expect("saved quit")
+    shell.type("echo code $?\r")
+    shell.expect("code 9")
+    assert text("quit")[0] == "started"  # That would fail at a warning.
+    shell.leave()
 
 
 def test_in_a_recorded_shell_it_goes_to_that_shells_job_alone():

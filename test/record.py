@@ -298,6 +298,18 @@ def test_a_command_that_cannot_start_is_reported():
         assert not os.path.exists("unstarted")
 
 
+def test_a_command_that_is_named_like_a_helper_is_not_taken_for_one():
+    for flag in ["--lead-session", "--become-command", "--keep-terminal"]:
+        result = run("record", "helper", flag)
+        assert result.returncode == 1 and b"can't be run" in result.stderr, result
+        assert not os.path.exists("helper")
+
+
+def test_the_highest_exit_code_is_passed_on_and_an_empty_screen_is_one_line_break():
+    assert Terminal("record", "highest", "sh", "-c", "exit 255").wait_for_exit() == 255
+    assert show("highest") == "\n" and text("highest") == []
+
+
 def check_a_stop_behind_a_slow_terminal(bytes_per_second, ignores_hang_up):
     name = f"behind-{bytes_per_second}-{ignores_hang_up}"
     script = ("trap '' HUP; " if ignores_hang_up else "") + "exec seq 10000000"
