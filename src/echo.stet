@@ -18,13 +18,17 @@ pub fn Echo.unneeded() -> Echo { Echo {} }
 pub fn Echo.open(own: net.Conn) -> Echo {
   claim never uses network.io
 
-  if gets_output(own) { return Echo {} }
-
-  path: Path = if is_controlling(own) { "/dev/tty" } else { "/dev/stdin" }
+  path = where_to_show_keys(own) else return Echo {}
   match Exec.open_stream(path, :writes) {
     :ok(opened) => Echo { own: opened }
     :failed(cause) => fail error.other("your typing can't be shown: {cause}")
   }
+}
+
+// A name for that terminal, unless the output already shows keys there. If the recorder doesn't run
+// on it, it can only be the standard input.
+fn where_to_show_keys(own: net.Conn) -> Path? {
+  if gets_output(own) { none } else if is_controlling(own) { "/dev/tty" } else { "/dev/stdin" }
 }
 
 fn is_controlling(terminal: net.Conn) -> Bool { Exec.foreground(terminal) is :ok(_) }

@@ -6,6 +6,7 @@ import system
 import tasks
 import unix
 import ./concealed { Filter }
+import ./echo
 import ./foreground
 import ./journal { Journal }
 import ./keeper
@@ -113,10 +114,14 @@ pub fn record(path: Path, appends: Bool, program: Setting, arguments: [Text]) ->
     exec.start_detached,
     Exec.open_stream,
   ]
-  claim before Exec.open_stream(_, direction) {
+
+  // All that it opens as a stream to write to is a pipe, or the person's terminal to show keys on.
+  claim before Exec.open_stream(opened, direction) {
     direction == :reads
-      or Terminal.is_terminal(:output) called
-      or last io.stat returned some(input) and input.kind is :pipe | :socket
+      or last echo.where_to_show_keys returned some(terminal) and terminal == opened
+      or last io.stat(checked) returned some(input)
+        and checked == opened
+        and input.kind is :pipe | :socket
   }
 
   claim before io.remove(removed, _) {
