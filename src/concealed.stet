@@ -5,22 +5,14 @@
 // Terminals differ over some rare sequences. One of those may start concealment here, but never
 // ends it, since a blank in a recording does less harm than a password.
 import unicode
+import ./escapes {
+  are_numbers, bell, cancel, delete, escape, margins_mode, max_body_bytes, number_in, private_modes,
+  substitute,
+}
 import ./pen { Pen }
-
-const escape = 0x1b
-const bell = 0x07
-const cancel = 0x18
-const substitute = 0x1a
-const delete = 0x7f
 
 // This is far more than a terminal reads, and keeps an endless sequence from filling memory.
 const max_parameter_bytes = 1024
-
-// The player's grid skips a sequence that has more, though other terminals may obey it.
-const max_agreed_parameter_bytes = 96
-
-// While this mode is on, a terminal that has margins takes ESC [s to set them, and saves nothing.
-pub const margins_mode = 69
 
 // Where the output is, in the syntax of ECMA-48. A `string` is a title, a picture or the like.
 type Place = text | after_escape | in_escape | in_control_sequence | in_string
@@ -234,10 +226,7 @@ fn Tracker.follow_control_sequence(edit self, byte: u8) {
 
 fn Tracker.set_style(edit self) {
   @is_concealing = conceals_after(@parameters, @is_concealing)
-  if @parameters.size <= max_agreed_parameter_bytes {
-    @pens[Int(Reader.grid)].set_style(@parameters)
-  }
-
+  if @parameters.size <= max_body_bytes { @pens[Int(Reader.grid)].set_style(@parameters) }
   if not has_stray_details(@parameters) { @pens[Int(Reader.xterm)].set_style(@parameters) }
 }
 
@@ -295,17 +284,6 @@ fn Tracker.perhaps_restore_cursor(edit self, obeyed_by: Reader) {
   @pens[Int(obeyed_by)].restore(@is_on_alternate_screen)
 }
 
-// The modes in a sequence such as ESC [?7;1049h.
-pub fn private_modes(parameters: [u8]) -> List<Int> {
-  numbers = parameters.strip_prefix("?") else return []
-  if not are_numbers(numbers) or parameters.size > max_agreed_parameter_bytes { return [] }
-  numbers.split(';').filter_map(number => number_in(number))
-}
-
-pub fn are_numbers(parameters: [u8]) -> Bool {
-  parameters.all(byte => byte is '0'..='9' | ';' | ':')
-}
-
 // Whether code 8 is in force after the sequence ESC [ `parameters` m, which sets its style.
 pub fn conceals_after(parameters: [u8], was_concealing: Bool) -> Bool {
   codes = parameters.split(';').list()
@@ -323,7 +301,7 @@ pub fn conceals_after(parameters: [u8], was_concealing: Bool) -> Bool {
     at += 1
   }
 
-  is_concealing or (was_concealing and parameters.size > max_agreed_parameter_bytes)
+  is_concealing or (was_concealing and parameters.size > max_body_bytes)
 }
 
 // How many numbers a color of this kind takes up, as in 5;INDEX or 2;RED;GREEN;BLUE.
@@ -333,8 +311,4 @@ fn color_size(kind: [u8]) -> Size {
     some(2) => 4
     else => 1
   }
-}
-
-fn number_in(parameter: [u8]) -> Int? {
-  if parameter.is_empty() { 0 } else { parameter.to_int() }
 }

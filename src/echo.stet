@@ -4,8 +4,7 @@ import error
 import exec
 import net
 import tasks
-
-const delete = 0x7f
+import ./escapes { delete }
 
 // Time for a command to make room, or to turn its echo back on after a hidden line.
 const pause = 5ms

@@ -4,9 +4,10 @@
 import unicode
 import extra/tui { Style }
 import ./cells { Cell }
-import ./concealed { are_numbers }
+import ./concealed { conceals_after }
+import ./escapes { are_numbers, number_at, private_modes }
 import ./grid { erases_whole_row }
-import ./lexer { Token, number_at }
+import ./lexer { Token }
 import ./lines { Line, Lines }
 import ./margins { Margins, Screen }
 import ./modes { Modes, Span, span_in }
@@ -94,7 +95,7 @@ fn Emulator.obey_plainly(edit self, token: Token) {
     :sequence(body, last) => if are_numbers(body) {
       @obey_sequence(body, last)
     } else if last is 'h' | 'l' {
-      for mode in concealed.private_modes(body) { @set_private_mode(mode, last == 'h') }
+      for mode in private_modes(body) { @set_private_mode(mode, last == 'h') }
     } else if body == "!" and last == 'p' {
       @reset_cursors()
     }
@@ -301,7 +302,7 @@ fn Emulator.obey_sequence(edit self, numbers: [u8], last: u8) {
     'r' if span_in(numbers, @page.height) is not none => @place_cursor(0, 0)
     'm' => {
       @cursor.style = @cursor.style.after_codes(numbers)
-      @cursor.is_concealing = concealed.conceals_after(numbers, @cursor.is_concealing)
+      @cursor.is_concealing = conceals_after(numbers, @cursor.is_concealing)
     }
     else => {}
   }
@@ -371,7 +372,7 @@ fn Emulator.move_rows(edit self, command: u8, count: Size) {
 
 fn Emulator.set_private_mode(edit self, mode: Int, is_on: Bool) {
   match mode {
-    6 => {
+    escapes.origin_mode => {
       @cursor.counts_from_region = is_on
       @place_cursor(0, 0)
     }

@@ -3,14 +3,14 @@ part grid_margins
 
 import unicode
 import extra/tui { Pane, Run, Style }
-import ./concealed { are_numbers }
-import ./lexer { Lexer, Token, number_at }
+import ./escapes { are_numbers, cancel, escape, insert_mode, number_at, origin_mode }
+import ./lexer { Lexer, Token }
 import ./margins { Margins, Screen }
 import ./modes { Modes, Span }
 import ./recording { Window }
 
-const escape = 0x1b
-const cancel = "\x18"
+const origin_mode_query = "\x1b[?{origin_mode}$p"
+const origin_mode_is_on = "\x1b[?{origin_mode};1$y"
 
 // How many of the rows that scrolled off a resize can bring back.
 pub const kept_rows = 1000
@@ -75,7 +75,7 @@ fn Grid.pass_until_margins(edit self, output: [u8], edit lexer: Lexer) -> Size {
 
       // The emulator has all of it but its last byte, so that's taken back.
       @pass_on(output[passed..at])
-      @pass_on(cancel)
+      @pass_on([cancel])
       passed = at + 1
       @obey(token)
     })
@@ -169,7 +169,7 @@ fn Grid.origin(edit self) -> Size {
   if top > 0 and @is_in_origin_mode() { top } else { 0 }
 }
 
-fn Grid.is_in_origin_mode(edit self) -> Bool { @pane.push("\x1b[?6$p") == "\x1b[?6;1$y" }
+fn Grid.is_in_origin_mode(edit self) -> Bool { @pane.push(origin_mode_query) == origin_mode_is_on }
 
 fn Grid.is_cursor_in_corner(edit self) -> Bool { @reported_cursor() == (0, 0) and @origin() == 0 }
 

@@ -28,11 +28,11 @@ Grid is Screen {
     @cells_read += rows.size() * @pane.columns
 
     // Only one cursor can be saved, and that's the command's, so its pen is put back by hand.
-    if @modes.inserts { @pass_on("\x1b[4l") }
+    if @modes.inserts { @pass_on("\x1b[{insert_mode}l") }
     @pass_on("\x1b[{rows.start - origin + 1}H")
     pen = @take_pen(rows.start, columns.start)
     @pass_on("{moved}{pen}{vacated}\x1b[{cursor_row + 1}H")
-    if @modes.inserts { @pass_on("\x1b[4h") }
+    if @modes.inserts { @pass_on("\x1b[{insert_mode}h") }
   }
 }
 

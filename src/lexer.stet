@@ -1,15 +1,8 @@
 // Splits a command's output into characters and commands, just where the player's grid does. Titles
 // and other strings give no token at all.
+import ./escapes { bell, cancel, delete, escape, max_body_bytes, substitute }
 
-const escape = 0x1b
-const bell = 0x07
-const cancel = 0x18
-const substitute = 0x1a
-const delete = 0x7f
 const replacement = '\u{fffd}'
-
-// The grid skips a sequence whose body takes up more.
-const max_body_bytes = 96
 
 pub type Token =
   | char(Char)
@@ -91,15 +84,4 @@ fn Lexer.read_command(edit self, byte: u8, handle: fn(Token)) {
     if @body.size > max_body_bytes { return }
     handle(if is_sequence { :sequence(@body, byte) } else { :escape(@body, byte) })
   }
-}
-
-// Returns one of a sequence's numbers. One that's left out is 0. A number may have details after a
-// colon, which only a style uses.
-pub fn number_at(numbers: [u8], index: Size) -> Size {
-  var number = 0
-  for digit in (numbers.split(';').get(index) else return 0).cut(':').0 {
-    number = min(number * 10 + Int(digit - '0'), 0xffff)  // No window is that large.
-  }
-
-  number
 }

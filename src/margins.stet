@@ -2,8 +2,8 @@
 // Neither emulator knows of them, so this stands in front of each, and turns what they affect into
 // commands that it does know.
 import unicode
-import ./concealed { are_numbers, margins_mode, private_modes }
-import ./lexer { Token, number_at }
+import ./escapes { are_numbers, margins_mode, number_at, origin_mode, private_modes }
+import ./lexer { Token }
 import ./modes { Modes, Span, is_reset, span_in }
 
 // An emulator. Its cursor's place counts from the window's top left corner.
@@ -92,7 +92,7 @@ fn Margins.obey_between<S: Screen>(edit self, span: Span, token: Token, edit scr
     }
     :sequence(numbers, last) if are_numbers(numbers) =>
       obey_sequence(numbers, last, span, edit screen)
-    :sequence(body, 'h' | 'l') if private_modes(body).has(6) => {
+    :sequence(body, 'h' | 'l') if private_modes(body).has(origin_mode) => {
       @will_wrap = false
       place_cursor(token, span, 0, edit screen)
     }

@@ -1,8 +1,8 @@
 // The settings that decide where a terminal's output goes, and that aren't saved with its cursor.
 // The player's grid can't be asked for its own, so it and the transcript's emulator both keep
 // these.
-import ./concealed { are_numbers, private_modes }
-import ./lexer { Token, number_at }
+import ./escapes { are_numbers, insert_mode, new_line_mode, number_at, private_modes, wrap_mode }
+import ./lexer { Token }
 
 // Some rows or columns that are next to each other.
 pub data Span { start: Size = 0, end: Size }
@@ -35,12 +35,12 @@ pub fn Modes.follow(edit self, token: Token) {
   if last == 'r' and span_in(body, @height) is some(region) { @region = region }
   if last is not 'h' | 'l' { return }
 
-  if private_modes(body).has(7) { @wraps = last == 'h' }
+  if private_modes(body).has(wrap_mode) { @wraps = last == 'h' }
   if not are_numbers(body) { return }
 
   for mode in body.split(';') {
-    if mode.to_int() == 4 { @inserts = last == 'h' }
-    if mode.to_int() == 20 { @line_feed_returns = last == 'h' }
+    if mode.to_int() == insert_mode { @inserts = last == 'h' }
+    if mode.to_int() == new_line_mode { @line_feed_returns = last == 'h' }
   }
 }
 
