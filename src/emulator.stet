@@ -66,7 +66,7 @@ pub fn Emulator.start_moment(edit self, time: Millis) {
 }
 
 pub fn Emulator.obey(edit self, token: Token) {
-  if not @margins.needs(token) { return @obey_plainly(token) }
+  if not @margins.needs(token) { return @obey_without_margins(token) }
 
   var margins = @margins
   margins.obey(token, edit self)
@@ -78,27 +78,26 @@ Emulator is Screen {
   fn current_modes(self) -> Modes { @modes }
   fn cursor_place(edit self) -> (Size, Size) { (@column(), @cursor.row) }
   fn counts_from_region(edit self) -> Bool { @cursor.counts_from_region }
-  fn obey_without_margins(edit self, token: Token) { @obey_plainly(token) }
+
+  fn obey_without_margins(edit self, token: Token) {
+    if token is not :char(_) { @modes.follow(token) }
+    match token {
+      :char(char) => @print(@in_current_set(char))
+      :control(byte) => @obey_control(byte)
+      :escape(body, last) => @obey_escape(body, last)
+      :sequence(body, last) => if are_numbers(body) {
+        @obey_sequence(body, last)
+      } else if last is 'h' | 'l' {
+        for mode in private_modes(body) { @set_private_mode(mode, last == 'h') }
+      } else if body == "!" and last == 'p' {
+        @reset_cursors()
+      }
+    }
+  }
 
   fn scroll(edit self, rows: Span, columns: Span, distance: Int) {
     @page.rewrite_scrolled(rows, columns, distance, @has_background())
     @last_char = ' '
-  }
-}
-
-fn Emulator.obey_plainly(edit self, token: Token) {
-  if token is not :char(_) { @modes.follow(token) }
-  match token {
-    :char(char) => @print(@in_current_set(char))
-    :control(byte) => @obey_control(byte)
-    :escape(body, last) => @obey_escape(body, last)
-    :sequence(body, last) => if are_numbers(body) {
-      @obey_sequence(body, last)
-    } else if last is 'h' | 'l' {
-      for mode in private_modes(body) { @set_private_mode(mode, last == 'h') }
-    } else if body == "!" and last == 'p' {
-      @reset_cursors()
-    }
   }
 }
 

@@ -71,7 +71,9 @@ fn Grid.pass_until_margins(edit self, output: [u8], edit lexer: Lexer) -> Size {
       if token is :sequence(_, 'm') or (is_past_text and token is :sequence([], 'K')) { return }
 
       is_past_text = false
-      if not @margins.needs(token) and not @has_rule_for(token) { return @modes.follow(token) }
+      if not @margins.needs(token) and not @is_erase_that_affects_resizes(token) {
+        return @modes.follow(token)
+      }
 
       // The emulator has all of it but its last byte, so that's taken back.
       @pass_on(output[passed..at])
@@ -95,20 +97,9 @@ fn Grid.obey(edit self, token: Token) {
   @margins = margins
 }
 
-fn Grid.obey_plainly(edit self, token: Token) {
-  @modes.follow(token)
-  match token {
-    :char(char) => @pass_on("{char}")
-    :control(byte) => @pass_on([byte])
-    :escape(body, last) => @pass_on(concat(["\x1b", body, [last]]))
-    :sequence(body, 'J') if @has_rule_for(token) => @erase_in_window(number_at(body, 0))
-    :sequence(body, 'K') if @has_rule_for(token) => @erase_in_row(number_at(body, 0))
-    :sequence(body, last) => @pass_on(concat(["\x1b[", body, [last]]))
-  }
-}
-
-// Only a resize can show what the rules for erasing do, and a session with none keeps no rows.
-fn Grid.has_rule_for(self, token: Token) -> Bool {
+// An erase can start a new line, or drop the rows that had scrolled off, which the emulator doesn't
+// do by itself. Only a resize can show either, and a session with none keeps no rows.
+fn Grid.is_erase_that_affects_resizes(self, token: Token) -> Bool {
   @pane.max_scrollback_lines > 0 and token is :sequence(body, 'J' | 'K') and are_numbers(body)
 }
 
@@ -132,15 +123,25 @@ fn Grid.erase_in_row(edit self, kind: Size) {
   row = @origin() + reported_row
   is_cut_off = @continues_line(row) and @row(row).any(run => not run.text.trim().is_empty())
   @pass_on("\x1b[{kind}K")
-  if not is_cut_off { return }
+  if is_cut_off { @start_line(row, column, reported_row) }
+}
 
-  // These two are the emulator's ways to start a line, and they erase nothing else.
+// Makes a row that's just been erased the start of a line, and puts the cursor back on it. The
+// emulator has no command for that, but two others do it along the way.
+fn Grid.start_line(edit self, row: Size, column: Size, reported_row: Size) {
+  // Erasing from the top of the window parts its first row from those that scrolled off.
   if row == 0 { return @pass_on("\x1b[1J") }
 
-  region = @modes.region
-  @pass_on("\x1b[{row};{row + 1}r\x1b[{@pane.rows}B\x1b[M\x1b[{region.start + 1};{region.end}r")
+  // Deleting a row ends the line above it. If it's the last of a region, no other row moves, and an
+  // empty one takes its place. A region needs two rows, so this one starts with the row above.
+  @set_region(Span { start: row - 1, end: row + 1 })
+  @pass_on("\x1b[{@pane.rows}B\x1b[M")  // down to its last row, and delete that
+  @set_region(@modes.region)
   @pass_on("\x1b[{reported_row + 1};{column + 1}H")
 }
+
+// This also sends the cursor home.
+fn Grid.set_region(edit self, rows: Span) { @pass_on("\x1b[{rows.start + 1};{rows.end}r") }
 
 // Whether ESC [ `kind` K does. The last column is left out, since the emulator doesn't tell whether
 // a cursor there is about to wrap.

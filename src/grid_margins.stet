@@ -1,11 +1,25 @@
-// Scrolls part of the grid's width. The emulator can't, so the text is read and printed again.
+// The grid as the screen behind `margins`. The emulator can't scroll part of its width, so for that
+// the text is read and printed again.
 part of grid
 
 Grid is Screen {
   fn width(self) -> Size { @pane.columns }
   fn current_modes(self) -> Modes { @modes }
   fn counts_from_region(edit self) -> Bool { @is_in_origin_mode() }
-  fn obey_without_margins(edit self, token: Token) { @obey_plainly(token) }
+
+  fn obey_without_margins(edit self, token: Token) {
+    @modes.follow(token)
+    match token {
+      :char(char) => @pass_on("{char}")
+      :control(byte) => @pass_on([byte])
+      :escape(body, last) => @pass_on(concat(["\x1b", body, [last]]))
+      :sequence(body, 'J') if @is_erase_that_affects_resizes(token) =>
+        @erase_in_window(number_at(body, 0))
+      :sequence(body, 'K') if @is_erase_that_affects_resizes(token) =>
+        @erase_in_row(number_at(body, 0))
+      :sequence(body, last) => @pass_on(concat(["\x1b[", body, [last]]))
+    }
+  }
 
   fn cursor_place(edit self) -> (Size, Size) {
     (column, row) = @reported_cursor()
