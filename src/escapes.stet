@@ -6,6 +6,9 @@ pub const substitute = 0x1a
 pub const escape = 0x1b
 pub const delete = 0x7f
 
+// After an escape, this starts the title of a tmux window.
+pub const tmux_title = 'k'
+
 // The player's grid skips a sequence whose body takes up more, though other terminals may obey it.
 pub const max_body_bytes = 96
 

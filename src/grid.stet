@@ -3,11 +3,12 @@ part grid_margins
 
 import unicode
 import extra/tui { Pane, Run, Style }
-import ./escapes { are_numbers, cancel, escape, insert_mode, number_at, origin_mode }
+import ./escapes { are_numbers, cancel, insert_mode, number_at, origin_mode, tmux_title }
 import ./lexer { Lexer, Token }
 import ./margins { Margins, Screen }
 import ./modes { Modes, Span }
 import ./recording { Window }
+import ./skimmer { Skimmer }
 
 const origin_mode_query = "\x1b[?{origin_mode}$p"
 const origin_mode_is_on = "\x1b[?{origin_mode};1$y"
@@ -37,7 +38,7 @@ pub fn Grid.push(edit self, output: [u8]) {
       lexer.read(output[at..at + 1], token => @obey(token))
       at += 1
     } else {
-      at += @pass_until_margins(output[at..], edit lexer)
+      at += @push_in_bulk(output[at..], edit lexer)
     }
 
     @is_lexing_all = @margins.are_set() or (@is_lexing_all and not lexer.is_in_text())
@@ -46,49 +47,48 @@ pub fn Grid.push(edit self, output: [u8]) {
   @lexer = lexer
 }
 
-// Passes output on as it is, apart from the commands that need more. Returns how much it took.
-fn Grid.pass_until_margins(edit self, output: [u8], edit lexer: Lexer) -> Size {
-  var passed = 0, at = 0
-  var is_past_text = false  // If so, the cursor is surely not in the first column.
-  while at < output.size and not @margins.are_set() {
-    if not lexer.is_in_command() {
-      skipped = output[at..].find(escape) else break
-      at += skipped
-      if skipped > 0 {
-        is_past_text = lexer.is_in_text() and output[at - 1] is ' '..='~'
-      }
-    }
-
-    if lexer.is_after_escape() and output[at] == 'k' {
-      // The emulator doesn't know tmux's way to start a title, so it gets the usual one.
-      @pass_on(output[passed..at])
-      @pass_on("]2;")
+// The emulator is quickest with long stretches of output, so this only breaks in where it needs
+// help. It stops once margins are set, and returns how much it took.
+fn Grid.push_in_bulk(edit self, output: [u8], edit lexer: Lexer) -> Size {
+  var skimmer = Skimmer(output), passed = 0
+  while skimmer.next(lexer) is some(at) {
+    if lexer.is_after_escape() and output[at] == tmux_title {
+      @start_title(output[passed..at])
       passed = at + 1
     }
 
     lexer.read(output[at..at + 1], token => {
-      // Colored logs are full of these, and asking where the cursor is takes time.
-      if token is :sequence(_, 'm') or (is_past_text and token is :sequence([], 'K')) { return }
+      if skimmer.passes_over(token) { return }
+      if not @needs_help_with(token) { return @modes.follow(token) }
 
-      is_past_text = false
-      if not @margins.needs(token) and not @is_erase_that_affects_resizes(token) {
-        return @modes.follow(token)
-      }
-
-      // The emulator has all of it but its last byte, so that's taken back.
-      @pass_on(output[passed..at])
-      @pass_on([cancel])
+      @intercept(output[passed..at], token)
       passed = at + 1
-      @obey(token)
     })
 
-    at += 1
+    if @margins.are_set() { return passed }
   }
-
-  if @margins.are_set() { return at }
 
   @pass_on(output[passed..])
   output.size
+}
+
+// The emulator doesn't know tmux's way to start a title, so after the escape, it gets the usual
+// one.
+fn Grid.start_title(edit self, up_to_escape: [u8]) {
+  @pass_on(up_to_escape)
+  @pass_on("]2;")
+}
+
+fn Grid.needs_help_with(self, token: Token) -> Bool {
+  @margins.needs(token) or @is_erase_that_affects_resizes(token)
+}
+
+// The emulator may have had the start of this command already, so it gets all but the last byte,
+// and is then told to forget it.
+fn Grid.intercept(edit self, up_to_last_byte: [u8], command: Token) {
+  @pass_on(up_to_last_byte)
+  @pass_on([cancel])
+  @obey(command)
 }
 
 fn Grid.obey(edit self, token: Token) {
@@ -133,15 +133,14 @@ fn Grid.start_line(edit self, row: Size, column: Size, reported_row: Size) {
   if row == 0 { return @pass_on("\x1b[1J") }
 
   // Deleting a row ends the line above it. If it's the last of a region, no other row moves, and an
-  // empty one takes its place. A region needs two rows, so this one starts with the row above.
-  @set_region(Span { start: row - 1, end: row + 1 })
-  @pass_on("\x1b[{@pane.rows}B\x1b[M")  // down to its last row, and delete that
-  @set_region(@modes.region)
-  @pass_on("\x1b[{reported_row + 1};{column + 1}H")
-}
+  // empty one takes its place. A region needs two rows, so this sets one from the row above, goes
+  // down to its end, and deletes.
+  @pass_on("\x1b[{row};{row + 1}r\x1b[{@pane.rows}B\x1b[M")
 
-// This also sends the cursor home.
-fn Grid.set_region(edit self, rows: Span) { @pass_on("\x1b[{rows.start + 1};{rows.end}r") }
+  // That replaced the command's region, and moved its cursor.
+  region = @modes.region
+  @pass_on("\x1b[{region.start + 1};{region.end}r\x1b[{reported_row + 1};{column + 1}H")
+}
 
 // Whether ESC [ `kind` K does. The last column is left out, since the emulator doesn't tell whether
 // a cursor there is about to wrap.

@@ -70,11 +70,12 @@ fn Lexer.finish_char(edit self, byte: u8) -> Char? {
   char
 }
 
-fn Lexer.read_command(edit self, byte: u8, handle: fn(Token)) {
+// A call for each byte would slow down output that's full of commands.
+inline fn Lexer.read_command(edit self, byte: u8, handle: fn(Token)) {
   is_sequence = @place == :in_sequence
   if @place == :after_escape and byte == '[' {
     @place = :in_sequence
-  } else if @place == :after_escape and byte is ']' | 'P' | 'X' | '^' | '_' | 'k' {
+  } else if @place == :after_escape and byte is ']' | 'P' | 'X' | '^' | '_' | escapes.tmux_title {
     @place = :in_string
   } else if byte < '0' or (is_sequence and byte < '@') {
     if not is_sequence { @place = :in_escape }

@@ -1,6 +1,7 @@
 // Tells whether a command has printed any text yet. Escape sequences, control characters and spaces
 // aren't text.
 import ./concealed { Tracker }
+import ./escapes { tmux_title }
 
 // One task sees the output, and another relays the keys.
 pub shared port Printed = TextFinder { follow, has_text }
@@ -22,7 +23,7 @@ pub fn TextFinder.follow(edit self, output: [u8]) {
     if @tracker.is_printed(byte) { @follow_printed(byte) }
 
     // The tracker doesn't know tmux's way to start a title, so it gets the usual one.
-    @tracker.follow(if byte == 'k' and @tracker.is_after_escape() { ']' } else { byte })
+    @tracker.follow(if byte == tmux_title and @tracker.is_after_escape() { ']' } else { byte })
   }
 }
 
