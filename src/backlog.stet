@@ -1,6 +1,12 @@
 // The keys that wait in the person's terminal while the recorder leaves it alone. Most are typed
 // ahead for the command. But a prompt that gives up leaves what it hadn't read of a password there,
 // and if the command's terminal echoed that, it would be saved.
+import ./foreground { look_interval }
+
+// A line is left for the others for this long, before it's taken for an answer to the command. One
+// that has printed nothing has asked nothing, so the line may be for a prompt that's still to come.
+const answer_delay = 100ms
+const unasked_delay = 2s
 
 // A prompt that's reading takes a line long before it has been seen this many times.
 const max_looks_at_line = 5
@@ -8,21 +14,39 @@ const max_looks_at_line = 5
 // A terminal that's made raw gives this for each Ctrl-D that was waiting.
 pub const end_mark = 0
 
+// What can be seen of the terminal without reading a key. A line only counts as input once it's
+// finished.
+pub data Look { time: MonotonicTime, is_echo_off: Bool, has_input: Bool }
+
 pub type Backlog {
+  last_look: MonotonicTime? = none,
   was_echo_off: Bool = false,
-  came_unwatched: Bool = false,  // whether what's waiting may have come while nobody looked
-  pub readonly looks_at_input: Int = 0,  // how often what's waiting has been seen
+  came_unwatched: Bool = false,   // whether what's waiting may have come while nobody looked
+  looks_at_input: Int = 0,        // how often what's waiting has been seen
   looks_at_hidden_line: Int = 0,  // how often what's waiting has been seen while echo was off
 }
 
 pub fn Backlog.new() -> Backlog { Backlog {} }
 
-// Takes what can be seen without reading a key. A line only counts as input once it's finished.
-pub fn Backlog.look(edit self, is_echo_off: Bool, has_input: Bool, follows_gap: Bool = false) {
-  if is_echo_off { @was_echo_off = true }
-  @came_unwatched = has_input and (@came_unwatched or follows_gap)
-  @looks_at_input = if has_input { @looks_at_input + 1 } else { 0 }
-  if not has_input { @looks_at_hidden_line = 0 } else if is_echo_off { @looks_at_hidden_line += 1 }
+// Call this at each `look_interval`.
+pub fn Backlog.note(edit self, look: Look) {
+  // A shell has its echo off while it reads the line that starts or resumes the recorder.
+  was_watching = @last_look is some(last) and look.time - last <= answer_delay
+  @last_look = look.time
+  if look.is_echo_off { @was_echo_off = true }
+
+  if look.has_input {
+    if not was_watching { @came_unwatched = true }
+    @looks_at_input += 1
+    if look.is_echo_off { @looks_at_hidden_line += 1 }
+  } else {
+    self = Backlog { last_look: @last_look, was_echo_off: @was_echo_off }
+  }
+}
+
+// Whether a line has waited so long that no other program wants it. One that does takes it at once.
+pub fn Backlog.has_left_over_line(self, has_command_printed: Bool) -> Bool {
+  look_interval * @looks_at_input > if has_command_printed { answer_delay } else { unasked_delay }
 }
 
 // Whether the person's terminal showed all that's waiting, as far as looking can tell.

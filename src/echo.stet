@@ -45,11 +45,7 @@ fn gets_output(own: net.Conn) -> Bool {
 // Moves some of the keys to the command's terminal, unless it's canceled first. Returns false if
 // either terminal has gone.
 pub fn Echo.send(self, edit keys: List<u8>, command: net.ConnId) -> Bool {
-  own = @own else {
-    (ending, count) = net.write_counted(command, keys, forever)
-    keys.remove_range(0, count)
-    return ending is not :closed
-  }
+  own = @own else return send_without_showing(edit keys, command)
 
   // Its echo may change during a wait for room, so this only sends what fits at once.
   :ok(modes) = Exec.modes(command) else return false
@@ -62,6 +58,13 @@ pub fn Echo.send(self, edit keys: List<u8>, command: net.ConnId) -> Bool {
 
   if count == 0 or sent.any(key => key is '\r' | '\n') { _ = tasks.sleep(pause) }
   true
+}
+
+// The same, for keys that the person sees anyway.
+pub fn send_without_showing(edit keys: List<u8>, command: net.ConnId) -> Bool {
+  (ending, count) = net.write_counted(command, keys, forever)
+  keys.remove_range(0, count)
+  ending is not :closed
 }
 
 // Much as a terminal with these modes would echo them.

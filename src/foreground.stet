@@ -7,7 +7,8 @@ import unix
 
 const chunk_size = 4096
 
-// A shell sends no signal when it brings a running job to the foreground, so the recorder looks.
+// Nothing tells the recorder when a shell brings it to the foreground, or when a terminal's modes
+// change, so it looks this often.
 pub const look_interval = 20ms
 
 // Only the terminal that the recorder runs on has a background.

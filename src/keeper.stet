@@ -3,10 +3,8 @@
 import exec
 import net
 import tasks
+import ./pty { chunk_size, end_key_interval }
 import ./roles
-
-const chunk_size = 64 << 10
-const end_key_interval = 200ms
 
 // Returns false if the terminal will close with the recorder.
 pub fn hand_over(terminal: net.ConnId) -> Bool {

@@ -8,11 +8,8 @@ import unix
 import ./echo { Echo }
 import ./foreground
 import ./pipe { Pipe }
+import ./pty { end_key_interval }
 import ./turns { Turns }
-
-// A terminal's input has no lasting end, and a shell can miss a Ctrl-D that comes while it's
-// changing modes, so that key is repeated.
-const end_key_interval = 200ms
 
 // If standard input is the command's data, keys come from the terminal that the recorder runs on.
 type Source = standard_input(net.ConnId) | own_terminal(net.Conn) | nowhere

@@ -10,7 +10,11 @@ import ./recording { Window, max_side }
 import ./roles
 
 pub const usual_window = Window { columns: 80, rows: 24 }
-const chunk_size = 64 << 10
+pub const chunk_size = 64 << 10
+
+// A terminal's input has no lasting end, and a shell can miss a Ctrl-D that comes while it's
+// changing modes, so that key is repeated.
+pub const end_key_interval = 200ms
 
 // How often a terminal that the command has closed is tried again.
 const reopen_interval = 50ms

@@ -4,22 +4,14 @@ import exec
 import net
 import tasks
 import unix
-import ./backlog { Backlog, end_mark, restore_end_keys }
+import ./backlog { Backlog, Look, end_mark, restore_end_keys }
 import ./echo { Echo }
-import ./foreground
+import ./foreground { look_interval }
 import ./pipe { Pipe }
 import ./printed { Printed }
 
-// Nothing tells the recorder when a terminal's modes change, so it looks this often.
-const look_interval = 20ms
-
 // By then it has looked, and acted.
 pub const time_to_change = 2 * look_interval + 10ms
-
-// A line is left for the others for this long, before it's taken for an answer to the command. One
-// that has printed nothing has asked nothing, so the line may be for a prompt that's still to come.
-const answer_delay = 100ms
-const unasked_delay = 2s
 
 type Turn = others | lines_left_over | command
 
@@ -34,8 +26,7 @@ pub type Turns {
   first_asker: Int? = none,  // the process group that first asked for single or hidden keys
   is_holding: Bool = false,  // whether the recorder has made the person's terminal raw
   last_change: ModeChange? = none,
-  backlog: Backlog? = none,  // if the terminal has been left alone since keys were last read
-  last_look: MonotonicTime,
+  backlog: Backlog? = none,       // if the terminal has been left alone since keys were last read
   keys: List<u8> = [],            // those that the command's terminal hasn't had room for
   were_keys_shown: Bool = false,  // by the person's terminal, as they were typed
 }
@@ -47,7 +38,7 @@ pub fn Turns.new(
   take input: Pipe?,
   has_other_pipes: Bool,
 ) -> Turns {
-  Turns { own, command, echo, input, has_other_pipes, last_look: Clock.monotonic() }
+  Turns { own, command, echo, input, has_other_pipes }
 }
 
 // Relays keys for a moment if it's the command's turn, and otherwise leaves the terminal alone.
@@ -93,7 +84,7 @@ pub fn Turns.step(edit self) -> Bool {
 
 fn Turns.send_keys(edit self) -> Bool {
   if @were_keys_shown {
-    Echo.unneeded().send(edit @keys, @command)
+    echo.send_without_showing(edit @keys, @command)
   } else {
     @echo.send(edit @keys, @command)
   }
@@ -187,21 +178,19 @@ fn Turns.undo_stale_raw_modes(self) {
 }
 
 fn Turns.watch_backlog(edit self) {
-  // A shell has its echo off while it reads the line that starts or resumes the recorder.
-  now = Clock.monotonic()
-  follows_gap = @backlog is none or now - @last_look > answer_delay
-  @last_look = now
-
   var backlog = @backlog else Backlog()
-  backlog.look(has_echo_off(@own), Net.peek(@own) is :has_input, follows_gap)
+  backlog.note(Look {
+    time: Clock.monotonic(),
+    is_echo_off: has_echo_off(@own),
+    has_input: Net.peek(@own) is :has_input,
+  })
+
   @backlog = backlog
 }
 
-// A program that wants a line takes it at once.
 fn Turns.read_left_over_lines(edit self) {
   backlog = @backlog else return
-  delay = if Printed.has_text() { answer_delay } else { unasked_delay }
-  if not @keys.is_empty() or look_interval * backlog.looks_at_input <= delay { return }
+  if not @keys.is_empty() or not backlog.has_left_over_line(Printed.has_text()) { return }
 
   @undo_stale_raw_modes()
   if not shows_lines(@own) { return }
