@@ -1,4 +1,4 @@
-// Passes the person's keys to the command. In the recorder, only this module and `turns` see them.
+// Passes the person's keys to the command. In the recorder, only `Keyboard.relay` sees them.
 import error
 import exec
 import net
@@ -9,6 +9,7 @@ import ./echo { Echo }
 import ./foreground
 import ./pipe { Pipe }
 import ./pty { end_key_interval }
+import ./shared_terminal { SharedTerminal }
 import ./turns { Turns }
 
 // If standard input is the command's data, keys come from the terminal that the recorder runs on.
@@ -147,13 +148,13 @@ pub fn Keyboard.relay(self, terminal: net.ConnId, end_key: u8) {
   claim never uses Log
 
   // If the terminal is shared, keys are only read by taking turns.
-  claim never uses Net.read except [Turns.step, Keyboard.relay_while_there_are_keys]
+  claim never uses Net.read except [SharedTerminal.step, Keyboard.relay_while_there_are_keys]
   claim before Keyboard.relay_while_there_are_keys(_) { not @is_shared() }
 
   var turns = @turns_with(terminal)
   loop {
-    if edit turns is some(shared_terminal) {
-      while @has_keys() and shared_terminal.step() {}
+    if edit turns is some(shared) {
+      while @has_keys() and shared.step() {}
     } else {
       @relay_while_there_are_keys(terminal)
     }
@@ -165,14 +166,14 @@ pub fn Keyboard.relay(self, terminal: net.ConnId, end_key: u8) {
     }
   }
 
-  if @has_keys() and edit turns is some(shared_terminal) { shared_terminal.finish() }
+  if @has_keys() and edit turns is some(shared) { shared.finish() }
 }
 
-fn Keyboard.turns_with(self, terminal: net.ConnId) -> Turns? {
+fn Keyboard.turns_with(self, terminal: net.ConnId) -> SharedTerminal? {
   claim (result is not none) == @is_shared()
 
   if not @is_shared() { return none }
-  Turns(try @terminal(), terminal, @echo, @piped_input, @has_other_pipes)
+  SharedTerminal(try @terminal(), terminal, @echo, Turns(@piped_input, @has_other_pipes))
 }
 
 fn Keyboard.relay_while_there_are_keys(self, terminal: net.ConnId) {

@@ -15,7 +15,8 @@ import ./leader
 import ./printed { Printed, TextFinder }
 import ./pty { Pty }
 import ./recording { Event, Header, Recording, Window, max_side }
-import ./turns { Turns }
+import ./shared_terminal { SharedTerminal }
+import ./turns
 
 // More than a pseudo-terminal can hold. A job that outlives the command could print forever.
 const max_leftover_bytes = 1 << 20
@@ -58,10 +59,10 @@ pub fn record(path: Path, appends: Bool, program: Setting, arguments: [Text]) ->
   claim never uses Terminal.set_input_mode except [
     Keyboard.make_raw,
     Keyboard.restore,
-    Turns.step,
-    Turns.finish,
+    SharedTerminal.step,
+    SharedTerminal.finish,
   ]
-  claim never uses Exec.set_modes except [Turns.step, Turns.finish]
+  claim never uses Exec.set_modes except [SharedTerminal.step, SharedTerminal.finish]
 
   // Input that isn't a terminal is the command's own, and the recorder reads none of it.
   claim before exec.start_detached(_, options) {
