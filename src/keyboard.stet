@@ -18,12 +18,11 @@ type Source = standard_input(net.ConnId) | own_terminal(net.Conn) | nowhere
 pub type Keyboard {
   source: Source,
   echo: Echo = Echo.unneeded(),
-  piped_input: Pipe? = none,                   // Its writers share that terminal.
-  pub readonly has_other_pipes: Bool = false,  // So do the programs at their other ends.
+  pub readonly turns: Turns = Turns(input: none, has_other_pipes: false),
 }
   claim @source is not :nowhere or not @is_shared()
 
-fn Keyboard.is_shared(self) -> Bool { @piped_input is not none or @has_other_pipes }
+fn Keyboard.is_shared(self) -> Bool { @turns.are_needed() }
 
 // `arguments` are the command's.
 pub fn Keyboard.open(arguments: [Text]) -> Keyboard {
@@ -39,7 +38,7 @@ pub fn Keyboard.open(arguments: [Text]) -> Keyboard {
       :ok(input) => Keyboard {
         source: :standard_input(input),
         echo: Echo.open(input),
-        has_other_pipes: pipe.has_other_pipes(arguments),
+        turns: Turns(input: none, has_other_pipes: pipe.has_other_pipes(arguments)),
       }
       :failed(cause) => fail error.other("the terminal can't be opened: {cause}")
     }
@@ -49,7 +48,7 @@ pub fn Keyboard.open(arguments: [Text]) -> Keyboard {
 
   :ok(opened) = Exec.open_stream("/dev/tty", :reads) else return Keyboard { source: :nowhere }
   (echo, has_other_pipes) = (Echo.open(opened), pipe.has_other_pipes(arguments))
-  Keyboard { source: :own_terminal(opened), echo, piped_input: Pipe.of_input(), has_other_pipes }
+  Keyboard { source: :own_terminal(opened), echo, turns: Turns(Pipe.of_input(), has_other_pipes) }
 }
 
 // A script's `&` leaves a job in the foreground group, and only has it ignore these two signals.
@@ -83,7 +82,7 @@ fn Keyboard.has_keys(self) -> Bool {
   }
 }
 
-// Whether the command's reads wait for `fg`, as they would unrecorded. Otherwise they end.
+// Whether keys can still come, after `fg`.
 fn Keyboard.has_keys_later(self) -> Bool { @source is :standard_input(_) and @is_in_background() }
 
 // The modes for the command's terminal. Call this before the person's is made raw.
@@ -150,30 +149,40 @@ pub fn Keyboard.relay(self, terminal: net.ConnId, end_key: u8) {
   // If the terminal is shared, keys are only read by taking turns.
   claim never uses Net.read except [SharedTerminal.step, Keyboard.relay_while_there_are_keys]
   claim before Keyboard.relay_while_there_are_keys(_) { not @is_shared() }
+  claim (Keyboard.relay_in_turns called) == @is_shared()
 
-  var turns = @turns_with(terminal)
-  loop {
-    if edit turns is some(shared) {
-      while @has_keys() and shared.step() {}
-    } else {
-      @relay_while_there_are_keys(terminal)
-    }
-
-    is_waiting = @has_keys_later()
-    if not is_waiting { _ = Net.write(terminal, [end_key]) }
-    if tasks.sleep(if is_waiting { foreground.look_interval } else { end_key_interval }) != :woke {
-      break
-    }
+  if @is_shared() {
+    @relay_in_turns(terminal, end_key)
+  } else {
+    @relay_every_key(terminal, end_key)
   }
-
-  if @has_keys() and edit turns is some(shared) { shared.finish() }
 }
 
-fn Keyboard.turns_with(self, terminal: net.ConnId) -> SharedTerminal? {
-  claim (result is not none) == @is_shared()
+fn Keyboard.relay_in_turns(self, terminal: net.ConnId, end_key: u8) {
+  own = @terminal() else panic("only a terminal can be shared")
+  var shared = SharedTerminal(own, terminal, @echo, @turns)
+  loop {
+    while @has_keys() and shared.step() {}
+    if not @pause_without_keys(terminal, end_key) { break }
+  }
 
-  if not @is_shared() { return none }
-  SharedTerminal(try @terminal(), terminal, @echo, Turns(@piped_input, @has_other_pipes))
+  if @has_keys() { shared.finish() }
+}
+
+fn Keyboard.relay_every_key(self, terminal: net.ConnId, end_key: u8) {
+  loop {
+    @relay_while_there_are_keys(terminal)
+    if not @pause_without_keys(terminal, end_key) { break }
+  }
+}
+
+// If keys may come later, the command's reads wait, as they would unrecorded. Otherwise this ends
+// them. Returns false if it's canceled.
+fn Keyboard.pause_without_keys(self, terminal: net.ConnId, end_key: u8) -> Bool {
+  if @has_keys_later() { return tasks.sleep(foreground.look_interval) == :woke }
+
+  _ = Net.write(terminal, [end_key])
+  tasks.sleep(end_key_interval) == :woke
 }
 
 fn Keyboard.relay_while_there_are_keys(self, terminal: net.ConnId) {

@@ -16,7 +16,7 @@ import ./printed { Printed, TextFinder }
 import ./pty { Pty }
 import ./recording { Event, Header, Recording, Window, max_side }
 import ./shared_terminal { SharedTerminal }
-import ./turns
+import ./turns { Pacer }
 
 // More than a pseudo-terminal can hold. A job that outlives the command could print forever.
 const max_leftover_bytes = 1 << 20
@@ -151,10 +151,8 @@ pub fn record(path: Path, appends: Bool, program: Setting, arguments: [Text]) ->
 
   keyboard = Keyboard.open(arguments)
 
-  // While the terminal is left alone, Ctrl-C and Ctrl-\ come as signals. They're the command's,
-  // unless it's just the last in a pipeline.
   var stops: List<unix.SignalKind> = [:term, :hup], relayed: List<unix.SignalKind> = []
-  edit key_signals = if keyboard.has_other_pipes { relayed } else { stops }
+  edit key_signals = if keyboard.turns.key_signals_are_commands() { relayed } else { stops }
   key_signals.extend([:int, :quit])
 
   // Signals are caught first, so that no change of size is missed.
@@ -192,12 +190,7 @@ fn run(
   }
 
   io.print_error("rewind: recording to {opened.file.name} until {program} exits")
-  var session = Session {
-    command,
-    window,
-    journal: Journal(opened),
-    has_other_pipes: keyboard.has_other_pipes,
-  }
+  var session = Session { command, window, journal: Journal(opened), pacer: Pacer(keyboard.turns) }
 
   terminal = session.command.terminal
   keyboard.make_raw()
@@ -229,8 +222,7 @@ type Session {
   command: Pty,
   window: Window,
   journal: Journal,
-  has_other_pipes: Bool,
-  was_asking: Bool = false,
+  pacer: Pacer,
   has_warned: Bool = false,
   lost_output: io.Error? = none,
 }
@@ -312,21 +304,13 @@ fn Session.pass_on(edit self, output: [u8]) -> Bool {
   Printed.follow(output)
   @journal.add_output(output)
   @warn_once_of_failure()
-  if @has_other_pipes { @wait_for_change_of_turn() }
+  @pacer.wait_for_turn(@command.terminal)
   io.write_stdout(output) catch e {
     if e.reason is not :closed | :canceled { @lost_output = e }
     return false
   }
 
   true
-}
-
-// A prompt mustn't appear before the person's terminal hides their keys. Nor must what follows it
-// reach another program, which may then ask, before the recorder has let go.
-fn Session.wait_for_change_of_turn(edit self) {
-  is_asking = turns.is_asking(@command.terminal)
-  if is_asking != @was_asking { _ = tasks.sleep(turns.time_to_change) }
-  @was_asking = is_asking
 }
 
 // The person shouldn't go on working in the belief that it's all being recorded.

@@ -2,13 +2,14 @@
 // command's pipes use it too, and any of those may ask for a password.
 import exec
 import net
+import tasks
 import ./foreground { look_interval }
 import ./pipe { Pipe }
 import ./printed { Printed }
 import ./terminal_modes { has_echo_off, shows_lines }
 
-// By then it has looked, and acted.
-pub const time_to_change = 2 * look_interval + 10ms
+// By then the recorder has looked whose turn it is, and acted.
+const time_to_change = 2 * look_interval + 10ms
 
 pub type Turn =
   | others           // The terminal is left alone.
@@ -24,6 +25,13 @@ pub type Turns {
 pub fn Turns.new(take input: Pipe?, has_other_pipes: Bool) -> Turns {
   Turns { input, has_other_pipes }
 }
+
+// If not, it's always the command's turn.
+pub fn Turns.are_needed(self) -> Bool { @input is not none or @has_other_pipes }
+
+// While the terminal is left alone, Ctrl-C and Ctrl-\ come as signals. They're the command's,
+// unless it's just the last in a pipeline.
+pub fn Turns.key_signals_are_commands(self) -> Bool { @has_other_pipes }
 
 pub fn Turns.input_has_writers(edit self) -> Bool {
   claim result == (@input is some(pipe) and not pipe.has_closed)
@@ -57,7 +65,7 @@ pub fn Turns.turn(edit self, command: net.Conn) -> Turn {
 }
 
 // Whether the command is asking for hidden or single keys.
-pub fn is_asking(command: net.Conn) -> Bool { Printed.has_text() and not shows_lines(command) }
+fn is_asking(command: net.Conn) -> Bool { Printed.has_text() and not shows_lines(command) }
 
 // A shell that has asked goes on wanting them while it runs a job, so that Ctrl-C just stops that.
 fn Turns.wants_each_key(edit self, command: net.Conn) -> Bool {
@@ -65,4 +73,20 @@ fn Turns.wants_each_key(edit self, command: net.Conn) -> Bool {
   :ok(group) = Exec.foreground(command) else return asks
   if asks and @first_asker is none { @first_asker = group }
   asks or (@first_asker is some(asker) and asker != group)
+}
+
+// Holds the command's output back while the turn changes. A prompt mustn't appear before the
+// person's terminal hides their keys. Nor must what follows it reach another program, which may
+// then ask, before the recorder has let go.
+pub type Pacer { turns: read Turns, was_asking: Bool = false }
+
+pub fn Pacer.new(turns: Turns) -> Pacer { Pacer { turns } }
+
+// Call this before each piece of output is shown.
+pub fn Pacer.wait_for_turn(edit self, command: net.Conn) {
+  if not @turns.has_other_pipes { return }
+
+  asks = is_asking(command)
+  if asks != @was_asking { _ = tasks.sleep(time_to_change) }
+  @was_asking = asks
 }
