@@ -3,14 +3,14 @@
 // end the jobs that the command left there. So the command runs as a job of this process, as it
 // would in a shell.
 //
-// Standard output is that terminal, and standard error is a pipe to the recorder. That gets an
-// empty line once the command has started, or else the reason why it couldn't. If the command ends
-// by itself, the next line is its exit code. Otherwise, that's this process's own.
+// Standard output is that terminal, and standard error carries its `reports` to the recorder. If
+// the command is hung up on, its exit code isn't reported, and is this process's own.
 import exec
 import net
 import sockets
 import tasks
 import unix
+import ./reports
 import ./roles
 
 // How long the command gets to save its work when the recorder is told to stop.
@@ -31,13 +31,13 @@ pub fn lead(words: [Text]) -> u8 {
   :ok(terminal) = Exec.standard_stream(:output) else return refuse("has no terminal")
   sockets.receive_signals([:hup, :term, :int, :quit], signals => {
     command = start(words) catch e { return refuse(e.reason) }
-    report("")
+    reports.send(:started)
     (own_code, signal) = tasks.race(() => wait_for_exit(command), () => signals.next())
     exit_code = own_code else return hang_up(command, terminal)
     if signal is not none { return exit_code }
 
     step_back(terminal)
-    report("{exit_code}")
+    reports.send(:exited(exit_code))
 
     // The jobs can only open /dev/tty while their session has a leader.
     _ = signals.next()
@@ -45,10 +45,8 @@ pub fn lead(words: [Text]) -> u8 {
   })
 }
 
-fn report(line: Str) { _ = Stderr.write("{line}\n") }
-
 fn refuse(reason: Str) -> u8 {
-  report(reason)
+  reports.send(:cannot_start(reason))
   1
 }
 
@@ -68,11 +66,9 @@ fn start(words: [Text]) -> exec.Child {
     :failed(cause) => fail CannotStart { reason: "can't be run: {cause}" }
   }
 
-  // The pipe closes as the command takes that process's place.
-  errors = Exec.stream(command, :error) else panic("it has a pipe")
-  var reason = List<u8>()
-  while Net.read(errors, edit reason, 4096) is :ok(_) {}
-  if not reason.is_empty() { fail CannotStart { reason: reason.utf8_lossy().trim() } }
+  // If the command starts, the pipe just closes as it takes that process's place.
+  pipe = Exec.stream(command, :error) else panic("it has a pipe")
+  if reports.receive(pipe) is some(:cannot_start(reason)) { fail CannotStart { reason } }
 
   command
 }

@@ -1,4 +1,7 @@
-// Starts a command on a pseudo-terminal that's set up like the person's own terminal.
+// The recorder's end of a command that runs on a pseudo-terminal, which is set up like the person's
+// own. It starts the command, reads its output, passes on signals and learns of its exit. The
+// command isn't the recorder's child, but its `leader`'s, so starting and ending it go through
+// that.
 import error
 import exec
 import net
@@ -7,6 +10,7 @@ import tasks
 import unix
 import ./leader
 import ./recording { Window, max_side }
+import ./reports
 import ./roles
 
 pub const usual_window = Window { columns: 80, rows: 24 }
@@ -19,8 +23,7 @@ pub const end_key_interval = 200ms
 // How often a terminal that the command has closed is tried again.
 const reopen_interval = 50ms
 
-// The `leader` starts the command, and sends `reports` of it.
-pub type Pty { leader: exec.Child, reports: net.ConnId, pub readonly terminal: net.ConnId }
+pub type Pty { leader: exec.Child, report_pipe: net.ConnId, pub readonly terminal: net.ConnId }
 
 // The size of the person's window, or as much of it as a recording can hold. The command is given
 // this size, so what it draws always fits the recording. Returns none if no terminal gives a size,
@@ -65,31 +68,18 @@ pub fn Pty.start(
   terminal = Exec.stream(child, :input)
     else Exec.stream(child, :output)
     else panic("the command has a terminal")
-  reports = Exec.stream(child, :error) else panic("the leader has a pipe")
-  refusal = tasks.uncanceled(forever, () => read_line(reports)) else "can't be run"
-  if not refusal.is_empty() {
-    fail error.other("{program} {system.unquoted_line(refusal)}")
+  report_pipe = Exec.stream(child, :error) else panic("the leader has a pipe")
+  match tasks.uncanceled(forever, () => reports.receive(report_pipe)) {
+    some(:started) => Pty { leader: child, report_pipe, terminal }
+    some(:cannot_start(reason)) => fail error.other("{program} {system.unquoted_line(reason)}")
+    some(:exited(_)) | none => fail error.other("{program} can't be run")
   }
-
-  Pty { leader: child, reports, terminal }
-}
-
-// Leaves the next line unread. Returns none if the pipe closes first.
-fn read_line(pipe: net.ConnId) -> Text? {
-  var line = List<u8>()
-  while Net.read(pipe, edit line, 1) is :ok(_) {
-    if line.strip_suffix("\n") is some(text) { return text.utf8_lossy() }
-  }
-
-  none
 }
 
 // Returns the command's exit code, or none if it's canceled first.
 pub fn Pty.wait_for_exit(self) -> u8? {
-  // A line this short comes in one piece.
-  var line = List<u8>()
-  if Net.read(@reports, edit line, "255\n".size) is :timed_out | :canceled { return none }
-  if line.trim().to_int() is some(code) { u8.of(code) } else { leader.wait_for_exit(@leader) }
+  if reports.receive(@report_pipe) is some(:exited(code)) { return code }
+  if tasks.is_canceled() { none } else { leader.wait_for_exit(@leader) }
 }
 
 // Has the leader end the command, which may take it `leader.hang_up_grace`.
