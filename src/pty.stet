@@ -98,8 +98,8 @@ pub fn interrupt(terminal: net.ConnId, kind: unix.SignalKind) {
   }
 }
 
-// Kills the leader, and returns its exit code.
-pub fn Pty.kill(self) -> u8 { leader.kill(@leader) }
+// Waits until it has gone, and returns its exit code.
+pub fn Pty.kill_leader(self) -> u8 { leader.kill(@leader) }
 
 // Waits until there's output to add, or until it's canceled. A command may close its terminal and
 // run on, and even open /dev/tty later to ask for a password, so the output never ends.
@@ -116,13 +116,11 @@ pub fn Pty.wait_for_jobs_output(self, edit output: List<u8>, patience: Duration)
     and tasks.limit_waits(patience, () => Net.read(@terminal, edit output, chunk_size)) is :ok(_)
 }
 
-// Whether a job still has the terminal. This drops any output that's waiting.
-pub fn Pty.has_jobs(self) -> Bool {
-  var output = List<u8>()
-  Net.read_some(@terminal, edit output, chunk_size) is :ok(_)
-}
+// The terminal is `closed` once neither the command nor any of its jobs has it.
+pub type Waiting = some_output | nothing | closed
 
-// Adds output that has already arrived, and returns false if there's none.
-pub fn Pty.read_waiting_output(self, edit output: List<u8>) -> Bool {
-  Net.read_some(@terminal, edit output, chunk_size) is :ok(size) and size > 0
+// Adds output that has already arrived.
+pub fn Pty.read_waiting_output(self, edit output: List<u8>) -> Waiting {
+  :ok(size) = Net.read_some(@terminal, edit output, chunk_size) else return :closed
+  if size > 0 { :some_output } else { :nothing }
 }

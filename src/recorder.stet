@@ -51,7 +51,6 @@ pub fn record(path: Path, appends: Bool, program: Setting, arguments: [Text]) ->
     Pty.wait_for_output,
     Pty.wait_for_jobs_output,
     Pty.read_waiting_output,
-    Pty.has_jobs,
     pty.interrupt,
   ]
 
@@ -190,13 +189,20 @@ fn run(
   }
 
   io.print_error("rewind: recording to {opened.file.name} until {program} exits")
-  var session = Session { command, window, journal: Journal(opened), pacer: Pacer(keyboard.turns) }
+  var session = Session {
+    command,
+    keyboard,
+    signals,
+    window,
+    journal: Journal(opened),
+    pacer: Pacer(keyboard.turns),
+  }
 
   terminal = session.command.terminal
   keyboard.make_raw()
   if opened.old_size is some(size) { session.carry_on(size) }
   ending = tasks.cancel_when(
-    () => session.run(keyboard, signals),
+    () => session.run(),
     () => {
       _ = tasks.all(
         () => keyboard.relay(terminal, modes.character(:eof)),
@@ -218,11 +224,20 @@ fn run(
 
 data Ending { exit_code: u8, was_its_own: Bool }
 
+// Output is passed on in each of these.
+type Stage = running | hanging_up | only_jobs(deadline: MonotonicTime)
+
+// What a wait for output says of its stage.
+type News = goes_on | exited(code: u8) | is_over
+
 type Session {
   command: Pty,
+  keyboard: read Keyboard,
+  signals: read sockets.SignalQueue,
   window: Window,
   journal: Journal,
   pacer: Pacer,
+  is_in_background: Bool = false,
   has_warned: Bool = false,
   lost_output: io.Error? = none,
 }
@@ -248,34 +263,69 @@ fn Session.carry_on(edit self, old_size: Size) {
   @warn_once_of_failure()
 }
 
-fn Session.run(edit self, keyboard: Keyboard, signals: sockets.SignalQueue) -> Ending {
-  var output = List<u8>(), is_in_background = keyboard.is_in_background()
-  while not tasks.is_canceled() {
-    output.clear()
-
-    // In the background, no signal tells of a resize, or of being brought back.
-    patience = if is_in_background { foreground.look_interval } else { forever }
-    (_, own_code, signal) = tasks.race(
-      () => @command.wait_for_output(edit output),
-      () => @command.wait_for_exit(),
-      () => signals.next(patience),
-    )
-
-    // The person's window has already changed, so this output will be shown at the new size.
-    if signal is not none or is_in_background { @follow_window() }
-
-    // A shell resets the terminal when it stops a job.
-    if signal is some(:cont) or is_in_background {
-      is_in_background = keyboard.is_in_background()
-      keyboard.make_raw() catch _ { break }
-    }
-
-    was_shown = @pass_on(output)
-    if own_code is some(exit_code) { return Ending { exit_code, was_its_own: true } }
-    if not was_shown { break }
-  }
+fn Session.run(edit self) -> Ending {
+  @is_in_background = @keyboard.is_in_background()
+  if @pass_on_during(:running) is some(exit_code) { return Ending { exit_code, was_its_own: true } }
 
   Ending { exit_code: @hang_up(), was_its_own: false }
+}
+
+// Passes on output until the stage is over, or it's canceled. Returns the command's exit code, if
+// that's what ended it.
+fn Session.pass_on_during(edit self, stage: Stage) -> u8? {
+  var output = List<u8>()
+  while not tasks.is_canceled() {
+    output.clear()
+    news = match stage {
+      :running => @wait_while_running(edit output)
+      :hanging_up => @wait_while_hanging_up(edit output)
+      :only_jobs(deadline) => @wait_for_jobs(edit output, deadline)
+    }
+
+    if news == :is_over { break }
+
+    was_shown = @pass_on(output)
+    if news is :exited(code) { return code }
+
+    // A command that's saving its work is still recorded, even if the window has closed.
+    if not was_shown and stage != :hanging_up { break }
+  }
+
+  none
+}
+
+// It also follows the person's window, and the recorder's moves to the background and back.
+fn Session.wait_while_running(edit self, edit output: List<u8>) -> News {
+  // In the background, no signal tells of a resize, or of being brought back.
+  patience = if @is_in_background { foreground.look_interval } else { forever }
+  (_, exit_code, signal) = tasks.race(
+    () => @command.wait_for_output(edit output),
+    () => @command.wait_for_exit(),
+    () => @signals.next(patience),
+  )
+
+  // The person's window has already changed, so this output will be shown at the new size.
+  if signal is not none or @is_in_background { @follow_window() }
+
+  // A shell resets the terminal when it stops a job.
+  if signal is some(:cont) or @is_in_background {
+    @is_in_background = @keyboard.is_in_background()
+    @keyboard.make_raw() catch _ { return :is_over }
+  }
+
+  if exit_code is some(code) { :exited(code) } else { :goes_on }
+}
+
+fn Session.wait_while_hanging_up(self, edit output: List<u8>) -> News {
+  (_, exit_code) =
+    tasks.race(() => @command.wait_for_output(edit output), () => @command.wait_for_exit())
+
+  if exit_code is some(code) { :exited(code) } else { :goes_on }
+}
+
+fn Session.wait_for_jobs(self, edit output: List<u8>, deadline: MonotonicTime) -> News {
+  patience = deadline - Clock.monotonic()
+  if @command.wait_for_jobs_output(edit output, patience) { :goes_on } else { :is_over }
 }
 
 fn Session.follow_window(edit self) {
@@ -324,48 +374,34 @@ fn Session.warn_once_of_failure(edit self) {
 
 // Records the command's last output, and that of its jobs for a moment, and leaves them running.
 fn Session.see_off_jobs(edit self) {
-  deadline = Clock.monotonic() + jobs_grace
-  var output = List<u8>()
-  while @command.wait_for_jobs_output(edit output, deadline - Clock.monotonic())
-      and @pass_on(output) {
-    output.clear()
-  }
-
+  _ = @pass_on_during(:only_jobs(Clock.monotonic() + jobs_grace))
   @pass_on_leftovers()
-  if @command.has_jobs() and not tasks.uncanceled(1s, () => keeper.hand_over(@command.terminal)) {
+
+  // What they print from here on is dropped.
+  var dropped = List<u8>()
+  has_jobs = @command.read_waiting_output(edit dropped) != :closed
+  if has_jobs and not tasks.uncanceled(1s, () => keeper.hand_over(@command.terminal)) {
     _ = Stderr.write("\r\nrewind: the jobs that are left can no longer print\r\n")
   }
 
-  // The command's use of the processor only counts as the recorder's if its leader is waited for.
-  _ = @command.kill()
+  // The leader only stayed so that the jobs could open /dev/tty. The command's use of the processor
+  // doesn't count as the recorder's until the leader has been waited for.
+  _ = @command.kill_leader()
 }
 
 // Passes on the output that's waiting.
 fn Session.pass_on_leftovers(edit self) {
   var output = List<u8>()
-  while output.size < max_leftover_bytes and @command.read_waiting_output(edit output) {}
+  while output.size < max_leftover_bytes
+    and @command.read_waiting_output(edit output) == :some_output {}
   _ = @pass_on(output)
 }
 
 // Ends the command as closing its window would, and returns its exit code.
 fn Session.hang_up(edit self) -> u8 {
   @command.hang_up()
-  exit_code = tasks.uncanceled(leader_grace, () => @pass_on_until_exit()) else @command.kill()
+  exit_code =
+    tasks.uncanceled(leader_grace, () => @pass_on_during(:hanging_up)) else @command.kill_leader()
   tasks.uncanceled(1s, () => @pass_on_leftovers())
   exit_code
-}
-
-// Returns the command's exit code, or none if it's canceled first.
-fn Session.pass_on_until_exit(edit self) -> u8? {
-  var output = List<u8>()
-  while not tasks.is_canceled() {
-    output.clear()
-    (_, exit_code) =
-      tasks.race(() => @command.wait_for_output(edit output), () => @command.wait_for_exit())
-
-    _ = @pass_on(output)
-    if exit_code is not none { return exit_code }
-  }
-
-  none
 }
