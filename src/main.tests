@@ -6,8 +6,8 @@ import server/scenarios {
   CommandResult, HostProcess, becomes_true, check_concurrent, count_writes_containing, main_host,
   power_loss, read_file_bytes, run_command, set_disk_fault, start_command, wait, write_file,
 }
-import ./recording { Event, Header, Millis, Side, Window }
-import ./samples { end, file_in_window, file_of, output, resize }
+import ./recording { Event, Header, Side, Window }
+import ./samples { end, file_in_window, file_of, output, print, resize }
 
 with scenarios
 
@@ -610,11 +610,6 @@ test "erasing part of the screen, or a full-screen program's own, doesn't count"
   expect_last_screen([erased, resize(10, 60, 14)], numbered_lines(18, 30, "\n"))
 }
 
-// Here \n stands for a carriage return and a line feed.
-fn print_at(second: Millis, text: Str) -> Event {
-  output(second * 1000, text.replace("\n", "\r\n"))
-}
-
 // Runs a test's commands on a recording `f`, which ends a second after these events.
 fn with_events(events: [Event], scene: fn(), columns: Side = 80, rows: Side = 24) {
   with_session(() => {
@@ -633,7 +628,7 @@ fn flood(odd_one: Str) -> Text {
   List.filled_by(3000, at => if at == 136 { "{odd_one}\n" } else { "line {at + 1}\n" }).join("")
 }
 
-fn flooded() -> List<Event> { [print_at(1, flood("\x1b[31mError\x1b[0m: db refused"))] }
+fn flooded() -> List<Event> { [print(1000, flood("\x1b[31mError\x1b[0m: db refused"))] }
 
 test "text prints every line of a flood" {
   with_events(flooded(), () => {
@@ -645,14 +640,14 @@ test "text prints what clears and resets wiped, however the output is split" {
   printed = "\x1b[H\x1b[2J\x1b[3Jthree\r\n\x1bcfour\r\n\x1b[H\x1b[Jfive\r\n"
   pieces =
     printed.bytes.chunks(each(1, 100)).map(piece => Event { time: 2000, change: :output(piece) })
-  with_events([print_at(1, "one\ntwo\n")] + pieces, () => {
+  with_events([print(1000, "one\ntwo\n")] + pieces, () => {
     expect run_command("text f") == prints(["one", "two", "three", "four", "five"])
   })
 }
 
 // Writes a recording `f` that has a title and concealed text, and is cut off in its second event.
 fn write_torn_secrets() {
-  events = [print_at(1, "\x1b]0;token\x1b\\a\x1b[8mtoken\x1b[0mb\n"), print_at(2, "late\n")]
+  events = [print(1000, "\x1b]0;token\x1b\\a\x1b[8mtoken\x1b[0mb\n"), print(2000, "late\n")]
   write_file("f", file_in_window(80, 24, events[..1]) + events[1].encode()[..12])
 }
 
@@ -668,11 +663,11 @@ test "text leaves out hidden text, and says when a recording is cut off" {
 
 fn progress() -> List<Event> {
   [
-    print_at(1, "$ make\n"),
-    print_at(2, "10%"),
-    print_at(3, "\r50%"),
-    print_at(4, "\rdone\n\n"),
-    print_at(65, "$ "),
+    print(1000, "$ make\n"),
+    print(2000, "10%"),
+    print(3000, "\r50%"),
+    print(4000, "\rdone\n\n"),
+    print(65_000, "$ "),
   ]
 }
 
@@ -690,13 +685,13 @@ test "text gives each line's time, and can start or end at a time" {
 
 fn wraps_and_resizes() -> List<Event> {
   [
-    print_at(1, "abcdefghijKLMNOPQRSTuv\n0123456789\nend\n"),
+    print(1000, "abcdefghijKLMNOPQRSTuv\n0123456789\nend\n"),
     resize(2000, 40, 10),
     resize(3000, 5, 2),
     resize(4000, 10, 3),
-    print_at(5, "x".repeat(100_000)),
+    print(5000, "x".repeat(100_000)),
     resize(6000, 30, 8),
-    print_at(7, "x".repeat(100_000) + "\n"),
+    print(7000, "x".repeat(100_000) + "\n"),
   ]
 }
 
@@ -713,9 +708,9 @@ test "a line that wrapped is one line, and a resize doesn't change its time" {
 
 fn pulls() -> List<Event> {
   [
-    print_at(1, "a: waiting\nb: waiting\n"),
-    print_at(2, "\x1b[A\x1b[2Kb: pulled\n"),
-    print_at(3, "\x1b[2A\x1b[2Ka: pulled\n\n"),
+    print(1000, "a: waiting\nb: waiting\n"),
+    print(2000, "\x1b[A\x1b[2Kb: pulled\n"),
+    print(3000, "\x1b[2A\x1b[2Ka: pulled\n\n"),
   ]
 }
 
@@ -728,10 +723,10 @@ test "lines that finish out of order stay in their places" {
 
 fn paging() -> List<Event> {
   [
-    print_at(1, "$ less log\n"),
-    print_at(2, "\x1b[?1049h\x1b[Hok\ndisk full"),
-    print_at(3, "\x1b[H\x1b[2Jdisk full\nDisk full again"),
-    print_at(4, "\x1b[?1049l$ echo disk\ndisk\n"),
+    print(1000, "$ less log\n"),
+    print(2000, "\x1b[?1049h\x1b[Hok\ndisk full"),
+    print(3000, "\x1b[H\x1b[2Jdisk full\nDisk full again"),
+    print(4000, "\x1b[?1049l$ echo disk\ndisk\n"),
   ]
 }
 
@@ -744,7 +739,7 @@ test "text leaves out a full-screen program's own screen" {
 
 fn panes() -> List<Event> {
   [
-    print_at(0, "\x1b[?1049hAAAA|1111\nBBBB|2222\nCCCC|3333"),
+    print(0, "\x1b[?1049hAAAA|1111\nBBBB|2222\nCCCC|3333"),
     output(1000, "\x1b[?69h\x1b[6;9s\x1b[3;6H\n"),
   ]
 }
@@ -757,7 +752,7 @@ test "a pane that scrolls between margins leaves the one beside it alone" {
 }
 
 test "in a transcript, what moves between margins is rewritten in place" {
-  events = [print_at(1, "A|1\nB|2\nC|2\nD|3"), output(2000, "\x1b[?69h\x1b[3;4s\x1b[S")]
+  events = [print(1000, "A|1\nB|2\nC|2\nD|3"), output(2000, "\x1b[?69h\x1b[3;4s\x1b[S")]
   with_events(events, rows: 4, scene: () => {
     expect run_command("text f --times")
       == prints(["0:02.000  A|2", "0:01.000  B|2", "0:02.000  C|3", "0:02.000  D|"])
@@ -838,7 +833,7 @@ fn page_back(page: Str) -> Text {
 }
 
 fn one_each_second(pieces: [Text]) -> List<Event> {
-  List.filled_by(pieces.size, index => print_at(index + 1, pieces[index]))
+  List.filled_by(pieces.size, index => print((index + 1) * 1000, pieces[index]))
 }
 
 fn forward_and_back() -> List<Event> {
@@ -914,9 +909,9 @@ test "a page that ends inside a wrapped line isn't joined to the next command" {
 
 test "completions that a shrinking window loses come before the finished command" {
   events = [
-    print_at(1, "one\n$ cat f\nfoo\nfum\x1b[2;8H"),
+    print(1000, "one\n$ cat f\nfoo\nfum\x1b[2;8H"),
     resize(2000, 80, 2),
-    print_at(3, "oo\nhi\n$ "),
+    print(3000, "oo\nhi\n$ "),
   ]
   with_events(events, rows: 4, scene: () => {
     expect run_command("text f") == prints(["one", "foo", "fum", "$ cat foo", "hi", "$"])
@@ -996,7 +991,7 @@ test "a session is added to a recording, and record exits with the new command's
 // Writes a recording `f` that began at this time, printed a line at 1 s, and ended at 2 s.
 fn write_begun_at(started: Moment) {
   header = Header { started, window: Window { columns: 80, rows: 24 } }
-  write_file("f", header.encode() + print_at(1, "one\n").encode() + end(2000, 0).encode())
+  write_file("f", header.encode() + print(1000, "one\n").encode() + end(2000, 0).encode())
 }
 
 // The status line's time of day, to the minute.
@@ -1222,9 +1217,9 @@ test "a disk with no locks can still hold a recording, but it can't be carried o
 
 test "a cut-off recording is carried on from its last complete event" {
   with_session(() => {
-    last = print_at(2, "torn {"x".repeat(200)}").encode()
+    last = print(2000, "torn {"x".repeat(200)}").encode()
     tail: List<u8> = each([], copy last[..3], copy last[..last.size - 1], List.filled(5000, u8(0)))
-    write_file("f", file_of([print_at(1, "one\n")]) + tail)
+    write_file("f", file_of([print(1000, "one\n")]) + tail)
     expect record_printing("--append f", "two\n").exit_code == 0
     expect run_command("text f") == prints(["one", "two"])
     expect Recording.decode(read_file_bytes("f") else panic("it's there")).unread_bytes == 0

@@ -8,6 +8,9 @@ pub fn header() -> Header {
 
 pub fn output(time: Millis, text: Str) -> Event { Event { time, change: :output(text.bytes) } }
 
+// Here \n stands for a carriage return and a line feed.
+pub fn print(time: Millis, text: Str) -> Event { output(time, text.replace("\n", "\r\n")) }
+
 pub fn resize(time: Millis, columns: Side, rows: Side) -> Event {
   Event { time, change: :resize(Window { columns, rows }) }
 }

@@ -1,6 +1,6 @@
 import random
 import ./recording { Event, Millis, Side }
-import ./samples { file_in_window, new_session, output, resize }
+import ./samples { file_in_window, new_session, output, print, resize }
 import ./seeker { Seeker }
 
 fn transcript_of(columns: Side, rows: Side, events: [Event]) -> Transcript {
@@ -11,9 +11,6 @@ fn transcript_of(columns: Side, rows: Side, events: [Event]) -> Transcript {
 fn text_after(events: [Event]) -> Text {
   transcript_of(10, 4, events).lines.map(line => line.text).join("|")
 }
-
-// Here \n stands for a carriage return and a line feed.
-fn print(time: Millis, text: Str) -> Event { output(time, text.replace("\n", "\r\n")) }
 
 fn text_of(printed: Str) -> Text { text_after([print(0, printed)]) }
 
