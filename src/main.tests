@@ -1,7 +1,6 @@
-// These tests run the real main on a simulated machine.
+// These tests run the real main on a simulated machine, and so do those in commands/.
 import exec { Script }
 import time
-import extra/tui
 import server/scenarios {
   CommandResult, HostProcess, becomes_true, check_concurrent, count_writes_containing, main_host,
   power_loss, read_file_bytes, run_command, set_disk_fault, start_command, wait, write_file,
@@ -12,45 +11,15 @@ import ./samples { end, file_in_window, file_of, output, print, resize }
 with scenarios
 
 // Runs a test's commands on a machine that has a recording in the file `session`.
-fn with_session(scene: fn()) {
+pub fn with_session(scene: fn()) {
   scenarios.run(main, autostart: false, () => {
     write_file("session", session())
     scene()
   })
 }
 
-fn session() -> List<u8> {
+pub fn session() -> List<u8> {
   file_of([output(0, "$ "), output(1000, "make\r\n"), output(601_000, "done"), end(601_500, 0)])
-}
-
-test "show prints the screen at a moment, or at the end" {
-  with_session(() => {
-    expect run_command("show session --at 0.999") == CommandResult { stdout: "$\n" }
-    expect run_command("show session --at 10:00") == CommandResult { stdout: "$ make\n" }
-    expect run_command("show session") == CommandResult { stdout: "$ make\ndone\n" }
-  })
-}
-
-test "show says when a recording is cut off" {
-  with_session(() => {
-    complete = file_of([output(0, "$ "), output(1000, "make\r\n")]).size
-    write_file("torn", session()[..complete + 12])
-    expect run_command("show torn") == CommandResult {
-      stdout: "$ make\n",
-      stderr: "rewind: the recording is cut off at 0:01.000, before 12 bytes that can't be read\n",
-    }
-  })
-}
-
-test "a file that can't be played is reported" {
-  with_session(() => {
-    write_file("notes", "milk")
-    expect run_command("show notes")
-      == CommandResult { exit_code: 1, stderr: "rewind: notes isn't a recording\n" }
-    expect run_command("show missing")
-      == CommandResult { exit_code: 1, stderr: "rewind: \"missing\": no such file or folder\n" }
-    expect run_command("show session --at noon").exit_code == 2
-  })
 }
 
 // A script plays the session's leader, and the command below it. The real one is in test/.
@@ -58,222 +27,23 @@ fn register_leader(program: Str, script: Script) {
   Exec.register("/proc/self/exe", script, ["--lead-session", program])
 }
 
-fn register(program: Str, script: Script) {
+pub fn register(program: Str, script: Script) {
   register_leader(program, Script {
     ..script,
     steps: [exec.ScriptStep.stderr("\n")] + script.steps,
   })
 }
 
-fn register_missing(program: Str) {
+pub fn register_missing(program: Str) {
   refusal = "can't be run: no such file or folder\n"
   register_leader(program, Script { code: 1, steps: [:stderr(refusal)] })
 }
 
 // The commands that leaders were given.
-fn commands_run() -> List<List<Text>> { Exec.calls.map(words => copy words[2..]) }
+pub fn commands_run() -> List<List<Text>> { Exec.calls.map(words => copy words[2..]) }
 
-// Starts to record a command that follows this script, in the file `new`.
-fn start_recording(script: Script) -> HostProcess {
-  Exec.terminal = exec.TerminalModes {}
-  register("job", script)
-  start_command("record new job --flag", has_terminal: true)
-}
-
-fn new_recording() -> Recording {
+pub fn new_recording() -> Recording {
   Recording.decode(read_file_bytes("new") else panic("the recording exists"))
-}
-
-test "record relays keys and output, and saves the output, the resizes and the exit code" {
-  with_session(() => {
-    process = start_recording(Script {
-      code: 3,
-      steps: [:stdout("Password: "), :read_until("hunter2\r"), :stdout("welcome")],
-    })
-
-    wait(2s)
-    process.resize(100, 30)
-    wait(3s)
-    process.type_text("hunter2\r")
-    expect process.wait_for_exit(1s) == 3
-    expect process.terminal_output().contains("Password: welcome")
-    expect commands_run() == [["job", "--flag"]]
-    expect Exec.resize.calls.map(call => (call.args.columns, call.args.rows)) == [(100, 30)]
-
-    recording = new_recording()
-    expect recording.header.window == Window { columns: 80, rows: 24 }
-    expect recording.events.map(event => Event { ..event, time: (event.time + 500) / 1000 })
-      == [output(0, "Password: "), resize(2, 100, 30), output(5, "welcome"), end(5, 3)]
-    expect count_writes_containing("welcome") == 1 and count_writes_containing("hunter2") == 0
-  })
-}
-
-test "concealed text is shown but never written, across pieces, resizes and the command's end" {
-  with_session(() => {
-    process = start_recording(Script {
-      steps: [
-        :stdout("Password: \x1b["),
-        :sleep(1s),
-        :stdout("8mhunter"),
-        :sleep(2s),
-        :stdout("swordfish"),
-      ],
-    })
-
-    wait(2s)
-    process.resize(100, 30)
-    expect process.wait_for_exit(5s) == 0
-    expect process.terminal_output().contains("Password: \x1b[8mhunterswordfish")
-    expect count_writes_containing("Password") == 1
-    expect count_writes_containing("hunter") == 0 and count_writes_containing("swordfish") == 0
-  })
-}
-
-// Records a prompt that prints a password in this style, and returns the last screen.
-fn screen_with_password_in(style: Str) -> Text {
-  printed = "Password: {style}hunter2\r\n\x1b[0mok"
-  process = start_recording(Script { steps: [:stdout(printed)] })
-  expect process.wait_for_exit(1s) == 0 and process.terminal_output().contains(printed)
-  run_command("show new").stdout
-}
-
-test "a password in its background's color is never written" {
-  style = each("\x1b[30;40m", "\x1b[31m\x1b[48;5;1m", "\x1b[97;107m", "\x1b[38;2;9;9;9;48;2;9;9;9m")
-  with_session(() => {
-    expect screen_with_password_in(style) == "Password:\nok\n"
-    expect count_writes_containing("hunter2") == 0
-  })
-}
-
-test "text that's only hard to see is saved" {
-  style = each("\x1b[30m", "\x1b[31;40m", "\x1b[1;30;40m", "\x1b[30;40m\x1b[39m")
-  with_session(() => {
-    expect screen_with_password_in(style) == "Password: hunter2\nok\n"
-  })
-}
-
-test "an older recording keeps its text in its background's color" {
-  with_session(() => {
-    write_file("older", file_of([output(0, "\x1b[30;40mhunter2"), end(0, 0)]))
-    expect run_command("show older").stdout == "hunter2\n"
-  })
-}
-
-// Expects a recording to give the time of day at which its output appeared, to a tenth of a second.
-fn expect_true_time_of_day(sync_time: Duration, silence: Duration) {
-  with_session(() => {
-    set_disk_fault(:slow(sync_time))
-    process = start_recording(Script { steps: [:sleep(silence), :stdout("ping"), :sleep(1h)] })
-    for _ in 0..1000 {
-      if process.terminal_output().contains("ping") { break }
-      wait(20ms)
-    }
-
-    seen = Clock.now()
-    recording = new_recording()
-    saved = recording.header.started + Duration.from_ms(recording.events[0].time)
-    expect 0s <= seen - saved < 100ms
-  })
-}
-
-test "a disk that's slow to create the file doesn't shift the time of day" {
-  expect_true_time_of_day(sync_time: 2s, silence: 0s)
-}
-
-type Delay = Int where 1 <= it <= 4000
-
-test "the time of day is right, whatever the delays" (sync_ms: Delay, silence_ms: Delay) {
-  expect_true_time_of_day(Duration.from_ms(sync_ms), Duration.from_ms(silence_ms))
-}
-
-test "the command may follow a --, and is the person's shell by default" {
-  with_session(() => {
-    for program in ["job", "zsh", "/bin/sh"] { register(program, Script {}) }
-    for line in ["record a -- job -- x", "SHELL=zsh record b", "record c --"] {
-      expect run_command(line).exit_code == 0
-    }
-
-    expect commands_run() == [["job", "--", "x"], ["zsh"], ["/bin/sh"]]
-  })
-}
-
-test "a kill or a power cut leaves a recording that plays" {
-  with_session(() => {
-    process = start_recording(Script { steps: [:stdout("working"), :sleep(1h)] })
-    wait(2s)
-    if each(true, false) { process.signal(:kill) } else { power_loss() }
-    shown = run_command("show new")
-    expect shown.stdout == "working\n" and shown.stderr.contains("cut off")
-  })
-}
-
-test "a request to stop hangs up on the command, and ends the recording" {
-  with_session(() => {
-    process = start_recording(Script { steps: [:stdout("working"), :sleep(1h)] })
-    wait(1s)
-    process.signal(each(:term, :hup))
-    expect process.wait_for_exit(10s) == 129
-    expect new_recording().exit_code() == 129
-  })
-}
-
-test "a command that ignores the hang-up is still recorded, and a leader that's stuck is killed" {
-  with_session(() => {
-    process = start_recording(Script {
-      ignores_signals: true,
-      steps: [:sleep(2s), :stdout("saving"), :sleep(1h)],
-    })
-
-    wait(1s)
-    process.signal(:term)
-    expect process.wait_for_exit(2900ms) is none
-    expect process.terminal_output().contains("saving")
-    expect process.wait_for_exit(200ms) == 137
-    expect run_command("show new") == CommandResult { stdout: "saving\n" }
-  })
-}
-
-test "the session goes on when the disk fills up" {
-  with_session(() => {
-    process = start_recording(Script {
-      steps: [:stdout("one"), :sleep(2s), :stdout("two"), :sleep(2s), :stdout("three")],
-    })
-
-    wait(1s)
-    set_disk_fault(:full)
-    wait(2s)
-    expect process.terminal_output().contains("no longer recording")
-    set_disk_fault(:ok)
-    expect process.wait_for_exit(5s) == 1
-    expect process.terminal_output().contains("three")
-    expect process.terminal_output().contains("the recording stopped early")
-    expect run_command("show new").stdout == "one\n"
-  })
-}
-
-test "a resize that can't be saved is reported at once" {
-  with_session(() => {
-    process = start_recording(Script { steps: [:sleep(1h)] })
-    wait(1s)
-    set_disk_fault(:full)
-    process.resize(100, 30)
-    wait(100ms)
-    expect process.terminal_output().contains("no longer recording")
-  })
-}
-
-test "record doesn't replace a file, or leave one if the command can't start" {
-  with_session(() => {
-    register_missing("job")
-    expect run_command("record session job").exit_code == 1
-    expect read_file_bytes("session") == session()
-    expect run_command("record new job") == CommandResult {
-      exit_code: 1,
-      stderr: "rewind: \"job\" can't be run: no such file or folder\n",
-    }
-
-    expect read_file_bytes("new") is none
-  })
 }
 
 // What the viewer's terminal shows, without the outline of the recorded window.
@@ -289,48 +59,6 @@ fn expect_view(process: HostProcess, within: Duration, screen: Str, status: Str)
   expect terminal_of(process).starts_with(screen) and terminal_of(process).contains(status)
 }
 
-test "play shortens a silence, keeps the original clock, and rewinds" {
-  with_session(() => {
-    process = start_command("play session", has_terminal: true)
-    expect_view(process, 100ms, "$\n\n", "playing 1x  0:00.")
-    wait(3s)
-    expect_view(process, 700ms, "$ make\ndone\n", "ended   1x  10:01.500 / 10:01.500  14:10:01 UTC")
-    process.type_text(",,")
-    expect_view(process, 100ms, "$ make\n\n", "paused  1x  0:01.000")
-    process.type_text("\x1b[D+")
-    expect_view(process, 100ms, "$\n\n", "paused  2x  0:00.000")
-    process.type_text("q")
-    expect process.wait_for_exit(1s) == 0
-  })
-}
-
-test "play can start at a moment, and keep longer silences" {
-  with_session(() => {
-    process = start_command("play session --at 5:00 --max-silence 1h", has_terminal: true)
-    expect_view(process, 100ms, "$ make\n\n", "paused  1x  5:00.000")
-    process.type_text(" ")
-    expect_view(process, 3s, "$ make\n\n", "playing 1x  5:02.")
-  })
-}
-
-test "= plays faster, as + does" {
-  with_events([output(4000, "late")], () => {
-    process = start_command("play f --at 1", has_terminal: true)
-    expect_view(process, 100ms, "", "paused  1x  0:01.000")
-    process.type_text("=")
-    expect_view(process, 100ms, "", "paused  2x  0:01.000")
-  })
-}
-
-test "a time can be pasted" {
-  with_session(() => {
-    process = start_command("play session --at 0", has_terminal: true)
-    expect_view(process, 100ms, "$\n\n", "paused  1x  0:00.000")
-    process.type_text("g\x1b[200~1:30\x1b[201~\r")
-    expect_view(process, 100ms, "$ make\n\n", "paused  1x  1:30.000")
-  })
-}
-
 // What a paused player shows after this input.
 fn view_after(input: Str) -> Text {
   process = start_command("play session --at 0", has_terminal: true)
@@ -342,37 +70,6 @@ fn view_after(input: Str) -> Text {
 
 type Printable = u8 where '!' <= it <= '~'
 type Word = List<Printable> where 1 <= it.size <= 12
-
-test "a paste is like typing at the prompt, and does nothing elsewhere" (word: Word) {
-  with_session(() => {
-    text = word.map(byte => "{Char(byte)}").join("")
-    pasted = "\x1b[200~ {text}\r\x1b[201~"
-    expect view_after("g1{pasted}") == view_after("g1{text}")
-    expect view_after("gx\r{pasted}") == view_after("gx\r{text}")
-    expect view_after("{pasted}.") == view_after(".")
-  })
-}
-
-test "a cut-off recording plays to its last complete event" {
-  with_session(() => {
-    write_file("torn", session()[..session().size - end(601_500, 0).encode().size - 1])
-    process = start_command("play torn", has_terminal: true)
-    expect_view(process, 2s, "$ make\n\n", "CUT OFF 1x  0:01.000")
-  })
-}
-
-test "a recording can't give commands to the viewer's terminal" {
-  with_session(() => {
-    commands = [
-      "\x1b]52;c;cm0gLXJm\x07", "\x1b]0;title\x07", "\x1b[6n", "\x1b[?1003h", "\x1bP$qm\x1b\\",
-    ]
-    write_file("hostile", file_of([output(0, commands.join("") + "hello")]))
-    process = start_command("play hostile", has_terminal: true)
-    expect_view(process, 1s, "hello\n", "CUT OFF")
-    expect not commands.any(command => process.terminal_output().contains(command))
-    expect run_command("show hostile").stdout == "hello\n"
-  })
-}
 
 // Sequences that would do harm, in parts that can be left unfinished or joined in other ways.
 const hostile_parts: List<Str> = [
@@ -454,6 +151,303 @@ fn played(file: [u8]) -> Text {
   process.terminal_output()
 }
 
+fn log_line(number: Int) -> Text { "{number.zero_pad(2)} {"x".repeat(190)}" }
+
+// The log from this line to its end, with each line whole on one row.
+fn log_from(first: Int) -> Text {
+  var text = ""
+  for number in first..=60 { text.add("{log_line(number)}\n") }
+  text
+}
+
+// A log of 60 long lines is printed in a window of 24 rows, which is then resized.
+fn resized_log(columns: Side, resizes: [Event]) -> List<u8> {
+  file_in_window(columns, 24, [output(0, log_from(1).replace("\n", "\r\n"))] + resizes)
+}
+
+fn show_log(columns: Side, resizes: [Event], seconds: Int) -> Text {
+  write_file("log", resized_log(columns, resizes))
+  run_command("show log --at {seconds}").stdout
+}
+
+// Expects `show` and `play` to have this screen at the end of a recording of 60 columns by 10 rows.
+fn expect_last_screen(events: [Event], screen: Str) {
+  with_session(() => {
+    write_file("old", file_in_window(60, 10, events))
+    expect run_command("show old").stdout == "{screen}\n"
+
+    process = start_command("play old", has_terminal: true)
+    process.resize(80, 40)
+    wait(200ms)
+    expect terminal_of(process, 80, 40).starts_with("{screen}\n\n")
+  })
+}
+
+fn numbered_lines(first: Int, last: Int, separator: Str) -> Text {
+  List.filled_by(last + 1 - first, index => "{first + index}").join(separator)
+}
+
+// Prints the lines 1 to 30, and then this.
+fn after_thirty_lines(printed: Str) -> Event {
+  output(0, "{numbered_lines(1, 30, "\r\n")}\r\n{printed}")
+}
+
+// Runs a test's commands on a recording `f`, which ends a second after these events.
+fn with_events(events: [Event], scene: fn(), columns: Side = 80, rows: Side = 24) {
+  with_session(() => {
+    last = events[events.size - 1].time
+    write_file("f", file_in_window(columns, rows, events + [end(last + 1000, 0)]))
+    scene()
+  })
+}
+
+fn prints(lines: [Str]) -> CommandResult {
+  CommandResult { stdout: lines.map(line => "{line}\n").join("") }
+}
+
+// The lines 1 to 3,000, with this as the 137th.
+fn flood(odd_one: Str) -> Text {
+  List.filled_by(3000, at => if at == 136 { "{odd_one}\n" } else { "line {at + 1}\n" }).join("")
+}
+
+fn flooded() -> List<Event> { [print(1000, flood("\x1b[31mError\x1b[0m: db refused"))] }
+
+// Writes a recording `f` that has a title and concealed text, and is cut off in its second event.
+fn write_torn_secrets() {
+  events = [print(1000, "\x1b]0;token\x1b\\a\x1b[8mtoken\x1b[0mb\n"), print(2000, "late\n")]
+  write_file("f", file_in_window(80, 24, events[..1]) + events[1].encode()[..12])
+}
+
+const torn_warning =
+  "rewind: the recording is cut off at 0:01.000, before 12 bytes that can't be read\n"
+
+fn progress() -> List<Event> {
+  [
+    print(1000, "$ make\n"),
+    print(2000, "10%"),
+    print(3000, "\r50%"),
+    print(4000, "\rdone\n\n"),
+    print(65_000, "$ "),
+  ]
+}
+
+fn wraps_and_resizes() -> List<Event> {
+  [
+    print(1000, "abcdefghijKLMNOPQRSTuv\n0123456789\nend\n"),
+    resize(2000, 40, 10),
+    resize(3000, 5, 2),
+    resize(4000, 10, 3),
+    print(5000, "x".repeat(100_000)),
+    resize(6000, 30, 8),
+    print(7000, "x".repeat(100_000) + "\n"),
+  ]
+}
+
+fn pulls() -> List<Event> {
+  [
+    print(1000, "a: waiting\nb: waiting\n"),
+    print(2000, "\x1b[A\x1b[2Kb: pulled\n"),
+    print(3000, "\x1b[2A\x1b[2Ka: pulled\n\n"),
+  ]
+}
+
+fn paging() -> List<Event> {
+  [
+    print(1000, "$ less log\n"),
+    print(2000, "\x1b[?1049h\x1b[Hok\ndisk full"),
+    print(3000, "\x1b[H\x1b[2Jdisk full\nDisk full again"),
+    print(4000, "\x1b[?1049l$ echo disk\ndisk\n"),
+  ]
+}
+
+fn panes() -> List<Event> {
+  [
+    print(0, "\x1b[?1049hAAAA|1111\nBBBB|2222\nCCCC|3333"),
+    output(1000, "\x1b[?69h\x1b[6;9s\x1b[3;6H\n"),
+  ]
+}
+
+fn no_match() -> CommandResult { CommandResult { exit_code: 1 } }
+
+// What `less -X` prints in a window of 4 rows. Each letter of a page is one of its lines.
+const pager_start = "$ git log\nA\nB\nC\n:"
+const pager_quit = "\r\x1b[K$ echo hi\nhi\n$ "
+
+fn page_on(page: Str) -> Text { "\r\x1b[K{page.chars.map(line => "{line}\n").join("")}:" }
+
+fn page_back(page: Str) -> Text {
+  "\r\x1b[K{page.chars.map(line => "\x1b[H\x1bM{line}\n").join("")}\x1b[4H\x1b[K:"
+}
+
+fn one_each_second(pieces: [Text]) -> List<Event> {
+  List.filled_by(pieces.size, index => print((index + 1) * 1000, pieces[index]))
+}
+
+fn forward_and_back() -> List<Event> {
+  one_each_second([pager_start, page_on("DEF"), page_back("CBA"), pager_quit])
+}
+
+fn byte_by_byte(events: [Event]) -> List<Event> {
+  events.flat_map(event => {
+    :output(bytes) = event.change else panic("it's all output")
+    bytes.map(byte => Event { time: event.time, change: :output([byte]) })
+  })
+}
+
+// Presses keys in a player of `f`, and expects it to be paused with this below the usual screen.
+fn expect_stop(process: HostProcess, keys: Str, clock: Str, search_row: Str) {
+  process.type_text(keys)
+  wait(100ms)
+  rows = terminal_of(process, 100, 30).lines().map(line => copy line)
+  expect rows[..24].join("\n").trim_end() == run_command("show f --at {clock}").stdout.trim_end()
+  expect rows[28] == search_row and rows[29].contains("paused  1x  {clock} /")
+}
+
+fn start_player(options: Str) -> HostProcess {
+  process = start_command("play f {options}", has_terminal: true)
+  process.resize(100, 30)
+  wait(100ms)
+  process
+}
+
+// Records a command that prints this. Here \n stands for a carriage return and a line feed.
+fn record_printing(arguments: Str, printed: Str, code: Int = 0) -> CommandResult {
+  register("job", Script { code, steps: [:stdout(printed.replace("\n", "\r\n"))] })
+  run_command("record {arguments} job")
+}
+
+// Writes a recording `f` that began at this time, printed a line at 1 s, and ended at 2 s.
+fn write_begun_at(started: Moment) {
+  header = Header { started, window: Window { columns: 80, rows: 24 } }
+  write_file("f", header.encode() + print(1000, "one\n").encode() + end(2000, 0).encode())
+}
+
+// The status line's time of day, to the minute.
+fn minute_of(moment: Moment) -> Text { "  {time.format(moment)[11..16]}:" }
+
+// Expects `record --append` to refuse a file that has these bytes, and to run nothing.
+fn expect_refusal(contents: [u8], message: Str, then: fn() = nothing_more) {
+  with_session(() => {
+    write_file("f", contents)
+    then()
+    result = record_printing("--append f", "two\n")
+    expect result.exit_code == 1 and result.stderr.contains(message)
+    expect read_file_bytes("f") == contents and Exec.calls.is_empty()
+  })
+}
+
+fn nothing_more() {}
+
+test "show prints the screen at a moment, or at the end" {
+  with_session(() => {
+    expect run_command("show session --at 0.999") == CommandResult { stdout: "$\n" }
+    expect run_command("show session --at 10:00") == CommandResult { stdout: "$ make\n" }
+    expect run_command("show session") == CommandResult { stdout: "$ make\ndone\n" }
+  })
+}
+
+test "show says when a recording is cut off" {
+  with_session(() => {
+    complete = file_of([output(0, "$ "), output(1000, "make\r\n")]).size
+    write_file("torn", session()[..complete + 12])
+    expect run_command("show torn") == CommandResult {
+      stdout: "$ make\n",
+      stderr: "rewind: the recording is cut off at 0:01.000, before 12 bytes that can't be read\n",
+    }
+  })
+}
+
+test "a file that can't be played is reported" {
+  with_session(() => {
+    write_file("notes", "milk")
+    expect run_command("show notes")
+      == CommandResult { exit_code: 1, stderr: "rewind: notes isn't a recording\n" }
+    expect run_command("show missing")
+      == CommandResult { exit_code: 1, stderr: "rewind: \"missing\": no such file or folder\n" }
+    expect run_command("show session --at noon").exit_code == 2
+  })
+}
+
+test "an older recording keeps its text in its background's color" {
+  with_session(() => {
+    write_file("older", file_of([output(0, "\x1b[30;40mhunter2"), end(0, 0)]))
+    expect run_command("show older").stdout == "hunter2\n"
+  })
+}
+
+test "play shortens a silence, keeps the original clock, and rewinds" {
+  with_session(() => {
+    process = start_command("play session", has_terminal: true)
+    expect_view(process, 100ms, "$\n\n", "playing 1x  0:00.")
+    wait(3s)
+    expect_view(process, 700ms, "$ make\ndone\n", "ended   1x  10:01.500 / 10:01.500  14:10:01 UTC")
+    process.type_text(",,")
+    expect_view(process, 100ms, "$ make\n\n", "paused  1x  0:01.000")
+    process.type_text("\x1b[D+")
+    expect_view(process, 100ms, "$\n\n", "paused  2x  0:00.000")
+    process.type_text("q")
+    expect process.wait_for_exit(1s) == 0
+  })
+}
+
+test "play can start at a moment, and keep longer silences" {
+  with_session(() => {
+    process = start_command("play session --at 5:00 --max-silence 1h", has_terminal: true)
+    expect_view(process, 100ms, "$ make\n\n", "paused  1x  5:00.000")
+    process.type_text(" ")
+    expect_view(process, 3s, "$ make\n\n", "playing 1x  5:02.")
+  })
+}
+
+test "= plays faster, as + does" {
+  with_events([output(4000, "late")], () => {
+    process = start_command("play f --at 1", has_terminal: true)
+    expect_view(process, 100ms, "", "paused  1x  0:01.000")
+    process.type_text("=")
+    expect_view(process, 100ms, "", "paused  2x  0:01.000")
+  })
+}
+
+test "a time can be pasted" {
+  with_session(() => {
+    process = start_command("play session --at 0", has_terminal: true)
+    expect_view(process, 100ms, "$\n\n", "paused  1x  0:00.000")
+    process.type_text("g\x1b[200~1:30\x1b[201~\r")
+    expect_view(process, 100ms, "$ make\n\n", "paused  1x  1:30.000")
+  })
+}
+
+test "a paste is like typing at the prompt, and does nothing elsewhere" (word: Word) {
+  with_session(() => {
+    text = word.map(byte => "{Char(byte)}").join("")
+    pasted = "\x1b[200~ {text}\r\x1b[201~"
+    expect view_after("g1{pasted}") == view_after("g1{text}")
+    expect view_after("gx\r{pasted}") == view_after("gx\r{text}")
+    expect view_after("{pasted}.") == view_after(".")
+  })
+}
+
+test "a cut-off recording plays to its last complete event" {
+  with_session(() => {
+    write_file("torn", session()[..session().size - end(601_500, 0).encode().size - 1])
+    process = start_command("play torn", has_terminal: true)
+    expect_view(process, 2s, "$ make\n\n", "CUT OFF 1x  0:01.000")
+  })
+}
+
+test "a recording can't give commands to the viewer's terminal" {
+  with_session(() => {
+    commands = [
+      "\x1b]52;c;cm0gLXJm\x07", "\x1b]0;title\x07", "\x1b[6n", "\x1b[?1003h", "\x1bP$qm\x1b\\",
+    ]
+    write_file("hostile", file_of([output(0, commands.join("") + "hello")]))
+    process = start_command("play hostile", has_terminal: true)
+    expect_view(process, 1s, "hello\n", "CUT OFF")
+    expect not commands.any(command => process.terminal_output().contains(command))
+    expect run_command("show hostile").stdout == "hello\n"
+  })
+}
+
 test "no recording sends a kind of control that a harmless one doesn't" (attacks: Attacks) {
   with_session(() => {
     harmless =
@@ -475,7 +469,7 @@ test "a recording from the first or the last moment that a file can hold plays t
   with_session(() => {
     started = Moment.epoch() + each(forever, -forever)
     last = Event { time: max_millis, change: :output("done".bytes) }
-    file = recording.Header { started, window: Window { columns: 20, rows: 4 } }.encode()
+    file = Header { started, window: Window { columns: 20, rows: 4 } }.encode()
     write_file("far", file + last.encode())
     process = start_command("play far", has_terminal: true)
     expect_view(process, 3s, "done\n", "CUT OFF")
@@ -487,25 +481,6 @@ test "play needs a terminal" {
     result = run_command("play session")
     expect result.exit_code == 1 and result.stderr.contains("terminal")
   })
-}
-
-fn log_line(number: Int) -> Text { "{number.zero_pad(2)} {"x".repeat(190)}" }
-
-// The log from this line to its end, with each line whole on one row.
-fn log_from(first: Int) -> Text {
-  var text = ""
-  for number in first..=60 { text.add("{log_line(number)}\n") }
-  text
-}
-
-// A log of 60 long lines is printed in a window of 24 rows, which is then resized.
-fn resized_log(columns: Side, resizes: [Event]) -> List<u8> {
-  file_in_window(columns, 24, [output(0, log_from(1).replace("\n", "\r\n"))] + resizes)
-}
-
-fn show_log(columns: Side, resizes: [Event], seconds: Int) -> Text {
-  write_file("log", resized_log(columns, resizes))
-  run_command("show log --at {seconds}").stdout
 }
 
 test "a maximized window is filled with the lines that scrolled off" {
@@ -566,32 +541,10 @@ test "play goes back before a resize, and steps over it again" {
   })
 }
 
-// Expects `show` and `play` to have this screen at the end of a recording of 60 columns by 10 rows.
-fn expect_last_screen(events: [Event], screen: Str) {
-  with_session(() => {
-    write_file("old", file_in_window(60, 10, events))
-    expect run_command("show old").stdout == "{screen}\n"
-
-    process = start_command("play old", has_terminal: true)
-    process.resize(80, 40)
-    wait(200ms)
-    expect terminal_of(process, 80, 40).starts_with("{screen}\n\n")
-  })
-}
-
 test "a tmux window's title shows nothing, wherever it's split" {
   printed = "\x1bkann@db:~\x1b\\$ echo hi"
   at = each(0..=printed.size)
   expect_last_screen([output(0, printed[..at]), output(10, printed[at..])], "$ echo hi")
-}
-
-fn numbered_lines(first: Int, last: Int, separator: Str) -> Text {
-  List.filled_by(last + 1 - first, index => "{first + index}").join(separator)
-}
-
-// Prints the lines 1 to 30, and then this.
-fn after_thirty_lines(printed: Str) -> Event {
-  output(0, "{numbered_lines(1, 30, "\r\n")}\r\n{printed}")
 }
 
 test "a resize doesn't refill a screen that was cleared" {
@@ -610,26 +563,6 @@ test "erasing part of the screen, or a full-screen program's own, doesn't count"
   expect_last_screen([erased, resize(10, 60, 14)], numbered_lines(18, 30, "\n"))
 }
 
-// Runs a test's commands on a recording `f`, which ends a second after these events.
-fn with_events(events: [Event], scene: fn(), columns: Side = 80, rows: Side = 24) {
-  with_session(() => {
-    last = events[events.size - 1].time
-    write_file("f", file_in_window(columns, rows, events + [end(last + 1000, 0)]))
-    scene()
-  })
-}
-
-fn prints(lines: [Str]) -> CommandResult {
-  CommandResult { stdout: lines.map(line => "{line}\n").join("") }
-}
-
-// The lines 1 to 3,000, with this as the 137th.
-fn flood(odd_one: Str) -> Text {
-  List.filled_by(3000, at => if at == 136 { "{odd_one}\n" } else { "line {at + 1}\n" }).join("")
-}
-
-fn flooded() -> List<Event> { [print(1000, flood("\x1b[31mError\x1b[0m: db refused"))] }
-
 test "text prints every line of a flood" {
   with_events(flooded(), () => {
     expect run_command("text f") == CommandResult { stdout: flood("Error: db refused") }
@@ -645,30 +578,11 @@ test "text prints what clears and resets wiped, however the output is split" {
   })
 }
 
-// Writes a recording `f` that has a title and concealed text, and is cut off in its second event.
-fn write_torn_secrets() {
-  events = [print(1000, "\x1b]0;token\x1b\\a\x1b[8mtoken\x1b[0mb\n"), print(2000, "late\n")]
-  write_file("f", file_in_window(80, 24, events[..1]) + events[1].encode()[..12])
-}
-
-const torn_warning =
-  "rewind: the recording is cut off at 0:01.000, before 12 bytes that can't be read\n"
-
 test "text leaves out hidden text, and says when a recording is cut off" {
   with_session(() => {
     write_torn_secrets()
     expect run_command("text f") == CommandResult { stdout: "a     b\n", stderr: torn_warning }
   })
-}
-
-fn progress() -> List<Event> {
-  [
-    print(1000, "$ make\n"),
-    print(2000, "10%"),
-    print(3000, "\r50%"),
-    print(4000, "\rdone\n\n"),
-    print(65_000, "$ "),
-  ]
 }
 
 test "text gives each line's time, and can start or end at a time" {
@@ -683,18 +597,6 @@ test "text gives each line's time, and can start or end at a time" {
   })
 }
 
-fn wraps_and_resizes() -> List<Event> {
-  [
-    print(1000, "abcdefghijKLMNOPQRSTuv\n0123456789\nend\n"),
-    resize(2000, 40, 10),
-    resize(3000, 5, 2),
-    resize(4000, 10, 3),
-    print(5000, "x".repeat(100_000)),
-    resize(6000, 30, 8),
-    print(7000, "x".repeat(100_000) + "\n"),
-  ]
-}
-
 test "a line that wrapped is one line, and a resize doesn't change its time" {
   with_events(wraps_and_resizes(), columns: 10, rows: 3, scene: () => {
     expect run_command("text f --times") == prints([
@@ -706,14 +608,6 @@ test "a line that wrapped is one line, and a resize doesn't change its time" {
   })
 }
 
-fn pulls() -> List<Event> {
-  [
-    print(1000, "a: waiting\nb: waiting\n"),
-    print(2000, "\x1b[A\x1b[2Kb: pulled\n"),
-    print(3000, "\x1b[2A\x1b[2Ka: pulled\n\n"),
-  ]
-}
-
 test "lines that finish out of order stay in their places" {
   with_events(pulls(), () => {
     expect run_command("text f --times") == prints(["0:03.000  a: pulled", "0:02.000  b: pulled"])
@@ -721,27 +615,11 @@ test "lines that finish out of order stay in their places" {
   })
 }
 
-fn paging() -> List<Event> {
-  [
-    print(1000, "$ less log\n"),
-    print(2000, "\x1b[?1049h\x1b[Hok\ndisk full"),
-    print(3000, "\x1b[H\x1b[2Jdisk full\nDisk full again"),
-    print(4000, "\x1b[?1049l$ echo disk\ndisk\n"),
-  ]
-}
-
 test "text leaves out a full-screen program's own screen" {
   with_events(paging(), () => {
     expect run_command("text f") == prints(["$ less log", "$ echo disk", "disk"])
     expect run_command("text f --to 3") == prints(["$ less log"])
   })
-}
-
-fn panes() -> List<Event> {
-  [
-    print(0, "\x1b[?1049hAAAA|1111\nBBBB|2222\nCCCC|3333"),
-    output(1000, "\x1b[?69h\x1b[6;9s\x1b[3;6H\n"),
-  ]
 }
 
 test "a pane that scrolls between margins leaves the one beside it alone" {
@@ -765,8 +643,6 @@ test "a title between margins shows nothing, and isn't found" {
     expect run_command("find f title") == no_match()
   })
 }
-
-fn no_match() -> CommandResult { CommandResult { exit_code: 1 } }
 
 test "find prints each line that has a text, in either case, and takes no pattern" {
   with_events(flooded(), () => {
@@ -819,31 +695,6 @@ test "text and find print no control but the line break" (attacks: Attacks) {
     for command in ["text f --times", "find f t"] {
       expect controls_in(run_command(command).stdout).difference(Set.of([copy "\n"])).is_empty()
     }
-  })
-}
-
-// What `less -X` prints in a window of 4 rows. Each letter of a page is one of its lines.
-const pager_start = "$ git log\nA\nB\nC\n:"
-const pager_quit = "\r\x1b[K$ echo hi\nhi\n$ "
-
-fn page_on(page: Str) -> Text { "\r\x1b[K{page.chars.map(line => "{line}\n").join("")}:" }
-
-fn page_back(page: Str) -> Text {
-  "\r\x1b[K{page.chars.map(line => "\x1b[H\x1bM{line}\n").join("")}\x1b[4H\x1b[K:"
-}
-
-fn one_each_second(pieces: [Text]) -> List<Event> {
-  List.filled_by(pieces.size, index => print((index + 1) * 1000, pieces[index]))
-}
-
-fn forward_and_back() -> List<Event> {
-  one_each_second([pager_start, page_on("DEF"), page_back("CBA"), pager_quit])
-}
-
-fn byte_by_byte(events: [Event]) -> List<Event> {
-  events.flat_map(event => {
-    :output(bytes) = event.change else panic("it's all output")
-    bytes.map(byte => Event { time: event.time, change: :output([byte]) })
   })
 }
 
@@ -932,22 +783,6 @@ test "rows that leave by the top of a region stay after a heading that's rewritt
   })
 }
 
-// Presses keys in a player of `f`, and expects it to be paused with this below the usual screen.
-fn expect_stop(process: HostProcess, keys: Str, clock: Str, search_row: Str) {
-  process.type_text(keys)
-  wait(100ms)
-  rows = terminal_of(process, 100, 30).lines().map(line => copy line)
-  expect rows[..24].join("\n").trim_end() == run_command("show f --at {clock}").stdout.trim_end()
-  expect rows[28] == search_row and rows[29].contains("paused  1x  {clock} /")
-}
-
-fn start_player(options: Str) -> HostProcess {
-  process = start_command("play f {options}", has_terminal: true)
-  process.resize(100, 30)
-  wait(100ms)
-  process
-}
-
 test "the player shows a match that has scrolled off" {
   with_events(flooded(), () => {
     process = start_player("")
@@ -972,12 +807,6 @@ test "the player goes from match to match, and keeps its place if there's none" 
   })
 }
 
-// Records a command that prints this. Here \n stands for a carriage return and a line feed.
-fn record_printing(arguments: Str, printed: Str, code: Int = 0) -> CommandResult {
-  register("job", Script { code, steps: [:stdout(printed.replace("\n", "\r\n"))] })
-  run_command("record {arguments} job")
-}
-
 test "a session is added to a recording, and record exits with the new command's code" {
   with_session(() => {
     _ = record_printing("f", "one\n")
@@ -987,15 +816,6 @@ test "a session is added to a recording, and record exits with the new command's
     expect run_command("show f") == prints(["two"])
   })
 }
-
-// Writes a recording `f` that began at this time, printed a line at 1 s, and ended at 2 s.
-fn write_begun_at(started: Moment) {
-  header = Header { started, window: Window { columns: 80, rows: 24 } }
-  write_file("f", header.encode() + print(1000, "one\n").encode() + end(2000, 0).encode())
-}
-
-// The status line's time of day, to the minute.
-fn minute_of(moment: Moment) -> Text { "  {time.format(moment)[11..16]}:" }
 
 test "an hour's break is a silence like any other" {
   with_session(() => {
@@ -1103,19 +923,6 @@ test "concealed text isn't written in an added session either" {
     expect count_writes_containing("Password") == 1 and count_writes_containing("hunter2") == 0
   })
 }
-
-// Expects `record --append` to refuse a file that has these bytes, and to run nothing.
-fn expect_refusal(contents: [u8], message: Str, then: fn() = nothing_more) {
-  with_session(() => {
-    write_file("f", contents)
-    then()
-    result = record_printing("--append f", "two\n")
-    expect result.exit_code == 1 and result.stderr.contains(message)
-    expect read_file_bytes("f") == contents and Exec.calls.is_empty()
-  })
-}
-
-fn nothing_more() {}
 
 test "--append refuses a file that isn't a recording" {
   (contents, message) = each(("hello\n", "f isn't a recording"), ("", "before the session began"))
