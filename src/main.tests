@@ -6,6 +6,9 @@ import server/scenarios {
 }
 import ./recording { Event, Header, Side, Window }
 import ./samples { end, file_in_window, file_of, output, print, resize }
+import ./commands/sessions {
+  byte_by_byte, flooded, log_from, log_line, numbered_lines, paging, resized_log,
+}
 
 with scenarios
 
@@ -150,20 +153,6 @@ fn played(file: [u8]) -> Text {
   process.terminal_output()
 }
 
-fn log_line(number: Int) -> Text { "{number.zero_pad(2)} {"x".repeat(190)}" }
-
-// The log from this line to its end, with each line whole on one row.
-fn log_from(first: Int) -> Text {
-  var text = ""
-  for number in first..=60 { text.add("{log_line(number)}\n") }
-  text
-}
-
-// A log of 60 long lines is printed in a window of 24 rows, which is then resized.
-fn resized_log(columns: Side, resizes: [Event]) -> List<u8> {
-  file_in_window(columns, 24, [output(0, log_from(1).replace("\n", "\r\n"))] + resizes)
-}
-
 fn show_log(columns: Side, resizes: [Event], seconds: Int) -> Text {
   write_file("log", resized_log(columns, resizes))
   run_command("show log --at {seconds}").stdout
@@ -182,17 +171,13 @@ fn expect_last_screen(events: [Event], screen: Str) {
   })
 }
 
-pub fn numbered_lines(first: Int, last: Int, separator: Str) -> Text {
-  List.filled_by(last + 1 - first, index => "{first + index}").join(separator)
-}
-
 // Prints the lines 1 to 30, and then this.
 fn after_thirty_lines(printed: Str) -> Event {
   output(0, "{numbered_lines(1, 30, "\r\n")}\r\n{printed}")
 }
 
 // Runs a test's commands on a recording `f`, which ends a second after these events.
-fn with_events(events: [Event], scene: fn(), columns: Side = 80, rows: Side = 24) {
+pub fn with_events(events: [Event], scene: fn(), columns: Side = 80, rows: Side = 24) {
   with_session(() => {
     last = events[events.size - 1].time
     write_file("f", file_in_window(columns, rows, events + [end(last + 1000, 0)]))
@@ -204,61 +189,6 @@ pub fn prints(lines: [Str]) -> CommandResult {
   CommandResult { stdout: lines.map(line => "{line}\n").join("") }
 }
 
-// The lines 1 to 3,000, with this as the 137th.
-fn flood(odd_one: Str) -> Text {
-  List.filled_by(3000, at => if at == 136 { "{odd_one}\n" } else { "line {at + 1}\n" }).join("")
-}
-
-fn flooded() -> List<Event> { [print(1000, flood("\x1b[31mError\x1b[0m: db refused"))] }
-
-// Writes a recording `f` that has a title and concealed text, and is cut off in its second event.
-fn write_torn_secrets() {
-  events = [print(1000, "\x1b]0;token\x1b\\a\x1b[8mtoken\x1b[0mb\n"), print(2000, "late\n")]
-  write_file("f", file_in_window(80, 24, events[..1]) + events[1].encode()[..12])
-}
-
-const torn_warning =
-  "rewind: the recording is cut off at 0:01.000, before 12 bytes that can't be read\n"
-
-fn progress() -> List<Event> {
-  [
-    print(1000, "$ make\n"),
-    print(2000, "10%"),
-    print(3000, "\r50%"),
-    print(4000, "\rdone\n\n"),
-    print(65_000, "$ "),
-  ]
-}
-
-fn wraps_and_resizes() -> List<Event> {
-  [
-    print(1000, "abcdefghijKLMNOPQRSTuv\n0123456789\nend\n"),
-    resize(2000, 40, 10),
-    resize(3000, 5, 2),
-    resize(4000, 10, 3),
-    print(5000, "x".repeat(100_000)),
-    resize(6000, 30, 8),
-    print(7000, "x".repeat(100_000) + "\n"),
-  ]
-}
-
-fn pulls() -> List<Event> {
-  [
-    print(1000, "a: waiting\nb: waiting\n"),
-    print(2000, "\x1b[A\x1b[2Kb: pulled\n"),
-    print(3000, "\x1b[2A\x1b[2Ka: pulled\n\n"),
-  ]
-}
-
-fn paging() -> List<Event> {
-  [
-    print(1000, "$ less log\n"),
-    print(2000, "\x1b[?1049h\x1b[Hok\ndisk full"),
-    print(3000, "\x1b[H\x1b[2Jdisk full\nDisk full again"),
-    print(4000, "\x1b[?1049l$ echo disk\ndisk\n"),
-  ]
-}
-
 fn panes() -> List<Event> {
   [
     print(0, "\x1b[?1049hAAAA|1111\nBBBB|2222\nCCCC|3333"),
@@ -266,32 +196,7 @@ fn panes() -> List<Event> {
   ]
 }
 
-fn no_match() -> CommandResult { CommandResult { exit_code: 1 } }
-
-// What `less -X` prints in a window of 4 rows. Each letter of a page is one of its lines.
-const pager_start = "$ git log\nA\nB\nC\n:"
-const pager_quit = "\r\x1b[K$ echo hi\nhi\n$ "
-
-fn page_on(page: Str) -> Text { "\r\x1b[K{page.chars.map(line => "{line}\n").join("")}:" }
-
-fn page_back(page: Str) -> Text {
-  "\r\x1b[K{page.chars.map(line => "\x1b[H\x1bM{line}\n").join("")}\x1b[4H\x1b[K:"
-}
-
-fn one_each_second(pieces: [Text]) -> List<Event> {
-  List.filled_by(pieces.size, index => print((index + 1) * 1000, pieces[index]))
-}
-
-fn forward_and_back() -> List<Event> {
-  one_each_second([pager_start, page_on("DEF"), page_back("CBA"), pager_quit])
-}
-
-fn byte_by_byte(events: [Event]) -> List<Event> {
-  events.flat_map(event => {
-    :output(bytes) = event.change else panic("it's all output")
-    bytes.map(byte => Event { time: event.time, change: :output([byte]) })
-  })
-}
+pub fn no_match() -> CommandResult { CommandResult { exit_code: 1 } }
 
 // Presses keys in a player of `f`, and expects it to be paused with this below the usual screen.
 fn expect_stop(process: HostProcess, keys: Str, clock: Str, search_row: Str) {
@@ -534,77 +439,10 @@ test "erasing part of the screen, or a full-screen program's own, doesn't count"
   expect_last_screen([erased, resize(10, 60, 14)], numbered_lines(18, 30, "\n"))
 }
 
-test "text prints every line of a flood" {
-  with_events(flooded(), () => {
-    expect run_command("text f") == CommandResult { stdout: flood("Error: db refused") }
-  })
-}
-
-test "text prints what clears and resets wiped, however the output is split" {
-  printed = "\x1b[H\x1b[2J\x1b[3Jthree\r\n\x1bcfour\r\n\x1b[H\x1b[Jfive\r\n"
-  pieces =
-    printed.bytes.chunks(each(1, 100)).map(piece => Event { time: 2000, change: :output(piece) })
-  with_events([print(1000, "one\ntwo\n")] + pieces, () => {
-    expect run_command("text f") == prints(["one", "two", "three", "four", "five"])
-  })
-}
-
-test "text leaves out hidden text, and says when a recording is cut off" {
-  with_session(() => {
-    write_torn_secrets()
-    expect run_command("text f") == CommandResult { stdout: "a     b\n", stderr: torn_warning }
-  })
-}
-
-test "text gives each line's time, and can start or end at a time" {
-  with_events(progress(), () => {
-    expect run_command("text f --times")
-      == prints(["0:01.000  $ make", "0:04.000  done", "", "1:05.000  $"])
-    expect run_command("text f --to 3") == prints(["$ make", "50%"])
-    expect run_command("text f --from 2") == prints(["done", "", "$"])
-    expect run_command("text f --from 3 --to 3") == prints(["50%"])
-    expect run_command("text f --from 2:00") == prints([])
-    expect run_command("text f --from 4 --to 3").exit_code == 2
-  })
-}
-
-test "a line that wrapped is one line, and a resize doesn't change its time" {
-  with_events(wraps_and_resizes(), columns: 10, rows: 3, scene: () => {
-    expect run_command("text f --times") == prints([
-      "0:01.000  abcdefghijKLMNOPQRSTuv",
-      "0:01.000  0123456789",
-      "0:01.000  end",
-      "0:07.000  {"x".repeat(200_000)}",
-    ])
-  })
-}
-
-test "lines that finish out of order stay in their places" {
-  with_events(pulls(), () => {
-    expect run_command("text f --times") == prints(["0:03.000  a: pulled", "0:02.000  b: pulled"])
-    expect run_command("text f --from 3") == prints(["a: pulled", "b: pulled"])
-  })
-}
-
-test "text leaves out a full-screen program's own screen" {
-  with_events(paging(), () => {
-    expect run_command("text f") == prints(["$ less log", "$ echo disk", "disk"])
-    expect run_command("text f --to 3") == prints(["$ less log"])
-  })
-}
-
 test "a pane that scrolls between margins leaves the one beside it alone" {
   with_events(each(panes(), byte_by_byte(panes())), columns: 9, rows: 3, scene: () => {
     expect run_command("show f --at 1") == prints(["AAAA|2222", "BBBB|3333", "CCCC|"])
     expect run_command("find f 3333") == prints(["0:00.000  CCCC|3333", "0:01.000  BBBB|3333"])
-  })
-}
-
-test "in a transcript, what moves between margins is rewritten in place" {
-  events = [print(1000, "A|1\nB|2\nC|2\nD|3"), output(2000, "\x1b[?69h\x1b[3;4s\x1b[S")]
-  with_events(events, rows: 4, scene: () => {
-    expect run_command("text f --times")
-      == prints(["0:02.000  A|2", "0:01.000  B|2", "0:02.000  C|3", "0:02.000  D|"])
   })
 }
 
@@ -615,142 +453,12 @@ test "a title between margins shows nothing, and isn't found" {
   })
 }
 
-test "find prints each line that has a text, in either case, and takes no pattern" {
-  with_events(flooded(), () => {
-    expect run_command("find f 'ERROR: DB'") == prints(["0:01.000  Error: db refused"])
-    expect run_command("find f line.1") == no_match()
-    expect run_command("find f ''").exit_code == 2
-    expect run_command("find f -- -v") == no_match()
-  })
-}
-
-test "find doesn't see what was rewritten in place" {
-  with_events(progress(), () => { expect run_command("find f 50%") == no_match() })
-}
-
-test "find looks across a wrap, but not across a line break" {
-  with_events(wraps_and_resizes(), columns: 10, rows: 3, scene: () => {
-    expect run_command("find f jklm") == prints(["0:01.000  abcdefghijKLMNOPQRSTuv"])
-    expect run_command("find f 9e") == no_match()
-  })
-}
-
-test "find gives its matches in order of time" {
-  with_events(pulls(), () => {
-    expect run_command("find f pulled") == prints(["0:02.000  b: pulled", "0:03.000  a: pulled"])
-  })
-}
-
-test "find looks at a full-screen program's own screen too" {
-  with_events(paging(), () => {
-    expect run_command("find f disk") == prints([
-      "0:02.000  disk full",
-      "0:03.000  Disk full again",
-      "0:04.000  $ echo disk",
-      "0:04.000  disk",
-    ])
-  })
-}
-
-test "find sees no hidden text and no torn event, and says when a recording is cut off" {
-  with_session(() => {
-    write_torn_secrets()
-    expect run_command(each("find f token", "find f late"))
-      == CommandResult { exit_code: 1, stderr: torn_warning }
-  })
-}
-
 test "text and find print no control but the line break" (attacks: Attacks) {
   with_session(() => {
     write_file("f", hostile_file(attacks))
     for command in ["text f --times", "find f t"] {
       expect controls_in(run_command(command).stdout).difference(Set.of([copy "\n"])).is_empty()
     }
-  })
-}
-
-test "the lines that a pager pushed off the bottom come before the next command" {
-  with_events(each(forward_and_back(), byte_by_byte(forward_and_back())), rows: 4, scene: () => {
-    expect run_command("text f --times") == prints([
-      "0:01.000  $ git log",
-      "0:01.000  A",
-      "0:01.000  B",
-      "0:01.000  C",
-      "0:03.000  A",
-      "0:03.000  B",
-      "0:03.000  C",
-      "0:02.000  E",
-      "0:02.000  F",
-      "0:04.000  $ echo hi",
-      "0:04.000  hi",
-      "0:04.000  $",
-    ])
-  })
-}
-
-test "--from, --to and find follow that order, and don't have the row that the pager erased" {
-  with_events(forward_and_back(), rows: 4, scene: () => {
-    expect run_command("text f --from 4") == prints(["$ echo hi", "hi", "$"])
-    expect run_command("text f --to 3")
-      == prints(["$ git log", "A", "B", "C", "A", "B", "C", ":", "E", "F"])
-    expect run_command("find f F") == prints(["0:02.000  F"])
-    expect run_command("find f D") == no_match()
-  })
-}
-
-test "a line that a pager prints again is there again" {
-  pieces = [copy pager_start, page_on("DEF"), page_back("CBA"), page_on("DEF"), pager_quit]
-  with_events(one_each_second(pieces), rows: 4, scene: () => {
-    expect run_command("text f").stdout.lines().join("|")
-      == "$ git log|A|B|C|A|B|C|E|F|D|E|F|$ echo hi|hi|$"
-    expect run_command("find f F") == prints(["0:02.000  F", "0:04.000  F"])
-    expect run_command("text f --times").stdout
-      .contains("0:02.000  E\n0:02.000  F\n0:04.000  D\n0:04.000  E\n0:04.000  F\n")
-  })
-}
-
-test "two pages back come before the next command too" {
-  pages = [page_on("DEF"), page_on("GHI"), page_back("FED"), page_back("CBA")]
-  with_events(one_each_second([pager_start] + pages + [pager_quit]), rows: 4, scene: () => {
-    text = run_command("text f").stdout
-    expect text.lines().filter(line => line != "").join("|")
-      == "$ git log|A|B|C|D|E|F|A|B|C|E|F|H|I|$ echo hi|hi|$"
-    expect text.ends_with("$ echo hi\nhi\n$\n")
-  })
-}
-
-test "a page that ends inside a wrapped line isn't joined to the next command" {
-  page = "$ less -X\nERROR 1 2  \x08\x1b[7mlog\x1b[m\x1b[K"
-  events = one_each_second([page, "\r\x1b[K$ ", "echo hi\n"]) + [resize(4000, 40, 4)]
-  with_events(events, columns: 10, rows: 4, scene: () => {
-    expect run_command("text f") == prints(["$ less -X", "ERROR 1 2", "$ echo hi"])
-    expect run_command("show f") == prints(["$ less -X", "ERROR 1 2", "$ echo hi"])
-    expect run_command("find f ERROR") == prints(["0:02.000  ERROR 1 2"])
-  })
-}
-
-test "completions that a shrinking window loses come before the finished command" {
-  events = [
-    print(1000, "one\n$ cat f\nfoo\nfum\x1b[2;8H"),
-    resize(2000, 80, 2),
-    print(3000, "oo\nhi\n$ "),
-  ]
-  with_events(events, rows: 4, scene: () => {
-    expect run_command("text f") == prints(["one", "foo", "fum", "$ cat foo", "hi", "$"])
-  })
-}
-
-test "a line that's pushed off the bottom stays after a row that isn't rewritten" {
-  events = one_each_second(["a\nb\nc\nd", "\x1b[2H\x1b[Lnew", "\x1b[HA"])
-  with_events(events, rows: 4, scene: () => {
-    expect run_command("text f") == prints(["A", "new", "b", "c", "d"])
-  })
-}
-
-test "rows that leave by the top of a region stay after a heading that's rewritten" {
-  events = one_each_second(["head 0\x1b[2;3r\x1b[2H1\n2\n3\n4", "\x1b[Hhead 9"])
-  with_events(events, rows: 3, scene: () => {
-    expect run_command("text f") == prints(["head 9", "1", "2", "3", "4"])
   })
 }
 

@@ -7,12 +7,13 @@ import server/scenarios {
   run_command, set_disk_fault, start_command, wait, write_file,
 }
 import ../main {
-  commands_run, expect_view, new_recording, numbered_lines, prints, register, register_missing,
-  session, terminal_of, with_session,
+  commands_run, expect_view, new_recording, prints, register, register_missing, session,
+  terminal_of, with_session,
 }
 import ../offset { Offset }
 import ../recording { Header, Recording, Window, max_millis }
 import ../samples { end, file_of, print }
+import ./sessions { numbered_lines }
 
 with scenarios
 
