@@ -1,11 +1,11 @@
 #!/usr/bin/env python3
-"""Records in the background of a real shell, whose terminal is still the recorder's input."""
+"""Records in the background of a real shell, with its terminal or something else as the input."""
 import itertools
+import termios
 import time
 
-from harness import RECORDER, Shell, Terminal, check_each, run_tests, text
+from harness import ASK_NAME, ASK_PASSWORD, RECORDER, Shell, Terminal, check_each, eventually, run_tests, show, text
 
-ASK = """sh -c 'printf "Name? "; read n; echo "hello $n"'"""
 numbers = itertools.count()
 
 
@@ -23,7 +23,7 @@ def test_it_finishes_with_no_fg_and_saves_the_real_times():
 
 def test_a_question_waits_for_fg():
     shell = Shell()
-    shell.type(f"$PROGRAM record asked {ASK} &\r")
+    shell.type(f"$PROGRAM record asked {ASK_NAME} &\r")
     time.sleep(2)
     shell.type("fg\r")
     shell.wait_until_recorder_has_keys()
@@ -37,6 +37,42 @@ def test_it_works_under_timeout_in_a_script():
     terminal = Terminal("-c", "timeout 10 $PROGRAM record limited echo hi; exit $?", program="bash")
     assert terminal.wait_for_exit() == 0 and terminal.modes() == terminal.first_modes
     assert text("limited") == ["hi"]
+
+
+def test_in_the_background_that_read_ends_and_my_terminal_is_left_alone():
+    for name, job_control in {"job": "set -m", "script-job": "set +m"}.items():
+        line = f"{job_control}; seq 3 | $PROGRAM record {name} sh -c '{ASK_PASSWORD}; sleep 0.5' & wait $!; head -1"
+        terminal = Terminal("-c", line, program="bash")
+        terminal.expect("got 0")
+        assert terminal.modes() == terminal.first_modes
+        terminal.type("mine\r")
+        assert terminal.wait_for_exit() == 0 and terminal.output.count(b"mine") == 2
+        assert show(name) == "Password:\ngot 0\n1\n2\n3\n"
+
+
+def test_keys_follow_a_recorder_that_moves_to_the_background_and_back():
+    with open("mover", "w") as script:
+        script.write(f"""
+            exec < /dev/tty
+            echo first; read word; echo got $word
+            sleep 0.1; kill -STOP {RECORDER}; read word; echo ended
+            until read word; do :; done; echo got $word
+        """)
+    terminal = Terminal("--norc", program="bash")
+    terminal.type("$PROGRAM record moved sh mover < /dev/null\r")
+    terminal.expect("first")
+    terminal.type("one\r")
+    terminal.expect("Stopped")
+    terminal.type("bg\r")
+    terminal.expect("ended")
+    terminal.type("echo $((6 * 7)); fg\r")
+    terminal.expect("42")
+    eventually(lambda: not terminal.modes()[3] & termios.ISIG)
+    terminal.type("two\r")
+    terminal.expect("saved moved\r\n")
+    terminal.type("exit\r")
+    assert terminal.wait_for_exit() == 0
+    assert show("moved") == "first\none\ngot one\nended\ntwo\ngot two\n"
 
 
 class Job(Shell):

@@ -15,6 +15,10 @@ PATIENCE = 30  # seconds, which only a failing test waits for
 # In a recorded script, this is the recorder's pid. The script's own parent is its session's leader.
 RECORDER = '$(cut -d " " -f 4 /proc/$PPID/stat)'
 
+# A command that asks with its echo on, and a script that asks with it off and then prints its input.
+ASK_NAME = """sh -c 'printf "Name? "; read n; echo "hello $n"'"""
+ASK_PASSWORD = "stty -echo < /dev/tty; echo Password:; read word < /dev/tty; echo got ${#word}; cat"
+
 
 class Terminal:
     """A terminal window with the program running in it, or a shell that starts it."""
@@ -124,6 +128,12 @@ def text(*arguments):
 def contents(name):
     with open(name, "rb") as file:
         return file.read()
+
+
+def make_ssh_key():
+    """Writes `key`, whose passphrase is hunter2, and `key.pub`. Returns the public key."""
+    subprocess.run(["ssh-keygen", "-q", "-t", "ed25519", "-N", "hunter2", "-f", "key"], check=True)
+    return contents("key.pub").split()[1]
 
 
 def eventually(is_true):

@@ -30,6 +30,13 @@ def test_a_slow_job_runs_on_without_holding_the_recorder():
     eventually(lambda: os.path.exists("done"))
 
 
+def test_a_job_left_in_the_background_does_not_hold_the_recorder():
+    started = time.monotonic()
+    script = "trap '' HUP; timeout 6 yes & sleep 0.1; exit 5"
+    assert run("record", "left", "sh", "-c", script).returncode == 5
+    assert time.monotonic() - started < 5
+
+
 def test_it_exits_at_once_if_no_job_has_its_terminal():
     def seconds(name, script):
         started = time.monotonic()

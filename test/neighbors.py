@@ -5,14 +5,12 @@ import subprocess
 import termios
 
 from file_format import saved_output
-from harness import Shell, check_each, contents, eventually, run_tests, text
+from harness import ASK_NAME, Shell, check_each, contents, eventually, make_ssh_key, run_tests, text
 from sharing import PASSWORD, STYLES, Pipeline
 
 ENCRYPT = "openssl enc -aes-256-cbc -pbkdf2"
-subprocess.run(["ssh-keygen", "-q", "-t", "ed25519", "-N", "hunter2", "-f", "key"], check=True)
+PUBLIC_KEY = make_ssh_key()
 subprocess.run(f"seq 3 > notes; {ENCRYPT} -k hunter2 -in notes -out notes.enc", shell=True, check=True)
-
-ASK = """sh -c 'printf "Name? "; read n; echo "hello $n"'"""
 
 
 def test_a_prompt_in_a_process_substitution_gets_my_password():
@@ -30,13 +28,13 @@ def test_so_does_one_later_in_the_pipeline():
         pipeline = Pipeline("RECORD sleep 3 | (sleep .3; ssh-keygen -y -f key; cat)")
         pipeline.answer("passphrase", "hunter2\r", gap)
         pipeline.finish(b"")
-        assert contents("key.pub").split()[1] in pipeline.output
+        assert PUBLIC_KEY in pipeline.output
 
     check_each(check, [[0], [0.02]] * 4)
 
 
 def test_i_can_still_answer_a_question_through_tee():
-    pipeline = Pipeline(f"RECORD {ASK} | tee log")
+    pipeline = Pipeline(f"RECORD {ASK_NAME} | tee log")
     pipeline.answer("Name? ", "ann\r")
     pipeline.finish(b"Name? ann\r\nhello ann\r\n")
     assert contents("log") == b"Name? ann\r\nhello ann\r\n"
@@ -143,7 +141,7 @@ def test_if_i_then_finish_its_line_it_is_shown_as_it_is_saved():
 
 
 def test_a_pipe_that_was_left_open_for_a_log_does_not_count():
-    pipeline = Pipeline(f"RECORD {ASK} 3> >(cat) 2> >(cat)")
+    pipeline = Pipeline(f"RECORD {ASK_NAME} 3> >(cat) 2> >(cat)")
     pipeline.wait_until_recorder_has_keys()
     pipeline.type("ann\r")
     assert pipeline.wait_for_exit() == 0 and pipeline.output.count(b"ann") == 2

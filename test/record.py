@@ -13,7 +13,7 @@ import time
 from concurrent.futures import ThreadPoolExecutor
 
 from file_format import saved_output
-from harness import PATIENCE, PROGRAM, RECORDER, Terminal, contents, eventually, run, run_tests, show, text
+from harness import ASK_PASSWORD, PATIENCE, PROGRAM, Terminal, contents, eventually, run, run_tests, show, text
 
 
 def test_a_shell_session():
@@ -187,12 +187,9 @@ def test_a_command_that_redirects_its_output_can_still_show_a_prompt():
     terminal.wait_for_exit()
 
 
-ASK = "stty -echo < /dev/tty; echo Password:; read word < /dev/tty; echo got ${#word}; cat"
-
-
 def test_a_command_with_piped_input_gets_keys_from_its_terminal():
     for name, feed in {"asks": "seq 3 | {}", "asks-file": "seq 3 > three; {} < three"}.items():
-        terminal = Terminal("-c", feed.format(f"$PROGRAM record {name} sh -c '{ASK}'"), program="sh")
+        terminal = Terminal("-c", feed.format(f"$PROGRAM record {name} sh -c '{ASK_PASSWORD}'"), program="sh")
         terminal.expect("Password:")
         time.sleep(0.5)  # The read doesn't end while it waits.
         terminal.type("hunter2\r")
@@ -211,42 +208,6 @@ def test_with_input_from_a_file_those_keys_are_only_echoed_if_my_terminal_would(
         terminal.type("ann\r")
         assert terminal.wait_for_exit() == 0
         assert show(f"echo{echo}") == screen and terminal.modes() == terminal.first_modes
-
-
-def test_in_the_background_that_read_ends_and_my_terminal_is_left_alone():
-    for name, job_control in {"job": "set -m", "script-job": "set +m"}.items():
-        line = f"{job_control}; seq 3 | $PROGRAM record {name} sh -c '{ASK}; sleep 0.5' & wait $!; head -1"
-        terminal = Terminal("-c", line, program="bash")
-        terminal.expect("got 0")
-        assert terminal.modes() == terminal.first_modes
-        terminal.type("mine\r")
-        assert terminal.wait_for_exit() == 0 and terminal.output.count(b"mine") == 2
-        assert show(name) == "Password:\ngot 0\n1\n2\n3\n"
-
-
-def test_keys_follow_a_recorder_that_moves_to_the_background_and_back():
-    with open("mover", "w") as script:
-        script.write(f"""
-            exec < /dev/tty
-            echo first; read word; echo got $word
-            sleep 0.1; kill -STOP {RECORDER}; read word; echo ended
-            until read word; do :; done; echo got $word
-        """)
-    terminal = Terminal("--norc", program="bash")
-    terminal.type("$PROGRAM record moved sh mover < /dev/null\r")
-    terminal.expect("first")
-    terminal.type("one\r")
-    terminal.expect("Stopped")
-    terminal.type("bg\r")
-    terminal.expect("ended")
-    terminal.type("echo $((6 * 7)); fg\r")
-    terminal.expect("42")
-    eventually(lambda: not terminal.modes()[3] & termios.ISIG)
-    terminal.type("two\r")
-    terminal.expect("saved moved\r\n")
-    terminal.type("exit\r")
-    assert terminal.wait_for_exit() == 0
-    assert show("moved") == "first\none\ngot one\nended\ntwo\ngot two\n"
 
 
 def test_a_resize_reaches_the_command_and_the_recording():
@@ -421,13 +382,6 @@ def test_the_last_output_is_never_lost():
     for attempt in range(30):
         assert run("record", f"quick{attempt}", "seq", "5000").stdout.endswith(b"\n5000\r\n")
         assert show(f"quick{attempt}").endswith("\n5000\n")
-
-
-def test_a_job_left_in_the_background_does_not_hold_the_recorder():
-    started = time.monotonic()
-    script = "trap '' HUP; timeout 6 yes & sleep 0.1; exit 5"
-    assert run("record", "left", "sh", "-c", script).returncode == 5
-    assert time.monotonic() - started < 5
 
 
 def test_a_command_that_closes_its_terminal_runs_to_its_end():

@@ -3,15 +3,13 @@
 import itertools
 import os
 import random
-import subprocess
 import termios
 import time
 
 from file_format import saved_output
-from harness import Shell, Terminal, check_each, contents, eventually, run_tests
+from harness import Shell, Terminal, check_each, contents, eventually, make_ssh_key, run_tests
 
-subprocess.run(["ssh-keygen", "-q", "-t", "ed25519", "-N", "hunter2", "-f", "key"], check=True)
-PUBLIC_KEY = contents("key.pub").split()[1]
+PUBLIC_KEY = make_ssh_key()
 
 
 def start_slow_prompt(name):

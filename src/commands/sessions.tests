@@ -3,8 +3,6 @@ import server/scenarios { write_file }
 import ../recording { Event, Side }
 import ../samples { file_in_window, output, print, resize }
 
-with scenarios
-
 pub fn log_line(number: Int) -> Text { "{number.zero_pad(2)} {"x".repeat(190)}" }
 
 // The log from this line to its end, with each line whole on one row.
