@@ -162,7 +162,11 @@ test "text is blanked just when it has its background's palette number, unless b
   }
 }
 
-test "or its background's red, green and blue" (red: u8, green: u8, blue: u8) {
+test "text is blanked just when it has its background's red, green and blue" (
+  red: u8,
+  green: u8,
+  blue: u8,
+) {
   color =
     each("38;2;{red};{green};{blue}", "1;38:2:{red}:{green}:{blue}", "38:2::{red}:{green}:{blue}")
   expect filtered("\x1b[{color};48;2;{red};{green};{blue}mZ").ends_with(" ")
@@ -181,7 +185,7 @@ test "the filter and the grid read colors alike" {
   expect joinings(codes, 3, ";").filter(list => not start.after("\x1b[{list}m").agrees()) == []
 }
 
-test "they agree on what any byte does to an unfinished sequence" {
+test "the filter and the grid agree on what any byte does to an unfinished sequence" {
   unfinished =
     each("", "\x1b", "\x1b(", "\x1b[", "\x1b[8", "\x1b[8 ", "\x1b]0;", "\x1bP", "\x1b_\x1b")
   before = each("", "\x1b[8m") + unfinished
@@ -207,13 +211,13 @@ test "a style that terminals may read differently can conceal, but can't reveal"
   expect verdicts("\x1b[8m\x1b[{each("0:1", "28:1", ":")}m") == (true, false)
 }
 
-test "the same goes for colors" {
+test "colors that terminals may read differently can conceal, but can't reveal" {
   expect verdicts("\x1b[30;40m\x1b[{each("0:1", "39:1", "1:1", ":")}m") == (true, false)
   expect verdicts("\x1b[30;40m\x1b[{"0".repeat(97)}m") == (true, true)
   expect verdicts("\x1b[{"3;".repeat(48)}30;40m") == (true, false)
 }
 
-test "so can one with over 96 bytes of codes, which the grid skips" {
+test "a style of over 96 bytes, which the grid skips, can conceal but can't reveal" {
   zeros = each(95, 96, 97, 2000)
   expect verdicts("\x1b[8m\x1b[{"0".repeat(zeros)}m") == (zeros > 96, zeros > 96)
   expect verdicts("\x1b[{"1;".repeat(each(48, 500))}8m") == (true, false)
@@ -247,7 +251,7 @@ const agreed_sequences: List<Str> = [
   "\x1b[8m", "\x1b[m", "\x1b7", "\x1b8", "\x1b[s", "\x1b[u", "\x1b[!p", "\x1bc",
 ]
 
-test "they agree after any saves, restores and resets, and visits to the other screen" {
+test "the filter and the grid agree after any saves, restores, resets and visits to the other screen" {
   visits: List<Str> = ["\x1b[?1049h\x1b[8m\x1b[?1049l", "\x1b[?7;1049h\x1b[m\x1b[?01049;7l"]
   expect first_to_fail(agreed_sequences + visits, pair => pair.agrees()) is none
 }
@@ -259,7 +263,7 @@ test "setting margins doesn't replace a saved cursor that conceals" {
     .contains("hunter2")
 }
 
-test "they agree when colors are saved, restored and reset too" {
+test "the filter and the grid agree when colors are saved, restored and reset" {
   colors: List<Str> = ["\x1b[30m", "\x1b[40m", "\x1b[1m", "\x1b[?1049h\x1b[m\x1b[?1049l"]
   expect first_to_fail(agreed_sequences + colors, pair => pair.agrees()) is none
 }

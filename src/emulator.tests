@@ -139,13 +139,13 @@ fn any_difference(edit rng: random.Rng) -> Text? {
   plainest_difference(window, List.filled_by(40, _ => any_step(edit rng, is_ascii)))
 }
 
-test "it has the same text as the grid, whatever is printed" (seed: u64) {
+test "the transcript's emulator has the same text as the grid, whatever is printed" (seed: u64) {
   var rng = random.new(seed)
   for _ in 0..20 { expect any_difference(edit rng) is none }
 }
 
 // The grid takes short cuts within one piece of output.
-test "and however much of it comes at once" (seed: u64) {
+test "the transcript's emulator has the grid's text, however much comes at once" (seed: u64) {
   var rng = random.new(seed)
   for _ in 0..20 {
     pieces = List.filled_by(8, _ => List.filled_by(8, _ => any_output(edit rng)).join([]))
@@ -162,7 +162,7 @@ const margin_commands: List<Str> = [
 // that are side by side for one emoji, even if they have cells of their own.
 const emoji_parts: List<Str> = ["\u{200d}", "🏽", "🇩"]
 
-test "and between margins" (seed: u64) {
+test "the transcript's emulator has the grid's text between margins" (seed: u64) {
   var rng = random.new(seed)
   for _ in 0..20 {
     window = any_window(edit rng, 1)

@@ -30,6 +30,6 @@ test "a sequence that's too long is skipped whole" {
   expect tokens("\x1b[{"0".repeat(97)}Ha") == "a"
 }
 
-test "it makes no difference how the output is split" (output: List<u8>) {
+test "the tokens are the same however the output is split" (output: List<u8>) {
   expect tokens_in_pieces(output, 1) == tokens(output)
 }

@@ -9,7 +9,7 @@ fn player() -> Player {
 // The clock and the screen.
 fn Player.state(self) -> (Millis, Text) { (@now, copy @seeker.screen().frame(0).text().trim_end()) }
 
-test "it plays at the original pace, leaps over a long silence and stops at the end" {
+test "the player keeps the original pace, leaps over a long silence and stops at the end" {
   var playing = player()
   playing.advance(999ms)
   expect playing.state() == (999, "") and playing.time_to_next_change() == 1ms

@@ -52,11 +52,11 @@ test "a window that's too large to hold isn't read" {
   expect Recording.decode(file_of([]) + frames.wrap(body)).events.is_empty()
 }
 
-test "another kind of file is refused" {
+test "a file that isn't a recording is refused" {
   expect Recording.decode("#!/bin/sh\n") fails Unreadable.other_format
 }
 
-test "so is a file whose first frame isn't a header" {
+test "a file whose first frame isn't a header is refused" {
   file = concat([signature, frames.wrap("junk"), output(0, "a").encode()])
   expect Recording.decode(file) fails Unreadable.no_header
 }

@@ -39,13 +39,13 @@ test "no jump replays many resizes, though they take few bytes" {
   expect seeker.snapshots.map(snapshot => snapshot.count) == [0, 8, 16, 24]
 }
 
-test "nor many starts of sessions" {
+test "no jump replays many starts of sessions" {
   var seeker = Seeker(recording_of(List.filled_by(24, time => new_session(time, 40, 4))))
   while not seeker.has_all_snapshots() { seeker.add_snapshot() }
   expect seeker.snapshots.map(snapshot => snapshot.count) == [0, 8, 16, 24]
 }
 
-test "nor many scrolls between margins" {
+test "no jump replays many scrolls between margins" {
   scrolls = List.filled_by(6, time => output(time, "\x1b[?69h\x1b[2s{"\x1b[S".repeat(200)}"))
   var seeker = Seeker(Recording.decode(file_in_window(100, 10, scrolls)), spacing: 10_000)
   while not seeker.has_all_snapshots() { seeker.add_snapshot() }
@@ -228,7 +228,9 @@ type Scrolling = Int where 0 <= it < scrolling.size
 type Printed = sequence(Scrolling) | byte(u8)
 type Printout = List<Printed> where it.size <= 64
 
-test "nor does any mix of scrolling and other output" (printout: Printout) {
+test "no mix of scrolling and other output shows the rows that are kept for a resize" (
+  printout: Printout,
+) {
   expect_no_sign_of_a_later_resize(printout.map(printed => bytes_of([printed])))
 }
 
@@ -416,7 +418,7 @@ test "no kind of title leaves a trace, whatever it says and wherever it comes" (
   )
 }
 
-test "no other k starts a title" {
+test "a k only starts a title just after an escape" {
   start = each(unfinished)
   for byte in 0..256 {
     printed = concat([start, [u8(byte)], "k1\x1b\\2"])
@@ -455,7 +457,7 @@ test "an erase loses the rows that scrolled off just when it covers the whole sc
   }
 }
 
-test "and just when the grid obeys it, however it's spelled or split" {
+test "an erase loses the rows that scrolled off just when the grid obeys it, however it's spelled" {
   size = each(1, 1000)
   zeros = "0".repeat(95)
   for numbers in ["", "2", "02", "2;1", ";1", "2:1", "20", "4294967298", "{zeros}2", "0{zeros}2"] {
@@ -470,7 +472,7 @@ test "and just when the grid obeys it, however it's spelled or split" {
   }
 }
 
-test "it makes no difference how the output is split" (printout: Printout, event_size: Extent) {
+test "the screen is the same however the output is split" (printout: Printout, event_size: Extent) {
   printed = concat(["1\r\n2\r\n3\r\n4\r\n5", bytes_of(printout)])
   expect_same_screen(enlarged_after(printed, event_size), enlarged_after(printed, 1000))
 }

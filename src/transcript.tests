@@ -62,12 +62,12 @@ test "rows that scroll out of a region are kept in their place" {
   expect text_of("\x1b[4Hfoot\x1b[1;3r1\n2\n3\n4\n5") == "1|2|3|4|5|foot"
 }
 
-test "so are those that are pushed off the bottom, unless they're empty" {
+test "rows that are pushed off the bottom are kept in their place, unless they're empty" {
   expect text_of("1\n2\n\n4\x1b[H\x1bMb\r\x1b[La\x1b[4H\n5") == "a|b|1|2||4|5"
   expect text_of("1\n2\x1b[H\x1bMb\r\x1b[La\x1b[4H\n3") == "a|b|1|2|3"
 }
 
-test "so are those that a window gets too small for, even in the middle of a line" {
+test "rows that a window gets too small for are kept, even in the middle of a line" {
   events = [print(0, "1\nbroken    in two\n3\x1b[H"), resize(1, each(10, 4), 2), resize(2, 20, 9)]
   expect text_after(events + [print(3, "one\n\n4")]) == "one|broken    in two|3|4"
 }
@@ -97,7 +97,7 @@ test "a line keeps its spaces when its end is lost and its start is wrapped agai
   expect text_after([print(0, "{line}\x1b[H"), resize(1, 10, 2), resize(2, each(1..30), 2)]) == line
 }
 
-test "but not at one that a later line wrapped into, and then gave up" {
+test "a lost line passes an empty row that a later line wrapped into, and then gave up" {
   paged = print(1, "1\n2\n3\n4\x1b[H\x1bM0\x1b[4H\x1b[K:")
   wrapped: List<Event> = each(
     [print(2, "\r$ ls -l -a -h")],
@@ -130,7 +130,7 @@ test "cutting or joining lines changes their text" {
   expect times_of(["0123456789\nab", "\x1b[H0123456789ab"]) == "2 0123456789ab"
 }
 
-test "spaces at its end, colors and printing it again don't" {
+test "spaces at a line's end, colors and printing it again don't change its time" {
   expect times_of(["a", each("  ", " ".repeat(30), "\r\x1b[31ma", "\x1b[2K\ra")]) == "1 a"
   expect times_of(["\na line that wraps", "\x1b[A\r\x1b[Ja line that wraps"])
     == "0 |1 a line that wraps"
@@ -141,7 +141,7 @@ test "spaces at its end, colors and printing it again don't" {
   expect transcript_of(10, 4, events).lines == [Line { text: "a", time: 1 }]
 }
 
-test "nor does scrolling, in any direction or region" {
+test "scrolling in any direction or region doesn't change a line's time" {
   scroll = each("\n\n\n\n\n", "\x1b[2T", "\x1b[2H\x1b[L", "\x1b[2;4r\x1b[S", "\x1b[1;3r\x1b[2S")
   lines =
     times_of(["a\n", "a line that wraps\n", "b", scroll]).split('|').filter(line => line != "0 ")
@@ -336,7 +336,7 @@ test "what replaces the last row of a wrapped line is a line of its own" (
   expect_lines(events, [kept, "next"])
 }
 
-test "so it is at the top of the window" {
+test "what replaces a wrapped line's last row at the top of the window is a line of its own" {
   kept = "x".repeat(10)
   expect_lines([print(1, "{kept}y\n\n\nz\x1b[H\x1b[Knext")], [kept, "next", "", "", "z"])
 }

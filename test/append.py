@@ -14,7 +14,7 @@ def append(name, *command):
     return run("record", "--append", name, *command)
 
 
-def test_two_sessions():
+def test_a_second_session_is_added_after_the_first():
     run("record", "two", "echo", "one")
     first = contents("two")
     result = append("two", "sh", "-c", "echo two; exit 3")
@@ -23,7 +23,7 @@ def test_two_sessions():
     assert contents("two").startswith(first)
 
 
-def test_another_window():
+def test_an_added_session_has_its_own_window():
     run("record", "window", "echo", "x" * 50)
     terminal = Terminal("record", "--append", "window", "echo", "y" * 50, columns=40, rows=10)
     assert terminal.wait_for_exit() == 0 and terminal.modes() == terminal.first_modes
@@ -31,7 +31,7 @@ def test_another_window():
     assert text("window") == ["x" * 50, "y" * 50]
 
 
-def test_from_nothing_three_times():
+def test_append_creates_a_private_file_and_can_be_used_again():
     os.umask(0o022)
     for command in [["printf", "one"], ["true"], ["echo", "--append"]]:
         assert append("thrice", *command).returncode == 0
@@ -93,7 +93,7 @@ def test_of_many_recorders_at_once_each_is_saved_or_refused():
     assert sorted(text("shared")) == sorted(word for word, code in zip(words, codes) if code == 0)
 
 
-def test_a_large_recording_that_is_cut_off():
+def test_a_large_recording_that_is_cut_off_is_carried_on_in_time():
     run("record", "large", "seq", "-f", "line %.0f of a log that goes on for a long time", "550000")
     os.truncate("large", 25_000_000)
     before = run("text", "large").stdout.decode().splitlines()

@@ -13,7 +13,7 @@ def seconds_in(name):
     return [float(line.split()[0].split(":")[1]) for line in text(name, "--times")]
 
 
-def test_it_finishes_with_no_fg_and_saves_the_real_times():
+def test_the_recorder_finishes_with_no_fg_and_saves_the_real_times():
     shell = Shell()
     shell.type("$PROGRAM record timed sh -c 'echo one; sleep 1; echo two; sleep 1; echo three' &\r")
     shell.expect("saved timed")
@@ -33,13 +33,13 @@ def test_a_question_waits_for_fg():
     shell.leave()
 
 
-def test_it_works_under_timeout_in_a_script():
+def test_the_recorder_works_under_timeout_in_a_script():
     terminal = Terminal("-c", "timeout 10 $PROGRAM record limited echo hi; exit $?", program="bash")
     assert terminal.wait_for_exit() == 0 and terminal.modes() == terminal.first_modes
     assert text("limited") == ["hi"]
 
 
-def test_in_the_background_that_read_ends_and_my_terminal_is_left_alone():
+def test_in_the_background_with_piped_input_a_read_of_the_terminal_ends_and_mine_is_left_alone():
     for name, job_control in {"job": "set -m", "script-job": "set +m"}.items():
         line = f"{job_control}; seq 3 | $PROGRAM record {name} sh -c '{ASK_PASSWORD}; sleep 0.5' & wait $!; head -1"
         terminal = Terminal("-c", line, program="bash")
@@ -95,7 +95,7 @@ class Job(Shell):
         open(f"{self.file}.go", "w").close()
 
 
-def test_however_it_got_there_each_line_has_its_time_and_my_shell_has_my_keys():
+def test_however_it_got_to_the_background_each_line_has_its_time_and_my_shell_has_my_keys():
     def check(line, is_moved):
         job = Job("for tick in 1 2 3; do echo $EPOCHREALTIME; sleep 1; done", line, is_moved)
         for number in range(5):

@@ -30,14 +30,14 @@ def test_a_slow_job_runs_on_without_holding_the_recorder():
     eventually(lambda: os.path.exists("done"))
 
 
-def test_a_job_left_in_the_background_does_not_hold_the_recorder():
+def test_a_job_that_never_stops_printing_does_not_hold_the_recorder():
     started = time.monotonic()
     script = "trap '' HUP; timeout 6 yes & sleep 0.1; exit 5"
     assert run("record", "left", "sh", "-c", script).returncode == 5
     assert time.monotonic() - started < 5
 
 
-def test_it_exits_at_once_if_no_job_has_its_terminal():
+def test_the_recorder_exits_at_once_if_no_job_has_its_terminal():
     def seconds(name, script):
         started = time.monotonic()
         assert run("record", name, "sh", "-c", script).returncode == 0
@@ -80,7 +80,7 @@ def test_any_job_that_would_finish_unrecorded_finishes():
     check_each(check, itertools.product(works, launches, endings))
 
 
-def test_what_they_print_in_the_next_second_is_saved_and_the_rest_is_dropped():
+def test_what_jobs_print_in_the_second_after_the_command_is_saved_and_the_rest_is_dropped():
     def check(place):
         name = f"late{next(numbers)}"
         script = f"(sleep 0.3; echo soon {place}; sleep 2; echo late && touch {name}.done) &"
@@ -101,7 +101,7 @@ def test_an_old_sessions_job_prints_nothing_into_a_new_session():
     assert os.path.exists("carried.done") and text("carried") == ["one", "two"]
 
 
-def test_a_stop_in_that_second_leaves_them_running():
+def test_a_stop_in_the_second_after_the_command_leaves_its_jobs_running():
     for kind in [signal.SIGTERM, signal.SIGKILL]:
         name = f"stopped{kind}"
         script = f"(sleep 0.3; echo alone; sleep 1; touch {name}.done) &"

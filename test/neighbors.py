@@ -23,7 +23,7 @@ def test_a_prompt_in_a_process_substitution_gets_my_password():
     check_each(check, itertools.product(compared, ["", "< /dev/null"], [0, 0.02]))
 
 
-def test_so_does_one_later_in_the_pipeline():
+def test_a_prompt_later_in_the_pipeline_gets_my_password():
     def check(gap):
         pipeline = Pipeline("RECORD sleep 3 | (sleep .3; ssh-keygen -y -f key; cat)")
         pipeline.answer("passphrase", "hunter2\r", gap)
@@ -68,7 +68,7 @@ def test_wherever_a_prompt_is_it_gets_my_password_if_the_command_is_not_asking()
     check_each(check, itertools.product(PLACES, STYLES, ["", "working..."]))
 
 
-def test_and_the_command_gets_my_answer_to_any_kind_of_question_before_and_after_that():
+def test_the_command_gets_my_answer_to_any_kind_of_question_before_and_after_another_prompt():
     questions = [
         ("printf name:; read n", "ann\r", "name:ann\r\n"),
         ("echo name:; read -t 20 n", "ann\r", "name:\r\nann\r\n"),
@@ -115,7 +115,7 @@ def test_a_command_that_prints_no_question_gets_my_lines_too():
     pipeline.finish(b"one\r\ntwo\r\n2\r\n")
 
 
-def test_but_not_before_a_slow_prompt_has_had_its_chance():
+def test_a_slow_prompt_gets_my_password_ahead_of_a_command_that_prints_no_question():
     pipeline = beside(PLACES[0], "sleep 1; PROMPTS ask", "prompted")
     pipeline.answer("recording to", f"{PASSWORD}\r")
     pipeline.finish(b"")
@@ -131,7 +131,7 @@ def test_a_password_that_its_prompt_never_read_is_not_saved():
     check_each(check, [("ask line 3", PASSWORD), ("hold line 3", f"{PASSWORD}\r")])
 
 
-def test_if_i_then_finish_its_line_it_is_shown_as_it_is_saved():
+def test_a_password_that_i_finish_after_its_prompt_gave_up_is_shown_as_it_is_saved():
     line = "RECORD sh -c 'echo name:; read n' | (PROMPTS ask line 2; cat > /dev/null)"
     pipeline = Pipeline(line)
     pipeline.answer("Password: ", PASSWORD)
@@ -167,7 +167,7 @@ def test_ctrl_backslash_goes_to_the_command_and_does_not_cut_the_recording_off()
     shell.leave()
 
 
-def test_in_a_recorded_shell_it_goes_to_that_shells_job_alone():
+def test_ctrl_c_in_a_recorded_shell_goes_to_that_shells_job_alone():
     pipeline = Pipeline("RECORD env PS1=inner: bash --norc +o history | tee shell.log")
     pipeline.answer("inner:", "sh -c 'echo $((6 * 7)); exec sleep 30'\r")
     pipeline.answer("42", "\x03")

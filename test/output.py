@@ -17,13 +17,13 @@ def check_that_it_fails(line, before=""):
     assert result.stderr.startswith(b"rewind: the output couldn't be written: "), (line, result)
 
 
-def test_a_full_disk_is_a_failure_like_any_other():
+def test_printing_to_a_full_disk_is_a_failure_like_any_other():
     run("record", "one", "echo", "1")
     for command in COMMANDS:
         check_that_it_fails(f"{command.format('one')} > /dev/full")
 
 
-def test_so_is_any_other_write_that_fails_at_any_point():
+def test_any_print_that_fails_at_any_point_is_reported():
     for lines in [1, 100_000]:
         run("record", f"seq{lines}", "seq", str(lines))
         for command in COMMANDS:
@@ -33,7 +33,7 @@ def test_so_is_any_other_write_that_fails_at_any_point():
     check_that_it_fails("text seq100000 > part", before="ulimit -f 100;")
 
 
-def test_a_reader_that_has_had_enough_still_ends_it_quietly():
+def test_a_reader_that_has_had_enough_ends_the_printing_quietly():
     run("record", "long", "seq", "100000")
     result = in_bash("text long | head -1; exit $PIPESTATUS")
     assert (result.returncode, result.stdout, result.stderr) == (141, b"1\n", b"")

@@ -18,7 +18,7 @@ def test_a_prompt_earlier_in_the_pipeline_gets_my_password():
     pipeline.finish(b"3\r\n")
 
 
-def test_so_does_any_prompt_ahead_of_any_command_that_is_not_asking_for_keys():
+def test_any_earlier_prompt_gets_my_password_if_the_command_is_not_asking_for_keys():
     commands = {
         "wc -l": b"3\r\n",
         "sh -c 'echo Importing; wc -l'": b"Importing\r\n3\r\n",
@@ -63,7 +63,7 @@ def test_ctrl_c_stops_the_whole_pipeline_while_my_terminal_is_left_alone():
     assert pipeline.modes() == pipeline.first_modes and run("show", pipeline.file).stderr == b""
 
 
-def test_ctrl_z_stops_it_too_and_fg_goes_back_to_the_prompt():
+def test_ctrl_z_suspends_the_whole_pipeline_and_fg_goes_back_to_its_prompt():
     shell = Terminal("--norc", program="bash")
     shell.type("(read word < /dev/tty; echo ${#word}) | $PROGRAM record paused cat\r")
     shell.expect("recording to")
@@ -197,7 +197,7 @@ def test_however_two_prompts_overlap_my_terminal_ends_as_it_began():
     check_each(check, itertools.product(STYLES, orders, ["true", "sleep 0.3"]))
 
 
-def test_so_it_does_if_an_earlier_prompt_ends_just_as_the_session_does():
+def test_my_terminal_ends_as_it_began_if_an_earlier_prompt_ends_just_as_the_session_does():
     pipeline = IdlePipeline()
     hidden = pipeline.modes()
     hidden[3] &= ~termios.ECHO

@@ -49,7 +49,7 @@ def test_q_or_ctrl_c_stops_a_recording_that_takes_minutes_to_work_out():
         check_that_it_stops(terminal, key, exit_code)
 
 
-def test_whatever_keeps_it_busy_and_whatever_was_typed_meanwhile():
+def test_q_or_ctrl_c_stops_the_player_whatever_keeps_it_busy_and_whatever_was_typed_meanwhile():
     record_slow("busy")
     starts = [[], ["--at", "0"], ["--at", "1:00"]]  # It plays, makes snapshots or jumps.
     typed = ["", "9", "." * 10_000, "g5\r", "gq\r\x7f\r", "?", "\x1b[200~q\x1b[201~"]
@@ -63,7 +63,7 @@ def test_whatever_keeps_it_busy_and_whatever_was_typed_meanwhile():
         check_that_it_stops(terminal, *STOPS[number % 2])
 
 
-def test_ctrl_c_stops_it_in_the_middle_of_anything():
+def test_ctrl_c_stops_the_player_in_the_middle_of_anything():
     run("record", "idle", "echo", "hello")
     for keys in ["g1", "?", "\x1b", "\x1b[1", "\x1b[200~a paste"]:
         terminal = Terminal("play", "idle")
@@ -95,7 +95,7 @@ def test_ctrl_s_does_not_freeze_the_player():
     check_that_it_stops(terminal, "q", 0)
 
 
-def test_only_ctrl_c_ends_it_by_a_signal_even_after_a_stop():
+def test_only_ctrl_c_ends_the_player_by_a_signal_even_after_a_stop():
     run("record", "resumed", "echo", "hello")
     terminal = Terminal("play", "resumed")
     terminal.expect("hello")
@@ -113,7 +113,7 @@ def test_only_ctrl_c_ends_it_by_a_signal_even_after_a_stop():
     assert terminal.modes() == terminal.first_modes
 
 
-def test_ctrl_z_suspends_it_until_fg():
+def test_ctrl_z_suspends_the_player_until_fg():
     run("record", "suspended", "echo", "hello")
     terminal = Terminal("--norc", program="bash")
     terminal.type("$PROGRAM play suspended\r")
@@ -126,7 +126,7 @@ def test_ctrl_z_suspends_it_until_fg():
     assert terminal.wait_for_exit() == 0
 
 
-def test_the_largest_window():
+def test_the_largest_window_is_recorded_shown_and_played():
     script = r"stty size; printf '\033[2000;1995Hcorner'"
     terminal = Terminal("record", "huge", "sh", "-c", script, columns=65535, rows=65535)
     assert terminal.wait_for_exit() == 0

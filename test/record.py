@@ -16,7 +16,7 @@ from file_format import saved_output
 from harness import ASK_PASSWORD, PATIENCE, PROGRAM, Terminal, contents, eventually, run, run_tests, show, text
 
 
-def test_a_shell_session():
+def test_a_shell_session_is_relayed_and_saved():
     terminal = Terminal("record", "shell")
     terminal.expect("ready> ")
     terminal.type("echo $((6 * 7))\r")
@@ -100,7 +100,7 @@ def test_no_stop_of_the_command_or_its_group_keeps_keys_from_it():
         assert terminal.wait_for_exit() == 0
 
 
-def test_nor_does_ctrl_z_at_a_child_that_tidies_up_before_it_stops():
+def test_ctrl_z_does_not_freeze_a_child_that_tidies_up_before_it_stops():
     with open("pager", "w") as pager:  # as less does, under git or man
         pager.write("trap 'sleep 0.1; trap - TSTP; kill -TSTP $$; echo back' TSTP; echo started; read word; read word")
     terminal = Terminal("record", "tidy", "sh", "-c", "sh pager; echo done")
@@ -200,7 +200,7 @@ def test_a_command_with_piped_input_gets_keys_from_its_terminal():
         assert b"hunter2" not in contents(name) + terminal.output
 
 
-def test_with_input_from_a_file_those_keys_are_only_echoed_if_my_terminal_would():
+def test_with_input_from_a_file_my_keys_are_only_echoed_if_my_terminal_would():
     for echo, screen in [(True, "Name: ann\n"), (False, "Name:\n")]:
         line = f"seq 3 > three; < three $PROGRAM record echo{echo} sh -c 'printf \"Name: \"; read name < /dev/tty'"
         terminal = Terminal("-c", line, program="sh", echo=echo)
@@ -302,7 +302,7 @@ def test_a_stop_behind_a_stalled_terminal_ends_the_recording_properly():
     check_a_stop_behind_a_slow_terminal(0, ignores_hang_up=True)
 
 
-def test_so_does_a_stop_behind_a_terminal_of_any_speed():
+def test_a_stop_behind_a_terminal_of_any_speed_ends_the_recording_properly():
     cases = list(itertools.product([50, 1200, 2500, 10_000, 100_000], [False, True]))
     with ThreadPoolExecutor(len(cases)) as pool:
         list(pool.map(lambda case: check_a_stop_behind_a_slow_terminal(*case), cases))

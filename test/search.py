@@ -97,7 +97,7 @@ def test_a_page_that_ends_inside_a_wrapped_line_is_not_joined_to_the_next_comman
     assert times[0] < times[1], times
 
 
-def test_a_flood_of_short_lines_in_a_large_window():
+def test_a_flood_of_short_lines_in_a_large_window_is_read_in_time():
     lines = [b"%d" % n for n in range(3_000_000)]
     write_recording("short", in_pieces(b"\r\n".join(lines)))
     assert printed_in_time("text", "short").splitlines() == lines
@@ -107,18 +107,18 @@ def test_a_flood_of_short_lines_in_a_large_window():
 LINES = [b"line %d of a log that goes on for a long time" % n for n in range(500_000)]
 
 
-def test_a_moment_for_each_colored_line():
+def test_a_log_with_a_moment_for_each_colored_line_is_read_in_time():
     write_recording("slow", (b"\x1b[1;32m%s\x1b[m\r\n" % line for line in LINES))
     assert printed_in_time("text", "slow").splitlines() == LINES
     assert found("slow", "line") == LINES
 
 
-def test_a_full_screen_program_that_scrolls_at_each_moment():
+def test_a_full_screen_program_that_scrolls_at_each_moment_is_searched_in_time():
     write_recording("tmux", [b"\x1b[?1049h\x1b[1;49r"] + [line + b"\r\n" for line in LINES])
     assert found("tmux", "line") == LINES
 
 
-def test_a_log_that_scrolls_under_a_heading_or_backward():
+def test_a_log_that_scrolls_under_a_heading_or_backward_is_read_in_time():
     write_recording("region", [b"top\x1b[2;49r\n"] + [line + b"\r\n" for line in LINES])
     assert printed_in_time("text", "region").splitlines() == [b"top"] + LINES
     write_recording("backward", (b"\r\x1bM" + line for line in LINES))
@@ -134,7 +134,7 @@ def page_back(page):
     return b"\r\x1b[K" + drawn + b"\x1b[%dH\x1b[K:" % (len(page) + 1)
 
 
-def test_paging_back_and_forth():
+def test_paging_back_and_forth_is_read_in_time():
     for rows in [24, 2000]:
         first = [b"entry %d" % n for n in range(1, rows)]
         second = [b"entry %d" % n for n in range(rows, 2 * rows - 1)]
@@ -147,7 +147,7 @@ def test_paging_back_and_forth():
         assert found(name, second[-1].decode()) == [second[-1]] * turns
 
 
-def test_lost_lines_that_each_pass_many_later_ones():
+def test_lost_lines_that_each_pass_many_later_ones_are_read_in_time():
     lost, later = LINES[:250_000], LINES[250_000:]
     backward = [b"\r\x1bM" + line for line in lost] + [b"\x1b[50T"]
     region = [b"\x1b[50Hfoot" + b"\x1b[H" + b"head\r\n" * 49 + b"\x1b[2;49r\x1b[49H"]
@@ -156,7 +156,7 @@ def test_lost_lines_that_each_pass_many_later_ones():
     assert printed_in_time("text", "passing").splitlines() == expected
 
 
-def test_one_endless_line():
+def test_one_endless_line_is_read_in_time():
     line = "日本 é".encode() * (SIZE // 9)
     write_recording("endless", in_pieces(line))
     assert printed_in_time("text", "endless") == line + b"\n"

@@ -28,7 +28,7 @@ def test_a_password_that_is_typed_ahead_of_its_prompt_is_shown():
     terminal.wait_for_exit()
 
 
-def test_one_that_is_typed_at_its_prompt_is_nowhere():
+def test_a_password_that_is_typed_at_its_prompt_is_neither_shown_nor_saved():
     terminal = start_slow_prompt("late")
     terminal.read_until(lambda: b"passphrase" in contents("late.out"), "the prompt")
     terminal.type("hunter2\r")
@@ -79,7 +79,7 @@ def test_wherever_the_output_goes_a_key_is_shown_or_not_saved():
     check_each(check, [(seed, *case) for seed, case in enumerate(cases)])
 
 
-def test_so_it_is_for_keys_that_were_pasted_with_the_line_that_starts_it():
+def test_keys_that_were_pasted_with_the_line_that_starts_the_recorder_are_shown_as_they_are_saved():
     # The shell has its echo off while it reads that line.
     def check(number, place, start):
         shell = Shell()

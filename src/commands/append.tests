@@ -103,7 +103,7 @@ test "the new session has its own window" {
   })
 }
 
-test "the mess that the first session left stays behind" {
+test "a new session doesn't inherit the old one's style or full screen" {
   with_session(() => {
     _ = record_printing("f", "one\n\x1b[?1049h\x1b[31mmenu")
     _ = record_printing("--append f", "two\n")
@@ -129,7 +129,7 @@ test "margins end with their session" {
   })
 }
 
-test "so do its lines, when the new session's window grows" {
+test "an old session's lines don't come back when the new session's window grows" {
   with_session(() => {
     hundred = numbered_lines(1, 100, "\n")
     _ = record_printing("f", "{hundred}\n")
@@ -155,7 +155,7 @@ test "--append creates a file, can be used again, and is the command's own after
   })
 }
 
-test "concealed text isn't written in an added session either" {
+test "concealed text isn't written in an added session" {
   with_session(() => {
     _ = record_printing("--append session", "Password: \x1b[8mhunter2")
     expect count_writes_containing("Password") == 1 and count_writes_containing("hunter2") == 0
@@ -167,7 +167,7 @@ test "--append refuses a file that isn't a recording" {
   expect_refusal(contents, message)
 }
 
-test "or that can't be written" {
+test "--append refuses a file that can't be written" {
   contents = copy session()[..session().size - each(0, 3)]
   expect_refusal(contents, "\"f\": ", () => {
     match each(0..3) {
@@ -178,7 +178,7 @@ test "or that can't be written" {
   })
 }
 
-test "or whose clock would run out" {
+test "--append refuses a recording whose clock would run out" {
   started = Moment.epoch() - Duration.from_ms(max_millis)
   long_ago = Header { started, window: Window { columns: 20, rows: 4 } }
   expect_refusal(each(long_ago.encode(), file_of([end(max_millis, 0)])), "no time left")
@@ -238,7 +238,7 @@ test "two recorders that carry on at once lose no session" {
   })
 }
 
-test "nor is one lost with a file that another recorder made, and then removes" {
+test "no session is lost with a file that another recorder made, and then removes" {
   with_session(() => {
     register_missing("no-such-command")
     register("job", Script { steps: [:stdout("one")] })
@@ -271,7 +271,7 @@ test "a cut-off recording is carried on from its last complete event" {
   })
 }
 
-test "one that has whole events after a damaged one is refused" {
+test "--append refuses a recording that has whole events after a damaged one" {
   var contents = session()
   contents[file_of([]).size + each(0, 3, 12)] ^= 1
   expect_refusal(contents + each([], [u8(7)]), "f is damaged")

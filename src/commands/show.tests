@@ -80,7 +80,7 @@ test "a maximized window is filled with the lines that scrolled off" {
   })
 }
 
-test "so is one that's only widened" {
+test "a window that's only widened is filled with the lines that scrolled off" {
   with_session(() => {
     expect show_log(80, [resize(1000, 200, 24)], 1) == log_from(38)
   })
@@ -118,13 +118,13 @@ test "a resize doesn't refill a screen that was cleared" {
   expect_last_screen([cleared, each(resize(10, 70, 10), resize(10, 60, 14))], "hi")
 }
 
-test "rows that scroll off after that still come back" {
+test "rows that scroll off after a clear still come back" {
   lines = numbered_lines(101, 115, "\r\n")
   cleared = after_thirty_lines("{each("\x1b[H\x1b[J", "\x1b[H\x1b[2J")}{lines}\r\n")
   expect_last_screen([cleared, resize(10, 60, 30)], numbered_lines(101, 115, "\n"))
 }
 
-test "erasing part of the screen, or a full-screen program's own, doesn't count" {
+test "erasing part of the screen, or a full-screen program's own, doesn't count as a clear" {
   erased = after_thirty_lines(each("\x1b[J", "\x1b[?1049h\x1b[H\x1b[2J\x1b[?1049l"))
   expect_last_screen([erased, resize(10, 60, 14)], numbered_lines(18, 30, "\n"))
 }

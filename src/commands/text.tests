@@ -114,7 +114,7 @@ test "the lines that a pager pushed off the bottom come before the next command"
   })
 }
 
-test "--from, --to and find follow that order, and don't have the row that the pager erased" {
+test "--from, --to and find follow the order of a pager's lines, and don't have the row that it erased" {
   with_events(forward_and_back(), rows: 4, scene: () => {
     expect run_command("text f --from 4") == prints(["$ echo hi", "hi", "$"])
     expect run_command("text f --to 3")
@@ -135,7 +135,7 @@ test "a line that a pager prints again is there again" {
   })
 }
 
-test "two pages back come before the next command too" {
+test "the lines of two pages back come before the next command" {
   pages = [page_on("DEF"), page_on("GHI"), page_back("FED"), page_back("CBA")]
   with_events(one_each_second([pager_start] + pages + [pager_quit]), rows: 4, scene: () => {
     text = run_command("text f").stdout
