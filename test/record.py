@@ -102,9 +102,16 @@ def test_no_stop_of_the_command_or_its_group_keeps_keys_from_it():
 
 def test_ctrl_z_does_not_freeze_a_child_that_tidies_up_before_it_stops():
     with open("pager", "w") as pager:  # as less does, under git or man
-        pager.write("trap 'sleep 0.1; trap - TSTP; kill -TSTP $$; echo back' TSTP; echo started; read word; read word")
-    terminal = Terminal("record", "tidy", "sh", "-c", "sh pager; echo done")
-    terminal.expect("started")
+        pager.write("trap ': > tidying; sleep 0.1; trap - TSTP; kill -TSTP $$; echo back' TSTP\n")
+        pager.write("echo $$ started; read word; read word")
+
+    # The command stops once its child has the signal. Resuming it any sooner makes Linux discard that.
+    stop = "until [ -e tidying ]; do :; done; trap - TSTP; kill -TSTP $$"
+    script = f"trap '{stop}' TSTP; sh pager < /dev/tty & wait; wait; echo done"
+    terminal = Terminal("record", "tidy", "sh", "-c", script)
+    terminal.expect(" started")
+    child = int(terminal.output[:terminal.seen].split()[-2])
+    eventually(lambda: b") S " in contents(f"/proc/{child}/stat"))  # It's reading.
     terminal.type("\x1a")
     terminal.expect("back")
     terminal.type("\r\r")
